@@ -1,0 +1,67 @@
+// Splits text into words, numbers and symbols. Messages and templates are split the same way.
+
+import unicode
+
+pub type Kind = word | number | symbol
+
+pub data Token {
+  kind: Kind,
+  // The token as it was written.
+  text: Text,
+  // What tokens are compared by, which leaves out case and the way that an accent is encoded.
+  key: Text,
+  // Whether whitespace comes just before the token.
+  is_spaced: Bool,
+}
+
+// Only whitespace is dropped. Any other character that isn't part of a word or a number becomes a
+// symbol, since even an emoji can say that a transfer failed.
+pub fn split(text: Str) -> List<Token> {
+  var tokens = List<Token>(), is_spaced = false, at = 0
+  chars = text.char_list()
+  while at < chars.size {
+    if chars[at].is_space() {
+      is_spaced = true
+      at += 1
+      continue
+    }
+
+    kind = kind_of(chars[at])
+    var written = ""
+    loop {
+      written.push_char(chars[at])
+      at += 1
+      if not continues(kind, chars[at..]) { break }
+    }
+
+    tokens.push(Token { kind, key: key_of(written), text: written, is_spaced })
+    is_spaced = false
+  }
+
+  tokens
+}
+
+fn kind_of(first: Char) -> Kind {
+  if first.is_digit() { :number } else if unicode.is_letter(first) { :word } else { :symbol }
+}
+
+// A number keeps the commas and points between its digits, so no blank can take just part of it.
+fn continues(kind: Kind, rest: [Char]) -> Bool {
+  next = rest.first() else return false
+  match kind {
+    :word => unicode.is_letter(next) or unicode.category(next) is :nonspacing_mark
+    :number => next.is_digit() or (next is ',' | '.' and rest.size > 1 and rest[1].is_digit())
+    :symbol => false
+  }
+}
+
+fn key_of(written: Str) -> Text {
+  if written.is_ascii() { return written.lower_ascii() }
+
+  // Phones curl apostrophes and quotes without being asked.
+  match written {
+    "‘" | "’" => "'"
+    "“" | "”" => "\""
+    else => unicode.nfc(unicode.fold_simple(written))
+  }
+}
