@@ -1,0 +1,65 @@
+// Reads a reference or a sum of money from a message's tokens.
+
+import ./notice { Pesos }
+import ./tokens { Token }
+
+pub data Reference { text: Text, end: Size }
+
+// A reference is ASCII letters and digits, with hyphens between them. It needs a digit, so that an
+// ordinary word is never one. All of it is taken, so the rest can't be read as something else.
+pub fn reference_at(message: [Token], start: Size) -> Reference? {
+  if start >= message.size or message[start].kind == :symbol { return none }
+  if not can_start_reference(message, start) { return none }
+
+  var text = "", end = start
+  loop {
+    text.add(message[end].text)
+    end += 1
+    is_hyphen = end < message.size and message[end].text == "-" and not message[end].is_spaced
+    if not continues_word(message, if is_hyphen { end + 1 } else { end }) { break }
+  }
+
+  has_digit = text.bytes.any(byte => byte.is_digit())
+  is_plain = text.bytes.all(byte => byte.is_digit() or byte.is_letter() or byte == '-')
+  if has_digit and is_plain { Reference { text, end } } else { none }
+}
+
+// A reference starts a word, or follows the letters that do, as in "Ref12345".
+fn can_start_reference(message: [Token], at: Size) -> Bool {
+  if not is_inside_word(message, at) { return true }
+  message[at - 1].kind == :word and not is_inside_word(message, at - 1)
+}
+
+// Whether a token touches the letters or digits before it, as "500" does in "PHP500".
+pub fn is_inside_word(message: [Token], at: Int) -> Bool {
+  at > 0 and continues_word(message, at) and message[at - 1].kind != :symbol
+}
+
+fn continues_word(message: [Token], at: Size) -> Bool {
+  at < message.size and message[at].kind != :symbol and not message[at].is_spaced
+}
+
+pub fn pesos_at(message: [Token], at: Size) -> Pesos? {
+  token = try message.get(at)
+  if token.kind != :number or is_signed_or_fraction(message, at) { return none }
+  parse_pesos(token.text)
+}
+
+// Neither "Sent -500" nor "Sent .50" gives whole pesos, even if a template has that symbol there.
+fn is_signed_or_fraction(message: [Token], at: Size) -> Bool {
+  if at == 0 or message[at].is_spaced { return false }
+  before = message[at - 1]
+  (before.text == "-" or before.text == ".") and (before.is_spaced or at == 1)
+}
+
+// Anything but the Philippine way of writing money is refused. "1.500" and "1,50" mean different
+// sums to different people, and a leading zero marks a code or a phone number.
+fn parse_pesos(number: Str) -> Pesos? {
+  (whole, fraction) = number.cut('.')
+  if fraction is some(digits) and digits.size > 2 { return none }
+  if whole.size > 1 and whole.starts_with("0") { return none }
+
+  digits_only = whole.replace(",", "")
+  if whole.has(',') and whole != digits_only.with_commas() { return none }
+  Pesos.read(if fraction is some(digits) { "{digits_only}.{digits}" } else { digits_only })
+}
