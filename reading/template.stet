@@ -1,0 +1,136 @@
+// Parses a template into the steps that a message has to follow. README.md gives the syntax.
+
+import ./notice { Status }
+import ./tokens
+
+pub type Blank = reference | amount | fee
+
+pub type Step =
+  // One token of the template's own wording, by its key.
+  | wording(Text)
+  | blank(Blank)
+  // These two take no token. They say what the wording around them means.
+  | status(Status)
+  | no_fee
+  // Goes on at any one of these later steps. One past the last step is the template's end.
+  | branch(List<Size>)
+
+pub type Template { pub readonly steps: List<Step> }
+
+// A number here is a position in the template, in bytes.
+pub type SyntaxError =
+  | unclosed(Size)
+  | unexpected(Size)
+  | unknown_blank(Size)
+  | needless_parentheses(Size)
+  | missing_status
+  | missing_reference
+
+pub SyntaxError is Shown {
+  fn text(self) -> Text {
+    match self {
+      :unclosed(at) => "the bracket at byte {at} is never closed"
+      :unexpected(at) => "the character at byte {at} needs a backslash before it"
+      :unknown_blank(at) => "the blank at byte {at} is of no known type"
+      :needless_parentheses(at) => "the ( at byte {at} offers no choice, so it needs a backslash"
+      :missing_status => "a message could match without getting a status"
+      :missing_reference => "a message could match without giving a reference"
+    }
+  }
+}
+
+// These have a meaning in a template, unless a backslash comes before them.
+pub const special = ascii_set(`{}[]()|\`)
+
+// A choice or an optional phrase whose closing bracket hasn't been reached.
+type Group {
+  opened_at: Size,
+  is_optional: Bool,
+  // The branch that picks a phrase.
+  entry: Size,
+  // Where each phrase starts. Each but the first has a branch before it that leaves the group.
+  starts: List<Size>,
+}
+
+pub fn Template.parse(source: Str) -> Template {
+  var steps = List<Step>(), groups = List<Group>(), at: Size = 0
+  while at < source.size {
+    wording_end = at + (source[at..].find_in(special) else source.size - at)
+    for token in tokens.split(source[at..wording_end]) { steps.push(:wording(token.key)) }
+    at = wording_end
+    if at == source.size { break }
+
+    match source[at] {
+      '\\' => {
+        if at + 1 == source.size or not special.has(source[at + 1]) {
+          fail SyntaxError.unexpected(at)
+        }
+
+        steps.push(:wording(source[at + 1..at + 2]))
+        at += 1
+      }
+      '{' => {
+        close = at + (source[at..].find('}') else fail SyntaxError.unclosed(at))
+        steps.push(parse_blank(source[at + 1..close]) else fail SyntaxError.unknown_blank(at))
+        at = close
+      }
+      '(' | '[' => {
+        is_optional = source[at] == '['
+        entry = steps.size
+        groups.push(Group { opened_at: at, is_optional, entry, starts: [entry + 1] })
+        steps.push(:branch([]))
+      }
+      '|' => {
+        if groups.is_empty() { fail SyntaxError.unexpected(at) }
+        steps.push(:branch([]))
+        groups[groups.size - 1].starts.push(steps.size)
+      }
+      ')' | ']' => {
+        group = groups.pop() else fail SyntaxError.unexpected(at)
+        if group.is_optional != (source[at] == ']') { fail SyntaxError.unexpected(at) }
+        close_group(edit steps, group)
+      }
+      else => fail SyntaxError.unexpected(at)
+    }
+
+    at += 1
+  }
+
+  if groups.last() is some(group) { fail SyntaxError.unclosed(group.opened_at) }
+  if can_avoid(steps, step => step is :status(_)) { fail SyntaxError.missing_status }
+  if can_avoid(steps, step => step is :blank(:reference)) { fail SyntaxError.missing_reference }
+  Template { steps }
+}
+
+fn parse_blank(inside: Str) -> Step? {
+  if inside.strip_prefix("status=") is some(name) { return :status(try Status.from_name(name)) }
+  if inside == "fee=0" { return :no_fee }
+  :blank(try Blank.from_name(inside))
+}
+
+fn close_group(edit steps: List<Step>, group: Group) {
+  // Whoever wrote "(fee PHP 5)" meant the parentheses as wording, and would never get a match.
+  if not group.is_optional and group.starts.size == 1 {
+    fail SyntaxError.needless_parentheses(group.opened_at)
+  }
+
+  end = steps.size
+  for start in group.starts[1..] { steps[start - 1] = :branch([end]) }
+  steps[group.entry] = :branch(if group.is_optional { group.starts + [end] } else { group.starts })
+}
+
+// Whether some way through the steps passes none of the wanted ones.
+fn can_avoid(steps: [Step], is_wanted: fn(Step) -> Bool) -> Bool {
+  var is_reached = List.filled(steps.size + 1, false)
+  is_reached[0] = true
+  for at, step in steps {
+    if not is_reached[at] or is_wanted(step) { continue }
+    if step is :branch(targets) {
+      for target in targets { is_reached[target] = true }
+    } else {
+      is_reached[at + 1] = true
+    }
+  }
+
+  is_reached[steps.size]
+}

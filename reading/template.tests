@@ -1,0 +1,55 @@
+test "brackets become branches" {
+  expected: List<Step> = [
+    :status(:paid),
+    :branch([2, 4]),
+    :wording("ref"),
+    :branch([5]),
+    :wording("["),
+    :blank(:reference),
+    :branch([7, 8]),
+    :no_fee,
+  ]
+
+  expect Template.parse(`{status=paid} (Ref|\[) {reference} [{fee=0}]`).steps == expected
+}
+
+expect Template.parse(`a [b`) fails :unclosed(2)
+expect Template.parse(`a (b|[c]`) fails :unclosed(2)
+expect Template.parse(`a {fee`) fails :unclosed(2)
+expect Template.parse(each(`a ]`, `a )`, `a }`, `a |`, `[a)`, `(|]`)) fails :unexpected(2)
+expect Template.parse(each(`a \`, `a \n`, `a \ñ`)) fails :unexpected(2)
+expect Template.parse(each(`a {}`, `a {any}`, `a {status=ok}`, `a {fee=5}`)) fails :unknown_blank(2)
+expect Template.parse(`a (fee {fee})`) fails :needless_parentheses(2)
+expect Template.parse(each("", `{reference} [{status=paid}]`)) fails :missing_status
+expect Template.parse(`{reference} (ok {status=paid}|sorry)`) fails :missing_status
+expect Template.parse(`{status=paid} [{reference}|ref {reference}]`) fails :missing_reference
+
+test "deep nesting needs no stack" {
+  source = `{status=paid}{reference}` + "[".repeat(100_000) + "]".repeat(100_000)
+  expect Template.parse(source).steps.size == 100_002
+}
+
+const fragments: List<Text> = [
+  "(",
+  ")",
+  "[",
+  "]",
+  "|",
+  "\\",
+  "\{",
+  "}",
+  "ñ",
+  " ",
+  `{reference}`,
+  `{status=paid}`,
+]
+
+test "any text is parsed or refused, and branches only go forward" (picks: List<u8>) {
+  source = picks.map(pick => fragments[Int(pick) % fragments.size]).join("")
+  template = Template.parse(`{status=paid}{reference}` + source) catch _ { return }
+  for at, step in template.steps {
+    if step is :branch(targets) {
+      expect not targets.is_empty() and targets.all(target => at < target <= template.steps.size)
+    }
+  }
+}
