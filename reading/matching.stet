@@ -1,0 +1,114 @@
+// Finds every way in which a template could have produced a message.
+
+import ./notice { Notice, Pesos, Status }
+import ./template { Blank, Step }
+import ./tokens { Token }
+import ./values
+
+// What one way of matching has read so far.
+data Facts {
+  status: Status? = none,
+  reference: Text? = none,
+  amount: Pesos? = none,
+  fee: Pesos? = none,
+}
+
+// A partial match, which has followed the steps before `step` over the tokens before `token`.
+data Cursor { step: Size = 0, token: Size = 0, facts: Facts = Facts {} }
+
+pub data Attempt {
+  // What each complete match says.
+  notices: List<Notice>,
+  // How many tokens the longest match took, whether or not it was complete.
+  progress: Size,
+}
+
+pub fn attempt(steps: [Step], message: [Token]) -> Attempt {
+  cursors = explore(steps, message)
+  Attempt {
+    notices: cursors.filter_map(cursor => finish(steps, message, cursor)),
+    progress: cursors.map(cursor => cursor.token).max() else panic("the first cursor is there"),
+  }
+}
+
+// Ways that arrive at the same cursor are followed only once from there. Otherwise each optional
+// phrase could double the work.
+fn explore(steps: [Step], message: [Token]) -> List<Cursor> {
+  var cursors: List<Cursor> = [Cursor {}], seen = Set<Cursor>(), done: Size = 0
+  while done < cursors.size {
+    for next in moves(steps, message, cursors[done]) {
+      if seen.add(next) { cursors.push(next) }
+    }
+
+    done += 1
+  }
+
+  cursors
+}
+
+// A match is complete only when both the template and the message are used up.
+fn finish(steps: [Step], message: [Token], cursor: Cursor) -> Notice? {
+  if cursor.step != steps.size or cursor.token != message.size { return none }
+  facts = cursor.facts
+  Notice {
+    status: facts.status else panic("every way through a template has a status"),
+    reference: facts.reference else panic("every way through a template has a reference"),
+    amount: facts.amount,
+    fee: facts.fee,
+  }
+}
+
+// Returns the cursors that are one step on from this one.
+fn moves(steps: [Step], message: [Token], cursor: Cursor) -> List<Cursor> {
+  step = steps.get(cursor.step) else return []
+  next = Cursor { ..cursor, step: cursor.step + 1 }
+  match step {
+    :branch(targets) => targets.map(target => Cursor { ..cursor, step: target })
+    :wording(key) => {
+      is_next = cursor.token < message.size and message[cursor.token].key == key
+      if is_next { [Cursor { ..next, token: cursor.token + 1 }] } else { [] }
+    }
+    :status(status) => record(next, Facts { status }, cursor.token)
+    :no_fee => record(next, Facts { fee: 0 }, cursor.token)
+    :blank(blank) => fill(blank, message, next)
+  }
+}
+
+fn fill(blank: Blank, message: [Token], cursor: Cursor) -> List<Cursor> {
+  at = cursor.token
+  match blank {
+    :reference => {
+      found = values.reference_at(message, at) else return []
+      record(cursor, Facts { reference: found.text }, found.end)
+    }
+    :amount => {
+      amount = values.pesos_at(message, at) else return []
+      record(cursor, Facts { amount }, at + 1)
+    }
+    :fee => {
+      fee = values.pesos_at(message, at) else return []
+      record(cursor, Facts { fee }, at + 1)
+    }
+  }
+}
+
+// A message may repeat a value, but a way of matching ends here if the two differ.
+fn record(cursor: Cursor, found: Facts, end: Size) -> List<Cursor> {
+  known = cursor.facts
+  agrees = can_agree(known.status, found.status)
+    and can_agree(known.reference, found.reference)
+    and can_agree(known.amount, found.amount)
+    and can_agree(known.fee, found.fee)
+  if not agrees { return [] }
+
+  facts = Facts {
+    status: known.status else found.status,
+    reference: known.reference else found.reference,
+    amount: known.amount else found.amount,
+    fee: known.fee else found.fee,
+  }
+
+  [Cursor { step: cursor.step, token: end, facts }]
+}
+
+fn can_agree<T: Equal>(a: T?, b: T?) -> Bool { a is none or b is none or a == b }

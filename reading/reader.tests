@@ -1,0 +1,75 @@
+const pickup = `Ref {reference}: PHP {amount} was (claimed {status=paid}|declined {status=failed}).`
+  + ` [Fee: PHP {fee}.|No fee{fee=0}.] [Salamat po!]`
+
+fn outcome(templates: [Text], message: Str) -> Outcome { Reader.new(templates).read(message) }
+
+fn notices(templates: [Text], message: Str) -> List<Notice> {
+  match outcome(templates, message) {
+    :matched(reading) => [reading.notice]
+    :ambiguous(readings) => readings.map(reading => reading.notice)
+    :unmatched(_) => []
+  }
+}
+
+test "a message gives its status, reference, amount and fee" {
+  message = "REF Ab-12 : php1,500.50 was CLAIMED.\nFee: PHP 15. Salamat po!"
+  notice = Notice { status: :paid, reference: "Ab-12", amount: 1500.50, fee: 15 }
+  expect outcome([pickup], message) == :matched(Reading { notice, template: 0 })
+}
+
+test "a fee that isn't mentioned isn't a fee of zero" {
+  failed = Notice { status: :failed, reference: "7", amount: 5 }
+  expect notices([pickup], "Ref 7: PHP 5 was declined.") == [failed]
+  expect notices([pickup], "Ref 7: PHP 5 was declined. No fee.") == [Notice { ..failed, fee: 0 }]
+}
+
+test "nothing is ignored, wherever it's added" {
+  words = ["Ref", "7", ":", "PHP", "5", "was", "claimed", ".", "Salamat", "po", "!"]
+  extra = each("not", "hindi", "?", "❌", "\u{200b}")
+  at = each(0..=words.size)
+  message = "{words[..at].join(" ")} {extra} {words[at..].join(" ")}"
+  expect outcome([pickup], message) == :unmatched(extra)
+}
+
+expect outcome([pickup], "Ref 7: PHP 5 was unclaimed.") == :unmatched("unclaimed")
+
+expect outcome([pickup], each("", "Ref 7: PHP 5 was", "Ref 7: PHP 5 was claimed. Salamat"))
+  == :unmatched("")
+
+expect outcome([], "Ref 7") == :unmatched("Ref")
+
+test "one template that matches in two ways is ambiguous" {
+  template = `{status=paid} {reference} paid [{amount}] [{fee}]`
+  expect outcome([template], "A1 paid 50") is :ambiguous([_, _])
+  expect outcome([template], "A1 paid 50 5") is :matched(_)
+}
+
+test "two templates that disagree are ambiguous" {
+  paid = `{status=paid} {reference} done`
+  reversed = `{status=reversed} {reference} done`
+  expect outcome([paid, paid, reversed], "A1 done") == :ambiguous([
+    Reading { notice: Notice { status: :paid, reference: "A1" }, template: 0 },
+    Reading { notice: Notice { status: :reversed, reference: "A1" }, template: 2 },
+  ])
+}
+
+test "ways that give the same values aren't ambiguous" {
+  template = `{status=paid} {reference} [na] [na]`
+  expect outcome([pickup, template, template], "A1 na") is :matched(Reading { template: 1, .. })
+}
+
+test "a repeated value has to agree" {
+  template = `(Good news{status=paid}|Sorry{status=failed}) {reference} {amount} {fee}, `
+    + `(paid{status=paid}|unpaid{status=failed}) {reference} {amount} {fee}`
+  expect outcome([template], "Sorry A1 5 1, unpaid A1 5.00 1") is :matched(_)
+
+  ending = each("paid A1 5 1", "unpaid A2 5 1", "unpaid A1 6 1", "unpaid A1 5 2")
+  expect outcome([template], "Sorry A1 5 1, {ending}") is :unmatched(_)
+}
+
+test "many optional phrases don't take exponential time" {
+  template = `{status=paid} {reference}` + " [na]".repeat(200)
+  expect outcome([template], "A1" + " na".repeat(100)) is :matched(_)
+}
+
+expect Reader.new([pickup, "a ["]) fails InvalidTemplate { index: 1, error: :unclosed(2) }
