@@ -1,8 +1,8 @@
 // Finds every way in which a template could have produced a message.
 
+import ./details { Message }
 import ./notice { Notice, Pesos, Status }
 import ./template { Blank, Step }
-import ./tokens { Token }
 import ./values
 
 // What one way of matching has read so far.
@@ -23,7 +23,7 @@ pub data Attempt {
   progress: Size,
 }
 
-pub fn attempt(steps: [Step], message: [Token]) -> Attempt {
+pub fn attempt(steps: [Step], message: Message) -> Attempt {
   cursors = explore(steps, message)
   Attempt {
     notices: cursors.filter_map(cursor => finish(steps, message, cursor)),
@@ -33,7 +33,7 @@ pub fn attempt(steps: [Step], message: [Token]) -> Attempt {
 
 // Ways that arrive at the same cursor are followed only once from there. Otherwise each optional
 // phrase could double the work.
-fn explore(steps: [Step], message: [Token]) -> List<Cursor> {
+fn explore(steps: [Step], message: Message) -> List<Cursor> {
   var cursors: List<Cursor> = [Cursor {}], seen = Set<Cursor>(), done: Size = 0
   while done < cursors.size {
     for next in moves(steps, message, cursors[done]) {
@@ -47,8 +47,8 @@ fn explore(steps: [Step], message: [Token]) -> List<Cursor> {
 }
 
 // A match is complete only when both the template and the message are used up.
-fn finish(steps: [Step], message: [Token], cursor: Cursor) -> Notice? {
-  if cursor.step != steps.size or cursor.token != message.size { return none }
+fn finish(steps: [Step], message: Message, cursor: Cursor) -> Notice? {
+  if cursor.step != steps.size or cursor.token != message.tokens.size { return none }
   facts = cursor.facts
   Notice {
     status: facts.status else panic("every way through a template has a status"),
@@ -59,13 +59,13 @@ fn finish(steps: [Step], message: [Token], cursor: Cursor) -> Notice? {
 }
 
 // Returns the cursors that are one step on from this one.
-fn moves(steps: [Step], message: [Token], cursor: Cursor) -> List<Cursor> {
+fn moves(steps: [Step], message: Message, cursor: Cursor) -> List<Cursor> {
   step = steps.get(cursor.step) else return []
   next = Cursor { ..cursor, step: cursor.step + 1 }
   match step {
     :branch(targets) => targets.map(target => Cursor { ..cursor, step: target })
     :wording(key) => {
-      is_next = cursor.token < message.size and message[cursor.token].key == key
+      is_next = cursor.token < message.tokens.size and message.tokens[cursor.token].key == key
       if is_next { [Cursor { ..next, token: cursor.token + 1 }] } else { [] }
     }
     :status(status) => record(next, Facts { status }, cursor.token)
@@ -74,21 +74,22 @@ fn moves(steps: [Step], message: [Token], cursor: Cursor) -> List<Cursor> {
   }
 }
 
-fn fill(blank: Blank, message: [Token], cursor: Cursor) -> List<Cursor> {
+fn fill(blank: Blank, message: Message, cursor: Cursor) -> List<Cursor> {
   at = cursor.token
   match blank {
     :reference => {
-      found = values.reference_at(message, at) else return []
+      found = values.reference_at(message.tokens, at) else return []
       record(cursor, Facts { reference: found.text }, found.end)
     }
     :amount => {
-      amount = values.pesos_at(message, at) else return []
+      amount = values.pesos_at(message.tokens, at) else return []
       record(cursor, Facts { amount }, at + 1)
     }
     :fee => {
-      fee = values.pesos_at(message, at) else return []
+      fee = values.pesos_at(message.tokens, at) else return []
       record(cursor, Facts { fee }, at + 1)
     }
+    :detail(detail) => message.ends_of(detail, at).map(end => Cursor { ..cursor, token: end })
   }
 }
 

@@ -1,9 +1,9 @@
 // Reads a message with all of a partner's templates, and decides whether it has just one meaning.
 
+import ./details { Message }
 import ./matching
 import ./notice { Notice }
 import ./template { SyntaxError, Template }
-import ./tokens
 
 pub type Reader { templates: List<Template> }
 
@@ -32,11 +32,12 @@ export fn Reader.new(templates: [Text]) -> Reader fails InvalidTemplate {
   Reader { templates: parsed }
 }
 
-export fn Reader.read(self, message: Str) -> Outcome {
-  split = tokens.split(message)
+// `names` has the people and places that a name blank may take.
+export fn Reader.read(self, text: Str, names: [Text]) -> Outcome {
+  message = Message.new(text, names)
   var readings = List<Reading>(), progress: Size = 0
   for index, template in @templates {
-    attempt = matching.attempt(template.steps, split)
+    attempt = matching.attempt(template.steps, message)
     progress = max(progress, attempt.progress)
     for notice in attempt.notices {
       is_new = not readings.any(reading => reading.notice == notice)
@@ -45,7 +46,7 @@ export fn Reader.read(self, message: Str) -> Outcome {
   }
 
   match readings {
-    [] => :unmatched(if progress < split.size { split[progress].text } else { "" })
+    [] => :unmatched(message.tokens.get(progress)?.text else "")
     [only] => :matched(only)
     else => :ambiguous(readings)
   }

@@ -1,7 +1,9 @@
 const pickup = `Ref {reference}: PHP {amount} was (claimed {status=paid}|declined {status=failed}).`
   + ` [Fee: PHP {fee}.|No fee{fee=0}.] [Salamat po!]`
 
-fn outcome(templates: [Text], message: Str) -> Outcome { Reader.new(templates).read(message) }
+fn outcome(templates: [Text], message: Str, names: [Text] = []) -> Outcome {
+  Reader.new(templates).read(message, names)
+}
 
 fn notices(templates: [Text], message: Str) -> List<Notice> {
   match outcome(templates, message) {
@@ -65,6 +67,19 @@ test "a repeated value has to agree" {
 
   ending = each("paid A1 5 1", "unpaid A2 5 1", "unpaid A1 6 1", "unpaid A1 5 2")
   expect outcome([template], "Sorry A1 5 1, {ending}") is :unmatched(_)
+}
+
+test "a name blank takes only the names that were given" {
+  template = `{status=paid} {reference} {name} claimed on {date} {time}, till {number}/{code:4}`
+  ending = "claimed on Jan 9, 2027 3:45 PM, till 12/7F3A"
+  names: List<Text> = ["Juan", "Juan Dela Cruz"]
+  expect outcome([template], "A1 JUAN DELA CRUZ {ending}", names) is :matched(_)
+  expect outcome([template], "A1 JUAN NEVER {ending}", names) == :unmatched("NEVER")
+  expect outcome([template], "A1 JUAN {ending}") == :unmatched("JUAN")
+}
+
+test "a number that could be a year or an amount is ambiguous" {
+  expect outcome([`{status=paid} {reference} {date} [{amount}]`], "A1 Jan 9 2027") is :ambiguous(_)
 }
 
 test "many optional phrases don't take exponential time" {

@@ -1,9 +1,10 @@
 // Parses a template into the steps that a message has to follow. README.md gives the syntax.
 
+import ./details { Detail }
 import ./notice { Status }
 import ./tokens
 
-pub type Blank = reference | amount | fee
+pub type Blank = reference | amount | fee | detail(Detail)
 
 pub type Step =
   // One token of the template's own wording, by its key.
@@ -104,8 +105,22 @@ pub fn Template.parse(source: Str) -> Template {
 
 fn parse_blank(inside: Str) -> Step? {
   if inside.strip_prefix("status=") is some(name) { return :status(try Status.from_name(name)) }
-  if inside == "fee=0" { return :no_fee }
-  :blank(try Blank.from_name(inside))
+  if inside.strip_prefix("code:") is some(digits) {
+    size = try Size.of(try digits.to_int())
+    return if size > 0 { :blank(:detail(:code(size))) } else { none }
+  }
+
+  match inside {
+    "fee=0" => :no_fee
+    "reference" => :blank(:reference)
+    "amount" => :blank(:amount)
+    "fee" => :blank(:fee)
+    "name" => :blank(:detail(:name))
+    "date" => :blank(:detail(:date))
+    "time" => :blank(:detail(:time))
+    "number" => :blank(:detail(:number))
+    else => none
+  }
 }
 
 fn close_group(edit steps: List<Step>, group: Group) {

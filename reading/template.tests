@@ -19,6 +19,7 @@ expect Template.parse(`a {fee`) fails :unclosed(2)
 expect Template.parse(each(`a ]`, `a )`, `a }`, `a |`, `[a)`, `(|]`)) fails :unexpected(2)
 expect Template.parse(each(`a \`, `a \n`, `a \ñ`)) fails :unexpected(2)
 expect Template.parse(each(`a {}`, `a {any}`, `a {status=ok}`, `a {fee=5}`)) fails :unknown_blank(2)
+expect Template.parse(each(`a {code}`, `a {code:0}`, `a {code:-1}`)) fails :unknown_blank(2)
 expect Template.parse(`a (fee {fee})`) fails :needless_parentheses(2)
 expect Template.parse(each("", `{reference} [{status=paid}]`)) fails :missing_status
 expect Template.parse(`{reference} (ok {status=paid}|sorry)`) fails :missing_status

@@ -1,0 +1,132 @@
+// Recognizes the details that vary from one notice to the next but aren't returned. Since nobody
+// sees what these take, none of them may take an ordinary word.
+
+import ./tokens { Token }
+import ./values
+
+// A message, with the names of people and places that it's allowed to mention.
+pub type Message {
+  pub readonly tokens: List<Token>,
+  // The keys of each name's tokens.
+  names: List<List<Text>>,
+}
+
+pub fn Message.new(text: Str, names: [Text]) -> Message {
+  Message {
+    tokens: tokens.split(text),
+    names: names.map(name => tokens.split(name).map(token => token.key)),
+  }
+}
+
+pub type Detail =
+  | name
+  | date
+  | time
+  | number
+  // A word of exactly this many letters and digits. If any length would do, a missing space could
+  // hide a word, as in "7F3Anot".
+  | code(Size)
+
+// Returns each place where such a detail could end, if it begins at the token `start`.
+pub fn Message.ends_of(self, detail: Detail, start: Size) -> List<Size> {
+  if start >= @tokens.size { return [] }
+  rest = @tokens[start..]
+  lengths: List<Size> = match detail {
+    :name => @names.filter(name => starts_with_name(rest, name)).map(name => name.size)
+    :date => lengths_with_shape(rest, date_shapes)
+    :time => lengths_with_shape(rest, time_shapes)
+    :number => if rest[0].kind == :number { [1] } else { [] }
+    :code(size) => {
+      if code_at(@tokens, start) is some(code) and code.size == size {
+        [code.token_count]
+      } else {
+        []
+      }
+    }
+  }
+
+  lengths.map(length => start + length)
+}
+
+fn starts_with_name(rest: [Token], name: [Text]) -> Bool {
+  if name.is_empty() or name.size > rest.size { return false }
+  for at, key in name {
+    if rest[at].key != key { return false }
+  }
+
+  true
+}
+
+pub data Code { size: Size, token_count: Size }
+
+// A code is a whole word of ASCII letters and digits, with at least one digit.
+pub fn code_at(message: [Token], start: Size) -> Code? {
+  if start >= message.size or values.is_inside_word(message, start) { return none }
+
+  var text = copy message[start].text, end = start + 1
+  while values.is_inside_word(message, end) {
+    text.add(message[end].text)
+    end += 1
+  }
+
+  has_digit = text.bytes.any(byte => byte.is_digit())
+  is_plain = text.bytes.all(byte => byte.is_digit() or byte.is_letter())
+  if has_digit and is_plain { Code { size: text.size, token_count: end - start } } else { none }
+}
+
+// In a shape, d is one or two digits, y is four, M is a month's name and P is AM or PM.
+const date_shapes = texts_of("""
+  d/d/d d/d/y y/d/d d-d-d d-d-y y-d-d d.d.d d.d.y y.d.d
+  Md Mdy Md,y M.d M.dy M.d,y dM dMy dM,y d-M-d d-M-y
+  """)
+const time_shapes = texts_of("d:d d:d:d dP d:dP d:d:dP")
+
+// NN is how noon is written in the Philippines.
+const halves_of_day = texts_of("am pm nn")
+const months = texts_of("""
+  january february march april may june july august september october november december
+  jan feb mar apr jun jul aug sep sept oct nov dec
+  enero pebrero marso abril mayo hunyo hulyo agosto setyembre oktubre nobyembre disyembre
+  """)
+
+fn texts_of(list: Str) -> List<Text> { list.words().map(word => Text(word)) }
+
+// Returns the length of each run of tokens that starts `rest` and has one of these shapes.
+fn lengths_with_shape(rest: [Token], shapes: [Text]) -> List<Size> {
+  var lengths = List<Size>(), shape = ""
+  for at, token in rest {
+    shape.add(shape_of(token) else break)
+    if not shapes.any(known => known.starts_with(shape)) { break }
+    if shapes.has(shape) { lengths.push(at + 1) }
+  }
+
+  lengths
+}
+
+fn shape_of(token: Token) -> Text? {
+  match token.kind {
+    :symbol => token.key
+    :word if months.has(token.key) => "M"
+    :word if halves_of_day.has(token.key) => "P"
+    :word => none
+    :number => shape_of_number(token.key)
+  }
+}
+
+fn shape_of_number(number: Str) -> Text? {
+  var shape = "", rest = number
+  loop {
+    digit_count = rest.skip(0, digits)
+    match digit_count {
+      1 | 2 => shape.add("d")
+      4 => shape.add("y")
+      else => return none
+    }
+
+    if digit_count == rest.size { return shape }
+    shape.add(rest[digit_count..digit_count + 1])
+    rest = rest[digit_count + 1..]
+  }
+}
+
+const digits = ascii_set("0123456789")
