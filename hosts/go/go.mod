@@ -1,0 +1,3 @@
+module payouttexts
+
+go 1.24
