@@ -41,7 +41,26 @@ pub SyntaxError is Shown {
 }
 
 // These have a meaning in a template, unless a backslash comes before them.
-pub const special = ascii_set(`{}[]()|\`)
+const special = ascii_set(`{}[]()|\`)
+
+// Returns the part of a template that matches just this wording.
+pub fn escape(wording: Str) -> Text {
+  var escaped = ""
+  for char in wording.chars {
+    if u8.of(Int(char)) is some(byte) and special.has(byte) { escaped.push('\\') }
+    escaped.push_char(char)
+  }
+
+  escaped
+}
+
+pub fn Blank.source(self) -> Text {
+  match self {
+    :detail(:code(size)) => "\{code:{size}}"
+    :detail(detail) => "\{{detail}}"
+    else => "\{{self}}"
+  }
+}
 
 // A choice or an optional phrase whose closing bracket hasn't been reached.
 type Group {

@@ -25,6 +25,17 @@ expect Template.parse(each("", `{reference} [{status=paid}]`)) fails :missing_st
 expect Template.parse(`{reference} (ok {status=paid}|sorry)`) fails :missing_status
 expect Template.parse(`{status=paid} [{reference}|ref {reference}]`) fails :missing_reference
 
+test "escaped text is parsed as wording" (text: Text) {
+  wording = `{}[]()|\` + text
+  steps = Template.parse(`{status=paid}{reference}` + escape(wording)).steps
+  expect steps[2..] == tokens.split(wording).map(token => Step.wording(token.key))
+}
+
+test "a blank is written as it's parsed" (blank: Blank) {
+  if blank is :detail(:code(0)) { return }  // No word is that short, and the parser refuses it.
+  expect Template.parse(`{status=paid}{reference}` + blank.source()).steps[2] == :blank(blank)
+}
+
 test "deep nesting needs no stack" {
   source = `{status=paid}{reference}` + "[".repeat(100_000) + "]".repeat(100_000)
   expect Template.parse(source).steps.size == 100_002

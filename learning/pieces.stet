@@ -1,0 +1,160 @@
+// Cuts a labeled example into pieces, and lists what each could be in a template.
+
+import ../reading/details { Detail, Message }
+import ../reading/notice { Notice, Pesos }
+import ../reading/template { Blank }
+import ../reading/tokens { Token }
+import ../reading/values
+
+pub data Piece {
+  // The piece as it was written.
+  text: Text,
+  is_spaced: Bool,
+  is_word: Bool,
+  // What the piece is compared by as wording. It's none if the piece has to be a blank.
+  key: Text?,
+  // The blanks that could take the piece, best first. Other examples narrow these down.
+  blanks: List<Blank>,
+}
+
+pub fn is_labeled(blank: Blank) -> Bool { blank is not :detail(_) }
+
+// Returns the blank that a template should have here, or none if it should have the piece's text.
+// A number or a code stays as it is until examples show that it varies, as it may be a status code.
+pub fn Piece.blank(self) -> Blank? {
+  best = try @blanks.first()
+  if @key is not none and best is :detail(:number | :code(_)) { none } else { best }
+}
+
+// Returns the piece as a part of a template.
+pub fn Piece.source(self) -> Text {
+  if @blank() is some(blank) { blank.source() } else { template.escape(@text) }
+}
+
+// The labeled values are found by the code that will later read them.
+pub fn cut(message: Message, labels: Notice) -> List<Piece> {
+  var pieces = List<Piece>(), at: Size = 0
+  while at < message.tokens.size {
+    (piece, end) = piece_at(message, labels, at)
+    pieces.push(piece)
+    at = end
+  }
+
+  insist_if_only_one(edit pieces, :amount)
+  insist_if_only_one(edit pieces, :fee)
+  pieces
+}
+
+// If just one piece could be this value, no other example may show it to be something else.
+fn insist_if_only_one(edit pieces: List<Piece>, blank: Blank) {
+  if pieces.count(piece => piece.blanks.has(blank)) != 1 { return }
+  for edit piece in pieces {
+    if piece.blanks.has(blank) {
+      piece.key = none
+      piece.blanks.retain(is_labeled)
+    }
+  }
+}
+
+// Returns the piece that begins at a token, and the token after it.
+fn piece_at(message: Message, labels: Notice, at: Size) -> (Piece, Size) {
+  all = message.tokens
+  detail = longest_detail(message, labels, at)
+  if reference_end(all, labels, at) is some(end) and end >= (detail?.end else 0) {
+    return (Piece { ..join(all[at..end], [:reference]), key: none }, end)
+  }
+
+  if detail is some(found) {
+    return (join(all[at..found.end], [:detail(found.detail)]), found.end)
+  }
+
+  (join(all[at..at + 1], blanks_for_token(all, labels, at)), at + 1)
+}
+
+fn join(run: [Token], take blanks: List<Blank>) -> Piece {
+  var text = ""
+  for at, token in run {
+    text.add(if at > 0 and token.is_spaced { " {token.text}" } else { token.text })
+  }
+
+  Piece {
+    text,
+    is_spaced: run[0].is_spaced,
+    is_word: blanks.is_empty() and run[0].kind == :word,
+    key: run.map(token => token.key).join(" "),
+    blanks,
+  }
+}
+
+fn reference_end(all: [Token], labels: Notice, at: Size) -> Size? {
+  // This spares a long run of hyphenated parts from being read again at each of them.
+  if not labels.reference.starts_with(all[at].text) { return none }
+  found = try values.reference_at(all, at)
+  if found.text == labels.reference { found.end } else { none }
+}
+
+fn blanks_for_token(all: [Token], labels: Notice, at: Size) -> List<Blank> {
+  var blanks = List<Blank>()
+  if all[at].kind != :number { return blanks }
+
+  // The fee comes first. If a number could be either, and only some examples have it, the amount
+  // is the one that they all have.
+  if values.pesos_at(all, at) is some(pesos) {
+    if labels.fee == pesos { blanks.push(:fee) }
+    if labels.amount == pesos { blanks.push(:amount) }
+  }
+
+  blanks.push(:detail(:number))
+  if details.code_at(all, at) is some(code) and code.token_count == 1 {
+    blanks.push(:detail(:code(code.size)))
+  }
+
+  blanks
+}
+
+data Span { detail: Detail, end: Size }
+
+fn longest_detail(message: Message, labels: Notice, at: Size) -> Span? {
+  var candidates: List<Detail> = [:name, :date, :time]
+  if details.code_at(message.tokens, at) is some(code) {
+    if is_mixed_code(message.tokens[at..at + code.token_count]) {
+      candidates.push(:code(code.size))
+    }
+  }
+
+  candidates
+    .flat_map(detail => message.ends_of(detail, at).map(end => Span { detail, end }))
+    .filter(span => not hides_label(message.tokens, labels, at, span))
+    .max_by(span => span.end)
+}
+
+const currency_words: List<Text> = ["p", "php", "peso", "pesos", "piso"]
+
+// Whether a word has both letters and digits, and isn't a sum such as "P500".
+fn is_mixed_code(word: [Token]) -> Bool {
+  word.size > 2 or (word.size == 2 and not word.any(token => currency_words.has(token.key)))
+}
+
+// "May 15" is usually a date, but in "May 15 pesos na bayad" it's how Filipino gives a fee.
+fn hides_label(all: [Token], labels: Notice, start: Size, span: Span) -> Bool {
+  for at in start..span.end {
+    // A reference may look like part of a date, but it's never part of a code by chance.
+    if span.detail is :code(_) and reference_end(all, labels, at) is not none { return true }
+    if is_only_mention(all, at, labels.amount) or is_only_mention(all, at, labels.fee) {
+      return true
+    }
+  }
+
+  false
+}
+
+// A zero doesn't count, since a message may say "free" in its place.
+fn is_only_mention(all: [Token], at: Size, label: Pesos?) -> Bool {
+  pesos = label else return false
+  if pesos == 0 or values.pesos_at(all, at) != pesos { return false }
+  for other in 0..all.size {
+    if other != at and values.pesos_at(all, other) == pesos { return false }
+  }
+
+  true
+}
