@@ -1,0 +1,197 @@
+// Lines up examples, to find what they share and where their wording differs.
+
+import ../reading/template { Blank }
+import ./pieces { Piece }
+
+pub type Phrase = List<Piece>
+
+pub type Part =
+  | shared(Piece)
+  // The different phrases that the examples have here. One may be empty.
+  | choice(List<Phrase>)
+
+// A piece that every example has, and its position in each of them.
+data Column { piece: Piece, positions: List<Size> }
+
+// Returns none if the examples are too unlike each other to be one sentence.
+pub fn align(examples: [Phrase]) -> List<Part>? {
+  require not examples.is_empty()
+
+  columns = shared_columns(examples)
+  if not share_half_their_words(examples, columns) { return none }
+
+  parts = fill_gaps(examples, without_weak_links(examples, columns))
+  if keeps_values_in_context(examples, parts) { parts } else { none }
+}
+
+// Returns a piece that covers both, if there is one.
+fn unify(a: Piece, b: Piece) -> Piece? {
+  if match_score(a, b) == 0 { return none }
+  key = if a.key == b.key { a.key } else { none }
+  Piece { ..a, key, blanks: a.blanks.filter(blank => b.blanks.has(blank)) }
+}
+
+// Lining up the labeled values matters most, and lining up punctuation least.
+fn match_score(a: Piece, b: Piece) -> u32 {
+  if a.blanks.first_where(blank => b.blanks.has(blank)) is some(blank) {
+    return if pieces.is_labeled(blank) { 100 } else { 2 }
+  }
+
+  if a.key is none or a.key != b.key { 0 } else if a.is_word { 2 } else { 1 }
+}
+
+fn shared_columns(examples: [Phrase]) -> List<Column> {
+  var columns = List<Column>()
+  for at, piece in examples[0] { columns.push(Column { piece, positions: [at] }) }
+  for example in examples[1..] { columns = narrow(columns, example) }
+  columns
+}
+
+// Keeps the columns that line up with one more example, by a weighted longest common subsequence.
+fn narrow(columns: [Column], example: [Piece]) -> List<Column> {
+  // best[i][j] is the highest score for columns[i..] and example[j..].
+  var best = List.filled(columns.size + 1, List.filled(example.size + 1, u32(0)))
+  for i in reverse 0..columns.size {
+    for j in reverse 0..example.size {
+      paired = match_score(columns[i].piece, example[j]) + best[i + 1][j + 1]
+      best[i][j] = max(paired, max(best[i + 1][j], best[i][j + 1]))
+    }
+  }
+
+  var kept = List<Column>(), i: Size = 0, j: Size = 0
+  while i < columns.size and j < example.size {
+    is_best = best[i][j] == match_score(columns[i].piece, example[j]) + best[i + 1][j + 1]
+    if is_best and unify(columns[i].piece, example[j]) is some(piece) {
+      kept.push(Column { piece, positions: columns[i].positions + [j] })
+      i += 1
+      j += 1
+    } else if best[i][j] == best[i + 1][j] {
+      i += 1
+    } else {
+      j += 1
+    }
+  }
+
+  kept
+}
+
+// This keeps an English notice and a Filipino one from being mixed word by word.
+fn share_half_their_words(examples: [Phrase], columns: [Column]) -> Bool {
+  shared = columns.count(column => column.piece.is_word)
+  examples.any(example => example.count(piece => piece.is_word) <= 2 * shared)
+}
+
+// Returns the different phrases that the examples have between a column and the one before it.
+// The last gap follows the last column.
+fn phrases_at(examples: [Phrase], columns: [Column], gap: Size) -> List<Phrase> {
+  var phrases = List<Phrase>()
+  for row, example in examples {
+    start = if gap == 0 { 0 } else { columns[gap - 1].positions[row] + 1 }
+    end = if gap == columns.size { example.size } else { columns[gap].positions[row] }
+    add_phrase(edit phrases, example[start..end])
+  }
+
+  phrases
+}
+
+// Choices are made separately, so two in one clause could be combined into something that no
+// example said: "was not declined" and "was promptly paid" mustn't give "was not paid". Dropping
+// the columns between such choices joins them into one.
+fn without_weak_links(examples: [Phrase], columns: [Column]) -> List<Column> {
+  var kept = List<Column>(), run_start: Size = 0, follows_choice = false
+  for gap in 0..=columns.size {
+    is_choice = phrases_at(examples, columns, gap).any(phrase => not phrase.is_empty())
+    if not is_choice and gap < columns.size { continue }
+
+    run = columns[run_start..gap]
+    is_weak =
+      follows_choice and is_choice and not run.any(column => is_clause_edge(examples, column))
+    if not is_weak { kept.extend(run) }
+    run_start = gap
+    follows_choice = true
+  }
+
+  kept
+}
+
+// Whether a column is a blank or punctuation, or is next to punctuation in every example.
+fn is_clause_edge(examples: [Phrase], column: Column) -> Bool {
+  if column.piece.blank() is not none or is_punctuation(column.piece) { return true }
+
+  var is_first = true, is_last = true
+  for row, at in column.positions {
+    is_first = is_first and (at == 0 or is_punctuation(examples[row][at - 1]))
+    is_last = is_last and (at + 1 == examples[row].size or is_punctuation(examples[row][at + 1]))
+  }
+
+  is_first or is_last
+}
+
+fn is_punctuation(piece: Piece) -> Bool { piece.text is "." | "," | ";" | "!" | "?" }
+
+fn fill_gaps(examples: [Phrase], columns: [Column]) -> List<Part> {
+  var parts = List<Part>()
+  for gap in 0..=columns.size {
+    phrases = phrases_at(examples, columns, gap)
+    match phrases {
+      [only] => parts.append(only.map(piece => Part.shared(piece)))
+      else => parts.push(:choice(phrases))
+    }
+
+    if gap < columns.size { parts.push(:shared(columns[gap].piece)) }
+  }
+
+  parts
+}
+
+fn add_phrase(edit phrases: List<Phrase>, phrase: [Piece]) {
+  for edit known in phrases {
+    if unify_phrases(known, phrase) is some(both) {
+      known = both
+      return
+    }
+  }
+
+  phrases.push(copy phrase)
+}
+
+fn unify_phrases(a: [Piece], b: [Piece]) -> Phrase? {
+  if a.size != b.size { return none }
+  var both = List<Piece>()
+  for at, piece in a { both.push(try unify(piece, b[at])) }
+  both
+}
+
+// A value that's parted from the words that introduce it could take another value's number. So one
+// that every example has must line up, and any other must be in a phrase that has words.
+fn keeps_values_in_context(examples: [Phrase], parts: [Part]) -> Bool {
+  for blank in [Blank.reference, Blank.amount, Blank.fee] {
+    is_in_all = examples.all(example => example.any(piece => piece.blanks.has(blank)))
+    is_shared = parts.any(part => part is :shared(piece) and piece.blank() == blank)
+    if is_in_all and not is_shared { return false }
+  }
+
+  not parts.any(part => part is :choice(phrases) and phrases.any(has_bare_value))
+}
+
+fn has_bare_value(phrase: Phrase) -> Bool {
+  has_value = phrase.any(piece => piece.blanks.any(pieces.is_labeled))
+  has_value and not phrase.any(piece => piece.is_word)
+}
+
+// Returns the part as template text, with a space before it if the examples had one.
+pub fn Part.source(self) -> Text {
+  match self {
+    :shared(piece) => spaced_source(piece)
+    :choice(phrases) => {
+      written = phrases.filter(phrase => not phrase.is_empty())
+      space = if written[0][0].is_spaced { " " } else { "" }
+      inside = written.map(phrase => Text(phrase.map(spaced_source).join("").trim())).join("|")
+      if written.size < phrases.size { "{space}[{inside}]" } else { "{space}({inside})" }
+    }
+  }
+}
+
+fn spaced_source(piece: Piece) -> Text {
+  if piece.is_spaced { " {piece.source()}" } else { piece.source() }
+}

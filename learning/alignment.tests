@@ -1,0 +1,42 @@
+import ../reading/details { Message }
+import ../reading/notice { Notice }
+
+// In every example, the reference is A1, the amount is 500 and the fee is 10.
+fn aligned(texts: List<Text>) -> Text? {
+  labels = Notice { status: :paid, reference: "A1", amount: 500, fee: 10 }
+  parts = try align(texts.map(text => pieces.cut(Message.new(text, []), labels)))
+  parts.map(part => part.source()).join("")
+}
+
+expect aligned(["Ref A1: P500 paid."]) == `Ref {reference}: P{amount} paid.`
+
+expect aligned(["A1 was claimed today", "A1 WAS picked up today", "A1 was claimed today"])
+  == `{reference} was (claimed|picked up) today`
+
+expect aligned(["A1 paid PHP 500. Thanks.", "A1 paid PHP 500. Fee PHP 10. Thanks po."])
+  == `{reference} paid PHP {amount}. [Fee PHP {fee}.] Thanks [po].`
+
+test "numbers and codes become blanks only if they vary" {
+  expect aligned(["A1 till 7 trace 7F3A call 8888", "A1 till 12 trace 9021 call 8888"])
+    == `{reference} till {number} trace {code:4} call 8888`
+  expect aligned(["A1 paid.", "A1 paid. Till 7", "A1 paid. Till 8"])
+    == `{reference} paid. [Till {number}]`
+}
+
+test "another example shows that a number only happened to equal the amount" {
+  expect aligned(["A1 branch 500 paid 500", "A1 branch 12 paid 500"])
+    == `{reference} branch {number} paid {amount}`
+}
+
+test "two differences in one clause can't be mixed" {
+  expect aligned(["A1 it was not in fact declined", "A1 it was indeed in fact paid"])
+    == `{reference} it was (not in fact declined|indeed in fact paid)`
+  expect aligned(["A1 is paid. Fee PHP 10", "A1 is paid. Balance PHP 900"])
+    == `{reference} is paid. (Fee PHP {fee}|Balance PHP 900)`
+}
+
+test "examples that would make a misleading sentence aren't aligned" {
+  expect aligned(["Ref A1 was claimed today", "Nakuha na ang Ref A1"]) is none
+  expect aligned(["A1 amount PHP 500 fee PHP 10", "A1 fee PHP 10 amount PHP 500"]) is none
+  expect aligned(["A1 is paid. Chg. PHP 10", "A1 is paid. Bal. PHP 900"]) is none
+}
