@@ -1,0 +1,184 @@
+// Works out a template from labeled examples.
+//
+// Examples that mean the same and are worded alike are aligned into a sentence, and the template is
+// a choice among the sentences. Wording therefore never passes from one status to another.
+
+import ../reading/details { Message }
+import ../reading/matching
+import ../reading/notice { Notice, Status }
+import ../reading/reader { Reader }
+import ../reading/template { Blank, Template }
+import ./alignment { Phrase }
+import ./pieces
+
+pub data Example {
+  message: Text,
+  // The people and places that the message names, which become name blanks.
+  names: List<Text> = [],
+  // What the message is known to say.
+  labels: Notice,
+}
+
+pub type Field = reference | amount | fee
+
+// Examples are given by their positions.
+pub type Refusal =
+  | no_examples
+  | label_not_found(example: Size, field: Field)
+  | unclear(example: Size)
+  | contradiction(example: Size, other: Size)
+
+pub Refusal is Shown {
+  fn text(self) -> Text {
+    match self {
+      :no_examples => "there are no examples"
+      :label_not_found(example, field) => "example {example} doesn't contain its labeled {field}"
+      :unclear(example) =>
+        "example {example} doesn't show which number is which, so add one like it with other values"
+      :contradiction(example, other) =>
+        "a template for example {example} would contradict the labels of example {other}"
+    }
+  }
+}
+
+// What a sentence says by its wording alone.
+data Meaning { status: Status, is_free: Bool }
+
+data Prepared { index: Size, message: Message, labels: Notice, pieces: Phrase, meaning: Meaning }
+
+data Sentence {
+  meaning: Meaning,
+  // The positions of the examples that it was made from.
+  members: List<Size>,
+  // The template text of each of its parts.
+  parts: List<Text>,
+}
+
+export fn propose(examples: [Example]) -> Text fails Refusal {
+  claim if succeeds { extracts_labels(result, examples) }
+
+  source = write(find_sentences(examples))
+  if not extracts_labels(source, examples) { panic("each sentence was tried on every example") }
+  source
+}
+
+// Whether the template, read as the service will read it, gives each example's labels and no other.
+fn extracts_labels(source: Text, examples: [Example]) -> Bool {
+  proposed = Reader.new([source]) catch _ { return false }
+  examples.all(example => {
+    proposed.read(example.message, example.names) is :matched(reading)
+      and reading.notice == example.labels
+  })
+}
+
+fn find_sentences(examples: [Example]) -> List<Sentence> {
+  if examples.is_empty() { fail Refusal.no_examples }
+
+  var prepared = List<Prepared>()
+  for index, example in examples { prepared.push(prepare(index, example)) }
+
+  // An example in which a number could be several things needs a clearer one to lead the way.
+  var sentences = List<Sentence>()
+  for example in prepared {
+    if not has_doubtful_value(example) { place(edit sentences, prepared, example) }
+  }
+
+  for example in prepared {
+    if has_doubtful_value(example) { place(edit sentences, prepared, example) }
+  }
+
+  sentences
+}
+
+fn prepare(index: Size, example: Example) -> Prepared {
+  labels = example.labels
+  message = Message.new(example.message, example.names)
+  cut = pieces.cut(message, labels)
+  if not mentions(cut, :reference) { fail Refusal.label_not_found(index, :reference) }
+  if labels.amount is not none and not mentions(cut, :amount) {
+    fail Refusal.label_not_found(index, :amount)
+  }
+
+  // A fee of zero may be put in words, such as "walang bayad".
+  is_free = labels.fee == 0 and not mentions(cut, :fee)
+  if labels.fee is not none and not is_free and not mentions(cut, :fee) {
+    fail Refusal.label_not_found(index, :fee)
+  }
+
+  Prepared {
+    index,
+    message,
+    labels,
+    pieces: cut,
+    meaning: Meaning { status: labels.status, is_free },
+  }
+}
+
+fn mentions(phrase: Phrase, blank: Blank) -> Bool { phrase.any(piece => piece.blanks.has(blank)) }
+
+fn has_doubtful_value(example: Prepared) -> Bool {
+  example.pieces.any(piece => piece.blanks.size > 1 and piece.blanks.any(pieces.is_labeled))
+}
+
+// Adds the example to the first sentence that can take it safely, or else starts a new one.
+fn place(edit sentences: List<Sentence>, all: [Prepared], example: Prepared) {
+  for edit sentence in sentences {
+    if sentence.meaning != example.meaning { continue }
+    wider = sentence_of(all, sentence.members + [example.index]) else continue
+    if first_misread(wider, all) is none {
+      sentence = wider
+      return
+    }
+  }
+
+  alone = sentence_of(all, [example.index]) else fail Refusal.unclear(example.index)
+  if first_misread(alone, all) is some(other) {
+    if other == example.index { fail Refusal.unclear(other) }
+    fail Refusal.contradiction(example.index, other)
+  }
+
+  sentences.push(alone)
+}
+
+fn sentence_of(all: [Prepared], take members: List<Size>) -> Sentence? {
+  parts = try alignment.align(members.map(index => all[index].pieces))
+  Sentence { meaning: all[members[0]].meaning, members, parts: parts.map(part => part.source()) }
+}
+
+// Returns an example that the sentence reads wrongly, or was made from and can't read.
+fn first_misread(sentence: Sentence, all: [Prepared]) -> Size? {
+  parsed = Template.parse(write([sentence])) catch _ { panic("a sentence is a valid template") }
+  all.find_where(example => {
+    notices = matching.attempt(parsed.steps, example.message).notices
+    if notices.is_empty() {
+      sentence.members.has(example.index)
+    } else {
+      notices != [example.labels]
+    }
+  })
+}
+
+// Writes the sentences one to a line, apart from the start and the end that they all share.
+fn write(sentences: [Sentence]) -> Text {
+  first = sentences[0].parts
+  if sentences.size == 1 { return line(sentences[0].meaning, first) }
+
+  shortest = sentences.map(sentence => sentence.parts.size).min() else panic("there are several")
+  var start: Size = 0, end: Size = 0
+  while start < shortest and sentences.all(each => each.parts[start] == first[start]) { start += 1 }
+  while start + end < shortest
+      and sentences.all(
+        each => each.parts[each.parts.size - 1 - end] == first[first.size - 1 - end]
+      ) {
+    end += 1
+  }
+
+  lines = sentences.map(each => line(each.meaning, each.parts[start..each.parts.size - end]))
+  opening = "{first[..start].join("")} ("
+  "{opening.trim()}\n  {lines.join("\n| ")}\n){first[first.size - end..].join("")}"
+}
+
+fn line(meaning: Meaning, parts: [Text]) -> Text {
+  fee = if meaning.is_free { `{fee=0}` } else { "" }
+  Text("\{status={meaning.status}}{fee} {parts.join("").trim()}".trim())
+}

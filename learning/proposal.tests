@@ -1,0 +1,92 @@
+import ../reading/notice { Pesos }
+import ../reading/reader { Outcome }
+
+// The reference is whichever of the message's words is like "R1".
+fn example(message: Str, status: Status, amount: Pesos? = none, fee: Pesos? = none) -> Example {
+  reference = message.words().first_where(word => word.size == 2 and word[0] == 'R') else "R0"
+  Example { message, labels: Notice { status, reference, amount, fee } }
+}
+
+fn read(source: Text, message: Str) -> Outcome { Reader.new([source]).read(message, []) }
+
+test "alike examples become one sentence, which reads new messages" {
+  source = propose([
+    example("Ref R1 PHP 1,500.00 was claimed on Jan 9. Fee: PHP 15.", :paid, 1500, 15),
+    example("Ref R2 PHP 800 was picked up on 01/10/2027.", :paid, 800),
+  ])
+
+  expect source
+    == `{status=paid} Ref {reference} PHP {amount} was (claimed|picked up) on {date}. [Fee: PHP {fee}.]`
+  expect read(source, "Ref X9 PHP 20 was picked up on Feb 1. Fee: PHP 2.") is :matched(reading)
+    and reading.notice == Notice { status: :paid, reference: "X9", amount: 20, fee: 2 }
+  expect read(source, "Ref X9 PHP 20 was not picked up on Feb 1.") == :unmatched("not")
+}
+
+test "each status keeps its own wording" {
+  source = propose([
+    example("Ang R1 ay nakuha na. Salamat!", :paid),
+    example("Ang R2 ay hindi nakuha. Salamat!", :failed),
+    example("Ang R3 ay nakuha nang walang bayad. Salamat!", :paid, fee: 0),
+  ])
+
+  expect source.lines() == [
+    `Ang {reference} ay (`,
+    `  {status=paid} nakuha na`,
+    `| {status=failed} hindi nakuha`,
+    `| {status=paid}{fee=0} nakuha nang walang bayad`,
+    `). Salamat!`,
+  ]
+
+  expect read(source, "Ang R4 ay hindi nakuha na. Salamat!") is :unmatched(_)
+}
+
+test "names become blanks" {
+  named = Example { ..example("R1 paid to Ana Cruz [VIP]", :paid), names: ["Ana Cruz"] }
+  expect propose([named]) == `{status=paid} {reference} paid to {name} \[VIP\]`
+}
+
+test "a number that tells the statuses apart doesn't become a blank" {
+  source = propose([
+    example("R1 result 00", :paid),
+    example("R2 result 01", :paid),
+    example("R3 result 51", :failed),
+  ])
+
+  expect read(source, "R4 result 52") == :unmatched("52")
+}
+
+test "an amount that equals the fee needs an example in which they differ" {
+  equal = example("R1 fee 50 sent 50", :paid, 50, 50)
+  expect propose([equal]) fails :unclear(0)
+  expect propose([equal, equal]) fails :unclear(0)
+  expect propose([equal, example("R2 fee 5 sent 70", :paid, 70, 5)])
+    == `{status=paid} {reference} fee {fee} sent {amount}`
+}
+
+test "labels that contradict each other are refused" {
+  paid = example("R1 done 5", :paid, 5)
+  expect propose([paid, example("R2 done 6", :failed, 6)]) fails :contradiction(0, 1)
+  expect propose([paid, example("R2 done 6", :paid)]) fails :contradiction(0, 1)
+}
+
+expect propose([]) fails :no_examples
+
+expect propose([example(each("", "paid R01", "paid r0"), :paid)]) fails :label_not_found(
+  0,
+  :reference,
+)
+
+expect propose([example("R1 paid 5.01", :paid, each(5, 0, -5.01))]) fails :label_not_found(
+  0,
+  :amount,
+)
+
+expect propose([example("R1 paid 5", :paid, 5, 1)]) fails :label_not_found(0, :fee)
+
+test "the last check refuses a template that's wrong, ambiguous or invalid" {
+  examples = [example("R1 5", :paid, 5)]
+  expect extracts_labels(`{status=paid} {reference} {amount}`, examples)
+
+  ending = each(`{fee}`, `{number}`, `({amount}|{fee})`, `{amount} po`, `[`)
+  expect not extracts_labels(`{status=paid} {reference} ` + ending, examples)
+}
