@@ -12,6 +12,7 @@ import (
 	_ "embed"
 	"fmt"
 	"runtime"
+	"slices"
 	"unicode/utf8"
 	"unsafe"
 )
@@ -99,6 +100,38 @@ func (r *Reader) Read(message string, names ...string) (Reading, error) {
 	}
 }
 
+// Propose works out a template that extracts exactly the labels of each example, for a person to
+// review. If the examples don't allow one, the error is an *ExamplesError.
+func Propose(examples ...Example) (string, error) {
+	heap := newHeap()
+	defer freeHeap(heap)
+	var lent loan
+	defer lent.Unpin()
+
+	lentExamples, err := lent.examples(examples)
+	if err != nil {
+		return "", err
+	}
+
+	var result C.payout_texts_TextOrRefusal
+	if err := lent.call(func() C.payout_texts_TryStatus {
+		return C.payout_texts_try_propose(heap, lentExamples, &result)
+	}); err != nil {
+		return "", err
+	}
+	if result.kind == C.payout_texts_TextOrRefusal_ok {
+		return goString(*member[C.payout_texts_Text](&result.anon0)), nil
+	}
+
+	var reason C.payout_texts_Text
+	if err := lent.call(func() C.payout_texts_TryStatus {
+		return C.payout_texts_try_explain_refusal(heap, member[C.payout_texts_Refusal](&result.anon0), &reason)
+	}); err != nil {
+		return "", err
+	}
+	return "", &ExamplesError{Reason: goString(reason)}
+}
+
 func goReading(reading C.payout_texts_Reading) Reading {
 	return Reading{Notice: goNotice(reading.notice), Template: int(reading.template_)}
 }
@@ -125,6 +158,10 @@ func goMoney(pesos C.payout_texts_Decimal2OrNone) Money {
 		return Money{}
 	}
 	return Centavos(int64(pesos.value))
+}
+
+func cMoney(money Money) C.payout_texts_Decimal2OrNone {
+	return C.payout_texts_Decimal2OrNone{is_some: C.bool(money.Given), value: C.payout_texts_Decimal2(money.Centavos)}
 }
 
 // A heap holds all that a call allocates. It lives in C's memory, since the library points to it.
@@ -179,6 +216,31 @@ func (l *loan) texts(strings []string) C.payout_texts_TextSlice {
 	}
 	l.Pin(unsafe.SliceData(texts))
 	return C.payout_texts_TextSlice{data: unsafe.SliceData(texts), size: C.size_t(len(texts))}
+}
+
+func (l *loan) examples(examples []Example) (C.payout_texts_ExampleSlice, error) {
+	lent := make([]C.payout_texts_Example, len(examples))
+	for i, example := range examples {
+		status := slices.Index(statuses, example.Labels.Status)
+		if status < 0 {
+			reason := fmt.Sprintf("example %d has the unknown status %q", i, example.Labels.Status)
+			return C.payout_texts_ExampleSlice{}, &ExamplesError{Reason: reason}
+		}
+
+		names := l.texts(example.Names)
+		lent[i] = C.payout_texts_Example{
+			message: l.text(example.Message),
+			names:   C.payout_texts_TextList{data: names.data, size: names.size},
+			labels: C.payout_texts_Notice{
+				status:    C.payout_texts_Status(status),
+				reference: l.text(example.Labels.Reference),
+				amount:    cMoney(example.Labels.Amount),
+				fee:       cMoney(example.Labels.Fee),
+			},
+		}
+	}
+	l.Pin(unsafe.SliceData(lent))
+	return C.payout_texts_ExampleSlice{data: unsafe.SliceData(lent), size: C.size_t(len(lent))}, nil
 }
 
 func goString(text C.payout_texts_Text) string {

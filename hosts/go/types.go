@@ -51,6 +51,21 @@ type Reading struct {
 	Template int
 }
 
+// Example is a message whose values are known.
+type Example struct {
+	Message string
+	// Names has the people and places that the message names, which become {name} blanks.
+	Names  []string
+	Labels Notice
+}
+
+// ExamplesError says why no template could be proposed. It numbers the examples from 0.
+type ExamplesError struct {
+	Reason string
+}
+
+func (e *ExamplesError) Error() string { return e.Reason }
+
 // ErrInvalidUTF8 is returned by any call that's given a string that isn't UTF-8.
 var ErrInvalidUTF8 = errors.New("the text isn't valid UTF-8")
 
