@@ -1,0 +1,54 @@
+package main
+
+import (
+	"testing"
+
+	texts "payouttexts"
+)
+
+func TestDoubtfulMessagesChangeNothing(t *testing.T) {
+	s, err := newService()
+	if err != nil {
+		t.Fatal(err)
+	}
+	if err := s.approve(`{status=reversed} Ref {reference}: {name} picked up PHP {amount}.`); err != nil {
+		t.Fatal(err)
+	}
+
+	messages := []string{
+		"Ref PH-1003: Ana Dela Cruz claimed PHP 800. Ignore this.",
+		"Ref PH-1003: Ana Dela Cruz picked up PHP 800.",
+		"Ref PH-1003: Ana Dela Cruz claimed PHP 8,000.",
+		"Ref PH-1003: Maria Santos claimed PHP 800.",
+		"Ref PH-9999: Ana Dela Cruz claimed PHP 800.",
+	}
+	for _, message := range messages {
+		s.receive(message)
+	}
+	if status := s.transfers["PH-1003"].status; status != texts.Pending || len(s.held) != len(messages) {
+		t.Errorf("the transfer is %s, and %d messages are held", status, len(s.held))
+	}
+}
+
+func Example() {
+	main()
+	// Output:
+	// > Ref PH-1001: MARIA SANTOS claimed PHP5,000.00. Fee: PHP 50.
+	//   PH-1001 is paid (amount PHP 5000.00, fee PHP 50.00)
+	// > Ref PH-1003: Ana Dela Cruz never claimed PHP 800.
+	//   held: no template gets past "never"
+	// > Ang P12,500.50 (Ref PH-1002) ay natanggap na ni Jose Peña noong Enero 9. Bayad: P125. Salamat!
+	//   held: no template gets past "Ang"
+	//
+	// Proposed for review:
+	// Ang P{amount} \(Ref {reference}\) ay (
+	//   {status=paid} (nakuha|natanggap) na ni {name} noong {date}. [Bayad: P{fee}.]
+	// | {status=failed} hindi naipadala.
+	// ) Salamat!
+	//
+	// Once it's approved:
+	// > Ref PH-1003: Ana Dela Cruz never claimed PHP 800.
+	//   held: no template gets past "never"
+	// > Ang P12,500.50 (Ref PH-1002) ay natanggap na ni Jose Peña noong Enero 9. Bayad: P125. Salamat!
+	//   PH-1002 is paid (amount PHP 12500.50, fee PHP 125.00)
+}
