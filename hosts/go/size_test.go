@@ -1,0 +1,78 @@
+package payouttexts
+
+// These try far more than a partner would send, to catch work that grows out of proportion.
+
+import (
+	"errors"
+	"fmt"
+	"strings"
+	"testing"
+)
+
+// word returns a different run of letters for each number.
+func word(n int) string {
+	return strings.Map(func(digit rune) rune { return digit - '0' + 'a' }, fmt.Sprint(n))
+}
+
+func TestMegabyteMessages(t *testing.T) {
+	reader := mustReader(t, pickup, `{status=paid} [{date}] [{time}] [{code:8}] [{amount}] {reference} paid`)
+	for _, unit := range []string{"1-", "9", "1,", "a1", "Ana ", "ñ", "❌", " "} {
+		for _, opening := range []string{"", "Ref ", "Ref 7: Ana claimed PHP "} {
+			_, err := reader.Read(opening+strings.Repeat(unit, 1<<20/len(unit)), "Ana")
+			if unmatched := new(UnmatchedError); !errors.As(err, &unmatched) {
+				t.Errorf("%q and then %q: got %v", opening, unit, err)
+			}
+		}
+	}
+}
+
+// crowded returns a reader whose last template is pickup, and names whose last is Ana.
+func crowded(t testing.TB, templateCount, nameCount int) (*Reader, []string) {
+	var templates, names []string
+	for i := range templateCount - 1 {
+		templates = append(templates, strings.Replace(pickup, "claimed", word(i), 1))
+	}
+	for i := range nameCount - 1 {
+		names = append(names, "Maria Dela "+word(i))
+	}
+	return mustReader(t, append(templates, pickup)...), append(names, "Ana")
+}
+
+func TestManyTemplatesAndNames(t *testing.T) {
+	reader, names := crowded(t, 1000, 100_000)
+	reading, err := reader.Read("Ref 7: Ana claimed PHP 5.", names...)
+	expectEqual(t, err, nil)
+	expectEqual(t, reading.Template, 999)
+}
+
+func TestManyExamples(t *testing.T) {
+	var examples []Example
+	for i := range 300 {
+		reference := fmt.Sprint("PH-", i)
+		message := fmt.Sprintf("Ref %s: your transfer of PHP %d was %s at our branch today. Thank you.", reference, 100+i, word(i))
+		examples = append(examples, Example{Message: message, Labels: Notice{statuses[i%2], reference, Centavos(int64(100+i) * 100), Money{}}})
+	}
+	_, err := Propose(examples...)
+	expectEqual(t, err, nil)
+}
+
+func TestLongExamples(t *testing.T) {
+	labels := Notice{Status: Paid, Reference: "A1"}
+	footer := strings.Repeat(" Terms apply.", 1000)
+	template, err := Propose(Example{Message: "A1 paid." + footer, Labels: labels}, Example{Message: "A1 sent." + footer, Labels: labels})
+	expectEqual(t, err, nil)
+	expectEqual(t, template, "{status=paid} {reference} (paid|sent)."+footer)
+}
+
+func BenchmarkRead(b *testing.B) {
+	for _, size := range [][2]int{{20, 1}, {20, 10_000}} {
+		b.Run(fmt.Sprintf("%d templates, %d names", size[0], size[1]), func(b *testing.B) {
+			reader, names := crowded(b, size[0], size[1])
+			for b.Loop() {
+				if _, err := reader.Read("Ref PH-1001: Ana claimed PHP 5,000.00. Fee: PHP 50.", names...); err != nil {
+					b.Fatal(err)
+				}
+			}
+		})
+	}
+}
