@@ -87,9 +87,9 @@ fn join(run: [Token], take blanks: List<Blank>) -> Piece {
 }
 
 fn reference_end(all: [Token], labels: Notice, at: Size) -> Size? {
-  // This spares a long run of hyphenated parts from being read again at each of them.
-  if not labels.reference.starts_with(all[at].text) { return none }
-  found = try values.reference_at(all, at)
+  // Two tokens past the label's length are enough to see that a reference is too long. Looking no
+  // further spares a long run of hyphenated parts from being read again at each of them.
+  found = try values.reference_at(all.first_items(at + labels.reference.size + 2), at)
   if found.text == labels.reference { found.end } else { none }
 }
 

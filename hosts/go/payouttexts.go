@@ -164,10 +164,14 @@ func cMoney(money Money) C.payout_texts_Decimal2OrNone {
 	return C.payout_texts_Decimal2OrNone{is_some: C.bool(money.Given), value: C.payout_texts_Decimal2(money.Centavos)}
 }
 
+// MaxCallMemory is how many bytes one call may use before it fails with ErrOutOfMemory, so that
+// a huge input can't take the service down. Zero means no limit. Set it before making any calls.
+var MaxCallMemory uint = 1 << 30
+
 // A heap holds all that a call allocates. It lives in C's memory, since the library points to it.
 func newHeap() *C.payout_texts_Heap {
 	heap := (*C.payout_texts_Heap)(C.malloc(C.sizeof_payout_texts_Heap))
-	*heap = C.payout_texts_Heap{}
+	*heap = C.payout_texts_Heap{limit: C.size_t(MaxCallMemory)}
 	return heap
 }
 
@@ -188,13 +192,16 @@ func (l *loan) call(export func() C.payout_texts_TryStatus) error {
 	runtime.LockOSThread()
 	defer runtime.UnlockOSThread()
 
-	if export() == C.payout_texts_RETURNED {
+	switch status := export(); {
+	case status == C.payout_texts_RETURNED:
 		return nil
-	}
-	if l.hasInvalidUTF8 {
+	case status == C.payout_texts_OUT_OF_MEMORY:
+		return ErrOutOfMemory
+	case l.hasInvalidUTF8:
 		return ErrInvalidUTF8
+	default:
+		return fmt.Errorf("payout texts: %s", C.GoString(C.payout_texts_stopped()))
 	}
-	return fmt.Errorf("payout texts: %s", C.GoString(C.payout_texts_stopped()))
 }
 
 func (l *loan) text(s string) C.payout_texts_Text {

@@ -64,6 +64,28 @@ func TestLongExamples(t *testing.T) {
 	expectEqual(t, template, "{status=paid} {reference} (paid|sent)."+footer)
 }
 
+func TestMegabyteExample(t *testing.T) {
+	_, err := Propose(Example{Message: "1 " + strings.Repeat("1-", 1<<19) + "2", Labels: Notice{Status: Paid, Reference: "1"}})
+	expectEqual(t, err, nil)
+}
+
+func TestRunningOutOfMemoryEndsOnlyTheCall(t *testing.T) {
+	reader := mustReader(t, pickup)
+	defer func(limit uint) { MaxCallMemory = limit }(MaxCallMemory)
+	MaxCallMemory = 20 << 20
+
+	_, err := reader.Read(strings.Repeat("!", 1<<20))
+	expectEqual(t, err, ErrOutOfMemory)
+
+	// Aligning two examples takes memory in proportion to the product of their lengths.
+	long := Example{Message: "A1" + strings.Repeat(" po", 5000), Labels: Notice{Status: Paid, Reference: "A1"}}
+	_, err = Propose(long, long)
+	expectEqual(t, err, ErrOutOfMemory)
+
+	_, err = reader.Read("Ref 7: Ana claimed PHP 5.", "Ana")
+	expectEqual(t, err, nil)
+}
+
 func BenchmarkRead(b *testing.B) {
 	for _, size := range [][2]int{{20, 1}, {20, 10_000}} {
 		b.Run(fmt.Sprintf("%d templates, %d names", size[0], size[1]), func(b *testing.B) {

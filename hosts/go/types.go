@@ -69,6 +69,9 @@ func (e *ExamplesError) Error() string { return e.Reason }
 // ErrInvalidUTF8 is returned by any call that's given a string that isn't UTF-8.
 var ErrInvalidUTF8 = errors.New("the text isn't valid UTF-8")
 
+// ErrOutOfMemory is returned by any call that can't get the memory that it needs.
+var ErrOutOfMemory = errors.New("the call ran out of memory, or needs more than MaxCallMemory")
+
 // TemplateError says which template is invalid, and why.
 type TemplateError struct {
 	Index  int
