@@ -149,7 +149,7 @@ fn sentence_of(all: [Prepared], take members: List<Size>) -> Sentence? {
 fn first_misread(sentence: Sentence, all: [Prepared]) -> Size? {
   parsed = Template.parse(write([sentence])) catch _ { panic("a sentence is a valid template") }
   all.find_where(example => {
-    notices = matching.attempt(parsed.steps, example.message).notices
+    notices = matching.attempt(parsed, example.message).notices
     if notices.is_empty() {
       sentence.members.has(example.index)
     } else {

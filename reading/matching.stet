@@ -1,8 +1,10 @@
 // Finds every way in which a template could have produced a message.
 
+part meaning
+
 import ./details { Message }
 import ./notice { Notice, Pesos, Status }
-import ./template { Blank, Step }
+import ./template { Blank, Template }
 import ./values
 
 // What one way of matching has read so far.
@@ -23,32 +25,59 @@ pub data Attempt {
   progress: Size,
 }
 
-pub fn attempt(steps: [Step], message: Message) -> Attempt {
-  cursors = explore(steps, message)
+pub fn attempt(template: Template, message: Message) -> Attempt {
+  claim every notice: Notice {
+    result.notices.has(notice) == can_say(template, message, notice)
+  }
+
+  cursors = explore(template, message)
   Attempt {
-    notices: cursors.filter_map(cursor => finish(steps, message, cursor)),
+    notices: cursors.filter_map(cursor => finish(template, message, cursor)),
     progress: cursors.map(cursor => cursor.token).max() else panic("the first cursor is there"),
   }
 }
 
 // Ways that arrive at the same cursor are followed only once from there. Otherwise each optional
 // phrase could double the work.
-fn explore(steps: [Step], message: Message) -> List<Cursor> {
+fn explore(template: Template, message: Message) -> List<Cursor> {
+  claim every cursor in result { is_reachable(template, message, cursor) }
+  claim every cursor: Cursor {
+    if is_reachable(template, message, cursor) { result.has(cursor) }
+  }
+
   var cursors: List<Cursor> = [Cursor {}], seen = Set<Cursor>(), done: Size = 0
   while done < cursors.size {
-    for next in moves(steps, message, cursors[done]) {
+    invariant done <= cursors.size and cursors.has(Cursor {})
+    invariant every cursor in seen { cursors.has(cursor) }
+    invariant every cursor in cursors { is_reachable(template, message, cursor) }
+    invariant includes_moves(template, message, cursors[..done], cursors)
+
+    nexts = moves(template, message, cursors[done])
+    spec before = cursors
+    for at, next in nexts {
+      invariant before.is_prefix_of(cursors)
+      invariant every cursor in seen { cursors.has(cursor) }
+      invariant every cursor in cursors { is_reachable(template, message, cursor) }
+      invariant every cursor in nexts[..at] { cursors.has(cursor) }
+
       if seen.add(next) { cursors.push(next) }
     }
 
     done += 1
   }
 
+  prove every cursor: Cursor {
+    if is_reachable(template, message, cursor) { cursors.has(cursor) }
+  } by {
+    nothing_is_missed(template, message, cursors, cursor)
+  }
+
   cursors
 }
 
 // A match is complete only when both the template and the message are used up.
-fn finish(steps: [Step], message: Message, cursor: Cursor) -> Notice? {
-  if cursor.step != steps.size or cursor.token != message.tokens.size { return none }
+fn finish(template: Template, message: Message, cursor: Cursor) -> Notice? {
+  if cursor.step != template.steps.size or cursor.token != message.tokens.size { return none }
   facts = cursor.facts
   Notice {
     status: facts.status else panic("every way through a template has a status"),
@@ -59,8 +88,10 @@ fn finish(steps: [Step], message: Message, cursor: Cursor) -> Notice? {
 }
 
 // Returns the cursors that are one step on from this one.
-fn moves(steps: [Step], message: Message, cursor: Cursor) -> List<Cursor> {
-  step = steps.get(cursor.step) else return []
+fn moves(template: Template, message: Message, cursor: Cursor) -> List<Cursor> {
+  claim every to: Cursor { result.has(to) == is_move(template, message, cursor, to) }
+
+  step = template.steps.get(cursor.step) else return []
   next = Cursor { ..cursor, step: cursor.step + 1 }
   match step {
     :branch(targets) => targets.map(target => Cursor { ..cursor, step: target })
@@ -95,6 +126,11 @@ fn fill(blank: Blank, message: Message, cursor: Cursor) -> List<Cursor> {
 
 // A message may repeat a value, but a way of matching ends here if the two differ.
 fn record(cursor: Cursor, found: Facts, end: Size) -> List<Cursor> {
+  claim every to: Cursor {
+    result.has(to)
+      == (to.step == cursor.step and to.token == end and learns(cursor.facts, found, to.facts))
+  }
+
   known = cursor.facts
   agrees = can_agree(known.status, found.status)
     and can_agree(known.reference, found.reference)

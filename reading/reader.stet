@@ -37,7 +37,7 @@ export fn Reader.read(self, text: Str, names: [Text]) -> Outcome {
   message = Message.new(text, names)
   var readings = List<Reading>(), progress: Size = 0
   for index, template in @templates {
-    attempt = matching.attempt(template.steps, message)
+    attempt = matching.attempt(template, message)
     progress = max(progress, attempt.progress)
     for notice in attempt.notices {
       is_new = not readings.any(reading => reading.notice == notice)

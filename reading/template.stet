@@ -17,6 +17,11 @@ pub type Step =
   | branch(List<Size>)
 
 pub type Template { pub readonly steps: List<Step> }
+  where every at, step in steps {
+    if step is :branch(targets) {
+      every target in targets { target > at }
+    }
+  }
 
 // A number here is a position in the template, in bytes.
 pub type SyntaxError =
