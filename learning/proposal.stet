@@ -55,7 +55,12 @@ data Sentence {
 }
 
 export fn propose(examples: [Example]) -> Text fails Refusal {
-  claim if succeeds { extracts_labels(result, examples) }
+  claim if succeeds {
+    every example in examples {
+      Reader.new([result]).read(example.message, example.names) is :matched(reading)
+        and reading.notice == example.labels
+    }
+  }
 
   source = write(find_sentences(examples))
   if not extracts_labels(source, examples) { panic("each sentence was tried on every example") }

@@ -34,12 +34,37 @@ export fn Reader.new(templates: [Text]) -> Reader fails InvalidTemplate {
 
 // `names` has the people and places that a name blank may take.
 export fn Reader.read(self, text: Str, names: [Text]) -> Outcome {
+  claim match result {
+    :matched(reading) => are_all_readings([reading], @templates, Message.new(text, names))
+    :ambiguous(readings) =>
+      readings.size >= 2 and are_all_readings(readings, @templates, Message.new(text, names))
+    :unmatched(_) => are_all_readings([], @templates, Message.new(text, names))
+  }
+
+  // No transfer is settled by a message that any template could take to mean something else.
+  claim if result is :matched(reading) {
+    every template in @templates {
+      every other: Notice {
+        if matching.can_say(template, Message.new(text, names), other) { other == reading.notice }
+      }
+    }
+  }
+
   message = Message.new(text, names)
   var readings = List<Reading>(), progress: Size = 0
   for index, template in @templates {
+    invariant are_true_readings(readings, @templates, message)
+    invariant misses_none(readings, @templates[..index], message)
+
     attempt = matching.attempt(template, message)
     progress = max(progress, attempt.progress)
-    for notice in attempt.notices {
+    for at, notice in attempt.notices {
+      invariant are_true_readings(readings, @templates, message)
+      invariant misses_none(readings, @templates[..index], message)
+      invariant every done in attempt.notices[..at] {
+        readings.any(reading => reading.notice == done)
+      }
+
       is_new = not readings.any(reading => reading.notice == notice)
       if is_new { readings.push(Reading { notice, template: index }) }
     }
@@ -49,5 +74,28 @@ export fn Reader.read(self, text: Str, names: [Text]) -> Outcome {
     [] => :unmatched(message.tokens.get(progress)?.text else "")
     [only] => :matched(only)
     else => :ambiguous(readings)
+  }
+}
+
+spec fn are_all_readings(readings: [Reading], templates: [Template], message: Message) -> Bool {
+  are_true_readings(readings, templates, message) and misses_none(readings, templates, message)
+}
+
+// Each reading comes from the template that it names, and no two have the same values.
+spec fn are_true_readings(readings: [Reading], templates: [Template], message: Message) -> Bool {
+  every at, reading in readings {
+    reading.template < templates.size
+      and matching.can_say(templates[reading.template], message, reading.notice)
+      and every earlier in 0..at { readings[earlier].notice != reading.notice }
+  }
+}
+
+spec fn misses_none(readings: [Reading], templates: [Template], message: Message) -> Bool {
+  every template in templates {
+    every notice: Notice {
+      if matching.can_say(template, message, notice) {
+        readings.any(reading => reading.notice == notice)
+      }
+    }
   }
 }
