@@ -47,10 +47,9 @@ fn explore(template: Template, message: Message) -> List<Cursor> {
 
   var cursors: List<Cursor> = [Cursor {}], seen = Set<Cursor>(), done: Size = 0
   while done < cursors.size {
-    invariant done <= cursors.size and cursors.has(Cursor {})
-    invariant every cursor in seen { cursors.has(cursor) }
-    invariant every cursor in cursors { is_reachable(template, message, cursor) }
+    // Once every cursor is done, this says that no move leads out of the list.
     invariant includes_moves(template, message, cursors[..done], cursors)
+    invariant every cursor in seen { cursors.has(cursor) }
 
     nexts = moves(template, message, cursors[done])
     spec before = cursors

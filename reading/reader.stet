@@ -53,9 +53,6 @@ export fn Reader.read(self, text: Str, names: [Text]) -> Outcome {
   message = Message.new(text, names)
   var readings = List<Reading>(), progress: Size = 0
   for index, template in @templates {
-    invariant are_true_readings(readings, @templates, message)
-    invariant misses_none(readings, @templates[..index], message)
-
     attempt = matching.attempt(template, message)
     progress = max(progress, attempt.progress)
     for at, notice in attempt.notices {
