@@ -83,13 +83,18 @@ fn find_sentences(examples: [Example]) -> List<Sentence> {
   for index, example in examples { prepared.push(prepare(index, example)) }
 
   // An example in which a number could be several things needs a clearer one to lead the way.
+  order = prepared.sorted_by(has_doubtful_value).map(example => example.index)
   var sentences = List<Sentence>()
-  for example in prepared {
-    if not has_doubtful_value(example) { place(edit sentences, prepared, example) }
-  }
+  for index in order {
+    place(edit sentences, prepared, prepared[index]) catch refusal {
+      if prepared[index].labels.fee != 0 { fail refusal }
 
-  for example in prepared {
-    if has_doubtful_value(example) { place(edit sentences, prepared, example) }
+      // The zero that was taken for the fee may be some other number.
+      prepared[index].pieces =
+        pieces.cut(prepared[index].message, Notice { ..prepared[index].labels, fee: none })
+      prepared[index].meaning.is_free = true
+      place(edit sentences, prepared, prepared[index])
+    }
   }
 
   sentences

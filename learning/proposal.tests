@@ -63,6 +63,15 @@ test "an amount that equals the fee needs an example in which they differ" {
     == `{status=paid} {reference} fee {fee} sent {amount}`
 }
 
+test "a zero isn't the fee if another example shows that it's something else" {
+  source = propose([
+    example("R1 paid free of charge. 0 items pending.", :paid, fee: 0),
+    example("R2 paid free of charge. 3 items pending.", :paid, fee: 0),
+  ])
+
+  expect source == `{status=paid}{fee=0} {reference} paid free of charge. {number} items pending.`
+}
+
 test "labels that contradict each other are refused" {
   paid = example("R1 done 5", :paid, 5)
   expect propose([paid, example("R2 done 6", :failed, 6)]) fails :contradiction(0, 1)
