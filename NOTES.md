@@ -13,3 +13,24 @@
 4. A proposed template extracts exactly the labeled values from every example that it was made from.
 5. A proposed template accepts no wording for a status unless an example with that status had it.
 6. No message, template or example brings down the Go service.
+
+## Other rules
+- A reference keeps its case, and a label has to match it exactly. It can't contain a space or a slash.
+- A reference takes every part that's joined to it by a hyphen. So "A1-VOID" is returned whole, and the service finds no such transfer.
+- A reference may follow letters with no space, as in "Ref12345", but otherwise starts and ends with a word.
+- These aren't sums of money: "1.500", "1,50", "0500", " -500", " .50", and any that overflows 64 bits of centavos.
+- If a way of matching gives two different statuses, references, amounts or fees, it isn't a match.
+- A missing fee and a fee of zero are different values, so they can make a message ambiguous.
+- If several templates give the same reading, it names the first.
+- Curly quotes match straight ones, and the two encodings of "ñ" match each other. "n" doesn't match "ñ".
+- Brackets hold whole words, so `un[paid]` doesn't match "unpaid".
+- Parentheses with no `|` in them are refused, since their author probably meant them as wording.
+- Dates and times are recognized by their shape, and aren't checked against a calendar.
+- The names that the caller passes are trusted. If "Juan Not" is one, `{name}` takes both words.
+- One example is enough for a proposal.
+- In a proposal, dates, times and given names always become blanks. Other numbers and codes do only where examples differ, and only if no example is then misread.
+- A number that equals the labeled amount or fee is taken to be that value, unless another example shows that it isn't.
+- Examples share a sentence only if they have the same status, have their values in the same order, and share half of the shortest one's words. Two differences in one clause become a single choice.
+- A fee that's labeled zero needn't appear in the example. Its sentence then gets `{fee=0}`.
+- If an example's amount equals its fee, it's refused unless a similar example tells them apart.
+- Text that isn't UTF-8 is refused, and not repaired.
