@@ -87,4 +87,4 @@ When you review a proposal, look hardest at each `{number}` and `{code:N}`, in c
 - That sound examples get a proposal, that it reads later messages rightly, and that no status gets another's wording.
 - The Go package, including that bad input or a lack of memory ends only that call. A call may use 1 GiB, unless you change `MaxCallMemory`.
 
-With 20 templates, reading a message takes about 10 µs, plus 4 ms for every 10,000 names. A proposal from 300 examples takes under a second, and the time grows with the square of their number.
+With 20 templates, reading a message takes about 10 µs, plus 4 ms for every 10,000 names. Proposing is meant for a few examples: 300 that all differ take 1.5 s, and 1,000 take 45 s.
