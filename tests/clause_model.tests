@@ -1,0 +1,138 @@
+// Draws examples that differ here and there, writes out every way through their template, and looks
+// for each of its clauses among the examples.
+
+import ../learning/proposal { Example }
+import ../reading/notice { Notice, Pesos, Status }
+import ../reading/reader { Reader }
+import ../reading/template { Blank, Step, Template }
+import ../reading/tokens
+
+// A # is a digit that differs from one notice to the next. Only five of these end a clause, though
+// several others have the same marks inside them.
+table Word    | pattern: Str   | blank: Blank?     | ends_clause: Bool {
+  paid        | "paid"         | none              | false
+  hindi       | "hindi"        | none              | false
+  held        | "held"         | none              | false
+  colon       | ":"            | none              | false
+  reference   | "PH-#"         | :reference        | false
+  amount      | "1,50#.50"     | :amount           | false
+  fee         | "10#"          | :fee              | false
+  person      | "Sy, Luz Jr."  | :detail(:name)    | false
+  date        | "Jan. #, 2027" | :detail(:date)    | false
+  time        | "3:1# PM"      | :detail(:time)    | false
+  number      | "9,00#"        | :detail(:number)  | false
+  code        | "7F#A"         | :detail(:code(4)) | false
+  period      | "."            | none              | true
+  comma       | ","            | none              | true
+  semicolon   | ";"            | none              | true
+  exclamation | "!"            | none              | true
+  question    | "?"            | none              | true
+}
+
+fn Word.written(self, digit: Int) -> Text { @pattern.replace("#", "{digit}") }
+
+data Sample { status: Status, words: List<Word>, digit: Int }
+
+fn Sample.example(self) -> Example {
+  Example {
+    message: @words.map(word => word.written(@digit)).join(" "),
+    names: [Word.person.written(@digit)],
+    labels: Notice {
+      status: @status,
+      reference: Word.reference.written(@digit),
+      amount: if @words.has(:amount) { Pesos.units(150_050 + 100 * @digit) } else { none },
+      fee: if @words.has(:fee) { Pesos.units(10_000 + 100 * @digit) } else { none },
+    },
+  }
+}
+
+// ---- Drawing the examples ----
+
+// Each bit of `left_out` drops the word from one example.
+data Spot { word: Word, left_out: u8? }
+
+type Spots = List<Spot> where it.size <= 6
+type Count = Int where 2 <= it <= 4
+
+data Partner { before: Spots, after: Spots, count: Count, is_last_failed: Bool }
+
+fn Partner.samples(self) -> List<Sample> {
+  spots = @before + [Spot { word: :reference, left_out: none }] + @after
+  List.filled_by(@count, row => Sample {
+    status: if @is_last_failed and row == @count - 1 { :failed } else { :paid },
+    words: spots.filter(spot => (((spot.left_out else 0) >> row) & 1) == 0).map(spot => spot.word),
+    digit: row + 1,
+  })
+}
+
+// ---- The model ----
+
+fn ways_from(steps: [Step], at: Size) -> List<List<Step>> {
+  step = steps.get(at) else return [[]]
+  if step is :branch(targets) { return targets.flat_map(target => ways_from(steps, target)) }
+  ways_from(steps, at + 1).map(rest => [step] + rest)
+}
+
+fn is_mark(step: Step) -> Bool {
+  Word.all.any(word => word.ends_clause and step == :wording(word.pattern))
+}
+
+// If an example gives a sum twice, another may show that one of the two is just a number.
+fn Word.fits(self, blank: Blank) -> Bool {
+  @blank == blank or (self is :amount | :fee and blank == :detail(:number))
+}
+
+// Whether the steps are these words and no others, each as itself or as its blank.
+fn is_worded_as(steps: [Step], words: [Word], digit: Int) -> Bool {
+  var at = 0
+  for word in words {
+    if steps.get(at) is some(:blank(blank)) and word.fits(blank) {
+      at += 1
+      continue
+    }
+
+    for token in tokens.split(word.written(digit)) {
+      if steps.get(at) != :wording(token.key) { return false }
+      at += 1
+    }
+  }
+
+  at == steps.size
+}
+
+fn Sample.has_clause(self, clause: [Step]) -> Bool {
+  @words.split_where(word => word.ends_clause).any(words => is_worded_as(clause, words, @digit))
+}
+
+// Whether the template for one example alone would already give the other a wrong reading.
+fn contradicts(example: Example, other: Example) -> Bool {
+  match Reader.new([proposal.propose([example])]).read(other.message, other.names) {
+    :matched(reading) => reading.notice != other.labels
+    :ambiguous(_) => true
+    :unmatched(_) => false
+  }
+}
+
+test "each clause that a status accepts is worded as in one of its examples" (partner: Partner) {
+  samples = partner.samples()
+  examples = samples.map(sample => sample.example())
+  source = proposal.propose(examples) catch refusal {
+    expect refusal is :contradiction(a, b) and contradicts(examples[a], examples[b])
+    return
+  }
+
+  for way in ways_from(Template.parse(source).steps, 0) {
+    same_status = samples.filter(sample => way.has(:status(sample.status)))
+    for clause in way.filter(step => step is not :status(_)).split_where(is_mark) {
+      expect same_status.any(sample => sample.has_clause(clause))
+    }
+  }
+
+  // The wording isn't kept by giving up the blanks. A number or a code may stay as it was written.
+  learned = Reader.new([source])
+  for sample in samples.filter(each => not each.words.has(:number) and not each.words.has(:code)) {
+    later = Sample { ..sample, digit: 9 }.example()
+    expect learned.read(later.message, later.names) is :matched(reading)
+      and reading.notice == later.labels
+  }
+}
