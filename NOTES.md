@@ -5,13 +5,15 @@
 - **How can a notice name a person or a branch, if no word is ever ignored?** A blank that took any words would also take "not". So `{name}` takes only a name that the caller passes with the message.
 - **Must every notice give an amount and a fee?** We say no, since a failure often gives neither. A missing value is returned as absent, and never as zero.
 - **Is there more than one currency?** We assume pesos. "PHP" is wording like any other, and no currency is returned.
+- **Is the mark that ends a clause part of its wording?** We say no, so that ", fee PHP 15" can be optional just as "Fee: PHP 15." is. A clause that an example ended with "," or "?" may therefore be accepted with another example's ".".
+- **Which dates and names keep their marks from ending a clause?** We say those that `{date}` or `{name}` takes whole. `{date}` takes only "9 Jan" of "9 Jan. 2027", so that period ends a clause.
 
 ## Rules that must always hold
 1. No word of a message is ignored. If a template doesn't account for all of it, the template doesn't match.
 2. A message that can be read with two different sets of values is marked ambiguous, and neither is chosen. A message with just one reading gets it.
 3. A reference, an amount or a fee is what the partner wrote. It's never rounded or cut short.
 4. A proposed template extracts exactly the labeled values from every example that it was made from.
-5. A proposed template accepts no wording for a status unless an example with that status had it.
+5. Each clause that a proposed template accepts for a status is worded, from end to end and apart from its blanks, as in one example with that status.
 6. No message, template or example brings down the Go service.
 
 ## Other rules
@@ -30,7 +32,8 @@
 - One example is enough for a proposal.
 - In a proposal, dates, times and given names always become blanks. Other numbers and codes do only where examples differ, and only if no example is then misread.
 - A number that equals the labeled amount or fee is taken to be that value, unless another example shows that it isn't.
-- Examples share a sentence only if they have the same status, have their values in the same order, and share half of the shortest one's words. Two differences in one clause become a single choice.
+- Examples share a sentence only if they have the same status, have their values in the same order, and share half of the shortest one's words.
+- Two differences in one clause become a single choice, whatever stands between them. Blanks inside that choice still take new values. Separate clauses may be chosen separately.
 - A fee that's labeled zero needn't appear in the example. Its sentence then gets `{fee=0}`.
 - If an example's amount equals its fee, it's refused unless a similar example tells them apart.
 - Text that isn't UTF-8 is refused, and not repaired.

@@ -13,15 +13,39 @@ pub type Part =
 // A piece that every example has, and its position in each of them.
 data Column { piece: Piece, positions: List<Size> }
 
+pub type Alignment {
+  columns: List<Column>,
+  // A clause may still have several choices here, so these are only fit to be tried on examples.
+  // What's proposed comes from `whole_clauses`.
+  pub readonly draft: List<Part>,
+}
+
 // Returns none if the examples are too unlike each other to be one sentence.
-pub fn align(examples: [Phrase]) -> List<Part>? {
+pub fn align(examples: [Phrase]) -> Alignment? {
   require not examples.is_empty()
 
   columns = shared_columns(examples)
   if not share_half_their_words(examples, columns) { return none }
 
-  parts = fill_gaps(examples, without_weak_links(examples, columns))
-  if keeps_values_in_context(examples, parts) { parts } else { none }
+  // Shared wording between two differences may be there by chance, as "PHP" is in "Fee PHP 10" and
+  // "Balance PHP 900". Lining it up would part a value from the words that introduce it.
+  firm = join_choices(examples, columns, column => {
+    column.piece.blank() is not none or is_clause_edge(examples, column)
+  })
+
+  draft = fill_gaps(examples, firm)
+  if keeps_values_in_context(examples, draft) { Alignment { columns: firm, draft } } else { none }
+}
+
+// Returns the draft with at most one choice in each clause, given the examples that were aligned.
+//
+// Choices are made separately, so two in one clause could be combined into something that no
+// example said: "returned PHP 5" and "paid PHP 6 back" mustn't give "paid PHP 7". The result has
+// the draft's blanks, and accepts nothing that the draft doesn't.
+pub fn Alignment.whole_clauses(self, examples: [Phrase]) -> List<Part> {
+  columns = join_choices(examples, @columns, column => is_clause_edge(examples, column))
+  if columns.size == @columns.size { return @draft }
+  fill_gaps(settle_pieces(examples, @columns), columns)
 }
 
 // Returns a piece that covers both, if there is one.
@@ -81,32 +105,38 @@ fn share_half_their_words(examples: [Phrase], columns: [Column]) -> Bool {
   examples.any(example => example.count(piece => piece.is_word) <= 2 * shared)
 }
 
-// Returns the different phrases that the examples have between a column and the one before it.
-// The last gap follows the last column.
+// Returns what one example has between a column and the one before it. The last gap follows the
+// last column.
+fn phrase_at(examples: [Phrase], row: Size, columns: [Column], gap: Size) -> [Piece] {
+  start = if gap == 0 { 0 } else { columns[gap - 1].positions[row] + 1 }
+  end = if gap == columns.size { examples[row].size } else { columns[gap].positions[row] }
+  examples[row][start..end]
+}
+
+// Returns the different phrases that the examples have in a gap.
 fn phrases_at(examples: [Phrase], columns: [Column], gap: Size) -> List<Phrase> {
   var phrases = List<Phrase>()
-  for row, example in examples {
-    start = if gap == 0 { 0 } else { columns[gap - 1].positions[row] + 1 }
-    end = if gap == columns.size { example.size } else { columns[gap].positions[row] }
-    add_phrase(edit phrases, example[start..end])
+  for row in 0..examples.size {
+    add_phrase(edit phrases, phrase_at(examples, row, columns, gap))
   }
 
   phrases
 }
 
-// Choices are made separately, so two in one clause could be combined into something that no
-// example said: "was not declined" and "was promptly paid" mustn't give "was not paid". Dropping
-// the columns between such choices joins them into one.
-fn without_weak_links(examples: [Phrase], columns: [Column]) -> List<Column> {
+// Joins two choices by dropping the columns between them, unless one of those keeps them apart.
+fn join_choices(
+  examples: [Phrase],
+  columns: [Column],
+  keeps_apart: fn(Column) -> Bool,
+) -> List<Column> {
   var kept = List<Column>(), run_start: Size = 0, follows_choice = false
   for gap in 0..=columns.size {
     is_choice = phrases_at(examples, columns, gap).any(phrase => not phrase.is_empty())
     if not is_choice and gap < columns.size { continue }
 
     run = columns[run_start..gap]
-    is_weak =
-      follows_choice and is_choice and not run.any(column => is_clause_edge(examples, column))
-    if not is_weak { kept.extend(run) }
+    is_joined = follows_choice and is_choice and not run.any(keeps_apart)
+    if not is_joined { kept.extend(run) }
     run_start = gap
     follows_choice = true
   }
@@ -114,9 +144,9 @@ fn without_weak_links(examples: [Phrase], columns: [Column]) -> List<Column> {
   kept
 }
 
-// Whether a column is a blank or punctuation, or is next to punctuation in every example.
+// Whether a column is punctuation, or is next to punctuation in every example.
 fn is_clause_edge(examples: [Phrase], column: Column) -> Bool {
-  if column.piece.blank() is not none or is_punctuation(column.piece) { return true }
+  if is_punctuation(column.piece) { return true }
 
   var is_first = true, is_last = true
   for row, at in column.positions {
@@ -127,7 +157,30 @@ fn is_clause_edge(examples: [Phrase], column: Column) -> Bool {
   is_first or is_last
 }
 
-fn is_punctuation(piece: Piece) -> Bool { piece.text is "." | "," | ";" | "!" | "?" }
+// A mark inside a number, a date or a name is part of that piece, so it ends no clause.
+fn is_punctuation(piece: Piece) -> Bool {
+  piece.blanks.is_empty() and piece.text is "." | "," | ";" | "!" | "?"
+}
+
+// Fixes each piece of each example as the blank or the wording that the columns and gaps make it.
+// A number that was seen to vary then stays a blank, even in a phrase that only one example has.
+fn settle_pieces(examples: [Phrase], columns: [Column]) -> List<Phrase> {
+  var settled = List.filled(examples.size, List<Piece>())
+  for gap in 0..=columns.size {
+    phrases = phrases_at(examples, columns, gap)
+    for row, example in examples {
+      own = phrase_at(examples, row, columns, gap)
+      common = phrases.first_where(phrase => unify_phrases(phrase, own) is not none)
+        else panic("each example's phrase is in the choice")
+      for at, piece in own { settled[row].push(piece.settled_as(common[at])) }
+      if columns.get(gap) is some(column) {
+        settled[row].push(example[column.positions[row]].settled_as(column.piece))
+      }
+    }
+  }
+
+  settled
+}
 
 fn fill_gaps(examples: [Phrase], columns: [Column]) -> List<Part> {
   var parts = List<Part>()

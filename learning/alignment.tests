@@ -4,8 +4,9 @@ import ../reading/notice { Notice }
 // In every example, the reference is A1, the amount is 500 and the fee is 10.
 fn aligned(texts: List<Text>) -> Text? {
   labels = Notice { status: :paid, reference: "A1", amount: 500, fee: 10 }
-  parts = try align(texts.map(text => pieces.cut(Message.new(text, []), labels)))
-  parts.map(part => part.source()).join("")
+  examples = texts.map(text => pieces.cut(Message.new(text, []), labels))
+  alignment = try align(examples)
+  alignment.whole_clauses(examples).map(part => part.source()).join("")
 }
 
 expect aligned(["Ref A1: P500 paid."]) == `Ref {reference}: P{amount} paid.`
@@ -39,4 +40,25 @@ test "examples that would make a misleading sentence aren't aligned" {
   expect aligned(["Ref A1 was claimed today", "Nakuha na ang Ref A1"]) is none
   expect aligned(["A1 amount PHP 500 fee PHP 10", "A1 fee PHP 10 amount PHP 500"]) is none
   expect aligned(["A1 is paid. Chg. PHP 10", "A1 is paid. Bal. PHP 900"]) is none
+}
+
+test "a number that varies is still a blank once the choices around it are joined" {
+  expect aligned(["A1 paid at till 7 today", "A1 held at till 12 then paid"])
+    == `{reference} (paid at till {number} today|held at till {number} then paid)`
+  expect aligned(["till 7 A1 is paid", "till 8 A1 is sent", "A1 is sent"])
+    == `(till {number} {reference} is paid|till {number} {reference} is sent|{reference} is sent)`
+}
+
+test "each phrase of a joined choice keeps its own spaces" {
+  expect aligned(["A1 paid:P500 in cash", "A1 sent P500 in full"])
+    == `{reference} (paid:P{amount} in cash|sent P{amount} in full)`
+}
+
+test "each of the five marks ends a clause, even after an abbreviation" {
+  mark = each(".", ",", ";", "!", "?")
+  expect aligned(["Paid your Ref{mark} A1 today", "Sent your Ref{mark} A1 now"])
+    == "(Paid|Sent) your Ref{mark} \{reference} (today|now)"
+  expect aligned(["A1 paid P500{mark} fee P10.", "A1 sent P500."])
+    == "\{reference} (paid|sent) P\{amount}"
+      + if mark == "." { `. [fee P{fee}.]` } else { "[{mark} fee P\{fee}]." }
 }

@@ -26,6 +26,13 @@ pub fn Piece.blank(self) -> Blank? {
   if @key is not none and best is :detail(:number | :code(_)) { none } else { best }
 }
 
+// Returns the piece with its own spelling and spacing, able to be only what `common` is in a
+// template.
+pub fn Piece.settled_as(self, common: Piece) -> Piece {
+  blank = common.blank() else return Piece { ..self, blanks: [] }
+  Piece { ..self, key: none, blanks: [blank] }
+}
+
 // Returns the piece as a part of a template.
 pub fn Piece.source(self) -> Text {
   if @blank() is some(blank) { blank.source() } else { template.escape(@text) }

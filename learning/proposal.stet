@@ -8,7 +8,7 @@ import ../reading/matching
 import ../reading/notice { Notice, Status }
 import ../reading/reader { Reader }
 import ../reading/template { Blank, Template }
-import ./alignment { Phrase }
+import ./alignment { Alignment, Part, Phrase }
 import ./pieces
 
 pub data Example {
@@ -50,9 +50,11 @@ data Sentence {
   meaning: Meaning,
   // The positions of the examples that it was made from.
   members: List<Size>,
-  // The template text of each of its parts.
-  parts: List<Text>,
+  alignment: Alignment,
 }
+
+// A sentence with the template text of each of its parts.
+data WrittenSentence { meaning: Meaning, parts: List<Text> }
 
 export fn propose(examples: [Example]) -> Text fails Refusal {
   claim if succeeds {
@@ -76,7 +78,7 @@ fn extracts_labels(source: Text, examples: [Example]) -> Bool {
   })
 }
 
-fn find_sentences(examples: [Example]) -> List<Sentence> {
+fn find_sentences(examples: [Example]) -> List<WrittenSentence> {
   if examples.is_empty() { fail Refusal.no_examples }
 
   var prepared = List<Prepared>()
@@ -97,7 +99,11 @@ fn find_sentences(examples: [Example]) -> List<Sentence> {
     }
   }
 
-  sentences
+  // This only takes wordings away from the drafts that were tried, so no example is now misread.
+  sentences.map(sentence => {
+    parts = sentence.alignment.whole_clauses(phrases_of(prepared, sentence.members))
+    WrittenSentence.new(sentence.meaning, parts)
+  })
 }
 
 fn prepare(index: Size, example: Example) -> Prepared {
@@ -151,13 +157,18 @@ fn place(edit sentences: List<Sentence>, all: [Prepared], example: Prepared) {
 }
 
 fn sentence_of(all: [Prepared], take members: List<Size>) -> Sentence? {
-  parts = try alignment.align(members.map(index => all[index].pieces))
-  Sentence { meaning: all[members[0]].meaning, members, parts: parts.map(part => part.source()) }
+  aligned = try alignment.align(phrases_of(all, members))
+  Sentence { meaning: all[members[0]].meaning, members, alignment: aligned }
 }
 
-// Returns an example that the sentence reads wrongly, or was made from and can't read.
+fn phrases_of(all: [Prepared], members: [Size]) -> List<Phrase> {
+  members.map(index => all[index].pieces)
+}
+
+// Returns an example that the sentence's draft reads wrongly, or was made from and can't read.
 fn first_misread(sentence: Sentence, all: [Prepared]) -> Size? {
-  parsed = Template.parse(write([sentence])) catch _ { panic("a sentence is a valid template") }
+  draft = WrittenSentence.new(sentence.meaning, sentence.alignment.draft)
+  parsed = Template.parse(write([draft])) catch _ { panic("a sentence is a valid template") }
   all.find_where(example => {
     notices = matching.attempt(parsed, example.message).notices
     if notices.is_empty() {
@@ -168,8 +179,12 @@ fn first_misread(sentence: Sentence, all: [Prepared]) -> Size? {
   })
 }
 
+fn WrittenSentence.new(meaning: Meaning, parts: [Part]) -> WrittenSentence {
+  WrittenSentence { meaning, parts: parts.map(part => part.source()) }
+}
+
 // Writes the sentences one to a line, apart from the start and the end that they all share.
-fn write(sentences: [Sentence]) -> Text {
+fn write(sentences: [WrittenSentence]) -> Text {
   first = sentences[0].parts
   if sentences.size == 1 { return line(sentences[0].meaning, first) }
 

@@ -63,6 +63,25 @@ test "an amount that equals the fee needs an example in which they differ" {
     == `{status=paid} {reference} fee {fee} sent {amount}`
 }
 
+test "an example still tells the amount from the fee if its clause is worded differently" {
+  source = propose([
+    example("R1 fee 50 sent 50 today", :paid, 50, 50),
+    example("R2 with fee 5 sent 70", :paid, 70, 5),
+  ])
+
+  expect source
+    == `{status=paid} {reference} (with fee {fee} sent {amount}|fee {fee} sent {amount} today)`
+}
+
+test "a mark that's given as a name doesn't end a clause" {
+  source = propose([
+    Example { ..example("R1 and so we paid , in cash", :paid), names: [","] },
+    Example { ..example("R2 and so we held , then paid", :paid), names: [","] },
+  ])
+
+  expect source == `{status=paid} {reference} and so we (paid {name} in cash|held {name} then paid)`
+}
+
 test "a zero isn't the fee if another example shows that it's something else" {
   source = propose([
     example("R1 paid free of charge. 0 items pending.", :paid, fee: 0),
