@@ -74,6 +74,14 @@ The last five aren't returned. To match one of ``{ } [ ] ( ) | \`` itself, put a
 
 When you review a proposal, look hardest at each `{number}` and `{code:N}`, in case it's really a status code, and at any `{amount}` or `{fee}` that appears twice, in case the examples only happened to agree.
 
+Look too at choices in different clauses. A proposal words each clause, apart from its blanks, as one example with that status did. But it may choose separate clauses separately, and examples can't show whether that's safe. The paid examples "Ref G1: we held PHP 500. It has now been released." and "Ref G2: we paid PHP 600." give:
+
+    {status=paid} Ref {reference}: we (held|paid) PHP {amount}. [It has now been released.]
+
+That also takes "Ref G3: we held PHP 700." as paid. Where one clause depends on another, rewrite them as a single choice before you approve the template.
+
+A clause ends at a period, comma, semicolon, exclamation mark or question mark, but not at one inside a number, or inside what `{date}` or `{name}` takes. An abbreviation's period, as in "Ref.", ends a clause too.
+
 ## What's proved, and what isn't
 
 **Proved,** for calls that return ([meaning.stet](reading/meaning.stet) defines a match):
@@ -84,7 +92,7 @@ When you review a proposal, look hardest at each `{number}` and `{code:N}`, in c
 
 **Only tested:**
 - Splitting text into words, parsing a template, and what each kind of blank takes, including turning digits into centavos. The proofs take these as given.
-- That sound examples get a proposal, that it reads later messages rightly, and that no status gets another's wording.
+- That sound examples get a proposal, that it reads later messages rightly, and that each clause it accepts for a status is worded as in one example with that status.
 - The Go package, including that bad input or a lack of memory ends only that call. A call may use 1 GiB, unless you change `MaxCallMemory`.
 
 With 20 templates, reading a message takes about 10 µs, plus 4 ms for every 10,000 names. Proposing is meant for a few examples: 300 that all differ take 1.5 s, and 1,000 take 45 s.

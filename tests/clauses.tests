@@ -89,3 +89,14 @@ test "separate clauses are chosen separately" {
     == says(:paid, "F3", 700, 20)
   expect read(learned, "Ref F3: Luz Sy claimed PHP 700.") == says(:paid, "F3", 700)
 }
+
+test "a clause can be parted from one that it depends on, as README.md warns" {
+  source = proposal.propose([
+    example("Ref G1: we held PHP 500. It has now been released.", says(:paid, "G1", 500)),
+    example("Ref G2: we paid PHP 600.", says(:paid, "G2", 600)),
+  ])
+
+  expect source
+    == `{status=paid} Ref {reference}: we (held|paid) PHP {amount}. [It has now been released.]`
+  expect read(Reader.new([source]), "Ref G3: we held PHP 700.") == says(:paid, "G3", 700)
+}
