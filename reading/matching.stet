@@ -30,6 +30,11 @@ pub fn attempt(template: Template, message: Message) -> Attempt {
     result.notices.has(notice) == can_say(template, message, notice)
   }
 
+  claim can_take(template, message, result.progress)
+  claim every count: Size {
+    if can_take(template, message, count) { count <= result.progress }
+  }
+
   cursors = explore(template, message)
   Attempt {
     notices: cursors.filter_map(cursor => finish(template, message, cursor)),

@@ -15,6 +15,13 @@ pub spec fn can_say(template: Template, message: Message, notice: Notice) -> Boo
   }
 }
 
+// Whether some way through the start of the template takes just this many of the first tokens.
+pub spec fn can_take(template: Template, message: Message, count: Size) -> Bool {
+  any cursor: Cursor {
+    cursor.token == count and is_reachable(template, message, cursor)
+  }
+}
+
 spec fn is_reachable(template: Template, message: Message, to: Cursor) -> Bool {
   decreases to.step
 

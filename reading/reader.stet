@@ -50,9 +50,13 @@ export fn Reader.read(self, text: Str, names: [Text]) -> Outcome {
     }
   }
 
+  claim if result is :unmatched(word) { stops_at(word, @templates, Message.new(text, names)) }
+
   message = Message.new(text, names)
   var readings = List<Reading>(), progress: Size = 0
   for index, template in @templates {
+    invariant is_furthest(progress, @templates[..index], message)
+
     attempt = matching.attempt(template, message)
     progress = max(progress, attempt.progress)
     for at, notice in attempt.notices {
@@ -78,11 +82,14 @@ spec fn are_all_readings(readings: [Reading], templates: [Template], message: Me
   are_true_readings(readings, templates, message) and misses_none(readings, templates, message)
 }
 
-// Each reading comes from the template that it names, and no two have the same values.
+// Each reading names the first template that gives it, and no two have the same values.
 spec fn are_true_readings(readings: [Reading], templates: [Template], message: Message) -> Bool {
   every at, reading in readings {
     reading.template < templates.size
       and matching.can_say(templates[reading.template], message, reading.notice)
+      and every earlier in 0..reading.template {
+        not matching.can_say(templates[earlier], message, reading.notice)
+      }
       and every earlier in 0..at { readings[earlier].notice != reading.notice }
   }
 }
@@ -95,4 +102,21 @@ spec fn misses_none(readings: [Reading], templates: [Template], message: Message
       }
     }
   }
+}
+
+// The word is the first that no template gets past, as it was written, or is empty if there's none.
+spec fn stops_at(word: Text, templates: [Template], message: Message) -> Bool {
+  any count: Size {
+    is_furthest(count, templates, message)
+      and if count < message.tokens.size { word == message.tokens[count].text } else { word == "" }
+  }
+}
+
+spec fn is_furthest(count: Size, templates: [Template], message: Message) -> Bool {
+  (count == 0 or any template in templates { matching.can_take(template, message, count) })
+    and every template in templates {
+      every other: Size {
+        if matching.can_take(template, message, other) { other <= count }
+      }
+    }
 }
