@@ -1,5 +1,7 @@
 // Splits text into words, numbers and symbols. Messages and templates are split the same way.
 
+part spelling
+
 import unicode
 
 pub type Kind = word | number | symbol
@@ -17,9 +19,18 @@ pub data Token {
 // Only whitespace is dropped. Any other character that isn't part of a word or a number becomes a
 // symbol, since even an emoji can say that a transfer failed.
 pub fn split(text: Str) -> List<Token> {
+  claim are_tokens_of(result, text)
+
+  // Nothing that a person could read is lost, repeated or moved.
+  claim characters_in(result) == code_points(without_whitespace(text.chars.remaining()))
+
   var tokens = List<Token>(), is_spaced = false, at = 0
   chars = text.char_list()
   while at < chars.size {
+    invariant cover(tokens, chars, at)
+    invariant characters_in(tokens) == code_points(without_whitespace(chars[..at]))
+    invariant is_spaced == (at > 0 and chars[at - 1].is_space())
+
     if chars[at].is_space() {
       is_spaced = true
       at += 1
@@ -27,14 +38,24 @@ pub fn split(text: Str) -> List<Token> {
     }
 
     kind = kind_of(chars[at])
+    spec start = at
     var written = ""
     loop {
+      invariant start <= at < chars.size
+      invariant utf8_chars(written) == code_points(chars[start..at])
+      invariant every inner in start + 1..at + 1 { joins(kind, chars, inner) }
+      invariant every inner in start..at + 1 { not chars[inner].is_space() }
+
+      proof utf8_push(written, Int(chars[at]))
       written.push_char(chars[at])
       at += 1
       if not continues(kind, chars[at..]) { break }
     }
 
     tokens.push(Token { kind, key: key_of(written), text: written, is_spaced })
+    prove without_whitespace(chars[start..at]) == chars[start..at]
+    prove chars[..at] == chars[..start] + chars[start..at]
+    prove is_token_at(tokens[tokens.size - 1], chars, start, at)
     is_spaced = false
   }
 
