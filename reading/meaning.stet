@@ -55,12 +55,14 @@ spec fn is_move(template: Template, message: Message, from: Cursor, to: Cursor) 
         and learns(from.facts, Facts { reference: found.text }, to.facts)
     }
     :blank(:amount) => {
-      values.pesos_at(message.tokens, at) is some(amount)
+      to.facts.amount is some(amount)
+        and values.is_sum_at(message.tokens, at, amount)
         and to.token == at + 1
         and learns(from.facts, Facts { amount }, to.facts)
     }
     :blank(:fee) => {
-      values.pesos_at(message.tokens, at) is some(fee)
+      to.facts.fee is some(fee)
+        and values.is_sum_at(message.tokens, at, fee)
         and to.token == at + 1
         and learns(from.facts, Facts { fee }, to.facts)
     }

@@ -1,5 +1,7 @@
 // Reads a reference or a sum of money from a message's tokens.
 
+part notation
+
 import ./notice { Pesos }
 import ./tokens { Token }
 
@@ -40,6 +42,8 @@ fn continues_word(message: [Token], at: Size) -> Bool {
 }
 
 pub fn pesos_at(message: [Token], at: Size) -> Pesos? {
+  claim every sum: Pesos { (result == sum) == is_sum_at(message, at, sum) }
+
   token = try message.get(at)
   if token.kind != :number or is_signed_or_fraction(message, at) { return none }
   parse_pesos(token.text)
@@ -55,11 +59,42 @@ fn is_signed_or_fraction(message: [Token], at: Size) -> Bool {
 // Anything but the Philippine way of writing money is refused. "1.500" and "1,50" mean different
 // sums to different people, and a leading zero marks a code or a phone number.
 fn parse_pesos(number: Str) -> Pesos? {
-  (whole, fraction) = number.cut('.')
-  if fraction is some(digits) and digits.size > 2 { return none }
-  if whole.size > 1 and whole.starts_with("0") { return none }
+  claim every sum: Pesos { (result == sum) == writes_centavos(number, sum.units) }
 
-  digits_only = whole.replace(",", "")
-  if whole.has(',') and whole != digits_only.with_commas() { return none }
-  Pesos.read(if fraction is some(digits) { "{digits_only}.{digits}" } else { digits_only })
+  (whole, fraction) = number.cut('.')
+  pesos = try parse_whole(whole)
+  centavos = if fraction is some(digits) { try parse_fraction(digits) } else { 0 }
+  Pesos.units(try (try pesos.checked_mul(100)).checked_add(centavos))
+}
+
+fn parse_whole(written: Str) -> Int? {
+  claim every pesos: Int {
+    (result == pesos) == (pesos >= 0 and writes_pesos(written, pesos))
+  }
+
+  prove every pesos: Int {
+    if pesos >= 0 and writes_pesos(written, pesos) {
+      written.replace(",", "").parse_digits(10) == pesos
+    }
+  } by {
+    commas_are_removed(written)
+    decimal_without_commas(pesos)
+    number_reads_back(pesos, 0)
+    filter_all(signed_decimal(pesos), byte => byte != ',')
+  }
+
+  pesos = try written.replace(",", "").parse_digits(10)
+  if written == "{pesos}" or written == pesos.with_commas() { pesos } else { none }
+}
+
+fn parse_fraction(digits: Str) -> Int? {
+  claim every centavos: Int {
+    (result == centavos) == (0 <= centavos < 100 and writes_fraction(digits, centavos))
+  }
+
+  match digits.size {
+    1 => 10 * try digits.parse_digits(10)
+    2 => digits.parse_digits(10)
+    else => none
+  }
 }

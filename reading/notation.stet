@@ -1,0 +1,48 @@
+// Defines how a partner writes a sum of money, for the claims. Nothing here runs.
+
+part of values
+
+// Whether the token is a whole number of the message, with no sign, that gives just this sum.
+pub spec fn is_sum_at(message: [Token], at: Size, sum: Pesos) -> Bool {
+  if at >= message.size or message[at].kind != :number { return false }
+
+  has_leading_mark = at > 0
+    and not message[at].is_spaced
+    and (message[at - 1].text == "-" or message[at - 1].text == ".")
+    and (at == 1 or message[at - 1].is_spaced)
+  not has_leading_mark and writes_centavos(message[at].text, sum.units)
+}
+
+// This starts from the sum and writes it out, so it shares no arithmetic with the code that reads.
+spec fn writes_centavos(text: [u8], centavos: Int) -> Bool {
+  if centavos < 0 { return false }
+
+  (whole, fraction) = text.cut('.')
+  writes_pesos(whole, centavos / 100) and match fraction {
+    some(digits) => writes_fraction(digits, centavos % 100)
+    none => centavos % 100 == 0
+  }
+}
+
+spec fn writes_pesos(text: [u8], pesos: Int) -> Bool {
+  text == signed_decimal(pesos) or text == decimal_with_commas(pesos)
+}
+
+spec fn writes_fraction(text: [u8], centavos: Int) -> Bool {
+  text == zero_padded(centavos, 2) or (centavos % 10 == 0 and text == signed_decimal(centavos / 10))
+}
+
+proof fn commas_are_removed(text: [u8]) {
+  claim text.replace(",", "") == text.filter(byte => byte != ',')
+  decreases text.size
+
+  if text.find_bytes(",") is some(at) {
+    commas_are_removed(text[at + 1..])
+    prove text == text[..at] + [','] + text[at + 1..]
+    prove every i in 0..at { text[i] != ',' } by { prove not appears_at(text, ",", i) }
+    filter_all(text[..at], byte => byte != ',')
+  } else {
+    prove every i in 0..text.size { text[i] != ',' } by { prove not appears_at(text, ",", i) }
+    filter_all(text, byte => byte != ',')
+  }
+}
