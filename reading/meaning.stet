@@ -50,9 +50,9 @@ spec fn is_move(template: Template, message: Message, from: Cursor, to: Cursor) 
     :status(status) => to.token == at and learns(from.facts, Facts { status }, to.facts)
     :no_fee => to.token == at and learns(from.facts, Facts { fee: 0 }, to.facts)
     :blank(:reference) => {
-      values.reference_at(message.tokens, at) is some(found)
-        and to.token == found.end
-        and learns(from.facts, Facts { reference: found.text }, to.facts)
+      to.facts.reference is some(reference)
+        and values.is_reference_at(message.tokens, at, to.token, reference)
+        and learns(from.facts, Facts { reference }, to.facts)
     }
     :blank(:amount) => {
       to.facts.amount is some(amount)

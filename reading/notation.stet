@@ -1,6 +1,39 @@
-// Defines how a partner writes a sum of money, for the claims. Nothing here runs.
+// Defines how a partner writes a reference or a sum of money, for the claims. Nothing here runs.
 
 part of values
+
+// Whether the tokens from `start` up to `end` are a whole reference, whose text is just theirs.
+pub spec fn is_reference_at(message: [Token], start: Size, end: Size, text: [u8]) -> Bool {
+  start < end <= message.size
+    and message[start].kind != :symbol
+    and (not touches(message, start) or follows_first_letters(message, start))
+    and (every at in start + 1..end { extends_reference(message, at) })
+    and not extends_reference(message, end)
+    and text == written(message[start..end])
+    and (any byte in text { byte.is_digit() })
+    and every byte in text { byte.is_digit() or byte.is_letter() or byte == '-' }
+}
+
+spec fn follows_first_letters(message: [Token], at: Int) -> Bool {
+  0 < at <= message.size and message[at - 1].kind == :word and not touches(message, at - 1)
+}
+
+// A hyphen belongs to a reference only if letters or digits follow it.
+spec fn extends_reference(message: [Token], at: Int) -> Bool {
+  if not 0 <= at < message.size or message[at].is_spaced { return false }
+  if message[at].text != "-" { return message[at].kind != :symbol }
+  at + 1 < message.size and message[at + 1].kind != :symbol and not message[at + 1].is_spaced
+}
+
+// Whether this token and the one before it are letters or digits, with no space between them.
+pub spec fn touches(message: [Token], at: Int) -> Bool {
+  0 < at < message.size
+    and not message[at].is_spaced
+    and message[at].kind != :symbol
+    and message[at - 1].kind != :symbol
+}
+
+pub spec fn written(run: [Token]) -> List<u8> { run.flat_map(token => token.text.bytes) }
 
 // Whether the token is a whole number of the message, with no sign, that gives just this sum.
 pub spec fn is_sum_at(message: [Token], at: Size, sum: Pesos) -> Bool {

@@ -10,11 +10,19 @@ pub data Reference { text: Text, end: Size }
 // A reference is ASCII letters and digits, with hyphens between them. It needs a digit, so that an
 // ordinary word is never one. All of it is taken, so the rest can't be read as something else.
 pub fn reference_at(message: [Token], start: Size) -> Reference? {
+  claim every found: Reference {
+    (result == found) == is_reference_at(message, start, found.end, found.text)
+  }
+
   if start >= message.size or message[start].kind == :symbol { return none }
   if not can_start_reference(message, start) { return none }
 
   var text = "", end = start
   loop {
+    invariant start <= end < message.size
+    invariant text == written(message[start..end])
+    invariant every at in start + 1..end + 1 { extends_reference(message, at) }
+
     text.add(message[end].text)
     end += 1
     is_hyphen = end < message.size and message[end].text == "-" and not message[end].is_spaced
@@ -67,24 +75,24 @@ fn parse_pesos(number: Str) -> Pesos? {
   Pesos.units(try (try pesos.checked_mul(100)).checked_add(centavos))
 }
 
-fn parse_whole(written: Str) -> Int? {
+fn parse_whole(whole: Str) -> Int? {
   claim every pesos: Int {
-    (result == pesos) == (pesos >= 0 and writes_pesos(written, pesos))
+    (result == pesos) == (pesos >= 0 and writes_pesos(whole, pesos))
   }
 
   prove every pesos: Int {
-    if pesos >= 0 and writes_pesos(written, pesos) {
-      written.replace(",", "").parse_digits(10) == pesos
+    if pesos >= 0 and writes_pesos(whole, pesos) {
+      whole.replace(",", "").parse_digits(10) == pesos
     }
   } by {
-    commas_are_removed(written)
+    commas_are_removed(whole)
     decimal_without_commas(pesos)
     number_reads_back(pesos, 0)
     filter_all(signed_decimal(pesos), byte => byte != ',')
   }
 
-  pesos = try written.replace(",", "").parse_digits(10)
-  if written == "{pesos}" or written == pesos.with_commas() { pesos } else { none }
+  pesos = try whole.replace(",", "").parse_digits(10)
+  if whole == "{pesos}" or whole == pesos.with_commas() { pesos } else { none }
 }
 
 fn parse_fraction(digits: Str) -> Int? {
