@@ -1,6 +1,8 @@
 // Recognizes the details that vary from one notice to the next but aren't returned. Since nobody
 // sees what these take, none of them may take an ordinary word.
 
+part fitting
+
 import ./tokens { Token }
 import ./values
 
@@ -12,6 +14,10 @@ pub type Message {
 }
 
 pub fn Message.new(text: Str, names: [Text]) -> Message {
+  claim tokens.are_tokens_of(result.tokens, text)
+  claim result.names.size == names.size
+  claim every at, name in names { has_keys(tokens.split(name), result.names[at]) }
+
   Message {
     tokens: tokens.split(text),
     names: names.map(name => tokens.split(name).map(token => token.key)),
@@ -29,6 +35,8 @@ pub type Detail =
 
 // Returns each place where such a detail could end, if it begins at the token `start`.
 pub fn Message.ends_of(self, detail: Detail, start: Size) -> List<Size> {
+  claim every end: Size { result.has(end) == @fits(detail, start, end) }
+
   if start >= @tokens.size { return [] }
   rest = @tokens[start..]
   lengths: List<Size> = match detail {
@@ -45,10 +53,19 @@ pub fn Message.ends_of(self, detail: Detail, start: Size) -> List<Size> {
     }
   }
 
+  prove every end in start + 1..=@tokens.size {
+    @fits(detail, start, end) == lengths.has(end - start)
+  } by {
+    prove rest[..end - start] == @tokens[start..end]
+    cases detail
+  }
+
   lengths.map(length => start + length)
 }
 
 fn starts_with_name(rest: [Token], name: [Text]) -> Bool {
+  claim result == (0 < name.size <= rest.size and has_keys(rest[..name.size], name))
+
   if name.is_empty() or name.size > rest.size { return false }
   for at, key in name {
     if rest[at].key != key { return false }
@@ -61,10 +78,26 @@ pub data Code { size: Size, token_count: Size }
 
 // A code is a whole word of ASCII letters and digits, with at least one digit.
 pub fn code_at(message: [Token], start: Size) -> Code? {
+  claim if result is some(code) {
+    is_code_at(message, start, start + code.token_count, code.size)
+  }
+
+  claim every end: Size {
+    every size: Size {
+      if is_code_at(message, start, end, size) {
+        result is some(code) and start + code.token_count == end and code.size == size
+      }
+    }
+  }
+
   if start >= message.size or values.is_inside_word(message, start) { return none }
 
   var text = copy message[start].text, end = start + 1
   while values.is_inside_word(message, end) {
+    invariant start < end <= message.size
+    invariant text == values.written(message[start..end])
+    invariant every at in start + 1..end { values.touches(message, at) }
+
     text.add(message[end].text)
     end += 1
   }
@@ -93,8 +126,24 @@ fn texts_of(list: Str) -> List<Text> { list.words().map(word => Text(word)) }
 
 // Returns the length of each run of tokens that starts `rest` and has one of these shapes.
 fn lengths_with_shape(rest: [Token], shapes: [Text]) -> List<Size> {
+  claim every length: Size {
+    result.has(length) == (0 < length <= rest.size and has_shape(rest[..length], shapes))
+  }
+
   var lengths = List<Size>(), shape = ""
   for at, token in rest {
+    invariant shape == outlines(rest[..at])
+    invariant every done in rest[..at] { outline(done) is not none }
+    invariant every length: Size {
+      lengths.has(length) == (0 < length <= at and has_shape(rest[..length], shapes))
+    }
+
+    prove every length in at + 1..=rest.size {
+      outlines(rest[..at + 1]).is_prefix_of(outlines(rest[..length]))
+    } by {
+      prove rest[..length] == rest[..at + 1] + rest[at + 1..length]
+    }
+
     shape.add(shape_of(token) else break)
     if not shapes.any(known => known.starts_with(shape)) { break }
     if shapes.has(shape) { lengths.push(at + 1) }
@@ -104,6 +153,8 @@ fn lengths_with_shape(rest: [Token], shapes: [Text]) -> List<Size> {
 }
 
 fn shape_of(token: Token) -> Text? {
+  claim if result is some(shape) { outline(token) == shape.bytes } else { outline(token) is none }
+
   match token.kind {
     :symbol => token.key
     :word if months.has(token.key) => "M"
@@ -114,8 +165,17 @@ fn shape_of(token: Token) -> Text? {
 }
 
 fn shape_of_number(number: Str) -> Text? {
+  spec whole = outline_of_number(number)
+  claim if result is some(found) { whole == found.bytes } else { whole is none }
+
   var shape = "", rest = number
   loop {
+    invariant if outline_of_number(rest) is some(tail) {
+      whole == shape.bytes + tail
+    } else {
+      whole is none
+    }
+
     digit_count = rest.skip(0, digits)
     match digit_count {
       1 | 2 => shape.add("d")

@@ -66,7 +66,7 @@ spec fn is_move(template: Template, message: Message, from: Cursor, to: Cursor) 
         and to.token == at + 1
         and learns(from.facts, Facts { fee }, to.facts)
     }
-    :blank(:detail(detail)) => message.ends_of(detail, at).has(to.token) and to.facts == from.facts
+    :blank(:detail(detail)) => message.fits(detail, at, to.token) and to.facts == from.facts
   }
 }
 
