@@ -24,8 +24,12 @@ pub type Outcome =
   | unmatched(Text)
 
 export fn Reader.new(templates: [Text]) -> Reader fails InvalidTemplate {
+  claim if succeeds { are_parsed(templates, result.templates) }
+
   var parsed = List<Template>()
   for index, source in templates {
+    invariant are_parsed(templates[..index], parsed)
+
     parsed.push(Template.parse(source) catch error { fail InvalidTemplate { index, error } })
   }
 
@@ -76,6 +80,12 @@ export fn Reader.read(self, text: Str, names: [Text]) -> Outcome {
     [only] => :matched(only)
     else => :ambiguous(readings)
   }
+}
+
+// No template is left out or moved, so a reading's position is the one that the caller gave it.
+spec fn are_parsed(sources: [Text], templates: [Template]) -> Bool {
+  templates.size == sources.size
+    and every at, source in sources { template.is_phrase(source, templates[at].steps, 0) }
 }
 
 spec fn are_all_readings(readings: [Reading], templates: [Template], message: Message) -> Bool {

@@ -1,8 +1,10 @@
 // Parses a template into the steps that a message has to follow. README.md gives the syntax.
 
+part grammar, proofs/parsing
+
 import ./details { Detail }
 import ./notice { Status }
-import ./tokens
+import ./tokens { Token }
 
 pub type Blank = reference | amount | fee | detail(Detail)
 
@@ -78,13 +80,21 @@ type Group {
 }
 
 pub fn Template.parse(source: Str) -> Template {
+  claim if succeeds { is_phrase(source, result.steps, 0) }
+
   var steps = List<Step>(), groups = List<Group>(), at: Size = 0
   while at < source.size {
+    invariant at <= source.size and ends_item(source.bytes[..at])
+    invariant is_parsed(source.bytes[..at], steps, groups)
+
     wording_end = at + (source[at..].find_in(special) else source.size - at)
-    for token in tokens.split(source[at..wording_end]) { steps.push(:wording(token.key)) }
+    spec earlier = steps
+    steps.append(parse_wording(source[at..wording_end]))
+    proof wording_is_parsed(source, at, wording_end, earlier, steps, groups)
     at = wording_end
     if at == source.size { break }
 
+    spec (from, before, open) = (at, steps, groups)
     match source[at] {
       '\\' => {
         if at + 1 == source.size or not special.has(source[at + 1]) {
@@ -93,27 +103,39 @@ pub fn Template.parse(source: Str) -> Template {
 
         steps.push(:wording(source[at + 1..at + 2]))
         at += 1
+        proof simple_item_is_parsed(source, from, at + 1, before, steps, groups)
       }
       '{' => {
         close = at + (source[at..].find('}') else fail SyntaxError.unclosed(at))
         steps.push(parse_blank(source[at + 1..close]) else fail SyntaxError.unknown_blank(at))
         at = close
+        proof simple_item_is_parsed(source, from, at + 1, before, steps, groups)
       }
       '(' | '[' => {
         is_optional = source[at] == '['
         entry = steps.size
         groups.push(Group { opened_at: at, is_optional, entry, starts: [entry + 1] })
         steps.push(:branch([]))
+        proof opening_is_parsed(source, at, before, steps, open, groups)
       }
       '|' => {
         if groups.is_empty() { fail SyntaxError.unexpected(at) }
         steps.push(:branch([]))
         groups[groups.size - 1].starts.push(steps.size)
+        proof bar_is_parsed(source, at, before, steps, open, groups)
       }
       ')' | ']' => {
         group = groups.pop() else fail SyntaxError.unexpected(at)
         if group.is_optional != (source[at] == ']') { fail SyntaxError.unexpected(at) }
+        proof starts_are_in_order(
+          source.bytes[..at][group.opened_at + 1..],
+          steps[group.entry + 1..],
+          group.entry + 1,
+          group.starts,
+          [],
+        )
         close_group(edit steps, group)
+        proof closing_is_parsed(source, at, before, steps, open)
       }
       else => fail SyntaxError.unexpected(at)
     }
@@ -127,7 +149,16 @@ pub fn Template.parse(source: Str) -> Template {
   Template { steps }
 }
 
+fn parse_wording(wording: Str) -> List<Step> {
+  proved require every byte in wording.bytes { not special.has(byte) }
+  claim is_wording(wording, result)
+
+  tokens.split(wording).map(token => Step.wording(token.key))
+}
+
 fn parse_blank(inside: Str) -> Step? {
+  claim if result is some(step) { names_step(inside, step) }
+
   if inside.strip_prefix("status=") is some(name) { return :status(try Status.from_name(name)) }
   if inside.strip_prefix("code:") is some(digits) {
     size = try Size.of(try digits.to_int())
@@ -148,13 +179,25 @@ fn parse_blank(inside: Str) -> Step? {
 }
 
 fn close_group(edit steps: List<Step>, group: Group) {
+  proved require group.entry < steps.size and group.starts.size > 0
+  proved require every at in 1..group.starts.size {
+    group.entry + 1 < group.starts[at] <= steps.size
+  }
+
+  claim if succeeds { is_closed(steps, old steps, group) }
+
   // Whoever wrote "(fee PHP 5)" meant the parentheses as wording, and would never get a match.
   if not group.is_optional and group.starts.size == 1 {
     fail SyntaxError.needless_parentheses(group.opened_at)
   }
 
   end = steps.size
-  for start in group.starts[1..] { steps[start - 1] = :branch([end]) }
+  for done, start in group.starts[1..] {
+    invariant has_exits(steps, old steps, 0, group.starts[..done + 1], end)
+
+    steps[start - 1] = :branch([end])
+  }
+
   steps[group.entry] = :branch(if group.is_optional { group.starts + [end] } else { group.starts })
 }
 
