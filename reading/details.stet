@@ -60,6 +60,7 @@ pub fn Message.ends_of(self, detail: Detail, start: Size) -> List<Size> {
     cases detail
   }
 
+  prove every length in lengths { length <= rest.size }
   lengths.map(length => start + length)
 }
 
@@ -165,11 +166,13 @@ fn shape_of(token: Token) -> Text? {
 }
 
 fn shape_of_number(number: Str) -> Text? {
+  proved require number.is_ascii()
   spec whole = outline_of_number(number)
   claim if result is some(found) { whole == found.bytes } else { whole is none }
 
   var shape = "", rest = number
   loop {
+    invariant rest.is_ascii()
     invariant if outline_of_number(rest) is some(tail) {
       whole == shape.bytes + tail
     } else {

@@ -113,3 +113,22 @@ spec fn is_branch(step: Step, exits: [Int]) -> Bool {
     and targets.size == exits.size
     and every at, exit in exits { targets[at] == exit }
 }
+
+// Whether some way from the first step arrives at step `to` without passing a wanted one.
+pub spec fn can_reach_without(steps: [Step], to: Int, is_wanted: fn(Step) -> Bool) -> Bool {
+  decreases to
+
+  to == 0 or any from in 0..min(to, steps.size) {
+    can_reach_without(steps, from, is_wanted)
+      and not is_wanted(steps[from])
+      and leads_to(steps[from], from, to)
+  }
+}
+
+spec fn leads_to(step: Step, from: Int, to: Int) -> Bool {
+  if step is :branch(targets) {
+    any target in targets { target == to }
+  } else {
+    to == from + 1
+  }
+}

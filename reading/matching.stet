@@ -4,7 +4,7 @@ part meaning
 
 import ./details { Message }
 import ./notice { Notice, Pesos, Status }
-import ./template { Blank, Template }
+import ./template { Blank, Template, can_reach_without, is_reference, is_status }
 import ./values
 
 // What one way of matching has read so far.
@@ -35,7 +35,18 @@ pub fn attempt(template: Template, message: Message) -> Attempt {
     if can_take(template, message, count) { count <= result.progress }
   }
 
+  claim never panics
+
   cursors = explore(template, message)
+  prove cursors.has(Cursor {})
+  prove every cursor in cursors {
+    if cursor.step == template.steps.size {
+      cursor.facts.status is not none and cursor.facts.reference is not none
+    }
+  } by {
+    only_steps_give_facts(template, message, cursor)
+  }
+
   Attempt {
     notices: cursors.filter_map(cursor => finish(template, message, cursor)),
     progress: cursors.map(cursor => cursor.token).max() else panic("the first cursor is there"),

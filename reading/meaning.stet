@@ -106,3 +106,20 @@ proof fn nothing_is_missed(template: Template, message: Message, all: [Cursor], 
     nothing_is_missed(template, message, all, from)
   }
 }
+
+proof fn only_steps_give_facts(template: Template, message: Message, to: Cursor) {
+  require is_reachable(template, message, to)
+  claim if to.facts.status is none { can_reach_without(template.steps, to.step, is_status) }
+  claim if to.facts.reference is none { can_reach_without(template.steps, to.step, is_reference) }
+  decreases to.step
+
+  prove every from: Cursor {
+    if from.step < to.step and is_reachable(template, message, from) {
+      (from.facts.status is not none or can_reach_without(template.steps, from.step, is_status))
+        and (from.facts.reference is not none
+          or can_reach_without(template.steps, from.step, is_reference))
+    }
+  } by {
+    only_steps_give_facts(template, message, from)
+  }
+}

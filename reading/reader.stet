@@ -25,6 +25,7 @@ pub type Outcome =
 
 export fn Reader.new(templates: [Text]) -> Reader fails InvalidTemplate {
   claim if succeeds { are_parsed(templates, result.templates) }
+  claim never panics
 
   var parsed = List<Template>()
   for index, source in templates {
@@ -55,6 +56,7 @@ export fn Reader.read(self, text: Str, names: [Text]) -> Outcome {
   }
 
   claim if result is :unmatched(word) { stops_at(word, @templates, Message.new(text, names)) }
+  claim never panics
 
   message = Message.new(text, names)
   var readings = List<Reading>(), progress: Size = 0

@@ -24,6 +24,12 @@ pub type Template { pub readonly steps: List<Step> }
       every target in targets { target > at }
     }
   }
+  claim not can_reach_without(@steps, @steps.size, is_status)
+  claim not can_reach_without(@steps, @steps.size, is_reference)
+
+pub fn is_status(step: Step) -> Bool { step is :status(_) }
+
+pub fn is_reference(step: Step) -> Bool { step is :blank(:reference) }
 
 // A number here is a position in the template, in bytes.
 pub type SyntaxError =
@@ -86,6 +92,7 @@ pub fn Template.parse(source: Str) -> Template {
   while at < source.size {
     invariant at <= source.size and ends_item(source.bytes[..at])
     invariant is_parsed(source.bytes[..at], steps, groups)
+    invariant goes_forward(steps)
 
     wording_end = at + (source[at..].find_in(special) else source.size - at)
     spec earlier = steps
@@ -144,8 +151,8 @@ pub fn Template.parse(source: Str) -> Template {
   }
 
   if groups.last() is some(group) { fail SyntaxError.unclosed(group.opened_at) }
-  if can_avoid(steps, step => step is :status(_)) { fail SyntaxError.missing_status }
-  if can_avoid(steps, step => step is :blank(:reference)) { fail SyntaxError.missing_reference }
+  if can_avoid(steps, is_status) { fail SyntaxError.missing_status }
+  if can_avoid(steps, is_reference) { fail SyntaxError.missing_reference }
   Template { steps }
 }
 
@@ -185,6 +192,9 @@ fn close_group(edit steps: List<Step>, group: Group) {
   }
 
   claim if succeeds { is_closed(steps, old steps, group) }
+  claim if succeeds and goes_forward(old steps) and group.starts[0] == group.entry + 1 {
+    goes_forward(steps)
+  }
 
   // Whoever wrote "(fee PHP 5)" meant the parentheses as wording, and would never get a match.
   if not group.is_optional and group.starts.size == 1 {
@@ -194,6 +204,7 @@ fn close_group(edit steps: List<Step>, group: Group) {
   end = steps.size
   for done, start in group.starts[1..] {
     invariant has_exits(steps, old steps, 0, group.starts[..done + 1], end)
+    invariant if goes_forward(old steps) { goes_forward(steps) }
 
     steps[start - 1] = :branch([end])
   }
@@ -203,12 +214,28 @@ fn close_group(edit steps: List<Step>, group: Group) {
 
 // Whether some way through the steps passes none of the wanted ones.
 fn can_avoid(steps: [Step], is_wanted: fn(Step) -> Bool) -> Bool {
+  proved require goes_forward(steps)
+  claim result == can_reach_without(steps, steps.size, is_wanted)
+
   var is_reached = List.filled(steps.size + 1, false)
   is_reached[0] = true
   for at, step in steps {
+    invariant is_reached.size == steps.size + 1
+    invariant every to in 0..=steps.size {
+      is_reached[to] == (to == 0 or any from in 0..at { leads_on(steps, from, to, is_wanted) })
+    }
+
     if not is_reached[at] or is_wanted(step) { continue }
     if step is :branch(targets) {
-      for target in targets { is_reached[target] = true }
+      spec before = is_reached
+      for done, target in targets {
+        invariant is_reached.size == before.size
+        invariant every to in 0..=steps.size {
+          is_reached[to] == (before[to] or targets[..done].has(to))
+        }
+
+        is_reached[target] = true
+      }
     } else {
       is_reached[at + 1] = true
     }

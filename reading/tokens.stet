@@ -6,15 +6,16 @@ import unicode
 
 pub type Kind = word | number | symbol
 
-pub data Token {
-  kind: Kind,
+pub type Token {
+  pub readonly kind: Kind,
   // The token as it was written.
-  text: Text,
+  pub readonly text: Text,
   // What tokens are compared by, which leaves out case and the way that an accent is encoded.
-  key: Text,
+  pub readonly key: Text,
   // Whether whitespace comes just before the token.
-  is_spaced: Bool,
+  pub readonly is_spaced: Bool,
 }
+  claim if @kind == :number { @key.is_ascii() }
 
 // Only whitespace is dropped. Any other character that isn't part of a word or a number becomes a
 // symbol, since even an emoji can say that a transfer failed.
@@ -43,6 +44,7 @@ pub fn split(text: Str) -> List<Token> {
     loop {
       invariant start <= at < chars.size
       invariant utf8_chars(written) == code_points(chars[start..at])
+      invariant if kind == :number { written.is_ascii() and Int(chars[at]) < 128 }
       invariant every inner in start + 1..at + 1 { joins(kind, chars, inner) }
       invariant every inner in start..at + 1 { not chars[inner].is_space() }
 

@@ -301,3 +301,20 @@ proof fn closing_is_parsed(source: [u8], at: Int, before: [Step], steps: [Step],
   prove text[..from] == source[..at][..from]
   item_is_parsed(text, steps, open[..open.size - 1], from, first - 1)
 }
+
+// ---- The ways through the steps ----
+
+spec fn goes_forward(steps: [Step]) -> Bool {
+  every at, step in steps {
+    if step is :branch(targets) {
+      every target in targets { at < target <= steps.size }
+    }
+  }
+}
+
+spec fn leads_on(steps: [Step], from: Int, to: Int, is_wanted: fn(Step) -> Bool) -> Bool {
+  0 <= from < steps.size
+    and can_reach_without(steps, from, is_wanted)
+    and not is_wanted(steps[from])
+    and leads_to(steps[from], from, to)
+}
