@@ -1,0 +1,139 @@
+// Compares the reader with the model in plain_reading.tests, on notices with names, dates, times,
+// codes and punctuation, and with or without spaces.
+
+import sim { one_of }
+import ../reading/notice { Status }
+import ../reading/reader { Reader }
+import ./plain_reading { Atom }
+
+// ---- Drawing a template ----
+
+// A part of a template, with every sentence that it allows.
+data Drawn { source: Text, sentences: List<List<Atom>> }
+
+fn one_word(list: Str) -> Text { one_of(list.words().map(word => Text(word))) }
+
+const wording = `Ref P PHP po hindi May PM Peña ' . . , , - - : / ( ] | ❌ 5 1,500`
+
+fn draw_atom() -> Atom {
+  if Sim.below(3) == 0 { return :wording(one_word(wording)) }
+  one_of<Atom>([
+    :status(one_of(Status.all)),
+    :no_fee,
+    :reference,
+    :amount,
+    :amount,
+    :fee,
+    :name,
+    :date,
+    :date,
+    :time,
+    :number,
+    :code(2 + Sim.below(3)),
+  ])
+}
+
+// A word or a number gets a space before it, so that it can't run into the one before.
+fn drawn_of(atom: Atom) -> Drawn {
+  space = one_of<Text>(["", " "])
+  source = match atom {
+    :wording(word) if word is "(" | "]" | "|" => "\\{word}"
+    :wording(word) if word[0].is_letter() or word[0].is_digit() => " {word}"
+    :wording(word) => word
+    :status(status) => "\{status={status}}"
+    :no_fee => "\{fee=0}"
+    :code(size) => "\{code:{size}}"
+    else => "\{{atom}}"
+  }
+
+  Drawn { source: space + source, sentences: [[atom]] }
+}
+
+fn Drawn.then(self, next: Drawn) -> Drawn {
+  Drawn {
+    source: @source + next.source,
+    sentences: @sentences.flat_map(start => next.sentences.map(end => start + end)),
+  }
+}
+
+// Brackets nest at most `depth` deep.
+fn draw_phrase(depth: Int) -> Drawn {
+  var phrase = Drawn { source: "", sentences: [[]] }
+  for _ in 0..Sim.below(3) {
+    is_group = depth > 0 and Sim.below(3) == 0
+    phrase = phrase.then(if is_group { draw_group(depth - 1) } else { drawn_of(draw_atom()) })
+  }
+
+  phrase
+}
+
+fn draw_group(depth: Int) -> Drawn {
+  phrases = List.filled_by(1 + Sim.below(3), _ => draw_phrase(depth))
+  inside = phrases.map(phrase => phrase.source).join("|")
+  sentences = phrases.flat_map(phrase => phrase.sentences)
+  if phrases.size > 1 and Sim.below(2) == 0 { return Drawn { source: "({inside})", sentences } }
+  Drawn { source: "[{inside}]", sentences: sentences + [[]] }
+}
+
+// A status and a reference make the template valid.
+fn draw_template() -> Drawn {
+  drawn_of(:status(:paid)).then(draw_phrase(1)).then(drawn_of(:reference)).then(draw_phrase(2))
+}
+
+// ---- Drawing a message ----
+
+const names: List<Text> = ["Ana", "Ana Cruz", "Ma. Peña", "O'Neil", "May", "Till 5", ""]
+
+// Each blank is filled with something that it takes, or nearly does. An underscore is a space.
+fn draw_text(atom: Atom) -> Text {
+  list = match atom {
+    :wording(word) => "{word} {word} {word.upper_ascii()}"
+    :status(_) | :no_fee => return ""
+    :reference => `A1 A1 5 007 PH-10a2 12-34 A1-VOID A1- 9-Jan-27 Ñ1 VOID`
+    :amount | :fee => `5 5 5.0 0 0.05 1,500 1500.50 2027 1,500.505 1,50 05 -5 .50 1.500`
+    :name => "Ana ANA_CRUZ Ana_Not Ma.Peña MA._PEN\u{303}A Ma._Pena O’Neil may Till5 Cruz"
+    :date => `1/9/27 01/09/2027 2027/1/9 1-9-27 1-9-2027 2027-01-09 1.9.27 09.01.2027 2027.1.9`
+      + ` M_9 M9_2027 M_9,_2027 M_9,2027 M._9 M._9_2027 M._9,_2027 9_M 09M2027 9_M,_2027 9-M-27`
+      + ` 9-M-2027 9_M._2027 M_123 hindi_9 1/9 1/9-27`
+    :time => `15:45 3:45:10 3PM 12:00_NN 3:45:10_am 3:45_po 345:10 3`
+    :number => `5 09171234567 1,500.255 1.2,3 5A`
+    :code(size) => ["7F3Ab", "ab123", "12345", "7.25A", "voids"].map(code => code[..size]).join(" ")
+  }
+
+  text = one_word(list).replace("_", " ")
+  if atom is :date { text.replace("M", one_word(plain_reading.months)) } else { text }
+}
+
+fn join_loosely(parts: [Text]) -> Text {
+  parts.map(part => one_of<Text>(["", "", " ", " ", " ", "\n", " \u{a0}"]) + part).join("")
+}
+
+// ---- The comparison ----
+
+fn expect_agreement(templates: [Drawn], message: Str) {
+  expected = plain_reading.read(templates.map(drawn => drawn.sentences), message, names)
+  match Reader.new(templates.map(drawn => drawn.source)).read(message, names) {
+    :unmatched(word) => expect expected.readings.size == 0 and word == expected.stopped_at
+    :matched(only) => expect expected.readings == Map.of_pairs([(only.notice, only.template)])
+    :ambiguous(readings) => {
+      expect readings.size > 1 and readings.size == expected.readings.size
+      expect Map.of(readings, each => (each.notice, each.template)) == expected.readings
+    }
+  }
+}
+
+test "the reader agrees with the model on realistic text" (_seed: u8) {
+  (first, second) = (draw_template(), draw_template())
+  parts = one_of(first.sentences).map(draw_text)
+  expect_agreement([first], parts.join(" "))
+  expect_agreement([first], parts.join(""))
+  expect_agreement([second, first, first], join_loosely(parts))
+
+  // One part too many, or one in place of another, nearly matches.
+  at = Sim.below(parts.size)
+  extra = draw_text(draw_atom())
+  expect_agreement(
+    [first, second],
+    join_loosely(parts[..at] + [extra] + parts[at + Sim.below(2)..]),
+  )
+}

@@ -1,0 +1,231 @@
+// A slow model of reading, written from README.md and NOTES.md. It shares no code with the library,
+// and has no tokens or steps: it tries each part of a sentence on every run of characters.
+
+import unicode
+import ../reading/notice { Notice, Pesos, Status }
+
+// One part of a sentence, which is a template with no choices left.
+pub type Atom =
+  // A single word, number or symbol.
+  | wording(Text)
+  | status(Status)
+  | no_fee
+  | reference
+  | amount
+  | fee
+  | name
+  | date
+  | time
+  | number
+  | code(Size)
+
+// ---- Words ----
+
+// Has one byte for each character: a for an ASCII letter, n for another letter or an accent, 9 for
+// a digit and a space for whitespace. The marks that matter are themselves, and the rest are #.
+fn mask(chars: [Char]) -> Text {
+  chars
+    .map(char => match char {
+      'a'..='z' | 'A'..='Z' => "a"
+      '0'..='9' => "9"
+      '-' | ',' | '.' | '/' | ':' => "{char}"
+      ' ' | '\n' | '\u{a0}' => " "
+      else => if unicode.is_letter(char) or char == '\u{303}' { "n" } else { "#" }
+    })
+    .join("")
+}
+
+// Whether a text with this mask can be cut here without cutting a word or a number.
+fn is_edge(masked: Str, at: Size) -> Bool {
+  (before, after) = (masked[..at], masked[at..])
+  is_in_word = before.last_bytes(1) is "a" | "n" and after.first_bytes(1) is "a" | "n"
+  is_in_number = (before.ends_with("9")
+      and (after.starts_with("9") or after.first_bytes(2) is ",9" | ".9"))
+    or (before.last_bytes(2) is "9," | "9." and after.starts_with("9"))
+  not is_in_word and not is_in_number
+}
+
+fn words(chars: [Char]) -> List<Text> {
+  masked = mask(chars)
+  var spaced = ""
+  for at, char in chars {
+    if is_edge(masked, at) { spaced.push(' ') }
+    if masked[at] != ' ' { spaced.push_char(char) }
+  }
+
+  spaced.words().map(word => Text(word))
+}
+
+fn plain_words(chars: [Char]) -> List<Text> {
+  words(chars).map(word => unicode.lower(word).replace("n\u{303}", "ñ").replace("’", "'"))
+}
+
+// ---- What each blank takes ----
+
+// A run of a message's characters, with the masks of the run and of all that's on each side of it.
+data Run { chars: List<Char>, before: Text, inside: Text, after: Text }
+
+fn Run.text(self) -> Text { @chars.map(char => "{char}").join("") }
+
+fn is_word_part(masked: Str) -> Bool { masked is "a" | "n" | "9" }
+
+fn Run.is_whole_word(self) -> Bool {
+  not is_word_part(@before.last_bytes(1)) and not is_word_part(@after.first_bytes(1))
+}
+
+fn is_letters_and_digits(masked: Str) -> Bool {
+  not masked.is_empty() and masked.bytes.all(byte => byte is 'a' | '9')
+}
+
+fn Run.is_reference(self) -> Bool {
+  // It may follow letters, as in "Ref12345", if those begin their word.
+  nearest = @before.bytes.last_where(byte => byte is not 'a' | 'n')
+  @inside.has('9')
+    and @inside.split('-').all(part => is_letters_and_digits(part))
+    and nearest != '9'
+    and not is_word_part(@after.trim_prefix("-").first_bytes(1))
+}
+
+fn Run.sum(self) -> Pesos? {
+  if " {@before}".last_bytes(2) is " -" | " ." { return none }
+
+  (whole, fraction) = @inside.cut('.')
+  groups = whole.split(',').list()
+  is_plain = not whole.is_empty() and whole.bytes.all(byte => byte == '9')
+  is_grouped = groups[0] is "9" | "99" | "999" and groups[1..].all(group => group == "999")
+  places = fraction else "99"
+  if not (is_plain or is_grouped) or places is not "9" | "99" { return none }
+  if @chars[0] == '0' and whole != "9" { return none }
+
+  digits = @text().replace(",", "").replace(".", "") + "0".repeat(2 - (fraction else "").size)
+  Pesos.units(try digits.to_int())
+}
+
+pub const months = `january february march april may june july august september october november`
+  + ` december jan feb mar apr jun jul aug sep sept oct nov dec enero pebrero marso abril mayo`
+  + ` hunyo hulyo agosto setyembre oktubre nobyembre disyembre`
+
+// Writes the run with 9 for one or two digits, Y for four, and no spaces but those between numbers.
+fn Run.form(self) -> Text {
+  var form = ""
+  for word in plain_words(@chars) {
+    if form.last_bytes(1) is "9" | "Y" and word[0].is_digit() { form.push(' ') }
+    form.add(
+      if months.words().has(word) {
+        "Jan"
+      } else if word is "am" | "pm" | "nn" {
+        "PM"
+      } else {
+        mask(word.char_list()).replace("9999", "Y").replace("99", "9")
+      }
+    )
+  }
+
+  form
+}
+
+fn is_date(form: Str) -> Bool {
+  ["/", "-", "."].any(mark => form.replace(mark, "_") is "9_9_9" | "9_9_Y" | "Y_9_9")
+    or form.replace("Jan.", "Jan") is "Jan9" | "Jan9 Y" | "Jan9,Y"
+    or form is "9Jan" | "9JanY" | "9Jan,Y" | "9-Jan-9" | "9-Jan-Y"
+}
+
+fn takes(atom: Atom, run: Run, names: [Text]) -> Bool {
+  match atom {
+    :wording(word) => plain_words(run.chars) == plain_words(word.char_list())
+    :status(_) | :no_fee => false
+    :reference => run.is_reference()
+    :amount | :fee => run.sum() is not none
+    :name => names.any(name => plain_words(run.chars) == plain_words(name.char_list()))
+    :date => is_date(run.form())
+    :time => run.form() is "9:9" | "9:9:9" | "9PM" | "9:9PM" | "9:9:9PM"
+    :number => run.inside.starts_with("9") and words(run.chars).size == 1
+    :code(size) => run.is_whole_word()
+      and run.inside.size == size
+      and run.inside.has('9')
+      and is_letters_and_digits(run.inside)
+  }
+}
+
+// ---- Laying a sentence beside a message ----
+
+// A start of a sentence that fits the characters before `end`, with every value that it gave.
+data Way {
+  end: Size = 0,
+  statuses: List<Status> = [],
+  references: List<Text> = [],
+  amounts: List<Pesos> = [],
+  fees: List<Pesos> = [],
+}
+
+fn Way.follow(self, atom: Atom, message: [Char], names: [Text]) -> List<Way> {
+  if atom is :status(status) { return [Way { ..self, statuses: @statuses + [status] }] }
+  if atom is :no_fee { return [Way { ..self, fees: @fees + [0] }] }
+
+  masked = mask(message)
+  start = masked.skip(@end, " ")
+  var ways = List<Way>()
+  for end in start + 1..=message.size {
+    if masked[end - 1] == ' ' or not is_edge(masked, end) { continue }
+
+    run = Run {
+      chars: copy message[start..end],
+      before: masked[..start],
+      inside: masked[start..end],
+      after: masked[end..],
+    }
+
+    if not takes(atom, run, names) { continue }
+
+    var way = Way { ..self, end }
+    if atom is :reference { way.references.push(run.text()) }
+    if atom is :amount and run.sum() is some(amount) { way.amounts.push(amount) }
+    if atom is :fee and run.sum() is some(fee) { way.fees.push(fee) }
+    ways.push(way)
+  }
+
+  ways
+}
+
+fn Way.agrees_with_itself(self) -> Bool {
+  @statuses.all(status => status == @statuses[0])
+    and @references.all(reference => reference == @references[0])
+    and @amounts.all(amount => amount == @amounts[0])
+    and @fees.all(fee => fee == @fees[0])
+}
+
+pub data Verdict {
+  // Each different reading, with the position of the first template that gives it.
+  readings: Map<Notice, Size>,
+  // The first word that no sentence gets past.
+  stopped_at: Text,
+}
+
+// Each template is given as all of its sentences.
+pub fn read(templates: [List<List<Atom>>], text: Str, names: [Text]) -> Verdict {
+  message = text.char_list()
+  var readings = Map<Notice, Size>(), furthest: Size = 0
+  for index, sentences in templates {
+    for sentence in sentences {
+      var ways: List<Way> = [Way {}]
+      for atom in sentence {
+        ways = ways.flat_map(way => way.follow(atom, message, names))
+        ways.retain(way => way.agrees_with_itself())
+        for way in ways { furthest = max(furthest, way.end) }
+      }
+
+      for way in ways.filter(each => words(message[each.end..]).is_empty()) {
+        notice = Notice {
+          status: way.statuses[0],
+          reference: way.references[0],
+          amount: way.amounts.first(),
+          fee: way.fees.first(),
+        }
+
+        if not readings.has(notice) { readings[notice] = index }
+      }
+    }
+  }
+
+  Verdict { readings, stopped_at: words(message[furthest..]).first() else "" }
+}
