@@ -13,7 +13,9 @@ table Word    | pattern: Str   | blank: Blank?     | ends_clause: Bool {
   paid        | "paid"         | none              | false
   hindi       | "hindi"        | none              | false
   held        | "held"         | none              | false
+  currency    | "PHP"          | none              | false
   colon       | ":"            | none              | false
+  bracket     | "("            | none              | false
   reference   | "PH-#"         | :reference        | false
   amount      | "1,50#.50"     | :amount           | false
   fee         | "10#"          | :fee              | false
@@ -31,11 +33,42 @@ table Word    | pattern: Str   | blank: Blank?     | ends_clause: Bool {
 
 fn Word.written(self, digit: Int) -> Text { @pattern.replace("#", "{digit}") }
 
-data Sample { status: Status, words: List<Word>, digit: Int }
+fn Word.is_symbol(self) -> Bool { @ends_clause or self is :colon | :bracket }
+
+// Whether a word is still itself if it follows the text with no space. "5,7" is one number, "held5"
+// is a code, and NOTES.md says that " .50" is no sum.
+fn can_touch(text: Str, last: Word, word: Word) -> Bool {
+  is_sum = word is :amount | :fee
+  if last is :period | :comma and word.pattern[0].is_digit() {
+    before_mark = " {text}"[text.size - 1]
+    return not before_mark.is_digit() and not (is_sum and last == :period and before_mark == ' ')
+  }
+
+  word.is_symbol() or last.is_symbol() or last == :person or (last == :currency and is_sum)
+}
+
+data Sample {
+  status: Status,
+  words: List<Word>,
+  // Whether each word goes without a space before it, where it can.
+  are_tight: List<Bool>,
+  digit: Int,
+}
+
+fn Sample.message(self) -> Text {
+  var message = ""
+  for at, word in @words {
+    needs_space = at > 0 and not (@are_tight[at] and can_touch(message, @words[at - 1], word))
+    if needs_space { message.push(' ') }
+    message.add(word.written(@digit))
+  }
+
+  message
+}
 
 fn Sample.example(self) -> Example {
   Example {
-    message: @words.map(word => word.written(@digit)).join(" "),
+    message: @message(),
     names: [Word.person.written(@digit)],
     labels: Notice {
       status: @status,
@@ -48,20 +81,29 @@ fn Sample.example(self) -> Example {
 
 // ---- Drawing the examples ----
 
-// Each bit of `left_out` drops the word from one example.
-data Spot { word: Word, left_out: u8? }
+// Each bit of `left_out` drops the word from one example, and each of `tight` drops its space.
+data Spot { word: Word, left_out: u8?, tight: u8 }
 
 type Spots = List<Spot> where it.size <= 6
-type Count = Int where 2 <= it <= 4
 
-data Partner { before: Spots, after: Spots, count: Count, is_last_failed: Bool }
+// With few statuses, several examples often share one.
+type Verdict = Status where it is :paid | :failed | :reversed
+type Verdicts = List<Verdict> where 2 <= it.size <= 6
+
+data Partner { before: Spots, tight: u8, after: Spots, statuses: Verdicts }
+
+fn has_bit(bits: u8, at: Int) -> Bool { ((bits >> at) & 1) == 1 }
 
 fn Partner.samples(self) -> List<Sample> {
-  spots = @before + [Spot { word: :reference, left_out: none }] + @after
-  List.filled_by(@count, row => Sample {
-    status: if @is_last_failed and row == @count - 1 { :failed } else { :paid },
-    words: spots.filter(spot => (((spot.left_out else 0) >> row) & 1) == 0).map(spot => spot.word),
-    digit: row + 1,
+  spots = @before + [Spot { word: :reference, left_out: none, tight: @tight }] + @after
+  List.filled_by(@statuses.size, row => {
+    own = spots.filter(spot => not has_bit(spot.left_out else 0, row))
+    Sample {
+      status: @statuses[row],
+      words: own.map(spot => spot.word),
+      are_tight: own.map(spot => has_bit(spot.tight, row)),
+      digit: row + 1,
+    }
   })
 }
 
