@@ -39,10 +39,37 @@ pub fn Piece.source(self) -> Text {
 }
 
 // The labeled values are found by the code that will later read them.
+//
+// "May 15" is usually a date, but in "May 15 pesos na bayad" it's how Filipino gives a fee. So if
+// a labeled sum is found nowhere else, the example is cut again, and no detail may take that sum.
 pub fn cut(message: Message, labels: Notice) -> List<Piece> {
+  var exposed = List<Pesos>()
+  loop {
+    pieces = cut_around(exposed, message, labels)
+    missing =
+      missing_sums(pieces, labels).first_where(sum => not exposed.has(sum)) else return pieces
+    exposed.push(missing)
+  }
+}
+
+// A zero doesn't count, since a message may say "free" in its place.
+fn missing_sums(pieces: [Piece], labels: Notice) -> List<Pesos> {
+  var missing = List<Pesos>()
+  for (blank, label) in [(Blank.amount, labels.amount), (Blank.fee, labels.fee)] {
+    if label is some(sum) and sum != 0 and not mentions(pieces, blank) { missing.push(sum) }
+  }
+
+  missing
+}
+
+pub fn mentions(pieces: [Piece], blank: Blank) -> Bool {
+  pieces.any(piece => piece.blanks.has(blank))
+}
+
+fn cut_around(exposed: [Pesos], message: Message, labels: Notice) -> List<Piece> {
   var pieces = List<Piece>(), at: Size = 0
   while at < message.tokens.size {
-    (piece, end) = piece_at(message, labels, at)
+    (piece, end) = piece_at(message, labels, exposed, at)
     pieces.push(piece)
     at = end
   }
@@ -64,9 +91,9 @@ fn insist_if_only_one(edit pieces: List<Piece>, blank: Blank) {
 }
 
 // Returns the piece that begins at a token, and the token after it.
-fn piece_at(message: Message, labels: Notice, at: Size) -> (Piece, Size) {
+fn piece_at(message: Message, labels: Notice, exposed: [Pesos], at: Size) -> (Piece, Size) {
   all = message.tokens
-  detail = longest_detail(message, labels, at)
+  detail = longest_detail(message, labels, exposed, at)
   if reference_end(all, labels, at) is some(end) and end >= (detail?.end else 0) {
     return (Piece { ..join(all[at..end], [:reference]), key: none }, end)
   }
@@ -121,7 +148,7 @@ fn blanks_for_token(all: [Token], labels: Notice, at: Size) -> List<Blank> {
 
 data Span { detail: Detail, end: Size }
 
-fn longest_detail(message: Message, labels: Notice, at: Size) -> Span? {
+fn longest_detail(message: Message, labels: Notice, exposed: [Pesos], at: Size) -> Span? {
   var candidates: List<Detail> = [:name, :date, :time]
   if details.code_at(message.tokens, at) is some(code) {
     if is_mixed_code(message.tokens[at..at + code.token_count]) {
@@ -131,7 +158,7 @@ fn longest_detail(message: Message, labels: Notice, at: Size) -> Span? {
 
   candidates
     .flat_map(detail => message.ends_of(detail, at).map(end => Span { detail, end }))
-    .filter(span => not hides_label(message.tokens, labels, at, span))
+    .filter(span => not hides_label(message.tokens, labels, exposed, at, span))
     .max_by(span => span.end)
 }
 
@@ -142,26 +169,12 @@ fn is_mixed_code(word: [Token]) -> Bool {
   word.size > 2 or (word.size == 2 and not word.any(token => currency_words.has(token.key)))
 }
 
-// "May 15" is usually a date, but in "May 15 pesos na bayad" it's how Filipino gives a fee.
-fn hides_label(all: [Token], labels: Notice, start: Size, span: Span) -> Bool {
+fn hides_label(all: [Token], labels: Notice, exposed: [Pesos], start: Size, span: Span) -> Bool {
   for at in start..span.end {
     // A reference may look like part of a date, but it's never part of a code by chance.
     if span.detail is :code(_) and reference_end(all, labels, at) is not none { return true }
-    if is_only_mention(all, at, labels.amount) or is_only_mention(all, at, labels.fee) {
-      return true
-    }
+    if values.pesos_at(all, at) is some(sum) and exposed.has(sum) { return true }
   }
 
   false
-}
-
-// A zero doesn't count, since a message may say "free" in its place.
-fn is_only_mention(all: [Token], at: Size, label: Pesos?) -> Bool {
-  pesos = label else return false
-  if pesos == 0 or values.pesos_at(all, at) != pesos { return false }
-  for other in 0..all.size {
-    if other != at and values.pesos_at(all, other) == pesos { return false }
-  }
-
-  true
 }

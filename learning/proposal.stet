@@ -7,9 +7,9 @@ import ../reading/details { Message }
 import ../reading/matching
 import ../reading/notice { Notice, Status }
 import ../reading/reader { Reader }
-import ../reading/template { Blank, Template }
+import ../reading/template { Template }
 import ./alignment { Alignment, Part, Phrase }
-import ./pieces
+import ./pieces { mentions }
 
 pub data Example {
   message: Text,
@@ -129,8 +129,6 @@ fn prepare(index: Size, example: Example) -> Prepared {
     meaning: Meaning { status: labels.status, is_free },
   }
 }
-
-fn mentions(phrase: Phrase, blank: Blank) -> Bool { phrase.any(piece => piece.blanks.has(blank)) }
 
 fn has_doubtful_value(example: Prepared) -> Bool {
   example.pieces.any(piece => piece.blanks.size > 1 and piece.blanks.any(pieces.is_labeled))

@@ -91,6 +91,15 @@ test "a zero isn't the fee if another example shows that it's something else" {
   expect source == `{status=paid}{fee=0} {reference} paid free of charge. {number} items pending.`
 }
 
+test "a sum is found even if each mention of it could be part of a date or a code" {
+  source = propose([example("R1 May 15 pesos na bayad noong Jan 15", :paid, fee: 15)])
+  expect source == `{status=paid} {reference} May {fee} pesos na bayad noong Jan {fee}`
+  expect read(source, "R2 May 20 pesos na bayad noong Jan 15") == :unmatched("15")
+
+  expect propose([example("May5 R1 5Ana", :paid, 5)])
+    == `{status=paid} May{amount} {reference} {amount}Ana`
+}
+
 test "labels that contradict each other are refused" {
   paid = example("R1 done 5", :paid, 5)
   expect propose([paid, example("R2 done 6", :failed, 6)]) fails :contradiction(0, 1)

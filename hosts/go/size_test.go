@@ -69,6 +69,13 @@ func TestMegabyteExample(t *testing.T) {
 	expectEqual(t, err, nil)
 }
 
+// Each of these dates could hold the fee, which once set off a search of the whole example.
+func TestMegabyteExampleOfDates(t *testing.T) {
+	message := "A1" + strings.Repeat(" 1", 1<<18) + strings.Repeat(" May 15.", 1<<16) + " Fee 15"
+	_, err := Propose(Example{Message: message, Labels: Notice{Status: Paid, Reference: "A1", Fee: Centavos(1500)}})
+	expectEqual(t, err, nil)
+}
+
 func TestRunningOutOfMemoryEndsOnlyTheCall(t *testing.T) {
 	reader := mustReader(t, pickup)
 	defer func(limit uint) { MaxCallMemory = limit }(MaxCallMemory)
