@@ -2,10 +2,12 @@
 // for each of its clauses among the examples.
 
 import ../learning/proposal { Example }
+import ../reading/details { Message }
 import ../reading/notice { Notice, Pesos, Status }
 import ../reading/reader { Reader }
 import ../reading/template { Blank, Step, Template }
 import ../reading/tokens
+import ../reading/values
 
 // A # is a digit that differs from one notice to the next. Only five of these end a clause, though
 // several others have the same marks inside them.
@@ -176,5 +178,102 @@ test "each clause that a status accepts is worded as in one of its examples" (pa
     later = Sample { ..sample, digit: 9 }.example()
     expect learned.read(later.message, later.names) is :matched(reading)
       and reading.notice == later.labels
+  }
+}
+
+// ---- Fragments that run together ----
+
+// These join into other words, numbers, dates and codes, so only the library can say where an
+// example's blanks are. That makes the check below looser than the one above: it takes any mark
+// for the end of an example's clause, even one that's inside a date.
+table Fragment | text: Str {
+  space        | " "
+  paid         | "paid"
+  un           | "un"
+  hindi        | " hindi "
+  peso         | "P"
+  five         | "5"
+  seven        | "7"
+  zero         | "0"
+  year         | "2027"
+  may          | "May"
+  pm           | "PM"
+  ana          | "Ana"
+  tilde        | "\u{303}"
+  period       | "."
+  comma        | ","
+  exclamation  | "!"
+  hyphen       | "-"
+  colon        | ":"
+  bar          | "|"
+}
+
+data Scrap { fragment: Fragment, left_out: u8? }
+
+type Scraps = List<Scrap> where it.size <= 8
+
+fn glue(scraps: [Scrap], row: Size) -> Text {
+  scraps
+    .filter(scrap => not has_bit(scrap.left_out else 0, row))
+    .map(scrap => scrap.fragment.text)
+    .join("")
+}
+
+fn has_sum(text: Str, sum: Pesos) -> Bool {
+  all = tokens.split(text)
+  List.filled_by(all.size, at => values.pesos_at(all, at)).has(sum)
+}
+
+fn ends_of(step: Step, message: Message, at: Size) -> List<Size> {
+  match step {
+    :wording(key) if message.tokens.get(at)?.key == key => [at + 1]
+    :blank(:reference) if values.reference_at(message.tokens, at) is some(found) => [found.end]
+    :blank(:amount | :fee) if values.pesos_at(message.tokens, at) is not none => [at + 1]
+    :blank(:detail(detail)) => message.ends_of(detail, at)
+    else => []
+  }
+}
+
+fn has_clause(example: Example, clause: [Step]) -> Bool {
+  message = Message.new(example.message, example.names)
+  var edges: List<Int> = [-1, message.tokens.size]
+  for at, token in message.tokens {
+    if is_mark(:wording(token.key)) { edges.push(at) }
+  }
+
+  var ends = edges.filter_map(edge => Size.of(edge + 1))
+  for step in clause { ends = ends.flat_map(at => ends_of(step, message, at)) }
+  ends.any(end => edges.has(end))
+}
+
+test "clauses aren't mixed where fragments run together" (
+  before: Scraps,
+  after: Scraps,
+  statuses: Verdicts,
+) {
+  examples = List.filled_by(statuses.size, row => {
+    message = "{glue(before, row)} R{row}9X {glue(after, row)}"
+    Example {
+      message,
+      names: ["Ana"],
+      labels: Notice {
+        status: statuses[row],
+        reference: "R{row}9X",
+        amount: if has_sum(message, 5) { 5 } else { none },
+        fee: if has_sum(message, 7) { 7 } else { none },
+      },
+    }
+  })
+
+  source = proposal.propose(examples) catch refusal {
+    expect refusal is :contradiction(a, b) and contradicts(examples[a], examples[b])
+    return
+  }
+
+  for way in ways_from(Template.parse(source).steps, 0) {
+    same_status = examples.filter(example => way.has(:status(example.labels.status)))
+    for clause in way.filter(step => step is not :status(_)).split_where(is_mark) {
+      expect same_status.any(example => has_clause(example, clause))
+    }
   }
 }
