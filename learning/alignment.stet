@@ -1,5 +1,7 @@
 // Lines up examples, to find what they share and where their wording differs.
 
+part wording, proofs/columns
+
 import ../reading/template { Blank }
 import ./pieces { Piece }
 
@@ -50,6 +52,8 @@ pub fn Alignment.whole_clauses(self, examples: [Phrase]) -> List<Part> {
 
 // Returns a piece that covers both, if there is one.
 fn unify(a: Piece, b: Piece) -> Piece? {
+  claim if result is some(both) { stands_for(both, a) and stands_for(both, b) }
+
   if match_score(a, b) == 0 { return none }
   key = if a.key == b.key { a.key } else { none }
   Piece { ..a, key, blanks: a.blanks.filter(blank => b.blanks.has(blank)) }
@@ -65,14 +69,37 @@ fn match_score(a: Piece, b: Piece) -> u32 {
 }
 
 fn shared_columns(examples: [Phrase]) -> List<Column> {
+  proved require examples.size > 0
+  claim line_up(examples, result)
+
   var columns = List<Column>()
-  for at, piece in examples[0] { columns.push(Column { piece, positions: [at] }) }
-  for example in examples[1..] { columns = narrow(columns, example) }
+  for at, piece in examples[0] {
+    invariant columns.size == at
+    invariant every done, column in columns {
+      column.piece == examples[0][done] and column.positions == [done]
+    }
+
+    columns.push(Column { piece, positions: [at] })
+  }
+
+  for row in 1..examples.size {
+    invariant line_up(examples[..row], columns)
+
+    prove examples[..row + 1][..row] == examples[..row]
+    columns = narrow(columns, examples[..row + 1])
+  }
+
   columns
 }
 
-// Keeps the columns that line up with one more example, by a weighted longest common subsequence.
-fn narrow(columns: [Column], example: [Piece]) -> List<Column> {
+// Keeps the columns that line up with the last example too, by a weighted longest common
+// subsequence.
+fn narrow(columns: [Column], examples: [Phrase]) -> List<Column> {
+  proved require examples.size > 0 and line_up(examples[..examples.size - 1], columns)
+  claim line_up(examples, result)
+
+  example = examples[examples.size - 1]
+
   // best[i][j] is the highest score for columns[i..] and example[j..].
   var best = List.filled(columns.size + 1, List.filled(example.size + 1, u32(0)))
   for i in reverse 0..columns.size {
@@ -84,6 +111,13 @@ fn narrow(columns: [Column], example: [Piece]) -> List<Column> {
 
   var kept = List<Column>(), i: Size = 0, j: Size = 0
   while i < columns.size and j < example.size {
+    invariant line_up(examples, kept)
+    invariant every column in kept {
+      column.positions[examples.size - 1] < j and every later in i..columns.size {
+        every row in 0..examples.size - 1 { column.positions[row] < columns[later].positions[row] }
+      }
+    }
+
     is_best = best[i][j] == match_score(columns[i].piece, example[j]) + best[i + 1][j + 1]
     if is_best and unify(columns[i].piece, example[j]) is some(piece) {
       kept.push(Column { piece, positions: columns[i].positions + [j] })
@@ -115,8 +149,24 @@ fn phrase_at(examples: [Phrase], row: Size, columns: [Column], gap: Size) -> [Pi
 
 // Returns the different phrases that the examples have in a gap.
 fn phrases_at(examples: [Phrase], columns: [Column], gap: Size) -> List<Phrase> {
+  claim every phrase in result {
+    any row in 0..examples.size { is_from_row(phrase, examples, columns, row, gap) }
+  }
+
+  claim every row in 0..examples.size {
+    any phrase in result { is_from_row(phrase, examples, columns, row, gap) }
+  }
+
   var phrases = List<Phrase>()
   for row in 0..examples.size {
+    invariant every phrase in phrases {
+      any done in 0..row { is_from_row(phrase, examples, columns, done, gap) }
+    }
+
+    invariant every done in 0..row {
+      any phrase in phrases { is_from_row(phrase, examples, columns, done, gap) }
+    }
+
     add_phrase(edit phrases, phrase_at(examples, row, columns, gap))
   }
 
@@ -198,6 +248,11 @@ fn fill_gaps(examples: [Phrase], columns: [Column]) -> List<Part> {
 }
 
 fn add_phrase(edit phrases: List<Phrase>, phrase: [Piece]) {
+  claim phrases.size == (old phrases).size
+    or (phrases.size == (old phrases).size + 1 and phrases[phrases.size - 1] == phrase)
+  claim every at, known in old phrases { stand_for(phrases[at], known) }
+  claim any known in phrases { stand_for(known, phrase) }
+
   for edit known in phrases {
     if unify_phrases(known, phrase) is some(both) {
       known = both
@@ -209,6 +264,8 @@ fn add_phrase(edit phrases: List<Phrase>, phrase: [Piece]) {
 }
 
 fn unify_phrases(a: [Piece], b: [Piece]) -> Phrase? {
+  claim if result is some(both) { stand_for(both, a) and stand_for(both, b) }
+
   if a.size != b.size { return none }
   var both = List<Piece>()
   for at, piece in a { both.push(try unify(piece, b[at])) }
