@@ -1,6 +1,6 @@
 // Lines up examples, to find what they share and where their wording differs.
 
-part wording, proofs/columns
+part wording, proofs/columns, proofs/clauses
 
 import ../reading/template { Blank }
 import ./pieces { Piece }
@@ -25,6 +25,7 @@ pub type Alignment {
 // Returns none if the examples are too unlike each other to be one sentence.
 pub fn align(examples: [Phrase]) -> Alignment? {
   require not examples.is_empty()
+  claim if result is some(aligned) { aligned.is_of(examples) }
 
   columns = shared_columns(examples)
   if not share_half_their_words(examples, columns) { return none }
@@ -45,9 +46,20 @@ pub fn align(examples: [Phrase]) -> Alignment? {
 // example said: "returned PHP 5" and "paid PHP 6 back" mustn't give "paid PHP 7". The result has
 // the draft's blanks, and accepts nothing that the draft doesn't.
 pub fn Alignment.whole_clauses(self, examples: [Phrase]) -> List<Part> {
+  proved require @is_of(examples)
+  claim keeps_clauses_whole(result, examples)
+
   columns = join_choices(examples, @columns, column => is_clause_edge(examples, column))
-  if columns.size == @columns.size { return @draft }
-  fill_gaps(settle_pieces(examples, @columns), columns)
+  prove has_edges_between_choices(examples, columns)
+  if columns.size == @columns.size {
+    proof mixes_keep_clauses_whole(@draft, examples, examples, columns)
+    return @draft
+  }
+
+  settled = settle_pieces(examples, @columns)
+  parts = fill_gaps(settled, columns)
+  proof mixes_keep_clauses_whole(parts, settled, examples, columns)
+  parts
 }
 
 // Returns a piece that covers both, if there is one.
@@ -179,13 +191,28 @@ fn join_choices(
   columns: [Column],
   keeps_apart: fn(Column) -> Bool,
 ) -> List<Column> {
+  proved require line_up(examples, columns)
+  claim line_up(examples, result)
+  claim are_apart(examples, result, keeps_apart)
+  claim if result.size == columns.size { result == columns }
+
   var kept = List<Column>(), run_start: Size = 0, follows_choice = false
   for gap in 0..=columns.size {
+    invariant kept.size <= run_start <= gap
+    invariant if kept.size == run_start { kept == columns[..run_start] }
+    invariant is_joined_up_to(examples, kept, columns, run_start, keeps_apart)
+    invariant is_apart(examples, kept, kept.size, keeps_apart)
+    invariant every done in run_start + 1..gap { not is_filled(examples, columns, done) }
+    invariant follows_choice
+      or (run_start == 0 and (gap == 0 or not is_filled(examples, columns, 0)))
+
     is_choice = phrases_at(examples, columns, gap).any(phrase => not phrase.is_empty())
+    prove is_choice == is_filled(examples, columns, gap)
     if not is_choice and gap < columns.size { continue }
 
     run = columns[run_start..gap]
     is_joined = follows_choice and is_choice and not run.any(keeps_apart)
+    proof run_is_kept(examples, kept, columns, run_start, gap, keeps_apart)
     if not is_joined { kept.extend(run) }
     run_start = gap
     follows_choice = true
@@ -196,10 +223,20 @@ fn join_choices(
 
 // Whether a column is punctuation, or is next to punctuation in every example.
 fn is_clause_edge(examples: [Phrase], column: Column) -> Bool {
+  claim if result { is_edge(examples, column) }
+
   if is_punctuation(column.piece) { return true }
 
   var is_first = true, is_last = true
   for row, at in column.positions {
+    invariant if is_first {
+      every done in 0..row { is_first_in(examples, column, done) }
+    }
+
+    invariant if is_last {
+      every done in 0..row { is_last_in(examples, column, done) }
+    }
+
     is_first = is_first and (at == 0 or is_punctuation(examples[row][at - 1]))
     is_last = is_last and (at + 1 == examples[row].size or is_punctuation(examples[row][at + 1]))
   }
@@ -209,39 +246,75 @@ fn is_clause_edge(examples: [Phrase], column: Column) -> Bool {
 
 // A mark inside a number, a date or a name is part of that piece, so it ends no clause.
 fn is_punctuation(piece: Piece) -> Bool {
-  piece.blanks.is_empty() and piece.text is "." | "," | ";" | "!" | "?"
+  claim result == ends_clause(piece)
+
+  piece.blanks.is_empty() and piece.key is some("." | "," | ";" | "!" | "?")
 }
 
 // Fixes each piece of each example as the blank or the wording that the columns and gaps make it.
 // A number that was seen to vary then stays a blank, even in a phrase that only one example has.
 fn settle_pieces(examples: [Phrase], columns: [Column]) -> List<Phrase> {
+  proved require line_up(examples, columns)
+  claim stand_for_all(result, examples)
+
   var settled = List.filled(examples.size, List<Piece>())
   for gap in 0..=columns.size {
+    invariant settled.size == examples.size
+    invariant every row in 0..examples.size {
+      is_settled(settled[row], examples, columns, row, gap)
+    }
+
     phrases = phrases_at(examples, columns, gap)
     for row, example in examples {
-      own = phrase_at(examples, row, columns, gap)
-      common = phrases.first_where(phrase => unify_phrases(phrase, own) is not none)
-        else panic("each example's phrase is in the choice")
-      for at, piece in own { settled[row].push(piece.settled_as(common[at])) }
+      invariant settled.size == examples.size
+      invariant every done in 0..row { is_settled(settled[done], examples, columns, done, gap + 1) }
+      invariant every left in row..examples.size {
+        is_settled(settled[left], examples, columns, left, gap)
+      }
+
+      settled[row].append(settle_phrase(phrase_at(examples, row, columns, gap), phrases))
       if columns.get(gap) is some(column) {
         settled[row].push(example[column.positions[row]].settled_as(column.piece))
       }
+
+      prove is_settled(settled[row], examples, columns, row, gap + 1)
     }
   }
 
   settled
 }
 
+// Settles an example's own phrase as the one in the choice that it became part of.
+fn settle_phrase(own: [Piece], choice: [Phrase]) -> Phrase {
+  claim stand_for(result, own)
+
+  for phrase in choice {
+    common = unify_phrases(phrase, own) else continue
+    return List.filled_by(own.size, at => own[at].settled_as(common[at]))
+  }
+
+  panic("each example's phrase is in the choice")
+}
+
 fn fill_gaps(examples: [Phrase], columns: [Column]) -> List<Part> {
+  claim fill_up_to(result, examples, columns, columns.size)
+
   var parts = List<Part>()
   for gap in 0..=columns.size {
+    invariant lead_up_to(parts, examples, columns, gap)
+
     phrases = phrases_at(examples, columns, gap)
+    spec (before, offered) = (parts, phrases)
     match phrases {
       [only] => parts.append(only.map(piece => Part.shared(piece)))
       else => parts.push(:choice(phrases))
     }
 
-    if gap < columns.size { parts.push(:shared(columns[gap].piece)) }
+    proof gap_is_filled(before, offered, parts, examples, columns, gap)
+    if gap < columns.size {
+      proof column_is_added(parts, examples, columns, gap)
+      parts.push(:shared(columns[gap].piece))
+    }
   }
 
   parts

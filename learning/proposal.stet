@@ -82,12 +82,22 @@ fn find_sentences(examples: [Example]) -> List<WrittenSentence> {
   if examples.is_empty() { fail Refusal.no_examples }
 
   var prepared = List<Prepared>()
-  for index, example in examples { prepared.push(prepare(index, example)) }
+  for index, example in examples {
+    invariant prepared.size == index and are_numbered(prepared)
+
+    prepared.push(prepare(index, example))
+  }
 
   // An example in which a number could be several things needs a clearer one to lead the way.
   order = prepared.sorted_by(has_doubtful_value).map(example => example.index)
   var sentences = List<Sentence>()
-  for index in order {
+  prove order.all_distinct(index => index)
+  for done, index in order {
+    invariant are_numbered(prepared)
+    invariant every sentence in sentences { is_made_from(sentence, prepared) }
+    invariant every later in done..order.size { not has_member(sentences, order[later]) }
+
+    spec before = prepared
     place(edit sentences, prepared, prepared[index]) catch refusal {
       if prepared[index].labels.fee != 0 { fail refusal }
 
@@ -95,15 +105,23 @@ fn find_sentences(examples: [Example]) -> List<WrittenSentence> {
       prepared[index].pieces =
         pieces.cut(prepared[index].message, Notice { ..prepared[index].labels, fee: none })
       prepared[index].meaning.is_free = true
+      prove every sentence in sentences { is_made_from(sentence, prepared) } by {
+        prove pieces_at(prepared, sentence.members) == pieces_at(before, sentence.members)
+      }
+
       place(edit sentences, prepared, prepared[index])
     }
   }
 
-  // This only takes wordings away from the drafts that were tried, so no example is now misread.
-  sentences.map(sentence => {
-    parts = sentence.alignment.whole_clauses(phrases_of(prepared, sentence.members))
-    WrittenSentence.new(sentence.meaning, parts)
-  })
+  sentences.map(sentence => WrittenSentence.new(sentence.meaning, final_parts(sentence, prepared)))
+}
+
+// This only takes wordings away from the draft that was tried, so no example is now misread.
+fn final_parts(sentence: Sentence, all: [Prepared]) -> List<Part> {
+  proved require is_made_from(sentence, all)
+  claim alignment.keeps_clauses_whole(result, pieces_at(all, sentence.members))
+
+  sentence.alignment.whole_clauses(phrases_of(all, sentence.members))
 }
 
 fn prepare(index: Size, example: Example) -> Prepared {
@@ -136,6 +154,17 @@ fn has_doubtful_value(example: Prepared) -> Bool {
 
 // Adds the example to the first sentence that can take it safely, or else starts a new one.
 fn place(edit sentences: List<Sentence>, all: [Prepared], example: Prepared) {
+  proved require are_numbered(all)
+    and all.get(example.index) is some(own)
+    and own.meaning == example.meaning
+  proved require every sentence in sentences { is_made_from(sentence, all) }
+  claim every sentence in sentences { is_made_from(sentence, all) }
+  claim every index: Size {
+    if has_member(sentences, index) {
+      has_member(old sentences, index) or (succeeds and index == example.index)
+    }
+  }
+
   for edit sentence in sentences {
     if sentence.meaning != example.meaning { continue }
     wider = sentence_of(all, sentence.members + [example.index]) else continue
@@ -155,11 +184,19 @@ fn place(edit sentences: List<Sentence>, all: [Prepared], example: Prepared) {
 }
 
 fn sentence_of(all: [Prepared], take members: List<Size>) -> Sentence? {
+  claim if result is some(sentence) {
+    sentence.members == members
+      and sentence.meaning == all[members[0]].meaning
+      and sentence.alignment.is_of(pieces_at(all, members))
+  }
+
   aligned = try alignment.align(phrases_of(all, members))
   Sentence { meaning: all[members[0]].meaning, members, alignment: aligned }
 }
 
 fn phrases_of(all: [Prepared], members: [Size]) -> List<Phrase> {
+  claim result == pieces_at(all, members)
+
   members.map(index => all[index].pieces)
 }
 
@@ -204,4 +241,27 @@ fn write(sentences: [WrittenSentence]) -> Text {
 fn line(meaning: Meaning, parts: [Text]) -> Text {
   fee = if meaning.is_free { `{fee=0}` } else { "" }
   Text("\{status={meaning.status}}{fee} {parts.join("").trim()}".trim())
+}
+
+// A sentence is an alignment of examples that were all labeled with its status.
+spec fn is_made_from(sentence: Sentence, all: [Prepared]) -> Bool {
+  sentence.members.size > 0
+    and (every index in sentence.members {
+      index < all.size and all[index].labels.status == sentence.meaning.status
+    })
+    and sentence.alignment.is_of(pieces_at(all, sentence.members))
+}
+
+spec fn pieces_at(all: [Prepared], members: [Size]) -> List<Phrase> {
+  members.map(index => all.get(index)?.pieces else [])
+}
+
+spec fn are_numbered(all: [Prepared]) -> Bool {
+  every at, example in all {
+    example.index == at and example.meaning.status == example.labels.status
+  }
+}
+
+spec fn has_member(sentences: [Sentence], index: Size) -> Bool {
+  any sentence in sentences { sentence.members.has(index) }
 }

@@ -46,3 +46,111 @@ spec fn is_from_row(
 spec fn stand_for(phrase: [Piece], own: [Piece]) -> Bool {
   phrase.size == own.size and every at, piece in phrase { stands_for(piece, own[at]) }
 }
+
+spec fn is_filled(examples: [Phrase], columns: [Column], gap: Int) -> Bool {
+  any row in 0..examples.size {
+    gap_start(columns, row, gap) < gap_end(examples, columns, row, gap)
+  }
+}
+
+// Whether each gap before this one that an example fills is followed by a column that keeps the two
+// apart.
+spec fn is_apart(
+  examples: [Phrase],
+  columns: [Column],
+  gap: Int,
+  keeps_apart: fn(Column) -> Bool,
+) -> Bool {
+  every earlier in 0..min(gap, columns.size) {
+    if is_filled(examples, columns, earlier) {
+      any at in earlier..min(gap, columns.size) { keeps_apart(columns[at]) }
+    }
+  }
+}
+
+spec fn are_apart(examples: [Phrase], columns: [Column], keeps_apart: fn(Column) -> Bool) -> Bool {
+  every gap in 0..=columns.size {
+    if is_filled(examples, columns, gap) { is_apart(examples, columns, gap, keeps_apart) }
+  }
+}
+
+// What `join_choices` knows when it has kept these of the columns before `next`. Every gap between
+// them is apart from the others, and from any that may follow.
+spec fn is_joined_up_to(
+  examples: [Phrase],
+  kept: [Column],
+  columns: [Column],
+  next: Int,
+  keeps_apart: fn(Column) -> Bool,
+) -> Bool {
+  line_up(examples, kept)
+    and (every column in kept {
+      every later in max(next, 0)..columns.size { is_before(column, columns[later]) }
+    })
+    and every gap in 0..kept.size {
+      if is_filled(examples, kept, gap) { is_apart(examples, kept, gap, keeps_apart) }
+    }
+}
+
+proof fn run_is_kept(
+  examples: [Phrase],
+  kept: [Column],
+  columns: [Column],
+  start: Int,
+  end: Int,
+  keeps_apart: fn(Column) -> Bool,
+) {
+  require 0 <= start <= end <= columns.size, line_up(examples, columns)
+  require is_joined_up_to(examples, kept, columns, start, keeps_apart)
+  require is_apart(examples, kept, kept.size, keeps_apart)
+  require every gap in start + 1..end { not is_filled(examples, columns, gap) }
+
+  longer = kept + columns[start..end]
+  claim is_joined_up_to(examples, longer, columns, end, keeps_apart)
+  claim if start == end
+      or (kept.is_empty() and start == 0 and not is_filled(examples, columns, 0))
+      or columns[start..end].any(keeps_apart) {
+    is_apart(examples, longer, longer.size, keeps_apart)
+  }
+
+  claim if start < end == columns.size {
+    is_filled(examples, longer, longer.size) == is_filled(examples, columns, end)
+  }
+
+  prove line_up(examples, longer)
+  prove every gap in 0..kept.size {
+    is_filled(examples, longer, gap) == is_filled(examples, kept, gap)
+  }
+
+  prove every gap in kept.size + 1..longer.size { not is_filled(examples, longer, gap) } by {
+    prove not is_filled(examples, columns, gap - kept.size + start)
+  }
+
+  prove every gap in 0..=kept.size {
+    if is_apart(examples, kept, gap, keeps_apart) { is_apart(examples, longer, gap, keeps_apart) }
+  }
+
+  if columns[start..end].find_where(keeps_apart) is some(at) {
+    prove keeps_apart(longer[kept.size + at])
+  }
+}
+
+// Whether the pieces stand for all that an example has before this gap.
+spec fn is_settled(
+  pieces: [Piece],
+  examples: [Phrase],
+  columns: [Column],
+  row: Int,
+  gap: Int,
+) -> Bool {
+  if not 0 <= row < examples.size { return false }
+
+  end = if gap > columns.size { examples[row].size } else { gap_start(columns, row, gap) }
+  pieces.size == end <= examples[row].size
+    and every at, piece in pieces { stands_for(piece, examples[row][at]) }
+}
+
+spec fn stand_for_all(settled: [Phrase], examples: [Phrase]) -> Bool {
+  settled.size == examples.size
+    and every row, phrase in settled { stand_for(phrase, examples[row]) }
+}
