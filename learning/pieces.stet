@@ -40,26 +40,38 @@ pub fn Piece.source(self) -> Text {
 
 // The labeled values are found by the code that will later read them.
 //
-// "May 15" is usually a date, but in "May 15 pesos na bayad" it's how Filipino gives a fee. So if
-// a labeled sum is found nowhere else, the example is cut again, and no detail may take that sum.
+// "May 15" is usually a date, but in "May 15 pesos na bayad" it's how Filipino gives a fee. So no
+// detail may take a labeled sum's only mention. If details take all of several, the example is cut
+// again, and then they may take none.
 pub fn cut(message: Message, labels: Notice) -> List<Piece> {
-  var exposed = List<Pesos>()
+  sums = labeled_sums(labels)
+  var exposed =
+    sums.map(sum => sum.pesos).filter(pesos => count_mentions(message.tokens, pesos) == 1)
   loop {
     pieces = cut_around(exposed, message, labels)
-    missing =
-      missing_sums(pieces, labels).first_where(sum => not exposed.has(sum)) else return pieces
-    exposed.push(missing)
+    hidden = sums.first_where(sum => not mentions(pieces, sum.blank) and not exposed.has(sum.pesos))
+      else return pieces
+    exposed.push(hidden.pesos)
   }
 }
 
+data Sum { blank: Blank, pesos: Pesos }
+
 // A zero doesn't count, since a message may say "free" in its place.
-fn missing_sums(pieces: [Piece], labels: Notice) -> List<Pesos> {
-  var missing = List<Pesos>()
-  for (blank, label) in [(Blank.amount, labels.amount), (Blank.fee, labels.fee)] {
-    if label is some(sum) and sum != 0 and not mentions(pieces, blank) { missing.push(sum) }
+fn labeled_sums(labels: Notice) -> List<Sum> {
+  var sums = List<Sum>()
+  if labels.amount is some(pesos) and pesos != 0 { sums.push(Sum { blank: :amount, pesos }) }
+  if labels.fee is some(pesos) and pesos != 0 { sums.push(Sum { blank: :fee, pesos }) }
+  sums
+}
+
+fn count_mentions(all: [Token], pesos: Pesos) -> Int {
+  var count = 0
+  for at in 0..all.size {
+    if values.pesos_at(all, at) == pesos { count += 1 }
   }
 
-  missing
+  count
 }
 
 pub fn mentions(pieces: [Piece], blank: Blank) -> Bool {

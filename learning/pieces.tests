@@ -13,6 +13,7 @@ expect sources(cut_up("Ana Cruz, Jan 15, 2027 3:15 PM, fee 15", fee: 15, names: 
 
 expect sources(cut_up("May 15 pesos na bayad", fee: 15)) == `May {fee} pesos na bayad`
 expect sources(cut_up("5 May 7", 7, 5)) == `{fee} May {amount}`
+expect sources(cut_up("5: 7 on May 5", 5, 7)) == `{amount} : {fee} on {date}`
 expect sources(cut_up("Free at 3:00, code 00, A0B", fee: 0)) == `Free at {time} , code 00 , A0B`
 expect sources(cut_up("12-34-5678-9 112-34-5678")) == `{date} - 9 112 - 34 - 5678`
 
