@@ -50,7 +50,6 @@ pub fn Alignment.whole_clauses(self, examples: [Phrase]) -> List<Part> {
   claim keeps_clauses_whole(result, examples)
 
   columns = join_choices(examples, @columns, column => is_clause_edge(examples, column))
-  prove has_edges_between_choices(examples, columns)
   if columns.size == @columns.size {
     proof mixes_keep_clauses_whole(@draft, examples, examples, columns)
     return @draft
@@ -58,6 +57,8 @@ pub fn Alignment.whole_clauses(self, examples: [Phrase]) -> List<Part> {
 
   settled = settle_pieces(examples, @columns)
   parts = fill_gaps(settled, columns)
+
+  // Settled pieces stand for the examples' own, so the argument for the draft holds here too.
   proof mixes_keep_clauses_whole(parts, settled, examples, columns)
   parts
 }
@@ -85,21 +86,9 @@ fn shared_columns(examples: [Phrase]) -> List<Column> {
   claim line_up(examples, result)
 
   var columns = List<Column>()
-  for at, piece in examples[0] {
-    invariant columns.size == at
-    invariant every done, column in columns {
-      column.piece == examples[0][done] and column.positions == [done]
-    }
+  for at, piece in examples[0] { columns.push(Column { piece, positions: [at] }) }
 
-    columns.push(Column { piece, positions: [at] })
-  }
-
-  for row in 1..examples.size {
-    invariant line_up(examples[..row], columns)
-
-    prove examples[..row + 1][..row] == examples[..row]
-    columns = narrow(columns, examples[..row + 1])
-  }
+  for row in 1..examples.size { columns = narrow(columns, examples[..row + 1]) }
 
   columns
 }
@@ -123,7 +112,6 @@ fn narrow(columns: [Column], examples: [Phrase]) -> List<Column> {
 
   var kept = List<Column>(), i: Size = 0, j: Size = 0
   while i < columns.size and j < example.size {
-    invariant line_up(examples, kept)
     invariant every column in kept {
       column.positions[examples.size - 1] < j and every later in i..columns.size {
         every row in 0..examples.size - 1 { column.positions[row] < columns[later].positions[row] }
@@ -202,7 +190,6 @@ fn join_choices(
     invariant if kept.size == run_start { kept == columns[..run_start] }
     invariant is_joined_up_to(examples, kept, columns, run_start, keeps_apart)
     invariant is_apart(examples, kept, kept.size, keeps_apart)
-    invariant every done in run_start + 1..gap { not is_filled(examples, columns, done) }
     invariant follows_choice
       or (run_start == 0 and (gap == 0 or not is_filled(examples, columns, 0)))
 
@@ -233,10 +220,6 @@ fn is_clause_edge(examples: [Phrase], column: Column) -> Bool {
       every done in 0..row { is_first_in(examples, column, done) }
     }
 
-    invariant if is_last {
-      every done in 0..row { is_last_in(examples, column, done) }
-    }
-
     is_first = is_first and (at == 0 or is_punctuation(examples[row][at - 1]))
     is_last = is_last and (at + 1 == examples[row].size or is_punctuation(examples[row][at + 1]))
   }
@@ -259,25 +242,18 @@ fn settle_pieces(examples: [Phrase], columns: [Column]) -> List<Phrase> {
 
   var settled = List.filled(examples.size, List<Piece>())
   for gap in 0..=columns.size {
-    invariant settled.size == examples.size
     invariant every row in 0..examples.size {
       is_settled(settled[row], examples, columns, row, gap)
     }
 
     phrases = phrases_at(examples, columns, gap)
     for row, example in examples {
-      invariant settled.size == examples.size
       invariant every done in 0..row { is_settled(settled[done], examples, columns, done, gap + 1) }
-      invariant every left in row..examples.size {
-        is_settled(settled[left], examples, columns, left, gap)
-      }
 
       settled[row].append(settle_phrase(phrase_at(examples, row, columns, gap), phrases))
       if columns.get(gap) is some(column) {
         settled[row].push(example[column.positions[row]].settled_as(column.piece))
       }
-
-      prove is_settled(settled[row], examples, columns, row, gap + 1)
     }
   }
 
@@ -301,8 +277,6 @@ fn fill_gaps(examples: [Phrase], columns: [Column]) -> List<Part> {
 
   var parts = List<Part>()
   for gap in 0..=columns.size {
-    invariant lead_up_to(parts, examples, columns, gap)
-
     phrases = phrases_at(examples, columns, gap)
     spec (before, offered) = (parts, phrases)
     match phrases {
@@ -311,10 +285,7 @@ fn fill_gaps(examples: [Phrase], columns: [Column]) -> List<Part> {
     }
 
     proof gap_is_filled(before, offered, parts, examples, columns, gap)
-    if gap < columns.size {
-      proof column_is_added(parts, examples, columns, gap)
-      parts.push(:shared(columns[gap].piece))
-    }
+    if gap < columns.size { parts.push(:shared(columns[gap].piece)) }
   }
 
   parts

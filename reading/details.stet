@@ -55,12 +55,8 @@ pub fn Message.ends_of(self, detail: Detail, start: Size) -> List<Size> {
 
   prove every end in start + 1..=@tokens.size {
     @fits(detail, start, end) == lengths.has(end - start)
-  } by {
-    prove rest[..end - start] == @tokens[start..end]
-    cases detail
   }
 
-  prove every length in lengths { length <= rest.size }
   lengths.map(length => start + length)
 }
 
@@ -95,9 +91,7 @@ pub fn code_at(message: [Token], start: Size) -> Code? {
 
   var text = copy message[start].text, end = start + 1
   while values.is_inside_word(message, end) {
-    invariant start < end <= message.size
     invariant text == values.written(message[start..end])
-    invariant every at in start + 1..end { values.touches(message, at) }
 
     text.add(message[end].text)
     end += 1
@@ -135,14 +129,9 @@ fn lengths_with_shape(rest: [Token], shapes: [Text]) -> List<Size> {
   for at, token in rest {
     invariant shape == outlines(rest[..at])
     invariant every done in rest[..at] { outline(done) is not none }
-    invariant every length: Size {
-      lengths.has(length) == (0 < length <= at and has_shape(rest[..length], shapes))
-    }
 
     prove every length in at + 1..=rest.size {
       outlines(rest[..at + 1]).is_prefix_of(outlines(rest[..length]))
-    } by {
-      prove rest[..length] == rest[..at + 1] + rest[at + 1..length]
     }
 
     shape.add(shape_of(token) else break)

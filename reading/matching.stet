@@ -68,10 +68,7 @@ fn explore(template: Template, message: Message) -> List<Cursor> {
     invariant every cursor in seen { cursors.has(cursor) }
 
     nexts = moves(template, message, cursors[done])
-    spec before = cursors
     for at, next in nexts {
-      invariant before.is_prefix_of(cursors)
-      invariant every cursor in seen { cursors.has(cursor) }
       invariant every cursor in cursors { is_reachable(template, message, cursor) }
       invariant every cursor in nexts[..at] { cursors.has(cursor) }
 

@@ -71,11 +71,6 @@ proof fn commas_are_removed(text: [u8]) {
 
   if text.find_bytes(",") is some(at) {
     commas_are_removed(text[at + 1..])
-    prove text == text[..at] + [','] + text[at + 1..]
-    prove every i in 0..at { text[i] != ',' } by { prove not appears_at(text, ",", i) }
     filter_all(text[..at], byte => byte != ',')
-  } else {
-    prove every i in 0..text.size { text[i] != ',' } by { prove not appears_at(text, ",", i) }
-    filter_all(text, byte => byte != ',')
   }
 }

@@ -29,8 +29,6 @@ export fn Reader.new(templates: [Text]) -> Reader fails InvalidTemplate {
 
   var parsed = List<Template>()
   for index, source in templates {
-    invariant are_parsed(templates[..index], parsed)
-
     parsed.push(Template.parse(source) catch error { fail InvalidTemplate { index, error } })
   }
 

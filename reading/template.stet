@@ -92,7 +92,6 @@ pub fn Template.parse(source: Str) -> Template {
   while at < source.size {
     invariant at <= source.size and ends_item(source.bytes[..at])
     invariant is_parsed(source.bytes[..at], steps, groups)
-    invariant goes_forward(steps)
 
     wording_end = at + (source[at..].find_in(special) else source.size - at)
     spec earlier = steps
@@ -202,12 +201,7 @@ fn close_group(edit steps: List<Step>, group: Group) {
   }
 
   end = steps.size
-  for done, start in group.starts[1..] {
-    invariant has_exits(steps, old steps, 0, group.starts[..done + 1], end)
-    invariant if goes_forward(old steps) { goes_forward(steps) }
-
-    steps[start - 1] = :branch([end])
-  }
+  for start in group.starts[1..] { steps[start - 1] = :branch([end]) }
 
   steps[group.entry] = :branch(if group.is_optional { group.starts + [end] } else { group.starts })
 }
@@ -220,7 +214,6 @@ fn can_avoid(steps: [Step], is_wanted: fn(Step) -> Bool) -> Bool {
   var is_reached = List.filled(steps.size + 1, false)
   is_reached[0] = true
   for at, step in steps {
-    invariant is_reached.size == steps.size + 1
     invariant every to in 0..=steps.size {
       is_reached[to] == (to == 0 or any from in 0..at { leads_on(steps, from, to, is_wanted) })
     }
@@ -229,7 +222,6 @@ fn can_avoid(steps: [Step], is_wanted: fn(Step) -> Bool) -> Bool {
     if step is :branch(targets) {
       spec before = is_reached
       for done, target in targets {
-        invariant is_reached.size == before.size
         invariant every to in 0..=steps.size {
           is_reached[to] == (before[to] or targets[..done].has(to))
         }

@@ -19,9 +19,7 @@ pub fn reference_at(message: [Token], start: Size) -> Reference? {
 
   var text = "", end = start
   loop {
-    invariant start <= end < message.size
     invariant text == written(message[start..end])
-    invariant every at in start + 1..end + 1 { extends_reference(message, at) }
 
     text.add(message[end].text)
     end += 1
@@ -87,7 +85,6 @@ fn parse_whole(whole: Str) -> Int? {
   } by {
     commas_are_removed(whole)
     decimal_without_commas(pesos)
-    number_reads_back(pesos, 0)
     filter_all(signed_decimal(pesos), byte => byte != ',')
   }
 

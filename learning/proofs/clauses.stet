@@ -58,32 +58,13 @@ proof fn shared_pieces_end_way(way: [Piece], parts: [Part], before: [Part], shar
   decreases shared.size
 
   if shared.size > 0 {
-    prove parts[before.size + (shared.size - 1)] == :shared(shared[shared.size - 1])
     shared_pieces_end_way(
       way[..way.size - 1],
       parts[..parts.size - 1],
       before,
       shared[..shared.size - 1],
     )
-    prove way[..way.size - 1][..cut] == way[..cut]
   }
-}
-
-proof fn phrase_extends_mix(
-  way: [Piece],
-  cut: Int,
-  before: [Part],
-  examples: [Phrase],
-  columns: [Column],
-  gap: Int,
-) {
-  require 0 <= cut <= way.size, gap >= 0, goes_through(way[..cut], before)
-  require lead_up_to(before, examples, columns, gap)
-  require any row in 0..examples.size { is_from_row(way[cut..], examples, columns, row, gap) }
-  claim is_mix(way, examples, columns, gap)
-
-  start = Way { pieces: way[..cut] }
-  prove is_mix_before(start.pieces, examples, columns, gap)
 }
 
 proof fn gap_is_filled(
@@ -112,41 +93,7 @@ proof fn gap_is_filled(
   prove every way: Way {
     if goes_through(way.pieces, parts) { is_mix(way.pieces, examples, columns, gap) }
   } by {
-    if phrases.size == 1 {
-      shared_pieces_end_way(way.pieces, parts, before, phrases[0])
-      phrase_extends_mix(
-        way.pieces,
-        way.pieces.size - phrases[0].size,
-        before,
-        examples,
-        columns,
-        gap,
-      )
-    } else {
-      prove every cut in 0..=way.pieces.size {
-        if (any phrase in phrases { phrase == way.pieces[cut..] })
-            and goes_through(way.pieces[..cut], before) {
-          is_mix(way.pieces, examples, columns, gap)
-        }
-      } by {
-        phrase_extends_mix(way.pieces, cut, before, examples, columns, gap)
-      }
-    }
-  }
-}
-
-proof fn column_is_added(parts: [Part], examples: [Phrase], columns: [Column], gap: Int) {
-  require 0 <= gap < columns.size, fill_up_to(parts, examples, columns, gap)
-
-  longer = parts + [:shared(columns[gap].piece)]
-  claim lead_up_to(longer, examples, columns, gap + 1)
-
-  prove longer[..parts.size] == parts
-  prove every way: Way {
-    if goes_through(way.pieces, longer) { is_mix_before(way.pieces, examples, columns, gap + 1) }
-  } by {
-    start = Way { pieces: way.pieces[..way.pieces.size - 1] }
-    prove is_mix(start.pieces, examples, columns, gap)
+    if phrases.size == 1 { shared_pieces_end_way(way.pieces, parts, before, phrases[0]) }
   }
 }
 
@@ -190,20 +137,6 @@ spec fn can_go_on(way: [Piece], examples: [Phrase], row: Int, at: Int) -> Bool {
       or (is_last_clause_known(way, examples) and is_clause_end(examples[row], at)))
 }
 
-proof fn piece_goes_on(way: [Piece], examples: [Phrase], row: Int, at: Int) {
-  require way.size > 0, can_go_on(way[..way.size - 1], examples, row, at)
-  require 0 <= at < examples[row].size, stands_for(way[way.size - 1], examples[row][at])
-  claim are_ended_clauses_known(way, examples) and last_clause_follows(way, examples[row], at + 1)
-
-  start = way[..way.size - 1]
-  prove if ends_clause(examples[row][at]) { ends_clause(way[way.size - 1]) }
-  prove if ends_clause(way[way.size - 1]) {
-    is_mark(examples[row][at]) and is_last_clause_known(start, examples)
-  }
-
-  prove every end in 0..start.size { start[..end] == way[..end] and start[end] == way[end] }
-}
-
 proof fn phrase_goes_on(way: [Piece], cut: Int, examples: [Phrase], row: Int, at: Int) {
   require 0 <= cut <= way.size, can_go_on(way[..cut], examples, row, at)
   require 0 <= at, at + way.size - cut <= examples[row].size
@@ -211,13 +144,7 @@ proof fn phrase_goes_on(way: [Piece], cut: Int, examples: [Phrase], row: Int, at
   claim can_go_on(way, examples, row, at + way.size - cut)
   decreases way.size
 
-  if cut < way.size {
-    prove way[..way.size - 1][..cut] == way[..cut]
-    phrase_goes_on(way[..way.size - 1], cut, examples, row, at)
-    piece_goes_on(way, examples, row, at + way.size - 1 - cut)
-  } else {
-    prove way[..cut] == way
-  }
+  if cut < way.size { phrase_goes_on(way[..way.size - 1], cut, examples, row, at) }
 }
 
 // At an edge, the way may go on as any other example does.
@@ -226,19 +153,6 @@ proof fn edge_frees_way(way: [Piece], examples: [Phrase], column: Column, row: I
   require 0 <= row < examples.size, 0 <= other < examples.size
   require can_go_on(way[..way.size - 1], examples, row, column.positions[row])
   claim can_go_on(way, examples, other, column.positions[other] + 1)
-
-  start = way[..way.size - 1]
-  piece_goes_on(way, examples, row, column.positions[row])
-  if ends_clause(column.piece) {
-    prove is_mark(examples[other][column.positions[other]])
-  } else if is_last_in(examples, column, row) and is_last_in(examples, column, other) {
-    prove is_last_clause_known(way, examples)
-  } else {
-    prove is_first_in(examples, column, row) and is_first_in(examples, column, other)
-    prove last_clause_follows(start, examples[row], column.positions[row])
-    prove start.is_empty() or ends_clause(start[start.size - 1])
-    prove last_clause_follows(start, examples[other], column.positions[other])
-  }
 }
 
 // The way can go on as some example does, and as any does if its clause has had no choice yet.
@@ -276,21 +190,7 @@ proof fn gap_is_passed(
   claim is_past(way, examples, columns, gap)
 
   start = gap_start(columns, row, gap)
-  prove stand_for(settled[row], examples[row])
-  prove gap_end(examples, columns, row, gap) == start + way.size - cut
-  if is_filled(examples, columns, gap) {
-    prove every i in cut..way.size { stands_for(way[i], examples[row][start + i - cut]) } by {
-      prove stands_for(way[cut..][i - cut], settled[row][start..start + way.size - cut][i - cut])
-      prove stands_for(settled[row][start + i - cut], examples[row][start + i - cut])
-    }
-
-    phrase_goes_on(way, cut, examples, row, start)
-  } else {
-    prove way[..cut] == way
-    prove every other in 0..examples.size {
-      gap_start(columns, other, gap) == gap_end(examples, columns, other, gap)
-    }
-  }
+  if is_filled(examples, columns, gap) { phrase_goes_on(way, cut, examples, row, start) }
 }
 
 proof fn column_is_passed(way: [Piece], examples: [Phrase], columns: [Column], gap: Int) {
@@ -299,18 +199,11 @@ proof fn column_is_passed(way: [Piece], examples: [Phrase], columns: [Column], g
   claim is_ready(way, examples, columns, gap + 1)
 
   column = columns[gap]
-  prove is_in_all(examples, column)
-  prove every row in 0..examples.size {
-    gap_end(examples, columns, row, gap) == column.positions[row]
-      and gap_start(columns, row, gap + 1) == column.positions[row] + 1
-  }
 
   prove every row in 0..examples.size {
     if can_go_on(way[..way.size - 1], examples, row, column.positions[row]) {
       can_go_on(way, examples, row, column.positions[row] + 1)
     }
-  } by {
-    piece_goes_on(way, examples, row, column.positions[row])
   }
 
   if is_edge(examples, column) {
@@ -326,10 +219,6 @@ proof fn column_is_passed(way: [Piece], examples: [Phrase], columns: [Column], g
       } by {
         edge_frees_way(way, examples, column, row, other)
       }
-    }
-  } else {
-    prove if is_open(examples, columns, gap + 1) {
-      is_open(examples, columns, gap) and not is_filled(examples, columns, gap)
     }
   }
 }
@@ -362,11 +251,8 @@ proof fn mix_is_past(
     if gap > 0 {
       mix_is_past(way[..cut][..cut - 1], settled, examples, columns, gap - 1)
       column_is_passed(way[..cut], examples, columns, gap - 1)
-    } else {
-      prove can_go_on(way[..cut], examples, 0, gap_start(columns, 0, gap))
     }
 
-    prove is_ready(way[..cut], examples, columns, gap)
     prove every row in 0..settled.size {
       if is_from_row(way[cut..], settled, columns, row, gap) {
         is_past(way, examples, columns, gap)

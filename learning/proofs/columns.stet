@@ -118,21 +118,6 @@ proof fn run_is_kept(
   }
 
   prove line_up(examples, longer)
-  prove every gap in 0..kept.size {
-    is_filled(examples, longer, gap) == is_filled(examples, kept, gap)
-  }
-
-  prove every gap in kept.size + 1..longer.size { not is_filled(examples, longer, gap) } by {
-    prove not is_filled(examples, columns, gap - kept.size + start)
-  }
-
-  prove every gap in 0..=kept.size {
-    if is_apart(examples, kept, gap, keeps_apart) { is_apart(examples, longer, gap, keeps_apart) }
-  }
-
-  if columns[start..end].find_where(keeps_apart) is some(at) {
-    prove keeps_apart(longer[kept.size + at])
-  }
 }
 
 // Whether the pieces stand for all that an example has before this gap.

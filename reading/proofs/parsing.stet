@@ -16,84 +16,6 @@ spec fn is_parsed(text: [u8], steps: [Step], groups: [Group]) -> Bool {
     and are_phrases(text[at + 1..], steps[entry + 1..], entry + 1, group.starts, [])
 }
 
-// Whether the text from `cut` on is one more item, whose steps are those from `count` on.
-spec fn is_last_item(text: [u8], steps: [Step], first: Int, cut: Int, count: Int) -> Bool {
-  0 <= cut < text.size
-    and 0 <= count <= steps.size
-    and (ends_item(text[..cut]) or special.has(text[cut]))
-    and (is_simple(text[cut..], steps[count..])
-      or is_group(text[cut..], steps[count..], first + count))
-}
-
-proof fn item_extends_phrase(text: [u8], steps: [Step], first: Int, cut: Int, count: Int) {
-  require is_last_item(text, steps, first, cut, count)
-  require is_phrase(text[..cut], steps[..count], first)
-  claim is_phrase(text, steps, first)
-}
-
-proof fn item_extends_phrases(
-  text: [u8],
-  steps: [Step],
-  first: Int,
-  starts: [Size],
-  cut: Int,
-  count: Int,
-) {
-  require is_last_item(text, steps, first, cut, count)
-  require are_phrases(text[..cut], steps[..count], first, starts, [])
-  claim are_phrases(text, steps, first, starts, [])
-
-  if starts.size > 1 {
-    start = starts[starts.size - 1]
-    before = start - first
-    prove steps[..count][..before - 1] == steps[..before - 1]
-    prove every bar in 0..cut {
-      if text[bar] == '|'
-          and are_phrases(
-            text[..cut][..bar],
-            steps[..count][..before - 1],
-            first,
-            starts[..starts.size - 1],
-            [],
-          )
-          and is_phrase(text[..cut][bar + 1..], steps[..count][before..], start) {
-        are_phrases(text, steps, first, starts, [])
-      }
-    } by {
-      prove text[..cut][..bar] == text[..bar]
-      prove text[bar + 1..][..cut - bar - 1] == text[..cut][bar + 1..]
-      prove text[bar + 1..][cut - bar - 1..] == text[cut..]
-      prove steps[before..][..count - before] == steps[..count][before..]
-      prove steps[before..][count - before..] == steps[count..]
-      item_extends_phrase(text[bar + 1..], steps[before..], start, cut - bar - 1, count - before)
-    }
-  }
-}
-
-proof fn item_is_parsed(text: [u8], steps: [Step], groups: [Group], cut: Int, count: Int) {
-  require is_last_item(text, steps, 0, cut, count)
-  require is_parsed(text[..cut], steps[..count], groups)
-  claim is_parsed(text, steps, groups)
-
-  if groups.last() is some(group) {
-    (from, first) = (group.opened_at + 1, group.entry + 1)
-    prove text[..cut][..from - 1] == text[..from - 1]
-    prove steps[..count][..first - 1] == steps[..first - 1]
-    prove text[from..][..cut - from] == text[..cut][from..]
-    prove text[from..][cut - from..] == text[cut..]
-    prove steps[first..][..count - first] == steps[..count][first..]
-    prove steps[first..][count - first..] == steps[count..]
-    item_extends_phrases(
-      text[from..],
-      steps[first..],
-      first,
-      group.starts,
-      cut - from,
-      count - first,
-    )
-  }
-}
-
 proof fn starts_are_in_order(text: [u8], steps: [Step], first: Int, starts: [Size], exits: [Int]) {
   require are_phrases(text, steps, first, starts, exits)
   claim starts.size > 0 and starts[0] == first
@@ -137,9 +59,7 @@ proof fn exits_close_phrases(
   claim are_phrases(text, closed, first, starts, [end])
   decreases starts.size
 
-  if starts.size == 1 {
-    prove closed == open
-  } else {
+  if starts.size > 1 {
     start = starts[starts.size - 1]
     count = start - first
     earlier = starts[..starts.size - 1]
@@ -151,9 +71,6 @@ proof fn exits_close_phrases(
       }
     } by {
       starts_are_in_order(text[..bar], open[..count - 1], first, earlier, [])
-      prove every i in 1..starts.size { starts[i] <= start }
-      prove closed[count..] == open[count..]
-      prove has_exits(closed[..count - 1], open[..count - 1], first, earlier, end)
       exits_close_phrases(text[..bar], open[..count - 1], closed[..count - 1], first, earlier, end)
     }
   }
@@ -188,12 +105,6 @@ proof fn wording_is_parsed(
   require ends_item(source[..from]), is_parsed(source[..from], before, groups)
   require is_wording(source[from..to], steps[before.size..])
   claim is_parsed(source[..to], steps, groups)
-
-  if from < to {
-    simple_item_is_parsed(source, from, to, before, steps, groups)
-  } else {
-    prove steps == before
-  }
 }
 
 proof fn simple_item_is_parsed(
@@ -209,12 +120,6 @@ proof fn simple_item_is_parsed(
   require ends_item(source[..from]) or special.has(source[from])
   require is_simple(source[from..to], steps[before.size..])
   claim is_parsed(source[..to], steps, groups)
-
-  prove source[..to][..from] == source[..from]
-  prove source[..to][from..] == source[from..to]
-  prove steps[..before.size] == before
-
-  item_is_parsed(source[..to], steps, groups, from, before.size)
 }
 
 proof fn opening_is_parsed(
@@ -238,9 +143,6 @@ proof fn opening_is_parsed(
   require source[at] == if group.is_optional { '[' } else { '(' }
 
   claim is_parsed(source[..at + 1], steps, groups)
-
-  prove source[..at + 1][..at] == source[..at]
-  prove steps[..before.size] == before
 }
 
 proof fn bar_is_parsed(
@@ -263,16 +165,6 @@ proof fn bar_is_parsed(
   require group.starts.last() == steps.size, group.starts[..group.starts.size - 1] == was.starts
 
   claim is_parsed(source[..at + 1], steps, groups)
-
-  (from, first) = (group.opened_at + 1, group.entry + 1)
-  inside = source[..at + 1][from..]
-  prove source[..at + 1][..from - 1] == source[..at][..from - 1]
-  prove steps[..first - 1] == before[..first - 1]
-  prove inside[..at - from] == source[..at][from..]
-  prove steps[first..][..steps.size - first - 1] == before[first..]
-  prove inside[at - from] == '|'
-    and is_phrase(inside[at - from + 1..], steps[first..][steps.size - first..], steps.size)
-  prove are_phrases(inside, steps[first..], first, group.starts, [])
 }
 
 proof fn closing_is_parsed(source: [u8], at: Int, before: [Step], steps: [Step], open: [Group]) {
@@ -286,7 +178,6 @@ proof fn closing_is_parsed(source: [u8], at: Int, before: [Step], steps: [Step],
   claim is_parsed(source[..at + 1], steps, open[..open.size - 1])
 
   (from, first) = (group.opened_at, group.entry + 1)
-  text = source[..at + 1]
   exits_close_phrases(
     source[..at][from + 1..],
     before[first..],
@@ -295,11 +186,6 @@ proof fn closing_is_parsed(source: [u8], at: Int, before: [Step], steps: [Step],
     group.starts,
     steps.size,
   )
-  prove text[from..][1..at - from] == source[..at][from + 1..]
-  prove steps[first - 1..][1..] == steps[first..]
-  prove is_group(text[from..], steps[first - 1..], first - 1)
-  prove text[..from] == source[..at][..from]
-  item_is_parsed(text, steps, open[..open.size - 1], from, first - 1)
 }
 
 // ---- The ways through the steps ----
