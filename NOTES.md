@@ -18,13 +18,13 @@
 
 ## Other rules
 - A reference keeps its case, and a label has to match it exactly. It can't contain a space or a slash.
-- A reference takes every part that's joined to it by a hyphen. So "A1-VOID" is returned whole, and the service finds no such transfer.
+- A reference takes every later part that's joined to it by a hyphen. So "A1-VOID" is returned whole, and the service finds no such transfer. A template may take an earlier part itself, as `Ref-{reference}` does.
 - A reference may follow letters with no space, as in "Ref12345", but otherwise starts and ends with a word.
 - These aren't sums of money: "1.500", "1,50", "0500", " -500", " .50", and any that overflows 64 bits of centavos.
 - If a way of matching gives two different statuses, references, amounts or fees, it isn't a match.
 - A missing fee and a fee of zero are different values, so they can make a message ambiguous.
 - If several templates give the same reading, it names the first.
-- Curly quotes match straight ones, and the two encodings of "ñ" match each other. "n" doesn't match "ñ".
+- Curly quotes match straight ones, a Greek question mark matches ";", and the two encodings of "ñ" match each other. "n" doesn't match "ñ".
 - Brackets hold whole words, so `un[paid]` doesn't match "unpaid".
 - Parentheses with no `|` in them are refused, since their author probably meant them as wording.
 - Dates and times are recognized by their shape, and aren't checked against a calendar.

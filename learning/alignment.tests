@@ -62,3 +62,8 @@ test "each of the five marks ends a clause, even after an abbreviation" {
     == "\{reference} (paid|sent) P\{amount}"
       + if mark == "." { `. [fee P{fee}.]` } else { "[{mark} fee P\{fee}]." }
 }
+
+test "a mark that's read as a semicolon ends a clause like one" {
+  expect aligned(["Paid your Ref\u{37e} A1 today", "Sent your Ref; A1 now"])
+    == "(Paid|Sent) your Ref\u{37e} \{reference} (today|now)"
+}

@@ -88,3 +88,23 @@ test "many optional phrases don't take exponential time" {
 }
 
 expect Reader.new([pickup, "a ["]) fails InvalidTemplate { index: 1, error: :unclosed(2) }
+
+test "brackets hold whole words" {
+  template = `{status=failed} {reference} un[paid]`
+  expect outcome([template], "A1 unpaid") == :unmatched("unpaid")
+  expect outcome([template], "A1 un paid") is :matched(_)
+}
+
+test "a name that's given is trusted, whatever its words" {
+  expect outcome([`{status=paid} {reference} {name} paid`], "A1 Juan not paid", ["Juan Not"])
+    is :matched(_)
+}
+
+test "a template may take what comes before a reference's hyphen, but not what follows one" {
+  notice = Notice { status: :paid, reference: "12-VOID" }
+  expect notices([`{status=paid} Ref-{reference} [-VOID]`], "Ref-12-VOID") == [notice]
+}
+
+test "a missing fee and a fee of zero make a message ambiguous" {
+  expect notices([`{status=paid} {reference} [{fee=0}]`], "A1").size == 2
+}
