@@ -87,21 +87,21 @@ A clause ends at a period, comma, semicolon, exclamation mark or question mark, 
 **Proved of reading,** for calls that return:
 - Splitting a message drops only whitespace, and never cuts a word or a number in two ([spelling.stet](reading/spelling.stet)).
 - A template that's accepted is parsed as it's written, with no word, blank or choice lost or added ([grammar.stet](reading/grammar.stet)). Every way through it gives a status and a reference.
-- A number is read as a sum just when writing that sum out gives the number, to the centavo. A reference is the message's own characters, and runs to the end of its last hyphenated part ([notation.stet](reading/notation.stet)).
+- A number is read as a sum just when writing that sum out gives the number, to the centavo, and no minus sign or point leads it. A reference is the message's own characters, and runs to the end of its last hyphenated part ([notation.stet](reading/notation.stet)).
 - `{name}`, `{date}`, `{time}`, `{number}` and `{code:N}` take just what [fitting.stet](reading/fitting.stet) defines. The only words that a date or a time takes are the listed months and halves of the day.
 - A reading comes from a way through a template that accounts for every word, number and symbol of the message, each by the same wording or by a blank. Values that the message repeats agree ([meaning.stet](reading/meaning.stet)).
 - No such way is missed. A message is matched if all of them give the same values, ambiguous if any two differ, and unmatched only if there's none.
 - Each reading names the first template that gives it. An unmatched message gives the first word that no template gets past, or none if it ended too soon.
 - Parsing templates and reading a message never panic, though they can run out of memory.
 
-**Proved of proposing,** for calls that return: a proposal is built from sentences, each made from examples with one status. Each clause of each way through a sentence is worded, apart from its blanks, as in one of those examples ([wording.stet](learning/wording.stet)). This proof starts once the examples have been cut into wording and blanks, and stops before the sentences are written out as a template.
+**Proved of proposing,** for calls that return: examples are grouped into sentences, and a sentence's examples all have its status. Each clause of each way through a finished sentence is worded, apart from its blanks, as in one of those examples ([wording.stet](learning/wording.stet)). This proof starts once the examples have been cut into wording and blanks, and stops before the sentences are written out as a template.
 
 **Checked on every call:** a proposal is returned only after it has been parsed again, and has read every example as exactly its labels, without ambiguity. It's proved that this check can't be skipped.
 
 **Only tested:**
 - Which words and symbols count as the same when they aren't ASCII, such as "Ñ" and "ñ". The proofs also take the lists of months and of date and time shapes as given.
 - That every valid template is accepted, and which error an invalid one gets.
-- Cutting examples into wording and blanks, and writing sentences out. So the clause rule is tested on the finished template too, with several statuses and with or without spaces.
+- Cutting examples into wording and blanks, and that a proposal's text is just its finished sentences. So the clause rule is tested on the finished template too, with several statuses and with or without spaces.
 - That sound examples get a proposal, and that it reads later messages rightly.
 - That calls end. Nothing limits a call's time.
 - The Go package, including that bad input or a lack of memory ends only that call. A call may use 1 GiB, unless you change `MaxCallMemory`.
