@@ -73,6 +73,34 @@ test "an example still tells the amount from the fee if its clause is worded dif
     == `{status=paid} {reference} (with fee {fee} sent {amount}|fee {fee} sent {amount} today)`
 }
 
+test "an example that's worded otherwise doesn't tell the amount from the fee" {
+  equal = example("R1 paid. Fee PHP 50. Sent PHP 50.", :paid, 50, 50)
+  other = each(
+    example("R2 paid. Amount PHP 70.", :paid, 70),
+    example("R2 paid. Amount PHP 70. Charge PHP 5.", :paid, 70, 5),
+  )
+
+  expect propose([equal, other]) fails :unclear(0)
+}
+
+test "an example that's worded otherwise doesn't show that a number isn't the amount" {
+  source = propose([
+    example("R1 was paid. Balance PHP 500. Sent PHP 500.", :paid, 500),
+    example("R2 was paid. Amount PHP 70. Left PHP 3.", :paid, 70),
+  ])
+
+  expect read(source, "R3 was paid. Balance PHP 900. Sent PHP 500.") == :unmatched("500")
+}
+
+test "an amount and a fee of zero have to be told apart too" {
+  zeros = example("R1 sent 0 fee 0", :failed, 0, 0)
+  expect propose([zeros]) fails :unclear(0)
+  expect propose([zeros, example("R2 sent 0 fee 5", :failed, 0, 5)])
+    == `{status=failed} {reference} sent {amount} fee {fee}`
+  expect propose([example("R1 sent 0 for free", :failed, 0, 0)])
+    == `{status=failed}{fee=0} {reference} sent {amount} for free`
+}
+
 test "a mark that's given as a name doesn't end a clause" {
   source = propose([
     Example { ..example("R1 and so we paid , in cash", :paid), names: [","] },
