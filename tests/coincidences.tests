@@ -1,0 +1,33 @@
+// Tries proposals on truly labeled examples whose numbers happen to be equal.
+
+import sim { one_of }
+import ../learning/proposal
+import ../reading/notice { Pesos }
+import ./partner { Layout, Sums, expect_no_misreading }
+
+type Layouts = List<Layout> where 1 <= it.size <= 3
+
+// With so few values, two sums are often the same.
+fn draw_sums() -> Sums {
+  values: List<Pesos> = [0, 50, 70]
+  Sums { amount: one_of(values), fee: one_of(values), other: one_of(values) }
+}
+
+test "a later notice that's worded like an example never has its sums mixed up" (layouts: Layouts) {
+  for _ in 0..10 {
+    sums = layouts.map(_ => draw_sums())
+    examples = List.filled_by(layouts.size, at => layouts[at].filled(sums[at]))
+    source = proposal.propose(examples) catch _ { continue }
+
+    // Any of the sums may stay as it was, since a template may have kept it as wording.
+    for at, layout in layouts {
+      for amount in [sums[at].amount, 900] {
+        for fee in [sums[at].fee, 30] {
+          for other in [sums[at].other, 7000] {
+            expect_no_misreading(source, layout.filled(Sums { amount, fee, other }))
+          }
+        }
+      }
+    }
+  }
+}

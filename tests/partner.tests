@@ -1,0 +1,73 @@
+// An imagined partner, whose notices are a few lines that each give one sum.
+
+import ../learning/proposal { Example }
+import ../reading/notice { Notice, Pesos }
+import ../reading/reader { Reader }
+
+type Role = amount | fee | other
+
+// A # is the sum.
+pub table Line | role: Role | pattern: Str {
+  sent         | :amount    | "Sent PHP #"
+  amount       | :amount    | "Amount: PHP #"
+  received     | :amount    | "PHP # was received"
+  payment_of   | :amount    | "Payment of PHP #"
+  amt          | :amount    | "Amt. P#"
+  fee          | :fee       | "Fee PHP #"
+  fee_amount   | :fee       | "Fee amount: PHP #"
+  deducted     | :fee       | "PHP # was deducted"
+  charge_of    | :fee       | "Charge of PHP #"
+  chg          | :fee       | "Chg. PHP #"
+  total        | :other     | "Total: PHP #"
+  left         | :other     | "PHP # is left"
+  till         | :other     | "Till #"
+  bal          | :other     | "Bal. P#"
+}
+
+table Ending | text: Str {
+  period     | "."
+  comma      | ","
+  nothing    | ""
+}
+
+type Lines = List<Line> where it.size <= 3
+
+pub data Layout { lines: Lines, ending: Ending }
+
+pub data Sums { amount: Pesos, fee: Pesos, other: Pesos }
+
+fn Sums.of(self, role: Role) -> Pesos {
+  match role {
+    :amount => @amount
+    :fee => @fee
+    :other => @other
+  }
+}
+
+fn Layout.label(self, role: Role, sums: Sums) -> Pesos? {
+  if @lines.any(line => line.role == role) { sums.of(role) } else { none }
+}
+
+// Returns a notice with its true labels.
+pub fn Layout.filled(self, sums: Sums) -> Example {
+  lines = @lines.map(line => {
+    line.pattern.replace("#", sums.of(line.role).text().without_trailing_zeros()) + @ending.text
+  })
+
+  Example {
+    message: "Your transfer A1 has now been paid out in full. {lines.join(" ")}",
+    labels: Notice {
+      status: :paid,
+      reference: "A1",
+      amount: @label(:amount, sums),
+      fee: @label(:fee, sums),
+    },
+  }
+}
+
+// A notice that's unmatched or ambiguous goes to a person, so only a wrong reading does harm.
+pub fn expect_no_misreading(source: Text, later: Example) {
+  if Reader.new([source]).read(later.message, later.names) is :matched(reading) {
+    expect reading.notice == later.labels
+  }
+}
