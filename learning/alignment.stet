@@ -1,6 +1,6 @@
 // Lines up examples, to find what they share and where their wording differs.
 
-part wording, proofs/columns, proofs/clauses
+part roles, wording, proofs/columns, proofs/clauses
 
 import ../reading/template { Blank }
 import ./pieces { Piece }
@@ -37,7 +37,11 @@ pub fn align(examples: [Phrase]) -> Alignment? {
   })
 
   draft = fill_gaps(examples, firm)
-  if keeps_values_in_context(examples, draft) { Alignment { columns: firm, draft } } else { none }
+  if not keeps_values_in_context(examples, draft) { return none }
+
+  has_doubt = examples.any(example => example.any(piece => piece.is_doubtful()))
+  if has_doubt and not shows_which_is_which(examples, settle_pieces(examples, firm)) { return none }
+  Alignment { columns: firm, draft }
 }
 
 // Returns the draft with at most one choice in each clause, given the examples that were aligned.

@@ -11,6 +11,7 @@ pub data Piece {
   text: Text,
   is_spaced: Bool,
   is_word: Bool,
+  is_number: Bool,
   // What the piece is compared by as wording. It's none if the piece has to be a blank.
   key: Text?,
   // The blanks that could take the piece, best first. Other examples narrow these down.
@@ -24,6 +25,14 @@ pub fn is_labeled(blank: Blank) -> Bool { blank is not :detail(_) }
 pub fn Piece.blank(self) -> Blank? {
   best = try @blanks.first()
   if @key is not none and best is :detail(:number | :code(_)) { none } else { best }
+}
+
+// Whether the piece could be a labeled value, and could also be something else.
+pub fn Piece.is_doubtful(self) -> Bool { @blanks.size > 1 and @blanks.any(is_labeled) }
+
+// Whether the piece is a word that could say what a sum is for, as "fee" does and "PHP" doesn't.
+pub fn Piece.is_telling(self) -> Bool {
+  @is_word and @key is some(word) and not currency_words.has(word)
 }
 
 // Returns the piece with its own spelling and spacing, able to be only what `common` is in a
@@ -86,18 +95,20 @@ fn cut_around(exposed: [Pesos], message: Message, labels: Notice) -> List<Piece>
     at = end
   }
 
-  insist_if_only_one(edit pieces, :amount)
-  insist_if_only_one(edit pieces, :fee)
+  insist_on_only_mentions(edit pieces)
   pieces
 }
 
-// If just one piece could be this value, no other example may show it to be something else.
-fn insist_if_only_one(edit pieces: List<Piece>, blank: Blank) {
-  if pieces.count(piece => piece.blanks.has(blank)) != 1 { return }
-  for edit piece in pieces {
-    if piece.blanks.has(blank) {
-      piece.key = none
-      piece.blanks.retain(is_labeled)
+// If just one piece could be a labeled value, it can't be anything else. The fee comes last, since
+// one of zero needn't be written.
+pub fn insist_on_only_mentions(edit pieces: List<Piece>) {
+  for blank in [Blank.amount, Blank.fee] {
+    if pieces.count(piece => piece.blanks.has(blank)) != 1 { continue }
+    for edit piece in pieces {
+      if piece.blanks.has(blank) {
+        piece.key = none
+        piece.blanks = [blank]
+      }
     }
   }
 }
@@ -127,6 +138,7 @@ fn join(run: [Token], take blanks: List<Blank>) -> Piece {
     text,
     is_spaced: run[0].is_spaced,
     is_word: blanks.is_empty() and run[0].kind == :word,
+    is_number: run.size == 1 and run[0].kind == :number,
     key: run.map(token => token.key).join(" "),
     blanks,
   }

@@ -99,9 +99,10 @@ fn find_sentences(examples: [Example]) -> List<WrittenSentence> {
 
     spec before = prepared
     place(edit sentences, prepared, prepared[index]) catch refusal {
-      if prepared[index].labels.fee != 0 { fail refusal }
+      // The zero that was taken for the fee may be some other number. But if the amount is zero
+      // too, it would take the fee's place.
+      if prepared[index].labels.fee != 0 or prepared[index].labels.amount == 0 { fail refusal }
 
-      // The zero that was taken for the fee may be some other number.
       prepared[index].pieces =
         pieces.cut(prepared[index].message, Notice { ..prepared[index].labels, fee: none })
       prepared[index].meaning.is_free = true
@@ -149,7 +150,7 @@ fn prepare(index: Size, example: Example) -> Prepared {
 }
 
 fn has_doubtful_value(example: Prepared) -> Bool {
-  example.pieces.any(piece => piece.blanks.size > 1 and piece.blanks.any(pieces.is_labeled))
+  example.pieces.any(piece => piece.is_doubtful())
 }
 
 // Adds the example to the first sentence that can take it safely, or else starts a new one.

@@ -92,6 +92,25 @@ test "an example that's worded otherwise doesn't show that a number isn't the am
   expect read(source, "R3 was paid. Balance PHP 900. Sent PHP 500.") == :unmatched("500")
 }
 
+test "numbers after different abbreviations aren't worded alike" {
+  source = propose([
+    example("R1 was paid out in full. Amt. P50 Amt. P50 Charge of PHP 0", :paid, 50, 0),
+    example("R2 was paid out in full. Chg. PHP 0 Amt. P50 Till 0", :paid, 50, 0),
+  ])
+
+  expect read(source, "R3 was paid out in full. Chg. PHP 0 Amt. P50 Till 7") == :unmatched("7")
+}
+
+test "one clause that's worded alike is enough to tell the amount from the fee" {
+  source = propose([
+    example("R1 was claimed for PHP 50. Fee: PHP 50.", :paid, 50, 50),
+    example("R2 was picked up for PHP 70. Fee: PHP 5.", :paid, 70, 5),
+  ])
+
+  expect source
+    == `{status=paid} {reference} was (picked up|claimed) for PHP {amount}. Fee: PHP {fee}.`
+}
+
 test "an amount and a fee of zero have to be told apart too" {
   zeros = example("R1 sent 0 fee 0", :failed, 0, 0)
   expect propose([zeros]) fails :unclear(0)

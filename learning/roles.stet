@@ -1,0 +1,90 @@
+// Decides what the examples show about a number that could be several things, as each 50 could in
+// "Sent PHP 50. Fee PHP 50."
+//
+// Lining it up with a number in another example isn't enough, since that may be there for another
+// reason. Only a clause that's worded alike shows what a number isn't.
+
+part of alignment
+
+// `settled` has the examples' pieces, each fixed as what the template would make it. Wherever that
+// rules out a labeled value, the examples have to show that the piece isn't that value.
+fn shows_which_is_which(examples: [Phrase], settled: [Phrase]) -> Bool {
+  clauses = examples.map(example => clauses_of(example))
+  for row, example in examples {
+    if keeps_values(example, settled[row]) { continue }
+
+    var narrowed = copy example
+    for other_row, other in examples {
+      if other_row == row { continue }
+      for own in clauses[row] {
+        for twin in clauses[other_row].filter(clause => clause.is_like(own)) {
+          for nth, at in own.numbers {
+            narrowed[at].blanks.retain(blank => other[twin.numbers[nth]].blanks.has(blank))
+          }
+        }
+      }
+    }
+
+    pieces.insist_on_only_mentions(edit narrowed)
+    if not keeps_values(narrowed, settled[row]) { return false }
+  }
+
+  true
+}
+
+// Whether each piece that could be a labeled value is settled as that value.
+fn keeps_values(example: [Piece], settled: [Piece]) -> Bool {
+  for at, piece in example {
+    if piece.blanks.any(blank => pieces.is_labeled(blank) and settled[at].blank() != blank) {
+      return false
+    }
+  }
+
+  true
+}
+
+data Clause {
+  // The positions of its numbers in the example.
+  numbers: List<Size> = [],
+  // The words before each number, and then those after the last.
+  runs: List<List<Text>> = [[]],
+}
+
+// A clause that has no words before its first number counts as part of the one before it, which may
+// say what the number is, as in "Chg. PHP 10".
+fn clauses_of(example: [Piece]) -> List<Clause> {
+  var clauses = List<Clause>(), at: Size = 0
+  for stretch in example.split_where(is_punctuation) {
+    opening = stretch[..stretch.find_where(piece => piece.is_number) else stretch.size]
+    if clauses.is_empty() or opening.any(piece => piece.is_telling()) { clauses.push(Clause {}) }
+
+    edit clause = clauses[clauses.size - 1]
+    for offset, piece in stretch {
+      if piece.is_number {
+        clause.numbers.push(at + offset)
+        clause.runs.push([])
+      } else if piece.is_telling() and piece.key is some(word) {
+        clause.runs[clause.numbers.size].push(word)
+      }
+    }
+
+    at += stretch.size + 1
+  }
+
+  clauses
+}
+
+// Clauses are alike if they have the same words around their numbers. One may have more words at
+// its start or its end, but only if words between the numbers still say which is which. Otherwise
+// "Fee amount: PHP 5" would be like "Amount: PHP 70".
+fn Clause.is_like(self, other: Clause) -> Bool {
+  if @runs == other.runs { return true }
+
+  last = @numbers.size
+  last >= 2
+    and other.numbers.size == last
+    and @runs[1..last] == other.runs[1..last]
+    and @runs[1..last].all(run => not run.is_empty())
+    and (@runs[0].ends_with(other.runs[0]) or other.runs[0].ends_with(@runs[0]))
+    and (@runs[last].starts_with(other.runs[last]) or other.runs[last].starts_with(@runs[last]))
+}
