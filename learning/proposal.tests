@@ -63,6 +63,15 @@ test "an amount that equals the fee needs an example in which they differ" {
     == `{status=paid} {reference} fee {fee} sent {amount}`
 }
 
+test "the example that tells the amount from the fee may come later, and repeat its amount" {
+  source = propose([
+    example("R1 sent 50 fee 50. You get 50.", :paid, 50, 50),
+    example("R2 sent 70 fee 5. You get 70.", :paid, 70, 5),
+  ])
+
+  expect source == `{status=paid} {reference} sent {amount} fee {fee}. You get {amount}.`
+}
+
 test "an example still tells the amount from the fee if its clause is worded differently" {
   source = propose([
     example("R1 fee 50 sent 50 today", :paid, 50, 50),
