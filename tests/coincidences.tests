@@ -1,7 +1,7 @@
 // Tries proposals on truly labeled examples whose numbers happen to be equal.
 
 import sim { one_of }
-import ../learning/proposal
+import ../learning/proposal { Example }
 import ../reading/notice { Pesos }
 import ./partner { Layout, Sums, expect_no_misreading }
 
@@ -29,5 +29,20 @@ test "a later notice that's worded like an example never has its sums mixed up" 
         }
       }
     }
+  }
+}
+
+test "equal sums are accepted, in any order, beside a like example whose sums differ" (
+  layouts: Layouts,
+) {
+  for _ in 0..10 {
+    var examples = List<Example>()
+    for layout in layouts {
+      for sums in [Sums { amount: 900, fee: 30, other: 7000 }, draw_sums()] {
+        examples.insert(Sim.below(examples.size + 1), layout.filled(sums))
+      }
+    }
+
+    expect proposal.propose(examples) succeeds
   }
 }
