@@ -89,7 +89,7 @@ fn find_sentences(examples: [Example]) -> List<WrittenSentence> {
   }
 
   // An example in which a number could be several things needs a clearer one to lead the way.
-  order = prepared.sorted_by(has_doubtful_value).map(example => example.index)
+  order = prepared.sorted_by(doubt).map(example => example.index)
   var sentences = List<Sentence>()
   prove order.all_distinct(index => index)
   for done, index in order {
@@ -149,8 +149,10 @@ fn prepare(index: Size, example: Example) -> Prepared {
   }
 }
 
-fn has_doubtful_value(example: Prepared) -> Bool {
-  example.pieces.any(piece => piece.is_doubtful())
+// Returns the most labeled values that one doubtful piece could be.
+fn doubt(example: Prepared) -> Int {
+  doubtful = example.pieces.filter(piece => piece.is_doubtful())
+  doubtful.map(piece => piece.blanks.count(pieces.is_labeled)).max() else 0
 }
 
 // Adds the example to the first sentence that can take it safely, or else starts a new one.
@@ -175,13 +177,27 @@ fn place(edit sentences: List<Sentence>, all: [Prepared], example: Prepared) {
     }
   }
 
-  alone = sentence_of(all, [example.index]) else fail Refusal.unclear(example.index)
-  if first_misread(alone, all) is some(other) {
+  started = sentence_of(all, [example.index])
+    else (pair_up(sentences, all, example) else fail Refusal.unclear(example.index))
+  if first_misread(started, all) is some(other) {
     if other == example.index { fail Refusal.unclear(other) }
     fail Refusal.contradiction(example.index, other)
   }
 
-  sentences.push(alone)
+  sentences.push(started)
+}
+
+// An example that's unclear alone may line up with one like it, though not with that one's whole
+// sentence.
+fn pair_up(sentences: [Sentence], all: [Prepared], example: Prepared) -> Sentence? {
+  for sentence in sentences {
+    if sentence.meaning != example.meaning { continue }
+    for member in sentence.members {
+      if sentence_of(all, [example.index, member]) is some(pair) { return pair }
+    }
+  }
+
+  none
 }
 
 fn sentence_of(all: [Prepared], take members: List<Size>) -> Sentence? {

@@ -72,6 +72,17 @@ test "the example that tells the amount from the fee may come later, and repeat 
   expect source == `{status=paid} {reference} sent {amount} fee {fee}. You get {amount}.`
 }
 
+test "the example that tells the amount from the fee may be in a sentence with unlike ones" {
+  source = propose([
+    example("R1 was paid out in full. Amt. P900,", :paid, 900),
+    example("R2 was paid out in full. Chg. PHP 30 Amount: PHP 900", :paid, 900, 30),
+    example("R3 was paid out in full. Chg. PHP 50 Amount: PHP 50", :paid, 50, 50),
+  ])
+
+  expect read(source, "R4 was paid out in full. Chg. PHP 5 Amount: PHP 70") is :matched(reading)
+    and reading.notice == Notice { status: :paid, reference: "R4", amount: 70, fee: 5 }
+}
+
 test "an example still tells the amount from the fee if its clause is worded differently" {
   source = propose([
     example("R1 fee 50 sent 50 today", :paid, 50, 50),
