@@ -167,6 +167,20 @@ test "a sum is found even if each mention of it could be part of a date or a cod
     == `{status=paid} May{amount} {reference} {amount}Ana`
 }
 
+test "a fee of zero isn't taken for part of a date" {
+  source = propose([example("R1 nakuha na. May 0 pesos na bayad.", :paid, fee: 0)])
+  expect source == `{status=paid} {reference} nakuha na. May {fee} pesos na bayad.`
+  expect propose([example("R1 Fee: 0 Jan 9", :paid, fee: 0)])
+    == `{status=paid} {reference} Fee: {fee} {date}`
+}
+
+test "a sum with its currency isn't taken for part of a date, even if its number comes again" {
+  expect propose([example("R1 May 15 pesos na bayad. Branch 15.", :paid, fee: 15)])
+    == `{status=paid} {reference} May {fee} pesos na bayad. Branch {fee}.`
+  expect propose([example("R1 Fee PHP 15 Jan 15 2027", :paid, fee: 15)])
+    == `{status=paid} {reference} Fee PHP {fee} {date}`
+}
+
 test "labels that contradict each other are refused" {
   paid = example("R1 done 5", :paid, 5)
   expect propose([paid, example("R2 done 6", :failed, 6)]) fails :contradiction(0, 1)
