@@ -6,22 +6,25 @@ import ../reading/reader { Reader }
 
 type Role = amount | fee | other
 
-// A # is the sum.
+// A # is the sum. Some lines look like the start or the end of a date.
 pub table Line | role: Role | pattern: Str {
   sent         | :amount    | "Sent PHP #"
   amount       | :amount    | "Amount: PHP #"
   received     | :amount    | "PHP # was received"
   payment_of   | :amount    | "Payment of PHP #"
   amt          | :amount    | "Amt. P#"
+  may_be       | :amount    | "₱# may be claimed"
   fee          | :fee       | "Fee PHP #"
   fee_amount   | :fee       | "Fee amount: PHP #"
   deducted     | :fee       | "PHP # was deducted"
   charge_of    | :fee       | "Charge of PHP #"
   chg          | :fee       | "Chg. PHP #"
+  may_bayad    | :fee       | "May # pesos na bayad"
   total        | :other     | "Total: PHP #"
   left         | :other     | "PHP # is left"
   till         | :other     | "Till #"
   bal          | :other     | "Bal. P#"
+  date         | :other     | "Jan # 2027"
 }
 
 table Ending | text: Str {
