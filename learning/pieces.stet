@@ -66,10 +66,10 @@ pub fn cut(message: Message, labels: Notice) -> List<Piece> {
 
 data Sum { blank: Blank, pesos: Pesos }
 
-// A zero doesn't count, since a message may say "free" in its place.
+// A fee of zero doesn't count, since a message may say "free" in its place.
 fn labeled_sums(labels: Notice) -> List<Sum> {
   var sums = List<Sum>()
-  if labels.amount is some(pesos) and pesos != 0 { sums.push(Sum { blank: :amount, pesos }) }
+  if labels.amount is some(pesos) { sums.push(Sum { blank: :amount, pesos }) }
   if labels.fee is some(pesos) and pesos != 0 { sums.push(Sum { blank: :fee, pesos }) }
   sums
 }
@@ -186,7 +186,9 @@ fn longest_detail(message: Message, labels: Notice, exposed: [Pesos], at: Size) 
     .max_by(span => span.end)
 }
 
-const currency_words: List<Text> = ["p", "php", "peso", "pesos", "piso"]
+const currency_before: List<Text> = ["p", "php", "₱"]
+const currency_after: List<Text> = ["peso", "pesos", "piso"]
+const currency_words = currency_before + currency_after
 
 // Whether a word has both letters and digits, and isn't a sum such as "P500".
 fn is_mixed_code(word: [Token]) -> Bool {
@@ -197,8 +199,21 @@ fn hides_label(all: [Token], labels: Notice, exposed: [Pesos], start: Size, span
   for at in start..span.end {
     // A reference may look like part of a date, but it's never part of a code by chance.
     if span.detail is :code(_) and reference_end(all, labels, at) is not none { return true }
-    if values.pesos_at(all, at) is some(sum) and exposed.has(sum) { return true }
+
+    sum = values.pesos_at(all, at) else continue
+    if exposed.has(sum) { return true }
+
+    // No day is zero, though an hour may be. A currency counts only for a labeled sum, since it may
+    // belong to the number on its other side, as in "500 PHP 9 Jan".
+    if span.detail == :date and sum == 0 { return true }
+    is_label = labels.amount == sum or labels.fee == sum
+    if span.detail is :date | :time and is_label and has_currency(all, at) { return true }
   }
 
   false
+}
+
+fn has_currency(all: [Token], at: Size) -> Bool {
+  (at > 0 and currency_before.has(all[at - 1].key))
+    or (at + 1 < all.size and currency_after.has(all[at + 1].key))
 }

@@ -15,6 +15,8 @@ expect sources(cut_up("May 15 pesos na bayad", fee: 15)) == `May {fee} pesos na 
 expect sources(cut_up("5 May 7", 7, 5)) == `{fee} May {amount}`
 expect sources(cut_up("5: 7 on May 5", 5, 7)) == `{amount} : {fee} on {date}`
 expect sources(cut_up("Free at 3:00, code 00, A0B", fee: 0)) == `Free at {time} , code 00 , A0B`
+expect sources(cut_up("Free at 0:30", fee: 0)) == `Free at {time}`
+expect sources(cut_up("500 PHP 9 Jan", 500)) == `{amount} PHP {date}`
 expect sources(cut_up("12-34-5678-9 112-34-5678")) == `{date} - 9 112 - 34 - 5678`
 
 test "a number that's given twice could be something else, and one that's given once can't" {

@@ -159,9 +159,11 @@ test "a zero isn't the fee if another example shows that it's something else" {
 }
 
 test "a sum is found even if each mention of it could be part of a date or a code" {
-  source = propose([example("R1 May 15 pesos na bayad noong Jan 15", :paid, fee: 15)])
-  expect source == `{status=paid} {reference} May {fee} pesos na bayad noong Jan {fee}`
-  expect read(source, "R2 May 20 pesos na bayad noong Jan 15") == :unmatched("15")
+  source = propose([example("R1 May 15 na bayad noong Jan 15", :paid, fee: 15)])
+  expect source == `{status=paid} {reference} May {fee} na bayad noong Jan {fee}`
+  expect read(source, "R2 May 20 na bayad noong Jan 15") == :unmatched("15")
+  expect propose([example("R1 May 15 pesos na bayad noong Jan 15", :paid, fee: 15)])
+    == `{status=paid} {reference} May {fee} pesos na bayad noong {date}`
 
   expect propose([example("May5 R1 5Ana", :paid, 5)])
     == `{status=paid} May{amount} {reference} {amount}Ana`

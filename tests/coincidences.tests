@@ -7,9 +7,9 @@ import ./partner { Layout, Sums, expect_no_misreading }
 
 type Layouts = List<Layout> where 1 <= it.size <= 3
 
-// With so few values, two sums are often the same.
+// With so few values, two sums are often the same, or the same as a day of the month.
 fn draw_sums() -> Sums {
-  values: List<Pesos> = [0, 50, 70]
+  values: List<Pesos> = [0, 15, 20]
   Sums { amount: one_of(values), fee: one_of(values), other: one_of(values) }
 }
 
@@ -37,7 +37,7 @@ test "equal sums are accepted, in any order, beside a like example whose sums di
 ) {
   for _ in 0..10 {
     var examples = List<Example>()
-    for layout in layouts {
+    for layout in layouts.map(each => each.without_false_dates()) {
       for sums in [Sums { amount: 900, fee: 30, other: 7000 }, draw_sums()] {
         examples.insert(Sim.below(examples.size + 1), layout.filled(sums))
       }

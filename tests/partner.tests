@@ -54,7 +54,9 @@ fn Layout.label(self, role: Role, sums: Sums) -> Pesos? {
 // Returns a notice with its true labels.
 pub fn Layout.filled(self, sums: Sums) -> Example {
   lines = @lines.map(line => {
-    line.pattern.replace("#", sums.of(line.role).text().without_trailing_zeros()) + @ending.text
+    sum = sums.of(line.role)
+    number = if line == :date and not 1 <= sum <= 31 { "9" } else { sum.text() }
+    line.pattern.replace("#", number.without_trailing_zeros()) + @ending.text
   })
 
   Example {
@@ -66,6 +68,17 @@ pub fn Layout.filled(self, sums: Sums) -> Example {
       fee: @label(:fee, sums),
     },
   }
+}
+
+// Dates are known by their shape, so "Till 15 May" has one and "Till 700 May" doesn't, and the two
+// aren't worded alike. This puts a comma after such an unlabeled number.
+pub fn Layout.without_false_dates(self) -> Layout {
+  for at in 1..@lines.size {
+    is_risky = @lines[at - 1] is :total | :till | :bal and @lines[at] is :may_bayad | :date
+    if is_risky and @ending == :nothing { return Layout { ..self, ending: :comma } }
+  }
+
+  self
 }
 
 // A notice that's unmatched or ambiguous goes to a person, so only a wrong reading does harm.
