@@ -183,6 +183,28 @@ test "a sum with its currency isn't taken for part of a date, even if its number
     == `{status=paid} {reference} Fee PHP {fee} {date}`
 }
 
+test "a reference is found even if a date could take its start" {
+  labels = Notice { status: :paid, reference: "2027-00123" }
+  expect propose([Example { message: "Paid Jan 9, 2027-00123", labels }])
+    == `{status=paid} Paid {date}, {reference}`
+
+  short = Notice { status: :pending, reference: "12" }
+  expect propose([Example { message: "Ref 12 may be claimed", labels: short }])
+    == `{status=pending} Ref {reference} may be claimed`
+}
+
+fn numbered(message: Str, reference: Str, amount: Pesos) -> Example {
+  Example { message, labels: Notice { status: :paid, reference, amount } }
+}
+
+test "an amount that equals the reference needs an example in which they differ" {
+  equal = numbered("Ref 1500: PHP 1500", "1500", 1500)
+  source = `{status=paid} Ref {reference}: PHP {amount}`
+  expect propose([equal]) fails :unclear(0)
+  expect propose([equal, numbered("Ref 1501: PHP 700", "1501", 700)]) == source
+  expect propose([numbered("Ref 1500: PHP 1,500", "1500", 1500)]) == source
+}
+
 test "labels that contradict each other are refused" {
   paid = example("R1 done 5", :paid, 5)
   expect propose([paid, example("R2 done 6", :failed, 6)]) fails :contradiction(0, 1)
