@@ -2,7 +2,9 @@
 
 import sim { one_of }
 import ../learning/proposal { Example }
-import ../reading/notice { Pesos }
+import ../reading/notice { Notice, Pesos }
+import ../reading/tokens
+import ../reading/values
 import ./partner { Layout, Sums, expect_no_misreading }
 
 type Layouts = List<Layout> where 1 <= it.size <= 3
@@ -44,5 +46,31 @@ test "equal sums are accepted, in any order, beside a like example whose sums di
     }
 
     expect proposal.propose(examples) succeeds
+  }
+}
+
+// ---- Values that look like other things ----
+
+// These run together into dates, times, codes and names.
+const fragments: List<Text> = [" ", " ", "5", "12", "0", "2027", "May", "PM", "Ana", "-", ":", ","]
+
+test "an example is never said to lack a value that it has" (_seed: u8) {
+  for _ in 0..20 {
+    message = List.filled_by(1 + Sim.below(10), _ => one_of(fragments)).join("")
+    all = tokens.split(message)
+
+    // Each label is read from its own place in the message.
+    start = Sim.below(all.size + 1)
+    reference = values.reference_at(all, start) else continue
+    var free = List.filled_by(all.size, at => at).filter(at => not start <= at < reference.end)
+    sums = List.filled_by(2, _ => {
+      if free.is_empty() { return none }
+      values.pesos_at(all, free.remove(Sim.below(free.size)))
+    })
+
+    labels = Notice { status: :paid, reference: reference.text, amount: sums[0], fee: sums[1] }
+    _ = proposal.propose([Example { message, names: ["Ana", "Ana 5"], labels }]) catch refusal {
+      expect refusal == :unclear(0)
+    }
   }
 }
