@@ -1,7 +1,7 @@
 // Cuts a labeled example into pieces, and lists what each could be in a template.
 
 import ../reading/details { Detail, Message }
-import ../reading/notice { Notice, Pesos }
+import ../reading/notice { Notice }
 import ../reading/template { Blank }
 import ../reading/tokens { Token }
 import ../reading/values
@@ -49,35 +49,50 @@ pub fn Piece.source(self) -> Text {
 
 // The labeled values are found by the code that will later read them.
 //
-// "May 15" is usually a date, but in "May 15 pesos na bayad" it's how Filipino gives a fee. So no
-// detail may take a labeled sum's only mention. If details take all of several, the example is cut
+// "May 15" is usually a date, but in "May 15 na bayad" it's how Filipino gives a fee. So no detail
+// may take a labeled value's only mention. If details take all of several, the example is cut
 // again, and then they may take none.
 pub fn cut(message: Message, labels: Notice) -> List<Piece> {
-  sums = labeled_sums(labels)
-  var exposed =
-    sums.map(sum => sum.pesos).filter(pesos => count_mentions(message.tokens, pesos) == 1)
+  wanted = written_values(labels).filter(blank => count_mentions(message.tokens, labels, blank) > 0)
+  var exposed = wanted.filter(blank => count_mentions(message.tokens, labels, blank) == 1)
   loop {
     pieces = cut_around(exposed, message, labels)
-    hidden = sums.first_where(sum => not mentions(pieces, sum.blank) and not exposed.has(sum.pesos))
-      else return pieces
-    exposed.push(hidden.pesos)
+    missing = wanted.filter(blank => not mentions(pieces, blank))
+    if missing.is_empty() { return pieces }
+
+    // A value may also be missing because an equal one is hidden, and has taken its number.
+    next = (missing + wanted).first_where(blank => not exposed.has(blank)) else return pieces
+    exposed.push(next)
   }
 }
 
-data Sum { blank: Blank, pesos: Pesos }
-
 // A fee of zero doesn't count, since a message may say "free" in its place.
-fn labeled_sums(labels: Notice) -> List<Sum> {
-  var sums = List<Sum>()
-  if labels.amount is some(pesos) { sums.push(Sum { blank: :amount, pesos }) }
-  if labels.fee is some(pesos) and pesos != 0 { sums.push(Sum { blank: :fee, pesos }) }
-  sums
+fn written_values(labels: Notice) -> List<Blank> {
+  var blanks: List<Blank> = [:reference]
+  if labels.amount is not none { blanks.push(:amount) }
+  if labels.fee is some(fee) and fee != 0 { blanks.push(:fee) }
+  blanks
 }
 
-fn count_mentions(all: [Token], pesos: Pesos) -> Int {
+// Returns the labeled values that could begin at a token.
+fn values_at(all: [Token], labels: Notice, at: Size) -> List<Blank> {
+  var blanks = List<Blank>()
+  if reference_end(all, labels, at) is not none { blanks.push(:reference) }
+
+  // The fee comes first. If a number could be either, and only some examples have it, the amount
+  // is the one that they all have.
+  if values.pesos_at(all, at) is some(pesos) {
+    if labels.fee == pesos { blanks.push(:fee) }
+    if labels.amount == pesos { blanks.push(:amount) }
+  }
+
+  blanks
+}
+
+fn count_mentions(all: [Token], labels: Notice, blank: Blank) -> Int {
   var count = 0
   for at in 0..all.size {
-    if values.pesos_at(all, at) == pesos { count += 1 }
+    if values_at(all, labels, at).has(blank) { count += 1 }
   }
 
   count
@@ -87,7 +102,7 @@ pub fn mentions(pieces: [Piece], blank: Blank) -> Bool {
   pieces.any(piece => piece.blanks.has(blank))
 }
 
-fn cut_around(exposed: [Pesos], message: Message, labels: Notice) -> List<Piece> {
+fn cut_around(exposed: [Blank], message: Message, labels: Notice) -> List<Piece> {
   var pieces = List<Piece>(), at: Size = 0
   while at < message.tokens.size {
     (piece, end) = piece_at(message, labels, exposed, at)
@@ -102,7 +117,7 @@ fn cut_around(exposed: [Pesos], message: Message, labels: Notice) -> List<Piece>
 // If just one piece could be a labeled value, it can't be anything else. The fee comes last, since
 // one of zero needn't be written.
 pub fn insist_on_only_mentions(edit pieces: List<Piece>) {
-  for blank in [Blank.amount, Blank.fee] {
+  for blank in [Blank.reference, Blank.amount, Blank.fee] {
     if pieces.count(piece => piece.blanks.has(blank)) != 1 { continue }
     for edit piece in pieces {
       if piece.blanks.has(blank) {
@@ -114,11 +129,13 @@ pub fn insist_on_only_mentions(edit pieces: List<Piece>) {
 }
 
 // Returns the piece that begins at a token, and the token after it.
-fn piece_at(message: Message, labels: Notice, exposed: [Pesos], at: Size) -> (Piece, Size) {
+fn piece_at(message: Message, labels: Notice, exposed: [Blank], at: Size) -> (Piece, Size) {
   all = message.tokens
   detail = longest_detail(message, labels, exposed, at)
   if reference_end(all, labels, at) is some(end) and end >= (detail?.end else 0) {
-    return (Piece { ..join(all[at..end], [:reference]), key: none }, end)
+    // A reference that's just a number could be a sum instead.
+    blanks: List<Blank> = if end == at + 1 { values_at(all, labels, at) } else { [:reference] }
+    return (Piece { ..join(all[at..end], blanks), key: none }, end)
   }
 
   if detail is some(found) {
@@ -152,16 +169,9 @@ fn reference_end(all: [Token], labels: Notice, at: Size) -> Size? {
 }
 
 fn blanks_for_token(all: [Token], labels: Notice, at: Size) -> List<Blank> {
-  var blanks = List<Blank>()
-  if all[at].kind != :number { return blanks }
+  if all[at].kind != :number { return [] }
 
-  // The fee comes first. If a number could be either, and only some examples have it, the amount
-  // is the one that they all have.
-  if values.pesos_at(all, at) is some(pesos) {
-    if labels.fee == pesos { blanks.push(:fee) }
-    if labels.amount == pesos { blanks.push(:amount) }
-  }
-
+  var blanks = values_at(all, labels, at)
   blanks.push(:detail(:number))
   if details.code_at(all, at) is some(code) and code.token_count == 1 {
     blanks.push(:detail(:code(code.size)))
@@ -172,7 +182,7 @@ fn blanks_for_token(all: [Token], labels: Notice, at: Size) -> List<Blank> {
 
 data Span { detail: Detail, end: Size }
 
-fn longest_detail(message: Message, labels: Notice, exposed: [Pesos], at: Size) -> Span? {
+fn longest_detail(message: Message, labels: Notice, exposed: [Blank], at: Size) -> Span? {
   var candidates: List<Detail> = [:name, :date, :time]
   if details.code_at(message.tokens, at) is some(code) {
     if is_mixed_code(message.tokens[at..at + code.token_count]) {
@@ -195,19 +205,19 @@ fn is_mixed_code(word: [Token]) -> Bool {
   word.size > 2 or (word.size == 2 and not word.any(token => currency_words.has(token.key)))
 }
 
-fn hides_label(all: [Token], labels: Notice, exposed: [Pesos], start: Size, span: Span) -> Bool {
+fn hides_label(all: [Token], labels: Notice, exposed: [Blank], start: Size, span: Span) -> Bool {
   for at in start..span.end {
-    // A reference may look like part of a date, but it's never part of a code by chance.
-    if span.detail is :code(_) and reference_end(all, labels, at) is not none { return true }
+    found = values_at(all, labels, at)
+    if found.any(blank => exposed.has(blank)) { return true }
 
-    sum = values.pesos_at(all, at) else continue
-    if exposed.has(sum) { return true }
+    // A reference may look like part of a date, but it's never part of a code by chance.
+    if span.detail is :code(_) and found.has(:reference) { return true }
 
     // No day is zero, though an hour may be. A currency counts only for a labeled sum, since it may
     // belong to the number on its other side, as in "500 PHP 9 Jan".
-    if span.detail == :date and sum == 0 { return true }
-    is_label = labels.amount == sum or labels.fee == sum
-    if span.detail is :date | :time and is_label and has_currency(all, at) { return true }
+    if span.detail == :date and all[at].text == "0" { return true }
+    is_sum = found.has(:amount) or found.has(:fee)
+    if span.detail is :date | :time and is_sum and has_currency(all, at) { return true }
   }
 
   false

@@ -1,3 +1,5 @@
+import ../reading/notice { Pesos }
+
 fn cut_up(text: Str, amount: Pesos? = none, fee: Pesos? = none, names: [Text] = []) -> List<Piece> {
   cut(Message.new(text, names), Notice { status: :paid, reference: "12-34-5678", amount, fee })
 }

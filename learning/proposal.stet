@@ -99,9 +99,9 @@ fn find_sentences(examples: [Example]) -> List<WrittenSentence> {
 
     spec before = prepared
     place(edit sentences, prepared, prepared[index]) catch refusal {
-      // The zero that was taken for the fee may be some other number. But if the amount is zero
-      // too, it would take the fee's place.
-      if prepared[index].labels.fee != 0 or prepared[index].labels.amount == 0 { fail refusal }
+      // The zero that was taken for the fee may be some other number. But if another labeled value
+      // is zero too, that would take the fee's place.
+      if prepared[index].labels.fee != 0 or doubt(prepared[index]) > 1 { fail refusal }
 
       prepared[index].pieces =
         pieces.cut(prepared[index].message, Notice { ..prepared[index].labels, fee: none })

@@ -203,6 +203,8 @@ test "an amount that equals the reference needs an example in which they differ"
   expect propose([equal]) fails :unclear(0)
   expect propose([equal, numbered("Ref 1501: PHP 700", "1501", 700)]) == source
   expect propose([numbered("Ref 1500: PHP 1,500", "1500", 1500)]) == source
+  expect propose([numbered("Ref -12 May 12", "12", 12)])
+    == `{status=paid} Ref -{reference} May {amount}`
 }
 
 test "labels that contradict each other are refused" {

@@ -63,6 +63,14 @@ test "an example is never said to lack a value that it has" (_seed: u8) {
     start = Sim.below(all.size + 1)
     reference = values.reference_at(all, start) else continue
     var free = List.filled_by(all.size, at => at).filter(at => not start <= at < reference.end)
+
+    // A reference with several parts is still the reference if it comes again.
+    for again in 0..all.size {
+      if values.reference_at(all, again) is some(found) and found.text == reference.text {
+        if found.end > again + 1 { free.retain(at => not again <= at < found.end) }
+      }
+    }
+
     sums = List.filled_by(2, _ => {
       if free.is_empty() { return none }
       values.pesos_at(all, free.remove(Sim.below(free.size)))
