@@ -207,6 +207,15 @@ test "an amount that equals the reference needs an example in which they differ"
     == `{status=paid} Ref -{reference} May {amount}`
 }
 
+test "a fee isn't parted from the abbreviation that introduces it" {
+  source = propose([
+    example("R1 paid PHP 500. Chg. PHP 10.", :paid, 500, 10),
+    example("R2 paid PHP 600. Bal. P900.", :paid, 600),
+  ])
+
+  expect read(source, "R3 paid PHP 700. Bal. PHP 900.") is :unmatched(_)
+}
+
 test "labels that contradict each other are refused" {
   paid = example("R1 done 5", :paid, 5)
   expect propose([paid, example("R2 done 6", :failed, 6)]) fails :contradiction(0, 1)
