@@ -27,7 +27,7 @@ pub table Line | role: Role | pattern: Str {
   date         | :other     | "Jan # 2027"
 }
 
-table Ending | text: Str {
+pub table Ending | text: Str {
   period     | "."
   comma      | ","
   nothing    | ""
