@@ -53,7 +53,10 @@ pub fn Alignment.whole_clauses(self, examples: [Phrase]) -> List<Part> {
   proved require @is_of(examples)
   claim keeps_clauses_whole(result, examples)
 
-  columns = join_choices(examples, @columns, column => is_clause_edge(examples, column))
+  columns = join_choices(examples, @columns, column => {
+    is_clause_edge(examples, column) and not parts_sum_from_words(examples, column)
+  })
+
   if columns.size == @columns.size {
     proof mixes_keep_clauses_whole(@draft, examples, examples, columns)
     return @draft
@@ -229,6 +232,28 @@ fn is_clause_edge(examples: [Phrase], column: Column) -> Bool {
   }
 
   is_first or is_last
+}
+
+// A sum in a clause with no words depends on the clause before it, as in "Chg. PHP 10". Returns
+// whether the column is between the two in some example.
+fn parts_sum_from_words(examples: [Phrase], column: Column) -> Bool {
+  if column.piece.is_telling() { return false }
+  for row, at in column.positions {
+    if leads_to_wordless_sum(examples[row][at + 1..]) { return true }
+  }
+
+  false
+}
+
+fn leads_to_wordless_sum(rest: [Piece]) -> Bool {
+  var has_sum = false
+  for piece in rest {
+    if piece.is_telling() { return false }
+    if has_sum and is_punctuation(piece) { break }
+    if piece.blanks.has(:amount) or piece.blanks.has(:fee) { has_sum = true }
+  }
+
+  has_sum
 }
 
 // A mark inside a number, a date or a name is part of that piece, so it ends no clause.

@@ -36,6 +36,13 @@ test "two differences in one clause can't be mixed" {
     == `{reference} is paid. (Fee PHP {fee}|Balance PHP 900)`
 }
 
+test "a clause with a sum and no words is chosen with the one before it" {
+  expect aligned(["A1 is paid. Chg. PHP 10.", "A1 is paid. Bal. P900."])
+    == `{reference} is paid. (Chg. PHP {fee}|Bal. P900).`
+  expect aligned(["A1 is paid. Amt. P500.", "A1 is paid. Chg. PHP 10, Amount: PHP 500."])
+    == `{reference} is paid. (Amt. P|Chg. PHP {fee}, Amount: PHP){amount}.`
+}
+
 test "examples that would make a misleading sentence aren't aligned" {
   expect aligned(["Ref A1 was claimed today", "Nakuha na ang Ref A1"]) is none
   expect aligned(["A1 amount PHP 500 fee PHP 10", "A1 fee PHP 10 amount PHP 500"]) is none

@@ -28,9 +28,9 @@ pub table Line | role: Role | pattern: Str {
 }
 
 pub table Ending | text: Str {
-  period     | "."
-  comma      | ","
-  nothing    | ""
+  period         | "."
+  comma          | ","
+  nothing        | ""
 }
 
 type Lines = List<Line> where it.size <= 3
