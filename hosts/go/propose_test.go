@@ -17,6 +17,11 @@ func TestPropose(t *testing.T) {
 	}
 }
 
+func TestASumThatIsNotGivenIsNotDropped(t *testing.T) {
+	_, err := Propose(Example{Message: "A1 paid 500", Labels: Notice{Status: Paid, Reference: "A1", Amount: Money{Centavos: 500_00}}})
+	expectEqual(t, err, &ExamplesError{"example 0 has centavos in a sum that isn't marked as given"})
+}
+
 func TestProposeRefusals(t *testing.T) {
 	example := func(status Status, amount, fee Money) Example {
 		return Example{Message: "A1 5 5", Labels: Notice{status, "A1", amount, fee}}
