@@ -1,6 +1,9 @@
 package payouttexts
 
-import "testing"
+import (
+	"errors"
+	"testing"
+)
 
 func TestPropose(t *testing.T) {
 	examples := []Example{
@@ -43,4 +46,26 @@ func TestProposeRefusals(t *testing.T) {
 
 	_, err := Propose(Example{Message: "A1 \xff", Labels: paid.Labels})
 	expectEqual(t, err, ErrInvalidUTF8)
+}
+
+// The library's own claim about this starts only once Go has converted the labels.
+func TestAProposalReadsBackTheCallersOwnLabels(t *testing.T) {
+	var sums []Money
+	for _, centavos := range []int64{-500, 0, 500, 700} {
+		sums = append(sums, Money{centavos, false}, Money{centavos, true})
+	}
+
+	for _, status := range []Status{Paid, Pending, Failed, Cancelled, Reversed, "", "PAID"} {
+		for _, amount := range sums {
+			for _, fee := range sums {
+				example := Example{Message: "A1 sent 5 fee 7", Labels: Notice{status, "A1", amount, fee}}
+				template, err := Propose(example)
+				if refusal := new(ExamplesError); errors.As(err, &refusal) {
+					continue
+				}
+				reading, _ := mustReader(t, template).Read(example.Message)
+				expectEqual(t, reading.Notice, example.Labels)
+			}
+		}
+	}
 }
