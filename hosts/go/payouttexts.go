@@ -233,6 +233,12 @@ func (l *loan) examples(examples []Example) (C.payout_texts_ExampleSlice, error)
 			reason := fmt.Sprintf("example %d has the unknown status %q", i, example.Labels.Status)
 			return C.payout_texts_ExampleSlice{}, &ExamplesError{Reason: reason}
 		}
+		for _, sum := range []Money{example.Labels.Amount, example.Labels.Fee} {
+			if !sum.Given && sum.Centavos != 0 {
+				reason := fmt.Sprintf("example %d has centavos in a sum that isn't marked as given", i)
+				return C.payout_texts_ExampleSlice{}, &ExamplesError{Reason: reason}
+			}
+		}
 
 		names := l.texts(example.Names)
 		lent[i] = C.payout_texts_Example{
