@@ -30,6 +30,21 @@ func TestDoubtfulMessagesChangeNothing(t *testing.T) {
 	}
 }
 
+func TestAHeldMessageDoesNotUndoALaterOne(t *testing.T) {
+	s, err := newService()
+	if err != nil {
+		t.Fatal(err)
+	}
+	s.receive("PH-1003 is on hold")
+	s.receive("Ref PH-1003: Ana Dela Cruz claimed PHP 800.")
+	if err := s.approve(`{status=pending} {reference} is on hold`); err != nil {
+		t.Fatal(err)
+	}
+	if status := s.transfers["PH-1003"].status; status != texts.Paid {
+		t.Errorf("the transfer is %s", status)
+	}
+}
+
 func Example() {
 	main()
 	// Output:
