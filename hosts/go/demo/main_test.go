@@ -1,6 +1,8 @@
 package main
 
 import (
+	"fmt"
+	"math/rand"
 	"testing"
 
 	texts "payouttexts"
@@ -42,6 +44,32 @@ func TestAHeldMessageDoesNotUndoALaterOne(t *testing.T) {
 	}
 	if status := s.transfers["PH-1003"].status; status != texts.Paid {
 		t.Errorf("the transfer is %s", status)
+	}
+}
+
+func TestTheLatestMessageWinsWheneverTemplatesAreApproved(t *testing.T) {
+	// Each status is one event for its message's arrival, and one for its template's approval.
+	statuses := []texts.Status{texts.Paid, texts.Failed, texts.Reversed}
+	for seed := range int64(100) {
+		s, err := newService()
+		if err != nil {
+			t.Fatal(err)
+		}
+
+		var latest texts.Status
+		events := rand.New(rand.NewSource(seed)).Perm(2 * len(statuses))
+		for _, event := range events {
+			status := statuses[event/2]
+			if event%2 == 0 {
+				s.receive(fmt.Sprintf("PH-1003 was %s", status))
+				latest = status
+			} else if err := s.approve(fmt.Sprintf("{status=%s} {reference} was %[1]s", status)); err != nil {
+				t.Fatal(err)
+			}
+		}
+		if status := s.transfers["PH-1003"].status; status != latest || len(s.held) != 0 {
+			t.Fatalf("after %v, the transfer is %s and not %s, and %d are held", events, status, latest, len(s.held))
+		}
 	}
 }
 
