@@ -13,14 +13,23 @@ type transfer struct {
 	recipient string
 	amount    texts.Money
 	status    texts.Status
+	// asOf is the number of the message that gave the status.
+	asOf int
+}
+
+// Messages are numbered from 1, in the order that they arrive.
+type message struct {
+	number int
+	text   string
 }
 
 type service struct {
 	transfers map[string]*transfer
 	templates []string
 	reader    *texts.Reader
+	received  int
 	// held has the messages that are waiting for a person or for a new template.
-	held []string
+	held []message
 }
 
 // approve adds a template, and tries the held messages again.
@@ -34,31 +43,44 @@ func (s *service) approve(template string) error {
 
 	held := s.held
 	s.held = nil
-	for _, message := range held {
-		s.receive(message)
+	for _, m := range held {
+		s.handle(m)
 	}
 	return nil
 }
 
-func (s *service) receive(message string) {
-	fmt.Println(">", message)
-	notice, err := s.apply(message)
+func (s *service) receive(text string) {
+	s.received++
+	s.handle(message{s.received, text})
+}
+
+func (s *service) handle(m message) {
+	fmt.Println(">", m.text)
+	notice, err := s.check(m.text)
 	if err != nil {
-		s.held = append(s.held, message)
+		s.held = append(s.held, m)
 		fmt.Println("  held:", err)
 		return
 	}
+
+	// A message that was held may be out of date by the time that it can be read.
+	t := s.transfers[notice.Reference]
+	if m.number < t.asOf {
+		fmt.Printf("  %s stays %s, as a later message said\n", notice.Reference, t.status)
+		return
+	}
+	t.status, t.asOf = notice.Status, m.number
 	fmt.Printf("  %s is %s (amount %s, fee %s)\n", notice.Reference, notice.Status, notice.Amount, notice.Fee)
 }
 
-// apply updates a transfer. The library only says what a message says, so it's the service that
+// check reads a message. The library only says what a message says, so it's the service that
 // checks this against its own records.
-func (s *service) apply(message string) (texts.Notice, error) {
+func (s *service) check(text string) (texts.Notice, error) {
 	var recipients []string
 	for _, t := range s.transfers {
 		recipients = append(recipients, t.recipient)
 	}
-	reading, err := s.reader.Read(message, recipients...)
+	reading, err := s.reader.Read(text, recipients...)
 	if err != nil {
 		return texts.Notice{}, err
 	}
@@ -68,21 +90,20 @@ func (s *service) apply(message string) (texts.Notice, error) {
 		return texts.Notice{}, fmt.Errorf("there's no transfer %s", reading.Reference)
 	}
 	// Now that the transfer is known, only its own recipient's name will do.
-	if _, err := s.reader.Read(message, t.recipient); err != nil {
+	if _, err := s.reader.Read(text, t.recipient); err != nil {
 		return texts.Notice{}, fmt.Errorf("the recipient is %s: %w", t.recipient, err)
 	}
 	if reading.Amount.Given && reading.Amount != t.amount {
 		return texts.Notice{}, fmt.Errorf("we sent %s, not %s", t.amount, reading.Amount)
 	}
-	t.status = reading.Status
 	return reading.Notice, nil
 }
 
 func newService() (*service, error) {
 	s := &service{transfers: map[string]*transfer{
-		"PH-1001": {"Maria Santos", texts.Centavos(5000_00), texts.Pending},
-		"PH-1002": {"Jose Peña", texts.Centavos(12500_50), texts.Pending},
-		"PH-1003": {"Ana Dela Cruz", texts.Centavos(800_00), texts.Pending},
+		"PH-1001": {recipient: "Maria Santos", amount: texts.Centavos(5000_00), status: texts.Pending},
+		"PH-1002": {recipient: "Jose Peña", amount: texts.Centavos(12500_50), status: texts.Pending},
+		"PH-1003": {recipient: "Ana Dela Cruz", amount: texts.Centavos(800_00), status: texts.Pending},
 	}}
 	return s, s.approve(`{status=paid} Ref {reference}: {name} (claimed|picked up) PHP {amount}. [Fee: PHP {fee}.]`)
 }
