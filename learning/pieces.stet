@@ -57,12 +57,12 @@ pub fn cut(message: Message, labels: Notice) -> List<Piece> {
   var exposed = wanted.filter(blank => count_mentions(message.tokens, labels, blank) == 1)
   loop {
     pieces = cut_around(exposed, message, labels)
-    missing = wanted.filter(blank => not mentions(pieces, blank))
-    if missing.is_empty() { return pieces }
+    if wanted.all(blank => mentions(pieces, blank)) { return pieces }
 
-    // A value may also be missing because an equal one is hidden, and has taken its number.
-    next = (missing + wanted).first_where(blank => not exposed.has(blank)) else return pieces
-    exposed.push(next)
+    // A value may also be missing because an equal one, whose own number is hidden, took its place.
+    rest = wanted.filter(blank => not exposed.has(blank))
+    next = rest.first_where(blank => not mentions(pieces, blank)) else rest.first()
+    exposed.push(next else return pieces)
   }
 }
 
