@@ -53,10 +53,16 @@ pub fn Piece.source(self) -> Text {
 // may take a labeled value's only mention. If details take all of several, the example is cut
 // again, and then they may take none.
 pub fn cut(message: Message, labels: Notice) -> List<Piece> {
-  wanted = written_values(labels).filter(blank => count_mentions(message.tokens, labels, blank) > 0)
-  var exposed = wanted.filter(blank => count_mentions(message.tokens, labels, blank) == 1)
+  found = List.filled_by(message.tokens.size, at => values_at(message.tokens, labels, at))
+
+  // A fee of zero needn't be found, since a message may say "free" in its place.
+  wanted = [Blank.reference, Blank.amount, Blank.fee].filter(blank => {
+    found.any(here => here.has(blank)) and not (blank == :fee and labels.fee == 0)
+  })
+
+  var exposed = wanted.filter(blank => found.count(here => here.has(blank)) == 1)
   loop {
-    pieces = cut_around(exposed, message, labels)
+    pieces = cut_around(exposed, message, found)
     if wanted.all(blank => mentions(pieces, blank)) { return pieces }
 
     // A value may also be missing because an equal one, whose own number is hidden, took its place.
@@ -66,18 +72,16 @@ pub fn cut(message: Message, labels: Notice) -> List<Piece> {
   }
 }
 
-// A fee of zero doesn't count, since a message may say "free" in its place.
-fn written_values(labels: Notice) -> List<Blank> {
-  var blanks: List<Blank> = [:reference]
-  if labels.amount is not none { blanks.push(:amount) }
-  if labels.fee is some(fee) and fee != 0 { blanks.push(:fee) }
-  blanks
-}
+// The labeled values that could begin at each token.
+type Found = List<List<Blank>>
 
-// Returns the labeled values that could begin at a token.
 fn values_at(all: [Token], labels: Notice, at: Size) -> List<Blank> {
   var blanks = List<Blank>()
-  if reference_end(all, labels, at) is not none { blanks.push(:reference) }
+
+  // Two tokens past the label's length are enough to see that a reference is too long. Looking no
+  // further spares a long run of hyphenated parts from being read again at each of them.
+  near = all.first_items(at + labels.reference.size + 2)
+  if values.reference_at(near, at)?.text == labels.reference { blanks.push(:reference) }
 
   // The fee comes first. If a number could be either, and only some examples have it, the amount
   // is the one that they all have.
@@ -89,23 +93,14 @@ fn values_at(all: [Token], labels: Notice, at: Size) -> List<Blank> {
   blanks
 }
 
-fn count_mentions(all: [Token], labels: Notice, blank: Blank) -> Int {
-  var count = 0
-  for at in 0..all.size {
-    if values_at(all, labels, at).has(blank) { count += 1 }
-  }
-
-  count
-}
-
 pub fn mentions(pieces: [Piece], blank: Blank) -> Bool {
   pieces.any(piece => piece.blanks.has(blank))
 }
 
-fn cut_around(exposed: [Blank], message: Message, labels: Notice) -> List<Piece> {
+fn cut_around(exposed: [Blank], message: Message, found: Found) -> List<Piece> {
   var pieces = List<Piece>(), at: Size = 0
   while at < message.tokens.size {
-    (piece, end) = piece_at(message, labels, exposed, at)
+    (piece, end) = piece_at(message, found, exposed, at)
     pieces.push(piece)
     at = end
   }
@@ -129,20 +124,23 @@ pub fn insist_on_only_mentions(edit pieces: List<Piece>) {
 }
 
 // Returns the piece that begins at a token, and the token after it.
-fn piece_at(message: Message, labels: Notice, exposed: [Blank], at: Size) -> (Piece, Size) {
+fn piece_at(message: Message, found: Found, exposed: [Blank], at: Size) -> (Piece, Size) {
   all = message.tokens
-  detail = longest_detail(message, labels, exposed, at)
-  if reference_end(all, labels, at) is some(end) and end >= (detail?.end else 0) {
-    // A reference that's just a number could be a sum instead.
-    blanks: List<Blank> = if end == at + 1 { values_at(all, labels, at) } else { [:reference] }
-    return (Piece { ..join(all[at..end], blanks), key: none }, end)
+  detail = longest_detail(message, found, exposed, at)
+  if found[at].has(:reference) {
+    end = values.reference_at(all, at)?.end else panic("the reference was found here")
+    if end >= (detail?.end else 0) {
+      // A reference that's just a number could be a sum instead.
+      blanks: List<Blank> = if end == at + 1 { found[at] } else { [:reference] }
+      return (Piece { ..join(all[at..end], blanks), key: none }, end)
+    }
   }
 
-  if detail is some(found) {
-    return (join(all[at..found.end], [:detail(found.detail)]), found.end)
+  if detail is some(span) {
+    return (join(all[at..span.end], [:detail(span.detail)]), span.end)
   }
 
-  (join(all[at..at + 1], blanks_for_token(all, labels, at)), at + 1)
+  (join(all[at..at + 1], blanks_for_token(all, found, at)), at + 1)
 }
 
 fn join(run: [Token], take blanks: List<Blank>) -> Piece {
@@ -161,17 +159,10 @@ fn join(run: [Token], take blanks: List<Blank>) -> Piece {
   }
 }
 
-fn reference_end(all: [Token], labels: Notice, at: Size) -> Size? {
-  // Two tokens past the label's length are enough to see that a reference is too long. Looking no
-  // further spares a long run of hyphenated parts from being read again at each of them.
-  found = try values.reference_at(all.first_items(at + labels.reference.size + 2), at)
-  if found.text == labels.reference { found.end } else { none }
-}
-
-fn blanks_for_token(all: [Token], labels: Notice, at: Size) -> List<Blank> {
+fn blanks_for_token(all: [Token], found: Found, at: Size) -> List<Blank> {
   if all[at].kind != :number { return [] }
 
-  var blanks = values_at(all, labels, at)
+  var blanks = copy found[at]
   blanks.push(:detail(:number))
   if details.code_at(all, at) is some(code) and code.token_count == 1 {
     blanks.push(:detail(:code(code.size)))
@@ -182,7 +173,7 @@ fn blanks_for_token(all: [Token], labels: Notice, at: Size) -> List<Blank> {
 
 data Span { detail: Detail, end: Size }
 
-fn longest_detail(message: Message, labels: Notice, exposed: [Blank], at: Size) -> Span? {
+fn longest_detail(message: Message, found: Found, exposed: [Blank], at: Size) -> Span? {
   var candidates: List<Detail> = [:name, :date, :time]
   if details.code_at(message.tokens, at) is some(code) {
     if is_mixed_code(message.tokens[at..at + code.token_count]) {
@@ -192,7 +183,7 @@ fn longest_detail(message: Message, labels: Notice, exposed: [Blank], at: Size) 
 
   candidates
     .flat_map(detail => message.ends_of(detail, at).map(end => Span { detail, end }))
-    .filter(span => not hides_label(message.tokens, labels, exposed, at, span))
+    .filter(span => not hides_label(message.tokens, found, exposed, at, span))
     .max_by(span => span.end)
 }
 
@@ -205,18 +196,17 @@ fn is_mixed_code(word: [Token]) -> Bool {
   word.size > 2 or (word.size == 2 and not word.any(token => currency_words.has(token.key)))
 }
 
-fn hides_label(all: [Token], labels: Notice, exposed: [Blank], start: Size, span: Span) -> Bool {
+fn hides_label(all: [Token], found: Found, exposed: [Blank], start: Size, span: Span) -> Bool {
   for at in start..span.end {
-    found = values_at(all, labels, at)
-    if found.any(blank => exposed.has(blank)) { return true }
+    if found[at].any(blank => exposed.has(blank)) { return true }
 
     // A reference may look like part of a date, but it's never part of a code by chance.
-    if span.detail is :code(_) and found.has(:reference) { return true }
+    if span.detail is :code(_) and found[at].has(:reference) { return true }
 
     // No day is zero, though an hour may be. A currency counts only for a labeled sum, since it may
     // belong to the number on its other side, as in "500 PHP 9 Jan".
     if span.detail == :date and all[at].text == "0" { return true }
-    is_sum = found.has(:amount) or found.has(:fee)
+    is_sum = found[at].has(:amount) or found[at].has(:fee)
     if span.detail is :date | :time and is_sum and has_currency(all, at) { return true }
   }
 
