@@ -69,6 +69,17 @@ test "the marks inside a date or a number don't end a clause" {
   expect read(learned, "Ref H3 was held on Feb. 2, 2027 for PHP 3,000.00.") is none
 }
 
+test "a month's period doesn't end a clause if the day comes first" {
+  learned = learn([
+    example("Your ref J1 was paid to Ana Cruz on 9 Jan. 2027 in cash.", says(:paid, "J1")),
+    example("Your ref J2 was held for Ben Tan on 8 Jan. 2027 in cash and paid.", says(:paid, "J2")),
+  ])
+
+  expect read(learned, "Your ref J3 was held for Luz Sy on 7 Feb. 2027 in cash.") is none
+  expect read(learned, "Your ref J3 was paid to Luz Sy on 7 Feb. 2028 in cash.")
+    == says(:paid, "J3")
+}
+
 test "the end of a clause isn't optional if its start depends on it" {
   learned = learn([
     example("Ref B1: Ana Cruz has claimed PHP 500.", says(:paid, "B1", 500)),
