@@ -11,6 +11,12 @@ expect takes_all(
   each("Jan. 9, 2027", "JAN 9,2027", "9 January 2027", "Enero 9", "09Jan2027"),
 )
 
+test "a date with its year is whole, in either order and with or without its marks" {
+  month = each("Jan", "Sept", "Enero") + each("", ".")
+  start = each("{month} 9", "9 {month}")
+  expect takes_all(:date, start + each(" ", ", ", ",") + "2027")
+}
+
 expect not takes_all(:date, each("Jan", "1/9", "Not 9", "Jan 123", "1/9/20277", "9 Jan not"))
 expect ends(:date, "Jan 9, 2027 not") == [2, 4]
 
