@@ -6,7 +6,7 @@
 - **Must every notice give an amount and a fee?** We say no, since a failure often gives neither. A missing value is returned as absent, and never as zero.
 - **Is there more than one currency?** We assume pesos. "PHP" is wording like any other, and no currency is returned.
 - **Is the mark that ends a clause part of its wording?** We say no, so that ", fee PHP 15" can be optional just as "Fee: PHP 15." is. A clause that an example ended with "," or "?" may therefore be accepted with another example's ".".
-- **Which dates and names keep their marks from ending a clause?** We say those that `{date}` or `{name}` takes whole. `{date}` takes only "9 Jan" of "9 Jan. 2027", so that period ends a clause.
+- **Which dates and names keep their marks from ending a clause?** We say those that `{date}` or `{name}` takes whole. With no year after it, the period in "9 Jan." may be the sentence's own, so it ends a clause.
 
 ## Rules that must always hold
 1. No word of a message is ignored. If a template doesn't account for all of it, the template doesn't match.

@@ -65,7 +65,7 @@ Wording is matched without regard to case, or to the spaces around numbers and p
 | `{status=paid}` | no text, but sets the status to `paid`, `pending`, `failed`, `cancelled` or `reversed` |
 | `{fee=0}` | no text, but sets the fee, as in `[Walang bayad {fee=0}]` |
 | `{name}` | one of the names that you pass to `Read`, such as recipients and branches |
-| `{date}` | `01/09/2027`, `2027-01-09`, `9-Jan-27`, `Jan. 9, 2027`, `Enero 9` and the like |
+| `{date}` | `01/09/2027`, `2027-01-09`, `9-Jan-27`, `Jan. 9, 2027`, `9 Jan. 2027`, `Enero 9` and the like |
 | `{time}` | `15:45`, `3:45:10 PM`, `3PM` or `12:00 NN` |
 | `{number}` | any number, such as a balance or a phone number |
 | `{code:6}` | a word of exactly that many letters and digits, with at least one digit |

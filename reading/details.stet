@@ -105,7 +105,7 @@ pub fn code_at(message: [Token], start: Size) -> Code? {
 // In a shape, d is one or two digits, y is four, M is a month's name and P is AM or PM.
 const date_shapes = texts_of("""
   d/d/d d/d/y y/d/d d-d-d d-d-y y-d-d d.d.d d.d.y y.d.d
-  Md Mdy Md,y M.d M.dy M.d,y dM dMy dM,y d-M-d d-M-y
+  Md Mdy Md,y M.d M.dy M.d,y dM dMy dM,y dM.y dM.,y d-M-d d-M-y
   """)
 const time_shapes = texts_of("d:d d:d:d dP d:dP d:d:dP")
 

@@ -127,7 +127,8 @@ fn Run.form(self) -> Text {
 fn is_date(form: Str) -> Bool {
   ["/", "-", "."].any(mark => form.replace(mark, "_") is "9_9_9" | "9_9_Y" | "Y_9_9")
     or form.replace("Jan.", "Jan") is "Jan9" | "Jan9 Y" | "Jan9,Y"
-    or form is "9Jan" | "9JanY" | "9Jan,Y" | "9-Jan-9" | "9-Jan-Y"
+    or form.replace("Jan.", "Jan") is "9JanY" | "9Jan,Y"
+    or form is "9Jan" | "9-Jan-9" | "9-Jan-Y"
 }
 
 fn takes(atom: Atom, run: Run, names: [Text]) -> Bool {
