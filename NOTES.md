@@ -7,6 +7,10 @@
 - **Is there more than one currency?** We assume pesos. "PHP" is wording like any other, and no currency is returned.
 - **Is the mark that ends a clause part of its wording?** We say no, so that ", fee PHP 15" can be optional just as "Fee: PHP 15." is. A clause that an example ended with "," or "?" may therefore be accepted with another example's ".".
 - **Which dates and names keep their marks from ending a clause?** We say those that `{date}` or `{name}` takes whole. With no year after it, the period in "9 Jan." may be the sentence's own, so it ends a clause.
+- **Is "P.50" fifty pesos, or fifty centavos?** We say pesos, if the template has the period, since partners write "Php.500". In the same way, "paid:-50" gives 50 if the template has the hyphen. The alternative is to leave all of these unmatched.
+- **Should an example be refused if a date's number equals one of its sums?** We say no, since a fee of 15 on the 15th is common. But with no currency to go by, the wrong one can be chosen: "Fee: 15 Jan 15 2027" gives `Fee: {date} {fee} 2027`, which only the reviewer can catch.
+- **May a code that varies begin with a word?** We say yes. Paid examples with "PAID01" and "PAID02" give `{code:6}`, which also takes "VOID01". The alternative is to keep the letters that they share, which would tie the template to any that they share by chance.
+- **How large may a call be?** The spec gives no size, so only memory is limited.
 
 ## Rules that must always hold
 1. No word of a message is ignored. If a template doesn't account for all of it, the template doesn't match.
@@ -32,7 +36,7 @@
 - One example is enough for a proposal.
 - In a proposal, dates, times and given names become blanks, unless a labeled value is found only inside them. Nor does a date take a zero, or a date or a time take a labeled sum that has its currency, as in "May 15 pesos". Other numbers and codes do only where examples differ, and only if no example is then misread.
 - A number that equals the labeled amount or fee is taken to be that value, unless another example shows that it isn't. That example has to share its sentence, and word the number's clause alike.
-- Examples share a sentence only if they have the same status, have their values in the same order, and share half of the shortest one's words.
+- Examples share a sentence only if they have the same status, have the values that they all give in the same order, and share half of the shortest one's words.
 - Two differences in one clause become a single choice, whatever stands between them. Blanks inside that choice still take new values. Separate clauses may be chosen separately, except that one with a sum and no words, as in "Chg. PHP 10", goes with the one before it.
 - A fee that's labeled zero needn't appear in the example. Its sentence then gets `{fee=0}`.
 - If an example's amount equals its fee, even at zero, or either is written just like its reference, it's refused unless another example tells them apart in that way. One zero alone is the amount.

@@ -72,7 +72,7 @@ Wording is matched without regard to case, or to the spaces around numbers and p
 
 The last five aren't returned. To match one of ``{ } [ ] ( ) | \`` itself, put a backslash before it.
 
-When you review a proposal, look hardest at each `{number}` and `{code:N}`, in case it's really a status code, and at any `{amount}` or `{fee}` that appears twice, in case the examples only happened to agree.
+When you review a proposal, look hardest at each `{number}` and `{code:N}`, in case it's really a status code, and at any `{amount}` or `{fee}` that appears twice, in case the examples only happened to agree. Check too that no `{date}` stands where a sum should. Examples whose numbers all differ avoid both.
 
 Look too at choices in different clauses. A proposal words each clause, apart from its blanks, as one example with that status did. But it may choose separate clauses separately, and examples can't show whether that's safe. The paid examples "Ref G1: we held PHP 500. It has now been released." and "Ref G2: we paid PHP 600." give:
 
@@ -80,14 +80,14 @@ Look too at choices in different clauses. A proposal words each clause, apart fr
 
 That also takes "Ref G3: we held PHP 700." as paid. Where one clause depends on another, rewrite them as a single choice before you approve the template.
 
-A clause ends at a period, comma, semicolon, exclamation mark or question mark, but not at one inside a number, or inside what `{date}` or `{name}` takes. An abbreviation's period, as in "Ref.", ends a clause too.
+A clause ends at a period, comma, semicolon, exclamation mark or question mark, but not at one inside a number, or inside what `{date}` or `{name}` takes. An abbreviation's period, as in "Ref.", ends a clause too, so "Chg. PHP 10 only" may be parted from its "Chg."
 
 ## What's proved, and what isn't
 
 **Proved of reading,** for calls that return:
 - Splitting a message drops only whitespace, and never cuts a word or a number in two ([spelling.stet](reading/spelling.stet)).
 - A template that's accepted is parsed as it's written, with no word, blank or choice lost or added ([grammar.stet](reading/grammar.stet)). Every way through it gives a status and a reference.
-- A number is read as a sum just when writing that sum out gives the number, to the centavo, and no minus sign or point leads it. A reference is the message's own characters, and runs to the end of its last hyphenated part ([notation.stet](reading/notation.stet)).
+- A number is read as a sum just when writing that sum out gives the number, to the centavo, unless it touches a minus sign or a point that follows a space or starts the message. So " -500" and " .50" aren't sums, but "P-500" and "P.50" are read as 500 and 50 pesos if the template has that mark. A reference is the message's own characters, and runs to the end of its last hyphenated part ([notation.stet](reading/notation.stet)).
 - `{name}`, `{date}`, `{time}`, `{number}` and `{code:N}` take just what [fitting.stet](reading/fitting.stet) defines. The only words that a date or a time takes are the listed months and halves of the day.
 - A reading comes from a way through a template that accounts for every word, number and symbol of the message, each by the same wording or by a blank. Values that the message repeats agree ([meaning.stet](reading/meaning.stet)).
 - No such way is missed. A message is matched if all of them give the same values, ambiguous if any two differ, and unmatched only if there's none.
@@ -102,10 +102,10 @@ A clause ends at a period, comma, semicolon, exclamation mark or question mark, 
 - Which words and symbols count as the same when they aren't ASCII, such as "Ñ" and "ñ". The proofs also take the lists of months and of date and time shapes as given.
 - That every valid template is accepted, and which error an invalid one gets.
 - Cutting examples into wording and blanks, and that a proposal's text is just its finished sentences. So the clause rule is tested on the finished template too, with several statuses and with or without spaces.
-- That sound examples get a proposal, and that it reads later messages rightly.
+- That sound examples get a proposal, and that it reads later messages rightly. That includes telling which number is the amount and which the fee, when an example has equal ones. The check on every call can't see a mistake there, since either choice reads that example rightly.
 - That calls end. Nothing limits a call's time.
 - The Go package, including that bad input or a lack of memory ends only that call. A call may use 1 GiB, unless you change `MaxCallMemory`.
 
 Reading is also compared with two slow models. One works on characters, and is tried on names, dates, times, codes, punctuation and text without spaces.
 
-With 20 templates, reading a message takes about 10 µs, plus 4 ms for every 10,000 names. Proposing is meant for a few examples: 300 that all differ take 1.5 s, and 1,000 take 45 s.
+With 20 templates, reading a message takes about 10 µs, plus 4 ms for every 10,000 names. Proposing is meant for a few examples: 300 that all differ take 1.5 s, and 1,000 take 45 s. Its time can grow with the square of an example's size, too: one with a 40 KB reference takes 3 s. So limit the examples that you accept.
