@@ -34,10 +34,11 @@
 - Dates and times are recognized by their shape, and aren't checked against a calendar.
 - The names that the caller passes are trusted. If "Juan Not" is one, `{name}` takes both words.
 - One example is enough for a proposal.
-- In a proposal, dates, times and given names become blanks, unless a labeled value is found only inside them. Nor does a date take a zero, or a date or a time take a labeled sum that has its currency, as in "May 15 pesos". Other numbers and codes do only where examples differ, and only if no example is then misread.
+- In a proposal, dates, times and given names become blanks, unless a labeled value is found only inside them. Other numbers and codes do only where examples differ, and only if no example is then misread.
+- In a proposal, a zero is never part of a date. A labeled sum that has its currency, as in "May 15 pesos", is never part of a date or a time.
 - A number that equals the labeled amount or fee is taken to be that value, unless another example shows that it isn't. That example has to share its sentence, and word the number's clause alike.
 - Examples share a sentence only if they have the same status, have the values that they all give in the same order, and share half of the shortest one's words.
 - Two differences in one clause become a single choice, whatever stands between them. Blanks inside that choice still take new values. Separate clauses may be chosen separately, except that one with a sum and no words, as in "Chg. PHP 10", goes with the one before it.
 - A fee that's labeled zero needn't appear in the example. Its sentence then gets `{fee=0}`.
-- If an example's amount equals its fee, even at zero, or either is written just like its reference, it's refused unless another example tells them apart in that way. One zero alone is the amount.
+- If an example's amount equals its fee, even at zero, or either is written just like its reference, it's refused unless another example tells them apart in that way. If both are labeled zero and it has just one zero, that's the amount.
 - Text that isn't UTF-8 is refused, and not repaired.
