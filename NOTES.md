@@ -1,16 +1,8 @@
 # Notes
 
 ## Open questions about the spec
-- **Which statuses are there?** The spec names none. We use paid, pending, failed, cancelled and reversed.
-- **How can a notice name a person or a branch, if no word is ever ignored?** A blank that took any words would also take "not". So `{name}` takes only a name that the caller passes with the message.
-- **Must every notice give an amount and a fee?** We say no, since a failure often gives neither. A missing value is returned as absent, and never as zero.
-- **Is there more than one currency?** We assume pesos. "PHP" is wording like any other, and no currency is returned.
-- **Is the mark that ends a clause part of its wording?** We say no, so that ", fee PHP 15" can be optional just as "Fee: PHP 15." is. A clause that an example ended with "," or "?" may therefore be accepted with another example's ".".
-- **Which dates and names keep their marks from ending a clause?** We say those that `{date}` or `{name}` takes whole. With no year after it, the period in "9 Jan." may be the sentence's own, so it ends a clause.
-- **Is "P.50" fifty pesos, or fifty centavos?** We say pesos, if the template has the period, since partners write "Php.500". In the same way, "paid:-50" gives 50 if the template has the hyphen. The alternative is to leave all of these unmatched.
 - **Should an example be refused if a date's number equals one of its sums?** We say no, since a fee of 15 on the 15th is common. But with no currency to go by, the wrong one can be chosen: "Fee: 15 Jan 15 2027" gives `Fee: {date} {fee} 2027`, which only the reviewer can catch.
 - **May a code that varies begin with a word?** We say yes. Paid examples with "PAID01" and "PAID02" give `{code:6}`, which also takes "VOID01". The alternative is to keep the letters that they share, which would tie the template to any that they share by chance.
-- **How large may a call be?** The spec gives no size, so only memory is limited.
 
 ## Rules that must always hold
 1. No word of a message is ignored. If a template doesn't account for all of it, the template doesn't match.
@@ -21,10 +13,16 @@
 6. No message, template or example brings down the Go service.
 
 ## Other rules
+- There are five statuses: paid, pending, failed, cancelled and reversed.
+- `{name}` takes only a name that the caller passes with the message, since a blank that took any words would also take "not".
+- The amount and the fee are optional. A missing one is returned as absent, and never as zero.
+- Sums are pesos. "PHP" is wording like any other, and no currency is returned.
+- A call has no size limit, and only its memory is limited. The company's own staff choose the examples.
 - A reference keeps its case, and a label has to match it exactly. It can't contain a space or a slash.
-- A reference takes every later part that's joined to it by a hyphen. So "A1-VOID" is returned whole, and the service finds no such transfer. A template may take an earlier part itself, as `Ref-{reference}` does.
+- A reference takes only its later hyphenated parts, and takes all of those. So "A1-VOID" is returned whole, and the service finds no such transfer. A template may take an earlier part itself, as `Ref-{reference}` does.
 - A reference may follow letters with no space, as in "Ref12345", but otherwise starts and ends with a word.
 - These aren't sums of money: "1.500", "1,50", "0500", " -500", " .50", and any that overflows 64 bits of centavos.
+- "P.50" and "paid:-50" give fifty pesos, where the template has that mark.
 - If a way of matching gives two different statuses, references, amounts or fees, it isn't a match.
 - A missing fee and a fee of zero are different values, so they can make a message ambiguous.
 - If several templates give the same reading, it names the first.
@@ -38,7 +36,9 @@
 - In a proposal, a zero is never part of a date. A labeled sum that has its currency, as in "May 15 pesos", is never part of a date or a time.
 - A number that equals the labeled amount or fee is taken to be that value, unless another example shows that it isn't. That example has to share its sentence, and word the number's clause alike.
 - Examples share a sentence only if they have the same status, have the values that they all give in the same order, and share half of the shortest one's words.
-- Two differences in one clause become a single choice, whatever stands between them. Blanks inside that choice still take new values. Separate clauses may be chosen separately, except that one with a sum and no words, as in "Chg. PHP 10", goes with the one before it.
+- The mark that ends a clause isn't part of its wording. So a clause that an example ended with "," or "?" may be accepted with another example's ".".
+- Only what `{date}` or `{name}` takes whole keeps its marks from ending a clause. With no year after it, the period in "9 Jan." ends one.
+- Two differences in one clause become a single choice, whatever stands between them. Blanks inside that choice still take new values. Separate clauses may be chosen separately, also after an abbreviation's period, except that one with a sum and no words, as in "Chg. PHP 10", goes with the one before it.
 - A fee that's labeled zero needn't appear in the example. Its sentence then gets `{fee=0}`.
 - If an example's amount equals its fee, even at zero, or either is written just like its reference, it's refused unless another example tells them apart in that way. If both are labeled zero and it has just one zero, that's the amount.
 - Text that isn't UTF-8 is refused, and not repaired.
