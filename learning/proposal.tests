@@ -183,6 +183,53 @@ test "a sum with its currency isn't taken for part of a date, even if its number
     == `{status=paid} {reference} Fee PHP {fee} {date}`
 }
 
+test "a month between two numbers that equal a sum doesn't show which is the day" {
+  expect propose([example("Ref R1 paid. Fee: 15 Jan 15 2027", :paid, fee: 15)]) fails :unclear(0)
+  expect propose([example("Ref R1 paid. Sent: 15 Jan 15 2027", :paid, 15)]) fails :unclear(0)
+  expect propose([
+    example("Ref R1 paid. Bayad 10 Enero 10", :paid, fee: 10),
+    example("Ref R2 paid. Bayad 20 Enero 20", :paid, fee: 20),
+  ]) fails :unclear(0)
+}
+
+fn in_either_order(a: Example, b: Example) -> List<Example> {
+  if each(true, false) { [a, b] } else { [b, a] }
+}
+
+test "a like example shows that the fee comes before the date" {
+  source = propose(
+    in_either_order(
+      example("Ref R1 paid. Fee: 15 Jan 15 2027", :paid, fee: 15),
+      example("Ref R2 paid. Fee: 20 Jan 16 2027", :paid, fee: 20),
+    )
+  )
+
+  expect read(source, "Ref R3 paid. Fee: 25 Jan 17 2027") is :matched(reading)
+    and reading.notice == Notice { status: :paid, reference: "R3", fee: 25 }
+}
+
+test "a like example shows that the fee comes after the date" {
+  source = propose(
+    in_either_order(
+      example("Ref R1 paid 15 Jan 15 fee.", :paid, fee: 15),
+      example("Ref R2 paid 16 Jan 20 fee.", :paid, fee: 20),
+    )
+  )
+
+  expect read(source, "Ref R3 paid 17 Jan 25 fee.") is :matched(reading)
+    and reading.notice == Notice { status: :paid, reference: "R3", fee: 25 }
+}
+
+test "a fee may equal the day if it stands elsewhere or has its currency" {
+  (first, later) = each(
+    ("Ref R1 paid on Jan 15 2027. Fee: 15.", "Ref R2 paid on Jan 17 2027. Fee: 25."),
+    ("Ref R1 paid. Fee PHP 15 Jan 15 2027", "Ref R2 paid. Fee PHP 25 Jan 17 2027"),
+  )
+
+  expect read(propose([example(first, :paid, fee: 15)]), later) is :matched(reading)
+    and reading.notice == Notice { status: :paid, reference: "R2", fee: 25 }
+}
+
 test "a reference is found even if a date could take its start" {
   labels = Notice { status: :paid, reference: "2027-00123" }
   expect propose([Example { message: "Paid Jan 9, 2027-00123", labels }])
@@ -205,6 +252,13 @@ test "an amount that equals the reference needs an example in which they differ"
   expect propose([numbered("Ref 1500: PHP 1,500", "1500", 1500)]) == source
   expect propose([numbered("Ref -12 May 12", "12", 12)])
     == `{status=paid} Ref -{reference} May {amount}`
+}
+
+test "a month between two numbers that equal the reference doesn't show which is the day" {
+  equal = numbered("Ref 15 Jan 15 2027: PHP 500", "15", 500)
+  expect propose([equal]) fails :unclear(0)
+  expect propose([equal, numbered("Ref 12 Jan 16 2027: PHP 600", "12", 600)])
+    == `{status=paid} Ref {reference} {date}: PHP {amount}`
 }
 
 test "a fee isn't parted from the abbreviation that introduces it" {
