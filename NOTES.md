@@ -1,7 +1,7 @@
 # Notes
 
 ## Open questions about the spec
-- **Should an example be refused if a date's number equals one of its sums?** We say no, since a fee of 15 on the 15th is common. But with no currency to go by, the wrong one can be chosen: "Fee: 15 Jan 15 2027" gives `Fee: {date} {fee} 2027`, which only the reviewer can catch.
+- **Should a sum with no currency be taken for a day if its number comes again?** We say yes, since that's how "on Jan 15. Fee: 15" looks. But "Fee: 15 Jan 9. Till 15" then gives `Fee: {date} 9. Till {fee}`, which only the reviewer can catch.
 - **May a code that varies begin with a word?** We say yes. Paid examples with "PAID01" and "PAID02" give `{code:6}`, which also takes "VOID01". The alternative is to keep the letters that they share, which would tie the template to any that they share by chance.
 
 ## Rules that must always hold
@@ -11,6 +11,7 @@
 4. A proposed template extracts exactly the labeled values from every example that it was made from.
 5. Each clause that a proposed template accepts for a status is worded, from end to end and apart from its blanks, as in one example with that status.
 6. No message, template or example brings down the Go service.
+7. A proposal never guesses which of two equal numbers beside a month is the day and which is the sum.
 
 ## Other rules
 - There are five statuses: paid, pending, failed, cancelled and reversed.
@@ -34,6 +35,8 @@
 - One example is enough for a proposal.
 - In a proposal, dates, times and given names become blanks, unless a labeled value is found only inside them. Other numbers and codes do only where examples differ, and only if no example is then misread.
 - In a proposal, a zero is never part of a date. A labeled sum that has its currency, as in "May 15 pesos", is never part of a date or a time.
+- An example is refused as unclear if a month stands between two numbers that each equal a labeled sum or the reference, and either could be its day. A number can't be the day if it has its currency, is zero, is part of a time or a code, or is its value's only mention. A sum that merely equals a date's number elsewhere is no reason to refuse.
+- Such an example follows any others that show which is which, in whatever order they're given. They have to have its status, share half of the shorter one's words, word that clause alike, and agree with each other.
 - A number that equals the labeled amount or fee is taken to be that value, unless another example shows that it isn't. That example has to share its sentence, and word the number's clause alike.
 - Examples share a sentence only if they have the same status, have the values that they all give in the same order, and share half of the shortest one's words.
 - The mark that ends a clause isn't part of its wording. So a clause that an example ended with "," or "?" may be accepted with another example's ".".

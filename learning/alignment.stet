@@ -140,6 +140,12 @@ fn narrow(columns: [Column], examples: [Phrase]) -> List<Column> {
   kept
 }
 
+// Whether two examples have enough words in common for one sentence, whatever their numbers are.
+pub fn are_worded_alike(a: Phrase, b: Phrase) -> Bool {
+  words = [a.filter(piece => piece.is_word), b.filter(piece => piece.is_word)]
+  share_half_their_words(words, shared_columns(words))
+}
+
 // This keeps an English notice and a Filipino one from being mixed word by word.
 fn share_half_their_words(examples: [Phrase], columns: [Column]) -> Bool {
   shared = columns.count(column => column.piece.is_word)

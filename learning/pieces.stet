@@ -9,6 +9,9 @@ import ../reading/values
 pub data Piece {
   // The piece as it was written.
   text: Text,
+  // Its first token in the example, and the one after its last.
+  start: Size,
+  end: Size,
   is_spaced: Bool,
   is_word: Bool,
   is_number: Bool,
@@ -30,10 +33,10 @@ pub fn Piece.blank(self) -> Blank? {
 // Whether the piece could be a labeled value, and could also be something else.
 pub fn Piece.is_doubtful(self) -> Bool { @blanks.size > 1 and @blanks.any(is_labeled) }
 
+pub fn Piece.is_currency(self) -> Bool { @key is some(word) and currency_words.has(word) }
+
 // Whether the piece is a word that could say what a sum is for, as "fee" does and "PHP" doesn't.
-pub fn Piece.is_telling(self) -> Bool {
-  @is_word and @key is some(word) and not currency_words.has(word)
-}
+pub fn Piece.is_telling(self) -> Bool { @is_word and @key is not none and not @is_currency() }
 
 // Returns the piece with its own spelling and spacing, able to be only what `common` is in a
 // template.
@@ -47,22 +50,30 @@ pub fn Piece.source(self) -> Text {
   if @blank() is some(blank) { blank.source() } else { template.escape(@text) }
 }
 
+// The labeled values that other examples have shown a token to be. It may be none of them.
+pub type Known = Map<Size, List<Blank>>
+
 // The labeled values are found by the code that will later read them.
 //
 // "May 15" is usually a date, but in "May 15 na bayad" it's how Filipino gives a fee. So no detail
 // may take a labeled value's only mention. If details take all of several, the example is cut
 // again, and then they may take none.
-pub fn cut(message: Message, labels: Notice) -> List<Piece> {
-  found = List.filled_by(message.tokens.size, at => values_at(message.tokens, labels, at))
+pub fn cut(message: Message, labels: Notice, known: Known = Known()) -> List<Piece> {
+  var found = find_values(message.tokens, labels)
+  for at, blanks in known { found[at].retain(blank => blanks.has(blank)) }
 
   // A fee of zero needn't be found, since a message may say "free" in its place.
   wanted = [Blank.reference, Blank.amount, Blank.fee].filter(blank => {
     found.any(here => here.has(blank)) and not (blank == :fee and labels.fee == 0)
   })
 
-  var exposed = wanted.filter(blank => found.count(here => here.has(blank)) == 1)
+  var exposed = found_once(found).filter(blank => wanted.has(blank))
   loop {
-    pieces = cut_around(exposed, message, found)
+    is_exposed = List.filled_by(found.size, at => {
+      found[at].any(blank => exposed.has(blank) or known.has(at))
+    })
+
+    pieces = cut_around(is_exposed, message, found)
     if wanted.all(blank => mentions(pieces, blank)) { return pieces }
 
     // A value may also be missing because an equal one, whose own number is hidden, took its place.
@@ -73,7 +84,17 @@ pub fn cut(message: Message, labels: Notice) -> List<Piece> {
 }
 
 // The labeled values that could begin at each token.
-type Found = List<List<Blank>>
+pub type Found = List<List<Blank>>
+
+pub fn find_values(all: [Token], labels: Notice) -> Found {
+  List.filled_by(all.size, at => values_at(all, labels, at))
+}
+
+pub fn found_once(found: Found) -> List<Blank> {
+  [Blank.reference, Blank.amount, Blank.fee].filter(blank => {
+    found.count(here => here.has(blank)) == 1
+  })
+}
 
 fn values_at(all: [Token], labels: Notice, at: Size) -> List<Blank> {
   var blanks = List<Blank>()
@@ -97,12 +118,12 @@ pub fn mentions(pieces: [Piece], blank: Blank) -> Bool {
   pieces.any(piece => piece.blanks.has(blank))
 }
 
-fn cut_around(exposed: [Blank], message: Message, found: Found) -> List<Piece> {
+fn cut_around(is_exposed: [Bool], message: Message, found: Found) -> List<Piece> {
   var pieces = List<Piece>(), at: Size = 0
   while at < message.tokens.size {
-    (piece, end) = piece_at(message, found, exposed, at)
+    piece = piece_at(message, found, is_exposed, at)
+    at = piece.end
     pieces.push(piece)
-    at = end
   }
 
   insist_on_only_mentions(edit pieces)
@@ -123,27 +144,26 @@ pub fn insist_on_only_mentions(edit pieces: List<Piece>) {
   }
 }
 
-// Returns the piece that begins at a token, and the token after it.
-fn piece_at(message: Message, found: Found, exposed: [Blank], at: Size) -> (Piece, Size) {
+// Returns the piece that begins at a token.
+fn piece_at(message: Message, found: Found, is_exposed: [Bool], at: Size) -> Piece {
   all = message.tokens
-  detail = longest_detail(message, found, exposed, at)
+  detail = longest_detail(message, found, is_exposed, at)
   if found[at].has(:reference) {
     end = values.reference_at(all, at)?.end else panic("the reference was found here")
     if end >= (detail?.end else 0) {
       // A reference that's just a number could be a sum instead.
       blanks: List<Blank> = if end == at + 1 { found[at] } else { [:reference] }
-      return (Piece { ..join(all[at..end], blanks), key: none }, end)
+      return Piece { ..join(all, at, end, blanks), key: none }
     }
   }
 
-  if detail is some(span) {
-    return (join(all[at..span.end], [:detail(span.detail)]), span.end)
-  }
+  if detail is some(span) { return join(all, at, span.end, [:detail(span.detail)]) }
 
-  (join(all[at..at + 1], blanks_for_token(all, found, at)), at + 1)
+  join(all, at, at + 1, blanks_for_token(all, found, at))
 }
 
-fn join(run: [Token], take blanks: List<Blank>) -> Piece {
+fn join(all: [Token], start: Size, end: Size, take blanks: List<Blank>) -> Piece {
+  run = all[start..end]
   var text = ""
   for at, token in run {
     text.add(if at > 0 and token.is_spaced { " {token.text}" } else { token.text })
@@ -151,6 +171,8 @@ fn join(run: [Token], take blanks: List<Blank>) -> Piece {
 
   Piece {
     text,
+    start,
+    end,
     is_spaced: run[0].is_spaced,
     is_word: blanks.is_empty() and run[0].kind == :word,
     is_number: run.size == 1 and run[0].kind == :number,
@@ -173,7 +195,7 @@ fn blanks_for_token(all: [Token], found: Found, at: Size) -> List<Blank> {
 
 data Span { detail: Detail, end: Size }
 
-fn longest_detail(message: Message, found: Found, exposed: [Blank], at: Size) -> Span? {
+fn longest_detail(message: Message, found: Found, is_exposed: [Bool], at: Size) -> Span? {
   var candidates: List<Detail> = [:name, :date, :time]
   if details.code_at(message.tokens, at) is some(code) {
     if is_mixed_code(message.tokens[at..at + code.token_count]) {
@@ -183,7 +205,7 @@ fn longest_detail(message: Message, found: Found, exposed: [Blank], at: Size) ->
 
   candidates
     .flat_map(detail => message.ends_of(detail, at).map(end => Span { detail, end }))
-    .filter(span => not hides_label(message.tokens, found, exposed, at, span))
+    .filter(span => not hides_label(message.tokens, found, is_exposed, at, span))
     .max_by(span => span.end)
 }
 
@@ -196,21 +218,29 @@ fn is_mixed_code(word: [Token]) -> Bool {
   word.size > 2 or (word.size == 2 and not word.any(token => currency_words.has(token.key)))
 }
 
-fn hides_label(all: [Token], found: Found, exposed: [Blank], start: Size, span: Span) -> Bool {
+fn hides_label(all: [Token], found: Found, is_exposed: [Bool], start: Size, span: Span) -> Bool {
   for at in start..span.end {
-    if found[at].any(blank => exposed.has(blank)) { return true }
+    if is_exposed[at] { return true }
 
     // A reference may look like part of a date, but it's never part of a code by chance.
     if span.detail is :code(_) and found[at].has(:reference) { return true }
 
-    // No day is zero, though an hour may be. A currency counts only for a labeled sum, since it may
-    // belong to the number on its other side, as in "500 PHP 9 Jan".
-    if span.detail == :date and all[at].text == "0" { return true }
-    is_sum = found[at].has(:amount) or found[at].has(:fee)
-    if span.detail is :date | :time and is_sum and has_currency(all, at) { return true }
+    if span.detail == :date and not can_be_day(all, found, at) { return true }
+    if span.detail == :time and is_sum_with_currency(all, found, at) { return true }
   }
 
   false
+}
+
+// No day is zero, though an hour may be.
+pub fn can_be_day(all: [Token], found: Found, at: Size) -> Bool {
+  all[at].text != "0" and not is_sum_with_currency(all, found, at)
+}
+
+// A currency counts only for a labeled sum, since it may belong to the number on its other side, as
+// in "500 PHP 9 Jan".
+fn is_sum_with_currency(all: [Token], found: Found, at: Size) -> Bool {
+  (found[at].has(:amount) or found[at].has(:fee)) and has_currency(all, at)
 }
 
 fn has_currency(all: [Token], at: Size) -> Bool {

@@ -9,7 +9,8 @@ import ../reading/notice { Notice, Status }
 import ../reading/reader { Reader }
 import ../reading/template { Template }
 import ./alignment { Alignment, Part, Phrase }
-import ./pieces { mentions }
+import ./days { Survey }
+import ./pieces { Known, mentions }
 
 pub data Example {
   message: Text,
@@ -44,7 +45,15 @@ pub Refusal is Shown {
 // What a sentence says by its wording alone.
 data Meaning { status: Status, is_free: Bool }
 
-data Prepared { index: Size, message: Message, labels: Notice, pieces: Phrase, meaning: Meaning }
+data Prepared {
+  index: Size,
+  message: Message,
+  labels: Notice,
+  // What other examples have shown about its numbers that could be a day of the month.
+  known: Known,
+  pieces: Phrase,
+  meaning: Meaning,
+}
 
 data Sentence {
   meaning: Meaning,
@@ -85,7 +94,20 @@ fn find_sentences(examples: [Example]) -> List<WrittenSentence> {
   for index, example in examples {
     invariant prepared.size == index and are_numbered(prepared)
 
-    prepared.push(prepare(index, example))
+    prepared.push(prepare(index, example, Known()))
+  }
+
+  surveys = prepared.map(each => Survey.new(each.message, each.labels, each.pieces))
+  for index, example in examples {
+    invariant prepared.size == examples.size and are_numbered(prepared)
+
+    if not surveys[index].has_rivals() { continue }
+
+    others = alike_examples(prepared, prepared[index]).map(other => surveys[other])
+    known = surveys[index].settle(others) else fail Refusal.unclear(index)
+
+    // If the others rule out every mention of a value, they aren't like this example after all.
+    prepared[index] = prepare(index, example, known) catch _ { fail Refusal.unclear(index) }
   }
 
   // An example in which a number could be several things needs a clearer one to lead the way.
@@ -103,8 +125,8 @@ fn find_sentences(examples: [Example]) -> List<WrittenSentence> {
       // is zero too, that would take the fee's place.
       if prepared[index].labels.fee != 0 or doubt(prepared[index]) > 1 { fail refusal }
 
-      prepared[index].pieces =
-        pieces.cut(prepared[index].message, Notice { ..prepared[index].labels, fee: none })
+      labels = Notice { ..prepared[index].labels, fee: none }
+      prepared[index].pieces = pieces.cut(prepared[index].message, labels, prepared[index].known)
       prepared[index].meaning.is_free = true
       prove every sentence in sentences { is_made_from(sentence, prepared) } by {
         prove pieces_at(prepared, sentence.members) == pieces_at(before, sentence.members)
@@ -125,10 +147,10 @@ fn final_parts(sentence: Sentence, all: [Prepared]) -> List<Part> {
   sentence.alignment.whole_clauses(phrases_of(all, sentence.members))
 }
 
-fn prepare(index: Size, example: Example) -> Prepared {
+fn prepare(index: Size, example: Example, take known: Known) -> Prepared {
   labels = example.labels
   message = Message.new(example.message, example.names)
-  cut = pieces.cut(message, labels)
+  cut = pieces.cut(message, labels, known)
   if not mentions(cut, :reference) { fail Refusal.label_not_found(index, :reference) }
   if labels.amount is not none and not mentions(cut, :amount) {
     fail Refusal.label_not_found(index, :amount)
@@ -144,9 +166,20 @@ fn prepare(index: Size, example: Example) -> Prepared {
     index,
     message,
     labels,
+    known,
     pieces: cut,
     meaning: Meaning { status: labels.status, is_free },
   }
+}
+
+// Returns the positions of the other examples that have this one's status, and enough of its words.
+fn alike_examples(all: [Prepared], example: Prepared) -> List<Size> {
+  all.filter_map(other => {
+    is_alike = other.index != example.index
+      and other.labels.status == example.labels.status
+      and alignment.are_worded_alike(other.pieces, example.pieces)
+    if is_alike { other.index } else { none }
+  })
 }
 
 // Returns the most labeled values that one doubtful piece could be.

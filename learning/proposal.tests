@@ -230,6 +230,107 @@ test "a fee may equal the day if it stands elsewhere or has its currency" {
     and reading.notice == Notice { status: :paid, reference: "R2", fee: 25 }
 }
 
+test "the day is in doubt however the month is written, and whatever else has its number" {
+  ending = each(
+    "Fee: 15 Jan. 15, 2027",
+    "Fee: 15 Jan15",
+    "May 15 Jan 15 2027",
+    "Fee: 15 Jan 15. Till 15",
+    "Fee: 15 Jan 15 PHP 500",
+    "Paid 3 Jan 15 May 15 na bayad",
+  )
+
+  expect propose([example("R1 paid. {ending}", :paid, fee: 15)]) fails :unclear(0)
+}
+
+test "the day isn't in doubt if just one of the numbers could be it" {
+  (ending, expected) = each(
+    ("Fee: 15.00 Jan 15", `Fee: {fee} {date}`),
+    ("Fee: 15, Jan 15", `Fee: {fee}, {date}`),
+    ("15 Jan 15 pesos fee", `{date} {fee} pesos fee`),
+    ("15 Jan 15 PHP fee", `{date} {fee} PHP fee`),
+    ("15 Jan 15:30. Fee: 15", `{date} {time}. Fee: {fee}`),
+    ("3:15 Jan 15. Fee: 15", `{time} {date}. Fee: {fee}`),
+    ("15-Jan-15. Fee: 15", `{date}. Fee: {fee}`),
+    ("Till A15 Jan 15. Fee: 15", `Till A15 {date}. Fee: {fee}`),
+  )
+
+  expect propose([example("R1 paid. {ending}", :paid, fee: 15)])
+    == `{status=paid} {reference} paid. ` + expected
+}
+
+test "the day is in doubt between the amount and the fee only if both come again" {
+  expect propose([example("R1 fee 15 Jan 20. Sent 20 Feb 15.", :paid, 20, 15)]) fails :unclear(0)
+  expect propose([example("R1 fee 15 Jan 20. Sent 20.", :paid, 20, 15)])
+    == `{status=paid} {reference} fee {fee} {date}. Sent {amount}.`
+}
+
+test "a like example may write its date or its currency in another way" {
+  (equal, clear) = each(
+    ("Fee: 15 Jan 15 2027", "Fee: PHP 20 Feb. 20, 2027"),
+    ("Fee: 15 Jan 15 2027", "Fee: 20 2027-01-16"),
+    ("May 15 Jan 15 2027", "May 20 Jan 16 2027"),
+    ("On 15 Jan 15 fee", "On 16 Jan 2027 20 fee"),
+    ("On 15 Jan 15 fee", "On 16 Jan PHP 20 fee"),
+  )
+
+  source = propose(
+    in_either_order(
+      example("R1 was paid. {equal}", :paid, fee: 15),
+      example("R2 was paid. {clear}", :paid, fee: 20),
+    )
+  )
+
+  later = equal.replace("15 Jan 15 2027", "25 Jan 17 2027").replace("15 Jan 15", "17 Jan 25")
+  expect read(source, "R3 was paid. {later}") is :matched(reading) and reading.notice.fee == 25
+}
+
+test "a like example may show that neither number is the day, or that neither is a sum" {
+  expect propose(
+    in_either_order(
+      example("R1 sent 15 May 15 na bayad", :paid, 15, 15),
+      example("R2 sent 500 May 20 na bayad", :paid, 500, 20),
+    )
+  ) == `{status=paid} {reference} sent {amount} May {fee} na bayad`
+
+  expect propose(
+    in_either_order(
+      example("R1 paid 15 Jan 15. Fee: 15", :paid, fee: 15),
+      example("R2 paid 16 Jan 27. Fee: 20", :paid, fee: 20),
+    )
+  ) == `{status=paid} {reference} paid {date} {number}. Fee: {fee}`
+}
+
+test "an example that isn't alike doesn't show which is the day" {
+  other = each(
+    example("R2 was paid out. Fee: 20", :paid, fee: 20),
+    example("R2 was paid out. On 16 Jan 20 fee", :paid, fee: 20),
+    example("R2 was paid out. Fee: 20 Jan 16", :paid, 20),
+    example("R2 was turned down. Fee: 20 Jan 16", :failed, fee: 20),
+    example("Nakuha na ang R2 kanina. Fee: 20 Jan 16", :paid, fee: 20),
+  )
+
+  expect propose([
+    example("R1 was paid out. Fee: 15 Jan 15", :paid, fee: 15),
+    other,
+  ]) fails :unclear(0)
+}
+
+test "like examples that disagree don't show which is the day" {
+  expect propose([
+    example("R1 was paid. Fee: 15 Jan 15. Till 15", :paid, fee: 15),
+    example("R2 was sent. Fee: 20 Jan 16. Till 3", :paid, fee: 20),
+    example("R3 was given. Fee: 16 Jan 20. Till 3", :paid, fee: 20),
+  ]) fails :unclear(0)
+}
+
+test "an example whose day may only happen to equal the amount doesn't show that it's no day" {
+  expect propose([
+    example("R1 paid. Sent 15 Jan 20. Fee 15 Jan 15.", :paid, 15, 15),
+    example("R2 paid. Sent PHP 16. Fee 20 Jan 16.", :paid, 16, 20),
+  ]) fails :unclear(0)
+}
+
 test "a reference is found even if a date could take its start" {
   labels = Notice { status: :paid, reference: "2027-00123" }
   expect propose([Example { message: "Paid Jan 9, 2027-00123", labels }])

@@ -9,7 +9,7 @@ part of alignment
 // `settled` has the examples' pieces, each fixed as what the template would make it. Wherever that
 // rules out a labeled value, the examples have to show that the piece isn't that value.
 fn shows_which_is_which(examples: [Phrase], settled: [Phrase]) -> Bool {
-  clauses = examples.map(example => clauses_of(example))
+  clauses = examples.map(example => clauses_of(example, piece => piece.is_number))
   for row, example in examples {
     if keeps_values(example, settled[row]) { continue }
 
@@ -18,8 +18,8 @@ fn shows_which_is_which(examples: [Phrase], settled: [Phrase]) -> Bool {
       if other_row == row { continue }
       for own in clauses[row] {
         for twin in clauses[other_row].filter(clause => clause.is_like(own)) {
-          for nth, at in own.numbers {
-            narrowed[at].blanks.retain(blank => other[twin.numbers[nth]].blanks.has(blank))
+          for nth, at in own.positions {
+            narrowed[at].blanks.retain(blank => other[twin.positions[nth]].blanks.has(blank))
           }
         }
       }
@@ -43,28 +43,29 @@ fn keeps_values(example: [Piece], settled: [Piece]) -> Bool {
   true
 }
 
-data Clause {
-  // The positions of its numbers in the example.
-  numbers: List<Size> = [],
-  // The words before each number, and then those after the last.
+pub data Clause {
+  // The positions in the example of its numbers, or of whatever is counted in their place.
+  positions: List<Size> = [],
+  // The words before each of those, and then those after the last.
   runs: List<List<Text>> = [[]],
 }
 
 // A clause that has no words before its first number counts as part of the one before it, which may
 // say what the number is, as in "Chg. PHP 10".
-fn clauses_of(example: [Piece]) -> List<Clause> {
+pub fn clauses_of(example: [Piece], is_counted: fn(Piece) -> Bool) -> List<Clause> {
   var clauses = List<Clause>(), at: Size = 0
   for stretch in example.split_where(is_punctuation) {
-    opening = stretch[..stretch.find_where(piece => piece.is_number) else stretch.size]
+    first_number = stretch.find_where(piece => piece.is_number or is_counted(piece))
+    opening = stretch[..first_number else stretch.size]
     if clauses.is_empty() or opening.any(piece => piece.is_telling()) { clauses.push(Clause {}) }
 
     edit clause = clauses[clauses.size - 1]
     for offset, piece in stretch {
-      if piece.is_number {
-        clause.numbers.push(at + offset)
+      if is_counted(piece) {
+        clause.positions.push(at + offset)
         clause.runs.push([])
       } else if piece.is_telling() and piece.key is some(word) {
-        clause.runs[clause.numbers.size].push(word)
+        clause.runs[clause.positions.size].push(word)
       }
     }
 
@@ -80,9 +81,9 @@ fn clauses_of(example: [Piece]) -> List<Clause> {
 fn Clause.is_like(self, other: Clause) -> Bool {
   if @runs == other.runs { return true }
 
-  last = @numbers.size
+  last = @positions.size
   last >= 2
-    and other.numbers.size == last
+    and other.positions.size == last
     and @runs[1..last] == other.runs[1..last]
     and @runs[1..last].all(run => not run.is_empty())
     and (@runs[0].ends_with(other.runs[0]) or other.runs[0].ends_with(@runs[0]))

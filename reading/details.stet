@@ -117,6 +117,8 @@ const months = texts_of("""
   enero pebrero marso abril mayo hunyo hulyo agosto setyembre oktubre nobyembre disyembre
   """)
 
+pub fn is_month(key: Text) -> Bool { months.has(key) }
+
 fn texts_of(list: Str) -> List<Text> { list.words().map(word => Text(word)) }
 
 // Returns the length of each run of tokens that starts `rest` and has one of these shapes.

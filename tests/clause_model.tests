@@ -148,9 +148,9 @@ fn Sample.has_clause(self, clause: [Step]) -> Bool {
   @words.split_where(word => word.ends_clause).any(words => is_worded_as(clause, words, @digit))
 }
 
-// Whether the template for one example alone would already give the other a wrong reading.
-fn contradicts(example: Example, other: Example) -> Bool {
-  match Reader.new([proposal.propose([example])]).read(other.message, other.names) {
+// Whether the template for these examples alone would already give the other a wrong reading.
+fn contradicts(examples: [Example], other: Example) -> Bool {
+  match Reader.new([proposal.propose(examples)]).read(other.message, other.names) {
     :matched(reading) => reading.notice != other.labels
     :ambiguous(_) => true
     :unmatched(_) => false
@@ -161,7 +161,7 @@ test "each clause that a status accepts is worded as in one of its examples" (pa
   samples = partner.samples()
   examples = samples.map(sample => sample.example())
   source = proposal.propose(examples) catch refusal {
-    expect refusal is :contradiction(a, b) and contradicts(examples[a], examples[b])
+    expect refusal is :contradiction(a, b) and contradicts([examples[a]], examples[b])
     return
   }
 
@@ -246,11 +246,36 @@ fn has_clause(example: Example, clause: [Step]) -> Bool {
   ends.any(end => edges.has(end))
 }
 
+// Whether "May" stands between two labeled sums, either of which could then be its day.
+fn has_doubtful_day(example: Example) -> Bool {
+  all = tokens.split(example.message)
+  are_sums = List.filled_by(all.size, at => values.pesos_at(all, at) is some(5 | 7))
+  for at in 1..all.size {
+    after = if all.get(at + 1)?.key == "." { at + 2 } else { at + 1 }
+    if all[at].key == "may" and are_sums[at - 1] and are_sums.get(after) == true { return true }
+  }
+
+  false
+}
+
 test "clauses aren't mixed where fragments run together" (
   before: Scraps,
   after: Scraps,
   statuses: Verdicts,
 ) {
+  expect_whole_clauses(before, after, statuses)
+}
+
+test "fragments that put a month between two sums may be unclear, or contradict another example" {
+  five = Scrap { fragment: :five, left_out: none }
+  may = Scrap { fragment: :may, left_out: none }
+  expect_whole_clauses([], [five, may, five], [:paid, :paid])
+
+  year = Scrap { fragment: :year, left_out: 9 }
+  expect_whole_clauses([], [five, year, may, five], [:paid, :paid, :failed, :failed])
+}
+
+fn expect_whole_clauses(before: Scraps, after: Scraps, statuses: Verdicts) {
   examples = List.filled_by(statuses.size, row => {
     message = "{glue(before, row)} R{row}9X {glue(after, row)}"
     Example {
@@ -266,7 +291,17 @@ test "clauses aren't mixed where fragments run together" (
   })
 
   source = proposal.propose(examples) catch refusal {
-    expect refusal is :contradiction(a, b) and contradicts(examples[a], examples[b])
+    if refusal is :unclear(at) {
+      expect has_doubtful_day(examples[at])
+    } else if refusal is :contradiction(a, b) and has_doubtful_day(examples[a]) {
+      // This one has a template only beside a like example.
+      expect examples.filter(like => like.labels.status == statuses[a]).any(like => {
+        contradicts([examples[a], like], examples[b]) catch _ { false }
+      })
+    } else {
+      expect refusal is :contradiction(a, b) and contradicts([examples[a]], examples[b])
+    }
+
     return
   }
 

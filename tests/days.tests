@@ -21,13 +21,22 @@ data Line { form: Form, is_led_by_words: Bool }
 
 data Layout { amount: Line?, fee: Line?, ending: Ending }
 
-type Layouts = List<Layout> where 1 <= it.size <= 3
+// A month's period can end a clause, so "On 28 Jan. 15, 2027" may take its "28 Jan" from an example
+// that puts the day first, as README.md warns of any abbreviation. Those two forms aren't mixed.
+type Layouts = List<Layout>
+  where 1 <= it.size <= 3 and not (has_form(it, :with_marks) and has_form(it, :day_first_period))
+
+fn has_form(layouts: [Layout], form: Form) -> Bool {
+  layouts.any(layout => layout.amount?.form == form or layout.fee?.form == form)
+}
 
 data Values { amount: Pesos, amount_day: Int, fee: Pesos, fee_day: Int }
 
 const months: List<Text> = ["Jan", "Feb", "Mayo"]
 
-fn Line.filled(self, words: Str, sum: Pesos, day: Int) -> Text {
+// Lines that put the day first have another word, since a like line would show the wrong order.
+fn Line.filled(self, verb: Str, sum: Pesos, day: Int) -> Text {
+  words = if @form is :day_first | :day_first_period { "duly {verb}" } else { Text(verb) }
   numbers = @form.pattern
     .replace("#", sum.text().without_trailing_zeros())
     .replace("%", "{day}")
