@@ -55,6 +55,37 @@ test "a number that tells the statuses apart doesn't become a blank" {
   expect read(source, "R4 result 52") == :unmatched("52")
 }
 
+fn coded(reference: Str, code: Str, amount: Pesos) -> Example {
+  message = "Ref {reference}: {code}, PHP {amount.text().without_trailing_zeros()}."
+  Example { message, labels: Notice { status: :paid, reference, amount } }
+}
+
+const paid_b3 = Notice { status: :paid, reference: "B3", amount: 700 }
+
+test "letters that every code has before its digits stay as wording" {
+  source = propose([coded("B1", "PAID01", 500), coded("B2", "PAID02", 600)])
+  expect read(source, "Ref B3: PAID03, PHP 700.") is :matched(reading) and reading.notice == paid_b3
+  expect read(source, "Ref B3: VOID01, PHP 700.") == :unmatched("VOID")
+}
+
+test "letters that every code has after its digits stay as wording, whatever their case" {
+  source = propose([coded("B1", "01OK", 500), coded("B2", "02ok", 600)])
+  expect read(source, "Ref B3: 03OK, PHP 700.") is :matched(reading) and reading.notice == paid_b3
+  expect read(source, "Ref B3: 03NG, PHP 700.") == :unmatched("NG")
+}
+
+test "other codes become blanks whole" {
+  source = propose([coded("B1", "7F3A9B", 500), coded("B2", "K2M8Q1", 600)])
+  expect source == `{status=paid} Ref {reference}: {code:6}, PHP {amount}.`
+  expect read(source, "Ref B3: Z9Y8X7, PHP 700.") is :matched(reading) and reading.notice == paid_b3
+}
+
+test "a code's letters stay even if another code of its size stands beside it" {
+  source = propose(in_either_order(coded("B1", "7F3A9B PAID01", 500), coded("B2", "PAID02", 600)))
+  expect read(source, "Ref B3: PAID03, PHP 700.") is :matched(reading) and reading.notice == paid_b3
+  expect read(source, "Ref B3: VOID01, PHP 700.") == :unmatched("VOID")
+}
+
 test "an amount that equals the fee needs an example in which they differ" {
   equal = example("R1 fee 50 sent 50", :paid, 50, 50)
   expect propose([equal]) fails :unclear(0)
