@@ -2,7 +2,7 @@
 
 ## Open questions about the spec
 - **Should a sum with no currency be taken for a day if its number comes again?** We say yes, since that's how "on Jan 15. Fee: 15" looks. But "Fee: 15 Jan 9. Till 15" then gives `Fee: {date} 9. Till {fee}`, which only the reviewer can catch.
-- **May a code that varies begin with a word?** We say yes. Paid examples with "PAID01" and "PAID02" give `{code:6}`, which also takes "VOID01". The alternative is to keep the letters that they share, which would tie the template to any that they share by chance.
+- **Is "MAY01" a date or a code?** We say a date, as "Jan9" is, and "01PM" is a time. So "DEC01" with "DEC02" gives `{date}`, which takes any month, and no other letters.
 
 ## Rules that must always hold
 1. No word of a message is ignored. If a template doesn't account for all of it, the template doesn't match.
@@ -12,6 +12,7 @@
 5. Each clause that a proposed template accepts for a status is worded, from end to end and apart from its blanks, as in one example with that status.
 6. No message, template or example brings down the Go service.
 7. A proposal never guesses which of two equal numbers beside a month is the day and which is the sum.
+8. If the codes that would become one blank are all the same letters followed only by digits, or all digits followed by the same letters, a proposal accepts no other letters there.
 
 ## Other rules
 - There are five statuses: paid, pending, failed, cancelled and reversed.
@@ -34,6 +35,7 @@
 - The names that the caller passes are trusted. If "Juan Not" is one, `{name}` takes both words.
 - One example is enough for a proposal.
 - In a proposal, dates, times and given names become blanks, unless a labeled value is found only inside them. Other numbers and codes do only where examples differ, and only if no example is then misread.
+- Codes become one blank only if they have the same size. Letters that rule 8 keeps may differ in case, and one is enough. The digits become `{number}`, which takes any number.
 - In a proposal, a zero is never part of a date. A labeled sum that has its currency, as in "May 15 pesos", is never part of a date or a time.
 - An example is refused as unclear if a month stands between two numbers that each equal a labeled sum or the reference, and either could be its day. A number can't be the day if it has its currency, is zero, is part of a time or a code, or is its value's only mention. A sum that merely equals a date's number elsewhere is no reason to refuse.
 - Such an example follows any others that show which is which, in whatever order they're given. They have to have its status, share half of the shorter one's words, word that clause alike, and agree with each other.

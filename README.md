@@ -74,6 +74,8 @@ The last five aren't returned. To match one of ``{ } [ ] ( ) | \`` itself, put a
 
 When you review a proposal, look hardest at each `{number}` and `{code:N}`, in case it's really a status code, and at any `{amount}` or `{fee}` that appears twice, in case the examples only happened to agree. Check too that no `{date}` stands where a sum should. Examples whose numbers all differ avoid both.
 
+Codes that vary keep their letters if they all have the same ones, on the same side of their digits. So "PAID01" with "PAID02" gives `PAID{number}`, which doesn't take "VOID01". Examples can't show what a code means, though. "PAID01" with "SENT02" gives `{code:6}`, and "Code 00" with "Code 01" gives `Code {number}`, so those still need the reviewer's eye.
+
 An example such as "Fee: 15 Jan 15 2027", with a fee of 15, doesn't show which number is the day. It's refused as unclear, unless you also give one that's worded alike with other values, such as "Fee: 20 Jan 16 2027".
 
 Look too at choices in different clauses. A proposal words each clause, apart from its blanks, as one example with that status did. But it may choose separate clauses separately, and examples can't show whether that's safe. The paid examples "Ref G1: we held PHP 500. It has now been released." and "Ref G2: we paid PHP 600." give:
@@ -105,6 +107,7 @@ A clause ends at a period, comma, semicolon, exclamation mark or question mark, 
 - That every valid template is accepted, and which error an invalid one gets.
 - Cutting examples into wording and blanks, and that a proposal's text is just its finished sentences. So the clause rule is tested on the finished template too, with several statuses and with or without spaces.
 - That sound examples get a proposal, and that it reads later messages rightly. That includes telling which number is the amount and which the fee, or which is the day of the month, when an example has equal ones. The check on every call can't see a mistake there, since either choice reads that example rightly.
+- That a proposal keeps the letters that its examples' codes share. The proof about clauses counts a code that varies as a blank.
 - That calls end. Nothing limits a call's time.
 - The Go package, including that bad input or a lack of memory ends only that call. A call may use 1 GiB, unless you change `MaxCallMemory`.
 

@@ -2,8 +2,7 @@
 
 part roles, wording, proofs/columns, proofs/clauses
 
-import ../reading/template { Blank }
-import ./pieces { Piece }
+import ./pieces { Blank, Piece }
 
 pub type Phrase = List<Piece>
 
@@ -79,10 +78,11 @@ fn unify(a: Piece, b: Piece) -> Piece? {
   Piece { ..a, key, blanks: a.blanks.filter(blank => b.blanks.has(blank)) }
 }
 
-// Lining up the labeled values matters most, and lining up punctuation least.
+// Lining up the labeled values matters most, and lining up punctuation least. A code goes with one
+// that has its letters before one that only has its size.
 fn match_score(a: Piece, b: Piece) -> u32 {
   if a.blanks.first_where(blank => b.blanks.has(blank)) is some(blank) {
-    return if pieces.is_labeled(blank) { 100 } else { 2 }
+    return if pieces.is_labeled(blank) { 100 } else if blank is :lettered(_) { 3 } else { 2 }
   }
 
   if a.key is none or a.key != b.key { 0 } else if a.is_word { 2 } else { 1 }

@@ -4,10 +4,9 @@
 
 import ../reading/details { Message }
 import ../reading/notice { Notice }
-import ../reading/template { Blank }
 import ../reading/tokens { Token }
 import ./alignment { Clause }
-import ./pieces { Found, Known, Piece }
+import ./pieces { Blank, Found, Known, Piece }
 
 // What an example has around its dates and months. None of it depends on which day its cut chose.
 pub type Survey {

@@ -2,9 +2,15 @@
 
 import ../reading/details { Detail, Message }
 import ../reading/notice { Notice }
-import ../reading/template { Blank }
+import ../reading/template
 import ../reading/tokens { Token }
 import ../reading/values
+
+// One of a template's blanks, or a code's letters as wording with a blank for its digits.
+pub type Blank = reference | amount | fee | detail(Detail) | lettered(Lettering)
+
+// The letters, in lowercase, on one side of a code's digits, and how many digits it has.
+pub data Lettering { letters: Text, are_first: Bool, digit_count: Size }
 
 pub data Piece {
   // The piece as it was written.
@@ -21,13 +27,13 @@ pub data Piece {
   blanks: List<Blank>,
 }
 
-pub fn is_labeled(blank: Blank) -> Bool { blank is not :detail(_) }
+pub fn is_labeled(blank: Blank) -> Bool { blank is :reference | :amount | :fee }
 
 // Returns the blank that a template should have here, or none if it should have the piece's text.
 // A number or a code stays as it is until examples show that it varies, as it may be a status code.
 pub fn Piece.blank(self) -> Blank? {
   best = try @blanks.first()
-  if @key is not none and best is :detail(:number | :code(_)) { none } else { best }
+  if @key is not none and best is :detail(:number | :code(_)) | :lettered(_) { none } else { best }
 }
 
 // Whether the piece could be a labeled value, and could also be something else.
@@ -47,7 +53,22 @@ pub fn Piece.settled_as(self, common: Piece) -> Piece {
 
 // Returns the piece as a part of a template.
 pub fn Piece.source(self) -> Text {
-  if @blank() is some(blank) { blank.source() } else { template.escape(@text) }
+  match @blank() else return template.escape(@text) {
+    :reference => template.Blank.reference.source()
+    :amount => template.Blank.amount.source()
+    :fee => template.Blank.fee.source()
+    :detail(detail) => template.Blank.detail(detail).source()
+    :lettered(code) => {
+      // A code blank takes only a whole word, so the digits have to be a number.
+      digits = template.Blank.detail(:number).source()
+      size = code.letters.size
+      if code.are_first {
+        @text.first_bytes(size) + digits
+      } else {
+        digits + @text.last_bytes(size)
+      }
+    }
+  }
 }
 
 // The labeled values that other examples have shown a token to be. It may be none of them.
@@ -157,7 +178,9 @@ fn piece_at(message: Message, found: Found, is_exposed: [Bool], at: Size) -> Pie
     }
   }
 
-  if detail is some(span) { return join(all, at, span.end, [:detail(span.detail)]) }
+  if detail is some(span) {
+    return join(all, at, span.end, blanks_for_detail(all[at..span.end], span.detail))
+  }
 
   join(all, at, at + 1, blanks_for_token(all, found, at))
 }
@@ -179,6 +202,16 @@ fn join(all: [Token], start: Size, end: Size, take blanks: List<Blank>) -> Piece
     key: run.map(token => token.key).join(" "),
     blanks,
   }
+}
+
+// Examples can't show what a code means, so its letters stay for as long as they all have the same.
+fn blanks_for_detail(run: [Token], detail: Detail) -> List<Blank> {
+  if detail is not :code(_) or run.size != 2 { return [:detail(detail)] }
+
+  are_first = run[0].kind == :word
+  (word, number) = if are_first { (run[0], run[1]) } else { (run[1], run[0]) }
+  lettering = Lettering { letters: word.key, are_first, digit_count: number.text.size }
+  [:lettered(lettering), :detail(detail)]
 }
 
 fn blanks_for_token(all: [Token], found: Found, at: Size) -> List<Blank> {

@@ -86,6 +86,23 @@ test "a code's letters stay even if another code of its size stands beside it" {
   expect read(source, "Ref B3: VOID01, PHP 700.") == :unmatched("VOID")
 }
 
+test "codes with different letters still need the reviewer's eye, as README.md warns" {
+  expect propose([coded("B1", "PAID01", 500), coded("B2", "SENT02", 600)])
+    == `{status=paid} Ref {reference}: {code:6}, PHP {amount}.`
+  expect propose([coded("B1", "Code 00", 500), coded("B2", "Code 01", 600)])
+    == `{status=paid} Ref {reference}: Code {number}, PHP {amount}.`
+}
+
+test "a code's digits stay too if a blank would take another status's" {
+  source = propose([
+    example("R1 result OK01", :paid),
+    example("R2 result OK02", :paid),
+    example("R3 result OK100", :failed),
+  ])
+
+  expect read(source, "R4 result OK03") == :unmatched("03")
+}
+
 test "an amount that equals the fee needs an example in which they differ" {
   equal = example("R1 fee 50 sent 50", :paid, 50, 50)
   expect propose([equal]) fails :unclear(0)
