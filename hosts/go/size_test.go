@@ -76,6 +76,18 @@ func TestMegabyteExampleOfDates(t *testing.T) {
 	expectEqual(t, err, nil)
 }
 
+func TestManyDaysThatEqualTheFee(t *testing.T) {
+	example := func(line string, count int, fee int64) Example {
+		return Example{Message: "A1" + strings.Repeat(line, count), Labels: Notice{Status: Paid, Reference: "A1", Fee: Centavos(fee)}}
+	}
+	_, err := Propose(example(" Fee 15 Jan 15.", 1<<16, 1500))
+	expectEqual(t, err, &ExamplesError{"example 0 doesn't show which number is which, so add one like it with other values"})
+
+	template, err := Propose(example(" Fee 15 Jan 15.", 1000, 1500), example(" Fee 20 Jan 16.", 1000, 2000))
+	expectEqual(t, err, nil)
+	expectEqual(t, template, "{status=paid} {reference}"+strings.Repeat(" Fee {fee} {date}.", 1000))
+}
+
 func TestRunningOutOfMemoryEndsOnlyTheCall(t *testing.T) {
 	reader := mustReader(t, pickup)
 	defer func(limit uint) { MaxCallMemory = limit }(MaxCallMemory)
