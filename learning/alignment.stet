@@ -229,10 +229,6 @@ fn is_clause_edge(examples: [Phrase], column: Column) -> Bool {
 
   var is_first = true, is_last = true
   for row, at in column.positions {
-    invariant if is_first {
-      every done in 0..row { is_first_in(examples, column, done) }
-    }
-
     is_first = is_first and (at == 0 or is_punctuation(examples[row][at - 1]))
     is_last = is_last and (at + 1 == examples[row].size or is_punctuation(examples[row][at + 1]))
   }

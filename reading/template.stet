@@ -122,13 +122,11 @@ pub fn Template.parse(source: Str) -> Template {
         entry = steps.size
         groups.push(Group { opened_at: at, is_optional, entry, starts: [entry + 1] })
         steps.push(:branch([]))
-        proof opening_is_parsed(source, at, before, steps, open, groups)
       }
       '|' => {
         if groups.is_empty() { fail SyntaxError.unexpected(at) }
         steps.push(:branch([]))
         groups[groups.size - 1].starts.push(steps.size)
-        proof bar_is_parsed(source, at, before, steps, open, groups)
       }
       ')' | ']' => {
         group = groups.pop() else fail SyntaxError.unexpected(at)

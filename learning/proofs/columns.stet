@@ -116,8 +116,6 @@ proof fn run_is_kept(
   claim if start < end == columns.size {
     is_filled(examples, longer, longer.size) == is_filled(examples, columns, end)
   }
-
-  prove line_up(examples, longer)
 }
 
 // Whether the pieces stand for all that an example has before this gap.

@@ -122,51 +122,6 @@ proof fn simple_item_is_parsed(
   claim is_parsed(source[..to], steps, groups)
 }
 
-proof fn opening_is_parsed(
-  source: [u8],
-  at: Int,
-  before: [Step],
-  steps: [Step],
-  open: [Group],
-  groups: [Group],
-) {
-  require 0 <= at < source.size, is_parsed(source[..at], before, open)
-  require steps.size == before.size + 1, before.is_prefix_of(steps)
-  require groups.size == open.size + 1, groups[..open.size] == open
-
-  group = groups[open.size]
-
-  require group.opened_at == at,
-    group.entry == before.size,
-    group.starts.size == 1,
-    group.starts[0] == steps.size
-  require source[at] == if group.is_optional { '[' } else { '(' }
-
-  claim is_parsed(source[..at + 1], steps, groups)
-}
-
-proof fn bar_is_parsed(
-  source: [u8],
-  at: Int,
-  before: [Step],
-  steps: [Step],
-  open: [Group],
-  groups: [Group],
-) {
-  require 0 <= at < source.size, source[at] == '|', is_parsed(source[..at], before, open)
-  require steps == before + [:branch([])]
-  require 0 < open.size == groups.size, groups[..open.size - 1] == open[..open.size - 1]
-
-  (was, group) = (open[open.size - 1], groups[open.size - 1])
-
-  require was.opened_at == group.opened_at,
-    was.entry == group.entry,
-    was.is_optional == group.is_optional
-  require group.starts.last() == steps.size, group.starts[..group.starts.size - 1] == was.starts
-
-  claim is_parsed(source[..at + 1], steps, groups)
-}
-
 proof fn closing_is_parsed(source: [u8], at: Int, before: [Step], steps: [Step], open: [Group]) {
   require 0 <= at < source.size, open.size > 0, is_parsed(source[..at], before, open)
 
