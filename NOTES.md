@@ -1,8 +1,9 @@
 # Notes
 
 ## Open questions about the spec
-- **Should a sum with no currency be taken for a day if its number comes again?** We say yes, since that's how "on Jan 15. Fee: 15" looks. But "Fee: 15 Jan 9. Till 15" then gives `Fee: {date} 9. Till {fee}`, which only the reviewer can catch.
-- **Is "MAY01" a date or a code?** We say a date, as "Jan9" is, and "01PM" is a time. So "DEC01" with "DEC02" gives `{date}`, which takes any month, and no other letters.
+- **Is the period in "to JU\*\* D. Ref 12" the initial's, or the end of a clause?** We say the initial's, so the proposal has `{person} Ref`. That doesn't take "to Jose Peña. Ref 12" until an example shows a period after a whole or masked word.
+- **What if an example has its reference both whole and in groups?** The ticket only covers one that has it just in groups. So we still take the groups for ordinary numbers, which a later notice's reference needn't agree with.
+- **May a passed "Maria S. Reyes" be written "MARIA S REYES" or "MARIA S."?** We say no, since "S." isn't made of letters alone. Passing "Maria S Reyes" allows both.
 
 ## Rules that must always hold
 1. No word of a message is ignored. If a template doesn't account for all of it, the template doesn't match.
@@ -13,6 +14,9 @@
 6. No message, template or example brings down the Go service.
 7. A proposal never guesses which of two equal numbers beside a month is the day and which is the sum.
 8. If the codes that would become one blank are all the same letters followed only by digits, or all digits followed by the same letters, a proposal accepts no other letters there.
+9. `{person}` takes only a passed name, in one of the forms that README.md lists. It never takes another word, such as "not".
+10. A grouped reference has every digit of its groups, in order, and no others.
+11. A template that has neither `{person}` nor a grouped reference reads every message as it did before those were added.
 
 ## Other rules
 - There are five statuses: paid, pending, failed, cancelled and reversed.
@@ -20,29 +24,37 @@
 - The amount and the fee are optional. A missing one is returned as absent, and never as zero.
 - Sums are pesos. "PHP" is wording like any other, and no currency is returned.
 - A call has no size limit, and only its memory is limited. The company's own staff choose the examples.
-- A reference keeps its case, and a label has to match it exactly. It can't contain a space or a slash.
+- A reference keeps its case, and a label has to match it exactly. It can't contain a slash, or a space except between groups of digits. A label gives those digits joined.
 - A reference takes only its later hyphenated parts, and takes all of those. So "A1-VOID" is returned whole, and the service finds no such transfer. A template may take an earlier part itself, as `Ref-{reference}` does.
 - A reference may follow letters with no space, as in "Ref12345", but otherwise starts and ends with a word.
+- A grouped reference may start wherever a plain one may. Its last group can't run on into letters, decimals or a hyphenated part.
 - These aren't sums of money: "1.500", "1,50", "0500", " -500", " .50", and any that overflows 64 bits of centavos.
 - "P.50" and "paid:-50" give fifty pesos, where the template has that mark.
 - If a way of matching gives two different statuses, references, amounts or fees, it isn't a match.
 - A missing fee and a fee of zero are different values, so they can make a message ambiguous.
 - If several templates give the same reading, it names the first.
-- Curly quotes match straight ones, a Greek question mark matches ";", and the two encodings of "ñ" match each other. "n" doesn't match "ñ".
+- Curly quotes match straight ones, a Greek question mark matches ";", and the two encodings of "ñ" match each other. "n" matches "ñ" only in `{person}`.
 - Brackets hold whole words, so `un[paid]` doesn't match "unpaid".
 - Parentheses with no `|` in them are refused, since their author probably meant them as wording.
 - Dates and times are recognized by their shape, and aren't checked against a calendar.
 - The names that the caller passes are trusted. If "Juan Not" is one, `{name}` takes both words.
+- In `{person}`, spaces don't matter around a comma or an initial's period. But a masked word can't touch the name's next word, so "M\*\*\*A" isn't "Mark Abad".
+- An initial can't touch a digit on either side, though its period can. A last initial also stands for later words that aren't letters alone, such as "Jr."
 - One example is enough for a proposal.
 - In a proposal, dates, times and given names become blanks, unless a labeled value is found only inside them. Other numbers and codes do only where examples differ, and only if no example is then misread.
+- A proposal has `{name}` in a place where all the examples of that sentence write the name as passed, and `{person}` if any needs a change there. The longest form is taken, unless it would take just part of a name that's written as passed, or only add a period to one.
+- If an example has its reference only in groups, each run of groups that gives the label becomes a grouped reference, and no group is taken for a sum, a date or a time. It's refused as unclear, whatever the other examples show, if two such runs overlap, as in "500 500 500" for 500500.
+- Each place in a proposal accepts the groupings that its sentence's examples have there, and no others. It accepts an ungrouped reference only if one of them has that.
 - Codes become one blank only if they have the same size. Letters that rule 8 keeps may differ in case, and one is enough. The digits become `{number}`, which takes any number.
+- In a proposal, a sum with no currency may be taken for a day if its number comes again. So "Fee: 15 Jan 9. Till 15" gives `Fee: {date} 9. Till {fee}`.
+- "MAY01" is a date and not a code, and "01PM" is a time. So "DEC01" with "DEC02" gives `{date}`, which takes any month.
 - In a proposal, a zero is never part of a date. A labeled sum that has its currency, as in "May 15 pesos", is never part of a date or a time.
 - An example is refused as unclear if a month stands between two numbers that each equal a labeled sum or the reference, and either could be its day. A number can't be the day if it has its currency, is zero, is part of a time or a code, or is its value's only mention. A sum that merely equals a date's number elsewhere is no reason to refuse.
 - Such an example follows any others that show which is which, in whatever order they're given. They have to have its status, share half of the shorter one's words, word that clause alike, and agree with each other.
 - A number that equals the labeled amount or fee is taken to be that value, unless another example shows that it isn't. That example has to share its sentence, and word the number's clause alike.
 - Examples share a sentence only if they have the same status, have the values that they all give in the same order, and share half of the shortest one's words.
 - The mark that ends a clause isn't part of its wording. So a clause that an example ended with "," or "?" may be accepted with another example's ".".
-- Only what `{date}` or `{name}` takes whole keeps its marks from ending a clause. With no year after it, the period in "9 Jan." ends one.
+- Only what `{date}`, `{name}` or `{person}` takes whole keeps its marks from ending a clause. With no year after it, the period in "9 Jan." ends one.
 - Two differences in one clause become a single choice, whatever stands between them. Blanks inside that choice still take new values. Separate clauses may be chosen separately, also after an abbreviation's period, except that one with a sum and no words, as in "Chg. PHP 10", goes with the one before it.
 - A fee that's labeled zero needn't appear in the example. Its sentence then gets `{fee=0}`.
 - If an example's amount equals its fee, even at zero, or either is written just like its reference, it's refused unless another example tells them apart in that way. If both are labeled zero and it has just one zero, that's the amount.
