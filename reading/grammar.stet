@@ -60,6 +60,8 @@ spec fn names_step(name: [u8], step: Step) -> Bool {
     :status(status) => name == "status=".bytes + status.name.bytes
     :no_fee => name == "fee=0"
     :blank(:reference) => name == "reference"
+    :blank(:grouped(sizes)) =>
+      name.size >= 10 and name[..10] == "reference:" and lists_sizes(name[10..], sizes)
     :blank(:amount) => name == "amount"
     :blank(:fee) => name == "fee"
     :blank(:detail(:name)) => name == "name"
@@ -70,6 +72,12 @@ spec fn names_step(name: [u8], step: Step) -> Bool {
       size > 0 and name.size >= 5 and name[..5] == "code:" and parsed_int(name[5..]) == size
     :wording(_) | :branch(_) => false
   }
+}
+
+// Whether the text is just these numbers, with a single space between each two.
+spec fn lists_sizes(text: [u8], sizes: [Size]) -> Bool {
+  numbers = text.parts(' ')
+  numbers.size == sizes.size and every at, size in sizes { numbers[at].parse_digits(10) == size }
 }
 
 // A group is a branch to the start of each of its phrases. If it's optional, that branch can also

@@ -124,6 +124,10 @@ fn fill(blank: Blank, message: Message, cursor: Cursor) -> List<Cursor> {
       found = values.reference_at(message.tokens, at) else return []
       record(cursor, Facts { reference: found.text }, found.end)
     }
+    :grouped(sizes) => {
+      found = values.grouped_reference_at(message.tokens, at, sizes) else return []
+      record(cursor, Facts { reference: found.text }, found.end)
+    }
     :amount => {
       amount = values.pesos_at(message.tokens, at) else return []
       record(cursor, Facts { amount }, at + 1)

@@ -54,6 +54,11 @@ spec fn is_move(template: Template, message: Message, from: Cursor, to: Cursor) 
         and values.is_reference_at(message.tokens, at, to.token, reference)
         and learns(from.facts, Facts { reference }, to.facts)
     }
+    :blank(:grouped(sizes)) => {
+      to.facts.reference is some(reference)
+        and values.is_grouped_reference_at(message.tokens, at, to.token, sizes, reference)
+        and learns(from.facts, Facts { reference }, to.facts)
+    }
     :blank(:amount) => {
       to.facts.amount is some(amount)
         and values.is_sum_at(message.tokens, at, amount)

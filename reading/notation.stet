@@ -14,6 +14,26 @@ pub spec fn is_reference_at(message: [Token], start: Size, end: Size, text: [u8]
     and every byte in text { byte.is_digit() or byte.is_letter() or byte == '-' }
 }
 
+// Whether the tokens are groups of digits of just these sizes, and the text is all of those digits.
+pub spec fn is_grouped_reference_at(
+  message: [Token],
+  start: Size,
+  end: Size,
+  sizes: [Size],
+  text: [u8],
+) -> Bool {
+  start + sizes.size == end <= message.size
+    and (not touches(message, start) or follows_first_letters(message, start))
+    and (every nth, group in message[start..end] {
+      group.kind == :number
+        and group.text.size == sizes[nth]
+        and (nth == 0 or group.is_spaced)
+        and every byte in group.text.bytes { byte.is_digit() }
+    })
+    and not extends_reference(message, end)
+    and text == written(message[start..end])
+}
+
 spec fn follows_first_letters(message: [Token], at: Int) -> Bool {
   0 < at <= message.size and message[at - 1].kind == :word and not touches(message, at - 1)
 }

@@ -1,3 +1,5 @@
+import ./notice { Pesos }
+
 const pickup = `Ref {reference}: PHP {amount} was (claimed {status=paid}|declined {status=failed}).`
   + ` [Fee: PHP {fee}.|No fee{fee=0}.] [Salamat po!]`
 
@@ -107,4 +109,39 @@ test "a template may take what comes before a reference's hyphen, but not what f
 
 test "a missing fee and a fee of zero make a message ambiguous" {
   expect notices([`{status=paid} {reference} [{fee=0}]`], "A1").size == 2
+}
+
+fn paid(reference: Str, amount: Pesos? = none) -> List<Notice> {
+  [Notice { status: :paid, reference, amount }]
+}
+
+test "a grouped reference takes just its groups, and gives their digits" {
+  template = `{status=paid} Ref {reference:4 3 6} [.] PHP {amount}`
+  right = each("Ref 0012 345 678901.", "Ref0012 345 678901", "Ref 0012\n345 \u{a0}678901")
+  expect notices([template], "{right} PHP 500") == paid("0012345678901", 500)
+
+  wrong = each("0012 345 67890", "0012345678901", "0012 345 678901 22", "0012 3.5 678901")
+  expect notices([template], "Ref {wrong}. PHP 500") == []
+}
+
+test "a reference's last group can't run on" {
+  template = `{status=paid} Ref {reference:4 3} [-VOID|A|.50]`
+  expect notices([template], each("Ref 5012 345", "Ref 5012 345 A")) == paid("5012345")
+  expect notices([template], "Ref 5012 345" + each("-VOID", "A", ".50")) == []
+}
+
+test "a grouped reference has to agree with any other mention" {
+  template = `{status=paid} Ref {reference:4 3}. Quote {reference}.`
+  expect notices([template], "Ref 5012 345. Quote 5012345.") == paid("5012345")
+  expect notices([template], "Ref 5012 345. Quote 5012346.") == []
+}
+
+test "a group that could be an amount is ambiguous" {
+  templates: List<Text> = [
+    `{status=paid} Ref {reference:4 3}`,
+    `{status=paid} Ref {reference} {amount}`,
+  ]
+
+  expect outcome(templates, "Ref 5012 345") is :ambiguous(_)
+  expect notices(templates, "Ref 5012 345") == paid("5012345") + paid("5012", 345)
 }

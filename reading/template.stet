@@ -5,8 +5,9 @@ part grammar, proofs/parsing
 import ./details { Detail }
 import ./notice { Status }
 import ./tokens { Token }
+import ./values { Grouping }
 
-pub type Blank = reference | amount | fee | detail(Detail)
+pub type Blank = reference | grouped(Grouping) | amount | fee | detail(Detail)
 
 pub type Step =
   // One token of the template's own wording, by its key.
@@ -29,7 +30,7 @@ pub type Template { pub readonly steps: List<Step> }
 
 pub fn is_status(step: Step) -> Bool { step is :status(_) }
 
-pub fn is_reference(step: Step) -> Bool { step is :blank(:reference) }
+pub fn is_reference(step: Step) -> Bool { step is :blank(:reference | :grouped(_)) }
 
 // A number here is a position in the template, in bytes.
 pub type SyntaxError =
@@ -69,6 +70,7 @@ pub fn escape(wording: Str) -> Text {
 
 pub fn Blank.source(self) -> Text {
   match self {
+    :grouped(sizes) => "\{reference:{sizes.map(size => "{size}").join(" ")}}"
     :detail(:code(size)) => "\{code:{size}}"
     :detail(detail) => "\{{detail}}"
     else => "\{{self}}"
@@ -164,6 +166,10 @@ fn parse_blank(inside: Str) -> Step? {
   claim if result is some(step) { names_step(inside, step) }
 
   if inside.strip_prefix("status=") is some(name) { return :status(try Status.from_name(name)) }
+  if inside.strip_prefix("reference:") is some(list) {
+    return :blank(:grouped(try parse_grouping(list)))
+  }
+
   if inside.strip_prefix("code:") is some(digits) {
     size = try Size.of(try digits.to_int())
     return if size > 0 { :blank(:detail(:code(size))) } else { none }
@@ -180,6 +186,15 @@ fn parse_blank(inside: Str) -> Step? {
     "number" => :blank(:detail(:number))
     else => none
   }
+}
+
+fn parse_grouping(list: Str) -> Grouping? {
+  claim if result is some(sizes) { lists_sizes(list, sizes) }
+
+  var sizes = List<Size>()
+  for digits in list.split(' ').list() { sizes.push(try Size.of(try digits.parse_digits(10))) }
+
+  Grouping.of(sizes)
 }
 
 fn close_group(edit steps: List<Step>, group: Group) {

@@ -20,6 +20,14 @@ expect Template.parse(each(`a ]`, `a )`, `a }`, `a |`, `[a)`, `(|]`)) fails :une
 expect Template.parse(each(`a \`, `a \n`, `a \ñ`)) fails :unexpected(2)
 expect Template.parse(each(`a {}`, `a {any}`, `a {status=ok}`, `a {fee=5}`)) fails :unknown_blank(2)
 expect Template.parse(each(`a {code}`, `a {code:0}`, `a {code:-1}`)) fails :unknown_blank(2)
+
+test "a grouped reference has two or more sizes, with single spaces between them" {
+  sizes = each("13", "4 0", "4,3", "", "4  3", " 4 3", "4 3 ", "4\t3", "4 +3", "4 -3", "4 x")
+  expect Template.parse("a \{reference:{sizes}}") fails :unknown_blank(2)
+  expect Template.parse(`a {reference:4 99999999999999999999}`) fails :unknown_blank(2)
+  expect Template.parse(`{status=paid} [{reference:4 3}]`) fails :missing_reference
+}
+
 expect Template.parse(`a (fee {fee})`) fails :needless_parentheses(2)
 expect Template.parse(each("", `{reference} [{status=paid}]`)) fails :missing_status
 expect Template.parse(`{reference} (ok {status=paid}|sorry)`) fails :missing_status

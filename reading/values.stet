@@ -23,13 +23,46 @@ pub fn reference_at(message: [Token], start: Size) -> Reference? {
 
     text.add(message[end].text)
     end += 1
-    is_hyphen = end < message.size and message[end].text == "-" and not message[end].is_spaced
-    if not continues_word(message, if is_hyphen { end + 1 } else { end }) { break }
+    if not continues_reference(message, end) { break }
   }
 
   has_digit = text.bytes.any(byte => byte.is_digit())
   is_plain = text.bytes.all(byte => byte.is_digit() or byte.is_letter() or byte == '-')
   if has_digit and is_plain { Reference { text, end } } else { none }
+}
+
+// How many digits each group of a reference has.
+pub type Grouping = List<Size> where it.size >= 2 and it.all(size => size > 0)
+
+// Returns the groups' digits, joined. As with any reference, nothing may run on from its end.
+pub fn grouped_reference_at(message: [Token], start: Size, sizes: Grouping) -> Reference? {
+  claim every found: Reference {
+    (result == found) == is_grouped_reference_at(message, start, found.end, sizes, found.text)
+  }
+
+  end = start + sizes.size
+  if end > message.size or not can_start_reference(message, start) { return none }
+
+  var text = ""
+  for nth, group in message[start..end] {
+    invariant text == written(message[start..start + nth])
+
+    if not is_group(group) or group.text.size != sizes[nth] { return none }
+    if nth > 0 and not group.is_spaced { return none }
+    text.add(group.text)
+  }
+
+  if continues_reference(message, end) { none } else { Reference { text, end } }
+}
+
+// A number with a point or a comma in it isn't a group.
+fn is_group(token: Token) -> Bool {
+  token.kind == :number and token.text.bytes.all(byte => byte.is_digit())
+}
+
+fn continues_reference(message: [Token], at: Size) -> Bool {
+  is_hyphen = at < message.size and message[at].text == "-" and not message[at].is_spaced
+  continues_word(message, if is_hyphen { at + 1 } else { at })
 }
 
 // A reference starts a word, or follows the letters that do, as in "Ref12345".

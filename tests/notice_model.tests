@@ -21,6 +21,7 @@ fn draw_atom() -> Atom {
     :status(one_of(Status.all)),
     :no_fee,
     :reference,
+    draw_grouped(),
     :amount,
     :amount,
     :fee,
@@ -33,6 +34,8 @@ fn draw_atom() -> Atom {
   ])
 }
 
+fn draw_grouped() -> Atom { :grouped(one_of<List<Size>>([[2, 2], [1, 3], [1, 2, 1]])) }
+
 // A word or a number gets a space before it, so that it can't run into the one before.
 fn drawn_of(atom: Atom) -> Drawn {
   space = one_of<Text>(["", " "])
@@ -42,6 +45,7 @@ fn drawn_of(atom: Atom) -> Drawn {
     :wording(word) => word
     :status(status) => "\{status={status}}"
     :no_fee => "\{fee=0}"
+    :grouped(sizes) => "\{reference:{sizes.map(size => "{size}").join(" ")}}"
     :code(size) => "\{code:{size}}"
     else => "\{{atom}}"
   }
@@ -77,7 +81,8 @@ fn draw_group(depth: Int) -> Drawn {
 
 // A status and a reference make the template valid.
 fn draw_template() -> Drawn {
-  drawn_of(:status(:paid)).then(draw_phrase(1)).then(drawn_of(:reference)).then(draw_phrase(2))
+  reference = drawn_of(one_of<Atom>([:reference, :reference, draw_grouped()]))
+  drawn_of(:status(:paid)).then(draw_phrase(1)).then(reference).then(draw_phrase(2))
 }
 
 // ---- Drawing a message ----
@@ -89,7 +94,12 @@ fn draw_text(atom: Atom) -> Text {
   list = match atom {
     :wording(word) => "{word} {word} {word.upper_ascii()}"
     :status(_) | :no_fee => return ""
-    :reference => `A1 A1 5 007 PH-10a2 12-34 A1-VOID A1- 9-Jan-27 Ñ1 VOID`
+    :reference => `A1 A1 5 007 PH-10a2 12-34 A1-VOID A1- 9-Jan-27 Ñ1 VOID 0555`
+    :grouped(sizes) => {
+      groups = sizes.map(size => "5".repeat(size)).join("_")
+      right = "0{groups[1..]}"
+      "{right} {right} {right} {groups} {right}5 {right}A {right}-A {right}- {right}.5 0555 0_5,5"
+    }
     :amount | :fee => `5 5 5.0 0 0.05 1,500 1500.50 2027 1,500.505 1,50 05 -5 .50 1.500`
     :name => "Ana ANA_CRUZ Ana_Not Ma.Peña MA._PEN\u{303}A Ma._Pena O’Neil may Till5 Cruz"
     :date => `1/9/27 01/09/2027 2027/1/9 1-9-27 1-9-2027 2027-01-09 1.9.27 09.01.2027 2027.1.9`

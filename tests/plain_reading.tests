@@ -11,6 +11,7 @@ pub type Atom =
   | status(Status)
   | no_fee
   | reference
+  | grouped(List<Size>)
   | amount
   | fee
   | name
@@ -77,13 +78,21 @@ fn is_letters_and_digits(masked: Str) -> Bool {
   not masked.is_empty() and masked.bytes.all(byte => byte is 'a' | '9')
 }
 
-fn Run.is_reference(self) -> Bool {
+fn Run.has_edges_of_reference(self) -> Bool {
   // It may follow letters, as in "Ref12345", if those begin their word.
   nearest = @before.bytes.last_where(byte => byte is not 'a' | 'n')
+  nearest != '9' and not is_word_part(@after.trim_prefix("-").first_bytes(1))
+}
+
+fn Run.is_reference(self) -> Bool {
   @inside.has('9')
     and @inside.split('-').all(part => is_letters_and_digits(part))
-    and nearest != '9'
-    and not is_word_part(@after.trim_prefix("-").first_bytes(1))
+    and @has_edges_of_reference()
+}
+
+fn Run.is_grouped_reference(self, sizes: [Size]) -> Bool {
+  @inside.words().map(group => Text(group)) == sizes.map(size => "9".repeat(size))
+    and @has_edges_of_reference()
 }
 
 fn Run.sum(self) -> Pesos? {
@@ -136,6 +145,7 @@ fn takes(atom: Atom, run: Run, names: [Text]) -> Bool {
     :wording(word) => plain_words(run.chars) == plain_words(word.char_list())
     :status(_) | :no_fee => false
     :reference => run.is_reference()
+    :grouped(sizes) => run.is_grouped_reference(sizes)
     :amount | :fee => run.sum() is not none
     :name => names.any(name => plain_words(run.chars) == plain_words(name.char_list()))
     :date => is_date(run.form())
@@ -180,6 +190,7 @@ fn Way.follow(self, atom: Atom, message: [Char], names: [Text]) -> List<Way> {
 
     var way = Way { ..self, end }
     if atom is :reference { way.references.push(run.text()) }
+    if atom is :grouped(_) { way.references.push(words(run.chars).join("")) }
     if atom is :amount and run.sum() is some(amount) { way.amounts.push(amount) }
     if atom is :fee and run.sum() is some(fee) { way.fees.push(fee) }
     ways.push(way)
