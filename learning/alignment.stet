@@ -75,7 +75,8 @@ fn unify(a: Piece, b: Piece) -> Piece? {
 
   if match_score(a, b) == 0 { return none }
   key = if a.key == b.key { a.key } else { none }
-  Piece { ..a, key, blanks: a.blanks.filter(blank => b.blanks.has(blank)) }
+  groupings = a.groupings + b.groupings.filter(grouping => not a.groupings.has(grouping))
+  Piece { ..a, key, blanks: a.blanks.filter(blank => b.blanks.has(blank)), groupings }
 }
 
 // Lining up the labeled values matters most, and lining up punctuation least. A code goes with one

@@ -6,6 +6,7 @@ import ../reading/details { Message }
 import ../reading/notice { Notice }
 import ../reading/tokens { Token }
 import ./alignment { Clause }
+import ./groups
 import ./pieces { Blank, Found, Known, Piece }
 
 // What an example has around its dates and months. None of it depends on which day its cut chose.
@@ -27,7 +28,7 @@ data Spot {
 }
 
 pub fn Survey.new(message: Message, labels: Notice, example: [Piece]) -> Survey {
-  found = pieces.find_values(message.tokens, labels)
+  found = pieces.find_values(message.tokens, labels, groups.find(message.tokens, labels))
   unique = pieces.found_once(found)
 
   var spots = Map<Size, Spot>()
@@ -121,7 +122,8 @@ fn is_date_or_month(piece: Piece) -> Bool {
 }
 
 // Returns the tokens of the numbers on each side of a date or a month, including a date's own on
-// each side of its month. A number that's part of a time, a code or a name isn't among them.
+// each side of its month. A number that's part of a time, a code, a name or a grouped reference
+// isn't among them.
 fn sides_of(all: [Token], example: [Piece], at: Size) -> (List<Size>, List<Size>)? {
   piece = example[at]
   has_period = details.is_month(all[piece.end - 1].key) and example.get(at + 1)?.key == "."
@@ -141,7 +143,9 @@ fn sides_of(all: [Token], example: [Piece], at: Size) -> (List<Size>, List<Size>
 
 fn is_not_currency(piece: Piece) -> Bool { not piece.is_currency() }
 
-fn has_numbers(piece: Piece) -> Bool { piece.is_number or is_date(piece) }
+fn has_numbers(piece: Piece) -> Bool {
+  (piece.is_number and piece.end == piece.start + 1) or is_date(piece)
+}
 
 // Whether a number could be a labeled value, and could instead be a day since that's also
 // elsewhere.

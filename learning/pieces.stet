@@ -4,7 +4,8 @@ import ../reading/details { Detail, Message }
 import ../reading/notice { Notice }
 import ../reading/template
 import ../reading/tokens { Token }
-import ../reading/values
+import ../reading/values { Grouping }
+import ./groups { Runs }
 
 // One of a template's blanks, or a code's letters as wording with a blank for its digits.
 pub type Blank = reference | amount | fee | detail(Detail) | lettered(Lettering)
@@ -25,6 +26,8 @@ pub data Piece {
   key: Text?,
   // The blanks that could take the piece, best first. Other examples narrow these down.
   blanks: List<Blank>,
+  // If it could be the reference, each way that examples group that here, where none is ungrouped.
+  groupings: List<Grouping?> = [],
 }
 
 pub fn is_labeled(blank: Blank) -> Bool { blank is :reference | :amount | :fee }
@@ -48,13 +51,20 @@ pub fn Piece.is_telling(self) -> Bool { @is_word and @key is not none and not @i
 // template.
 pub fn Piece.settled_as(self, common: Piece) -> Piece {
   blank = common.blank() else return Piece { ..self, blanks: [] }
-  Piece { ..self, key: none, blanks: [blank] }
+  Piece { ..self, key: none, blanks: [blank], groupings: common.groupings }
 }
 
 // Returns the piece as a part of a template.
 pub fn Piece.source(self) -> Text {
   match @blank() else return template.escape(@text) {
-    :reference => template.Blank.reference.source()
+    :reference => {
+      sources = @groupings.map(grouping => match grouping {
+        some(sizes) => template.Blank.grouped(sizes).source()
+        none => template.Blank.reference.source()
+      })
+
+      if sources is [only] { only } else { "({sources.sorted().join("|")})" }
+    }
     :amount => template.Blank.amount.source()
     :fee => template.Blank.fee.source()
     :detail(detail) => template.Blank.detail(detail).source()
@@ -80,7 +90,8 @@ pub type Known = Map<Size, List<Blank>>
 // may take a labeled value's only mention. If details take all of several, the example is cut
 // again, and then they may take none.
 pub fn cut(message: Message, labels: Notice, known: Known = Known()) -> List<Piece> {
-  var found = find_values(message.tokens, labels)
+  runs = groups.find(message.tokens, labels)
+  var found = find_values(message.tokens, labels, runs)
   for at, blanks in known { found[at].retain(blank => blanks.has(blank)) }
 
   // A fee of zero needn't be found, since a message may say "free" in its place.
@@ -89,12 +100,13 @@ pub fn cut(message: Message, labels: Notice, known: Known = Known()) -> List<Pie
   })
 
   var exposed = found_once(found).filter(blank => wanted.has(blank))
+  if runs.size > 0 { exposed.push_unique(:reference) }
   loop {
     is_exposed = List.filled_by(found.size, at => {
       found[at].any(blank => exposed.has(blank) or known.has(at))
     })
 
-    pieces = cut_around(is_exposed, message, found)
+    pieces = cut_around(is_exposed, message, found, runs)
     if wanted.all(blank => mentions(pieces, blank)) { return pieces }
 
     // A value may also be missing because an equal one, whose own number is hidden, took its place.
@@ -107,8 +119,20 @@ pub fn cut(message: Message, labels: Notice, known: Known = Known()) -> List<Pie
 // The labeled values that could begin at each token.
 pub type Found = List<List<Blank>>
 
-pub fn find_values(all: [Token], labels: Notice) -> Found {
-  List.filled_by(all.size, at => values_at(all, labels, at))
+pub fn find_values(all: [Token], labels: Notice, runs: Runs) -> Found {
+  var found = List.filled_by(all.size, at => values_at(all, labels, at))
+  if runs.size == 0 { return found }
+
+  // The reference is then only in its groups, and none of those is a sum.
+  for edit here in found { here.retain(blank => blank != :reference) }
+
+  for start, sizes in runs {
+    for at in start..start + sizes.size {
+      found[at] = if at == start { [:reference] } else { [] }
+    }
+  }
+
+  found
 }
 
 pub fn found_once(found: Found) -> List<Blank> {
@@ -139,10 +163,15 @@ pub fn mentions(pieces: [Piece], blank: Blank) -> Bool {
   pieces.any(piece => piece.blanks.has(blank))
 }
 
-fn cut_around(is_exposed: [Bool], message: Message, found: Found) -> List<Piece> {
+fn cut_around(is_exposed: [Bool], message: Message, found: Found, runs: Runs) -> List<Piece> {
   var pieces = List<Piece>(), at: Size = 0
   while at < message.tokens.size {
-    piece = piece_at(message, found, is_exposed, at)
+    piece = if runs.get(at) is some(sizes) {
+      grouped_reference(message.tokens, at, sizes)
+    } else {
+      piece_at(message, found, is_exposed, at)
+    }
+
     at = piece.end
     pieces.push(piece)
   }
@@ -165,6 +194,12 @@ pub fn insist_on_only_mentions(edit pieces: List<Piece>) {
   }
 }
 
+// It counts as one number in its clause, as it would if it weren't in groups.
+fn grouped_reference(all: [Token], start: Size, sizes: Grouping) -> Piece {
+  whole = join(all, start, start + sizes.size, [:reference])
+  Piece { ..whole, is_number: true, key: none, groupings: [sizes] }
+}
+
 // Returns the piece that begins at a token.
 fn piece_at(message: Message, found: Found, is_exposed: [Bool], at: Size) -> Piece {
   all = message.tokens
@@ -174,7 +209,7 @@ fn piece_at(message: Message, found: Found, is_exposed: [Bool], at: Size) -> Pie
     if end >= (detail?.end else 0) {
       // A reference that's just a number could be a sum instead.
       blanks: List<Blank> = if end == at + 1 { found[at] } else { [:reference] }
-      return Piece { ..join(all, at, end, blanks), key: none }
+      return Piece { ..join(all, at, end, blanks), key: none, groupings: [none] }
     }
   }
 

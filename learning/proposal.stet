@@ -10,6 +10,7 @@ import ../reading/reader { Reader }
 import ../reading/template { Template }
 import ./alignment { Alignment, Part, Phrase }
 import ./days { Survey }
+import ./groups
 import ./pieces { Known, mentions }
 
 pub data Example {
@@ -150,6 +151,8 @@ fn final_parts(sentence: Sentence, all: [Prepared]) -> List<Part> {
 fn prepare(index: Size, example: Example, take known: Known) -> Prepared {
   labels = example.labels
   message = Message.new(example.message, example.names)
+  if groups.overlap(groups.find(message.tokens, labels)) { fail Refusal.unclear(index) }
+
   cut = pieces.cut(message, labels, known)
   if not mentions(cut, :reference) { fail Refusal.label_not_found(index, :reference) }
   if labels.amount is not none and not mentions(cut, :amount) {
