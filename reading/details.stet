@@ -3,29 +3,25 @@
 
 part fitting
 
+import ./people
 import ./tokens { Token }
 import ./values
 
 // A message, with the names of people and places that it's allowed to mention.
-pub type Message {
-  pub readonly tokens: List<Token>,
-  // The keys of each name's tokens.
-  names: List<List<Text>>,
-}
+pub type Message { pub readonly tokens: List<Token>, names: List<List<Token>> }
 
 pub fn Message.new(text: Str, names: [Text]) -> Message {
   claim tokens.are_tokens_of(result.tokens, text)
   claim result.names.size == names.size
-  claim every at, name in names { has_keys(tokens.split(name), result.names[at]) }
+  claim every at, name in names { result.names[at] == tokens.split(name) }
 
-  Message {
-    tokens: tokens.split(text),
-    names: names.map(name => tokens.split(name).map(token => token.key)),
-  }
+  Message { tokens: tokens.split(text), names: names.map(name => tokens.split(name)) }
 }
 
 pub type Detail =
   | name
+  // A name, which may be masked, cut to initials or written surname first.
+  | person
   | date
   | time
   | number
@@ -41,6 +37,7 @@ pub fn Message.ends_of(self, detail: Detail, start: Size) -> List<Size> {
   rest = @tokens[start..]
   lengths: List<Size> = match detail {
     :name => @names.filter(name => starts_with_name(rest, name)).map(name => name.size)
+    :person => return @names.flat_map(name => people.ends_of(@tokens, start, name))
     :date => lengths_with_shape(rest, date_shapes)
     :time => lengths_with_shape(rest, time_shapes)
     :number => if rest[0].kind == :number { [1] } else { [] }
@@ -60,12 +57,12 @@ pub fn Message.ends_of(self, detail: Detail, start: Size) -> List<Size> {
   lengths.map(length => start + length)
 }
 
-fn starts_with_name(rest: [Token], name: [Text]) -> Bool {
+fn starts_with_name(rest: [Token], name: [Token]) -> Bool {
   claim result == (0 < name.size <= rest.size and has_keys(rest[..name.size], name))
 
   if name.is_empty() or name.size > rest.size { return false }
-  for at, key in name {
-    if rest[at].key != key { return false }
+  for at, token in name {
+    if rest[at].key != token.key { return false }
   }
 
   true

@@ -9,6 +9,7 @@ pub spec fn Message.fits(self, detail: Detail, start: Size, end: Size) -> Bool {
   run = @tokens[start..end]
   match detail {
     :name => any name in @names { has_keys(run, name) }
+    :person => any name in @names { people.is_person_at(@tokens, start, end, name) }
     :date => has_shape(run, date_shapes)
     :time => has_shape(run, time_shapes)
     :number => run.size == 1 and run[0].kind == :number
@@ -16,8 +17,8 @@ pub spec fn Message.fits(self, detail: Detail, start: Size, end: Size) -> Bool {
   }
 }
 
-spec fn has_keys(run: [Token], keys: [Text]) -> Bool {
-  run.size == keys.size and every at, token in run { token.key == keys[at] }
+spec fn has_keys(run: [Token], name: [Token]) -> Bool {
+  run.size == name.size and every at, token in run { token.key == name[at].key }
 }
 
 spec fn is_code_at(message: [Token], start: Int, end: Int, size: Int) -> Bool {

@@ -65,6 +65,7 @@ spec fn names_step(name: [u8], step: Step) -> Bool {
     :blank(:amount) => name == "amount"
     :blank(:fee) => name == "fee"
     :blank(:detail(:name)) => name == "name"
+    :blank(:detail(:person)) => name == "person"
     :blank(:detail(:date)) => name == "date"
     :blank(:detail(:time)) => name == "time"
     :blank(:detail(:number)) => name == "number"

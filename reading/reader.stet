@@ -35,7 +35,7 @@ export fn Reader.new(templates: [Text]) -> Reader fails InvalidTemplate {
   Reader { templates: parsed }
 }
 
-// `names` has the people and places that a name blank may take.
+// `names` has the people and places that a name or a person blank may take.
 export fn Reader.read(self, text: Str, names: [Text]) -> Outcome {
   claim match result {
     :matched(reading) => are_all_readings([reading], @templates, Message.new(text, names))

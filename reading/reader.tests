@@ -145,3 +145,64 @@ test "a group that could be an amount is ambiguous" {
   expect outcome(templates, "Ref 5012 345") is :ambiguous(_)
   expect notices(templates, "Ref 5012 345") == paid("5012345") + paid("5012", 345)
 }
+
+const recipients: List<Text> = ["Juan Dela Cruz", "Maria Santos Reyes", "Jose Peña"]
+
+fn reads_as(template: Text, message: Str, names: [Text], expected: [Notice]) -> Bool {
+  outcome([template], message, names) is :matched(reading) and [reading.notice] == expected
+}
+
+test "a person blank takes a passed name as partners write it, and a name blank doesn't" {
+  written = each(
+    "Juan Dela Cruz",
+    "DELA CRUZ, JUAN",
+    "JU** D.",
+    "J. Dela Cruz",
+    "MARIA S REYES",
+    "REYES, M***A S.",
+    "JOSE PENA",
+    "JO** PE**",
+  )
+
+  message = "Ref A1: {written} claimed."
+  expect reads_as(
+    `{status=paid} Ref {reference}: {person} claimed.`,
+    message,
+    recipients,
+    paid("A1"),
+  )
+
+  as_passed = outcome([`{status=paid} Ref {reference}: {name} claimed.`], message, recipients)
+  expect if written == "Juan Dela Cruz" {
+    as_passed is :matched(_)
+  } else {
+    as_passed is :unmatched(_)
+  }
+}
+
+test "a person blank takes nothing else" {
+  written = each(
+    "JU* D.",
+    "**AN D.",
+    "JUAN",
+    "J. D.",
+    "JUAN C.",
+    "MARIA REYES",
+    "DELA CRUZ JUAN",
+    "JU** D. not",
+  )
+
+  template = `{status=paid} Ref {reference}: {person} claimed.`
+  expect outcome([template], "Ref A1: {written} claimed.", recipients) is :unmatched(_)
+}
+
+test "a masked name that fits several people isn't ambiguous" {
+  template = `{status=paid} Sent to {person}. Ref {reference}`
+  expect reads_as(template, "Sent to JU** D. Ref A1", ["Juan Dela Cruz", "Jude Diaz"], paid("A1"))
+}
+
+test "a peso sign that touches its sum isn't an initial" {
+  template = `{status=paid} Ref {reference} {person} {amount}`
+  expect reads_as(template, "Ref A1 JOSE P 500", recipients, paid("A1", 500))
+  expect outcome([template], "Ref A1 JOSE P500", recipients) is :unmatched(_)
+}

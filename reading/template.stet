@@ -181,6 +181,7 @@ fn parse_blank(inside: Str) -> Step? {
     "amount" => :blank(:amount)
     "fee" => :blank(:fee)
     "name" => :blank(:detail(:name))
+    "person" => :blank(:detail(:person))
     "date" => :blank(:detail(:date))
     "time" => :blank(:detail(:time))
     "number" => :blank(:detail(:number))
