@@ -26,6 +26,7 @@ fn draw_atom() -> Atom {
     :amount,
     :fee,
     :name,
+    :person,
     :date,
     :date,
     :time,
@@ -87,7 +88,9 @@ fn draw_template() -> Drawn {
 
 // ---- Drawing a message ----
 
-const names: List<Text> = ["Ana", "Ana Cruz", "Ma. Peña", "O'Neil", "May", "Till 5", ""]
+const names: List<Text> = [
+  "Ana", "Ana Cruz", "Ma. Peña", "O'Neil", "May", "Till 5", "", "Ñino A Po",
+]
 
 // Each blank is filled with something that it takes, or nearly does. An underscore is a space.
 fn draw_text(atom: Atom) -> Text {
@@ -102,6 +105,7 @@ fn draw_text(atom: Atom) -> Text {
     }
     :amount | :fee => `5 5 5.0 0 0.05 1,500 1500.50 2027 1,500.505 1,50 05 -5 .50 1.500`
     :name => "Ana ANA_CRUZ Ana_Not Ma.Peña MA._PEN\u{303}A Ma._Pena O’Neil may Till5 Cruz"
+    :person => return draw_person()
     :date => `1/9/27 01/09/2027 2027/1/9 1-9-27 1-9-2027 2027-01-09 1.9.27 09.01.2027 2027.1.9`
       + ` M_9 M9_2027 M_9,_2027 M_9,2027 M._9 M._9_2027 M._9,_2027 9_M 09M2027 9_M,_2027 9-M-27`
       + ` 9-M-2027 9_M._2027 9_M.,_2027 9_M. M_123 hindi_9 1/9 1/9-27`
@@ -112,6 +116,37 @@ fn draw_text(atom: Atom) -> Text {
 
   text = one_word(list).replace("_", " ")
   if atom is :date { text.replace("M", one_word(plain_reading.months)) } else { text }
+}
+
+// Changes a name in ways that a person blank allows, and in some that it doesn't.
+fn draw_person() -> Text {
+  var parts = one_of(names).words().map(draw_word)
+  match Sim.below(6) {
+    0 | 1 if parts.size > 1 => {
+      cut = 1 + Sim.below(parts.size - 1)
+      parts = parts[cut..] + [one_word(", , , .")] + parts[..cut]
+    }
+    2 if parts.size > 0 => _ = parts.remove(Sim.below(parts.size))
+    3 => parts.insert(Sim.below(parts.size + 1), one_word("not * 5 ."))
+    else => {}
+  }
+
+  if Sim.below(3) == 0 { join_loosely(parts) } else { parts.join(" ") }
+}
+
+fn draw_word(word: Str) -> Text {
+  letters = word.chars.map(char => match char {
+    'n' | 'ñ' | 'Ñ' => one_word("n N ñ N\u{303}")
+    else => "{char}"
+  })
+
+  masked = letters[1..].map(letter => one_of<Text>([letter, "*"])).join("")
+  match Sim.below(8) {
+    0 | 1 => letters[0] + one_of<Text>(["", "."])
+    2 | 3 | 4 => letters[0] + masked
+    5 => one_of<Text>(["*{masked}", "{letters[0]} {masked}", "{letters[0]}{masked}*"])
+    else => letters.join("")
+  }
 }
 
 fn join_loosely(parts: [Text]) -> Text {
@@ -146,4 +181,16 @@ test "the reader agrees with the model on realistic text" (_seed: u8) {
     [first, second],
     join_loosely(parts[..at] + [extra] + parts[at + Sim.below(2)..]),
   )
+}
+
+test "the reader agrees with the model on names, and on what touches them" (_seed: u8) {
+  atoms = one_of<List<Atom>>([[], [:amount], [:wording(".")], [:wording("*")], [:person]])
+  var template = drawn_of(:status(:paid))
+  for atom in [Atom.reference, Atom.person] + atoms { template = template.then(drawn_of(atom)) }
+
+  for _ in 0..10 {
+    parts = [draw_person()] + atoms.map(draw_text)
+    expect_agreement([template], "A1 " + parts.join(" "))
+    expect_agreement([template], "A1" + join_loosely(parts))
+  }
 }

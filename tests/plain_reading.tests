@@ -15,6 +15,7 @@ pub type Atom =
   | amount
   | fee
   | name
+  | person
   | date
   | time
   | number
@@ -140,6 +141,73 @@ fn is_date(form: Str) -> Bool {
     or form is "9Jan" | "9-Jan-9" | "9-Jan-Y"
 }
 
+fn Run.part(self, start: Size, end: Size) -> Run {
+  Run {
+    chars: copy @chars[start..end],
+    before: @before + @inside[..start],
+    inside: @inside[start..end],
+    after: @inside[end..] + @after,
+  }
+}
+
+fn plain_name(text: Str) -> Text { unicode.lower(text).replace("\u{303}", "").replace("ñ", "n") }
+
+fn is_letters(word: Str) -> Bool { mask(word.char_list()).bytes.all(byte => byte is 'a' | 'n') }
+
+fn Run.is_whole(self, word: Str) -> Bool {
+  plain_words(@chars).map(plain_name) == plain_words(word.char_list()).map(plain_name)
+}
+
+fn Run.is_masked(self, word: Str) -> Bool {
+  (shown, letters) = (plain_name(@text()), plain_name(word))
+  if not is_letters(word) or shown.size != letters.size { return false }
+  for at, letter in letters.bytes {
+    if shown[at] != letter and (at == 0 or shown[at] != '*') { return false }
+  }
+
+  @after.first_bytes(1) is not "a" | "n"
+}
+
+fn Run.is_initial(self, word: Str) -> Bool {
+  initial = plain_name(word)[..1]
+  written = plain_name(words(@chars).join(""))
+  is_letters(word)
+    and (written == initial or written == "{initial}.")
+    and not @before.ends_with("9")
+    and not (written == initial and @after.starts_with("9"))
+}
+
+// An empty word is the comma. If `may_stop`, an initial may stand for all the words that are left.
+fn Run.has_words(self, name: [Text], may_stop: Bool, is_spelled: Bool) -> Bool {
+  word = name.first() else return is_spelled and @chars.is_empty()
+  start = @inside.skip(0, " ")
+  for end in start + 1..=@chars.size {
+    if @inside[end - 1] == ' ' or not is_edge(@inside, end) { continue }
+
+    (part, rest) = (@part(start, end), @part(end, @chars.size))
+    fits = if word.is_empty() {
+      part.text() == "," and rest.has_words(name[1..], may_stop, is_spelled)
+    } else {
+      ((part.is_whole(word) or part.is_masked(word)) and rest.has_words(name[1..], may_stop, true))
+        or (part.is_initial(word) and rest.has_words(name[1..], may_stop, is_spelled))
+        or (part.is_initial(word) and may_stop and rest.has_words([], may_stop, is_spelled))
+    }
+
+    if fits { return true }
+  }
+
+  false
+}
+
+fn Run.is_person(self, name: Str) -> Bool {
+  parts = name.words().map(word => Text(word))
+  for cut in 1..parts.size {
+    if @has_words(parts[cut..] + [""] + parts[..cut], false, false) { return true }
+  }
+
+  @has_words(parts, true, false)
+}
+
 fn takes(atom: Atom, run: Run, names: [Text]) -> Bool {
   match atom {
     :wording(word) => plain_words(run.chars) == plain_words(word.char_list())
@@ -148,6 +216,7 @@ fn takes(atom: Atom, run: Run, names: [Text]) -> Bool {
     :grouped(sizes) => run.is_grouped_reference(sizes)
     :amount | :fee => run.sum() is not none
     :name => names.any(name => plain_words(run.chars) == plain_words(name.char_list()))
+    :person => names.any(name => run.is_person(name))
     :date => is_date(run.form())
     :time => run.form() is "9:9" | "9:9:9" | "9PM" | "9:9PM" | "9:9:9PM"
     :number => run.inside.starts_with("9") and words(run.chars).size == 1
