@@ -241,6 +241,7 @@ fn join(all: [Token], start: Size, end: Size, take blanks: List<Blank>) -> Piece
 
 // Examples can't show what a code means, so its letters stay for as long as they all have the same.
 fn blanks_for_detail(run: [Token], detail: Detail) -> List<Blank> {
+  if detail == :name { return [:detail(:name), :detail(:person)] }
   if detail is not :code(_) or run.size != 2 { return [:detail(detail)] }
 
   are_first = run[0].kind == :word
@@ -271,10 +272,23 @@ fn longest_detail(message: Message, found: Found, is_exposed: [Bool], at: Size) 
     }
   }
 
+  // The first of the longest wins, so a person is only chosen where it takes more than the others.
+  candidates.push(:person)
   candidates
     .flat_map(detail => message.ends_of(detail, at).map(end => Span { detail, end }))
     .filter(span => not hides_label(message.tokens, found, is_exposed, at, span))
+    .filter(span => span.detail != :person or not spoils_name(message, at, span.end))
     .max_by(span => span.end)
+}
+
+// Whether a person would take just part of a name that's written as passed, as "Cruz, Ana" would in
+// "at Santa Cruz, Ana Cruz paid", or would only add the period to one such as "Branch B".
+fn spoils_name(message: Message, start: Size, end: Size) -> Bool {
+  for at in start + 1..end {
+    if message.ends_of(:name, at).any(name_end => name_end > end) { return true }
+  }
+
+  message.tokens[end - 1].key == "." and message.ends_of(:name, start).has(Size(end - 1))
 }
 
 const currency_before: List<Text> = ["p", "php", "₱"]
@@ -290,8 +304,8 @@ fn hides_label(all: [Token], found: Found, is_exposed: [Bool], start: Size, span
   for at in start..span.end {
     if is_exposed[at] { return true }
 
-    // A reference may look like part of a date, but it's never part of a code by chance.
-    if span.detail is :code(_) and found[at].has(:reference) { return true }
+    // A reference may look like part of a date, but it's never part of a code or a person.
+    if span.detail is :code(_) | :person and found[at].has(:reference) { return true }
 
     if span.detail == :date and not can_be_day(all, found, at) { return true }
     if span.detail == :time and is_sum_with_currency(all, found, at) { return true }

@@ -15,7 +15,7 @@ import ./pieces { Known, mentions }
 
 pub data Example {
   message: Text,
-  // The people and places that the message names, which become name blanks.
+  // The people and places that the message names, which become name or person blanks.
   names: List<Text> = [],
   // What the message is known to say.
   labels: Notice,

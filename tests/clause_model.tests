@@ -22,6 +22,7 @@ table Word    | pattern: Str   | blank: Blank?     | ends_clause: Bool {
   amount      | "1,50#.50"     | :amount           | false
   fee         | "10#"          | :fee              | false
   person      | "Sy, Luz Jr."  | :detail(:name)    | false
+  masked      | "T**, B. C."   | :detail(:person)  | false
   date        | "Jan. #, 2027" | :detail(:date)    | false
   time        | "3:1# PM"      | :detail(:time)    | false
   number      | "9,00#"        | :detail(:number)  | false
@@ -71,7 +72,7 @@ fn Sample.message(self) -> Text {
 fn Sample.example(self) -> Example {
   Example {
     message: @message(),
-    names: [Word.person.written(@digit)],
+    names: [Word.person.written(@digit), "Ben Co Tan"],
     labels: Notice {
       status: @status,
       reference: Word.reference.written(@digit),
@@ -121,9 +122,12 @@ fn is_mark(step: Step) -> Bool {
   Word.all.any(word => word.ends_clause and step == :wording(word.pattern))
 }
 
-// If an example gives a sum twice, another may show that one of the two is just a number.
+// If an example gives a sum twice, another may show that one of the two is just a number. A name
+// that's written as passed may share its place with one that isn't.
 fn Word.fits(self, blank: Blank) -> Bool {
-  @blank == blank or (self is :amount | :fee and blank == :detail(:number))
+  @blank == blank
+    or (self is :amount | :fee and blank == :detail(:number))
+    or (self == :person and blank == :detail(:person))
 }
 
 // Whether the steps are these words and no others, each as itself or as its blank.
