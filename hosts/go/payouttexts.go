@@ -69,7 +69,7 @@ func parseTemplates(heap *C.payout_texts_Heap, templates []string) (handle C.pay
 // Read returns the message's only reading. If it has none, the error is an *UnmatchedError, and if
 // it has several, an *AmbiguousError.
 //
-// names has the people and places that a {name} blank may take, such as the recipients of the
+// names has the people and places that {name} or {person} may take, such as the recipients of the
 // partner's open transfers, and its branches.
 func (r *Reader) Read(message string, names ...string) (Reading, error) {
 	defer runtime.KeepAlive(r)

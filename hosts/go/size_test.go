@@ -26,23 +26,54 @@ func TestMegabyteMessages(t *testing.T) {
 	}
 }
 
-// crowded returns a reader whose last template is pickup, and names whose last is Ana.
-func crowded(t testing.TB, templateCount, nameCount int) (*Reader, []string) {
+// crowded returns a reader whose last template is the given one, and names whose last is Ana.
+func crowded(t testing.TB, template string, templateCount, nameCount int) (*Reader, []string) {
 	var templates, names []string
 	for i := range templateCount - 1 {
-		templates = append(templates, strings.Replace(pickup, "claimed", word(i), 1))
+		templates = append(templates, strings.Replace(template, "claimed", word(i), 1))
 	}
 	for i := range nameCount - 1 {
 		names = append(names, "Maria Dela "+word(i))
 	}
-	return mustReader(t, append(templates, pickup)...), append(names, "Ana")
+	return mustReader(t, append(templates, template)...), append(names, "Ana")
 }
 
 func TestManyTemplatesAndNames(t *testing.T) {
-	reader, names := crowded(t, 1000, 100_000)
+	reader, names := crowded(t, pickup, 1000, 100_000)
 	reading, err := reader.Read("Ref 7: Ana claimed PHP 5.", names...)
 	expectEqual(t, err, nil)
 	expectEqual(t, reading.Template, 999)
+}
+
+const wallet = `{status=paid} Ref {reference:4 3 6}: {person} claimed PHP {amount}.`
+
+func TestManyNamesThatFitAMask(t *testing.T) {
+	reader, names := crowded(t, wallet, 20, 100_000)
+	reading, err := reader.Read("Ref 5012 345 678901: MA*** D. claimed PHP 5.", names...)
+	expectEqual(t, err, nil)
+	expectEqual(t, reading.Template, 19)
+}
+
+func TestMegabyteMasksAndNames(t *testing.T) {
+	reader := mustReader(t, wallet)
+	for _, unit := range []string{"*", "a*", "a", " Ana", " A.", " *"} {
+		written := "A" + strings.Repeat(unit, 1<<20/len(unit))
+		_, err := reader.Read("Ref 5012 345 678901: "+written+" not claimed PHP 5.", "Ana Cruz")
+		if unmatched := new(UnmatchedError); !errors.As(err, &unmatched) {
+			t.Errorf("%q: got %v", unit, err)
+		}
+	}
+
+	long := "Ana" + strings.Repeat(" Cruz", 1<<20/5)
+	_, err := reader.Read("Ref 5012 345 678901: A** C. claimed PHP 5.", long)
+	expectEqual(t, err, nil)
+}
+
+func TestMegabyteExampleOfGroupsAndPeople(t *testing.T) {
+	message := strings.Repeat(" Ref 5012 345 to JU** D. today.", 1<<15)
+	template, err := Propose(Example{message, []string{"Juan Dela Cruz"}, Notice{Status: Paid, Reference: "5012345"}})
+	expectEqual(t, err, nil)
+	expectEqual(t, template, "{status=paid}"+strings.Repeat(" Ref {reference:4 3} to {person} today.", 1<<15))
 }
 
 func TestManyExamples(t *testing.T) {
@@ -108,12 +139,28 @@ func TestRunningOutOfMemoryEndsOnlyTheCall(t *testing.T) {
 func BenchmarkRead(b *testing.B) {
 	for _, size := range [][2]int{{20, 1}, {20, 10_000}} {
 		b.Run(fmt.Sprintf("%d templates, %d names", size[0], size[1]), func(b *testing.B) {
-			reader, names := crowded(b, size[0], size[1])
+			reader, names := crowded(b, pickup, size[0], size[1])
 			for b.Loop() {
 				if _, err := reader.Read("Ref PH-1001: Ana claimed PHP 5,000.00. Fee: PHP 50.", names...); err != nil {
 					b.Fatal(err)
 				}
 			}
 		})
+	}
+}
+
+// Every name but the last is a Maria, so the first of these fits them all.
+func BenchmarkReadPerson(b *testing.B) {
+	for _, written := range []string{"MA*** D.", "A**"} {
+		for _, templateCount := range []int{1, 20} {
+			b.Run(fmt.Sprintf("%s, %d templates, 10000 names", written, templateCount), func(b *testing.B) {
+				reader, names := crowded(b, wallet, templateCount, 10_000)
+				for b.Loop() {
+					if _, err := reader.Read("Ref 5012 345 678901: "+written+" claimed PHP 5,000.00.", names...); err != nil {
+						b.Fatal(err)
+					}
+				}
+			})
+		}
 	}
 }

@@ -54,7 +54,7 @@ type Reading struct {
 // Example is a message whose values are known.
 type Example struct {
 	Message string
-	// Names has the people and places that the message names, which become {name} blanks.
+	// Names has the people and places that the message names, which become {name} or {person}.
 	Names  []string
 	Labels Notice
 }

@@ -1,5 +1,6 @@
 // The demo is a small stand-in for the remittance service. It keeps the transfers, the messages
-// and the approved templates, and follows a partner through a change of wording.
+// and the approved templates, and follows a partner through a change of wording. Then it follows
+// an e-wallet, which masks names and writes references in groups.
 package main
 
 import (
@@ -23,6 +24,7 @@ type message struct {
 	text   string
 }
 
+// A service deals with one partner.
 type service struct {
 	transfers map[string]*transfer
 	templates []string
@@ -89,7 +91,8 @@ func (s *service) check(text string) (texts.Notice, error) {
 	if !ok {
 		return texts.Notice{}, fmt.Errorf("there's no transfer %s", reading.Reference)
 	}
-	// Now that the transfer is known, only its own recipient's name will do.
+	// Now that the transfer is known, only its own recipient's name will do. A masked name that
+	// fitted above may have been anyone's.
 	if _, err := s.reader.Read(text, t.recipient); err != nil {
 		return texts.Notice{}, fmt.Errorf("the recipient is %s: %w", t.recipient, err)
 	}
@@ -122,21 +125,51 @@ var labeled = []texts.Example{{
 	Labels:  texts.Notice{Status: texts.Failed, Reference: "PH-0903", Amount: texts.Centavos(300_00)},
 }}
 
-func main() {
+// learn stands in for the person who reviews a proposal.
+func (s *service) learn(examples ...texts.Example) error {
+	proposed, err := texts.Propose(examples...)
+	if err != nil {
+		return err
+	}
+	fmt.Printf("\nProposed for review:\n%s\n\nOnce it's approved:\n", proposed)
+	return s.approve(proposed)
+}
+
+func followPartner() error {
 	s, err := newService()
 	if err != nil {
-		log.Fatal(err)
+		return err
 	}
 	s.receive("Ref PH-1001: MARIA SANTOS claimed PHP5,000.00. Fee: PHP 50.")
 	s.receive("Ref PH-1003: Ana Dela Cruz never claimed PHP 800.")
 	s.receive("Ang P12,500.50 (Ref PH-1002) ay natanggap na ni Jose Peña noong Enero 9. Bayad: P125. Salamat!")
+	return s.learn(labeled...)
+}
 
-	proposed, err := texts.Propose(labeled...)
+func followWallet() error {
+	s := &service{transfers: map[string]*transfer{
+		"7001002000345": {recipient: "Jose Peña", amount: texts.Centavos(1250_50), status: texts.Pending},
+		"7001002000346": {recipient: "Maria Santos Reyes", amount: texts.Centavos(900_00), status: texts.Pending},
+	}}
+	err := s.learn(texts.Example{
+		Message: "Sent PHP 500.00 to JU** D. Ref. No. 5012 345 678901.",
+		Names:   []string{"Juan Dela Cruz"},
+		Labels:  texts.Notice{Status: texts.Paid, Reference: "5012345678901", Amount: texts.Centavos(500_00)},
+	})
 	if err != nil {
+		return err
+	}
+	s.receive("Sent PHP 1,250.50 to JO** P. Ref. No. 7001 002 000345.")
+	s.receive("Sent PHP 900.00 to JO** P. Ref. No. 7001 002 000346.")
+	return nil
+}
+
+func main() {
+	if err := followPartner(); err != nil {
 		log.Fatal(err)
 	}
-	fmt.Printf("\nProposed for review:\n%s\n\nOnce it's approved:\n", proposed)
-	if err := s.approve(proposed); err != nil {
+	fmt.Println("\nAn e-wallet joins, and a person labels its first notice.")
+	if err := followWallet(); err != nil {
 		log.Fatal(err)
 	}
 }

@@ -94,4 +94,15 @@ func Example() {
 	//   held: no template gets past "never"
 	// > Ang P12,500.50 (Ref PH-1002) ay natanggap na ni Jose Peña noong Enero 9. Bayad: P125. Salamat!
 	//   PH-1002 is paid (amount PHP 12500.50, fee PHP 125.00)
+	//
+	// An e-wallet joins, and a person labels its first notice.
+	//
+	// Proposed for review:
+	// {status=paid} Sent PHP {amount} to {person} Ref. No. {reference:4 3 6}.
+	//
+	// Once it's approved:
+	// > Sent PHP 1,250.50 to JO** P. Ref. No. 7001 002 000345.
+	//   7001002000345 is paid (amount PHP 1250.50, fee not given)
+	// > Sent PHP 900.00 to JO** P. Ref. No. 7001 002 000346.
+	//   held: the recipient is Maria Santos Reyes: no template gets past "JO"
 }
