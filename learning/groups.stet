@@ -12,6 +12,8 @@ pub type Runs = Map<Size, Grouping>
 // chance, as a day and a fee could.
 pub fn find(all: [Token], labels: Notice) -> Runs {
   var runs = Runs()
+  if labels.reference.size < 2 or not labels.reference[0].is_digit() { return runs }
+
   for at in 0..all.size {
     if grouping_at(all, at, labels.reference) is some(sizes) { runs[at] = sizes }
   }

@@ -8,14 +8,27 @@ import ./tokens { Token }
 import ./values
 
 // A message, with the names of people and places that it's allowed to mention.
-pub type Message { pub readonly tokens: List<Token>, names: List<List<Token>> }
+pub type Message { pub readonly tokens: List<Token>, names: List<Name> }
+
+// The first byte lets a search of many names pass over most of them without loading their tokens.
+type Name { tokens: List<Token>, first_byte: u8? }
+  claim @first_byte == first_byte_of(@tokens)
+
+fn Name.new(text: Str) -> Name {
+  claim result.tokens == tokens.split(text)
+
+  split = tokens.split(text)
+  Name { first_byte: first_byte_of(split), tokens: split }
+}
+
+fn first_byte_of(run: [Token]) -> u8? { run.first()?.key.get(0) }
 
 pub fn Message.new(text: Str, names: [Text]) -> Message {
   claim tokens.are_tokens_of(result.tokens, text)
   claim result.names.size == names.size
-  claim every at, name in names { result.names[at] == tokens.split(name) }
+  claim every at, name in names { result.names[at].tokens == tokens.split(name) }
 
-  Message { tokens: tokens.split(text), names: names.map(name => tokens.split(name)) }
+  Message { tokens: tokens.split(text), names: names.map(name => Name.new(name)) }
 }
 
 pub type Detail =
@@ -36,8 +49,13 @@ pub fn Message.ends_of(self, detail: Detail, start: Size) -> List<Size> {
   if start >= @tokens.size { return [] }
   rest = @tokens[start..]
   lengths: List<Size> = match detail {
-    :name => @names.filter(name => starts_with_name(rest, name)).map(name => name.size)
-    :person => return @names.flat_map(name => people.ends_of(@tokens, start, name))
+    :name => {
+      first_byte = first_byte_of(rest)
+      @names
+        .filter(name => name.first_byte == first_byte and starts_with_name(rest, name.tokens))
+        .map(name => name.tokens.size)
+    }
+    :person => return @names.flat_map(name => people.ends_of(@tokens, start, name.tokens))
     :date => lengths_with_shape(rest, date_shapes)
     :time => lengths_with_shape(rest, time_shapes)
     :number => if rest[0].kind == :number { [1] } else { [] }

@@ -8,8 +8,8 @@ pub spec fn Message.fits(self, detail: Detail, start: Size, end: Size) -> Bool {
 
   run = @tokens[start..end]
   match detail {
-    :name => any name in @names { has_keys(run, name) }
-    :person => any name in @names { people.is_person_at(@tokens, start, end, name) }
+    :name => any name in @names { has_keys(run, name.tokens) }
+    :person => any name in @names { people.is_person_at(@tokens, start, end, name.tokens) }
     :date => has_shape(run, date_shapes)
     :time => has_shape(run, time_shapes)
     :number => run.size == 1 and run[0].kind == :number
