@@ -124,7 +124,7 @@ fn Wording.example(self, written: Str) -> Example {
 }
 
 test "three examples are enough to read every later form, and no other word" (wording: Wording) {
-  shown = List.filled_by(3, _ => one_of(forms))
+  shown = List.filled_by(3, _ => one_of(if Sim.below(2) == 0 { recipients } else { forms }))
   source = propose(shown.map(written => wording.example(written)))
   are_as_passed = shown.all(written => recipients.has(written))
   for written in forms {
