@@ -58,3 +58,16 @@ spec fn outline_of_number(number: [u8]) -> [u8]? {
   if count == number.size { return letter }
   letter + [number[count]] + try outline_of_number(number[count + 1..])
 }
+
+pub proof fn person_takes_what_name_takes(message: Message, start: Size, end: Size) {
+  require message.fits(:name, start, end)
+  claim message.fits(:person, start, end)
+
+  prove every name in message.names {
+    if has_keys(message.tokens[start..end], name.tokens) {
+      people.is_person_at(message.tokens, start, end, name.tokens)
+    }
+  } by {
+    people.passed_name_is_person(message.tokens, start, end, name.tokens)
+  }
+}

@@ -33,17 +33,15 @@ spec fn has_last_initial_at(
 spec fn has_comma_at(message: [Token], start: Size, end: Size, name: [Token], cut: Int) -> Bool {
   any comma: Way {
     leads_to(message, Way { end: start }, comma, name, cut, name.size)
-      and comma.end < message.size
-      and message[comma.end].key == ","
-      and leads_to(
-        message,
-        Way { ..comma, end: comma.end + 1 },
-        Way { end, is_spelled: true },
-        name,
-        0,
-        cut,
-      )
+      and follows_comma(message, comma, end, name, cut)
   }
+}
+
+spec fn follows_comma(message: [Token], comma: Way, end: Size, name: [Token], cut: Int) -> Bool {
+  if comma.end >= message.size or message[comma.end].key != "," { return false }
+
+  after = Way { ..comma, end: comma.end + 1 }
+  leads_to(message, after, Way { end, is_spelled: true }, name, 0, cut)
 }
 
 // Whether the message has the name's tokens from `first` up to `last`, and nothing between them.
@@ -90,11 +88,13 @@ spec fn is_mask_at(message: [Token], start: Int, end: Int, name: [Token], at: In
   has_first_letter(message, start, name, at)
     and is_word_by_itself(name, at)
     and start + 1 < end <= message.size
-    and (every inner in start + 1..end {
-      not message[inner].is_spaced and (message[inner].kind == :word or message[inner].key == "*")
-    })
+    and (every inner in start + 1..end { is_inside_mask(message[inner]) })
     and (end == message.size or message[end].is_spaced or message[end].kind != :word)
     and is_mask_of(letters_in(message[start..end]), letters(name[at]))
+}
+
+spec fn is_inside_mask(token: Token) -> Bool {
+  not token.is_spaced and (token.kind == :word or token.key == "*")
 }
 
 spec fn is_mask_of(shown: [Char], word: [Char]) -> Bool {
@@ -121,4 +121,20 @@ spec fn letters(token: Token) -> List<Char> {
 
 spec fn plain_chars(key: Str) -> List<Char> {
   key.chars.remaining().map(char => if char == 'ñ' { 'n' } else { char })
+}
+
+// Whether each token is one of the name's own, a single letter, a comma or a period, or else is an
+// asterisk or touches one. So a word such as "not" can't be among them.
+spec fn has_no_stray_word(message: [Token], start: Int, end: Int, name: [Token]) -> Bool {
+  every at in max(start, 0)..min(end, message.size) {
+    token = message[at]
+    (any own in name {
+      own.key.bytes.replace("ñ", "n") == token.key.bytes.replace("ñ", "n")
+    })
+      or letters(token).size == 1
+      or token.key == ","
+      or token.key == "."
+      or is_inside_mask(token)
+      or (at + 1 < message.size and is_inside_mask(message[at + 1]))
+  }
 }

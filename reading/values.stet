@@ -40,6 +40,11 @@ pub fn grouped_reference_at(message: [Token], start: Size, sizes: Grouping) -> R
     (result == found) == is_grouped_reference_at(message, start, found.end, sizes, found.text)
   }
 
+  // No digit is dropped or added, whatever the groups hold.
+  claim if result is some(found) {
+    found.text.size == sizes.sum() and every byte in found.text.bytes { byte.is_digit() }
+  }
+
   end = start + sizes.size
   if end > message.size or not can_start_reference(message, start) { return none }
 
