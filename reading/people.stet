@@ -50,12 +50,7 @@ fn ends_in_order(message: [Token], start: Size, name: [Token]) -> List<Size> {
       ends.has(end) == any done in 0..at { has_last_initial_at(message, start, end, name, done) }
     }
 
-    last_ends = last_initial_ends(message, ways, name, at)
-    prove every end: Size {
-      last_ends.has(end) == has_last_initial_at(message, start, end, name, at)
-    }
-
-    ends.append(last_ends)
+    ends.append(last_initial_ends(message, ways, name, at))
     ways = follow_token(message, ways, name, at)
   }
 
@@ -72,13 +67,7 @@ fn last_initial_ends(message: [Token], ways: [Way], name: [Token], at: Size) -> 
   }
 
   var ends = List<Size>()
-  for nth, way in ways {
-    invariant every end: Size {
-      ends.has(end) == any done in ways[..nth] {
-        done.is_spelled and is_initial_at(message, done.end, end, name, at)
-      }
-    }
-
+  for way in ways {
     if way.is_spelled { ends.append(initial_ends(message, way.end, name, at)) }
   }
 
@@ -142,13 +131,7 @@ fn follow_token(message: [Token], ways: [Way], name: [Token], at: Size) -> List<
   }
 
   var next = List<Way>()
-  for nth, way in ways {
-    invariant every to: Way {
-      next.has(to) == any from in ways[..nth] { is_step(message, from, to, name, at) }
-    }
-
-    add_new(edit next, steps(message, way, name, at))
-  }
+  for way in ways { add_new(edit next, steps(message, way, name, at)) }
 
   next
 }
@@ -156,13 +139,7 @@ fn follow_token(message: [Token], ways: [Way], name: [Token], at: Size) -> List<
 fn add_new(edit ways: List<Way>, more: [Way]) {
   claim every way: Way { ways.has(way) == ((old ways).has(way) or more.has(way)) }
 
-  for nth, new in more {
-    invariant every way: Way {
-      ways.has(way) == ((old ways).has(way) or more[..nth].has(way))
-    }
-
-    ways.push_unique(new)
-  }
+  for new in more { ways.push_unique(new) }
 }
 
 fn steps(message: [Token], from: Way, name: [Token], at: Size) -> List<Way> {
@@ -214,10 +191,6 @@ fn mask_ends(message: [Token], start: Size, name: [Token], at: Size) -> List<Siz
     next += 1
     runs_on = continues_mask(message, next) and message[next].kind == :word
     if not runs_on and masks(shown, word) { ends.push(next) }
-  }
-
-  prove every end in next..=message.size {
-    letters_in(message[start..next]).is_prefix_of(letters_in(message[start..end]))
   }
 
   ends
