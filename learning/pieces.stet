@@ -275,10 +275,18 @@ fn longest_detail(message: Message, found: Found, is_exposed: [Bool], at: Size) 
   // The first of the longest wins, so a person is only chosen where it takes more than the others.
   candidates.push(:person)
   candidates
-    .flat_map(detail => message.ends_of(detail, at).map(end => Span { detail, end }))
+    .flat_map(detail => distinct_ends(message, detail, at).map(end => Span { detail, end }))
     .filter(span => not hides_label(message.tokens, found, is_exposed, at, span))
     .filter(span => span.detail != :person or not spoils_name(message, at, span.end))
     .max_by(span => span.end)
+}
+
+// A masked name may fit thousands of the names, and each of those gives the same ends.
+fn distinct_ends(message: Message, detail: Detail, start: Size) -> List<Size> {
+  var ends = message.ends_of(detail, start)
+  ends.sort()
+  ends.dedup()
+  ends
 }
 
 // Whether a person would take just part of a name that's written as passed, as "Cruz, Ana" would in

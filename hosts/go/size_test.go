@@ -49,9 +49,14 @@ const wallet = `{status=paid} Ref {reference:4 3 6}: {person} claimed PHP {amoun
 
 func TestManyNamesThatFitAMask(t *testing.T) {
 	reader, names := crowded(t, wallet, 20, 100_000)
-	reading, err := reader.Read("Ref 5012 345 678901: MA*** D. claimed PHP 5.", names...)
+	message := "Ref 5012 345 678901: MA*** D. claimed PHP 5."
+	reading, err := reader.Read(message, names...)
 	expectEqual(t, err, nil)
 	expectEqual(t, reading.Template, 19)
+
+	template, err := Propose(Example{message, names, reading.Notice})
+	expectEqual(t, err, nil)
+	expectEqual(t, template, wallet)
 }
 
 func TestMegabyteMasksAndNames(t *testing.T) {
