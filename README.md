@@ -9,7 +9,7 @@ A library for a Go service that reads payout partners' free-text notices, in Eng
     go run ./demo
     go test ./...
 
-You need Go 1.24 and a C compiler. [The demo](hosts/go/demo/main.go) is a small service that follows a partner through a change of wording. To use the library from your own module:
+You need Go 1.24 and a C compiler. [The demo](hosts/go/demo/main.go) is a small service that follows a partner through a change of wording, and then an e-wallet that masks its names. To use the library from your own module:
 
     go mod edit -require payouttexts@v0.0.0 -replace payouttexts=PATH/hosts/go
 
@@ -61,18 +61,33 @@ Wording is matched without regard to case, or to the spaces around numbers and p
 | `[Salamat po!]` | an optional phrase |
 | `(claimed\|picked up)` | one of several phrases. `[a\|b]` is one or neither, and brackets nest |
 | `{reference}` | ASCII letters, digits and inner hyphens, with at least one digit, such as `PH-10A2` |
+| `{reference:4 3 6}` | a reference in groups of just those numbers of digits, such as `5012 345 678901`, which is returned as `5012345678901` |
 | `{amount}`, `{fee}` | pesos, such as `1500` or `1,500.50` |
 | `{status=paid}` | no text, but sets the status to `paid`, `pending`, `failed`, `cancelled` or `reversed` |
 | `{fee=0}` | no text, but sets the fee, as in `[Walang bayad {fee=0}]` |
 | `{name}` | one of the names that you pass to `Read`, such as recipients and branches |
+| `{person}` | the same, or such a name as partners write it, such as `JU** D.` or `DELA CRUZ, JUAN` |
 | `{date}` | `01/09/2027`, `2027-01-09`, `9-Jan-27`, `Jan. 9, 2027`, `9 Jan. 2027`, `Enero 9` and the like |
 | `{time}` | `15:45`, `3:45:10 PM`, `3PM` or `12:00 NN` |
 | `{number}` | any number, such as a balance or a phone number |
 | `{code:6}` | a word of exactly that many letters and digits, with at least one digit |
 
-The last five aren't returned. To match one of ``{ } [ ] ( ) | \`` itself, put a backslash before it.
+The last six aren't returned. To match one of ``{ } [ ] ( ) | \`` itself, put a backslash before it.
 
-When you review a proposal, look hardest at each `{number}` and `{code:N}`, in case it's really a status code, and at any `{amount}` or `{fee}` that appears twice, in case the examples only happened to agree. Check too that no `{date}` stands where a sum should. Examples whose numbers all differ avoid both.
+A grouped reference has two or more sizes, each at least 1, with single spaces between them. It counts as the template's reference, keeps its leading zeros, and has to agree with any other mention. Label an example with the joined digits. A proposal accepts each grouping that it was shown, as in `({reference:3 3}|{reference})`.
+
+`{person}` takes a passed name with any mix of these changes. A name's words are what its spaces part, and only those made of letters alone are masked or cut.
+- "n" stands for "ñ", or the reverse.
+- Its last words come first, followed by a comma: `DELA CRUZ, JUAN`.
+- A word is masked, with one asterisk for each of any letters but its first: `JU**` or `M***A`.
+- A word is cut to its initial, with or without a period: `JUAN S. REYES`. An initial never touches a digit, so `P500` stays a sum. At least one word has to be whole or masked.
+- If the words are in their passed order, a last initial may stand for all the rest: `JUAN D.` for Juan Dela Cruz.
+
+**A masked name may fit several people.** `JU** D.` fits both Juan Dela Cruz and Jude Diaz. That doesn't make a message ambiguous, and it doesn't prove who was paid. Find the transfer by its reference, and read the message again with just that transfer's recipient, as the demo does.
+
+A proposal has `{person}` only in a place where an example needs one of those changes. It takes the period after a last initial for part of the name, so also give an example whose name ends in a whole word, if the partner writes those.
+
+When you review a proposal, look hardest at each `{number}` and `{code:N}`, in case it's really a status code, and at any `{amount}` or `{fee}` that appears twice, in case the examples only happened to agree. Check too that no `{date}` stands where a sum should. Examples whose numbers all differ avoid both. If a partner writes references in groups, beware of a plain `{reference}` just after a `{date}`, which can take a first group of four digits for its year.
 
 Codes that vary keep their letters if they all have the same ones, on the same side of their digits. So "PAID01" with "PAID02" gives `PAID{number}`, which doesn't take "VOID01". Examples can't show what a code means, though. "PAID01" with "SENT02" gives `{code:6}`, and "Code 00" with "Code 01" gives `Code {number}`, so those still need the reviewer's eye.
 
@@ -84,7 +99,7 @@ Look too at choices in different clauses. A proposal words each clause, apart fr
 
 That also takes "Ref G3: we held PHP 700." as paid. Where one clause depends on another, rewrite them as a single choice before you approve the template.
 
-A clause ends at a period, comma, semicolon, exclamation mark or question mark, but not at one inside a number, or inside what `{date}` or `{name}` takes. An abbreviation's period, as in "Ref.", ends a clause too, so "Chg. PHP 10 only" may be parted from its "Chg."
+A clause ends at a period, comma, semicolon, exclamation mark or question mark, but not at one inside a number, or inside what `{date}`, `{name}` or `{person}` takes. An abbreviation's period, as in "Ref.", ends a clause too, so "Chg. PHP 10 only" may be parted from its "Chg."
 
 ## What's proved, and what isn't
 
@@ -92,6 +107,8 @@ A clause ends at a period, comma, semicolon, exclamation mark or question mark, 
 - Splitting a message drops only whitespace, and never cuts a word or a number in two ([spelling.stet](reading/spelling.stet)).
 - A template that's accepted is parsed as it's written, with no word, blank or choice lost or added ([grammar.stet](reading/grammar.stet)). Every way through it gives a status and a reference.
 - A number is read as a sum just when writing that sum out gives the number, to the centavo, unless it touches a minus sign or a point that follows a space or starts the message. So " -500" and " .50" aren't sums, but "P-500" and "P.50" are read as 500 and 50 pesos if the template has that mark. A reference is the message's own characters, and runs to the end of its last hyphenated part ([notation.stet](reading/notation.stet)).
+- A grouped reference is matched just where the message has groups of those sizes, with nothing running on from the last. It's all of their digits, in order, and no others.
+- `{person}` takes all that `{name}` does, and otherwise just the forms of a passed name that [naming.stet](reading/naming.stet) defines. Any word of two or more letters that it takes is one of that name's own, unless it's part of a masked word.
 - `{name}`, `{date}`, `{time}`, `{number}` and `{code:N}` take just what [fitting.stet](reading/fitting.stet) defines. The only words that a date or a time takes are the listed months and halves of the day.
 - A reading comes from a way through a template that accounts for every word, number and symbol of the message, each by the same wording or by a blank. Values that the message repeats agree ([meaning.stet](reading/meaning.stet)).
 - No such way is missed. A message is matched if all of them give the same values, ambiguous if any two differ, and unmatched only if there's none.
@@ -107,10 +124,13 @@ A clause ends at a period, comma, semicolon, exclamation mark or question mark, 
 - That every valid template is accepted, and which error an invalid one gets.
 - Cutting examples into wording and blanks, and that a proposal's text is just its finished sentences. So the clause rule is tested on the finished template too, with several statuses and with or without spaces.
 - That sound examples get a proposal, and that it reads later messages rightly. That includes telling which number is the amount and which the fee, or which is the day of the month, when an example has equal ones. The check on every call can't see a mistake there, since either choice reads that example rightly.
+- Finding an example's groups and people, which groupings a proposal accepts, and its choice between `{name}` and `{person}`.
 - That a proposal keeps the letters that its examples' codes share. The proof about clauses counts a code that varies as a blank.
 - That calls end. Nothing limits a call's time.
 - The Go package, including that bad input or a lack of memory ends only that call. A call may use 1 GiB, unless you change `MaxCallMemory`.
 
-Reading is also compared with two slow models. One works on characters, and is tried on names, dates, times, codes, punctuation and text without spaces.
+Reading is also compared with two slow models. One works on characters, and is tried on names in all their forms, grouped references, dates, times, codes, punctuation and text without spaces.
 
-With 20 templates, reading a message takes about 10 µs, plus 4 ms for every 10,000 names. Proposing is meant for a few examples: 300 that all differ take 1.5 s, and 1,000 take 45 s. Its time can grow with the square of an example's size, too: one with a 40 KB reference takes 3 s. So limit the examples that you accept.
+With 20 templates, reading a message takes about 10 µs, plus 4 ms for every 10,000 names. With 10,000 names, each template that gets as far as a `{person}` adds about 1 ms, or about 10 ms if nearly all of the names fit the mask. So 20 such templates take about 25 ms, or 200 ms in that case. Templates without it pay nothing for it.
+
+Proposing is meant for a few examples: 300 that all differ take 1.5 s, and 1,000 take 45 s. Its time can grow with the square of an example's size, too: one with a 40 KB reference takes 3 s. So limit the examples that you accept.
