@@ -108,7 +108,7 @@ A clause ends at a period, comma, semicolon, exclamation mark or question mark, 
 - A template that's accepted is parsed as it's written, with no word, blank or choice lost or added ([grammar.stet](reading/grammar.stet)). Every way through it gives a status and a reference.
 - A number is read as a sum just when writing that sum out gives the number, to the centavo, unless it touches a minus sign or a point that follows a space or starts the message. So " -500" and " .50" aren't sums, but "P-500" and "P.50" are read as 500 and 50 pesos if the template has that mark. A reference is the message's own characters, and runs to the end of its last hyphenated part ([notation.stet](reading/notation.stet)).
 - A grouped reference is matched just where the message has groups of those sizes, with nothing running on from the last. It's all of their digits, in order, and no others.
-- `{person}` takes all that `{name}` does, and otherwise just the forms of a passed name that [naming.stet](reading/naming.stet) defines. Any word of two or more letters that it takes is one of that name's own, unless it's part of a masked word.
+- `{person}` takes all that `{name}` does, and otherwise just the forms of a passed name that [naming.stet](reading/naming.stet) defines. Any word of two or more letters that it takes is one of that name's own, unless it touches an asterisk, as a masked word's letters do.
 - `{name}`, `{date}`, `{time}`, `{number}` and `{code:N}` take just what [fitting.stet](reading/fitting.stet) defines. The only words that a date or a time takes are the listed months and halves of the day.
 - A reading comes from a way through a template that accounts for every word, number and symbol of the message, each by the same wording or by a blank. Values that the message repeats agree ([meaning.stet](reading/meaning.stet)).
 - No such way is missed. A message is matched if all of them give the same values, ambiguous if any two differ, and unmatched only if there's none.

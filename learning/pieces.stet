@@ -26,7 +26,7 @@ pub data Piece {
   key: Text?,
   // The blanks that could take the piece, best first. Other examples narrow these down.
   blanks: List<Blank>,
-  // If it could be the reference, each way that examples group that here, where none is ungrouped.
+  // If it could be the reference, each way that examples group it here. `none` means ungrouped.
   groupings: List<Grouping?> = [],
 }
 

@@ -88,13 +88,16 @@ spec fn is_mask_at(message: [Token], start: Int, end: Int, name: [Token], at: In
   has_first_letter(message, start, name, at)
     and is_word_by_itself(name, at)
     and start + 1 < end <= message.size
-    and (every inner in start + 1..end { is_inside_mask(message[inner]) })
-    and (end == message.size or message[end].is_spaced or message[end].kind != :word)
+    and (every inner in start + 1..end { is_inside_mask(message, inner) })
+    and not (is_inside_mask(message, end) and message[end].kind == :word)
     and is_mask_of(letters_in(message[start..end]), letters(name[at]))
 }
 
-spec fn is_inside_mask(token: Token) -> Bool {
-  not token.is_spaced and (token.kind == :word or token.key == "*")
+// Whether a token is an asterisk or the letters after one, with no space before it.
+spec fn is_inside_mask(message: [Token], at: Int) -> Bool {
+  0 < at < message.size
+    and not message[at].is_spaced
+    and (message[at].key == "*" or (message[at].kind == :word and message[at - 1].key == "*"))
 }
 
 spec fn is_mask_of(shown: [Char], word: [Char]) -> Bool {
@@ -134,7 +137,7 @@ spec fn has_no_stray_word(message: [Token], start: Int, end: Int, name: [Token])
       or letters(token).size == 1
       or token.key == ","
       or token.key == "."
-      or is_inside_mask(token)
-      or (at + 1 < message.size and is_inside_mask(message[at + 1]))
+      or is_inside_mask(message, at)
+      or is_inside_mask(message, at + 1)
   }
 }

@@ -182,7 +182,7 @@ fn mask_ends(message: [Token], start: Size, name: [Token], at: Size) -> List<Siz
   var ends = List<Size>(), shown = letters_of(message[start]), next = start + 1
   while shown.size <= word.size and continues_mask(message, next) {
     invariant start < next <= message.size and shown == letters_in(message[start..next])
-    invariant every inner in start + 1..next { is_inside_mask(message[inner]) }
+    invariant every inner in start + 1..next { is_inside_mask(message, inner) }
     invariant every end: Size {
       ends.has(end) == (end <= next and is_mask_at(message, start, end, name, at))
     }
@@ -208,8 +208,8 @@ fn masks(shown: [Char], word: [Char]) -> Bool {
 }
 
 fn continues_mask(message: [Token], at: Size) -> Bool {
-  token = message.get(at) else return false
-  not token.is_spaced and (token.kind == :word or token.key == "*")
+  if at == 0 or at >= message.size or message[at].is_spaced { return false }
+  message[at].key == "*" or (message[at].kind == :word and message[at - 1].key == "*")
 }
 
 fn is_letters_alone(name: [Token], at: Size) -> Bool {
