@@ -1,9 +1,8 @@
 # Notes
 
 ## Open questions about the spec
-- **Is the period in "to JU\*\* D. Ref 12" the initial's, or the end of a clause?** We say the initial's, so the proposal has `{person} Ref`. That doesn't take "to Jose Peña. Ref 12" until an example shows a period after a whole or masked word.
-- **What if an example has its reference both whole and in groups?** The ticket only covers one that has it just in groups. So we still take the groups for ordinary numbers, which a later notice's reference needn't agree with.
-- **May a passed "Maria S. Reyes" be written "MARIA S REYES" or "MARIA S."?** We say no, since "S." isn't made of letters alone. Passing "Maria S Reyes" allows both.
+- **What does a notice give if it may have been cut off inside a sum after `{cut}`?** "Fee: PHP 1" may be left of 15, and "Fee: PHP 15." of 15.50. The ticket asks for the values that it got to, but rule 3 outranks that. So we read the notice with that sum absent. That's so even if the template ends there, since a whole notice looks just the same.
+- **And inside a sum or a reference just before the mark?** With `Ref {reference} {cut} Thanks`, "Ref A1" may be left of "Ref A12", which stops before the mark. So we leave it unmatched. But if it follows the template to its end, as with `{cut} [Thanks]`, we read it as we would without the mark.
 
 ## Rules that must always hold
 1. No word of a message is ignored. If a template doesn't account for all of it, the template doesn't match.
@@ -17,6 +16,8 @@
 9. `{person}` takes only a passed name, in one of the forms that README.md lists. It never takes another word, such as "not".
 10. A grouped reference has every digit of its groups, in order, and no others.
 11. A template that has neither `{person}` nor a grouped reference reads every message as it did before those were added.
+12. A notice that stops before `{cut}`, or goes on in words that the template doesn't have, is unmatched.
+13. A template without `{cut}` reads every message as it did before that was added.
 
 ## Other rules
 - There are five statuses: paid, pending, failed, cancelled and reversed.
@@ -40,9 +41,17 @@
 - The names that the caller passes are trusted. If "Juan Not" is one, `{name}` takes both words.
 - In `{person}`, spaces don't matter around a comma or an initial's period. But a masked word can't touch the name's next word, so "M\*\*\*A" isn't "Mark Abad".
 - An initial can't touch a digit on either side, though its period can. A last initial also stands for later words that aren't letters alone, such as "Jr."
+- A passed "Maria S. Reyes" can't be written "MARIA S REYES" or "MARIA S.", since "S." isn't made of letters alone.
+- A sum may have been cut short if the notice's last characters could go on into a longer sum. So "15", "15.", "15," and "15.5" may, and "15.50" and "1500," may not.
+- A reference may have been cut short if nothing but a hyphen follows it. One of digits alone may also be the first of several groups, so it needs something after it that's neither a space nor more digits.
+- A space at the very end shows that the last word or sum is whole. A line break doesn't, since it may have been added after the cut.
+- After `{cut}`, a notice may stop partway through a `{number}`, or through a value that it has already given, if what's there agrees. It isn't read if it stops partway through a name, a date, a time or a code, unless what's there is a whole one.
+- A notice that's cut off has got to a `{fee=0}` if no text and no choice lies between its end and that blank.
 - One example is enough for a proposal.
 - In a proposal, dates, times and given names become blanks, unless a labeled value is found only inside them. Other numbers and codes do only where examples differ, and only if no example is then misread.
 - A proposal has `{name}` in a place where all the examples of that sentence write the name as passed, and `{person}` if any needs a change there. The longest form is taken, unless it would take just part of a name that's written as passed, or only add a period to one.
+- In an example, the period in "to JU\*\* D. Ref 12" is the initial's, so the proposal has `{person} Ref`. That doesn't take "to Jose Peña. Ref 12" until an example shows a period after a whole or masked word.
+- If an example has its reference both whole and in groups, the groups are ordinary numbers, which a later notice's reference needn't agree with.
 - If an example has its reference only in groups, each run of groups that gives the label becomes a grouped reference, and no group is taken for a sum, a date or a time. It's refused as unclear, whatever the other examples show, if two such runs overlap, as in "500 500 500" for 500500.
 - Each place in a proposal accepts the groupings that its sentence's examples have there, and no others. It accepts an ungrouped reference only if one of them has that.
 - Codes become one blank only if they have the same size. Letters that rule 8 keeps may differ in case, and one is enough. The digits become `{number}`, which takes any number.

@@ -83,6 +83,8 @@ A grouped reference has two or more sizes, each at least 1, with single spaces b
 - A word is cut to its initial, with or without a period: `JUAN S. REYES`. An initial never touches a digit, so `P500` stays a sum. At least one word has to be whole or masked.
 - If the words are in their passed order, a last initial may stand for all the rest: `JUAN D.` for Juan Dela Cruz.
 
+Pass a middle initial without its period, as in "Maria S Reyes". That fits both `MARIA S. REYES` and `MARIA S REYES`.
+
 **A masked name may fit several people.** `JU** D.` fits both Juan Dela Cruz and Jude Diaz. That doesn't make a message ambiguous, and it doesn't prove who was paid. Find the transfer by its reference, and read the message again with just that transfer's recipient, as the demo does.
 
 A proposal has `{person}` only in a place where an example needs one of those changes. It takes the period after a last initial for part of the name, so also give an example whose name ends in a whole word, if the partner writes those.
