@@ -59,6 +59,7 @@ spec fn names_step(name: [u8], step: Step) -> Bool {
   match step {
     :status(status) => name == "status=".bytes + status.name.bytes
     :no_fee => name == "fee=0"
+    :cut => name == "cut"
     :blank(:reference) => name == "reference"
     :blank(:grouped(sizes)) =>
       name.size >= 10 and name[..10] == "reference:" and lists_sizes(name[10..], sizes)
@@ -121,6 +122,12 @@ spec fn is_branch(step: Step, exits: [Int]) -> Bool {
   step is :branch(targets)
     and targets.size == exits.size
     and every at, exit in exits { targets[at] == exit }
+}
+
+// Whether some way comes to a mark or to the end without passing a wanted step.
+spec fn can_end_without(steps: [Step], is_wanted: fn(Step) -> Bool) -> Bool {
+  can_reach_without(steps, steps.size, is_wanted)
+    or any at, step in steps { step is :cut and can_reach_without(steps, at, is_wanted) }
 }
 
 // Whether some way from the first step arrives at step `to` without passing a wanted one.

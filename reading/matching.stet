@@ -113,6 +113,7 @@ fn moves(template: Template, message: Message, cursor: Cursor) -> List<Cursor> {
     }
     :status(status) => record(next, Facts { status }, cursor.token)
     :no_fee => record(next, Facts { fee: 0 }, cursor.token)
+    :cut => [next]
     :blank(blank) => fill(blank, message, next)
   }
 }

@@ -49,6 +49,7 @@ spec fn is_move(template: Template, message: Message, from: Cursor, to: Cursor) 
     }
     :status(status) => to.token == at and learns(from.facts, Facts { status }, to.facts)
     :no_fee => to.token == at and learns(from.facts, Facts { fee: 0 }, to.facts)
+    :cut => to.token == at and to.facts == from.facts
     :blank(:reference) => {
       to.facts.reference is some(reference)
         and values.is_reference_at(message.tokens, at, to.token, reference)

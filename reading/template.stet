@@ -16,6 +16,8 @@ pub type Step =
   // These two take no token. They say what the wording around them means.
   | status(Status)
   | no_fee
+  // The mark, which takes no token either. A message may be cut off from here on.
+  | cut
   // Goes on at any one of these later steps. One past the last step is the template's end.
   | branch(List<Size>)
 
@@ -25,8 +27,8 @@ pub type Template { pub readonly steps: List<Step> }
       every target in targets { target > at }
     }
   }
-  claim not can_reach_without(@steps, @steps.size, is_status)
-  claim not can_reach_without(@steps, @steps.size, is_reference)
+  claim not can_end_without(@steps, is_status)
+  claim not can_end_without(@steps, is_reference)
 
 pub fn is_status(step: Step) -> Bool { step is :status(_) }
 
@@ -177,6 +179,7 @@ fn parse_blank(inside: Str) -> Step? {
 
   match inside {
     "fee=0" => :no_fee
+    "cut" => :cut
     "reference" => :blank(:reference)
     "amount" => :blank(:amount)
     "fee" => :blank(:fee)
@@ -220,10 +223,10 @@ fn close_group(edit steps: List<Step>, group: Group) {
   steps[group.entry] = :branch(if group.is_optional { group.starts + [end] } else { group.starts })
 }
 
-// Whether some way through the steps passes none of the wanted ones.
+// Whether some way comes to a mark, or to the end of the steps, and passes none of the wanted ones.
 fn can_avoid(steps: [Step], is_wanted: fn(Step) -> Bool) -> Bool {
   proved require goes_forward(steps)
-  claim result == can_reach_without(steps, steps.size, is_wanted)
+  claim result == can_end_without(steps, is_wanted)
 
   var is_reached = List.filled(steps.size + 1, false)
   is_reached[0] = true
@@ -232,6 +235,7 @@ fn can_avoid(steps: [Step], is_wanted: fn(Step) -> Bool) -> Bool {
       is_reached[to] == (to == 0 or any from in 0..at { leads_on(steps, from, to, is_wanted) })
     }
 
+    if is_reached[at] and step is :cut { return true }
     if not is_reached[at] or is_wanted(step) { continue }
     if step is :branch(targets) {
       spec before = is_reached

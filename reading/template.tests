@@ -33,6 +33,15 @@ expect Template.parse(each("", `{reference} [{status=paid}]`)) fails :missing_st
 expect Template.parse(`{reference} (ok {status=paid}|sorry)`) fails :missing_status
 expect Template.parse(`{status=paid} [{reference}|ref {reference}]`) fails :missing_reference
 
+test "each way has to give its status and its reference before it comes to a mark" {
+  expect Template.parse(`{status=paid} Paid. {cut} Ref {reference}`) fails :missing_reference
+  expect Template.parse(`Ref {reference} {cut} {status=paid} paid.`) fails :missing_status
+  expect Template.parse(`{status=paid} [{reference}] [{cut}] {reference}`) fails :missing_reference
+
+  source = `{status=paid} [{reference} {cut}] {reference} {cut}`
+  expect Template.parse(source).steps.count(step => step is :cut) == 2
+}
+
 test "escaped text is parsed as wording" (text: Text) {
   wording = `{}[]()|\` + text
   steps = Template.parse(`{status=paid}{reference}` + escape(wording)).steps
@@ -62,6 +71,7 @@ const fragments: List<Text> = [
   " ",
   `{reference}`,
   `{status=paid}`,
+  `{cut}`,
 ]
 
 test "any text is parsed or refused, and branches only go forward" (picks: List<u8>) {
