@@ -8,7 +8,12 @@ import ./tokens { Token }
 import ./values
 
 // A message, with the names of people and places that it's allowed to mention.
-pub type Message { pub readonly tokens: List<Token>, names: List<Name> }
+pub type Message {
+  pub readonly tokens: List<Token>,
+  // A space shows that the last word wasn't cut short. A line break may have been added later.
+  pub readonly ends_with_space: Bool,
+  names: List<Name>,
+}
 
 // The first byte lets a search of many names pass over most of them without loading their tokens.
 type Name { tokens: List<Token>, first_byte: u8? }
@@ -28,7 +33,11 @@ pub fn Message.new(text: Str, names: [Text]) -> Message {
   claim result.names.size == names.size
   claim every at, name in names { result.names[at].tokens == tokens.split(name) }
 
-  Message { tokens: tokens.split(text), names: names.map(name => Name.new(name)) }
+  Message {
+    tokens: tokens.split(text),
+    ends_with_space: text.ends_with(" "),
+    names: names.map(name => Name.new(name)),
+  }
 }
 
 pub type Detail =

@@ -3,8 +3,9 @@
 part meaning
 
 import ./details { Message }
+import ./endings
 import ./notice { Notice, Pesos, Status }
-import ./template { Blank, Template, can_reach_without, is_reference, is_status }
+import ./template { Blank, Step, Template, can_reach_without, is_reference, is_status }
 import ./values
 
 // What one way of matching has read so far.
@@ -16,10 +17,17 @@ data Facts {
 }
 
 // A partial match, which has followed the steps before `step` over the tokens before `token`.
-data Cursor { step: Size = 0, token: Size = 0, facts: Facts = Facts {} }
+data Cursor {
+  step: Size = 0,
+  token: Size = 0,
+  facts: Facts = Facts {},
+  is_past_mark: Bool = false,
+  // Whether its facts are only right if the message wasn't cut off, so that no mark lets it stop.
+  must_be_whole: Bool = false,
+}
 
 pub data Attempt {
-  // What each complete match says.
+  // Each different thing that a complete match says.
   notices: List<Notice>,
   // How many tokens the longest match took, whether or not it was complete.
   progress: Size,
@@ -48,7 +56,7 @@ pub fn attempt(template: Template, message: Message) -> Attempt {
   }
 
   Attempt {
-    notices: cursors.filter_map(cursor => finish(template, message, cursor)),
+    notices: Set.of(cursors.filter_map(cursor => finish(template, message, cursor))).keys(),
     progress: cursors.map(cursor => cursor.token).max() else panic("the first cursor is there"),
   }
 }
@@ -87,9 +95,15 @@ fn explore(template: Template, message: Message) -> List<Cursor> {
   cursors
 }
 
-// A match is complete only when both the template and the message are used up.
+// A match is complete when both the template and the message are used up, or the message is cut
+// off.
 fn finish(template: Template, message: Message, cursor: Cursor) -> Notice? {
-  if cursor.step != template.steps.size or cursor.token != message.tokens.size { return none }
+  is_complete = match template.steps.get(cursor.step) {
+    some(step) => is_cut_off(step, message, cursor)
+    none => cursor.step == template.steps.size and cursor.token == message.tokens.size
+  }
+
+  if not is_complete { return none }
   facts = cursor.facts
   Notice {
     status: facts.status else panic("every way through a template has a status"),
@@ -99,22 +113,61 @@ fn finish(template: Template, message: Message, cursor: Cursor) -> Notice? {
   }
 }
 
+// Whether the message may stop at this step, or partway through it.
+fn is_cut_off(step: Step, message: Message, cursor: Cursor) -> Bool {
+  if not cursor.is_past_mark or cursor.must_be_whole { return false }
+
+  at = cursor.token
+  if at == message.tokens.size { return step is :wording(_) | :blank(_) or is_choice(step) }
+  match step {
+    :wording(key) => endings.may_be_in_wording(message, at, key)
+    :blank(blank) => may_be_cut_short(blank, message, cursor)
+    else => false
+  }
+}
+
+fn is_choice(step: Step) -> Bool { step is :branch(targets) and targets.size > 1 }
+
+// Whether the blank would give a new value, of which the message may have only the start.
+fn may_be_cut_short(blank: Blank, message: Message, cursor: Cursor) -> Bool {
+  (known, at) = (cursor.facts, cursor.token)
+  match blank {
+    :reference | :grouped(_) => known.reference is none and endings.may_be_in_reference(message, at)
+    :amount => known.amount is none and endings.may_be_in_sum(message, at)
+    :fee => known.fee is none and endings.may_be_in_sum(message, at)
+    :detail(_) => false
+  }
+}
+
 // Returns the cursors that are one step on from this one.
 fn moves(template: Template, message: Message, cursor: Cursor) -> List<Cursor> {
   claim every to: Cursor { result.has(to) == is_move(template, message, cursor, to) }
 
   step = template.steps.get(cursor.step) else return []
-  next = Cursor { ..cursor, step: cursor.step + 1 }
+  var next = Cursor { ..cursor, step: cursor.step + 1 }
   match step {
-    :branch(targets) => targets.map(target => Cursor { ..cursor, step: target })
+    :branch(targets) => {
+      // A message that's cut off before a choice doesn't get the `{fee=0}` of any of its phrases.
+      is_guess = cursor.is_past_mark and cursor.token == message.tokens.size and is_choice(step)
+      if is_guess { next.must_be_whole = true }
+      targets.map(target => Cursor { ..next, step: target })
+    }
     :wording(key) => {
       is_next = cursor.token < message.tokens.size and message.tokens[cursor.token].key == key
       if is_next { [Cursor { ..next, token: cursor.token + 1 }] } else { [] }
     }
     :status(status) => record(next, Facts { status }, cursor.token)
     :no_fee => record(next, Facts { fee: 0 }, cursor.token)
-    :cut => [next]
-    :blank(blank) => fill(blank, message, next)
+    :cut => [Cursor { ..next, is_past_mark: true }]
+    :blank(blank) => {
+      // "PHP 1" may be what's left of "PHP 15", so after a mark it's never taken for the sum.
+      if may_be_cut_short(blank, message, cursor) {
+        if cursor.is_past_mark { return [] }
+        next.must_be_whole = true
+      }
+
+      fill(blank, message, next)
+    }
   }
 }
 
@@ -162,7 +215,7 @@ fn record(cursor: Cursor, found: Facts, end: Size) -> List<Cursor> {
     fee: known.fee else found.fee,
   }
 
-  [Cursor { step: cursor.step, token: end, facts }]
+  [Cursor { ..cursor, token: end, facts }]
 }
 
 fn can_agree<T: Equal>(a: T?, b: T?) -> Bool { a is none or b is none or a == b }

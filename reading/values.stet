@@ -61,7 +61,7 @@ pub fn grouped_reference_at(message: [Token], start: Size, sizes: Grouping) -> R
 }
 
 // A number with a point or a comma in it isn't a group.
-fn is_group(token: Token) -> Bool {
+pub fn is_group(token: Token) -> Bool {
   token.kind == :number and token.text.bytes.all(byte => byte.is_digit())
 }
 
@@ -94,10 +94,15 @@ pub fn pesos_at(message: [Token], at: Size) -> Pesos? {
 }
 
 // Neither "Sent -500" nor "Sent .50" gives whole pesos, even if a template has that symbol there.
-fn is_signed_or_fraction(message: [Token], at: Size) -> Bool {
+pub fn is_signed_or_fraction(message: [Token], at: Size) -> Bool {
   if at == 0 or message[at].is_spaced { return false }
   before = message[at - 1]
   (before.text == "-" or before.text == ".") and (before.is_spaced or at == 1)
+}
+
+// Whether more characters could make this a sum. If any could, then zeros could.
+pub fn starts_longer_sum(number: Str) -> Bool {
+  ["0", "00", "000", ".0"].any(zeros => parse_pesos(number + zeros) is not none)
 }
 
 // Anything but the Philippine way of writing money is refused. "1.500" and "1,50" mean different

@@ -1,0 +1,139 @@
+// Reads notices whose ending was cut off.
+
+import ../learning/proposal { Example, propose }
+import ../reading/notice { Notice, Pesos }
+import ../reading/reader { Outcome, Reader }
+
+fn outcome(template: Text, message: Str) -> Outcome {
+  Reader.new([template]).read(message, ["Ana Cruz"])
+}
+
+fn notices(template: Text, message: Str) -> List<Notice> {
+  match outcome(template, message) {
+    :matched(reading) => [reading.notice]
+    :ambiguous(readings) => readings.map(reading => reading.notice)
+    :unmatched(_) => []
+  }
+}
+
+fn paid(reference: Str, amount: Pesos? = none, fee: Pesos? = none) -> List<Notice> {
+  [Notice { status: :paid, reference, amount, fee }]
+}
+
+const pickup = `{status=paid} Ref {reference}: PHP {amount} claimed by {name}. {cut}`
+  + ` Fee: PHP {fee}. Thank you for choosing PeraPadala!`
+
+const claimed = "Ref A1: PHP 500 claimed by Ana Cruz."
+
+test "a notice may stop after the mark, even in the middle of a word" {
+  thanks = each("Thank you for choosing PeraPadala!", "Thank you for", "THANK YOU FOR CHOO")
+  expect notices(pickup, "{claimed} Fee: PHP 15. {thanks}") == paid("A1", 500, 15)
+}
+
+test "a sum that a notice didn't get to is absent" {
+  expect notices(pickup, claimed + each("", " Fee: PH", " Fee: PHP")) == paid("A1", 500)
+}
+
+test "a notice that stops before the mark, or goes on in other words, is unmatched" {
+  thanks = "{claimed} Fee: PHP 15. Thank you for"
+  expect outcome(pickup, "Ref A1: PHP 500 clai") == :unmatched("clai")
+  expect outcome(pickup, "Ref A1: PHP 500 claimed by Ana Cruz") == :unmatched("")
+  expect outcome(pickup, "{thanks} not") == :unmatched("not")
+  expect outcome(pickup, "{thanks} choo" + each(" PeraPadala!", " ", ".")) == :unmatched("choo")
+  expect outcome(pickup, "{thanks} choosing PeraPadala! not") == :unmatched("not")
+}
+
+test "without the mark, only a whole notice is read" {
+  unmarked = pickup.replace(`{cut}`, "")
+  whole = "{claimed} Fee: PHP 15. Thank you for choosing PeraPadala!"
+  expect notices(unmarked, whole) == paid("A1", 500, 15)
+
+  ending = each("", " Fee: PH", " Fee: PHP 15. Thank you for", " Fee: PHP 15. THANK YOU FOR CHOO")
+  expect notices(unmarked, claimed + ending) == []
+}
+
+test "a notice may stop inside a choice, or on either side of a date" {
+  template = `{status=paid} Ref {reference} paid. {cut} (Salamat po|Thank you)!`
+    + ` Claimed on {date}. Ingat!`
+  ending = each("Sala", "Thank you! Claimed on", "Salamat po! Claimed on Jan 9, 2027. Ing")
+  expect notices(template, "Ref B2 paid. {ending}") == paid("B2")
+  expect notices(template, "Ref B2 paid. Sorry") == []
+}
+
+test "a mark counts only for the ways that pass it" {
+  template = `Ref {reference} ({status=paid} was paid. {cut}|{status=failed} has failed.)`
+    + ` Please keep this text.`
+  expect notices(template, "Ref C3 was paid. Please ke") == paid("C3")
+  expect notices(template, "Ref C3 has failed. Please keep this text.")
+    == [Notice { status: :failed, reference: "C3" }]
+  expect notices(template, "Ref C3 has failed. Please ke") == []
+}
+
+test "a notice that's cut off before its status shows is ambiguous" {
+  template = `Ref {reference} {status=paid} {cut} was paid`
+  other = `Ref {reference} {status=pending} {cut} was parked`
+  expect Reader.new([template, other]).read("Ref A1 was pa", []) is :ambiguous([_, _])
+}
+
+test "wording may be cut inside a number, or after an accent" {
+  template = `{status=paid} {reference} paid {cut} in Parañaque. Win 1,000.50`
+  ending = each("PARAÑ", "Paran\u{303}", "Parañaque. Win 1,", "Parañaque. Win 1,000.\n")
+  expect notices(template, "A1 paid in {ending}") == paid("A1")
+  expect notices(template, "A1 paid in " + each("Paran", "Parañaque. Win 1 ,")) == []
+}
+
+// ---- No value is cut short ----
+
+test "a sum that may have been cut short is absent" {
+  start = each("1", "15", "15.", "15,", "15.5", "1,5", "1,50", "1,500", "1,500.", "0", "0.", "1\n")
+  expect notices(pickup, "{claimed} Fee: PHP {start}") == paid("A1", 500)
+}
+
+test "a sum that can't go on is read" {
+  whole = each("15.50", "15.50.", "15.5.", "15.5 ", "15.5 .")
+  expect notices(pickup, "{claimed} Fee: PHP {whole}") == paid("A1", 500, 15.50)
+  expect notices(pickup, "{claimed} Fee: PHP 15" + each(". ", ". T")) == paid("A1", 500, 15)
+}
+
+test "what couldn't start a sum is unmatched" {
+  start = each("05", "1.500", "1,5000", "1500,", "0,", "1,50.", "1,50 ", "15!", "x", "-1")
+  expect notices(pickup, "{claimed} Fee: PHP {start}") == []
+}
+
+test "a sum after the mark may have been cut short even if the template ends there" {
+  template = `{status=paid} {reference} paid. {cut} Fee {fee} [.]`
+  expect notices(template, "A1 paid. Fee " + each("15", "15.")) == paid("A1")
+  expect notices(template, "A1 paid. Fee 15.00") == paid("A1", fee: 15)
+}
+
+test "a notice that may stop inside a sum before the mark is unmatched" {
+  template = `{status=paid} {reference} paid {amount} [.|,] {cut} Thanks`
+  expect outcome(template, "A1 paid " + each("50", "50.", "50,", "50.5")) == :unmatched("")
+  expect notices(template, "A1 paid " + each("5000.00", "5000,", "5000. T")) == paid("A1", 5000)
+}
+
+test "a notice that may stop inside its reference is unmatched" {
+  template = `{status=paid} Paid ({reference}|{reference:3 3}) [.|-] {cut} [{fee}] Thanks`
+  start = each("A1", "A1-", "A1-B", "A1\n", "500", "500 ", "500 5", "500 500")
+  expect notices(template, "Paid {start}") == []
+  expect notices(template, "Paid " + each("A1 ", "A1.", "A1 -", "A1 T")) == paid("A1")
+}
+
+test "a notice that follows the template to its end keeps the values before the mark" {
+  template = `{status=paid} Paid {reference} [PHP {amount}.] {cut} [Thanks]`
+  expect notices(template, "Paid A1") == paid("A1")
+  expect notices(template, "Paid A1 PHP 50.") == paid("A1", 50)
+}
+
+test "a fee of zero is read once a notice has got to it" {
+  template = `{status=paid} {reference} paid. {cut} [No fee {fee=0}.|{fee=0} Libre.] Thanks`
+  expect notices(template, "A1 paid." + each("", " No", " No fe", " T")) == paid("A1")
+  expect notices(template, "A1 paid." + each(" No fee", " No fee.", " Li")) == paid("A1", fee: 0)
+}
+
+test "a proposal never has the mark, even if its example spells one" {
+  labels = Notice { status: :paid, reference: "A1" }
+  template = propose([Example { message: `Ref A1 paid. {cut} Thanks`, labels }])
+  expect template == `{status=paid} Ref {reference} paid. \{cut\} Thanks`
+  expect notices(template, "Ref A1 paid.") == []
+}
