@@ -117,11 +117,17 @@ fn finish(template: Template, message: Message, cursor: Cursor) -> Notice? {
 fn is_cut_off(step: Step, message: Message, cursor: Cursor) -> Bool {
   if not cursor.is_past_mark or cursor.must_be_whole { return false }
 
-  at = cursor.token
+  (known, at) = (cursor.facts, cursor.token)
   if at == message.tokens.size { return step is :wording(_) | :blank(_) or is_choice(step) }
   match step {
     :wording(key) => endings.may_be_in_wording(message, at, key)
-    :blank(blank) => may_be_cut_short(blank, message, cursor)
+    :blank(:reference) =>
+      known.reference is some(same) and endings.may_be_in_same_reference(message, at, same)
+    :blank(:grouped(sizes)) =>
+      known.reference is some(same) and endings.may_be_in_same_groups(message, at, sizes, same)
+    :blank(:amount) => endings.may_be_in_sum(message, at, known.amount)
+    :blank(:fee) => endings.may_be_in_sum(message, at, known.fee)
+    :blank(:detail(:number)) => endings.may_be_in_number(message, at)
     else => false
   }
 }

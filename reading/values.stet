@@ -71,7 +71,7 @@ fn continues_reference(message: [Token], at: Size) -> Bool {
 }
 
 // A reference starts a word, or follows the letters that do, as in "Ref12345".
-fn can_start_reference(message: [Token], at: Size) -> Bool {
+pub fn can_start_reference(message: [Token], at: Size) -> Bool {
   if not is_inside_word(message, at) { return true }
   message[at - 1].kind == :word and not is_inside_word(message, at - 1)
 }

@@ -82,6 +82,36 @@ test "wording may be cut inside a number, or after an accent" {
   expect notices(template, "A1 paid in " + each("Paran", "Parañaque. Win 1 ,")) == []
 }
 
+test "a notice may stop partway through a number" {
+  template = `{status=paid} {reference} paid. {cut} Balance {number} pesos`
+  expect notices(template, "A1 paid. Balance " + each("1", "1,", "1,5", "1,500.")) == paid("A1")
+  expect notices(template, "A1 paid. Balance " + each("1, ", "1!", "x.")) == []
+}
+
+test "a notice may stop partway through a sum that it repeats, if that much agrees" {
+  template = `{status=paid} {reference} paid {amount} now. {cut} Total {amount} pesos`
+  opening = "A1 paid 1500.50 now. Total "
+  right = each("1", "1,", "15", "1,50", "1500", "1,500.", "1500.5", "1,500.50")
+  expect notices(template, opening + right) == paid("A1", 1500.50)
+  expect notices(template, opening + each("2", "1.", "15 ", "15,", "1500.6", "1500.51")) == []
+}
+
+test "a notice may stop partway through a reference that it repeats, if that much agrees" {
+  template = `{status=paid} {reference} paid. {cut} Quote {reference} today`
+  right = each("P", "PH", "PH-", "PH-1", "PH-12")
+  expect notices(template, "PH-12 paid. Quote {right}") == paid("PH-12")
+  expect notices(template, "PH-12 paid. Quote " + each("p", "PH ", "PH -", "PH-2", "PH-123")) == []
+}
+
+test "a notice may stop partway through groups that it repeats, if that much agrees" {
+  template = `{status=paid} {reference} paid. {cut} Quote {reference:4 3} today`
+  right = each("5", "5012", "5012 ", "5012 3", "5012 345")
+  expect notices(template, "5012345 paid. Quote {right}") == paid("5012345")
+
+  wrong = each("6", "501 ", "501 2", "50123", "5012 3 ", "5012 4", "5012 3 4")
+  expect notices(template, "5012345 paid. Quote {wrong}") == []
+}
+
 // ---- No value is cut short ----
 
 test "a sum that may have been cut short is absent" {
