@@ -75,15 +75,27 @@ fn draw_phrase(depth: Int) -> Drawn {
 fn draw_group(depth: Int) -> Drawn {
   phrases = List.filled_by(1 + Sim.below(3), _ => draw_phrase(depth))
   inside = phrases.map(phrase => phrase.source).join("|")
-  sentences = phrases.flat_map(phrase => phrase.sentences)
+  sentences = phrases.flat_map(phrase => phrase.sentences).map(rest => [Atom.choice] + rest)
   if phrases.size > 1 and Sim.below(2) == 0 { return Drawn { source: "({inside})", sentences } }
-  Drawn { source: "[{inside}]", sentences: sentences + [[]] }
+  Drawn { source: "[{inside}]", sentences: sentences + [[:choice]] }
 }
 
 // A status and a reference make the template valid.
-fn draw_template() -> Drawn {
+fn draw_template(depth: Int = 2) -> Drawn {
   reference = drawn_of(one_of<Atom>([:reference, :reference, draw_grouped()]))
-  drawn_of(:status(:paid)).then(draw_phrase(1)).then(reference).then(draw_phrase(2))
+  drawn_of(:status(:paid)).then(draw_phrase(min(depth, 1))).then(reference).then(draw_phrase(depth))
+}
+
+// The mark may be one of a choice's phrases, so that only some ways pass it.
+fn draw_marked_template() -> Drawn {
+  other = drawn_of(draw_atom())
+  choice = Drawn {
+    source: "(\{cut}|{other.source})",
+    sentences: [[:choice, :cut], [Atom.choice] + other.sentences[0]],
+  }
+
+  mark = if Sim.below(4) == 0 { choice } else { drawn_of(:cut) }
+  draw_template(0).then(mark).then(drawn_of(draw_atom())).then(draw_phrase(1))
 }
 
 // ---- Drawing a message ----
@@ -92,11 +104,15 @@ const names: List<Text> = [
   "Ana", "Ana Cruz", "Ma. Peña", "O'Neil", "May", "Till 5", "", "Ñino A Po",
 ]
 
+fn draw_parts(template: Drawn) -> List<Text> {
+  one_of(template.sentences).filter(atom => atom is not :choice).map(draw_text)
+}
+
 // Each blank is filled with something that it takes, or nearly does. An underscore is a space.
 fn draw_text(atom: Atom) -> Text {
   list = match atom {
     :wording(word) => "{word} {word} {word.upper_ascii()}"
-    :status(_) | :no_fee => return ""
+    :status(_) | :no_fee | :cut | :choice => return ""
     :reference => `A1 A1 5 007 PH-10a2 12-34 A1-VOID A1- 9-Jan-27 Ñ1 VOID 0555`
     :grouped(sizes) => {
       groups = sizes.map(size => "5".repeat(size)).join("_")
@@ -169,7 +185,7 @@ fn expect_agreement(templates: [Drawn], message: Str) {
 
 test "the reader agrees with the model on realistic text" (_seed: u8) {
   (first, second) = (draw_template(), draw_template())
-  parts = one_of(first.sentences).map(draw_text)
+  parts = draw_parts(first)
   expect_agreement([first], parts.join(" "))
   expect_agreement([first], parts.join(""))
   expect_agreement([second, first, first], join_loosely(parts))
@@ -192,5 +208,14 @@ test "the reader agrees with the model on names, and on what touches them" (_see
     parts = [draw_person()] + atoms.map(draw_text)
     expect_agreement([template], "A1 " + parts.join(" "))
     expect_agreement([template], "A1" + join_loosely(parts))
+  }
+}
+
+test "the reader agrees with the model wherever a notice is cut off" (_seed: u8) {
+  template = draw_marked_template()
+  parts = draw_parts(template)
+  chars = one_of([parts.join(" "), join_loosely(parts)]).char_list()
+  for end in 0..=chars.size {
+    expect_agreement([template], chars[..end].map(char => "{char}").join(""))
   }
 }

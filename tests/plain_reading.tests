@@ -10,6 +10,9 @@ pub type Atom =
   | wording(Text)
   | status(Status)
   | no_fee
+  | cut
+  // Where the template had an opening bracket.
+  | choice
   | reference
   | grouped(List<Size>)
   | amount
@@ -211,7 +214,7 @@ fn Run.is_person(self, name: Str) -> Bool {
 fn takes(atom: Atom, run: Run, names: [Text]) -> Bool {
   match atom {
     :wording(word) => plain_words(run.chars) == plain_words(word.char_list())
-    :status(_) | :no_fee => false
+    :status(_) | :no_fee | :cut | :choice => false
     :reference => run.is_reference()
     :grouped(sizes) => run.is_grouped_reference(sizes)
     :amount | :fee => run.sum() is not none
@@ -236,11 +239,18 @@ data Way {
   references: List<Text> = [],
   amounts: List<Pesos> = [],
   fees: List<Pesos> = [],
+  is_past_mark: Bool = false,
+  may_stop: Bool = true,
 }
 
 fn Way.follow(self, atom: Atom, message: [Char], names: [Text]) -> List<Way> {
   if atom is :status(status) { return [Way { ..self, statuses: @statuses + [status] }] }
   if atom is :no_fee { return [Way { ..self, fees: @fees + [0] }] }
+
+  if atom is :cut { return [Way { ..self, is_past_mark: true }] }
+  if atom is :choice {
+    return [Way { ..self, may_stop: @may_stop and not (@is_past_mark and @is_at_end(message)) }]
+  }
 
   masked = mask(message)
   start = masked.skip(@end, " ")
@@ -275,6 +285,80 @@ fn Way.agrees_with_itself(self) -> Bool {
     and @fees.all(fee => fee == @fees[0])
 }
 
+fn Way.is_at_end(self, message: [Char]) -> Bool { words(message[@end..]).is_empty() }
+
+fn Way.notice(self) -> Notice {
+  Notice {
+    status: @statuses[0],
+    reference: @references[0],
+    amount: @amounts.first(),
+    fee: @fees.first(),
+  }
+}
+
+// ---- Messages that may have been cut off ----
+
+fn endings_of(text: Str) -> List<Text> {
+  chars = text.char_list()
+  List.filled_by(chars.size, at => chars[at..].map(char => "{char}").join(""))
+}
+
+// Whether the atom would take all the rest of the message, if that had one of these endings.
+fn Way.could_finish(self, atom: Atom, message: [Char], endings: [Text]) -> Bool {
+  masked = mask(message)
+  kept = if message.last() == ' ' { message.size } else { masked.trim_end().size }
+  endings.any(ending => {
+    longer = message[..kept] + ending.char_list()
+    @follow(atom, longer, []).any(way => way.end == longer.size and way.agrees_with_itself())
+  })
+}
+
+fn Way.could_finish_sum(self, atom: Atom, message: [Char]) -> Bool {
+  known = if atom is :amount { @amounts.first() } else { @fees.first() }
+  sum = known else return @could_finish(atom, message, endings_of(".5") + endings_of("555"))
+  @could_finish(atom, message, endings_of(sum.text()) + endings_of(sum.text().with_commas()))
+}
+
+// Whether the atom would give a new value, and the partner may have written more of it.
+fn Way.is_in_doubt(self, atom: Atom, message: [Char]) -> Bool {
+  match atom {
+    :amount => @amounts.is_empty() and @could_finish_sum(atom, message)
+    :fee => @fees.is_empty() and @could_finish_sum(atom, message)
+    :reference | :grouped(_) if @references.is_empty() => {
+      is_digits = mask(message[@end..]).bytes.all(byte => byte is '9' | ' ')
+      is_digits or @could_finish(:reference, message, ["5"])
+    }
+    else => false
+  }
+}
+
+// After a mark, a value that's in doubt isn't read. Before one, it needs a whole message.
+fn Way.follow_with_care(self, atom: Atom, message: [Char], names: [Text]) -> List<Way> {
+  if not @is_in_doubt(atom, message) { return @follow(atom, message, names) }
+  if @is_past_mark { return [] }
+  Way { ..self, may_stop: false }.follow(atom, message, names)
+}
+
+fn Way.stops_in(self, atom: Atom, message: [Char]) -> Bool {
+  if not @is_past_mark or not @may_stop or atom is :status(_) | :no_fee | :cut { return false }
+  @is_at_end(message) or match atom {
+    :wording(word) => @could_finish(atom, message, endings_of(word))
+    :amount | :fee => @could_finish_sum(atom, message)
+    :reference => @could_finish(atom, message, endings_of(@references[0]))
+    :grouped(sizes) => {
+      so_far = words(message[@end..]).join("")
+      groups = sizes.map(size => "5".repeat(size)).join(" ")
+      @references[0].starts_with(so_far)
+        and @references[0] != so_far
+        and Way { end: @end }.could_finish(atom, message, endings_of(groups))
+    }
+    :number => words(message[@end..]).size > 1 and @could_finish(atom, message, ["5"])
+    else => false
+  }
+}
+
+// ---- The verdict ----
+
 pub data Verdict {
   // Each different reading, with the position of the first template that gives it.
   readings: Map<Notice, Size>,
@@ -288,22 +372,21 @@ pub fn read(templates: [List<List<Atom>>], text: Str, names: [Text]) -> Verdict 
   var readings = Map<Notice, Size>(), furthest: Size = 0
   for index, sentences in templates {
     for sentence in sentences {
-      var ways: List<Way> = [Way {}]
+      var ways: List<Way> = [Way {}], cut_off = List<Way>()
       for atom in sentence {
-        ways = ways.flat_map(way => way.follow(atom, message, names))
+        cut_off.append(ways.filter(way => way.stops_in(atom, message)))
+        ways = ways.flat_map(way => if sentence.has(:cut) {
+          way.follow_with_care(atom, message, names)
+        } else {
+          way.follow(atom, message, names)
+        })
+
         ways.retain(way => way.agrees_with_itself())
         for way in ways { furthest = max(furthest, way.end) }
       }
 
-      for way in ways.filter(each => words(message[each.end..]).is_empty()) {
-        notice = Notice {
-          status: way.statuses[0],
-          reference: way.references[0],
-          amount: way.amounts.first(),
-          fee: way.fees.first(),
-        }
-
-        if not readings.has(notice) { readings[notice] = index }
+      for way in cut_off + ways.filter(each => each.is_at_end(message)) {
+        if not readings.has(way.notice()) { readings[way.notice()] = index }
       }
     }
   }
