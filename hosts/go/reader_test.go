@@ -35,6 +35,18 @@ func TestRead(t *testing.T) {
 	}
 }
 
+func TestCutOff(t *testing.T) {
+	reader := mustReader(t, `{status=paid} Ref {reference} paid. {cut} Fee: PHP {fee}. Thank you!`)
+	for ending, want := range map[string]Money{"": {}, " Fee: PHP 1": {}, " Fee: PHP 15. Tha": Centavos(1500)} {
+		reading, err := reader.Read("Ref A1 paid." + ending)
+		expectEqual(t, err, nil)
+		expectEqual(t, reading.Notice, Notice{Paid, "A1", Money{}, want})
+	}
+
+	_, err := NewReader(`{status=paid} Paid. {cut} Ref {reference}`)
+	expectEqual(t, err, &TemplateError{0, "a message could match without giving a reference"})
+}
+
 func TestEachStatus(t *testing.T) {
 	for _, status := range []Status{Paid, Pending, Failed, Cancelled, Reversed} {
 		reading, _ := mustReader(t, fmt.Sprintf("{status=%s}{reference}", status)).Read("7")

@@ -26,6 +26,23 @@ func TestMegabyteMessages(t *testing.T) {
 	}
 }
 
+func TestMegabyteEndings(t *testing.T) {
+	blanks := strings.Repeat(` [po|{fee}|{number}|{reference}|{reference:1 1}]`, 10)
+	reader := mustReader(t, `{status=paid} {reference} paid {cut}`+blanks+` thanks`)
+	for _, unit := range []string{"1-", "1 ", "1,", "a1", "po", "ñ", "❌"} {
+		for _, opening := range []string{"", "11 paid "} {
+			_, err := reader.Read(opening + strings.Repeat(unit, 1<<20/len(unit)) + "!")
+			if unmatched := new(UnmatchedError); !errors.As(err, &unmatched) {
+				t.Errorf("%q and then %q: got %v", opening, unit, err)
+			}
+		}
+	}
+
+	footer := strings.Repeat(" Terms apply.", 1<<20/13)
+	_, err := mustReader(t, `{status=paid} {reference} {cut}`+footer).Read("A1" + footer[:len(footer)-3])
+	expectEqual(t, err, nil)
+}
+
 // crowded returns a reader whose last template is the given one, and names whose last is Ana.
 func crowded(t testing.TB, template string, templateCount, nameCount int) (*Reader, []string) {
 	var templates, names []string
