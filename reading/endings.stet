@@ -1,30 +1,41 @@
 // Recognizes a message that may have been cut off partway through a word or a value. Each function
 // takes the position of the token that would start it.
 
+part stopping
+
 import ./details { Message }
 import ./notice { Pesos }
 import ./tokens { Token }
-import ./values
+import ./values { Reference, is_start_of }
 
 pub fn may_be_in_wording(message: Message, at: Size, key: Str) -> Bool {
+  claim result == is_part_of_wording(message, at, key)
+
   last_word(message, at) is some(word) and is_start_of(word, key)
 }
 
 // Any shorter start of a number is itself a whole one.
 pub fn may_be_in_number(message: Message, at: Size) -> Bool {
+  claim result == is_part_of_number(message, at)
+
   at + 2 == message.tokens.size and last_word(message, at) is not none
 }
 
 // If the message has already given the sum, this has to be the start of that one.
 pub fn may_be_in_sum(message: Message, at: Size, known: Pesos? = none) -> Bool {
+  claim result == is_part_of_any_sum(message, at, known)
+
   number = last_word(message, at) else return false
   if values.is_signed_or_fraction(message.tokens, at) { return false }
 
-  sum = known else return values.starts_longer_sum(number)
-  is_start_of(number, sum.text()) or is_start_of(number, sum.text().with_commas())
+  if known is some(sum) { values.starts_sum(number, sum) } else { values.starts_longer_sum(number) }
 }
 
 pub fn may_be_in_reference(message: Message, at: Size) -> Bool {
+  claim result == is_part_of_any_reference(message, at)
+
+  if at >= message.tokens.size { return false }
+
   // Even after a space, more groups could have followed.
   if message.tokens[at..].all(values.is_group) { return true }
   if not is_in_last_run(message, at) { return false }
@@ -36,12 +47,17 @@ pub fn may_be_in_reference(message: Message, at: Size) -> Bool {
 
 // These two are for a reference that the message has already given.
 pub fn may_be_in_same_reference(message: Message, at: Size, known: Str) -> Bool {
+  claim result == is_part_of_reference(message, at, known)
+
   is_in_last_run(message, at) and starts_reference(message.tokens, at, known)
 }
 
 pub fn may_be_in_same_groups(message: Message, at: Size, sizes: [Size], known: Str) -> Bool {
+  claim result == is_part_of_groups(message, at, sizes, known)
+
+  if at >= message.tokens.size or message.tokens.size - at > sizes.size { return false }
+
   rest = message.tokens[at..]
-  if rest.size > sizes.size { return false }
   for nth, group in rest {
     may_be_short = nth + 1 == rest.size and not message.ends_with_space
     fits = group.text.size == sizes[nth] or (may_be_short and group.text.size < sizes[nth])
@@ -52,14 +68,17 @@ pub fn may_be_in_same_groups(message: Message, at: Size, sizes: [Size], known: S
 }
 
 fn starts_reference(message: [Token], at: Size, known: Str) -> Bool {
+  proved require at < message.size
+  claim result == spells_start(message, at, known)
+
   var text = ""
-  for token in message[at..] { text.add(token.text) }
+  for nth, token in message[at..] {
+    invariant text == values.written(message[at..at + nth])
+
+    text.add(token.text)
+  }
 
   values.can_start_reference(message, at) and is_start_of(text, known)
-}
-
-fn is_start_of(start: Str, whole: Str) -> Bool {
-  start.size < whole.size and whole.starts_with(start)
 }
 
 // Whether no space comes anywhere after the token.
@@ -72,7 +91,10 @@ fn is_in_last_run(message: Message, at: Size) -> Bool {
 // Returns the key of what's left of the message, if that could be the start of a single token. A
 // number that's cut off just after its point or a comma is split in two.
 fn last_word(message: Message, at: Size) -> Text? {
-  if message.ends_with_space { return none }
+  claim (result is not none) == is_unfinished_token(message, at)
+  claim if result is some(word) { word == last_keys(message, at) }
+
+  if at >= message.tokens.size or message.ends_with_space { return none }
   match message.tokens[at..] {
     [last] => last.key
     [number, mark] if number.kind == :number and mark.text is "." | "," and not mark.is_spaced =>

@@ -1,6 +1,6 @@
 // Finds every way in which a template could have produced a message.
 
-part meaning
+part meaning, proofs/marks
 
 import ./details { Message }
 import ./endings
@@ -38,6 +38,15 @@ pub fn attempt(template: Template, message: Message) -> Attempt {
     result.notices.has(notice) == can_say(template, message, notice)
   }
 
+  // A message that doesn't get to a mark is read just as if there were none.
+  claim if not comes_to_mark(template, message) {
+    every notice: Notice {
+      result.notices.has(notice) == can_say_whole(template, message, notice)
+    }
+  } by {
+    marks_ahead_change_nothing(template, message)
+  }
+
   claim can_take(template, message, result.progress)
   claim every count: Size {
     if can_take(template, message, count) { count <= result.progress }
@@ -48,7 +57,7 @@ pub fn attempt(template: Template, message: Message) -> Attempt {
   cursors = explore(template, message)
   prove cursors.has(Cursor {})
   prove every cursor in cursors {
-    if cursor.step == template.steps.size {
+    if cursor.step == template.steps.size or cursor.is_past_mark {
       cursor.facts.status is not none and cursor.facts.reference is not none
     }
   } by {
@@ -154,8 +163,8 @@ fn moves(template: Template, message: Message, cursor: Cursor) -> List<Cursor> {
   match step {
     :branch(targets) => {
       // A message that's cut off before a choice doesn't get the `{fee=0}` of any of its phrases.
-      is_guess = cursor.is_past_mark and cursor.token == message.tokens.size and is_choice(step)
-      if is_guess { next.must_be_whole = true }
+      may_stop_here = cursor.is_past_mark and cursor.token == message.tokens.size
+      if may_stop_here and is_choice(step) { next.must_be_whole = true }
       targets.map(target => Cursor { ..next, step: target })
     }
     :wording(key) => {
@@ -204,7 +213,8 @@ fn fill(blank: Blank, message: Message, cursor: Cursor) -> List<Cursor> {
 fn record(cursor: Cursor, found: Facts, end: Size) -> List<Cursor> {
   claim every to: Cursor {
     result.has(to)
-      == (to.step == cursor.step and to.token == end and learns(cursor.facts, found, to.facts))
+      == (to == Cursor { ..cursor, token: end, facts: to.facts }
+        and learns(cursor.facts, found, to.facts))
   }
 
   known = cursor.facts

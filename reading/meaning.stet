@@ -2,16 +2,72 @@
 
 part of matching
 
-// Whether some way through the whole template takes the whole message, and reads these values.
+// Whether some way through the template accounts for the whole message, and reads these values.
 pub spec fn can_say(template: Template, message: Message, notice: Notice) -> Bool {
   any last: Cursor {
-    last.step == template.steps.size
-      and last.token == message.tokens.size
-      and last.facts.status == notice.status
-      and last.facts.reference == notice.reference
-      and last.facts.amount == notice.amount
-      and last.facts.fee == notice.fee
+    (is_at_both_ends(template, message, last) or stops_early(template, message, last))
+      and says(last.facts, notice)
       and is_reachable(template, message, last)
+  }
+}
+
+spec fn is_at_both_ends(template: Template, message: Message, last: Cursor) -> Bool {
+  last.step == template.steps.size and last.token == message.tokens.size
+}
+
+spec fn says(facts: Facts, notice: Notice) -> Bool {
+  facts.status == notice.status
+    and facts.reference == notice.reference
+    and facts.amount == notice.amount
+    and facts.fee == notice.fee
+}
+
+// After a mark, the message may have nothing left for the next step, or just the start of it.
+spec fn stops_early(template: Template, message: Message, last: Cursor) -> Bool {
+  if not last.is_past_mark or last.must_be_whole { return false }
+  if last.step >= template.steps.size { return false }
+
+  (known, at) = (last.facts, last.token)
+  is_used_up = at == message.tokens.size
+  match template.steps[last.step] {
+    :status(_) | :no_fee | :cut => false
+    :branch(targets) => is_used_up and targets.size > 1
+    :wording(key) => is_used_up or endings.is_part_of_wording(message, at, key)
+    :blank(blank) => is_used_up or match blank {
+      :reference =>
+        known.reference is some(same) and endings.is_part_of_reference(message, at, same)
+      :grouped(sizes) =>
+        known.reference is some(same) and endings.is_part_of_groups(message, at, sizes, same)
+      :amount => endings.is_part_of_any_sum(message, at, known.amount)
+      :fee => endings.is_part_of_any_sum(message, at, known.fee)
+      :detail(detail) => detail is :number and endings.is_part_of_number(message, at)
+    }
+  }
+}
+
+// The same, for a way that goes to the template's end and takes no notice of marks.
+pub spec fn can_say_whole(template: Template, message: Message, notice: Notice) -> Bool {
+  any last: Cursor {
+    is_at_both_ends(template, message, last)
+      and says(last.facts, notice)
+      and is_plainly_reachable(template, message, last)
+  }
+}
+
+pub spec fn comes_to_mark(template: Template, message: Message) -> Bool {
+  any cursor: Cursor {
+    template.steps.get(cursor.step) is some(:cut)
+      and is_plainly_reachable(template, message, cursor)
+  }
+}
+
+spec fn is_plainly_reachable(template: Template, message: Message, to: Cursor) -> Bool {
+  decreases to.step
+
+  to == Cursor {} or any from: Cursor {
+    from.step < to.step
+      and follows_step(template, message, from, to)
+      and is_plainly_reachable(template, message, from)
   }
 }
 
@@ -32,8 +88,38 @@ spec fn is_reachable(template: Template, message: Message, to: Cursor) -> Bool {
   }
 }
 
-// A token is passed only by wording that equals it, or by a blank that it fits.
+// A value that may have been cut short is never read after a mark, nor by a way that stops early.
 spec fn is_move(template: Template, message: Message, from: Cursor, to: Cursor) -> Bool {
+  if not follows_step(template, message, from, to) { return false }
+
+  step = template.steps[from.step]
+  not (from.is_past_mark and is_in_doubt(step, message, from))
+    and to.is_past_mark == (from.is_past_mark or step is :cut)
+    and to.must_be_whole
+      == (from.must_be_whole or is_in_doubt(step, message, from) or is_guess(step, message, from))
+}
+
+spec fn is_in_doubt(step: Step, message: Message, from: Cursor) -> Bool {
+  (known, at) = (from.facts, from.token)
+  match step {
+    :blank(:reference | :grouped(_)) =>
+      known.reference is none and endings.is_part_of_any_reference(message, at)
+    :blank(:amount) => known.amount is none and endings.is_part_of_any_sum(message, at, none)
+    :blank(:fee) => known.fee is none and endings.is_part_of_any_sum(message, at, none)
+    else => false
+  }
+}
+
+// Whether the way makes a choice that the message may have been cut off before.
+spec fn is_guess(step: Step, message: Message, from: Cursor) -> Bool {
+  from.is_past_mark
+    and from.token == message.tokens.size
+    and step is :branch(targets)
+    and targets.size > 1
+}
+
+// A token is passed only by wording that equals it, or by a blank that it fits.
+spec fn follows_step(template: Template, message: Message, from: Cursor, to: Cursor) -> Bool {
   if from.step >= template.steps.size { return false }
   step = template.steps[from.step]
   if step is not :branch(_) and to.step != from.step + 1 { return false }
@@ -117,6 +203,10 @@ proof fn only_steps_give_facts(template: Template, message: Message, to: Cursor)
   require is_reachable(template, message, to)
   claim if to.facts.status is none { can_reach_without(template.steps, to.step, is_status) }
   claim if to.facts.reference is none { can_reach_without(template.steps, to.step, is_reference) }
+  claim if to.is_past_mark {
+    to.facts.status is not none and to.facts.reference is not none
+  }
+
   decreases to.step
 
   prove every from: Cursor {
@@ -124,6 +214,9 @@ proof fn only_steps_give_facts(template: Template, message: Message, to: Cursor)
       (from.facts.status is not none or can_reach_without(template.steps, from.step, is_status))
         and (from.facts.reference is not none
           or can_reach_without(template.steps, from.step, is_reference))
+        and if from.is_past_mark {
+          from.facts.status is not none and from.facts.reference is not none
+        }
     }
   } by {
     only_steps_give_facts(template, message, from)

@@ -34,7 +34,7 @@ pub spec fn is_grouped_reference_at(
     and text == written(message[start..end])
 }
 
-spec fn follows_first_letters(message: [Token], at: Int) -> Bool {
+pub spec fn follows_first_letters(message: [Token], at: Int) -> Bool {
   0 < at <= message.size and message[at - 1].kind == :word and not touches(message, at - 1)
 }
 
@@ -58,12 +58,19 @@ pub spec fn written(run: [Token]) -> List<u8> { run.flat_map(token => token.text
 // Whether the token is a whole number of the message, with no sign, that gives just this sum.
 pub spec fn is_sum_at(message: [Token], at: Size, sum: Pesos) -> Bool {
   if at >= message.size or message[at].kind != :number { return false }
+  not has_leading_mark(message, at) and writes_centavos(message[at].text, sum.units)
+}
 
-  has_leading_mark = at > 0
+pub spec fn has_leading_mark(message: [Token], at: Size) -> Bool {
+  0 < at < message.size
     and not message[at].is_spaced
     and (message[at - 1].text == "-" or message[at - 1].text == ".")
     and (at == 1 or message[at - 1].is_spaced)
-  not has_leading_mark and writes_centavos(message[at].text, sum.units)
+}
+
+// Whether more characters would make the text a way of writing this sum.
+pub spec fn could_go_on(start: [u8], centavos: Int) -> Bool {
+  any more: List<u8> { more.size > 0 and writes_centavos(start + more, centavos) }
 }
 
 // This starts from the sum and writes it out, so it shares no arithmetic with the code that reads.

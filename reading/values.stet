@@ -1,6 +1,6 @@
 // Reads a reference or a sum of money from a message's tokens.
 
-part notation
+part notation, proofs/sums
 
 import ./notice { Pesos }
 import ./tokens { Token }
@@ -102,7 +102,42 @@ pub fn is_signed_or_fraction(message: [Token], at: Size) -> Bool {
 
 // Whether more characters could make this a sum. If any could, then zeros could.
 pub fn starts_longer_sum(number: Str) -> Bool {
-  ["0", "00", "000", ".0"].any(zeros => parse_pesos(number + zeros) is not none)
+  claim result == any sum: Pesos { could_go_on(number, sum.units) }
+
+  prove every sum: Pesos {
+    if could_go_on(number, sum.units) {
+      any least in 0..=sum.units { zeros_finish(number, least) }
+    }
+  } by {
+    zeros_cover_all(number, sum.units)
+  }
+
+  ["0", "00", "000", ".0"].any(zeros => is_sum_with(number, zeros))
+}
+
+fn is_sum_with(start: Str, more: Str) -> Bool {
+  claim result == any sum: Pesos { writes_centavos(start.bytes + more.bytes, sum.units) }
+  claim if result and more.size > 0 {
+    any sum: Pesos { could_go_on(start, sum.units) }
+  }
+
+  found = parse_pesos(start + more)
+  prove if found is some(sum) { writes_centavos(start.bytes + more.bytes, sum.units) }
+  found is not none
+}
+
+// Whether more characters could make it this sum. Every way to write one starts one of these two.
+pub fn starts_sum(number: Str, sum: Pesos) -> Bool {
+  claim result == could_go_on(number, sum.units) by { two_ways_cover_all(number, sum.units) }
+
+  if sum.units < 0 { return false }
+  (pesos, centavos) = (sum.units / 100, (sum.units % 100).zero_pad(2))
+  is_start_of(number, "{pesos}.{centavos}")
+    or is_start_of(number, "{pesos.with_commas()}.{centavos}")
+}
+
+pub fn is_start_of(start: Str, whole: Str) -> Bool {
+  start.size < whole.size and whole.starts_with(start)
 }
 
 // Anything but the Philippine way of writing money is refused. "1.500" and "1,50" mean different
