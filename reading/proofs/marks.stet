@@ -59,8 +59,5 @@ proof fn no_way_is_lost(template: Template, message: Message, to: Cursor) {
     }
   } by {
     no_way_is_lost(template, message, from)
-    was_whole = is_reachable(template, message, before_marks(from, true))
-    is_whole = was_whole or is_in_doubt(template.steps[from.step], message, from)
-    prove is_move(template, message, before_marks(from, was_whole), before_marks(to, is_whole))
   }
 }

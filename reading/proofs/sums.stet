@@ -17,8 +17,6 @@ proof fn point_parts_a_sum(whole: [u8], fraction: [u8], centavos: Int) {
   claim writes_centavos(whole, centavos) == (centavos % 100 == 0)
   claim writes_centavos(whole + ".".bytes + fraction, centavos)
     == writes_fraction(fraction, centavos % 100)
-
-  prove every byte in whole { byte != '.' }
 }
 
 proof fn full_start_could_go_on(start: [u8], whole: [u8], centavos: Int) {
@@ -29,17 +27,7 @@ proof fn full_start_could_go_on(start: [u8], whole: [u8], centavos: Int) {
     full = in_full(whole, centavos)
     point_parts_a_sum(whole, zero_padded(centavos % 100, 2), centavos)
     prove start + full[start.size..] == full
-    prove writes_centavos(start + full[start.size..], centavos)
   }
-}
-
-proof fn every_start_is_a_full_one(start: [u8], more: [u8], centavos: Int) {
-  require more.size > 0, writes_centavos(start + more, centavos)
-  claim starts_in_full(start, signed_decimal(centavos / 100), centavos)
-    or starts_in_full(start, decimal_with_commas(centavos / 100), centavos)
-
-  (whole, _) = (start + more).cut('.')
-  prove (start + more).is_prefix_of(in_full(whole, centavos))
 }
 
 // ---- Any sum ----
@@ -67,8 +55,6 @@ proof fn last_comma(pesos: Int) {
   require pesos >= 1000
   claim decimal_with_commas(pesos)
     == decimal_with_commas(pesos / 1000) + ",".bytes + last_three(pesos)
-
-  prove decimal(pesos) == decimal(pesos / 1000) + last_three(pesos) by { unfold decimal(pesos) 3 }
 }
 
 spec fn zeros_fill_group(start: [u8], pesos: Int) -> Bool {
@@ -85,7 +71,7 @@ proof fn zeros_fill_any_group(start: [u8], pesos: Int) {
   decreases pesos
 
   if pesos < 1000 {
-    start_of_digits_is_whole(start, pesos)
+    start_of_digits_is_whole(start, pesos)  // It has no comma.
   } else {
     last_comma(pesos)
     missing = decimal_with_commas(pesos).size - start.size
@@ -100,7 +86,6 @@ proof fn zeros_fill_any_group(start: [u8], pesos: Int) {
       }
 
       last_comma(fewer)
-      prove zeros_fill_group(start, fewer)
     }
   }
 }
@@ -108,9 +93,6 @@ proof fn zeros_fill_any_group(start: [u8], pesos: Int) {
 proof fn zeros_finish_whole(start: [u8], pesos: Int) {
   require pesos >= 0, start == signed_decimal(pesos) or zeros_fill_group(start, pesos)
   claim zeros_finish(start, pesos * 100)
-
-  point_parts_a_sum(signed_decimal(pesos), "0".bytes, pesos * 100)
-  point_parts_a_sum(decimal_with_commas(pesos), "0".bytes, pesos * 100)
 }
 
 proof fn zeros_finish_any_start(start: [u8], whole: [u8], centavos: Int) {
@@ -150,17 +132,10 @@ proof fn two_ways_cover_all(start: [u8], centavos: Int) {
       and (starts_in_full(start, signed_decimal(centavos / 100), centavos)
         or starts_in_full(start, decimal_with_commas(centavos / 100), centavos)))
 
+  // The pesos are written without commas, or with them.
   if centavos >= 0 {
     full_start_could_go_on(start, signed_decimal(centavos / 100), centavos)
     full_start_could_go_on(start, decimal_with_commas(centavos / 100), centavos)
-    prove every more: List<u8> {
-      if more.size > 0 and writes_centavos(start + more, centavos) {
-        starts_in_full(start, signed_decimal(centavos / 100), centavos)
-          or starts_in_full(start, decimal_with_commas(centavos / 100), centavos)
-      }
-    } by {
-      every_start_is_a_full_one(start, more, centavos)
-    }
   }
 }
 
@@ -168,7 +143,6 @@ proof fn zeros_cover_all(start: [u8], centavos: Int) {
   require could_go_on(start, centavos)
   claim any least in 0..=centavos { zeros_finish(start, least) }
 
-  two_ways_cover_all(start, centavos)
   digits = signed_decimal(centavos / 100)
   is_plain = starts_in_full(start, digits, centavos)
   zeros_finish_any_start(
