@@ -3,6 +3,7 @@
 ## Open questions about the spec
 - **What does a notice give if it may have been cut off inside a sum after `{cut}`?** "Fee: PHP 1" may be left of 15, and "Fee: PHP 15." of 15.50. The ticket asks for the values that it got to, but rule 3 outranks that. So we read the notice with that sum absent. That's so even if the template ends there, since a whole notice looks just the same.
 - **And inside a sum or a reference just before the mark?** With `Ref {reference} {cut} Thanks`, "Ref A1" may be left of "Ref A12", which stops before the mark. So we leave it unmatched. But if it follows the template to its end, as with `{cut} [Thanks]`, we read it as we would without the mark.
+- **Should half a date, time or code make a notice ambiguous?** The ticket says that such a notice needn't be read, so we don't look for those halves. With `{cut} [{time}] {fee} pesos`, "3 P" then gives a fee of 3, even if the partner wrote "3 PM". It takes a sum with no wording before it, in a place where a time may stand, and README.md warns the reviewer.
 
 ## Rules that must always hold
 1. No word of a message is ignored. If a template doesn't account for all of it, the template doesn't match.
@@ -43,7 +44,7 @@
 - An initial can't touch a digit on either side, though its period can. A last initial also stands for later words that aren't letters alone, such as "Jr."
 - A passed "Maria S. Reyes" can't be written "MARIA S REYES" or "MARIA S.", since "S." isn't made of letters alone.
 - A sum may have been cut short if the notice's last characters could go on into a longer sum. So "15", "15.", "15," and "15.5" may, and "15.50" and "1500," may not.
-- A reference may have been cut short if nothing but a hyphen follows it. One of digits alone may also be the first of several groups, so it needs something after it that's neither a space nor more digits.
+- A reference may have been cut short if nothing follows it, or just a hyphen. One of digits alone may also be the first of several groups, so it needs something after it that's neither a space nor more digits.
 - A space at the very end shows that the last word or sum is whole. A line break doesn't, since it may have been added after the cut.
 - After `{cut}`, a notice may stop partway through a `{number}`, or through a value that it has already given, if what's there agrees. It isn't read if it stops partway through a name, a date, a time or a code, unless what's there is a whole one.
 - A notice that's cut off has got to a `{fee=0}` if no text and no choice lies between its end and that blank.

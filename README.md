@@ -65,6 +65,7 @@ Wording is matched without regard to case, or to the spaces around numbers and p
 | `{amount}`, `{fee}` | pesos, such as `1500` or `1,500.50` |
 | `{status=paid}` | no text, but sets the status to `paid`, `pending`, `failed`, `cancelled` or `reversed` |
 | `{fee=0}` | no text, but sets the fee, as in `[Walang bayad {fee=0}]` |
+| `{cut}` | no text, but says that a notice may be cut off from there on |
 | `{name}` | one of the names that you pass to `Read`, such as recipients and branches |
 | `{person}` | the same, or such a name as partners write it, such as `JU** D.` or `DELA CRUZ, JUAN` |
 | `{date}` | `01/09/2027`, `2027-01-09`, `9-Jan-27`, `Jan. 9, 2027`, `9 Jan. 2027`, `Enero 9` and the like |
@@ -103,16 +104,34 @@ That also takes "Ref G3: we held PHP 700." as paid. Where one clause depends on 
 
 A clause ends at a period, comma, semicolon, exclamation mark or question mark, but not at one inside a number, or inside what `{date}`, `{name}` or `{person}` takes. An abbreviation's period, as in "Ref.", ends a clause too, so "Chg. PHP 10 only" may be parted from its "Chg."
 
+### Notices that are cut off
+
+An SMS gateway may cut a notice off. Proposals never have `{cut}`, so a reviewer adds it by hand:
+
+    {status=paid} Ref {reference}: PHP {amount} claimed by {name}. {cut} Fee: PHP {fee}. Thank you!
+
+A notice that has got as far as the mark may stop anywhere after it, even in the middle of a word, but not partway through a name, a date, a time or a code. Up to there it has to follow the template as usual, and a sum that it didn't get to is absent. A mark inside brackets counts only for the ways that pass it. A template is invalid unless each way gives its status and its reference before it comes to a mark.
+
+**Put the mark after the words that show the status.** `{status=paid}` matches no text, so `{status=paid} Ref {reference} {cut} was paid` would take "Ref A1 was" as paid, even if the partner wrote "was declined". Put it after the name and the amount too, if your service checks those.
+
+A value that may have been cut short isn't given:
+- After the mark, "Fee: PHP 1" and "Fee: PHP 15." are read with no fee, since the partner may have written 15 or 15.50. "Fee: PHP 15.00" and "Fee: PHP 15. Th" give it. So if a template ends with a sum after the mark, even a whole notice needs both decimals to give that sum.
+- Before the mark, a notice that may stop inside a sum or its reference is unmatched, as "Paid A1" is for `Paid {reference} {cut} Thanks`. The exception is one that follows the template to its end, which is read as it would be without the mark. So if all that follows the mark is optional, a cut just before it can go unnoticed.
+
+Keep wording such as "PHP" before a sum that stands where a date, a time or a code also could. With `{cut} [{time}] {fee} pesos`, a notice that's cut off in "3 PM" looks just like one with a fee of 3.
+
 ## What's proved, and what isn't
 
 **Proved of reading,** for calls that return:
 - Splitting a message drops only whitespace, and never cuts a word or a number in two ([spelling.stet](reading/spelling.stet)).
-- A template that's accepted is parsed as it's written, with no word, blank or choice lost or added ([grammar.stet](reading/grammar.stet)). Every way through it gives a status and a reference.
+- A template that's accepted is parsed as it's written, with no word, blank or choice lost or added ([grammar.stet](reading/grammar.stet)). Every way through it gives a status and a reference, before any `{cut}`.
 - A number is read as a sum just when writing that sum out gives the number, to the centavo, unless it touches a minus sign or a point that follows a space or starts the message. So " -500" and " .50" aren't sums, but "P-500" and "P.50" are read as 500 and 50 pesos if the template has that mark. A reference is the message's own characters, and runs to the end of its last hyphenated part ([notation.stet](reading/notation.stet)).
 - A grouped reference is matched just where the message has groups of those sizes, with nothing running on from the last. It's all of their digits, in order, and no others.
 - `{person}` takes all that `{name}` does, and otherwise just the forms of a passed name that [naming.stet](reading/naming.stet) defines. Any word of two or more letters that it takes is one of that name's own, unless it touches an asterisk, as a masked word's letters do.
 - `{name}`, `{date}`, `{time}`, `{number}` and `{code:N}` take just what [fitting.stet](reading/fitting.stet) defines. The only words that a date or a time takes are the listed months and halves of the day.
 - A reading comes from a way through a template that accounts for every word, number and symbol of the message, each by the same wording or by a blank. Values that the message repeats agree ([meaning.stet](reading/meaning.stet)).
+- A way stops before the template's end only after a `{cut}`. What's left of the message is then nothing, or the start of the next wording, number, sum or repeated reference ([stopping.stet](reading/stopping.stet)). A message that gets to no mark is read just as if the template had none.
+- If more characters could make the message's last number a longer sum, no amount or fee comes from it after a mark, nor in a way that stops early. Nor does such a way get its reference from the message's very last characters, from just before a final hyphen, or from groups of digits that run to the end. A final space shows that a sum or a word has ended.
 - No such way is missed. A message is matched if all of them give the same values, ambiguous if any two differ, and unmatched only if there's none.
 - Each reading names the first template that gives it. An unmatched message gives the first word that no template gets past, or none if it ended too soon.
 - Parsing templates and reading a message never panic, though they can run out of memory.
@@ -123,6 +142,7 @@ A clause ends at a period, comma, semicolon, exclamation mark or question mark, 
 
 **Only tested:**
 - Which words and symbols count as the same when they aren't ASCII, such as "Ñ" and "ñ". The proofs also take the lists of months and of date and time shapes as given.
+- That those rules for `{cut}` are enough, so that a true notice gives only the partner's values wherever it's cut off, and that no proposal has the mark.
 - That every valid template is accepted, and which error an invalid one gets.
 - Cutting examples into wording and blanks, and that a proposal's text is just its finished sentences. So the clause rule is tested on the finished template too, with several statuses and with or without spaces.
 - That sound examples get a proposal, and that it reads later messages rightly. That includes telling which number is the amount and which the fee, or which is the day of the month, when an example has equal ones. The check on every call can't see a mistake there, since either choice reads that example rightly.
@@ -131,7 +151,7 @@ A clause ends at a period, comma, semicolon, exclamation mark or question mark, 
 - That calls end. Nothing limits a call's time.
 - The Go package, including that bad input or a lack of memory ends only that call. A call may use 1 GiB, unless you change `MaxCallMemory`.
 
-Reading is also compared with two slow models. One works on characters, and is tried on names in all their forms, grouped references, dates, times, codes, punctuation and text without spaces.
+Reading is also compared with two slow models. One works on characters, and is tried on names in all their forms, grouped references, dates, times, codes, punctuation, text without spaces and notices that are cut off at each character.
 
 With 20 templates, reading a message takes about 10 µs, plus 4 ms for every 10,000 names. With 10,000 names, each template that gets as far as a `{person}` adds about 1 ms, or about 10 ms if nearly all of the names fit the mask. So 20 such templates take about 25 ms, or 200 ms in that case. Templates without it pay nothing for it.
 

@@ -30,6 +30,7 @@ fn first_byte_of(run: [Token]) -> u8? { run.first()?.key.get(0) }
 
 pub fn Message.new(text: Str, names: [Text]) -> Message {
   claim tokens.are_tokens_of(result.tokens, text)
+  claim result.ends_with_space == (text.bytes.last() == ' ')
   claim result.names.size == names.size
   claim every at, name in names { result.names[at].tokens == tokens.split(name) }
 

@@ -104,8 +104,7 @@ fn explore(template: Template, message: Message) -> List<Cursor> {
   cursors
 }
 
-// A match is complete when both the template and the message are used up, or the message is cut
-// off.
+// A match is complete when it uses up the template and the message, or the message is cut off.
 fn finish(template: Template, message: Message, cursor: Cursor) -> Notice? {
   is_complete = match template.steps.get(cursor.step) {
     some(step) => is_cut_off(step, message, cursor)

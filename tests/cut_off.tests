@@ -167,3 +167,10 @@ test "a proposal never has the mark, even if its example spells one" {
   expect template == `{status=paid} Ref {reference} paid. \{cut\} Thanks`
   expect notices(template, "Ref A1 paid.") == []
 }
+
+// README.md warns reviewers of this.
+test "half a time isn't looked for, so only wording tells it from a sum" {
+  template = `{status=paid} {reference} paid {cut} [{time}] {fee} pesos`
+  expect notices(template, "A1 paid 3 P") == paid("A1", fee: 3)
+  expect notices(template.replace(`{fee}`, `PHP {fee}`), "A1 paid 3 P") == []
+}
