@@ -122,30 +122,40 @@ Keep wording such as "PHP" before a sum that stands where a date, a time or a co
 
 ## What's proved, and what isn't
 
+A *way* through a template is one set of choices among its phrases. [REVIEWS.md](REVIEWS.md) lists the known bugs, which these proofs don't rule out.
+
 **Proved of reading,** for calls that return:
 - Splitting a message drops only whitespace, and never cuts a word or a number in two ([spelling.stet](reading/spelling.stet)).
 - A template that's accepted is parsed as it's written, with no word, blank or choice lost or added ([grammar.stet](reading/grammar.stet)). Every way through it gives a status and a reference, before any `{cut}`.
-- A number is read as a sum just when writing that sum out gives the number, to the centavo, unless it touches a minus sign or a point that follows a space or starts the message. So " -500" and " .50" aren't sums, but "P-500" and "P.50" are read as 500 and 50 pesos if the template has that mark. A reference is the message's own characters, and runs to the end of its last hyphenated part ([notation.stet](reading/notation.stet)).
+- A reading comes from a way that accounts for every word, number and symbol of the message, each by the same wording or by a blank. Values that the message repeats agree ([meaning.stet](reading/meaning.stet)).
+- No way that fits is missed. A message is matched if all of them give the same values, ambiguous if any two differ, and unmatched only if none fits.
+- A sum is just the number that's written, to the centavo ([notation.stet](reading/notation.stet)). " -500" and " .50" aren't sums, but "P-500" and "P.50" are 500 and 50 pesos if the template has that hyphen or period.
+- A reference is the message's own characters, and runs to the end of its last hyphenated part.
 - A grouped reference is matched just where the message has groups of those sizes, with nothing running on from the last. It's all of their digits, in order, and no others.
 - `{person}` takes all that `{name}` does, and otherwise just the forms of a passed name that [naming.stet](reading/naming.stet) defines. Any word of two or more letters that it takes is one of that name's own, unless it touches an asterisk, as a masked word's letters do.
-- `{name}`, `{date}`, `{time}`, `{number}` and `{code:N}` take just what [fitting.stet](reading/fitting.stet) defines. The only words that a date or a time takes are the listed months and halves of the day.
-- A reading comes from a way through a template that accounts for every word, number and symbol of the message, each by the same wording or by a blank. Values that the message repeats agree ([meaning.stet](reading/meaning.stet)).
-- A way stops before the template's end only after a `{cut}`. What's left of the message is then nothing, or the start of the next wording, number, sum or repeated reference ([stopping.stet](reading/stopping.stet)). A message that gets to no mark is read just as if the template had none.
-- If more characters could make the message's last number a longer sum, no amount or fee comes from it after a mark, nor in a way that stops early. Nor does such a way get its reference from the message's very last characters, from just before a final hyphen, or from groups of digits that run to the end. A final space shows that a sum or a word has ended.
-- No such way is missed. A message is matched if all of them give the same values, ambiguous if any two differ, and unmatched only if there's none.
+- `{name}`, `{date}`, `{time}`, `{number}` and `{code:N}` take just what [fitting.stet](reading/fitting.stet) defines. The only words that a date or a time takes are the listed months and halves of the day. Their numbers only need the right shape, so `{date}` can take a sum and the number after it, as in "25.00. 01".
 - Each reading names the first template that gives it. An unmatched message gives the first word that no template gets past, or none if it ended too soon.
 - Parsing templates and reading a message never panic, though they can run out of memory.
 
-**Proved of proposing,** for calls that return: examples are grouped into sentences, and a sentence's examples all have its status. Each clause of each way through a finished sentence is worded, apart from its blanks, as in one of those examples ([wording.stet](learning/wording.stet)). This proof starts once the examples have been cut into wording and blanks, and stops before the sentences are written out as a template.
+**Proved of `{cut}`** ([stopping.stet](reading/stopping.stet)):
+- A message that gets to no mark is read just as if the template had none.
+- A message may stop early only on a way that has passed a mark. It stops either between two parts of the template, or partway through the next word, number, sum or repeated reference.
+- A last number that could go on into a longer sum, such as "15" or "15.", gives no amount or fee if it's after a mark, or if the message stops early. So even a whole notice can lose its last sum, or be unmatched. A space after the number shows that it's whole.
+- A message that stops early never gets its reference from its very last characters, or from groups of digits that run to its end. Nor does it get an ungrouped one from just before a final hyphen.
+
+Those rules are about the way that's read. **They don't prove that the partner was writing that wording, so a notice that's cut off can get a wrong status, reference or sum.** If `Sent. {cut} Thank you` means paid, then "Sent. Th" is paid, even if the template also has `Sent. This was reversed.`
+
+**Proved of proposing,** for calls that return: examples are grouped into sentences, and all of a sentence's examples have its status. Each clause that a sentence accepts is worded as in one of those examples, apart from its blanks ([wording.stet](learning/wording.stet)). Two clauses may come from different examples. Choosing the blanks, and writing the sentences out as a template, are only tested.
 
 **Checked on every call:** a proposal is returned only after it has been parsed again, and has read every example as exactly its labels, without ambiguity. It's proved that this check can't be skipped.
 
 **Only tested:**
 - Which words and symbols count as the same when they aren't ASCII, such as "Ñ" and "ñ". The proofs also take the lists of months and of date and time shapes as given.
-- That those rules for `{cut}` are enough, so that a true notice gives only the partner's values wherever it's cut off, and that no proposal has the mark.
+- That a true notice gives only the partner's values wherever it's cut off. That's tested for templates with a single wording and no dates, and doesn't hold for all others.
+- That no proposal has `{cut}`.
 - That every valid template is accepted, and which error an invalid one gets.
 - Cutting examples into wording and blanks, and that a proposal's text is just its finished sentences. So the clause rule is tested on the finished template too, with several statuses and with or without spaces.
-- That sound examples get a proposal, and that it reads later messages rightly. That includes telling which number is the amount and which the fee, or which is the day of the month, when an example has equal ones. The check on every call can't see a mistake there, since either choice reads that example rightly.
+- That sound examples get a proposal, and that it reads later messages rightly. That includes telling which number is the amount and which the fee, or which is the day of the month, when an example has equal ones. The check on every call can't see a mistake there, since either choice reads that example rightly. It's known to go wrong where a sum and a period come just before a date, as in "Fee: 0.00. 01/09/2027".
 - Finding an example's groups and people, which groupings a proposal accepts, and its choice between `{name}` and `{person}`.
 - That a proposal keeps the letters that its examples' codes share. The proof about clauses counts a code that varies as a blank.
 - That calls end. Nothing limits a call's time.
