@@ -61,3 +61,52 @@ README.md or NOTES.md allows each of these. I tried them all, and each could hur
 - **Should codes that vary take any value?** Paid examples with "Code 00" and "Code 01" make "Code 51" paid. "TXN01OK" and "TXN02OK" make "TXN03NG" paid.
 - **Should clauses be chosen separately?** README.md's "we held PHP 700." is paid. "Chg. PHP 15 only." with "Bal. PHP 900 left." gives a proposal that reads "Bal. PHP 700 only." as a fee of 700.
 - **Should a plain reference be proposed just after a date?** With `Paid {date} {reference}`, "Paid Jan 9 5012 346" gives the reference 346.
+
+## 2027-01-09, second review, at 0bd240b
+
+I read the code, called a release build from Go, and looked where the review above didn't. I made 300,000 proposals from notices with suffixed currencies, sums with no space before them, waived fees, several statuses and names in each form, and read later notices with them. Half had a clear example beside one whose numbers coincide. I tried by hand names that are also months, and cuts inside a name. The Go package showed nothing wrong with 16,000 small memory limits, a template's bytes being overwritten after the call, 900,000 reads, 300,000 discarded `Reader`s, or README.md's sample in a module of its own.
+
+The code hasn't changed, so bugs 1 to 7 are still open, and these are numbered after them. Sums are in pesos, every example is paid and truly labeled, and the people in it are passed as names.
+
+### Bugs, worst first
+
+**8. A proposal reads a balance as the fee, though another example shows that it isn't.** Propose, in either order, from "Ref A1: PHP 500 paid. Fee: waived. Balance: PHP 0." (fee 0) and "Ref A2: PHP 600 paid. Fee: PHP 15. Balance: PHP 900." (fee 15).
+- Input: "Ref A3: PHP 700 paid. Fee: waived. Balance: PHP 850."
+- Right: a fee of 0, or no reading. NOTES.md takes a number for the fee "unless another example shows that it isn't". The second one shares the sentence and words that clause alike, so this goes beyond the gap about zeros above.
+- Got: a fee of 850, from `… Fee: [waived. Balance:] PHP {fee}. [Balance: PHP 900.]`.
+- Two free examples can do it too. With "Ref A1: PHP 500 paid. Till 4. No fee. Balance: PHP 0." and "Ref A2: PHP 600 paid. Till 7. No fee. Balance: PHP 900.", a later notice from till 4 has its balance read as the fee.
+
+**9. A sum with "PHP" after it is taken for part of a date, so another number is read in its place.** Propose from "Ref A1: PHP 500 nakuha na. May 15 PHP na bayad. Till 15." (fee 15).
+- Input: "Ref A3: PHP 700 nakuha na. May 25 PHP na bayad. Till 9."
+- Right: a fee of 25, or no reading. NOTES.md says that a labeled sum that has its currency is never part of a date. With "pesos" for "PHP", it's unmatched.
+- Got: a fee of 9, from `… {date} PHP na bayad. Till {fee}.` Adding the clear "Ref A2: PHP 600 nakuha na. May 20 PHP na bayad. Till 7." gets both refused as contradicting each other. With "pesos", that pair reads 25.
+- It happens to amounts too. "Ref A1: On Jan 9, 2000 PHP was claimed. Total: 2000 PHP." gives `On {date} PHP was claimed`, and "Ref A3: On Jan 20, 3000 PHP was claimed. Total: 3025 PHP." is then read as 3,025.
+
+**10. With no space before the amount, a proposal reads the total as the amount.** Propose from "Ref A1 paid. Amt500. Total 500." (amount 500) and "Ref A4 paid. Amt800. Total 815." (amount 800), in either order.
+- Input: "Ref A3 paid. Amt500. Total 525."
+- Right: 500, by rule 3. The second example shows that the total isn't the amount, and with "Amt 500" and "Amt 800" the answer is 500.
+- Got: 525, from `… (Amt500. Total|Amt) {amount}. [Total 815.]`. If the second example is "Ref A2 paid. Amt600. Total 600.", the proposal is `Amt{number}. Total {amount}`, which reads "Amt700. Total 725." as 725. "PHP1500only" goes wrong in the same way.
+
+**11. Bug 2 needs no date in the notice.** A time after the fee, or a number before it, is enough. Propose from "Ref A1: PHP 500 paid. Fee: 0.00. 3:45 PM" and "Ref A2: PHP 600 paid. Fee: 0.00. 4:10 PM", both with a fee of 0.
+- Input: "Ref A3: PHP 700 paid. Fee: 25.00. 5:20 PM".
+- Right: a fee of 25, by rule 3. README.md warns only of a sum just before a date.
+- Got: a fee of 0, from `{status=paid}{fee=0} … Fee: {date}:{time}`. Examples that end "Acct \*\*\*\*2782. 0.00 PHP fee." and "Acct \*\*\*\*1234. 0.00 PHP fee." likewise read "25.00 PHP fee" as 0.
+
+**12. A recipient called May is taken for a month.** Propose from "Ref A1: PHP 500 paid at Branch 12⏎May Reyes", where ⏎ is a line break.
+- Input: "Ref A3: PHP 700 paid at Branch 12⏎Luz Sy".
+- Right: paid, A3, 700. NOTES.md says that given names become blanks, unless a labeled value is found only inside them.
+- Got: unmatched at "12", from `… at Branch {date} Reyes`. April does the same, and adding an example with Ana Cruz at branch 14 doesn't mend it.
+
+**13. Two relatives written surname first give a proposal with their names as wording.** Propose from "Ref A1: PHP 500 paid. Sender and receiver:⏎CRUZ, ANA⏎CRUZ, BEN" and "Ref A2: PHP 600 paid. Sender and receiver:⏎SY, LUZ⏎SY, JO".
+- Input: "Ref A3: PHP 700 paid. Sender and receiver:⏎TAN, BEN⏎REYES, MAY".
+- Right: paid, A3, 700, from `{person} {person}`, which an example with two different surnames gives. NOTES.md does prefer a name that's written as passed, but here "ANA⏎CRUZ" is halves of two names.
+- Got: unmatched at "TAN", from `… (CRUZ|SY), {name}, (BEN|JO)`.
+
+### For the owner to decide
+
+README.md or NOTES.md allows each of these. I tried them all, and each could hurt.
+- **Should a name that's cut off pass for someone else's initial?** With `paid to {person} {cut} Thanks`, a notice for Ana Castro that's cut to "Ref A1 paid to Ana C" is read as paid with the name Ana Cruz. It stopped before the mark, but looks just like a whole name with a last initial.
+- **Should a fee be zero when nothing in the notice says so?** The free examples "Ref A1: PHP 500 claimed. No fee." and "Libre! Ref A2: PHP 600 claimed." make both phrases optional. "Ref A3: PHP 700 claimed." then has a fee of 0, though a missing fee is meant to be absent.
+- **Should a free sentence take any numbers?** Free examples with "Fee PHP 15. Less promo PHP 15." and "Fee PHP 20. Less promo PHP 20." give a proposal that reads "Fee PHP 25. Less promo PHP 5." as a fee of 0.
+- **How should a service check the recipient when a notice also names a branch?** README.md says to read it again with just the recipient. With `paid to {person} at {name}.`, that leaves a true notice unmatched at the branch.
+- **Should examples be given only their own names?** With all of a partner's 10,000 names on each, 100 examples with a masked name take 10 s, and 300 run out of memory. README.md's times for proposing don't mention names.
