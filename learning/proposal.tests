@@ -446,3 +446,26 @@ test "the last check refuses a template that's wrong, ambiguous or invalid" {
   ending = each(`{fee}`, `{number}`, `({amount}|{fee})`, `{amount} po`, `[`)
   expect not extracts_labels(`{status=paid} {reference} ` + ending, examples)
 }
+
+// ---- Sums that look like something else ----
+
+// The reference is the message's second word.
+fn paid_example(message: Str, amount: Pesos, fee: Pesos? = none) -> Example {
+  reference = message.words().list()[1].trim_suffix(":")
+  Example { message, labels: Notice { status: :paid, reference, amount, fee } }
+}
+
+fn is_read(source: Text, later: Example) -> Bool {
+  read(source, later.message) is :matched(reading) and reading.notice == later.labels
+}
+
+test "a fee with decimals isn't taken for the start of the date after it" {
+  source = propose(
+    in_either_order(
+      paid_example("Ref A1: PHP 500 claimed. Fee: 0.00. 01/09/2027", 500, 0),
+      paid_example("Ref A2: PHP 600 claimed. Fee: 0.00. 01/12/2027", 600, 0),
+    )
+  )
+
+  expect is_read(source, paid_example("Ref A3: PHP 700 claimed. Fee: 25.00. 01/31/2027", 700, 25))
+}

@@ -206,3 +206,9 @@ test "a peso sign that touches its sum isn't an initial" {
   expect reads_as(template, "Ref A1 JOSE P 500", recipients, paid("A1", 500))
   expect outcome([template], "Ref A1 JOSE P500", recipients) is :unmatched(_)
 }
+
+test "a date takes no number with decimals" {
+  template = `{status=paid} Ref {reference} on {date}`
+  expect notices([template], "Ref A1 on " + each("25.00. 01", "01.09. 2027", "2782. 0.00")) == []
+  expect notices([template], "Ref A1 on " + each("01.09.2027", "01. 09. 2027")) == paid("A1")
+}
