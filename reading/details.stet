@@ -56,6 +56,13 @@ pub type Detail =
 pub fn Message.ends_of(self, detail: Detail, start: Size) -> List<Size> {
   claim every end: Size { result.has(end) == @fits(detail, start, end) }
 
+  // A sum such as "25.00" is never lost in a date, whatever shapes a date may have.
+  claim if detail == :date {
+    every end in result {
+      every token in @tokens[start..end] { not has_decimals(token) }
+    }
+  }
+
   if start >= @tokens.size { return [] }
   rest = @tokens[start..]
   lengths: List<Size> = match detail {

@@ -40,6 +40,11 @@ spec fn has_shape(run: [Token], shapes: [Text]) -> Bool {
 
 spec fn outlines(run: [Token]) -> List<u8> { run.flat_map(token => outline(token) else []) }
 
+// "25.00" has decimals, and "01.09.2027" doesn't.
+spec fn has_decimals(token: Token) -> Bool {
+  token.kind == :number and token.key.bytes.count(byte => byte == '.') == 1
+}
+
 // The only words with a place in a shape are the months and the halves of the day.
 spec fn outline(token: Token) -> [u8]? {
   if token.kind == :symbol { return token.key.bytes }
