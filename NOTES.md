@@ -16,9 +16,10 @@
 8. If the codes that would become one blank are all the same letters followed only by digits, or all digits followed by the same letters, a proposal accepts no other letters there.
 9. `{person}` takes only a passed name, in one of the forms that README.md lists. It never takes another word, such as "not".
 10. A grouped reference has every digit of its groups, in order, and no others.
-11. A template that has neither `{person}` nor a grouped reference reads every message as it did before those were added.
+11. A template that has neither `{person}` nor a grouped reference reads every message as it did before those were added, except as rule 14 says.
 12. A notice that stops before `{cut}`, or goes on in words that the template doesn't have, is unmatched.
-13. A template without `{cut}` reads every message as it did before that was added.
+13. A template without `{cut}` reads every message as it did before that was added, except as rule 14 says.
+14. A date never takes a number with decimals, in reading or in proposing.
 
 ## Other rules
 - There are five statuses: paid, pending, failed, cancelled and reversed.
@@ -38,7 +39,7 @@
 - Curly quotes match straight ones, a Greek question mark matches ";", and the two encodings of "ñ" match each other. "n" matches "ñ" only in `{person}`.
 - Brackets hold whole words, so `un[paid]` doesn't match "unpaid".
 - Parentheses with no `|` in them are refused, since their author probably meant them as wording.
-- Dates and times are recognized by their shape, and aren't checked against a calendar.
+- Dates and times are recognized by their shape, and aren't checked against a calendar. A number has decimals if it has just one point, so "01.09. 2027" isn't a date, and "01.09.2027" is.
 - The names that the caller passes are trusted. If "Juan Not" is one, `{name}` takes both words.
 - In `{person}`, spaces don't matter around a comma or an initial's period. But a masked word can't touch the name's next word, so "M\*\*\*A" isn't "Mark Abad".
 - An initial can't touch a digit on either side, though its period can. A last initial also stands for later words that aren't letters alone, such as "Jr."

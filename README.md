@@ -133,7 +133,7 @@ A *way* through a template is one set of choices among its phrases. [REVIEWS.md]
 - A reference is the message's own characters, and runs to the end of its last hyphenated part.
 - A grouped reference is matched just where the message has groups of those sizes, with nothing running on from the last. It's all of their digits, in order, and no others.
 - `{person}` takes all that `{name}` does, and otherwise just the forms of a passed name that [naming.stet](reading/naming.stet) defines. Any word of two or more letters that it takes is one of that name's own, unless it touches an asterisk, as a masked word's letters do.
-- `{name}`, `{date}`, `{time}`, `{number}` and `{code:N}` take just what [fitting.stet](reading/fitting.stet) defines. The only words that a date or a time takes are the listed months and halves of the day. Their numbers only need the right shape, so `{date}` can take a sum and the number after it, as in "25.00. 01".
+- `{name}`, `{date}`, `{time}`, `{number}` and `{code:N}` take just what [fitting.stet](reading/fitting.stet) defines. The only words that a date or a time takes are the listed months and halves of the day. Their numbers only need the right shape, but a date never takes one with decimals, such as "25.00".
 - Each reading names the first template that gives it. An unmatched message gives the first word that no template gets past, or none if it ended too soon.
 - Parsing templates and reading a message never panic, though they can run out of memory.
 
@@ -155,7 +155,7 @@ Those rules are about the way that's read. **They don't prove that the partner w
 - That no proposal has `{cut}`.
 - That every valid template is accepted, and which error an invalid one gets.
 - Cutting examples into wording and blanks, and that a proposal's text is just its finished sentences. So the clause rule is tested on the finished template too, with several statuses and with or without spaces.
-- That sound examples get a proposal, and that it reads later messages rightly. That includes telling which number is the amount and which the fee, or which is the day of the month, when an example has equal ones. The check on every call can't see a mistake there, since either choice reads that example rightly. It's known to go wrong where a sum and a period come just before a date, as in "Fee: 0.00. 01/09/2027".
+- That sound examples get a proposal, and that it reads later messages rightly. That includes telling which number is the amount and which the fee, or which is the day of the month, when an example has equal ones. The check on every call can't see a mistake there, since either choice reads that example rightly.
 - Finding an example's groups and people, which groupings a proposal accepts, and its choice between `{name}` and `{person}`.
 - That a proposal keeps the letters that its examples' codes share. The proof about clauses counts a code that varies as a blank.
 - That calls end. Nothing limits a call's time.

@@ -184,6 +184,8 @@ fn shape_of(token: Token) -> Text? {
     :word if months.has(token.key) => "M"
     :word if halves_of_day.has(token.key) => "P"
     :word => none
+    // "25.00" is a sum, and "01.09.2027" is a date.
+    :number if token.key.bytes.count(byte => byte == '.') == 1 => none
     :number => shape_of_number(token.key)
   }
 }

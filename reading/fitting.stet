@@ -48,6 +48,7 @@ spec fn has_decimals(token: Token) -> Bool {
 // The only words with a place in a shape are the months and the halves of the day.
 spec fn outline(token: Token) -> [u8]? {
   if token.kind == :symbol { return token.key.bytes }
+  if has_decimals(token) { return none }
   if token.kind == :number { return outline_of_number(token.key) }
   if months.has(token.key) { return "M".bytes }
   if halves_of_day.has(token.key) { "P".bytes } else { none }

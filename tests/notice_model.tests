@@ -125,6 +125,7 @@ fn draw_text(atom: Atom) -> Text {
     :date => `1/9/27 01/09/2027 2027/1/9 1-9-27 1-9-2027 2027-01-09 1.9.27 09.01.2027 2027.1.9`
       + ` M_9 M9_2027 M_9,_2027 M_9,2027 M._9 M._9_2027 M._9,_2027 9_M 09M2027 9_M,_2027 9-M-27`
       + ` 9-M-2027 9_M._2027 9_M.,_2027 9_M. M_123 hindi_9 1/9 1/9-27`
+      + ` 25.00._01 01.09._2027 2027._1.9 1._9._27`
     :time => `15:45 3:45:10 3PM 12:00_NN 3:45:10_am 3:45_po 345:10 3`
     :number => `5 09171234567 1,500.255 1.2,3 5A`
     :code(size) => ["7F3Ab", "ab123", "12345", "7.25A", "voids"].map(code => code[..size]).join(" ")

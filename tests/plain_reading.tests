@@ -144,6 +144,8 @@ fn is_date(form: Str) -> Bool {
     or form is "9Jan" | "9-Jan-9" | "9-Jan-Y"
 }
 
+fn has_decimals(word: Text) -> Bool { word[0].is_digit() and word.split('.').count() == 2 }
+
 fn Run.part(self, start: Size, end: Size) -> Run {
   Run {
     chars: copy @chars[start..end],
@@ -220,7 +222,7 @@ fn takes(atom: Atom, run: Run, names: [Text]) -> Bool {
     :amount | :fee => run.sum() is not none
     :name => names.any(name => plain_words(run.chars) == plain_words(name.char_list()))
     :person => names.any(name => run.is_person(name))
-    :date => is_date(run.form())
+    :date => is_date(run.form()) and not words(run.chars).any(has_decimals)
     :time => run.form() is "9:9" | "9:9:9" | "9PM" | "9:9PM" | "9:9:9PM"
     :number => run.inside.starts_with("9") and words(run.chars).size == 1
     :code(size) => run.is_whole_word()
