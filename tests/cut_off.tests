@@ -4,9 +4,9 @@ import ../learning/proposal { Example, propose }
 import ../reading/notice { Notice, Pesos }
 import ../reading/reader { Outcome, Reader }
 
-fn outcome(template: Text, message: Str) -> Outcome {
-  Reader.new([template]).read(message, ["Ana Cruz"])
-}
+const names: List<Text> = ["Ana Cruz", "Ben Tan", "Luz Sy"]
+
+fn outcome(template: Text, message: Str) -> Outcome { Reader.new([template]).read(message, names) }
 
 fn notices(template: Text, message: Str) -> List<Notice> {
   match outcome(template, message) {
@@ -168,9 +168,53 @@ test "a proposal never has the mark, even if its example spells one" {
   expect notices(template, "Ref A1 paid.") == []
 }
 
-// README.md warns reviewers of this.
-test "half a time isn't looked for, so only wording tells it from a sum" {
-  template = `{status=paid} {reference} paid {cut} [{time}] {fee} pesos`
-  expect notices(template, "A1 paid 3 P") == paid("A1", fee: 3)
-  expect notices(template.replace(`{fee}`, `PHP {fee}`), "A1 paid 3 P") == []
+// ---- No value is left in doubt ----
+
+const sent = "Ref A3: PHP 700 sent to Luz Sy."
+
+test "a notice that could be the start of a reversal isn't paid" {
+  template = `Ref {reference}: PHP {amount} sent to {name}.`
+    + ` ({status=paid} | {status=reversed} This transfer was reversed.) {cut} Thank you!`
+  expect outcome(template, "{sent} Th") == :unmatched("Th")
+  expect outcome(template, sent) == :unmatched("")
+  expect notices(template, "{sent} Tha") == paid("A3", 700)
+  expect notices(template, "{sent} This transfer was reversed. Th")
+    == [Notice { status: :reversed, reference: "A3", amount: 700 }]
+}
+
+test "another template leaves a notice in doubt, even if it has no mark" {
+  thanks = `{status=paid} Ref {reference}: PHP {amount} sent to {name}. {cut} Thank you!`
+  reversal = `{status=reversed} Ref {reference}: PHP {amount} sent to {name}.`
+    + ` This transfer was reversed.`
+  both = Reader.new(if each(true, false) { [thanks, reversal] } else { [reversal, thanks] })
+
+  ending = each(" Th", "")
+  expect both.read(sent + ending, names) is :unmatched(_)
+  expect both.read("{sent} Tha", names) is :matched(only) and [only.notice] == paid("A3", 700)
+  expect notices(thanks, sent + each(ending, " Tha")) == paid("A3", 700)
+}
+
+test "what could be half a time gives no fee" {
+  template = `{status=paid} Ref {reference} paid. {cut} [{time}] {fee} pesos`
+  expect notices(template, "Ref A1 paid. 3 P") == []
+  expect notices(template, "Ref A1 paid. 3 pe") == paid("A1", fee: 3)
+  expect notices(template, "Ref A1 paid.") == paid("A1")
+  expect notices(template.replace(`{fee}`, `PHP {fee}`), "Ref A1 paid. 3 P") == []
+}
+
+test "what could be half a date gives no sum, and cuts no reference short" {
+  (template, message) = each(
+    (`Ref ({reference:4 2}|{reference}) {cut} {date}. Thanks`, "Ref 1234 12 Jan"),
+    (`{reference} on {date} {amount} {cut} pesos`, "A1 on Jan 9 2000 "),
+    (`{reference} paid. {cut} [{fee=0} No fee.] {date}`, "A1 paid. No"),
+  )
+
+  expect notices(`{status=paid} ` + template, message) == []
+}
+
+test "a notice that could go on to give a fee isn't free" {
+  template = `Ref {reference} claimed. {status=paid}`
+    + ` ({fee=0} | Transfer fee: PHP {fee}.) {cut} Thank you!`
+  expect notices(template, "Ref A3 claimed." + each("", " T")) == []
+  expect notices(template, "Ref A3 claimed. Th") == paid("A3", fee: 0)
 }
