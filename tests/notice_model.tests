@@ -4,6 +4,7 @@
 import sim { one_of }
 import ../reading/notice { Status }
 import ../reading/reader { Reader }
+import ../reading/template as syntax
 import ./plain_reading { Atom }
 
 // ---- Drawing a template ----
@@ -170,6 +171,8 @@ fn join_loosely(parts: [Text]) -> Text {
   parts.map(part => one_of<Text>(["", "", " ", " ", " ", "\n", " \u{a0}"]) + part).join("")
 }
 
+fn text_of(chars: [Char]) -> Text { chars.map(char => "{char}").join("") }
+
 // ---- The comparison ----
 
 fn expect_agreement(templates: [Drawn], message: Str) {
@@ -216,7 +219,29 @@ test "the reader agrees with the model wherever a notice is cut off" (_seed: u8)
   template = draw_marked_template()
   parts = draw_parts(template)
   chars = one_of([parts.join(" "), join_loosely(parts)]).char_list()
-  for end in 0..=chars.size {
-    expect_agreement([template], chars[..end].map(char => "{char}").join(""))
+  for end in 0..=chars.size { expect_agreement([template], text_of(chars[..end])) }
+}
+
+// ---- The harm that a cut could do ----
+
+// For each start of a true notice, a rival template spells out just that much and reads it as
+// failed.
+fn expect_no_start_is_misread(drawn: Drawn) {
+  (own, whole) = ("Z9! {drawn.source}", "Z9! {join_loosely(draw_parts(drawn))}".char_list())
+  if Reader.new([own]).read(text_of(whole), names) is :unmatched(_) { return }
+
+  for end in 4..=whole.size {
+    rival = `{status=failed} {reference}! {cut} ` + syntax.escape(text_of(whole[4..end])) + " more"
+    expect Reader.new([rival]).read(text_of(whole[..end]), names) is :matched(_)
+    expect Reader.new([rival, own]).read(text_of(whole[..end]), names) is not :matched(_)
+  }
+}
+
+test "no start of a true notice gets another template's status" (_seed: u8) {
+  for _ in 0..5 {
+    expect_no_start_is_misread(draw_template(1))
+
+    detail = drawn_of(one_of<Atom>([:name, :person, :person, :date, :date, :time, :code(4)]))
+    expect_no_start_is_misread(detail.then(draw_template(0)))
   }
 }
