@@ -1,8 +1,9 @@
 // Recognizes the details that vary from one notice to the next but aren't returned. Since nobody
 // sees what these take, none of them may take an ordinary word.
 
-part fitting
+part fitting, halves
 
+import ./endings
 import ./people
 import ./tokens { Token }
 import ./values
@@ -169,11 +170,15 @@ fn lengths_with_shape(rest: [Token], shapes: [Text]) -> List<Size> {
     }
 
     shape.add(shape_of(token) else break)
-    if not shapes.any(known => known.starts_with(shape)) { break }
+    if not starts_shape(shape, shapes) { break }
     if shapes.has(shape) { lengths.push(at + 1) }
   }
 
   lengths
+}
+
+fn starts_shape(start: Str, shapes: [Text]) -> Bool {
+  shapes.any(known => known.starts_with(start))
 }
 
 fn shape_of(token: Token) -> Text? {

@@ -3,6 +3,7 @@
 
 part stopping
 
+import unicode
 import ./details { Message }
 import ./notice { Pesos }
 import ./tokens { Token }
@@ -12,6 +13,19 @@ pub fn may_be_in_wording(message: Message, at: Size, key: Str) -> Bool {
   claim result == is_part_of_wording(message, at, key)
 
   last_word(message, at) is some(word) and is_start_of(word, key)
+}
+
+// The same, but an accent may also have been parted from its letter, which leaves "Pen" of "Peña".
+pub fn may_be_in_spelling(message: Message, at: Size, key: Str) -> Bool {
+  if at >= message.tokens.size or message.tokens[at].key.size > key.size { return false }
+  last_word(message, at) is some(word) and is_start_of(unicode.nfd(word), unicode.nfd(key))
+}
+
+pub fn may_be_in_code(message: Message, at: Size, size: Size) -> Bool {
+  if not is_in_last_run(message, at) or values.is_inside_word(message.tokens, at) { return false }
+
+  text = joined(message.tokens[at..])
+  text.size < size and is_letters_and_digits(text)
 }
 
 // Any shorter start of a number is itself a whole one.
@@ -71,14 +85,24 @@ fn starts_reference(message: [Token], at: Size, known: Str) -> Bool {
   proved require at < message.size
   claim result == spells_start(message, at, known)
 
+  values.can_start_reference(message, at) and is_start_of(joined(message[at..]), known)
+}
+
+fn joined(run: [Token]) -> Text {
+  claim result == values.written(run)
+
   var text = ""
-  for nth, token in message[at..] {
-    invariant text == values.written(message[at..at + nth])
+  for at, token in run {
+    invariant text == values.written(run[..at])
 
     text.add(token.text)
   }
 
-  values.can_start_reference(message, at) and is_start_of(text, known)
+  text
+}
+
+fn is_letters_and_digits(text: Str) -> Bool {
+  not text.is_empty() and text.bytes.all(byte => byte.is_letter() or byte.is_digit())
 }
 
 // Whether no space comes anywhere after the token.
@@ -90,7 +114,7 @@ fn is_in_last_run(message: Message, at: Size) -> Bool {
 
 // Returns the key of what's left of the message, if that could be the start of a single token. A
 // number that's cut off just after its point or a comma is split in two.
-fn last_word(message: Message, at: Size) -> Text? {
+pub fn last_word(message: Message, at: Size) -> Text? {
   claim (result is not none) == is_unfinished_token(message, at)
   claim if result is some(word) { word == last_keys(message, at) }
 

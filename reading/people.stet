@@ -6,6 +6,8 @@
 part naming, proofs/forms
 
 import unicode
+import ./details { Message }
+import ./endings
 import ./tokens { Token }
 import ./values
 
@@ -243,4 +245,65 @@ fn is_not_accent(char: Char) -> Bool { unicode.category(char) is not :nonspacing
 
 fn without_tilde(letter: Char) -> Char {
   if letter == 'ñ' { 'n' } else { letter }
+}
+
+// ---- A name that may have been cut off ----
+
+// Whether what's left of the message, from the token `start` on, could go on to be this name.
+pub fn may_stop_in(message: Message, start: Size, name: [Token]) -> Bool {
+  if may_stop_within(message, start, name, 0, name.size) { return true }
+
+  for cut in 1..name.size {
+    if not name[cut].is_spaced { continue }
+    if may_stop_within(message, start, name, cut, name.size) { return true }
+
+    for way in follow(message.tokens, Way { end: start }, name, cut, name.size) {
+      if way.end >= message.tokens.size { return true }
+      if message.tokens[way.end].key != "," { continue }
+      if may_stop_within(message, way.end + 1, name, 0, cut) { return true }
+    }
+  }
+
+  false
+}
+
+// Whether it stops before or inside one of the name's tokens from `first` up to `last`.
+fn may_stop_within(message: Message, start: Size, name: [Token], first: Size, last: Size) -> Bool {
+  proved require first <= last <= name.size
+
+  var ways: List<Way> = [Way { end: start }]
+  for at in first..last {
+    if ways.any(way => may_stop_at(message, way.end, name, at)) { return true }
+
+    ways = follow_token(message.tokens, ways, name, at)
+    if ways.is_empty() { break }
+  }
+
+  false
+}
+
+fn may_stop_at(message: Message, start: Size, name: [Token], at: Size) -> Bool {
+  proved require at < name.size
+
+  first = message.tokens.get(start) else return true
+  if message.ends_with_space or not start_alike(first, name[at]) { return false }
+
+  is_half_word = endings.last_word(message, start) is some(word)
+    and values.is_start_of(plain_spelling(word), plain_spelling(name[at].key))
+  is_half_word or (is_letters_alone(name, at) and is_half_mask(message.tokens, start, name[at]))
+}
+
+// A cut may part an accent from its letter.
+fn plain_spelling(key: Str) -> Text { unicode.nfd(key.replace("ñ", "n")) }
+
+fn is_half_mask(message: [Token], start: Size, own: Token) -> Bool {
+  word = letters_of(own)
+  var shown = List<Char>()
+  for at in start..message.size {
+    if at > start and not continues_mask(message, at) { return false }
+    shown.append(letters_of(message[at]))
+    if shown.size >= word.size { return false }
+  }
+
+  masks(shown, word.first_items(shown.size))
 }
