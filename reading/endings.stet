@@ -69,6 +69,24 @@ pub fn may_be_in_same_reference(message: Message, at: Size, known: Str) -> Bool 
 pub fn may_be_in_same_groups(message: Message, at: Size, sizes: [Size], known: Str) -> Bool {
   claim result == is_part_of_groups(message, at, sizes, known)
 
+  fits_groups(message, at, sizes) and starts_reference(message.tokens, at, known)
+}
+
+// These two are for a reference that it hasn't given, of which it needn't have a digit yet.
+pub fn may_start_reference(message: Message, at: Size) -> Bool {
+  is_in_last_run(message, at)
+    and values.can_start_reference(message.tokens, at)
+    and "{joined(message.tokens[at..])}0".split('-').all(part => is_letters_and_digits(part))
+}
+
+pub fn may_start_groups(message: Message, at: Size, sizes: [Size]) -> Bool {
+  fits_groups(message, at, sizes)
+    and values.can_start_reference(message.tokens, at)
+    and not values.fills_groups(joined(message.tokens[at..]), sizes)
+}
+
+// Whether what's left of the message is some or all of the groups.
+fn fits_groups(message: Message, at: Size, sizes: [Size]) -> Bool {
   if at >= message.tokens.size or message.tokens.size - at > sizes.size { return false }
 
   rest = message.tokens[at..]
@@ -78,7 +96,7 @@ pub fn may_be_in_same_groups(message: Message, at: Size, sizes: [Size], known: S
     if not values.is_group(group) or not fits { return false }
   }
 
-  starts_reference(message.tokens, at, known)
+  true
 }
 
 fn starts_reference(message: [Token], at: Size, known: Str) -> Bool {

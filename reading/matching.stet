@@ -1,6 +1,6 @@
 // Finds every way in which a template could have produced a message.
 
-part meaning, proofs/marks
+part sequels, meaning, proofs/marks
 
 import ./details { Message }
 import ./endings
@@ -29,6 +29,8 @@ data Cursor {
 pub data Attempt {
   // Each different thing that a complete match says.
   notices: List<Notice>,
+  // Whether any of those matches follows the template to its end.
+  is_whole: Bool,
   // How many tokens the longest match took, whether or not it was complete.
   progress: Size,
 }
@@ -66,6 +68,7 @@ pub fn attempt(template: Template, message: Message) -> Attempt {
 
   Attempt {
     notices: Set.of(cursors.filter_map(cursor => finish(template, message, cursor))).keys(),
+    is_whole: cursors.any(cursor => uses_up_both(template, message, cursor)),
     progress: cursors.map(cursor => cursor.token).max() else panic("the first cursor is there"),
   }
 }
@@ -108,7 +111,7 @@ fn explore(template: Template, message: Message) -> List<Cursor> {
 fn finish(template: Template, message: Message, cursor: Cursor) -> Notice? {
   is_complete = match template.steps.get(cursor.step) {
     some(step) => is_cut_off(step, message, cursor)
-    none => cursor.step == template.steps.size and cursor.token == message.tokens.size
+    none => uses_up_both(template, message, cursor)
   }
 
   if not is_complete { return none }
@@ -121,12 +124,20 @@ fn finish(template: Template, message: Message, cursor: Cursor) -> Notice? {
   }
 }
 
+fn uses_up_both(template: Template, message: Message, cursor: Cursor) -> Bool {
+  cursor.step == template.steps.size and cursor.token == message.tokens.size
+}
+
 // Whether the message may stop at this step, or partway through it.
 fn is_cut_off(step: Step, message: Message, cursor: Cursor) -> Bool {
   if not cursor.is_past_mark or cursor.must_be_whole { return false }
+  if cursor.token != message.tokens.size { return is_partway(step, message, cursor) }
+  step is :wording(_) | :blank(_) or is_choice(step)
+}
 
+// Whether the rest of the message is the start of a word, a number or a value that the step takes.
+fn is_partway(step: Step, message: Message, cursor: Cursor) -> Bool {
   (known, at) = (cursor.facts, cursor.token)
-  if at == message.tokens.size { return step is :wording(_) | :blank(_) or is_choice(step) }
   match step {
     :wording(key) => endings.may_be_in_wording(message, at, key)
     :blank(:reference) =>

@@ -19,8 +19,8 @@ pub type Outcome =
   | matched(Reading)
   // Each of the different readings, of which there are at least two.
   | ambiguous(List<Reading>)
-  // The word, number or symbol that no template could get past. It's empty if the message ended
-  // too soon.
+  // The word, number or symbol that no template could get past. It's empty if there's none, as when
+  // the message ended too soon.
   | unmatched(Text)
 
 export fn Reader.new(templates: [Text]) -> Reader fails InvalidTemplate {
@@ -57,12 +57,13 @@ export fn Reader.read(self, text: Str, names: [Text]) -> Outcome {
   claim never panics
 
   message = Message.new(text, names)
-  var readings = List<Reading>(), progress: Size = 0
+  var readings = List<Reading>(), progress: Size = 0, is_whole = false
   for index, template in @templates {
     invariant is_furthest(progress, @templates[..index], message)
 
     attempt = matching.attempt(template, message)
     progress = max(progress, attempt.progress)
+    is_whole = is_whole or attempt.is_whole
     for at, notice in attempt.notices {
       invariant are_true_readings(readings, @templates, message)
       invariant misses_none(readings, @templates[..index], message)
@@ -76,10 +77,14 @@ export fn Reader.read(self, text: Str, names: [Text]) -> Outcome {
   }
 
   match readings {
-    [] => :unmatched(message.tokens.get(progress)?.text else "")
-    [only] => :matched(only)
+    [only] if is_whole or not is_in_doubt(only.notice, @templates, message) => :matched(only)
+    [] | [_] => :unmatched(message.tokens.get(progress)?.text else "")
     else => :ambiguous(readings)
   }
+}
+
+fn is_in_doubt(notice: Notice, templates: [Template], message: Message) -> Bool {
+  templates.any(each => matching.leaves_in_doubt(each, message, notice))
 }
 
 // No template is left out or moved, so a reading's position is the one that the caller gave it.

@@ -60,6 +60,17 @@ pub fn grouped_reference_at(message: [Token], start: Size, sizes: Grouping) -> R
   if continues_reference(message, end) { none } else { Reference { text, end } }
 }
 
+// Whether a reference could be written in these groups.
+pub fn fills_groups(reference: Str, sizes: [Size]) -> Bool {
+  var left = reference.size
+  for size in sizes {
+    if size > left { return false }
+    left -= size
+  }
+
+  left == 0 and reference.bytes.all(byte => byte.is_digit())
+}
+
 // A number with a point or a comma in it isn't a group.
 pub fn is_group(token: Token) -> Bool {
   token.kind == :number and token.text.bytes.all(byte => byte.is_digit())

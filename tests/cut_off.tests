@@ -218,3 +218,36 @@ test "a notice that could go on to give a fee isn't free" {
   expect notices(template, "Ref A3 claimed." + each("", " T")) == []
   expect notices(template, "Ref A3 claimed. Th") == paid("A3", fee: 0)
 }
+
+fn beside_thanks(other: Text, message: Str) -> Outcome {
+  Reader.new([`{status=paid} Ref {reference} sent. {cut} Thank you`, other]).read(message, names)
+}
+
+test "a notice isn't in doubt if every way on has its values, or contradicts itself" {
+  other = each(
+    `{status=paid} Ref {reference} sent. The fee is {fee}`,
+    `Ref {reference} sent. That's all {status=paid}`,
+    `{status=paid} Ref {reference} sent. Then {status=failed} it failed`,
+    `{status=failed} Ref {reference} sent. Then {reference:1 1} failed`,
+  )
+
+  expect beside_thanks(other, "Ref A1 sent. Th") is :matched(_)
+}
+
+test "a notice is in doubt if it could go on to its reference, or to a name that wasn't passed" {
+  other = each(
+    `{status=paid} Ref {code:2} sent. {reference}`,
+    `{status=paid} Ref {code:2} sent. The number is {reference}`,
+    `{status=failed} Ref {reference} sent. Then returned to {name}`,
+  )
+
+  templates: List<Text> = [`{status=paid} Ref {reference} sent. {cut} Thank you`, other]
+  expect Reader.new(templates).read("Ref A1 sent. Th", []) is :unmatched(_)
+}
+
+test "a notice that follows a template to its end, or is ambiguous, isn't put in doubt" {
+  longer = `{status=failed} Ref {reference} sent. Thank you, but it failed`
+  expect beside_thanks(longer, "Ref A1 sent. Thank you") is :matched(_)
+  expect beside_thanks(longer, "Ref A1 sent. Thank yo") is :unmatched(_)
+  expect beside_thanks(longer.replace("Thank", `{cut} Thank`), "Ref A1 sent. Th") is :ambiguous(_)
+}

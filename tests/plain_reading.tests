@@ -359,6 +359,85 @@ fn Way.stops_in(self, atom: Atom, message: [Char]) -> Bool {
   }
 }
 
+// ---- What a message could be the start of ----
+
+// Whether the atom would take all the rest of the message with one of these endings. It's for the
+// details, which give no value but have many endings.
+fn Way.could_take(self, atom: Atom, message: [Char], endings: [Text], names: [Text]) -> Bool {
+  masked = mask(message)
+  kept = if message.last() == ' ' { message.size } else { masked.trim_end().size }
+  start = masked.skip(@end, " ")
+  endings.any(ending => {
+    chars = message[start..kept] + ending.char_list()
+    takes(atom, Run { chars, before: masked[..start], inside: mask(chars), after: "" }, names)
+  })
+}
+
+// Finishes the message's last word or number, and then adds any of the rest of a sample.
+fn date_and_time_endings(message: [Char], samples: [Text]) -> List<Text> {
+  last = plain_words(message).last() else ""
+  rests = "{months} am pm nn".words().filter_map(word => word.strip_prefix(last))
+  tails = samples.flat_map(sample => endings_of(sample)) + [""]
+  (rests.map(rest => Text(rest)) + ["", "5", "55", "555", ".5"]).flat_map(rest => {
+    tails.map(tail => rest + tail)
+  })
+}
+
+// A name may be in any order, and may have its accents apart from their letters.
+fn name_endings(name: Str) -> List<Text> {
+  parts = name.words().map(word => Text(word))
+  orders = List.filled_by(parts.size, at => "{parts[at..].join(" ")}, {parts[..at].join(" ")}")
+  (orders + [Text(name)]).flat_map(order => endings_of(unicode.nfd(order)))
+}
+
+fn Way.runs_out_in(self, atom: Atom, message: [Char], names: [Text]) -> Bool {
+  @is_at_end(message) or match atom {
+    :wording(word) => @could_finish(atom, message, endings_of(unicode.nfd(word)))
+    :reference if @references.is_empty() => @could_finish(atom, message, ["5"])
+    :grouped(sizes) if @references.is_empty() =>
+      @could_finish(atom, message, endings_of(sizes.map(size => "5".repeat(size)).join(" ")))
+    :name | :person => @could_take(atom, message, names.flat_map(name => name_endings(name)), names)
+    :date => {
+      samples: List<Text> = ["/5/5", "-5-5", ". 5. 5", " Jan 5555", "-Jan-5"]
+      @could_take(atom, message, date_and_time_endings(message, samples), [])
+    }
+    :time => @could_take(atom, message, date_and_time_endings(message, [":5"]), [])
+    :code(size) => @could_take(atom, message, endings_of("5".repeat(size)), [])
+    else => Way { ..self, is_past_mark: true }.stops_in(atom, message)
+  }
+}
+
+// Whether the rest of a sentence could be written, and would leave out or change one of the values.
+fn Way.could_end_otherwise(self, rest: [Atom], notice: Notice) -> Bool {
+  var way = copy self
+  for atom in rest {
+    if atom is :status(status) { way.statuses.push(status) }
+    if atom is :no_fee { way.fees.push(0) }
+    if atom is :grouped(sizes) and @references.first() is some(known) {
+      if mask(known.char_list()) != "9".repeat(sizes.sum()) { return false }
+    }
+  }
+
+  has_all = way.statuses.first() == notice.status
+    and way.references.first() == notice.reference
+    and (notice.amount is none or way.amounts.first() == notice.amount)
+    and (notice.fee is none or way.fees.first() == notice.fee)
+  way.agrees_with_itself() and not has_all
+}
+
+fn leaves_in_doubt(sentence: [Atom], message: [Char], names: [Text], notice: Notice) -> Bool {
+  var ways: List<Way> = [Way {}]
+  for at, atom in sentence {
+    for way in ways.filter(each => each.could_end_otherwise(sentence[at..], notice)) {
+      if way.runs_out_in(atom, message, names) { return true }
+    }
+
+    ways = ways.flat_map(way => way.follow(atom, message, names))
+  }
+
+  false
+}
+
 // ---- The verdict ----
 
 pub data Verdict {
@@ -371,7 +450,7 @@ pub data Verdict {
 // Each template is given as all of its sentences.
 pub fn read(templates: [List<List<Atom>>], text: Str, names: [Text]) -> Verdict {
   message = text.char_list()
-  var readings = Map<Notice, Size>(), furthest: Size = 0
+  var readings = Map<Notice, Size>(), furthest: Size = 0, is_whole = false
   for index, sentences in templates {
     for sentence in sentences {
       var ways: List<Way> = [Way {}], cut_off = List<Way>()
@@ -387,10 +466,17 @@ pub fn read(templates: [List<List<Atom>>], text: Str, names: [Text]) -> Verdict 
         for way in ways { furthest = max(furthest, way.end) }
       }
 
-      for way in cut_off + ways.filter(each => each.is_at_end(message)) {
+      ways.retain(way => way.is_at_end(message))
+      if not ways.is_empty() { is_whole = true }
+      for way in cut_off + ways {
         if not readings.has(way.notice()) { readings[way.notice()] = index }
       }
     }
+  }
+
+  if readings.keys() is [only] and not is_whole {
+    all = templates.flat_map(sentences => sentences)
+    if all.any(sentence => leaves_in_doubt(sentence, message, names, only)) { readings.clear() }
   }
 
   Verdict { readings, stopped_at: words(message[furthest..]).first() else "" }

@@ -1,0 +1,78 @@
+// Follows a template past the end of a message, to find what the partner may have gone on to write.
+
+part of matching
+
+// A way that has used up the message, and followed the steps before `step`. A blank that the
+// message didn't finish could hold any of several values, so it adds nothing to the facts.
+data Sequel { step: Size, facts: Facts }
+
+// Whether the message could be the start of a notice that lacks one of these values. Marks make no
+// difference, since the gateway doesn't know where they are.
+pub fn leaves_in_doubt(template: Template, message: Message, notice: Notice) -> Bool {
+  sequels(template, message).any(sequel => {
+    sequel.step == template.steps.size and not has_values(sequel.facts, notice)
+  })
+}
+
+fn has_values(facts: Facts, notice: Notice) -> Bool {
+  facts.status == notice.status
+    and facts.reference == notice.reference
+    and (notice.amount is none or facts.amount == notice.amount)
+    and (notice.fee is none or facts.fee == notice.fee)
+}
+
+fn sequels(template: Template, message: Message) -> List<Sequel> {
+  var found = explore(template, message)
+    .filter(cursor => runs_out(template, message, cursor))
+    .map(cursor => Sequel { step: cursor.step, facts: cursor.facts })
+
+  var seen = Set<Sequel>(), done: Size = 0
+  while done < found.size {
+    for next in unseen_moves(template, found[done]) {
+      if seen.add(next) { found.push(next) }
+    }
+
+    done += 1
+  }
+
+  found
+}
+
+// Whether the message could stop at the cursor's step, or partway through it.
+fn runs_out(template: Template, message: Message, cursor: Cursor) -> Bool {
+  step = template.steps.get(cursor.step) else return false
+  at = cursor.token
+  at == message.tokens.size or is_partway(step, message, cursor) or match step {
+    :wording(key) => endings.may_be_in_spelling(message, at, key)
+    :blank(:detail(detail)) => message.may_stop_in(detail, at)
+    :blank(:reference) =>
+      cursor.facts.reference is none and endings.may_start_reference(message, at)
+    :blank(:grouped(sizes)) =>
+      cursor.facts.reference is none and endings.may_start_groups(message, at, sizes)
+    else => false
+  }
+}
+
+// The partner could have written whatever the next step takes, if that agrees with the facts.
+fn unseen_moves(template: Template, from: Sequel) -> List<Sequel> {
+  step = template.steps.get(from.step) else return []
+  known = from.facts
+  var next = Sequel { ..from, step: from.step + 1 }
+  match step {
+    :branch(targets) => return targets.map(target => Sequel { ..from, step: target })
+    :status(status) => {
+      if not can_agree(known.status, status) { return [] }
+      next.facts.status = status
+    }
+    :no_fee => {
+      if not can_agree(known.fee, 0) { return [] }
+      next.facts.fee = 0
+    }
+    :blank(:grouped(sizes)) => {
+      if known.reference is some(same) and not values.fills_groups(same, sizes) { return [] }
+    }
+    :wording(_) | :blank(_) | :cut => {}
+  }
+
+  [next]
+}
