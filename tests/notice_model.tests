@@ -5,6 +5,7 @@ import sim { one_of }
 import ../reading/notice { Status }
 import ../reading/reader { Reader }
 import ../reading/template as syntax
+import ../reading/tokens
 import ./plain_reading { Atom }
 
 // ---- Drawing a template ----
@@ -222,26 +223,57 @@ test "the reader agrees with the model wherever a notice is cut off" (_seed: u8)
   for end in 0..=chars.size { expect_agreement([template], text_of(chars[..end])) }
 }
 
-// ---- The harm that a cut could do ----
+// ---- What a cut leaves in doubt ----
 
-// For each start of a true notice, a rival template spells out just that much and reads it as
-// failed.
-fn expect_no_start_is_misread(drawn: Drawn) {
-  (own, whole) = ("Z9! {drawn.source}", "Z9! {join_loosely(draw_parts(drawn))}".char_list())
-  if Reader.new([own]).read(text_of(whole), names) is :unmatched(_) { return }
+fn draw_blank() -> Atom {
+  one_of<Atom>([
+    :name,
+    :person,
+    :person,
+    :date,
+    :date,
+    :time,
+    :code(4),
+    draw_grouped(),
+    draw_atom(),
+  ])
+}
 
-  for end in 4..=whole.size {
-    rival = `{status=failed} {reference}! {cut} ` + syntax.escape(text_of(whole[4..end])) + " more"
-    expect Reader.new([rival]).read(text_of(whole[..end]), names) is :matched(_)
-    expect Reader.new([rival, own]).read(text_of(whole[..end]), names) is not :matched(_)
+// Spells out the start of a notice that opens with "Z9!", and reads that much as failed.
+fn rival_of(start: Str) -> Drawn {
+  words = tokens.split(start).map(token => token.text)[3..] + [Text("more")]
+  opening: List<Atom> = [:status(:failed), :reference, :wording("!"), :cut]
+  Drawn {
+    source: `{status=failed} {reference}! {cut} ` + syntax.escape(words.join(" ")),
+    sentences: [opening + words.map(word => Atom.wording(word))],
   }
 }
 
-test "no start of a true notice gets another template's status" (_seed: u8) {
-  for _ in 0..5 {
-    expect_no_start_is_misread(draw_template(1))
+fn with_opening(rest: Drawn) -> Drawn {
+  Drawn { source: "Z9! ", sentences: [[:wording("Z"), :wording("9"), :wording("!")]] }.then(rest)
+}
 
-    detail = drawn_of(one_of<Atom>([:name, :person, :person, :date, :date, :time, :code(4)]))
-    expect_no_start_is_misread(detail.then(draw_template(0)))
+test "no start of a true notice gets another template's status" (_seed: u8) {
+  for _ in 0..10 {
+    rest = one_of([draw_template(1), drawn_of(draw_blank()).then(draw_template(0))])
+    (own, whole) = (with_opening(rest).source, "Z9! {join_loosely(draw_parts(rest))}".char_list())
+    if Reader.new([own]).read(text_of(whole), names) is :unmatched(_) { continue }
+
+    for end in 4..=whole.size {
+      start = text_of(whole[..end])
+      rival = rival_of(start).source
+      expect Reader.new([rival]).read(start, names) is :matched(_)
+      expect Reader.new([rival, own]).read(start, names) is not :matched(_)
+    }
+  }
+}
+
+test "the reader agrees with the model on what could be half a blank" (_seed: u8) {
+  blank = draw_blank()
+  own = with_opening(drawn_of(blank).then(draw_template(0)))
+  whole = "Z9! {draw_text(blank)} ".char_list()
+  for end in 4..=whole.size {
+    start = text_of(whole[..end])
+    expect_agreement([rival_of(start), own], start)
   }
 }
