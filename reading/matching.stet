@@ -49,6 +49,7 @@ pub fn attempt(template: Template, message: Message) -> Attempt {
     marks_ahead_change_nothing(template, message)
   }
 
+  claim result.is_whole == gets_to_end(template, message)
   claim can_take(template, message, result.progress)
   claim every count: Size {
     if can_take(template, message, count) { count <= result.progress }

@@ -11,6 +11,13 @@ pub spec fn can_say(template: Template, message: Message, notice: Notice) -> Boo
   }
 }
 
+// Whether some way accounts for the whole message without stopping early.
+pub spec fn gets_to_end(template: Template, message: Message) -> Bool {
+  any last: Cursor {
+    is_at_both_ends(template, message, last) and is_reachable(template, message, last)
+  }
+}
+
 spec fn is_at_both_ends(template: Template, message: Message, last: Cursor) -> Bool {
   last.step == template.steps.size and last.token == message.tokens.size
 }
@@ -220,5 +227,78 @@ proof fn only_steps_give_facts(template: Template, message: Message, to: Cursor)
     }
   } by {
     only_steps_give_facts(template, message, from)
+  }
+}
+
+// ---- What a message could be the start of ----
+
+pub spec fn can_go_on_otherwise(template: Template, message: Message, notice: Notice) -> Bool {
+  any last: Sequel {
+    last.step == template.steps.size
+      and is_sequel(template, message, last)
+      and lacks_value(last.facts, notice)
+  }
+}
+
+spec fn lacks_value(facts: Facts, notice: Notice) -> Bool {
+  facts.status != notice.status
+    or facts.reference != notice.reference
+    or (notice.amount is some(amount) and facts.amount != amount)
+    or (notice.fee is some(fee) and facts.fee != fee)
+}
+
+spec fn is_sequel(template: Template, message: Message, to: Sequel) -> Bool {
+  decreases to.step
+
+  is_first_sequel(template, message, to) or any from: Sequel {
+    from.step < to.step
+      and is_unseen_move(template, from, to)
+      and is_sequel(template, message, from)
+  }
+}
+
+// Where the message could stop is taken from the code, and is only tested.
+spec fn is_first_sequel(template: Template, message: Message, to: Sequel) -> Bool {
+  any cursor: Cursor {
+    is_reachable(template, message, cursor) and sequel_at(template, message, cursor) == to
+  }
+}
+
+spec fn is_unseen_move(template: Template, from: Sequel, to: Sequel) -> Bool {
+  if from.step >= template.steps.size { return false }
+  step = template.steps[from.step]
+  if step is not :branch(_) and to.step != from.step + 1 { return false }
+
+  match step {
+    :branch(targets) => targets.has(to.step) and to.facts == from.facts
+    :status(status) => learns(from.facts, Facts { status }, to.facts)
+    :no_fee => learns(from.facts, Facts { fee: 0 }, to.facts)
+    :blank(:grouped(sizes)) if from.facts.reference is some(same) =>
+      values.fills_groups(same, sizes) and to.facts == from.facts
+    else => to.facts == from.facts
+  }
+}
+
+spec fn includes_unseen_moves(template: Template, done: [Sequel], all: [Sequel]) -> Bool {
+  every from in done {
+    every to: Sequel {
+      if is_unseen_move(template, from, to) { all.has(to) }
+    }
+  }
+}
+
+proof fn no_sequel_is_missed(template: Template, message: Message, all: [Sequel], to: Sequel) {
+  require every first: Sequel {
+    if is_first_sequel(template, message, first) { all.has(first) }
+  }
+
+  require includes_unseen_moves(template, all, all)
+  claim if is_sequel(template, message, to) { all.has(to) }
+  decreases to.step
+
+  prove every from: Sequel {
+    if from.step < to.step and is_sequel(template, message, from) { all.has(from) }
+  } by {
+    no_sequel_is_missed(template, message, all, from)
   }
 }

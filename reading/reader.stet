@@ -39,9 +39,10 @@ export fn Reader.new(templates: [Text]) -> Reader fails InvalidTemplate {
 export fn Reader.read(self, text: Str, names: [Text]) -> Outcome {
   claim match result {
     :matched(reading) => are_all_readings([reading], @templates, Message.new(text, names))
+      and is_sure(reading.notice, @templates, Message.new(text, names))
     :ambiguous(readings) =>
       readings.size >= 2 and are_all_readings(readings, @templates, Message.new(text, names))
-    :unmatched(_) => are_all_readings([], @templates, Message.new(text, names))
+    :unmatched(_) => has_no_sure_reading(@templates, Message.new(text, names))
   }
 
   // No transfer is settled by a message that any template could take to mean something else.
@@ -60,6 +61,7 @@ export fn Reader.read(self, text: Str, names: [Text]) -> Outcome {
   var readings = List<Reading>(), progress: Size = 0, is_whole = false
   for index, template in @templates {
     invariant is_furthest(progress, @templates[..index], message)
+    invariant is_whole == any done in @templates[..index] { matching.gets_to_end(done, message) }
 
     attempt = matching.attempt(template, message)
     progress = max(progress, attempt.progress)
@@ -95,6 +97,18 @@ spec fn are_parsed(sources: [Text], templates: [Template]) -> Bool {
 
 spec fn are_all_readings(readings: [Reading], templates: [Template], message: Message) -> Bool {
   are_true_readings(readings, templates, message) and misses_none(readings, templates, message)
+}
+
+// A message that stops early can't be the start of a notice that lacks any of its values.
+spec fn is_sure(notice: Notice, templates: [Template], message: Message) -> Bool {
+  (any template in templates { matching.gets_to_end(template, message) })
+    or every template in templates { not matching.can_go_on_otherwise(template, message, notice) }
+}
+
+spec fn has_no_sure_reading(templates: [Template], message: Message) -> Bool {
+  are_all_readings([], templates, message) or any only: Reading {
+    are_all_readings([only], templates, message) and not is_sure(only.notice, templates, message)
+  }
 }
 
 // Each reading names the first template that gives it, and no two have the same values.

@@ -9,6 +9,9 @@ data Sequel { step: Size, facts: Facts }
 // Whether the message could be the start of a notice that lacks one of these values. Marks make no
 // difference, since the gateway doesn't know where they are.
 pub fn leaves_in_doubt(template: Template, message: Message, notice: Notice) -> Bool {
+  claim result == can_go_on_otherwise(template, message, notice)
+  claim never panics
+
   sequels(template, message).any(sequel => {
     sequel.step == template.steps.size and not has_values(sequel.facts, notice)
   })
@@ -22,25 +25,49 @@ fn has_values(facts: Facts, notice: Notice) -> Bool {
 }
 
 fn sequels(template: Template, message: Message) -> List<Sequel> {
-  var found = explore(template, message)
-    .filter(cursor => runs_out(template, message, cursor))
-    .map(cursor => Sequel { step: cursor.step, facts: cursor.facts })
+  claim every sequel in result { is_sequel(template, message, sequel) }
+  claim every sequel: Sequel {
+    if is_sequel(template, message, sequel) { result.has(sequel) }
+  }
+
+  var found = explore(template, message).filter_map(cursor => sequel_at(template, message, cursor))
 
   var seen = Set<Sequel>(), done: Size = 0
   while done < found.size {
-    for next in unseen_moves(template, found[done]) {
+    invariant every sequel: Sequel {
+      if is_first_sequel(template, message, sequel) { found.has(sequel) }
+    }
+
+    invariant includes_unseen_moves(template, found[..done], found)
+    invariant every sequel in seen { found.has(sequel) }
+
+    nexts = unseen_moves(template, found[done])
+    for at, next in nexts {
+      invariant every sequel in found { is_sequel(template, message, sequel) }
+      invariant every sequel in nexts[..at] { found.has(sequel) }
+
       if seen.add(next) { found.push(next) }
     }
 
     done += 1
   }
 
+  prove every sequel: Sequel {
+    if is_sequel(template, message, sequel) { found.has(sequel) }
+  } by {
+    no_sequel_is_missed(template, message, found, sequel)
+  }
+
   found
 }
 
-// Whether the message could stop at the cursor's step, or partway through it.
-fn runs_out(template: Template, message: Message, cursor: Cursor) -> Bool {
-  step = template.steps.get(cursor.step) else return false
+fn sequel_at(template: Template, message: Message, cursor: Cursor) -> Sequel? {
+  if not runs_out(try template.steps.get(cursor.step), message, cursor) { return none }
+  Sequel { step: cursor.step, facts: cursor.facts }
+}
+
+// Whether the message could stop at this step, or partway through it.
+fn runs_out(step: Step, message: Message, cursor: Cursor) -> Bool {
   at = cursor.token
   at == message.tokens.size or is_partway(step, message, cursor) or match step {
     :wording(key) => endings.may_be_in_spelling(message, at, key)
@@ -55,6 +82,8 @@ fn runs_out(template: Template, message: Message, cursor: Cursor) -> Bool {
 
 // The partner could have written whatever the next step takes, if that agrees with the facts.
 fn unseen_moves(template: Template, from: Sequel) -> List<Sequel> {
+  claim every to: Sequel { result.has(to) == is_unseen_move(template, from, to) }
+
   step = template.steps.get(from.step) else return []
   known = from.facts
   var next = Sequel { ..from, step: from.step + 1 }
