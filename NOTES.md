@@ -1,13 +1,11 @@
 # Notes
 
 ## Open questions about the spec
-- **What does a notice give if it may have been cut off inside a sum after `{cut}`?** "Fee: PHP 1" may be left of 15, and "Fee: PHP 15." of 15.50. The ticket asks for the values that it got to, but rule 3 outranks that. So we read the notice with that sum absent. That's so even if the template ends there, since a whole notice looks just the same.
-- **And inside a sum or a reference just before the mark?** With `Ref {reference} {cut} Thanks`, "Ref A1" may be left of "Ref A12", which stops before the mark. So we leave it unmatched. But if it follows the template to its end, as with `{cut} [Thanks]`, we read it as we would without the mark.
-- **Should half a date, time or code make a notice ambiguous?** The ticket says that such a notice needn't be read, so we don't look for those halves. With `{cut} [{time}] {fee} pesos`, "3 P" then gives a fee of 3, even if the partner wrote "3 PM". It takes a sum with no wording before it, in a place where a time may stand, and README.md warns the reviewer.
+- **Does a way leave a cut-off notice in doubt if it goes on to a name that wasn't passed?** We say that it does, since the partner can write any name. So any blank that the notice didn't finish counts as one that could be filled. A way is left out only if its statuses, its `{fee=0}` or its groups contradict a value that it already has.
 
 ## Rules that must always hold
 1. No word of a message is ignored. If a template doesn't account for all of it, the template doesn't match.
-2. A message that can be read with two different sets of values is marked ambiguous, and neither is chosen. A message with just one reading gets it.
+2. A message that can be read with two different sets of values is marked ambiguous, and neither is chosen. A message with just one reading gets it, except as rule 15 says.
 3. A reference, an amount or a fee is what the partner wrote. It's never rounded or cut short.
 4. A proposed template extracts exactly the labeled values from every example that it was made from.
 5. Each clause that a proposed template accepts for a status is worded, from end to end and apart from its blanks, as in one example with that status.
@@ -20,6 +18,7 @@
 12. A notice that stops before `{cut}`, or goes on in words that the template doesn't have, is unmatched.
 13. A template without `{cut}` reads every message as it did before that was added, except as rule 14 says.
 14. A date never takes a number with decimals, in reading or in proposing.
+15. A notice that stops early never gets a status, a reference or a sum that the reader's own templates leave in doubt. It's read only if every notice that it could be the start of has all of its values.
 
 ## Other rules
 - There are five statuses: paid, pending, failed, cancelled and reversed.
@@ -44,10 +43,13 @@
 - In `{person}`, spaces don't matter around a comma or an initial's period. But a masked word can't touch the name's next word, so "M\*\*\*A" isn't "Mark Abad".
 - An initial can't touch a digit on either side, though its period can. A last initial also stands for later words that aren't letters alone, such as "Jr."
 - A passed "Maria S. Reyes" can't be written "MARIA S REYES" or "MARIA S.", since "S." isn't made of letters alone.
+- If a notice may have been cut off inside a sum after `{cut}`, it's read with that sum absent. That's so even if the template ends there, since a whole notice looks just the same.
+- If it may have been cut off inside a sum or its reference before the mark, it's unmatched. But if it follows the template to its end, as with `{cut} [Thanks]`, it's read as it would be without the mark.
+- A notice that follows any template to its end hasn't stopped early, even if it's also the start of a longer one.
 - A sum may have been cut short if the notice's last characters could go on into a longer sum. So "15", "15.", "15," and "15.5" may, and "15.50" and "1500," may not.
 - A reference may have been cut short if nothing follows it, or just a hyphen. One of digits alone may also be the first of several groups, so it needs something after it that's neither a space nor more digits.
 - A space at the very end shows that the last word or sum is whole. A line break doesn't, since it may have been added after the cut.
-- After `{cut}`, a notice may stop partway through a `{number}`, or through a value that it has already given, if what's there agrees. It isn't read if it stops partway through a name, a date, a time or a code, unless what's there is a whole one.
+- After `{cut}`, a notice may stop partway through a `{number}`, or through a value that it has already given, if what's there agrees. It isn't read if it stops partway through a name, a date, a time or a code, unless what's there is a whole one. Such a half never makes a notice ambiguous, but may leave it in doubt.
 - A notice that's cut off has got to a `{fee=0}` if no text and no choice lies between its end and that blank.
 - One example is enough for a proposal.
 - In a proposal, dates, times and given names become blanks, unless a labeled value is found only inside them. Other numbers and codes do only where examples differ, and only if no example is then misread.

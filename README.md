@@ -112,13 +112,15 @@ An SMS gateway may cut a notice off. Proposals never have `{cut}`, so a reviewer
 
 A notice that has got as far as the mark may stop anywhere after it, even in the middle of a word, but not partway through a name, a date, a time or a code. Up to there it has to follow the template as usual, and a sum that it didn't get to is absent. A mark inside brackets counts only for the ways that pass it. A template is invalid unless each way gives its status and its reference before it comes to a mark.
 
-**Put the mark after the words that show the status.** `{status=paid}` matches no text, so `{status=paid} Ref {reference} {cut} was paid` would take "Ref A1 was" as paid, even if the partner wrote "was declined". Put it after the name and the amount too, if your service checks those.
+A notice that stops early is read only if every notice that it could be the start of has all the values that it would be given. Otherwise it's unmatched, unless it's ambiguous anyway. That counts every way through each of the reader's templates, with or without the mark, and half a name, a date, a time or a code:
+- If `Sent. {cut} Thank you` means paid and `Sent. This was reversed.` means reversed, then "Sent." and "Sent. Th" are unmatched, and "Sent. Tha" is paid.
+- With `{cut} [{time}] {fee} pesos`, "3 P" may be left of "3 PM", so it's unmatched. "3 pe" has a fee of 3.
+
+**This can't allow for a wording that no template has.** So keep all of a partner's templates in one `Reader`, and **put the mark after the words that show the status.** `{status=paid}` matches no text, so `{status=paid} Ref {reference} {cut} was paid` would take "Ref A1 was" as paid, even if the partner wrote "was declined". Put it after the name and the amount too, if your service checks those.
 
 A value that may have been cut short isn't given:
 - After the mark, "Fee: PHP 1" and "Fee: PHP 15." are read with no fee, since the partner may have written 15 or 15.50. "Fee: PHP 15.00" and "Fee: PHP 15. Th" give it. So if a template ends with a sum after the mark, even a whole notice needs both decimals to give that sum.
 - Before the mark, a notice that may stop inside a sum or its reference is unmatched, as "Paid A1" is for `Paid {reference} {cut} Thanks`. The exception is one that follows the template to its end, which is read as it would be without the mark. So if all that follows the mark is optional, a cut just before it can go unnoticed.
-
-Keep wording such as "PHP" before a sum that stands where a date, a time or a code also could. With `{cut} [{time}] {fee} pesos`, a notice that's cut off in "3 PM" looks just like one with a fee of 3.
 
 ## What's proved, and what isn't
 
@@ -128,22 +130,21 @@ A *way* through a template is one set of choices among its phrases. [REVIEWS.md]
 - Splitting a message drops only whitespace, and never cuts a word or a number in two ([spelling.stet](reading/spelling.stet)).
 - A template that's accepted is parsed as it's written, with no word, blank or choice lost or added ([grammar.stet](reading/grammar.stet)). Every way through it gives a status and a reference, before any `{cut}`.
 - A reading comes from a way that accounts for every word, number and symbol of the message, each by the same wording or by a blank. Values that the message repeats agree ([meaning.stet](reading/meaning.stet)).
-- No way that fits is missed. A message is matched if all of them give the same values, ambiguous if any two differ, and unmatched only if none fits.
+- No way that fits is missed. A message is ambiguous if any two of them give different values, and unmatched if none fits. Otherwise it's matched, unless it stops early and is left in doubt.
 - A sum is just the number that's written, to the centavo ([notation.stet](reading/notation.stet)). " -500" and " .50" aren't sums, but "P-500" and "P.50" are 500 and 50 pesos if the template has that hyphen or period.
 - A reference is the message's own characters, and runs to the end of its last hyphenated part.
 - A grouped reference is matched just where the message has groups of those sizes, with nothing running on from the last. It's all of their digits, in order, and no others.
 - `{person}` takes all that `{name}` does, and otherwise just the forms of a passed name that [naming.stet](reading/naming.stet) defines. Any word of two or more letters that it takes is one of that name's own, unless it touches an asterisk, as a masked word's letters do.
 - `{name}`, `{date}`, `{time}`, `{number}` and `{code:N}` take just what [fitting.stet](reading/fitting.stet) defines. The only words that a date or a time takes are the listed months and halves of the day. Their numbers only need the right shape, but a date never takes one with decimals, such as "25.00".
-- Each reading names the first template that gives it. An unmatched message gives the first word that no template gets past, or none if it ended too soon.
+- Each reading names the first template that gives it. An unmatched message gives the first word that no template gets past, or none if some template gets past them all.
 - Parsing templates and reading a message never panic, though they can run out of memory.
 
 **Proved of `{cut}`** ([stopping.stet](reading/stopping.stet)):
-- A message that gets to no mark is read just as if the template had none.
+- A template reads a message that gets to none of its marks just as if it had none.
 - A message may stop early only on a way that has passed a mark. It stops either between two parts of the template, or partway through the next word, number, sum or repeated reference.
 - A last number that could go on into a longer sum, such as "15" or "15.", gives no amount or fee if it's after a mark, or if the message stops early. So even a whole notice can lose its last sum, or be unmatched. A space after the number shows that it's whole.
 - A message that stops early never gets its reference from its very last characters, or from groups of digits that run to its end. Nor does it get an ungrouped one from just before a final hyphen.
-
-Those rules are about the way that's read. **They don't prove that the partner was writing that wording, so a notice that's cut off can get a wrong status, reference or sum.** If `Sent. {cut} Thank you` means paid, then "Sent. Th" is paid, even if the template also has `Sent. This was reversed.`
+- A message that stops early is matched only if each way that it was found to stop in, through any of the templates, has all of its values however that way goes on. Finding where it could stop, as in half a word, a name or a date, is only tested.
 
 **Proved of proposing,** for calls that return: examples are grouped into sentences, and all of a sentence's examples have its status. Each clause that a sentence accepts is worded as in one of those examples, apart from its blanks ([wording.stet](learning/wording.stet)). Two clauses may come from different examples. Choosing the blanks, and writing the sentences out as a template, are only tested.
 
@@ -151,7 +152,7 @@ Those rules are about the way that's read. **They don't prove that the partner w
 
 **Only tested:**
 - Which words and symbols count as the same when they aren't ASCII, such as "Ñ" and "ñ". The proofs also take the lists of months and of date and time shapes as given.
-- That a true notice gives only the partner's values wherever it's cut off. That's tested for templates with a single wording and no dates, and doesn't hold for all others.
+- That a true notice gives only the partner's values wherever it's cut off, so long as a template has its wording and what's left isn't a whole notice too.
 - That no proposal has `{cut}`.
 - That every valid template is accepted, and which error an invalid one gets.
 - Cutting examples into wording and blanks, and that a proposal's text is just its finished sentences. So the clause rule is tested on the finished template too, with several statuses and with or without spaces.

@@ -89,10 +89,11 @@ func (e *AmbiguousError) Error() string {
 	return fmt.Sprintf("the message can be read in %d ways", len(e.Readings))
 }
 
-// UnmatchedError means that no template accounts for the whole message.
+// UnmatchedError means that no template accounts for the whole message, or that the templates leave
+// its only reading in doubt.
 type UnmatchedError struct {
-	// StoppedAt is the word, number or symbol that no template could get past. It's empty if the
-	// message ended too soon.
+	// StoppedAt is the word, number or symbol that no template could get past. It's empty if
+	// there's none, as when the message ended too soon.
 	StoppedAt string
 }
 
