@@ -82,6 +82,9 @@ test "a name blank takes only the names that were given" {
 
 test "a number that could be a year or an amount is ambiguous" {
   expect outcome([`{status=paid} {reference} {date} [{amount}]`], "A1 Jan 9 2027") is :ambiguous(_)
+
+  template = `{status=paid} {reference}, PAID, {date}[, {amount}]`
+  expect outcome([template], "A3, PAID, Jan 4, 2027") is :ambiguous(_)
 }
 
 test "many optional phrases don't take exponential time" {
@@ -211,4 +214,17 @@ test "a date takes no number with decimals" {
   template = `{status=paid} Ref {reference} on {date}`
   expect notices([template], "Ref A1 on " + each("25.00. 01", "01.09. 2027", "2782. 0.00")) == []
   expect notices([template], "Ref A1 on " + each("01.09.2027", "01. 09. 2027")) == paid("A1")
+}
+
+test "a year isn't read as a sum" {
+  template = `{status=paid} {reference}, PAID, {date}, {amount}`
+  expect outcome([template], "A3, PAID, Jan 4, 2027") is :unmatched(_)
+  expect notices([template], "A3, PAID, Jan 4, 2000") == paid("A3", 2000)
+  expect notices([template], "A3, PAID, Jan 4, " + each("2,027", "2027, 2027")) == paid("A3", 2027)
+}
+
+test "a year isn't read as a whole reference" {
+  template = `{status=paid} PAID {date}, {reference}`
+  expect outcome([template], "PAID Jan 4, 2027") is :unmatched(_)
+  expect notices([template], "PAID Jan 4, 2027-A1") == paid("2027-A1")
 }
