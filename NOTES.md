@@ -2,10 +2,11 @@
 
 ## Open questions about the spec
 - **Does a way leave a cut-off notice in doubt if it goes on to a name that wasn't passed?** We say that it does, since the partner can write any name. So any blank that the notice didn't finish counts as one that could be filled. A way is left out only if its statuses, its `{fee=0}` or its groups contradict a value that it already has.
+- **What if only some of the ways that give a notice's one reading take a value from what could be a year?** We read it if any way does without. A way that only repeats a value from such digits still counts as taking it from them.
 
 ## Rules that must always hold
 1. No word of a message is ignored. If a template doesn't account for all of it, the template doesn't match.
-2. A message that can be read with two different sets of values is marked ambiguous, and neither is chosen. A message with just one reading gets it, except as rule 15 says.
+2. A message that can be read with two different sets of values is marked ambiguous, and neither is chosen. A message with just one reading gets it, except as rules 15 and 16 say.
 3. A reference, an amount or a fee is what the partner wrote. It's never rounded or cut short.
 4. A proposed template extracts exactly the labeled values from every example that it was made from.
 5. Each clause that a proposed template accepts for a status is worded, from end to end and apart from its blanks, as in one example with that status.
@@ -14,11 +15,12 @@
 8. If the codes that would become one blank are all the same letters followed only by digits, or all digits followed by the same letters, a proposal accepts no other letters there.
 9. `{person}` takes only a passed name, in one of the forms that README.md lists. It never takes another word, such as "not".
 10. A grouped reference has every digit of its groups, in order, and no others.
-11. A template that has neither `{person}` nor a grouped reference reads every message as it did before those were added, except as rule 14 says.
+11. A template that has neither `{person}` nor a grouped reference reads every message as it did before those were added, except as rules 14 and 16 say.
 12. A notice that stops before `{cut}`, or goes on in words that the template doesn't have, is unmatched.
-13. A template without `{cut}` reads every message as it did before that was added, except as rule 14 says.
+13. A template without `{cut}` reads every message as it did before that was added, except as rules 14 and 16 say.
 14. A date never takes a number with decimals, in reading or in proposing.
 15. A notice that stops early never gets a status, a reference or a sum that the reader's own templates leave in doubt. It's read only if every notice that it could be the start of has all of its values.
+16. No reading takes its amount, its fee or its whole reference from four bare digits, 2020 to 2099, that the `{date}` before them could take as its year. Neither this rule nor rule 15 changes a notice that's ambiguous.
 
 ## Other rules
 - There are five statuses: paid, pending, failed, cancelled and reversed.

@@ -75,6 +75,8 @@ Wording is matched without regard to case, or to the spaces around numbers and p
 
 The last six aren't returned. To match one of ``{ } [ ] ( ) | \`` itself, put a backslash before it.
 
+"Jan 4" is a date, and so is "Jan 4, 2027". So a notice is unmatched if its one reading would take the amount, the fee or the whole reference from four bare digits, 2020 to 2099, that the `{date}` before them could take as its year. **That also refuses a true sum there:** with `{date}, {amount}`, "Jan 4, 2050" is unmatched, and such an example is refused. "Jan 4, 2,050", "Jan 4, 2050.00" and "Jan 4, 2027, 2050" are read.
+
 A grouped reference has two or more sizes, each at least 1, with single spaces between them. It counts as the template's reference, keeps its leading zeros, and has to agree with any other mention. Label an example with the joined digits. A proposal accepts each grouping that it was shown, as in `({reference:3 3}|{reference})`.
 
 `{person}` takes a passed name with any mix of these changes. A name's words are what its spaces part, and only those made of letters alone are masked or cut.
@@ -130,7 +132,7 @@ A *way* through a template is one set of choices among its phrases. [REVIEWS.md]
 - Splitting a message drops only whitespace, and never cuts a word or a number in two ([spelling.stet](reading/spelling.stet)).
 - A template that's accepted is parsed as it's written, with no word, blank or choice lost or added ([grammar.stet](reading/grammar.stet)). Every way through it gives a status and a reference, before any `{cut}`.
 - A reading comes from a way that accounts for every word, number and symbol of the message, each by the same wording or by a blank. Values that the message repeats agree ([meaning.stet](reading/meaning.stet)).
-- No way that fits is missed. A message is ambiguous if any two of them give different values, and unmatched if none fits. Otherwise it's matched, unless it stops early and is left in doubt.
+- No way that fits is missed. A message is ambiguous if any two of them give different values, and unmatched if none fits. Otherwise it's matched, unless each of them takes a value from what could be a year, or it stops early and is left in doubt.
 - A sum is just the number that's written, to the centavo ([notation.stet](reading/notation.stet)). " -500" and " .50" aren't sums, but "P-500" and "P.50" are 500 and 50 pesos if the template has that hyphen or period.
 - A reference is the message's own characters, and runs to the end of its last hyphenated part.
 - A grouped reference is matched just where the message has groups of those sizes, with nothing running on from the last. It's all of their digits, in order, and no others.

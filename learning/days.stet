@@ -115,10 +115,8 @@ fn is_always_before(spots: [Spot], blank: Blank) -> Bool {
 
 fn is_always_after(spots: [Spot], blank: Blank) -> Bool { spots.all(spot => spot.after.has(blank)) }
 
-fn is_date(piece: Piece) -> Bool { piece.blanks.has(:detail(:date)) }
-
 fn is_date_or_month(piece: Piece) -> Bool {
-  is_date(piece) or (piece.key is some(key) and details.is_month(key))
+  piece.is_date() or (piece.key is some(key) and details.is_month(key))
 }
 
 // Returns the tokens of the numbers on each side of a date or a month, including a date's own on
@@ -133,7 +131,7 @@ fn sides_of(all: [Token], example: [Piece], at: Size) -> (List<Size>, List<Size>
   var before = List<Size>(), after = List<Size>()
   if previous is some(neighbor) and has_numbers(neighbor) { before.push(neighbor.end - 1) }
   if next is some(neighbor) and has_numbers(neighbor) { after.push(neighbor.start) }
-  if before.size + after.size < if is_date(piece) { 1 } else { 2 } { return none }
+  if before.size + after.size < if piece.is_date() { 1 } else { 2 } { return none }
 
   own = List.filled_by(piece.end - piece.start, offset => Size(piece.start + offset))
   month = own.first_where(token => details.is_month(all[token].key)) else return (before, after)
@@ -144,7 +142,7 @@ fn sides_of(all: [Token], example: [Piece], at: Size) -> (List<Size>, List<Size>
 fn is_not_currency(piece: Piece) -> Bool { not piece.is_currency() }
 
 fn has_numbers(piece: Piece) -> Bool {
-  (piece.is_number and piece.end == piece.start + 1) or is_date(piece)
+  (piece.is_number and piece.end == piece.start + 1) or piece.is_date()
 }
 
 // Whether a number could be a labeled value, and could instead be a day since that's also

@@ -42,6 +42,8 @@ pub fn Piece.blank(self) -> Blank? {
 // Whether the piece could be a labeled value, and could also be something else.
 pub fn Piece.is_doubtful(self) -> Bool { @blanks.size > 1 and @blanks.any(is_labeled) }
 
+pub fn Piece.is_date(self) -> Bool { @blanks.has(:detail(:date)) }
+
 pub fn Piece.is_currency(self) -> Bool { @key is some(word) and currency_words.has(word) }
 
 // Whether the piece is a word that could say what a sum is for, as "fee" does and "PHP" doesn't.
@@ -161,6 +163,21 @@ fn values_at(all: [Token], labels: Notice, at: Size) -> List<Blank> {
 
 pub fn mentions(pieces: [Piece], blank: Blank) -> Bool {
   pieces.any(piece => piece.blanks.has(blank))
+}
+
+// Whether a piece that could be a labeled value could also be the year of the date before it.
+pub fn takes_year(message: Message, pieces: [Piece]) -> Bool {
+  var date_start: Size? = none
+  for piece in pieces {
+    if piece.is_date() { date_start = piece.start }
+
+    is_value = piece.end == piece.start + 1 and piece.blanks.any(is_labeled)
+    if is_value and date_start is some(start) and message.is_year_of(start, piece.start) {
+      return true
+    }
+  }
+
+  false
 }
 
 fn cut_around(is_exposed: [Bool], message: Message, found: Found, runs: Runs) -> List<Piece> {

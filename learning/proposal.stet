@@ -28,6 +28,7 @@ pub type Refusal =
   | no_examples
   | label_not_found(example: Size, field: Field)
   | unclear(example: Size)
+  | looks_like_year(example: Size)
   | contradiction(example: Size, other: Size)
 
 pub Refusal is Shown {
@@ -37,6 +38,7 @@ pub Refusal is Shown {
       :label_not_found(example, field) => "example {example} doesn't contain its labeled {field}"
       :unclear(example) =>
         "example {example} doesn't show which number is which, so add one like it with other values"
+      :looks_like_year(example) => "example {example} has a labeled value that could be its date's year, so use another example"
       :contradiction(example, other) =>
         "a template for example {example} would contradict the labels of example {other}"
     }
@@ -127,7 +129,7 @@ fn find_sentences(examples: [Example]) -> List<WrittenSentence> {
       if prepared[index].labels.fee != 0 or doubt(prepared[index]) > 1 { fail refusal }
 
       labels = Notice { ..prepared[index].labels, fee: none }
-      prepared[index].pieces = pieces.cut(prepared[index].message, labels, prepared[index].known)
+      prepared[index].pieces = cut_up(index, prepared[index].message, labels, prepared[index].known)
       prepared[index].meaning.is_free = true
       prove every sentence in sentences { is_made_from(sentence, prepared) } by {
         prove pieces_at(prepared, sentence.members) == pieces_at(before, sentence.members)
@@ -153,7 +155,7 @@ fn prepare(index: Size, example: Example, take known: Known) -> Prepared {
   message = Message.new(example.message, example.names)
   if groups.overlap(groups.find(message.tokens, labels)) { fail Refusal.unclear(index) }
 
-  cut = pieces.cut(message, labels, known)
+  cut = cut_up(index, message, labels, known)
   if not mentions(cut, :reference) { fail Refusal.label_not_found(index, :reference) }
   if labels.amount is not none and not mentions(cut, :amount) {
     fail Refusal.label_not_found(index, :amount)
@@ -173,6 +175,13 @@ fn prepare(index: Size, example: Example, take known: Known) -> Prepared {
     pieces: cut,
     meaning: Meaning { status: labels.status, is_free },
   }
+}
+
+// No template would read a value that could be a year, so none could read such an example back.
+fn cut_up(index: Size, message: Message, labels: Notice, known: Known) -> Phrase {
+  cut = pieces.cut(message, labels, known)
+  if pieces.takes_year(message, cut) { fail Refusal.looks_like_year(index) }
+  cut
 }
 
 // Returns the positions of the other examples that have this one's status, and enough of its words.

@@ -93,6 +93,17 @@ pub fn Message.ends_of(self, detail: Detail, start: Size) -> List<Size> {
   lengths.map(length => start + length)
 }
 
+// Whether a date that begins at the token `start` could take the token `at` as its year. Other
+// numbers of four digits have a year's shape too, but are far more likely to be sums.
+pub fn Message.is_year_of(self, start: Size, at: Size) -> Bool {
+  claim result == @could_be_year(start, at)
+
+  token = @tokens.get(at) else return false
+  token.text.size == 4
+    and token.text.parse_digits(10) is some(2020..=2099)
+    and @ends_of(:date, start).has(Size(at + 1))
+}
+
 fn starts_with_name(rest: [Token], name: [Token]) -> Bool {
   claim result == (0 < name.size <= rest.size and has_keys(rest[..name.size], name))
 

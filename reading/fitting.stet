@@ -17,6 +17,14 @@ pub spec fn Message.fits(self, detail: Detail, start: Size, end: Size) -> Bool {
   }
 }
 
+pub spec fn Message.could_be_year(self, start: Size, at: Size) -> Bool {
+  at < @tokens.size
+    and @fits(:date, start, at + 1)
+    and @tokens[at].text.size == 4
+    and @tokens[at].text.parse_digits(10) is some(year)
+    and 2020 <= year <= 2099
+}
+
 spec fn has_keys(run: [Token], name: [Token]) -> Bool {
   run.size == name.size and every at, token in run { token.key == name[at].key }
 }

@@ -24,12 +24,18 @@ data Cursor {
   is_past_mark: Bool = false,
   // Whether its facts are only right if the message wasn't cut off, so that no mark lets it stop.
   must_be_whole: Bool = false,
+  // The first token of its latest date, and whether it took a value from what could be a date's
+  // year.
+  date_start: Size? = none,
+  takes_year: Bool = false,
 }
 
 pub data Attempt {
   // Each different thing that a complete match says.
   notices: List<Notice>,
-  // Whether any of those matches follows the template to its end.
+  // Whether any of those matches takes no value from what could be a year.
+  spares_years: Bool,
+  // Whether such a match also follows the template to its end.
   is_whole: Bool,
   // How many tokens the longest match took, whether or not it was complete.
   progress: Size,
@@ -49,6 +55,7 @@ pub fn attempt(template: Template, message: Message) -> Attempt {
     marks_ahead_change_nothing(template, message)
   }
 
+  claim result.spares_years == can_spare_years(template, message)
   claim result.is_whole == gets_to_end(template, message)
   claim can_take(template, message, result.progress)
   claim every count: Size {
@@ -67,9 +74,11 @@ pub fn attempt(template: Template, message: Message) -> Attempt {
     only_steps_give_facts(template, message, cursor)
   }
 
+  complete = cursors.filter(cursor => is_complete(template, message, cursor))
   Attempt {
-    notices: Set.of(cursors.filter_map(cursor => finish(template, message, cursor))).keys(),
-    is_whole: cursors.any(cursor => uses_up_both(template, message, cursor)),
+    notices: Set.of(complete.map(cursor => notice_of(cursor.facts))).keys(),
+    spares_years: complete.any(cursor => not cursor.takes_year),
+    is_whole: complete.any(cursor => not cursor.takes_year and cursor.step == template.steps.size),
     progress: cursors.map(cursor => cursor.token).max() else panic("the first cursor is there"),
   }
 }
@@ -109,24 +118,23 @@ fn explore(template: Template, message: Message) -> List<Cursor> {
 }
 
 // A match is complete when it uses up the template and the message, or the message is cut off.
-fn finish(template: Template, message: Message, cursor: Cursor) -> Notice? {
-  is_complete = match template.steps.get(cursor.step) {
-    some(step) => is_cut_off(step, message, cursor)
-    none => uses_up_both(template, message, cursor)
-  }
+fn is_complete(template: Template, message: Message, cursor: Cursor) -> Bool {
+  claim result
+    == (is_at_both_ends(template, message, cursor) or stops_early(template, message, cursor))
 
-  if not is_complete { return none }
-  facts = cursor.facts
+  match template.steps.get(cursor.step) {
+    some(step) => is_cut_off(step, message, cursor)
+    none => cursor.step == template.steps.size and cursor.token == message.tokens.size
+  }
+}
+
+fn notice_of(facts: Facts) -> Notice {
   Notice {
     status: facts.status else panic("every way through a template has a status"),
     reference: facts.reference else panic("every way through a template has a reference"),
     amount: facts.amount,
     fee: facts.fee,
   }
-}
-
-fn uses_up_both(template: Template, message: Message, cursor: Cursor) -> Bool {
-  cursor.step == template.steps.size and cursor.token == message.tokens.size
 }
 
 // Whether the message may stop at this step, or partway through it.
@@ -192,8 +200,21 @@ fn moves(template: Template, message: Message, cursor: Cursor) -> List<Cursor> {
         next.must_be_whole = true
       }
 
+      if blank is :detail(:date) { next.date_start = cursor.token }
+      if is_year(blank, message, cursor) { next.takes_year = true }
       fill(blank, message, next)
     }
+  }
+}
+
+// Whether the blank's whole value would be what the date before it could take as its year.
+fn is_year(blank: Blank, message: Message, cursor: Cursor) -> Bool {
+  at = cursor.token
+  if not (cursor.date_start is some(start) and message.is_year_of(start, at)) { return false }
+  match blank {
+    :amount | :fee => true
+    :reference => values.reference_at(message.tokens, at)?.end == at + 1
+    :grouped(_) | :detail(_) => false
   }
 }
 

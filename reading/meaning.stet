@@ -11,10 +11,21 @@ pub spec fn can_say(template: Template, message: Message, notice: Notice) -> Boo
   }
 }
 
-// Whether some way accounts for the whole message without stopping early.
+// Whether some such way takes no value from what could be a year.
+pub spec fn can_spare_years(template: Template, message: Message) -> Bool {
+  any last: Cursor {
+    (is_at_both_ends(template, message, last) or stops_early(template, message, last))
+      and not last.takes_year
+      and is_reachable(template, message, last)
+  }
+}
+
+// The same, for a way that doesn't stop early.
 pub spec fn gets_to_end(template: Template, message: Message) -> Bool {
   any last: Cursor {
-    is_at_both_ends(template, message, last) and is_reachable(template, message, last)
+    is_at_both_ends(template, message, last)
+      and not last.takes_year
+      and is_reachable(template, message, last)
   }
 }
 
@@ -104,6 +115,19 @@ spec fn is_move(template: Template, message: Message, from: Cursor, to: Cursor) 
     and to.is_past_mark == (from.is_past_mark or step is :cut)
     and to.must_be_whole
       == (from.must_be_whole or is_in_doubt(step, message, from) or is_guess(step, message, from))
+    and (if step is :blank(:detail(:date)) {
+      to.date_start == from.token
+    } else {
+      to.date_start == from.date_start
+    })
+    and to.takes_year == (from.takes_year or is_from_year(step, message, from, to))
+}
+
+spec fn is_from_year(step: Step, message: Message, from: Cursor, to: Cursor) -> Bool {
+  step is :blank(:reference | :amount | :fee)
+    and to.token == from.token + 1
+    and from.date_start is some(start)
+    and message.could_be_year(start, from.token)
 }
 
 spec fn is_in_doubt(step: Step, message: Message, from: Cursor) -> Bool {

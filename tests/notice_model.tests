@@ -216,6 +216,24 @@ test "the reader agrees with the model on names, and on what touches them" (_see
   }
 }
 
+test "the reader agrees with the model on dates, and on what could be their years" (_seed: u8) {
+  gap = one_of<List<Atom>>([[], [:wording(",")], [:wording(".")], [:cut]])
+  value = one_of<Atom>([:reference, :amount, :fee, :number, :grouped([4, 1])])
+  var template = drawn_of(:status(:paid))
+  for atom in [Atom.reference, Atom.date] + gap + [value] {
+    template = template.then(drawn_of(atom))
+  }
+
+  template = template.then(draw_phrase(1))
+
+  for _ in 0..10 {
+    date = one_of<Text>(["Jan 9", "9 Jan", draw_text(:date)])
+    year = one_word("2019 2020 2027 2027 2099 2100 2,027 2027.0 2027-A 2027_5").replace("_", " ")
+    parts = [one_word("A1 2027"), date] + gap.map(draw_text) + [year, one_word("2027 . P 5")]
+    expect_agreement([template], parts[..parts.size - Sim.below(2)].join(" "))
+  }
+}
+
 test "the reader agrees with the model wherever a notice is cut off" (_seed: u8) {
   template = draw_marked_template()
   parts = draw_parts(template)

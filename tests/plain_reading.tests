@@ -243,6 +243,16 @@ data Way {
   fees: List<Pesos> = [],
   is_past_mark: Bool = false,
   may_stop: Bool = true,
+  // Where each of its dates starts, and whether one of those could have had a value as its year.
+  dates: List<Size> = [],
+  takes_year: Bool = false,
+}
+
+fn is_year_of_date(message: [Char], date_start: Size, value: Run) -> Bool {
+  chars = message[date_start..value.before.size + value.chars.size]
+  value.inside == "9999"
+    and "2020" <= value.text() <= "2099"
+    and takes(:date, Run { chars, before: "", inside: mask(chars), after: "" }, [])
 }
 
 fn Way.follow(self, atom: Atom, message: [Char], names: [Text]) -> List<Way> {
@@ -270,6 +280,11 @@ fn Way.follow(self, atom: Atom, message: [Char], names: [Text]) -> List<Way> {
     if not takes(atom, run, names) { continue }
 
     var way = Way { ..self, end }
+    if atom is :date { way.dates.push(start) }
+    if atom is :reference | :amount | :fee and @dates.any(at => is_year_of_date(message, at, run)) {
+      way.takes_year = true
+    }
+
     if atom is :reference { way.references.push(run.text()) }
     if atom is :grouped(_) { way.references.push(words(run.chars).join("")) }
     if atom is :amount and run.sum() is some(amount) { way.amounts.push(amount) }
@@ -450,7 +465,7 @@ pub data Verdict {
 // Each template is given as all of its sentences.
 pub fn read(templates: [List<List<Atom>>], text: Str, names: [Text]) -> Verdict {
   message = text.char_list()
-  var readings = Map<Notice, Size>(), furthest: Size = 0, is_whole = false
+  var readings = Map<Notice, Size>(), furthest: Size = 0, needs_year = true, is_whole = false
   for index, sentences in templates {
     for sentence in sentences {
       var ways: List<Way> = [Way {}], cut_off = List<Way>()
@@ -467,8 +482,9 @@ pub fn read(templates: [List<List<Atom>>], text: Str, names: [Text]) -> Verdict 
       }
 
       ways.retain(way => way.is_at_end(message))
-      if not ways.is_empty() { is_whole = true }
+      if ways.any(way => not way.takes_year) { is_whole = true }
       for way in cut_off + ways {
+        if not way.takes_year { needs_year = false }
         if not readings.has(way.notice()) { readings[way.notice()] = index }
       }
     }
@@ -476,7 +492,9 @@ pub fn read(templates: [List<List<Atom>>], text: Str, names: [Text]) -> Verdict 
 
   if readings.keys() is [only] and not is_whole {
     all = templates.flat_map(sentences => sentences)
-    if all.any(sentence => leaves_in_doubt(sentence, message, names, only)) { readings.clear() }
+    if needs_year or all.any(sentence => leaves_in_doubt(sentence, message, names, only)) {
+      readings.clear()
+    }
   }
 
   Verdict { readings, stopped_at: words(message[furthest..]).first() else "" }

@@ -1,6 +1,7 @@
 // Reads notices in which a value comes just after a date, where its year could also stand.
 
 import sim { one_of }
+import ../learning/proposal { Example, propose }
 import ../reading/notice { Notice, Pesos }
 import ../reading/reader { Outcome, Reader }
 
@@ -51,4 +52,24 @@ test "a value is read if it can't be the year" (_seed: u8) {
   (year, other) = (draw_year(), one_of([20, 202, 2000, 2019, 2100, 20_270]))
   (numbers, value) = one_of<(Text, Int)>([("{year}{layout.gap}{year}", year), ("{other}", other)])
   expect layout.read(numbers) is :matched(reading) and reading.notice == layout.labels(value)
+}
+
+test "an example is refused just if its value could be the year" (_seed: u8) {
+  layout = draw_layout()
+  (year, other) = (draw_year(), one_of([2019, 2100]))
+  expect propose([
+    Example { message: layout.message("{year}"), labels: layout.labels(year) },
+  ]) fails :looks_like_year(0)
+  expect propose([
+    Example { message: layout.message("{other}"), labels: layout.labels(other) },
+  ]) succeeds
+}
+
+test "a value that equals the year is read if it's elsewhere, or if another way spares the year" {
+  labels = Notice { status: :paid, reference: "A1", amount: 2027 }
+  message = "A1 paid PHP 2027 on Jan 4, 2027"
+  source = propose([Example { message, labels }])
+  expect source == `{status=paid} {reference} paid PHP {amount} on {date}`
+  expect Reader.new([source + `[, {amount}]`]).read(message, []) is :matched(reading)
+    and reading.notice == labels
 }

@@ -37,13 +37,34 @@ proof fn no_way_is_added(template: Template, message: Message, to: Cursor) {
   }
 }
 
-spec fn before_marks(cursor: Cursor, must_be_whole: Bool) -> Cursor {
-  Cursor { ..cursor, is_past_mark: false, must_be_whole }
+spec fn has_like_way(template: Template, message: Message, to: Cursor) -> Bool {
+  any like: Cursor { is_like(like, to) and is_reachable(template, message, like) }
 }
 
-spec fn has_like_way(template: Template, message: Message, to: Cursor) -> Bool {
-  is_reachable(template, message, before_marks(to, false))
-    or is_reachable(template, message, before_marks(to, true))
+spec fn is_like(like: Cursor, to: Cursor) -> Bool {
+  like.step == to.step
+    and like.token == to.token
+    and like.facts == to.facts
+    and not like.is_past_mark
+}
+
+proof fn like_way_goes_on(template: Template, message: Message, like: Cursor, to: Cursor) {
+  require not like.is_past_mark and is_reachable(template, message, like)
+  require like.step < to.step and follows_step(template, message, like, to)
+  require template.steps[like.step] is not :cut
+  claim has_like_way(template, message, to)
+
+  step = template.steps[like.step]
+  next = Cursor {
+    ..to,
+    is_past_mark: false,
+    must_be_whole: like.must_be_whole or is_in_doubt(step, message, like),
+    date_start: if step is :blank(:detail(:date)) { like.token } else { like.date_start },
+    takes_year: like.takes_year or is_from_year(step, message, like, to),
+  }
+
+  prove is_move(template, message, like, next)
+  prove is_like(next, to) and is_reachable(template, message, next)
 }
 
 proof fn no_way_is_lost(template: Template, message: Message, to: Cursor) {
@@ -59,5 +80,12 @@ proof fn no_way_is_lost(template: Template, message: Message, to: Cursor) {
     }
   } by {
     no_way_is_lost(template, message, from)
+    prove every like: Cursor {
+      if is_like(like, from) and is_reachable(template, message, like) {
+        has_like_way(template, message, to)
+      }
+    } by {
+      like_way_goes_on(template, message, like, to)
+    }
   }
 }
