@@ -285,6 +285,7 @@ test "the day is in doubt however the month is written, and whatever else has it
     "May 15 Jan 15 2027",
     "Fee: 15 Jan 15. Till 15",
     "Fee: 15 Jan 15 PHP 500",
+    "Fee: 15 Jan 15 Php. 500",
     "Paid 3 Jan 15 May 15 na bayad",
   )
 
@@ -468,4 +469,18 @@ test "a fee with decimals isn't taken for the start of the date after it" {
   )
 
   expect is_read(source, paid_example("Ref A3: PHP 700 claimed. Fee: 25.00. 01/31/2027", 700, 25))
+}
+
+test "a sum with PHP after it isn't taken for part of a date" {
+  first = paid_example("Ref A1: PHP 500 nakuha na. May 15 PHP na bayad. Till 15.", 500, 15)
+  second = paid_example("Ref A2: PHP 600 nakuha na. May 20 PHP na bayad. Till 7.", 600, 20)
+  later = paid_example("Ref A3: PHP 700 nakuha na. May 25 PHP na bayad. Till 9.", 700, 25)
+  expect read(propose([first]), later.message) == :unmatched("9")
+  expect is_read(propose(in_either_order(first, second)), later)
+}
+
+test "PHP belongs to the number that follows it" {
+  php = each("PHP ", "PHP", "PHP: ")
+  source = propose([paid_example("Ref A1: claimed Jan 15 {php}500. Fee PHP 15.", 500, 15)])
+  expect is_read(source, paid_example("Ref A3: claimed Feb 20 {php}700. Fee PHP 25.", 700, 25))
 }
