@@ -5,6 +5,7 @@ import sim { one_of }
 import ../learning/proposal { Example }
 import ../reading/notice { Notice, Pesos }
 import ../reading/reader { Reader }
+import ./partner { expect_no_misreading }
 
 // In the lines, # is the fee, $ is the fee with its decimals and % is some other number.
 fn filled(lines: Str, fee: Pesos, other: Int) -> Example {
@@ -40,4 +41,22 @@ test "a fee with decimals is read, whatever numbers stand around it" (_seed: u8)
     proposal.propose(shuffled([filled(lines, one_of(fees), 10), filled(lines, one_of(fees), 24)]))
 
   expect_true_reading(source, filled(lines, 25, 31))
+}
+
+test "a fee with its currency is never lost in a date or a time" (_seed: u8) {
+  (start, fee) = one_of<(Text, Pesos)>([
+    ("May #", 15),
+    ("On Jan 9, #", 2000),
+    ("On 9 Jan #", 1500),
+    ("Item 1: #", 15),
+  ])
+
+  currency = one_of<Text>([" PHP", "php", " pesos", " piso"])
+  rest = one_of<Text>([" na bayad.", "", ".", ",", ". 01/09/2027.", " on 3 items."])
+  lines = "{start} {currency}{rest} Till %."
+
+  equal = filled(lines, fee, fee.units / 100)
+  later = filled(lines, fee + 10, 9)
+  expect_no_misreading(proposal.propose([equal]), later)
+  expect_true_reading(proposal.propose(shuffled([equal, filled(lines, fee + 5, 7)])), later)
 }
