@@ -64,6 +64,7 @@
 - In a proposal, a sum with no currency may be taken for a day if its number comes again. So "Fee: 15 Jan 9. Till 15" gives `Fee: {date} 9. Till {fee}`.
 - "MAY01" is a date and not a code, and "01PM" is a time. So "DEC01" with "DEC02" gives `{date}`, which takes any month.
 - In a proposal, a zero is never part of a date. A labeled sum that has its currency, as in "May 15 pesos", is never part of a date or a time.
+- "PHP" after a sum is its currency, unless a number follows that "PHP", directly or after a colon. If another mark stands between them, as in "15 Jan 15 Php. 500", that still doesn't show which number is the day.
 - An example is refused as unclear if a month stands between two numbers that each equal a labeled sum or the reference, and either could be its day. A number can't be the day if it has its currency, is zero, is part of a time or a code, or is its value's only mention. A sum that merely equals a date's number elsewhere is no reason to refuse.
 - Such an example follows any others that show which is which, in whatever order they're given. They have to have its status, share half of the shorter one's words, word that clause alike, and agree with each other.
 - A number that equals the labeled amount or fee is taken to be that value, unless another example shows that it isn't. That example has to share its sentence, and word the number's clause alike.

@@ -148,17 +148,16 @@ fn has_numbers(piece: Piece) -> Bool {
 // Whether a number could be a labeled value, and could instead be a day since that's also
 // elsewhere.
 fn is_doubtful(all: [Token], found: Found, unique: [Blank], at: Size) -> Bool {
+  // In "15 Jan 15 Php. 500", the currency may be either number's, so it shows nothing.
+  is_php_unclear = all[at + 1..] is [php, mark, number, ..]
+    and php.key == "php"
+    and mark.kind == :symbol
+    and number.kind == :number
+
   not found[at].is_empty()
     and not found[at].any(blank => unique.has(blank))
     and all[at].text.size <= 2
-    and pieces.can_be_day(all, found, at)
-    and not is_before_own_php(all, at)
-}
-
-// "PHP" usually belongs to the number after it, but in "15 Jan 15 PHP fee" there's none.
-fn is_before_own_php(all: [Token], at: Size) -> Bool {
-  next = all[at + 1..].first_items(3)
-  next.first()?.key == "php" and next.all(token => token.kind != :number)
+    and pieces.can_be_day(if is_php_unclear { all[..at + 1] } else { all }, found, at)
 }
 
 // Whether each number would make a date with a month between them.

@@ -353,4 +353,11 @@ fn is_sum_with_currency(all: [Token], found: Found, at: Size) -> Bool {
 fn has_currency(all: [Token], at: Size) -> Bool {
   (at > 0 and currency_before.has(all[at - 1].key))
     or (at + 1 < all.size and currency_after.has(all[at + 1].key))
+    or is_before_own_php(all, at)
+}
+
+// "PHP" belongs to the number before it, unless another follows, as in "Jan 15 PHP 500".
+fn is_before_own_php(all: [Token], at: Size) -> Bool {
+  next = if all.get(at + 2)?.key == ":" { at + 3 } else { at + 2 }
+  all.get(at + 1)?.key == "php" and all.get(next)?.kind != :number
 }
