@@ -484,3 +484,42 @@ test "PHP belongs to the number that follows it" {
   source = propose([paid_example("Ref A1: claimed Jan 15 {php}500. Fee PHP 15.", 500, 15)])
   expect is_read(source, paid_example("Ref A3: claimed Feb 20 {php}700. Fee PHP 25.", 700, 25))
 }
+
+test "like examples show where a sum is, even if letters touch it" {
+  source = propose(
+    in_either_order(
+      paid_example("Ref A1 paid. Amt500. Total 500.", 500),
+      paid_example("Ref A4 paid. Amt800. Total 815.", 800),
+    )
+  )
+
+  expect is_read(source, paid_example("Ref A3 paid. Amt500. Total 525.", 500))
+  expect is_read(source, paid_example("Ref A3 paid. Amt700. Total 725.", 700))
+}
+
+test "a code that only happens to have the sum stays a code" {
+  equal = paid_example("Ref A1 paid PHP 500. Branch MNL500.", 500)
+  other = paid_example("Ref A4 paid PHP 800. Branch MNL120.", 800)
+  examples = in_either_order(equal, other)
+    + each<List<Example>>([], [paid_example("Ref A5 paid PHP 600. Branch MNL600.", 600)])
+  expect is_read(propose(examples), paid_example("Ref A3 paid PHP 700. Branch MNL333.", 700))
+}
+
+// README.md gives this limit.
+test "examples with one sum can't tell it from a code" {
+  only = paid_example("Ref A1 paid. Amt500. Total 500.", 500)
+  expect propose(each<List<Example>>([only], [only, only]))
+    == `{status=paid} Ref {reference} paid. Amt500. Total {amount}.`
+}
+
+test "a day stays in its date, even if it equals the fee in every example" {
+  date = each("Jan #", "# Jan 2027", "01/#/2027", "3:# PM")
+  (first, second, later) =
+    (date.replace("#", "15"), date.replace("#", "20"), date.replace("#", "17"))
+  source = propose([
+    paid_example("Ref A1 paid PHP 500 on {first}. Fee: 15.", 500, 15),
+    paid_example("Ref A2 paid PHP 600 on {second}. Fee: 20.", 600, 20),
+  ])
+
+  expect is_read(source, paid_example("Ref A3 paid PHP 700 on {later}. Fee: 25.", 700, 25))
+}
