@@ -20,9 +20,9 @@ fn filled(lines: Str, fee: Pesos, other: Int) -> Example {
   }
 }
 
-fn shuffled(examples: [Example]) -> List<Example> {
-  var order = List<Example>()
-  for example in examples { order.insert(Sim.below(order.size + 1), example) }
+fn shuffled<T: Owned + Copy>(items: [T]) -> List<T> {
+  var order = List<T>()
+  for item in items { order.insert(Sim.below(order.size + 1), item) }
   order
 }
 
@@ -59,4 +59,28 @@ test "a fee with its currency is never lost in a date or a time" (_seed: u8) {
   later = filled(lines, fee + 10, 9)
   expect_no_misreading(proposal.propose([equal]), later)
   expect_true_reading(proposal.propose(shuffled([equal, filled(lines, fee + 5, 7)])), later)
+}
+
+test "a fee is read from where like examples all have it, whatever touches it" (_seed: u8) {
+  (place, fees) = one_of<(Text, List<Pesos>)>([
+    (one_of<Text>(["Fee#", "Fee#PHP", "PHP#only", "#only", "Chg#x2"]), [0, 15, 20, 1500]),
+    (one_of<Text>(["May# na bayad", "May # na bayad", "Fee: # Jan 9"]), [15, 20, 30]),
+    ("On Jan 9, #", [1500, 2000]),
+  ])
+
+  // The other number equals the fee in the first example, and may in the rest.
+  mark = one_of<Text>([".", ",", ""])
+  lines = one_of<Text>(["{place}{mark} Total %{mark}", "Total %{mark} See {place}{mark}"])
+  var drawn = shuffled(fees)
+  drawn.truncate(2 + Sim.below(2))
+  others = List.filled_by(drawn.size, at => {
+    if at == 0 or Sim.below(2) == 0 { drawn[at].units / 100 } else { 40 + at }
+  })
+
+  examples = List.filled_by(drawn.size, at => filled(lines, drawn[at], others[at]))
+  source = proposal.propose(shuffled(examples))
+  expect_true_reading(source, filled(lines, 25, 25))
+  for fee in drawn + [25] {
+    for other in others + [9] { expect_no_misreading(source, filled(lines, fee, other)) }
+  }
 }
