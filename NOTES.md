@@ -3,6 +3,7 @@
 ## Open questions about the spec
 - **Does a way leave a cut-off notice in doubt if it goes on to a name that wasn't passed?** We say that it does, since the partner can write any name. So any blank that the notice didn't finish counts as one that could be filled. A way is left out only if its statuses, its `{fee=0}` or its groups contradict a value that it already has.
 - **What if only some of the ways that give a notice's one reading take a value from what could be a year?** We read it if any way does without. A way that only repeats a value from such digits still counts as taking it from them.
+- **Is a day taken for the fee if every example has its fee there?** "On Jan 15. Fee: 15." and "On Jan 20. Fee: 20." have different sums in the same place. We keep the date, since a proposal with `Jan {fee}` would read almost no later notice. So a number of one or two digits stays in a date or a time, unless it comes before just a month or a half of the day, as in "15 Jan", or after just "May".
 
 ## Rules that must always hold
 1. No word of a message is ignored. If a template doesn't account for all of it, the template doesn't match.
@@ -54,14 +55,15 @@
 - After `{cut}`, a notice may stop partway through a `{number}`, or through a value that it has already given, if what's there agrees. It isn't read if it stops partway through a name, a date, a time or a code, unless what's there is a whole one. Such a half never makes a notice ambiguous, but may leave it in doubt.
 - A notice that's cut off has got to a `{fee=0}` if no text and no choice lies between its end and that blank.
 - One example is enough for a proposal.
-- In a proposal, dates, times and given names become blanks, unless a labeled value is found only inside them. Other numbers and codes do only where examples differ, and only if no example is then misread.
+- In a proposal, dates, times and given names become blanks, unless a labeled value is found only inside them, or like examples show that a sum is there. Other numbers and codes do only where examples differ, and only if no example is then misread.
 - A proposal has `{name}` in a place where all the examples of that sentence write the name as passed, and `{person}` if any needs a change there. The longest form is taken, unless it would take just part of a name that's written as passed, or only add a period to one.
 - In an example, the period in "to JU\*\* D. Ref 12" is the initial's, so the proposal has `{person} Ref`. That doesn't take "to Jose Peña. Ref 12" until an example shows a period after a whole or masked word.
 - If an example has its reference both whole and in groups, the groups are ordinary numbers, which a later notice's reference needn't agree with.
 - If an example has its reference only in groups, each run of groups that gives the label becomes a grouped reference, and no group is taken for a sum, a date or a time. It's refused as unclear, whatever the other examples show, if two such runs overlap, as in "500 500 500" for 500500.
 - Each place in a proposal accepts the groupings that its sentence's examples have there, and no others. It accepts an ungrouped reference only if one of them has that.
 - Codes become one blank only if they have the same size. Letters that rule 8 keeps may differ in case, and one is enough. The digits become `{number}`, which takes any number.
-- In a proposal, a sum with no currency may be taken for a day if its number comes again. So "Fee: 15 Jan 9. Till 15" gives `Fee: {date} 9. Till {fee}`.
+- In a proposal, a sum with no currency may be taken for a day if its number comes again. So "Fee: 15 Jan 9. Till 15" alone gives `Fee: {date} 9. Till {fee}`.
+- A number inside a code or a date is taken for a labeled sum if a like example has a different sum of its own in the same place, and no like example has some other number there, after the same word. Like examples have the same status, and share half of the shorter one's words. Two numbers are in the same place if they line up, and have the same word before them or just after them.
 - "MAY01" is a date and not a code, and "01PM" is a time. So "DEC01" with "DEC02" gives `{date}`, which takes any month.
 - In a proposal, a zero is never part of a date. A labeled sum that has its currency, as in "May 15 pesos", is never part of a date or a time.
 - "PHP" after a sum is its currency, unless a number follows that "PHP", directly or after a colon. If another mark stands between them, as in "15 Jan 15 Php. 500", that still doesn't show which number is the day.

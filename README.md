@@ -96,6 +96,8 @@ When you review a proposal, look hardest at each `{number}` and `{code:N}`, in c
 
 Codes that vary keep their letters if they all have the same ones, on the same side of their digits. So "PAID01" with "PAID02" gives `PAID{number}`, which doesn't take "VOID01". Examples can't show what a code means, though. "PAID01" with "SENT02" gives `{code:6}`, and "Code 00" with "Code 01" gives `Code {number}`, so those still need the reviewer's eye.
 
+One example can't tell a sum that letters touch, such as "Amt500", from a code such as "MNL500". So "Amt500. Total 500." alone gives `Amt500. Total {amount}`, which reads a later total as the amount. Add a like example with another sum, such as "Amt800. Total 815.", and the proposal has `Amt{amount}`.
+
 An example such as "Fee: 15 Jan 15 2027", with a fee of 15, doesn't show which number is the day. It's refused as unclear, unless you also give one that's worded alike with other values, such as "Fee: 20 Jan 16 2027".
 
 Look too at choices in different clauses. A proposal words each clause, apart from its blanks, as one example with that status did. But it may choose separate clauses separately, and examples can't show whether that's safe. The paid examples "Ref G1: we held PHP 500. It has now been released." and "Ref G2: we paid PHP 600." give:

@@ -147,6 +147,11 @@ pub fn are_worded_alike(a: Phrase, b: Phrase) -> Bool {
   share_half_their_words(words, shared_columns(words))
 }
 
+// Returns the positions of each two pieces that line up.
+pub fn pair_pieces(a: Phrase, b: Phrase) -> List<(Size, Size)> {
+  shared_columns([a, b]).map(column => (column.positions[0], column.positions[1]))
+}
+
 // This keeps an English notice and a Filipino one from being mixed word by word.
 fn share_half_their_words(examples: [Phrase], columns: [Column]) -> Bool {
   shared = columns.count(column => column.piece.is_word)

@@ -151,8 +151,13 @@ fn values_at(all: [Token], labels: Notice, at: Size) -> List<Blank> {
   near = all.first_items(at + labels.reference.size + 2)
   if values.reference_at(near, at)?.text == labels.reference { blanks.push(:reference) }
 
-  // The fee comes first. If a number could be either, and only some examples have it, the amount
-  // is the one that they all have.
+  blanks + sums_at(all, labels, at)
+}
+
+// The fee comes first. If a number could be either, and only some examples have it, the amount is
+// the one that they all have.
+pub fn sums_at(all: [Token], labels: Notice, at: Size) -> List<Blank> {
+  var blanks = List<Blank>()
   if values.pesos_at(all, at) is some(pesos) {
     if labels.fee == pesos { blanks.push(:fee) }
     if labels.amount == pesos { blanks.push(:amount) }
@@ -235,6 +240,11 @@ fn piece_at(message: Message, found: Found, is_exposed: [Bool], at: Size) -> Pie
   }
 
   join(all, at, at + 1, blanks_for_token(all, found, at))
+}
+
+// Returns a token as a piece that's only wording, or only some number.
+pub fn bare_token(all: [Token], at: Size) -> Piece {
+  join(all, at, at + 1, if all[at].kind == :number { [:detail(:number)] } else { [] })
 }
 
 fn join(all: [Token], start: Size, end: Size, take blanks: List<Blank>) -> Piece {

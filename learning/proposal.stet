@@ -12,6 +12,7 @@ import ./alignment { Alignment, Part, Phrase }
 import ./days { Survey }
 import ./groups
 import ./pieces { Known, mentions }
+import ./places { Layout }
 
 pub data Example {
   message: Text,
@@ -52,7 +53,7 @@ data Prepared {
   index: Size,
   message: Message,
   labels: Notice,
-  // What other examples have shown about its numbers that could be a day of the month.
+  // What other examples have shown about its numbers that could be several things.
   known: Known,
   pieces: Phrase,
   meaning: Meaning,
@@ -113,6 +114,8 @@ fn find_sentences(examples: [Example]) -> List<WrittenSentence> {
     prepared[index] = prepare(index, example, known) catch _ { fail Refusal.unclear(index) }
   }
 
+  learn(edit prepared, examples, prepared.map(each => sums_in_place(prepared, each)))
+
   // An example in which a number could be several things needs a clearer one to lead the way.
   order = prepared.sorted_by(doubt).map(example => example.index)
   var sentences = List<Sentence>()
@@ -141,6 +144,32 @@ fn find_sentences(examples: [Example]) -> List<WrittenSentence> {
 
   sentences.map(sentence => WrittenSentence.new(sentence.meaning, final_parts(sentence, prepared)))
 }
+
+// Cuts each example again, if the others have shown more about its numbers.
+fn learn(edit all: List<Prepared>, examples: [Example], shown: [Known]) {
+  proved require are_numbered(all) and all.size == examples.size == shown.size
+  claim are_numbered(all) and all.size == examples.size
+
+  for index, more in shown {
+    if more.is_empty() { continue }
+
+    var known = copy all[index].known
+    for at, blanks in more { known[at] = blanks }
+    all[index] = prepare(index, examples[index], known)
+  }
+}
+
+// Returns the sums that the example's cut hid, and that like examples have in the same place.
+fn sums_in_place(all: [Prepared], example: Prepared) -> Known {
+  var hidden = places.hidden_sums(example.message.tokens, example.labels, example.pieces)
+  hidden.retain((at, _) => not example.known.has(at))
+  if hidden.is_empty() { return hidden }
+
+  others = alike_examples(all, example).map(other => all[other].layout())
+  example.layout().confirm(hidden, others)
+}
+
+fn Prepared.layout(self) -> Layout { Layout.new(@message.tokens, @labels, @pieces) }
 
 // This only takes wordings away from the draft that was tried, so no example is now misread.
 fn final_parts(sentence: Sentence, all: [Prepared]) -> List<Part> {

@@ -1,0 +1,96 @@
+// Decides whether a number inside a code or a date is a labeled sum, as the 500 is in "Amt500" and
+// isn't in "MNL500". One example can't tell, so it's cut again once like examples have shown it.
+
+import ../reading/details
+import ../reading/notice { Notice, Pesos }
+import ../reading/tokens { Token }
+import ./alignment { Phrase }
+import ./pieces { Blank, Known, Piece }
+
+// An example with its codes, dates and times taken apart, so that their numbers can be lined up.
+pub type Layout {
+  labels: Notice,
+  parts: Phrase,
+  // The labeled sums that each part equals.
+  sums: List<List<Blank>>,
+}
+
+pub fn Layout.new(all: [Token], labels: Notice, example: [Piece]) -> Layout {
+  parts = example.flat_map(piece => {
+    if piece.blanks.any(blank => blank is :reference | :detail(:name | :person)) { return [piece] }
+    List.filled_by(piece.end - piece.start, offset => pieces.bare_token(all, piece.start + offset))
+  })
+
+  sums =
+    parts.map(part => if part.is_number { pieces.sums_at(all, labels, part.start) } else { [] })
+  Layout { labels, parts, sums }
+}
+
+// Returns the numbers that equal a labeled sum, but were cut as part of something else.
+pub fn hidden_sums(all: [Token], labels: Notice, example: [Piece]) -> Known {
+  var hidden = Known()
+  for piece in example {
+    if piece.is_number { continue }
+
+    is_code = piece.blanks.any(blank => blank is :detail(:code(_)))
+    if not is_code and not piece.is_date() and not piece.blanks.has(:detail(:time)) { continue }
+
+    for at in piece.start..piece.end {
+      sums = pieces.sums_at(all, labels, at)
+      if not sums.is_empty() and (is_code or not is_plainly_day(all, piece, at)) {
+        hidden[at] = sums
+      }
+    }
+  }
+
+  hidden
+}
+
+// A day or an hour often equals a small fee by chance. But "15 Jan" may be a fee and the start of a
+// date, and "May 15" is also how Filipino gives one.
+fn is_plainly_day(all: [Token], date: Piece, at: Size) -> Bool {
+  may_be_sum = date.end == date.start + 2 and (at == date.start or all[date.start].key == "may")
+  all[at].text.size <= 2 and not may_be_sum
+}
+
+// Returns the hidden sums for which another example has a different sum of its own in the same
+// place, and none has some other number after the same word.
+pub fn Layout.confirm(self, hidden: Known, others: [Layout]) -> Known {
+  var shown = Set<(Size, Blank)>(), denied = Set<(Size, Blank)>()
+  for other in others {
+    for (own, twin) in alignment.pair_pieces(@parts, other.parts) {
+      at = @parts[own].start
+      sums = hidden.get(at) else continue
+
+      // Two numbers may also line up by chance, with no word in common on either side.
+      has_same_lead = @word_before(own) == other.word_before(twin)
+      has_same_tail = @word_after(own) is some(word) and other.word_after(twin) == word
+      for sum in sums {
+        if not other.sums[twin].has(sum) {
+          if has_same_lead { denied.add((at, sum)) }
+        } else if (has_same_lead or has_same_tail) and @label(sum) != other.label(sum) {
+          shown.add((at, sum))
+        }
+      }
+    }
+  }
+
+  var known = Known()
+  for (at, sum) in shown.difference(denied) { known.get_or_insert(at, []).push(sum) }
+  known
+}
+
+fn Layout.label(self, sum: Blank) -> Pesos? {
+  if sum == :fee { @labels.fee } else { @labels.amount }
+}
+
+// Months vary from one example to the next, so they don't count.
+fn Layout.word_before(self, at: Size) -> Text? {
+  @parts[..at].last_where(part => {
+    part.is_telling() and part.key is some(key) and not details.is_month(key)
+  })?.key
+}
+
+fn Layout.word_after(self, at: Size) -> Text? {
+  if @parts.get(at + 1) is some(next) and next.is_word { next.key } else { none }
+}
