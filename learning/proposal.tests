@@ -523,3 +523,24 @@ test "a day stays in its date, even if it equals the fee in every example" {
 
   expect is_read(source, paid_example("Ref A3 paid PHP 700 on {later}. Fee: 25.", 700, 25))
 }
+
+test "a zero isn't the fee if another example has some other number in its clause" {
+  waived = paid_example("Ref A1: PHP 500 paid. Fee: waived. Balance: PHP 0.", 500, 0)
+  charged = paid_example("Ref A2: PHP 600 paid. Fee: PHP 15. Balance: PHP 900.", 600, 15)
+  source = propose(in_either_order(waived, charged))
+  expect read(source, "Ref A3: PHP 700 paid. Fee: waived. Balance: PHP 850.") == :unmatched("850")
+  expect is_read(source, paid_example("Ref A3: PHP 700 paid. Fee: waived. Balance: PHP 0.", 700, 0))
+}
+
+// README.md warns reviewers of this.
+test "without such an example, a zero is still taken for the fee" {
+  waived = paid_example("Ref A1: PHP 500 paid. Fee: waived. Balance: PHP 0.", 500, 0)
+  others = each<List<Example>>(
+    [],
+    [example("R2 failed. Balance: PHP 900.", :failed)],
+    [example("R2 nakuha na. Natira: PHP 900.", :paid)],
+  )
+
+  later = paid_example("Ref A3: PHP 700 paid. Fee: waived. Balance: PHP 850.", 700, 850)
+  expect is_read(propose([waived] + others), later)
+}
