@@ -84,3 +84,27 @@ test "a fee is read from where like examples all have it, whatever touches it" (
     for other in others + [9] { expect_no_misreading(source, filled(lines, fee, other)) }
   }
 }
+
+test "a number that's zero in a free example isn't read as the fee, once another rules it out" (
+  _seed: u8,
+) {
+  other =
+    one_of<Text>(["Balance: PHP %.", "Bal. P%.", "PHP % is left.", "% points,", "Till % of 9."])
+  free = one_of<Text>(["Fee: waived.", "Walang bayad.", "Fee: PHP #."])
+  twin = one_of<Text>([free, "Fee: PHP #.", "May # pesos na bayad para sa padala mo ngayon."])
+  is_first = Sim.below(2) == 0
+
+  // The examples may differ in a way that has nothing to do with the fee.
+  [own, shown] = [free, twin].map(fee_line => {
+    one_of<Text>(["", "Till 4. ", "Till 7. "])
+      + if is_first { "{other} {fee_line}" } else { "{fee_line} {other}" }
+  }) else panic("there are two")
+
+  fee: Pesos = if twin.has('#') { one_of<Pesos>([0, 15]) } else { 0 }
+  source = proposal.propose(shuffled([filled(own, 0, 0), filled(shown, fee, 900)]))
+  for number in [0, 850, 900] {
+    expect_no_misreading(source, filled(own, 0, number))
+    expect_no_misreading(source, filled(shown, fee, number))
+    if twin.has('#') { expect_no_misreading(source, filled(shown, 25, number)) }
+  }
+}
