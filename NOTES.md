@@ -75,5 +75,6 @@
 - Only what `{date}`, `{name}` or `{person}` takes whole keeps its marks from ending a clause. With no year after it, the period in "9 Jan." ends one.
 - Two differences in one clause become a single choice, whatever stands between them. Blanks inside that choice still take new values. Separate clauses may be chosen separately, also after an abbreviation's period, except that one with a sum and no words, as in "Chg. PHP 10", goes with the one before it.
 - A fee that's labeled zero needn't appear in the example. Its sentence then gets `{fee=0}`.
+- A zero isn't taken for the fee if any other example with that status words its clause alike, and has a number there that isn't its own fee. That example needn't share its sentence. A clause that starts with its number, as "PHP 0 only" does, is compared along with the clause before it, and also by itself unless the other example has its fee in one like it.
 - If an example's amount equals its fee, even at zero, or either is written just like its reference, it's refused unless another example tells them apart in that way. If both are labeled zero and it has just one zero, that's the amount.
 - Text that isn't UTF-8 is refused, and not repaired.

@@ -94,6 +94,8 @@ A proposal has `{person}` only in a place where an example needs one of those ch
 
 When you review a proposal, look hardest at each `{number}` and `{code:N}`, in case it's really a status code, and at any `{amount}` or `{fee}` that appears twice, in case the examples only happened to agree. Check too that no `{date}` stands where a sum should. Examples whose numbers all differ avoid both. If a partner writes references in groups, beware of a plain `{reference}` just after a `{date}`, which can take a first group of four digits for its year.
 
+**Look hard at the `{fee}` of an example whose fee is zero,** since any zero in it may be taken for that fee. "Fee: waived. Balance: PHP 0." alone gives `Balance: PHP {fee}`, which reads a later balance as the fee. To prevent that, add an example with the same status that words that clause alike and has some other number there, such as "Fee: PHP 15. Balance: PHP 900."
+
 Codes that vary keep their letters if they all have the same ones, on the same side of their digits. So "PAID01" with "PAID02" gives `PAID{number}`, which doesn't take "VOID01". Examples can't show what a code means, though. "PAID01" with "SENT02" gives `{code:6}`, and "Code 00" with "Code 01" gives `Code {number}`, so those still need the reviewer's eye.
 
 One example can't tell a sum that letters touch, such as "Amt500", from a code such as "MNL500". So "Amt500. Total 500." alone gives `Amt500. Total {amount}`, which reads a later total as the amount. Add a like example with another sum, such as "Amt800. Total 815.", and the proposal has `Amt{amount}`.

@@ -13,6 +13,7 @@ import ./days { Survey }
 import ./groups
 import ./pieces { Known, mentions }
 import ./places { Layout }
+import ./zeros { Numbers }
 
 pub data Example {
   message: Text,
@@ -115,6 +116,10 @@ fn find_sentences(examples: [Example]) -> List<WrittenSentence> {
   }
 
   learn(edit prepared, examples, prepared.map(each => sums_in_place(prepared, each)))
+  if examples.any(example => example.labels.fee == 0) {
+    numbers = prepared.map(each => Numbers.new(each.labels, each.pieces))
+    learn(edit prepared, examples, prepared.map(each => zeros.rule_out(numbers, each.index)))
+  }
 
   // An example in which a number could be several things needs a clearer one to lead the way.
   order = prepared.sorted_by(doubt).map(example => example.index)

@@ -544,3 +544,13 @@ test "without such an example, a zero is still taken for the fee" {
   later = paid_example("Ref A3: PHP 700 paid. Fee: waived. Balance: PHP 850.", 700, 850)
   expect is_read(propose([waived] + others), later)
 }
+
+test "a zero stays the fee beside a balance that only ends like it" {
+  source = propose([
+    paid_example("Ref A1: PHP 500 paid. Chg. PHP 0 only. Bal. PHP 900 only.", 500, 0),
+    paid_example("Ref A2: PHP 600 paid. Chg. PHP 0 only. Bal. PHP 300 only.", 600, 0),
+  ])
+
+  later = paid_example("Ref A3: PHP 700 paid. Chg. PHP 25 only. Bal. PHP 850 only.", 700, 25)
+  expect is_read(source, later)
+}

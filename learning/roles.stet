@@ -51,13 +51,20 @@ pub data Clause {
 }
 
 // A clause that has no words before its first number counts as part of the one before it, which may
-// say what the number is, as in "Chg. PHP 10".
-pub fn clauses_of(example: [Piece], is_counted: fn(Piece) -> Bool) -> List<Clause> {
+// say what the number is, as in "Chg. PHP 10". With `may_words_follow`, words after each number
+// will do.
+pub fn clauses_of(
+  example: [Piece],
+  is_counted: fn(Piece) -> Bool,
+  may_words_follow: Bool = false,
+) -> List<Clause> {
   var clauses = List<Clause>(), at: Size = 0
   for stretch in example.split_where(is_punctuation) {
     first_number = stretch.find_where(piece => piece.is_number or is_counted(piece))
     opening = stretch[..first_number else stretch.size]
-    if clauses.is_empty() or opening.any(piece => piece.is_telling()) { clauses.push(Clause {}) }
+    has_words = opening.any(piece => piece.is_telling())
+      or (may_words_follow and has_words_after_each_number(stretch))
+    if clauses.is_empty() or has_words { clauses.push(Clause {}) }
 
     edit clause = clauses[clauses.size - 1]
     for offset, piece in stretch {
@@ -75,10 +82,15 @@ pub fn clauses_of(example: [Piece], is_counted: fn(Piece) -> Bool) -> List<Claus
   clauses
 }
 
+fn has_words_after_each_number(stretch: [Piece]) -> Bool {
+  runs = stretch.split_where(piece => piece.is_number).list()
+  runs.size > 1 and runs[1..].all(run => run.any(piece => piece.is_telling()))
+}
+
 // Clauses are alike if they have the same words around their numbers. One may have more words at
 // its start or its end, but only if words between the numbers still say which is which. Otherwise
 // "Fee amount: PHP 5" would be like "Amount: PHP 70".
-fn Clause.is_like(self, other: Clause) -> Bool {
+pub fn Clause.is_like(self, other: Clause) -> Bool {
   if @runs == other.runs { return true }
 
   last = @positions.size

@@ -1,0 +1,79 @@
+// Decides whether a zero is the fee of an example that's labeled free. Such a fee may be put in
+// words, so the only zero needn't be it, as in "Fee: waived. Balance: PHP 0."
+
+import ../reading/notice { Notice }
+import ./alignment { Clause }
+import ./pieces { Known, Piece }
+
+// An example's numbers, in their clauses.
+pub type Numbers {
+  labels: Notice,
+  clauses: List<Clause>,
+  // Here one such as "PHP 0 is left" stands apart from the clause before it.
+  short_clauses: List<Clause>,
+  // Those that could be the fee, by their positions among the pieces.
+  fees: Map<Size, Piece>,
+}
+
+pub fn Numbers.new(labels: Notice, example: [Piece]) -> Numbers {
+  var fees = Map<Size, Piece>()
+  for at, piece in example {
+    if piece.blanks.has(:fee) { fees[at] = piece }
+  }
+
+  Numbers {
+    labels,
+    clauses: alignment.clauses_of(example, piece => piece.is_number),
+    short_clauses: alignment.clauses_of(example, piece => piece.is_number, may_words_follow: true),
+    fees,
+  }
+}
+
+// Returns the example's zeros that another one with its status shows aren't the fee.
+pub fn rule_out(all: [Numbers], example: Size) -> Known {
+  own = all[example]
+  var known = Known()
+  if own.labels.fee != 0 { return known }
+
+  for index, other in all {
+    if index == example or other.labels.status != own.labels.status { continue }
+
+    for at in own.denied_by(other) {
+      zero = own.fees[at]
+      known[zero.start] = zero.blanks.filter(blank => blank != :fee)
+    }
+  }
+
+  known
+}
+
+fn Numbers.denied_by(self, other: Numbers) -> List<Size> {
+  var denied = List<Size>()
+  for at, twins in @twins_in(@clauses, other.clauses) {
+    if twins.any(twin => not other.fees.has(twin)) { denied.push(at) }
+  }
+
+  // The short clause "PHP 0 only" may follow "Chg." or "Bal.", so none like it may have the fee.
+  for at, twins in @twins_in(@short_clauses, other.short_clauses) {
+    if twins.all(twin => not other.fees.has(twin)) { denied.push(at) }
+  }
+
+  denied
+}
+
+// Returns the numbers that stand where each possible fee does, in clauses that are worded alike.
+fn Numbers.twins_in(self, clauses: [Clause], others: [Clause]) -> Map<Size, List<Size>> {
+  var twins = Map<Size, List<Size>>()
+  for own in clauses {
+    if not own.positions.any(at => @fees.has(at)) { continue }
+
+    for other in others {
+      if not other.is_like(own) { continue }
+      for nth, at in own.positions {
+        if @fees.has(at) { twins.get_or_insert(at, []).push(other.positions[nth]) }
+      }
+    }
+  }
+
+  twins
+}
