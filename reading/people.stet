@@ -288,6 +288,9 @@ fn may_stop_at(message: Message, start: Size, name: [Token], at: Size) -> Bool {
   first = message.tokens.get(start) else return true
   if message.ends_with_space or not start_alike(first, name[at]) { return false }
 
+  // A huge word isn't spelled out again for each name. Only "ñ" for "n" makes a start any longer.
+  if first.key.size > 2 * name[at].key.size { return false }
+
   is_half_word = endings.last_word(message, start) is some(word)
     and values.is_start_of(plain_spelling(word), plain_spelling(name[at].key))
   is_half_word or (is_letters_alone(name, at) and is_half_mask(message.tokens, start, name[at]))

@@ -47,6 +47,20 @@ func TestCutOff(t *testing.T) {
 	expectEqual(t, err, &TemplateError{0, "a message could match without giving a reference"})
 }
 
+func TestReadingsInDoubt(t *testing.T) {
+	reader := mustReader(t,
+		`{status=paid} Ref {reference} sent. {cut} Thank you!`,
+		`{status=reversed} Ref {reference} sent. This transfer was reversed.`,
+		`{status=paid} {reference}, PAID, {date}, {amount}`)
+	for message, word := range map[string]string{"Ref A3 sent. Th": "Th", "A3, PAID, Jan 4, 2027": ""} {
+		_, err := reader.Read(message)
+		expectEqual(t, err, &UnmatchedError{word})
+	}
+
+	_, err := Propose(Example{Message: "A3, PAID, Jan 4, 2050", Labels: Notice{Paid, "A3", Centavos(2050_00), Money{}}})
+	expectEqual(t, err, &ExamplesError{"example 0 has a labeled value that could be its date's year, so use another example"})
+}
+
 func TestEachStatus(t *testing.T) {
 	for _, status := range []Status{Paid, Pending, Failed, Cancelled, Reversed} {
 		reading, _ := mustReader(t, fmt.Sprintf("{status=%s}{reference}", status)).Read("7")

@@ -43,6 +43,23 @@ func TestMegabyteEndings(t *testing.T) {
 	expectEqual(t, err, nil)
 }
 
+// The first template reads each of these, so the other is searched for halves of its blanks.
+func TestMegabyteHalves(t *testing.T) {
+	const other = `{status=failed} A1 paid ({name}|{person}|{date}|{time}|{code:8}|{reference}|{reference:1 1}) {reference}`
+	_, names := crowded(t, pickup, 1, 100)
+	for unit, isInDoubt := range map[string]bool{"1-": true, "1": true, "M": true, "1 ": false, "M*": false, "ñ": false} {
+		ending := strings.Repeat(unit, 1<<20/len(unit))
+		_, err := mustReader(t, `{status=paid} {reference} paid {cut} `+ending+` more`, other).Read("A1 paid "+ending, names...)
+		if unmatched := new(UnmatchedError); errors.As(err, &unmatched) != isInDoubt || (err == nil) == isInDoubt {
+			t.Errorf("%q: got %v", unit, err)
+		}
+	}
+
+	footer := strings.Repeat(" [Terms apply.]", 1<<20/15)
+	_, err := mustReader(t, `{status=paid} {reference} paid {cut} Thanks`+footer).Read("A1 paid Th")
+	expectEqual(t, err, nil)
+}
+
 // crowded returns a reader whose last template is the given one, and names whose last is Ana.
 func crowded(t testing.TB, template string, templateCount, nameCount int) (*Reader, []string) {
 	var templates, names []string
@@ -107,6 +124,17 @@ func TestManyExamples(t *testing.T) {
 	}
 	_, err := Propose(examples...)
 	expectEqual(t, err, nil)
+}
+
+func TestManyExamplesWithJoinedSumsAndZeros(t *testing.T) {
+	var examples []Example
+	for i := range int64(300) {
+		message := fmt.Sprintf("Ref A%d paid. Amt%d. Total %[2]d. Fee: waived. Balance: PHP %d.", i, 1000+i, i%2)
+		examples = append(examples, Example{Message: message, Labels: Notice{Paid, fmt.Sprint("A", i), Centavos((1000 + i) * 100), Centavos(0)}})
+	}
+	template, err := Propose(examples...)
+	expectEqual(t, err, nil)
+	expectEqual(t, template, "{status=paid}{fee=0} Ref {reference} paid. Amt{amount}. Total {amount}. Fee: waived. Balance: PHP {number}.")
 }
 
 func TestLongExamples(t *testing.T) {
