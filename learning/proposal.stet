@@ -40,7 +40,8 @@ pub Refusal is Shown {
       :label_not_found(example, field) => "example {example} doesn't contain its labeled {field}"
       :unclear(example) =>
         "example {example} doesn't show which number is which, so add one like it with other values"
-      :looks_like_year(example) => "example {example} has a labeled value that could be its date's year, so use another example"
+      :looks_like_year(example) =>
+        "example {example} has a labeled value that could be its date's year, so leave it out"
       :contradiction(example, other) =>
         "a template for example {example} would contradict the labels of example {other}"
     }
@@ -137,7 +138,7 @@ fn find_sentences(examples: [Example]) -> List<WrittenSentence> {
       if prepared[index].labels.fee != 0 or doubt(prepared[index]) > 1 { fail refusal }
 
       labels = Notice { ..prepared[index].labels, fee: none }
-      prepared[index].pieces = cut_up(index, prepared[index].message, labels, prepared[index].known)
+      prepared[index].pieces = pieces.cut(prepared[index].message, labels, prepared[index].known)
       prepared[index].meaning.is_free = true
       prove every sentence in sentences { is_made_from(sentence, prepared) } by {
         prove pieces_at(prepared, sentence.members) == pieces_at(before, sentence.members)
@@ -166,7 +167,15 @@ fn learn(edit all: List<Prepared>, examples: [Example], shown: [Known]) {
 
 // Returns the sums that the example's cut hid, and that like examples have in the same place.
 fn sums_in_place(all: [Prepared], example: Prepared) -> Known {
-  var hidden = places.hidden_sums(example.message.tokens, example.labels, example.pieces)
+  // If every mention of a sum was hidden, as in "Jan 4, 2027. Amt2027", the cut has taken them all.
+  // That would get the example refused, so the others are asked which is meant.
+  cut = if pieces.takes_year(example.message, example.pieces) {
+    pieces.cut(example.message, Notice { ..example.labels, amount: none, fee: none })
+  } else {
+    example.pieces
+  }
+
+  var hidden = places.hidden_sums(example.message.tokens, example.labels, cut)
   hidden.retain((at, _) => not example.known.has(at))
   if hidden.is_empty() { return hidden }
 
@@ -189,7 +198,7 @@ fn prepare(index: Size, example: Example, take known: Known) -> Prepared {
   message = Message.new(example.message, example.names)
   if groups.overlap(groups.find(message.tokens, labels)) { fail Refusal.unclear(index) }
 
-  cut = cut_up(index, message, labels, known)
+  cut = pieces.cut(message, labels, known)
   if not mentions(cut, :reference) { fail Refusal.label_not_found(index, :reference) }
   if labels.amount is not none and not mentions(cut, :amount) {
     fail Refusal.label_not_found(index, :amount)
@@ -209,13 +218,6 @@ fn prepare(index: Size, example: Example, take known: Known) -> Prepared {
     pieces: cut,
     meaning: Meaning { status: labels.status, is_free },
   }
-}
-
-// No template would read a value that could be a year, so none could read such an example back.
-fn cut_up(index: Size, message: Message, labels: Notice, known: Known) -> Phrase {
-  cut = pieces.cut(message, labels, known)
-  if pieces.takes_year(message, cut) { fail Refusal.looks_like_year(index) }
-  cut
 }
 
 // Returns the positions of the other examples that have this one's status, and enough of its words.
@@ -245,6 +247,11 @@ fn place(edit sentences: List<Sentence>, all: [Prepared], example: Prepared) {
     if has_member(sentences, index) {
       has_member(old sentences, index) or (succeeds and index == example.index)
     }
+  }
+
+  // No template would read such an example back.
+  if pieces.takes_year(example.message, example.pieces) {
+    fail Refusal.looks_like_year(example.index)
   }
 
   for edit sentence in sentences {

@@ -554,3 +554,11 @@ test "a zero stays the fee beside a balance that only ends like it" {
   later = paid_example("Ref A3: PHP 700 paid. Chg. PHP 25 only. Bal. PHP 850 only.", 700, 25)
   expect is_read(source, later)
 }
+
+test "a like example shows that a sum that letters touch isn't the year that it equals" {
+  equal = paid_example("Ref A1 paid on Jan 15, 2027. Amt2027.", 2027)
+  other = paid_example("Ref A2 paid on Jan 12, 2027. Amt600.", 600)
+  expect propose([equal]) fails :looks_like_year(0)
+  expect propose(in_either_order(equal, other))
+    == `{status=paid} Ref {reference} paid on {date}. Amt{amount}.`
+}

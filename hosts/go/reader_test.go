@@ -58,7 +58,7 @@ func TestReadingsInDoubt(t *testing.T) {
 	}
 
 	_, err := Propose(Example{Message: "A3, PAID, Jan 4, 2050", Labels: Notice{Paid, "A3", Centavos(2050_00), Money{}}})
-	expectEqual(t, err, &ExamplesError{"example 0 has a labeled value that could be its date's year, so use another example"})
+	expectEqual(t, err, &ExamplesError{"example 0 has a labeled value that could be its date's year, so leave it out"})
 }
 
 func TestEachStatus(t *testing.T) {
