@@ -62,6 +62,9 @@ pub fn grouped_reference_at(message: [Token], start: Size, sizes: Grouping) -> R
 
 // Whether a reference could be written in these groups.
 pub fn fills_groups(reference: Str, sizes: [Size]) -> Bool {
+  claim result
+    == (sizes.sum() == reference.size and every byte in reference.bytes { byte.is_digit() })
+
   var left = reference.size
   for size in sizes {
     if size > left { return false }
