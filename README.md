@@ -130,7 +130,7 @@ A value that may have been cut short isn't given:
 
 ## What's proved, and what isn't
 
-A *way* through a template is one set of choices among its phrases. [REVIEWS.md](REVIEWS.md) lists the known bugs, which these proofs don't rule out.
+A *way* through a template is one set of choices among its phrases. [REVIEWS.md](REVIEWS.md) lists three open bugs, which these proofs don't rule out.
 
 **Proved of reading,** for calls that return:
 - Splitting a message drops only whitespace, and never cuts a word or a number in two ([spelling.stet](reading/spelling.stet)).
@@ -162,7 +162,7 @@ A *way* through a template is one set of choices among its phrases. [REVIEWS.md]
 - That no proposal has `{cut}`.
 - That every valid template is accepted, and which error an invalid one gets.
 - Cutting examples into wording and blanks, and that a proposal's text is just its finished sentences. So the clause rule is tested on the finished template too, with several statuses and with or without spaces.
-- That sound examples get a proposal, and that it reads later messages rightly. That includes telling which number is the amount and which the fee, or which is the day of the month, when an example has equal ones. The check on every call can't see a mistake there, since either choice reads that example rightly.
+- That sound examples get a proposal, and that it reads later messages rightly. That includes telling which number is the amount and which the fee, or which is the day of the month, when an example has equal ones. It also includes finding a sum that looks like part of a code or a date, and telling whether a zero is the fee. The check on every call can't see a mistake there, since either choice reads that example rightly.
 - Finding an example's groups and people, which groupings a proposal accepts, and its choice between `{name}` and `{person}`.
 - That a proposal keeps the letters that its examples' codes share. The proof about clauses counts a code that varies as a blank.
 - That calls end. Nothing limits a call's time.
@@ -170,6 +170,6 @@ A *way* through a template is one set of choices among its phrases. [REVIEWS.md]
 
 Reading is also compared with two slow models. One works on characters, and is tried on names in all their forms, grouped references, dates, times, codes, punctuation, text without spaces and notices that are cut off at each character.
 
-With 20 templates, reading a message takes about 10 µs, plus 4 ms for every 10,000 names. With 10,000 names, each template that gets as far as a `{person}` adds about 1 ms, or about 10 ms if nearly all of the names fit the mask. So 20 such templates take about 25 ms, or 200 ms in that case. Templates without it pay nothing for it.
+With 20 templates, reading a message takes about 10 µs, plus 4 ms for every 10,000 names. With 10,000 names, each template that gets as far as a `{person}` adds about 1 ms, or about 10 ms if nearly all of the names fit the mask. So 20 such templates take about 25 ms, or 200 ms in that case. Templates without it pay nothing for it. A notice that stops early takes two or three times as long, since the templates are searched again for what it could be the start of.
 
 Proposing is meant for a few examples: 300 that all differ take 1.5 s, and 1,000 take 45 s. Its time can grow with the square of an example's size, too: one with a 40 KB reference takes 3 s. So limit the examples that you accept.

@@ -1,5 +1,7 @@
 # Reviews
 
+Of the bugs below, 6, 12 and 13 are still open, and the rest are fixed. Of the gaps, the one about half a date or a time is closed. The text of each review is as it was written.
+
 ## 2027-01-09, at fbd03ff
 
 I read the code and its claims, and called a release build from Go. I tried `{cut}` in proposals and in handwritten templates, with notices cut off around the mark. I made 8 million proposals from jumbled words, and none panicked. I made 800,000 from realistic notices, and read later notices with them, which led to bugs 2, 3 and 7. Megabyte messages, 10,000 names, 1,000 examples, 32 goroutines on one `Reader`, odd Unicode, the largest sum and a notice that's repeated or forwarded showed nothing wrong.
