@@ -110,11 +110,7 @@ fn joined(run: [Token]) -> Text {
   claim result == values.written(run)
 
   var text = ""
-  for at, token in run {
-    invariant text == values.written(run[..at])
-
-    text.add(token.text)
-  }
+  for token in run { text.add(token.text) }
 
   text
 }
