@@ -48,7 +48,7 @@
 - A passed "Maria S. Reyes" can't be written "MARIA S REYES" or "MARIA S.", since "S." isn't made of letters alone.
 - If a notice may have been cut off inside a sum after `{cut}`, it's read with that sum absent. That's so even if the template ends there, since a whole notice looks just the same.
 - If it may have been cut off inside a sum or its reference before the mark, it's unmatched. But if it follows the template to its end, as with `{cut} [Thanks]`, it's read as it would be without the mark.
-- A notice that follows any template to its end hasn't stopped early, even if it's also the start of a longer one.
+- A notice that follows any template to its end hasn't stopped early, even if it's also the start of a longer one. The exception is one that may end inside a sum after the mark.
 - A sum may have been cut short if the notice's last characters could go on into a longer sum. So "15", "15.", "15," and "15.5" may, and "15.50" and "1500," may not.
 - A reference may have been cut short if nothing follows it, or just a hyphen. One of digits alone may also be the first of several groups, so it needs something after it that's neither a space nor more digits.
 - A space at the very end shows that the last word or sum is whole. A line break doesn't, since it may have been added after the cut.
