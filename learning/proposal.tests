@@ -562,3 +562,57 @@ test "a like example shows that a sum that letters touch isn't the year that it 
   expect propose(in_either_order(equal, other))
     == `{status=paid} Ref {reference} paid on {date}. Amt{amount}.`
 }
+
+test "a balance with decimals isn't taken for the start of the date after it" {
+  source = propose([
+    paid_example("Ref A1: PHP 500 claimed. Bal PHP 1500.00. 01/09/2027", 500),
+    paid_example("Ref A2: PHP 600 claimed. Bal PHP 2100.00. 01/10/2027", 600),
+  ])
+
+  expect source == `{status=paid} Ref {reference}: PHP {amount} claimed. Bal PHP {number}. {date}`
+  expect is_read(source, paid_example("Ref A3: PHP 700 claimed. Bal PHP 900.00. 01/11/2027", 700))
+}
+
+test "a day after just May is taken for the fee, if it equals the fee in every example" {
+  source = propose([
+    paid_example("Ref A1 paid PHP 500 on May 15. Fee: 15.", 500, 15),
+    paid_example("Ref A2 paid PHP 600 on May 20. Fee: 20.", 600, 20),
+  ])
+
+  expect source == `{status=paid} Ref {reference} paid PHP {amount} on May {fee}. Fee: {fee}.`
+  expect read(source, "Ref A3 paid PHP 700 on May 2. Fee: 25.") == :unmatched("25")
+}
+
+// README.md gives this limit.
+test "a line break doesn't end a clause, so it doesn't show that a balance isn't the fee" {
+  source = propose([
+    paid_example("Ref A1 paid PHP 500\nFee: waived\nBalance: PHP 0", 500, 0),
+    paid_example("Ref A2 paid PHP 600\nFee: PHP 20\nBalance: PHP 900", 600, 20),
+  ])
+
+  expect source
+    == `{status=paid} Ref {reference} paid PHP {amount} Fee:`
+      + ` (waived Balance: PHP {fee}|PHP {fee} Balance: PHP 900)`
+
+  later = paid_example("Ref A3 paid PHP 700\nFee: waived\nBalance: PHP 850", 700, 850)
+  expect is_read(source, later)
+}
+
+test "a zero isn't the fee if a blank there would misread an example with another status" {
+  source = propose(
+    in_either_order(example("R1 result 0", :paid, fee: 0), example("R2 result 51", :failed))
+  )
+  expect read(source, "R3 result 0") is :matched(reading)
+    and reading.notice == Notice { status: :paid, reference: "R3", fee: 0 }
+  expect read(source, "R3 result 7") == :unmatched("7")
+}
+
+test "a zero isn't the fee if a blank there would misread an example whose clause isn't alike" {
+  numeric = Example {
+    message: "Ref 1520 paid at till 0",
+    labels: Notice { status: :paid, reference: "1520", fee: 0 },
+  }
+
+  expect propose(in_either_order(numeric, example("Ref R2 paid at till 7", :paid, fee: 0)))
+    == `{status=paid}{fee=0} Ref {reference} paid at till {number}`
+}

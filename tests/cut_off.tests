@@ -60,6 +60,15 @@ test "a notice may stop inside a choice, or on either side of a date" {
   expect notices(template, "Ref B2 paid. Sorry") == []
 }
 
+test "a notice may stop where a date or a time is whole, but not partway through one" {
+  template = `{status=paid} Ref {reference} paid. {cut} Claimed on {date} at {time}. Thanks`
+  opening = "Ref A1 paid. Claimed on "
+  expect notices(template, opening + each("Jan 9", "Jan 9, 2027 at 3:1")) == paid("A1")
+  expect outcome(template, opening + "Ja") == :unmatched("Ja")
+  expect outcome(template, opening + "Jan 9, 20") == :unmatched(",")
+  expect outcome(template, opening + "Jan 9, 2027 at 3:15 PM. Th...") == :unmatched("Th")
+}
+
 test "a mark counts only for the ways that pass it" {
   template = `Ref {reference} ({status=paid} was paid. {cut}|{status=failed} has failed.)`
     + ` Please keep this text.`
@@ -147,6 +156,14 @@ test "a notice that may stop inside its reference is unmatched" {
   start = each("A1", "A1-", "A1-B", "A1\n", "500", "500 ", "500 5", "500 500")
   expect notices(template, "Paid {start}") == []
   expect notices(template, "Paid " + each("A1 ", "A1.", "A1 -", "A1 T")) == paid("A1")
+}
+
+// README.md gives this limit.
+test "a last sum of bare digits could be another group of a reference that's only digits" {
+  template = `{status=paid} PAID {reference} {cut} {amount}`
+  expect notices(template, "PAID 12345 1500.00") == paid("12345", 1500)
+  expect notices(template, "PAID A12345 1500") == paid("A12345")
+  expect outcome(template, "PAID 12345 1500") == :unmatched("1500")
 }
 
 test "a notice that follows the template to its end keeps the values before the mark" {

@@ -73,3 +73,11 @@ test "a value that equals the year is read if it's elsewhere, or if another way 
   expect Reader.new([source + `[, {amount}]`]).read(message, []) is :matched(reading)
     and reading.notice == labels
 }
+
+test "a sum that could be the year is read only if the date has its year, or the sum its decimals" {
+  reader = Reader.new([`{status=paid} {reference}, PAID, {date}, {amount}`])
+  expect reader.read("A3, PAID, " + each("01/04/2027, 2050", "Jan 4, 2050.00"), [])
+      is :matched(reading)
+    and reading.notice == Notice { status: :paid, reference: "A3", amount: 2050 }
+  expect reader.read("A3, PAID, Jan 4, 2050", []) == :unmatched("")
+}
