@@ -369,20 +369,3 @@ fn has_bare_value(phrase: Phrase) -> Bool {
   has_value = phrase.any(piece => piece.blanks.any(pieces.is_labeled))
   has_value and not phrase.any(piece => piece.is_word)
 }
-
-// Returns the part as template text, with a space before it if the examples had one.
-pub fn Part.source(self) -> Text {
-  match self {
-    :shared(piece) => spaced_source(piece)
-    :choice(phrases) => {
-      written = phrases.filter(phrase => not phrase.is_empty())
-      space = if written[0][0].is_spaced { " " } else { "" }
-      inside = written.map(phrase => Text(phrase.map(spaced_source).join("").trim())).join("|")
-      if written.size < phrases.size { "{space}[{inside}]" } else { "{space}({inside})" }
-    }
-  }
-}
-
-fn spaced_source(piece: Piece) -> Text {
-  if piece.is_spaced { " {piece.source()}" } else { piece.source() }
-}

@@ -1,12 +1,13 @@
 import ../reading/details { Message }
 import ../reading/notice { Notice }
+import ./writing { part_source }
 
 // In every example, the reference is A1, the amount is 500 and the fee is 10.
 fn aligned(texts: List<Text>) -> Text? {
   labels = Notice { status: :paid, reference: "A1", amount: 500, fee: 10 }
   examples = texts.map(text => pieces.cut(Message.new(text, []), labels))
   alignment = try align(examples)
-  alignment.whole_clauses(examples).map(part => part.source()).join("")
+  alignment.whole_clauses(examples).map(part_source).join("")
 }
 
 expect aligned(["Ref A1: P500 paid."]) == `Ref {reference}: P{amount} paid.`

@@ -2,7 +2,6 @@
 
 import ../reading/details { Detail, Message }
 import ../reading/notice { Notice }
-import ../reading/template
 import ../reading/tokens { Token }
 import ../reading/values { Grouping }
 import ./groups { Runs }
@@ -54,33 +53,6 @@ pub fn Piece.is_telling(self) -> Bool { @is_word and @key is not none and not @i
 pub fn Piece.settled_as(self, common: Piece) -> Piece {
   blank = common.blank() else return Piece { ..self, blanks: [] }
   Piece { ..self, key: none, blanks: [blank], groupings: common.groupings }
-}
-
-// Returns the piece as a part of a template.
-pub fn Piece.source(self) -> Text {
-  match @blank() else return template.escape(@text) {
-    :reference => {
-      sources = @groupings.map(grouping => match grouping {
-        some(sizes) => template.Blank.grouped(sizes).source()
-        none => template.Blank.reference.source()
-      })
-
-      if sources is [only] { only } else { "({sources.sorted().join("|")})" }
-    }
-    :amount => template.Blank.amount.source()
-    :fee => template.Blank.fee.source()
-    :detail(detail) => template.Blank.detail(detail).source()
-    :lettered(code) => {
-      // A code blank takes only a whole word, so the digits have to be a number.
-      digits = template.Blank.detail(:number).source()
-      size = code.letters.size
-      if code.are_first {
-        @text.first_bytes(size) + digits
-      } else {
-        digits + @text.last_bytes(size)
-      }
-    }
-  }
 }
 
 // The labeled values that other examples have shown a token to be. It may be none of them.

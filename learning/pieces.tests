@@ -1,10 +1,11 @@
 import ../reading/notice { Pesos }
+import ./writing { piece_source }
 
 fn cut_up(text: Str, amount: Pesos? = none, fee: Pesos? = none, names: [Text] = []) -> List<Piece> {
   cut(Message.new(text, names), Notice { status: :paid, reference: "12-34-5678", amount, fee })
 }
 
-fn sources(pieces: [Piece]) -> Text { pieces.map(piece => piece.source()).join(" ") }
+fn sources(pieces: [Piece]) -> Text { pieces.map(piece_source).join(" ") }
 
 expect sources(cut_up("Ref12-34-5678 P1,500.00 (fee 5)", 1500, 5))
   == `Ref {reference} P {amount} \( fee {fee} \)`

@@ -5,7 +5,7 @@
 
 import ../reading/details { Message }
 import ../reading/matching
-import ../reading/notice { Notice, Status }
+import ../reading/notice { Notice }
 import ../reading/reader { Reader }
 import ../reading/template { Template }
 import ./alignment { Alignment, Part, Phrase }
@@ -13,6 +13,7 @@ import ./days { Survey }
 import ./groups
 import ./pieces { Known, mentions }
 import ./places { Layout }
+import ./writing { Meaning, WrittenSentence, write }
 import ./zeros { Numbers }
 
 pub data Example {
@@ -48,9 +49,6 @@ pub Refusal is Shown {
   }
 }
 
-// What a sentence says by its wording alone.
-data Meaning { status: Status, is_free: Bool }
-
 data Prepared {
   index: Size,
   message: Message,
@@ -67,9 +65,6 @@ data Sentence {
   members: List<Size>,
   alignment: Alignment,
 }
-
-// A sentence with the template text of each of its parts.
-data WrittenSentence { meaning: Meaning, parts: List<Text> }
 
 export fn propose(examples: [Example]) -> Text fails Refusal {
   claim if succeeds {
@@ -315,35 +310,6 @@ fn first_misread(sentence: Sentence, all: [Prepared]) -> Size? {
       notices != [example.labels]
     }
   })
-}
-
-fn WrittenSentence.new(meaning: Meaning, parts: [Part]) -> WrittenSentence {
-  WrittenSentence { meaning, parts: parts.map(part => part.source()) }
-}
-
-// Writes the sentences one to a line, apart from the start and the end that they all share.
-fn write(sentences: [WrittenSentence]) -> Text {
-  first = sentences[0].parts
-  if sentences.size == 1 { return line(sentences[0].meaning, first) }
-
-  shortest = sentences.map(sentence => sentence.parts.size).min() else panic("there are several")
-  var start: Size = 0, end: Size = 0
-  while start < shortest and sentences.all(each => each.parts[start] == first[start]) { start += 1 }
-  while start + end < shortest
-      and sentences.all(
-        each => each.parts[each.parts.size - 1 - end] == first[first.size - 1 - end]
-      ) {
-    end += 1
-  }
-
-  lines = sentences.map(each => line(each.meaning, each.parts[start..each.parts.size - end]))
-  opening = "{first[..start].join("")} ("
-  "{opening.trim()}\n  {lines.join("\n| ")}\n){first[first.size - end..].join("")}"
-}
-
-fn line(meaning: Meaning, parts: [Text]) -> Text {
-  fee = if meaning.is_free { `{fee=0}` } else { "" }
-  Text("\{status={meaning.status}}{fee} {parts.join("").trim()}".trim())
 }
 
 // A sentence is an alignment of examples that were all labeled with its status.

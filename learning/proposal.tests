@@ -1,4 +1,4 @@
-import ../reading/notice { Pesos }
+import ../reading/notice { Pesos, Status }
 import ../reading/reader { Outcome }
 
 // The reference is whichever of the message's words is like "R1".
