@@ -3,14 +3,30 @@
 // guess, so it's cut again once like examples have shown which is which.
 
 import ../reading/details { Message }
-import ../reading/notice { Notice }
 import ../reading/tokens { Token }
 import ./alignment { Clause }
 import ./groups
 import ./pieces { Blank, Found, Known, Piece }
+import ./prepared { Prepared, learn, like_examples }
+import ./refusal { Refusal }
 
-// What an example has around its dates and months. None of it depends on which day its cut chose.
-pub type Survey {
+// Cuts each example that has rivals again, or refuses it if the others don't show which is the day.
+pub fn settle(edit all: List<Prepared>) {
+  evidence = all.map(example => DayEvidence.new(example))
+  for index, own in evidence {
+    if not own.has_rivals() { continue }
+
+    others = like_examples(all, index).map(other => evidence[other])
+    known = own.decide(others) else fail Refusal.unclear(index)
+
+    // If the others rule out every mention of a value, they aren't like this example after all.
+    learn(edit all, index, known) catch _ { fail Refusal.unclear(index) }
+  }
+}
+
+// What an example shows about which number is the day, by what it has around its dates and months.
+// None of it depends on which day its cut chose.
+type DayEvidence {
   // These count dates and months in place of numbers, so like clauses have them in the same order.
   clauses: List<Clause>,
   // Those that have a number beside them, by their positions among the pieces.
@@ -27,18 +43,21 @@ data Spot {
   rivals: (Size, Size)?,
 }
 
-pub fn Survey.new(message: Message, labels: Notice, example: [Piece]) -> Survey {
+fn DayEvidence.new(example: Prepared) -> DayEvidence {
+  message = example.message
+  labels = example.labels
   found = pieces.find_values(message.tokens, labels, groups.find(message.tokens, labels))
   unique = pieces.found_once(found)
 
   var spots = Map<Size, Spot>()
-  for at, piece in example {
-    if is_date_or_month(piece) and sides_of(message.tokens, example, at) is some((before, after)) {
-      spots[at] = Spot.new(message, found, unique, before, after)
-    }
+  for at, piece in example.pieces {
+    if not is_date_or_month(piece) { continue }
+
+    (before, after) = sides_of(message.tokens, example.pieces, at) else continue
+    spots[at] = Spot.new(message, found, unique, before, after)
   }
 
-  Survey { clauses: alignment.clauses_of(example, is_date_or_month), spots }
+  DayEvidence { clauses: alignment.clauses_of(example.pieces, is_date_or_month), spots }
 }
 
 fn Spot.new(
@@ -70,10 +89,10 @@ fn Spot.new(
   }
 }
 
-pub fn Survey.has_rivals(self) -> Bool { @spots.any((_, spot) => spot.rivals is not none) }
+fn DayEvidence.has_rivals(self) -> Bool { @spots.any((_, spot) => spot.rivals is not none) }
 
 // Returns what the other examples show each rival to be, or none if they leave one in doubt.
-pub fn Survey.settle(self, others: [Survey]) -> Known? {
+fn DayEvidence.decide(self, others: [DayEvidence]) -> Known? {
   var known = Known()
   for clause in @clauses {
     for nth, at in clause.positions {
@@ -96,7 +115,7 @@ pub fn Survey.settle(self, others: [Survey]) -> Known? {
 
 // The words have to be just the same, since any of them may say which side a value is on. A spot
 // that has rivals of its own shows nothing.
-fn Survey.spots_like(self, clause: Clause, nth: Size) -> List<Spot> {
+fn DayEvidence.spots_like(self, clause: Clause, nth: Size) -> List<Spot> {
   @clauses
     .filter(own => own.runs == clause.runs)
     .filter_map(own => @spots.get(own.positions[nth]))

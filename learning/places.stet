@@ -6,44 +6,74 @@ import ../reading/notice { Notice, Pesos }
 import ../reading/tokens { Token }
 import ./alignment { Phrase }
 import ./pieces { Blank, Known, Piece }
+import ./prepared { Prepared, learn, like_examples }
 
-// An example with its codes, dates and times taken apart, so that their numbers can be lined up.
-pub type Layout {
-  labels: Notice,
-  parts: Phrase,
-  // The labeled sums that each part equals.
-  sums: List<List<Blank>>,
+// Cuts each example again if like examples show that it has a hidden sum.
+pub fn settle(edit all: List<Prepared>) {
+  shown = List.filled_by(all.size, index => confirmed_sums(all, index))
+  for index, known in shown { learn(edit all, index, known) }
 }
 
-pub fn Layout.new(all: [Token], labels: Notice, example: [Piece]) -> Layout {
-  parts = example.flat_map(piece => {
-    if piece.blanks.any(blank => blank is :reference | :detail(:name | :person)) { return [piece] }
-    List.filled_by(piece.end - piece.start, offset => pieces.bare_token(all, piece.start + offset))
-  })
+fn confirmed_sums(all: [Prepared], index: Size) -> Known {
+  candidates = candidates_in(all[index])
+  if candidates.is_empty() { return Known() }
 
-  sums =
-    parts.map(part => if part.is_number { pieces.sums_at(all, labels, part.start) } else { [] })
-  Layout { labels, parts, sums }
+  others = like_examples(all, index).map(other => HiddenSumEvidence.new(all[other]))
+  HiddenSumEvidence.new(all[index]).confirm(candidates, others)
 }
 
-// Returns the numbers that equal a labeled sum, but were cut as part of something else.
-pub fn hidden_sums(all: [Token], labels: Notice, example: [Piece]) -> Known {
-  var hidden = Known()
-  for piece in example {
+// The labeled sums that each hidden number equals, by its token. Any may be equal only by chance.
+type Candidates = Map<Size, List<Blank>>
+
+// Returns the numbers that equal a labeled sum, but were cut as part of something else. Those that
+// other examples have already settled are left out.
+fn candidates_in(example: Prepared) -> Candidates {
+  all = example.message.tokens
+  var candidates = Candidates()
+  for piece in with_details_whole(example) {
     if piece.is_number { continue }
 
     is_code = piece.blanks.any(blank => blank is :detail(:code(_)))
     if not is_code and not piece.is_date() and not piece.blanks.has(:detail(:time)) { continue }
 
     for at in piece.start..piece.end {
-      sums = pieces.sums_at(all, labels, at)
-      if not sums.is_empty() and (is_code or not is_plainly_day(all, piece, at)) {
-        hidden[at] = sums
-      }
+      sums = pieces.sums_at(all, example.labels, at)
+      if sums.is_empty() or example.known.has(at) { continue }
+      if is_code or not is_plainly_day(all, piece, at) { candidates[at] = sums }
     }
   }
 
-  hidden
+  candidates
+}
+
+// Returns the pieces to look in. If details hid every mention of a sum, as in "Jan 4, 2027.
+// Amt2027", the example's own cut has broken them all open. With the year as a sum it would be
+// refused, so they're put together again, and the others are asked which is meant.
+fn with_details_whole(example: Prepared) -> Phrase {
+  if not pieces.takes_year(example.message, example.pieces) { return example.pieces }
+  pieces.cut(example.message, Notice { ..example.labels, amount: none, fee: none })
+}
+
+// What an example shows about whether a hidden number is a sum. Its codes, dates and times are
+// taken apart, so that their numbers can be lined up.
+type HiddenSumEvidence {
+  labels: Notice,
+  parts: Phrase,
+  // The labeled sums that each part equals.
+  sums: List<List<Blank>>,
+}
+
+fn HiddenSumEvidence.new(example: Prepared) -> HiddenSumEvidence {
+  all = example.message.tokens
+  labels = example.labels
+  parts = example.pieces.flat_map(piece => {
+    if piece.blanks.any(blank => blank is :reference | :detail(:name | :person)) { return [piece] }
+    List.filled_by(piece.end - piece.start, offset => pieces.bare_token(all, piece.start + offset))
+  })
+
+  sums =
+    parts.map(part => if part.is_number { pieces.sums_at(all, labels, part.start) } else { [] })
+  HiddenSumEvidence { labels, parts, sums }
 }
 
 // A day or an hour often equals a small fee by chance. But "15 Jan" may be a fee and the start of a
@@ -53,14 +83,14 @@ fn is_plainly_day(all: [Token], date: Piece, at: Size) -> Bool {
   all[at].text.size <= 2 and not may_be_sum
 }
 
-// Returns the hidden sums for which another example has a different sum of its own in the same
+// Returns the candidates for which another example has a different sum of its own in the same
 // place, and none has some other number after the same word.
-pub fn Layout.confirm(self, hidden: Known, others: [Layout]) -> Known {
+fn HiddenSumEvidence.confirm(self, candidates: Candidates, others: [HiddenSumEvidence]) -> Known {
   var shown = Set<(Size, Blank)>(), denied = Set<(Size, Blank)>()
   for other in others {
     for (own, twin) in alignment.pair_pieces(@parts, other.parts) {
       at = @parts[own].start
-      sums = hidden.get(at) else continue
+      sums = candidates.get(at) else continue
 
       // Two numbers may also line up by chance, with no word in common on either side.
       has_same_lead = @word_before(own) == other.word_before(twin)
@@ -80,17 +110,17 @@ pub fn Layout.confirm(self, hidden: Known, others: [Layout]) -> Known {
   known
 }
 
-fn Layout.label(self, sum: Blank) -> Pesos? {
+fn HiddenSumEvidence.label(self, sum: Blank) -> Pesos? {
   if sum == :fee { @labels.fee } else { @labels.amount }
 }
 
 // Months vary from one example to the next, so they don't count.
-fn Layout.word_before(self, at: Size) -> Text? {
+fn HiddenSumEvidence.word_before(self, at: Size) -> Text? {
   @parts[..at].last_where(part => {
     part.is_telling() and part.key is some(key) and not details.is_month(key)
   })?.key
 }
 
-fn Layout.word_after(self, at: Size) -> Text? {
+fn HiddenSumEvidence.word_after(self, at: Size) -> Text? {
   if @parts.get(at + 1) is some(next) and next.is_word { next.key } else { none }
 }

@@ -4,9 +4,18 @@
 import ../reading/notice { Notice }
 import ./alignment { Clause }
 import ./pieces { Known, Piece }
+import ./prepared { Prepared, learn }
 
-// An example's numbers, in their clauses.
-pub type Numbers {
+// Cuts each example again if another shows that one of its zeros isn't the fee.
+pub fn settle(edit all: List<Prepared>) {
+  if not all.any(example => example.labels.fee == 0) { return }
+
+  evidence = all.map(example => ZeroEvidence.new(example.labels, example.pieces))
+  for index in 0..evidence.size { learn(edit all, index, rule_out(evidence, index)) }
+}
+
+// What an example shows about whether a zero is the fee, by which numbers its clauses have.
+type ZeroEvidence {
   labels: Notice,
   clauses: List<Clause>,
   // Here one such as "PHP 0 is left" stands apart from the clause before it.
@@ -15,13 +24,13 @@ pub type Numbers {
   fees: Map<Size, Piece>,
 }
 
-pub fn Numbers.new(labels: Notice, example: [Piece]) -> Numbers {
+fn ZeroEvidence.new(labels: Notice, example: [Piece]) -> ZeroEvidence {
   var fees = Map<Size, Piece>()
   for at, piece in example {
     if piece.blanks.has(:fee) { fees[at] = piece }
   }
 
-  Numbers {
+  ZeroEvidence {
     labels,
     clauses: alignment.clauses_of(example, piece => piece.is_number),
     short_clauses: alignment.clauses_of(example, piece => piece.is_number, may_words_follow: true),
@@ -30,7 +39,7 @@ pub fn Numbers.new(labels: Notice, example: [Piece]) -> Numbers {
 }
 
 // Returns the example's zeros that another one with its status shows aren't the fee.
-pub fn rule_out(all: [Numbers], example: Size) -> Known {
+fn rule_out(all: [ZeroEvidence], example: Size) -> Known {
   own = all[example]
   var known = Known()
   if own.labels.fee != 0 { return known }
@@ -47,7 +56,7 @@ pub fn rule_out(all: [Numbers], example: Size) -> Known {
   known
 }
 
-fn Numbers.denied_by(self, other: Numbers) -> List<Size> {
+fn ZeroEvidence.denied_by(self, other: ZeroEvidence) -> List<Size> {
   var denied = List<Size>()
   for at, twins in @twins_in(@clauses, other.clauses) {
     if twins.any(twin => not other.fees.has(twin)) { denied.push(at) }
@@ -62,7 +71,7 @@ fn Numbers.denied_by(self, other: Numbers) -> List<Size> {
 }
 
 // Returns the numbers that stand where each possible fee does, in clauses that are worded alike.
-fn Numbers.twins_in(self, clauses: [Clause], others: [Clause]) -> Map<Size, List<Size>> {
+fn ZeroEvidence.twins_in(self, clauses: [Clause], others: [Clause]) -> Map<Size, List<Size>> {
   var twins = Map<Size, List<Size>>()
   for own in clauses {
     if not own.positions.any(at => @fees.has(at)) { continue }
