@@ -1,5 +1,11 @@
 // Decides whether a zero is the fee of an example that's labeled free. Such a fee may be put in
 // words, so the only zero needn't be it, as in "Fee: waived. Balance: PHP 0."
+//
+// `settle` does that before there are any sentences, and catches the zeros that would misread a
+// later notice. But it can only ask examples with the same status and a clause that's worded alike.
+// A blank for the zero may also misread some other example, as `result {fee}` from a paid "result
+// 0" would a failed "result 51". That only shows once a sentence is tried, and `rule_out_all` is
+// for then.
 
 import ../reading/notice { Notice }
 import ./alignment { Clause }
@@ -11,7 +17,17 @@ pub fn settle(edit all: List<Prepared>) {
   if not all.any(example => example.labels.fee == 0) { return }
 
   evidence = all.map(example => ZeroEvidence.new(example.labels, example.pieces))
-  for index in 0..evidence.size { learn(edit all, index, rule_out(evidence, index)) }
+  for index in 0..evidence.size { learn(edit all, index, ruled_out_zeros(evidence, index)) }
+}
+
+// Cuts a refused example again, with no zero as its fee. Returns false instead if its fee isn't
+// zero, or if a number could be either of two labeled values, since the other might take the fee's
+// place.
+pub fn rule_out_all(edit example: Prepared) -> Bool {
+  if example.labels.fee != 0 or example.doubt() > 1 { return false }
+
+  example.cut_without_fee()
+  true
 }
 
 // What an example shows about whether a zero is the fee, by which numbers its clauses have.
@@ -39,7 +55,7 @@ fn ZeroEvidence.new(labels: Notice, example: [Piece]) -> ZeroEvidence {
 }
 
 // Returns the example's zeros that another one with its status shows aren't the fee.
-fn rule_out(all: [ZeroEvidence], example: Size) -> Known {
+fn ruled_out_zeros(all: [ZeroEvidence], example: Size) -> Known {
   own = all[example]
   var known = Known()
   if own.labels.fee != 0 { return known }
