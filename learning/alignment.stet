@@ -356,7 +356,7 @@ fn unify_phrases(a: [Piece], b: [Piece]) -> Phrase? {
 // A value that's parted from the words that introduce it could take another value's number. So one
 // that every example has must line up, and any other must be in a phrase that has words.
 fn keeps_values_in_context(examples: [Phrase], parts: [Part]) -> Bool {
-  for blank in [Blank.reference, Blank.amount, Blank.fee] {
+  for blank in pieces.labeled_blanks {
     is_in_all = examples.all(example => example.any(piece => piece.blanks.has(blank)))
     is_shared = parts.any(part => part is :shared(piece) and piece.blank() == blank)
     if is_in_all and not is_shared { return false }

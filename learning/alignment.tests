@@ -1,11 +1,12 @@
 import ../reading/details { Message }
 import ../reading/notice { Notice }
+import ./cutting
 import ./writing { part_source }
 
 // In every example, the reference is A1, the amount is 500 and the fee is 10.
 fn aligned(texts: List<Text>) -> Text? {
   labels = Notice { status: :paid, reference: "A1", amount: 500, fee: 10 }
-  examples = texts.map(text => pieces.cut(Message.new(text, []), labels))
+  examples = texts.map(text => cutting.cut(Message.new(text, []), labels))
   alignment = try align(examples)
   alignment.whole_clauses(examples).map(part_source).join("")
 }

@@ -5,8 +5,9 @@
 import ../reading/details { Message }
 import ../reading/tokens { Token }
 import ./alignment { Clause }
-import ./groups
-import ./pieces { Blank, Found, Known, Piece }
+import ./cutting { Known }
+import ./finding { Found }
+import ./pieces { Blank, Piece }
 import ./prepared { Prepared, learn, like_examples }
 import ./refusal { Refusal }
 
@@ -46,8 +47,9 @@ data Spot {
 fn DayEvidence.new(example: Prepared) -> DayEvidence {
   message = example.message
   labels = example.labels
-  found = pieces.find_values(message.tokens, labels, groups.find(message.tokens, labels))
-  unique = pieces.found_once(found)
+  found =
+    finding.find_values(message.tokens, labels, finding.reference_runs(message.tokens, labels))
+  unique = finding.found_once(found)
 
   var spots = Map<Size, Spot>()
   for at, piece in example.pieces {
@@ -176,7 +178,7 @@ fn is_doubtful(all: [Token], found: Found, unique: [Blank], at: Size) -> Bool {
   not found[at].is_empty()
     and not found[at].any(blank => unique.has(blank))
     and all[at].text.size <= 2
-    and pieces.can_be_day(if is_php_unclear { all[..at + 1] } else { all }, found, at)
+    and cutting.can_be_day(if is_php_unclear { all[..at + 1] } else { all }, found, at)
 }
 
 // Whether each number would make a date with a month between them.

@@ -5,7 +5,9 @@ import ../reading/details
 import ../reading/notice { Notice, Pesos }
 import ../reading/tokens { Token }
 import ./alignment { Phrase }
-import ./pieces { Blank, Known, Piece }
+import ./cutting { Known }
+import ./finding
+import ./pieces { Blank, Piece }
 import ./prepared { Prepared, learn, like_examples }
 
 // Cuts each example again if like examples show that it has a hidden sum.
@@ -37,7 +39,7 @@ fn candidates_in(example: Prepared) -> Candidates {
     if not is_code and not piece.is_date() and not piece.blanks.has(:detail(:time)) { continue }
 
     for at in piece.start..piece.end {
-      sums = pieces.sums_at(all, example.labels, at)
+      sums = finding.sums_at(all, example.labels, at)
       if sums.is_empty() or example.known.has(at) { continue }
       if is_code or not is_plainly_day(all, piece, at) { candidates[at] = sums }
     }
@@ -50,8 +52,8 @@ fn candidates_in(example: Prepared) -> Candidates {
 // Amt2027", the example's own cut has broken them all open. With the year as a sum it would be
 // refused, so they're put together again, and the others are asked which is meant.
 fn with_details_whole(example: Prepared) -> Phrase {
-  if not pieces.takes_year(example.message, example.pieces) { return example.pieces }
-  pieces.cut(example.message, Notice { ..example.labels, amount: none, fee: none })
+  if not cutting.takes_year(example.message, example.pieces) { return example.pieces }
+  cutting.cut(example.message, Notice { ..example.labels, amount: none, fee: none })
 }
 
 // What an example shows about whether a hidden number is a sum. Its codes, dates and times are
@@ -68,11 +70,11 @@ fn HiddenSumEvidence.new(example: Prepared) -> HiddenSumEvidence {
   labels = example.labels
   parts = example.pieces.flat_map(piece => {
     if piece.blanks.any(blank => blank is :reference | :detail(:name | :person)) { return [piece] }
-    List.filled_by(piece.end - piece.start, offset => pieces.bare_token(all, piece.start + offset))
+    List.filled_by(piece.end - piece.start, offset => cutting.bare_token(all, piece.start + offset))
   })
 
   sums =
-    parts.map(part => if part.is_number { pieces.sums_at(all, labels, part.start) } else { [] })
+    parts.map(part => if part.is_number { finding.sums_at(all, labels, part.start) } else { [] })
   HiddenSumEvidence { labels, parts, sums }
 }
 

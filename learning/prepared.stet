@@ -3,8 +3,10 @@
 import ../reading/details { Message }
 import ../reading/notice { Notice }
 import ./alignment { Phrase }
+import ./cutting { Known }
+import ./finding
 import ./groups
-import ./pieces { Known, mentions }
+import ./pieces { mentions }
 import ./refusal { Refusal }
 
 pub type Prepared {
@@ -17,9 +19,9 @@ pub type Prepared {
 
 // Cuts an example by itself. `index` is its position, for a refusal to give.
 pub fn prepare(index: Size, take message: Message, take labels: Notice) -> Prepared {
-  if groups.overlap(groups.find(message.tokens, labels)) { fail Refusal.unclear(index) }
+  if groups.overlap(finding.reference_runs(message.tokens, labels)) { fail Refusal.unclear(index) }
 
-  cut = pieces.cut(message, labels)
+  cut = cutting.cut(message, labels)
   example = Prepared { message, labels, known: Known(), pieces: cut }
   example.check_labels(index)
   example
@@ -34,13 +36,13 @@ pub fn learn(edit all: List<Prepared>, index: Size, shown: Known) {
 
   edit example = all[index]
   for at, blanks in shown { example.known[at] = blanks }
-  example.pieces = pieces.cut(example.message, example.labels, example.known)
+  example.pieces = cutting.cut(example.message, example.labels, example.known)
   example.check_labels(index)
 }
 
 // Cuts the example again, with none of its numbers as the fee.
 pub fn Prepared.cut_without_fee(edit self) {
-  @pieces = pieces.cut(@message, Notice { ..@labels, fee: none }, @known)
+  @pieces = cutting.cut(@message, Notice { ..@labels, fee: none }, @known)
 }
 
 fn Prepared.check_labels(self, index: Size) {

@@ -4,7 +4,7 @@
 import ../reading/matching
 import ../reading/template { Template }
 import ./alignment { Alignment, Part, Phrase }
-import ./pieces
+import ./cutting
 import ./prepared { Prepared }
 import ./refusal { Refusal }
 import ./writing { Meaning, WrittenSentence, write }
@@ -53,7 +53,7 @@ fn place(edit sentences: List<Sentence>, all: [Prepared], index: Size) {
 
   // No template would read such an example back.
   example = all[index]
-  if pieces.takes_year(example.message, example.pieces) { fail Refusal.looks_like_year(index) }
+  if cutting.takes_year(example.message, example.pieces) { fail Refusal.looks_like_year(index) }
 
   meaning = meaning_of(example)
   for edit sentence in sentences {

@@ -9,7 +9,8 @@
 
 import ../reading/notice { Notice }
 import ./alignment { Clause }
-import ./pieces { Known, Piece }
+import ./cutting { Known }
+import ./pieces { Piece }
 import ./prepared { Prepared, learn }
 
 // Cuts each example again if another shows that one of its zeros isn't the fee.
