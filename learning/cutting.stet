@@ -4,12 +4,11 @@ import ../reading/details { Detail, Message }
 import ../reading/notice { Notice }
 import ../reading/tokens { Token }
 import ../reading/values { Grouping }
+import ./currency
+import ./day_or_sum
 import ./finding { Found }
 import ./groups { Runs }
-import ./pieces {
-  Blank, Lettering, Piece, currency_after, currency_before, currency_words, insist_on_only_mentions,
-  is_labeled, labeled_blanks, mentions,
-}
+import ./pieces { Blank, Lettering, Piece, is_labeled, labeled_blanks, mentions }
 
 // The labeled values that other examples have shown a token to be. It may be none of them.
 pub type Known = Map<Size, List<Blank>>
@@ -60,7 +59,7 @@ pub fn takes_year(message: Message, pieces: [Piece]) -> Bool {
 }
 
 fn cut_around(is_exposed: [Bool], message: Message, found: Found, runs: Runs) -> List<Piece> {
-  var pieces = List<Piece>(), at: Size = 0
+  var cut_pieces = List<Piece>(), at: Size = 0
   while at < message.tokens.size {
     piece = if runs.get(at) is some(sizes) {
       grouped_reference(message.tokens, at, sizes)
@@ -69,11 +68,11 @@ fn cut_around(is_exposed: [Bool], message: Message, found: Found, runs: Runs) ->
     }
 
     at = piece.end
-    pieces.push(piece)
+    cut_pieces.push(piece)
   }
 
-  insist_on_only_mentions(edit pieces)
-  pieces
+  pieces.insist_on_only_mentions(edit cut_pieces)
+  cut_pieces
 }
 
 // It counts as one number in its clause, as it would if it weren't in groups.
@@ -188,7 +187,7 @@ fn spoils_name(message: Message, start: Size, end: Size) -> Bool {
 
 // Whether a word has both letters and digits, and isn't a sum such as "P500".
 fn is_mixed_code(word: [Token]) -> Bool {
-  word.size > 2 or (word.size == 2 and not word.any(token => currency_words.has(token.key)))
+  word.size > 2 or (word.size == 2 and not word.any(token => currency.is_word(token.key)))
 }
 
 fn hides_label(all: [Token], found: Found, is_exposed: [Bool], start: Size, span: Span) -> Bool {
@@ -198,32 +197,9 @@ fn hides_label(all: [Token], found: Found, is_exposed: [Bool], start: Size, span
     // A reference may look like part of a date, but it's never part of a code or a person.
     if span.detail is :code(_) | :person and found[at].has(:reference) { return true }
 
-    if span.detail == :date and not can_be_day(all, found, at) { return true }
-    if span.detail == :time and is_sum_with_currency(all, found, at) { return true }
+    if span.detail == :date and not day_or_sum.date_may_take(all, found, at) { return true }
+    if span.detail == :time and not day_or_sum.time_may_take(all, found, at) { return true }
   }
 
   false
-}
-
-// No day is zero, though an hour may be.
-pub fn can_be_day(all: [Token], found: Found, at: Size) -> Bool {
-  all[at].text != "0" and not is_sum_with_currency(all, found, at)
-}
-
-// A currency counts only for a labeled sum, since it may belong to the number on its other side, as
-// in "500 PHP 9 Jan".
-fn is_sum_with_currency(all: [Token], found: Found, at: Size) -> Bool {
-  (found[at].has(:amount) or found[at].has(:fee)) and has_currency(all, at)
-}
-
-fn has_currency(all: [Token], at: Size) -> Bool {
-  (at > 0 and currency_before.has(all[at - 1].key))
-    or (at + 1 < all.size and currency_after.has(all[at + 1].key))
-    or is_before_own_php(all, at)
-}
-
-// "PHP" belongs to the number before it, unless another follows, as in "Jan 15 PHP 500".
-fn is_before_own_php(all: [Token], at: Size) -> Bool {
-  next = if all.get(at + 2)?.key == ":" { at + 3 } else { at + 2 }
-  all.get(at + 1)?.key == "php" and all.get(next)?.kind != :number
 }

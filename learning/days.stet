@@ -6,6 +6,7 @@ import ../reading/details { Message }
 import ../reading/tokens { Token }
 import ./alignment { Clause }
 import ./cutting { Known }
+import ./day_or_sum
 import ./finding { Found }
 import ./pieces { Blank, Piece }
 import ./prepared { Prepared, learn, like_examples }
@@ -70,7 +71,7 @@ fn Spot.new(
   after: [Size],
 ) -> Spot {
   numbers = before + after
-  doubtful = numbers.filter(at => is_doubtful(message.tokens, found, unique, at))
+  doubtful = numbers.filter(at => day_or_sum.could_be_either(message.tokens, found, unique, at))
   sure_values = numbers.filter(at => not doubtful.has(at)).map(at => found[at])
 
   // In "PHP 20 Jan 20", the number with the currency is the sum, which leaves the other as the day.
@@ -164,21 +165,6 @@ fn is_not_currency(piece: Piece) -> Bool { not piece.is_currency() }
 
 fn has_numbers(piece: Piece) -> Bool {
   (piece.is_number and piece.end == piece.start + 1) or piece.is_date()
-}
-
-// Whether a number could be a labeled value, and could instead be a day since that's also
-// elsewhere.
-fn is_doubtful(all: [Token], found: Found, unique: [Blank], at: Size) -> Bool {
-  // In "15 Jan 15 Php. 500", the currency may be either number's, so it shows nothing.
-  is_php_unclear = all[at + 1..] is [php, mark, number, ..]
-    and php.key == "php"
-    and mark.kind == :symbol
-    and number.kind == :number
-
-  not found[at].is_empty()
-    and not found[at].any(blank => unique.has(blank))
-    and all[at].text.size <= 2
-    and cutting.can_be_day(if is_php_unclear { all[..at + 1] } else { all }, found, at)
 }
 
 // Whether each number would make a date with a month between them.

@@ -3,6 +3,7 @@
 
 import ../reading/details { Detail }
 import ../reading/values { Grouping }
+import ./currency
 
 // One of a template's blanks, or a code's letters as wording with a blank for its digits.
 pub type Blank = reference | amount | fee | detail(Detail) | lettered(Lettering)
@@ -45,7 +46,7 @@ pub fn Piece.is_doubtful(self) -> Bool { @blanks.size > 1 and @blanks.any(is_lab
 
 pub fn Piece.is_date(self) -> Bool { @blanks.has(:detail(:date)) }
 
-pub fn Piece.is_currency(self) -> Bool { @key is some(word) and currency_words.has(word) }
+pub fn Piece.is_currency(self) -> Bool { @key is some(word) and currency.is_word(word) }
 
 // Whether the piece is a word that could say what a sum is for, as "fee" does and "PHP" doesn't.
 pub fn Piece.is_telling(self) -> Bool { @is_word and @key is not none and not @is_currency() }
@@ -73,7 +74,3 @@ pub fn insist_on_only_mentions(edit pieces: List<Piece>) {
     }
   }
 }
-
-pub const currency_before: List<Text> = ["p", "php", "₱"]
-pub const currency_after: List<Text> = ["peso", "pesos", "piso"]
-pub const currency_words = currency_before + currency_after

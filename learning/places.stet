@@ -3,9 +3,9 @@
 
 import ../reading/details
 import ../reading/notice { Notice, Pesos }
-import ../reading/tokens { Token }
 import ./alignment { Phrase }
 import ./cutting { Known }
+import ./day_or_sum
 import ./finding
 import ./pieces { Blank, Piece }
 import ./prepared { Prepared, learn, like_examples }
@@ -41,7 +41,7 @@ fn candidates_in(example: Prepared) -> Candidates {
     for at in piece.start..piece.end {
       sums = finding.sums_at(all, example.labels, at)
       if sums.is_empty() or example.known.has(at) { continue }
-      if is_code or not is_plainly_day(all, piece, at) { candidates[at] = sums }
+      if is_code or not day_or_sum.stays_in_date(all, piece, at) { candidates[at] = sums }
     }
   }
 
@@ -76,13 +76,6 @@ fn HiddenSumEvidence.new(example: Prepared) -> HiddenSumEvidence {
   sums =
     parts.map(part => if part.is_number { finding.sums_at(all, labels, part.start) } else { [] })
   HiddenSumEvidence { labels, parts, sums }
-}
-
-// A day or an hour often equals a small fee by chance. But "15 Jan" may be a fee and the start of a
-// date, and "May 15" is also how Filipino gives one.
-fn is_plainly_day(all: [Token], date: Piece, at: Size) -> Bool {
-  may_be_sum = date.end == date.start + 2 and (at == date.start or all[date.start].key == "may")
-  all[at].text.size <= 2 and not may_be_sum
 }
 
 // Returns the candidates for which another example has a different sum of its own in the same
