@@ -2,6 +2,7 @@
 
 part roles, wording, proofs/columns, proofs/clauses
 
+import ./clauses { clauses_of, ends_clause, is_mark, is_punctuation }
 import ./pieces { Blank, Piece }
 
 pub type Phrase = List<Piece>
@@ -262,13 +263,6 @@ fn leads_to_wordless_sum(rest: [Piece]) -> Bool {
   }
 
   has_sum
-}
-
-// A mark inside a number, a date or a name is part of that piece, so it ends no clause.
-fn is_punctuation(piece: Piece) -> Bool {
-  claim result == ends_clause(piece)
-
-  piece.blanks.is_empty() and piece.key is some("." | "," | ";" | "!" | "?")
 }
 
 // Fixes each piece of each example as the blank or the wording that the columns and gaps make it.

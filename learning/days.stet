@@ -4,7 +4,7 @@
 
 import ../reading/details { Message }
 import ../reading/tokens { Token }
-import ./alignment { Clause }
+import ./clauses { Clause, clauses_of }
 import ./cutting { Known }
 import ./day_or_sum
 import ./finding { Found }
@@ -60,7 +60,7 @@ fn DayEvidence.new(example: Prepared) -> DayEvidence {
     spots[at] = Spot.new(message, found, unique, before, after)
   }
 
-  DayEvidence { clauses: alignment.clauses_of(example.pieces, is_date_or_month), spots }
+  DayEvidence { clauses: clauses_of(example.pieces, is_date_or_month), spots }
 }
 
 fn Spot.new(

@@ -57,13 +57,6 @@ spec fn last_clause_follows(way: [Piece], example: [Piece], end: Int) -> Bool {
     and last_clause_follows(way[..way.size - 1], example, end - 1)
 }
 
-// A mark inside a number, a date or a name is only part of its piece's key.
-spec fn is_mark(piece: Piece) -> Bool {
-  piece.key is some(key) and (key == "." or key == "," or key == ";" or key == "!" or key == "?")
-}
-
-spec fn ends_clause(piece: Piece) -> Bool { is_mark(piece) and piece.blanks.is_empty() }
-
 // Whether a sentence's piece can only be an example's own wording, or a blank that takes it.
 spec fn stands_for(piece: Piece, own: Piece) -> Bool {
   piece == own

@@ -8,7 +8,7 @@
 // for then.
 
 import ../reading/notice { Notice }
-import ./alignment { Clause }
+import ./clauses { Clause, clauses_of, short_clauses_of }
 import ./cutting { Known }
 import ./pieces { Piece }
 import ./prepared { Prepared, learn }
@@ -35,7 +35,6 @@ pub fn rule_out_all(edit example: Prepared) -> Bool {
 type ZeroEvidence {
   labels: Notice,
   clauses: List<Clause>,
-  // Here one such as "PHP 0 is left" stands apart from the clause before it.
   short_clauses: List<Clause>,
   // Those that could be the fee, by their positions among the pieces.
   fees: Map<Size, Piece>,
@@ -49,8 +48,8 @@ fn ZeroEvidence.new(labels: Notice, example: [Piece]) -> ZeroEvidence {
 
   ZeroEvidence {
     labels,
-    clauses: alignment.clauses_of(example, piece => piece.is_number),
-    short_clauses: alignment.clauses_of(example, piece => piece.is_number, may_words_follow: true),
+    clauses: clauses_of(example, piece => piece.is_number),
+    short_clauses: short_clauses_of(example),
     fees,
   }
 }
