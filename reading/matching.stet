@@ -36,7 +36,7 @@ pub data Attempt {
   // Whether any of those matches takes no value from what could be a year.
   spares_years: Bool,
   // Whether such a match also follows the template to its end.
-  is_whole: Bool,
+  spares_years_to_end: Bool,
   // How many tokens the longest match took, whether or not it was complete.
   progress: Size,
 }
@@ -56,7 +56,7 @@ pub fn attempt(template: Template, message: Message) -> Attempt {
   }
 
   claim result.spares_years == can_spare_years(template, message)
-  claim result.is_whole == gets_to_end(template, message)
+  claim result.spares_years_to_end == can_spare_years_to_end(template, message)
   claim can_take(template, message, result.progress)
   claim every count: Size {
     if can_take(template, message, count) { count <= result.progress }
@@ -78,7 +78,9 @@ pub fn attempt(template: Template, message: Message) -> Attempt {
   Attempt {
     notices: Set.of(complete.map(cursor => notice_of(cursor.facts))).keys(),
     spares_years: complete.any(cursor => not cursor.takes_year),
-    is_whole: complete.any(cursor => not cursor.takes_year and cursor.step == template.steps.size),
+    spares_years_to_end: complete.any(
+      cursor => not cursor.takes_year and cursor.step == template.steps.size
+    ),
     progress: cursors.map(cursor => cursor.token).max() else panic("the first cursor is there"),
   }
 }

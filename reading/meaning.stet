@@ -21,7 +21,7 @@ pub spec fn can_spare_years(template: Template, message: Message) -> Bool {
 }
 
 // The same, for a way that doesn't stop early.
-pub spec fn gets_to_end(template: Template, message: Message) -> Bool {
+pub spec fn can_spare_years_to_end(template: Template, message: Message) -> Bool {
   any last: Cursor {
     is_at_both_ends(template, message, last)
       and not last.takes_year
@@ -111,10 +111,12 @@ spec fn is_move(template: Template, message: Message, from: Cursor, to: Cursor) 
   if not follows_step(template, message, from, to) { return false }
 
   step = template.steps[from.step]
-  not (from.is_past_mark and is_in_doubt(step, message, from))
+  not (from.is_past_mark and may_give_short_value(step, message, from))
     and to.is_past_mark == (from.is_past_mark or step is :cut)
     and to.must_be_whole
-      == (from.must_be_whole or is_in_doubt(step, message, from) or is_guess(step, message, from))
+      == (from.must_be_whole
+        or may_give_short_value(step, message, from)
+        or is_guess(step, message, from))
     and (if step is :blank(:detail(:date)) {
       to.date_start == from.token
     } else {
@@ -130,7 +132,8 @@ spec fn is_from_year(step: Step, message: Message, from: Cursor, to: Cursor) -> 
     and message.could_be_year(start, from.token)
 }
 
-spec fn is_in_doubt(step: Step, message: Message, from: Cursor) -> Bool {
+// Whether the step would give a new value, of which the message may have only the start.
+spec fn may_give_short_value(step: Step, message: Message, from: Cursor) -> Bool {
   (known, at) = (from.facts, from.token)
   match step {
     :blank(:reference | :grouped(_)) =>

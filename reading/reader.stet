@@ -58,17 +58,21 @@ export fn Reader.read(self, text: Str, names: [Text]) -> Outcome {
   claim never panics
 
   message = Message.new(text, names)
-  var readings = List<Reading>(), progress: Size = 0, spares_years = false, is_whole = false
+  var readings = List<Reading>()
+  var progress: Size = 0
+  var spares_years = false
+  var spares_years_to_end = false
   for index, template in @templates {
     invariant is_furthest(progress, @templates[..index], message)
     invariant spares_years
       == any done in @templates[..index] { matching.can_spare_years(done, message) }
-    invariant is_whole == any done in @templates[..index] { matching.gets_to_end(done, message) }
+    invariant spares_years_to_end
+      == any done in @templates[..index] { matching.can_spare_years_to_end(done, message) }
 
     attempt = matching.attempt(template, message)
     progress = max(progress, attempt.progress)
     spares_years = spares_years or attempt.spares_years
-    is_whole = is_whole or attempt.is_whole
+    spares_years_to_end = spares_years_to_end or attempt.spares_years_to_end
     for at, notice in attempt.notices {
       invariant are_true_readings(readings, @templates, message)
       invariant misses_none(readings, @templates[..index], message)
@@ -82,14 +86,16 @@ export fn Reader.read(self, text: Str, names: [Text]) -> Outcome {
   }
 
   match readings {
-    [only] if is_whole => :matched(only)
-    [only] if spares_years and not is_in_doubt(only.notice, @templates, message) => :matched(only)
+    [only] if spares_years_to_end => :matched(only)
+    [only] if spares_years and not is_left_in_doubt(only.notice, @templates, message) =>
+      :matched(only)
     [] | [_] => :unmatched(message.tokens.get(progress)?.text else "")
     else => :ambiguous(readings)
   }
 }
 
-fn is_in_doubt(notice: Notice, templates: [Template], message: Message) -> Bool {
+// Whether a message that stops early could be the start of a notice that lacks one of these values.
+fn is_left_in_doubt(notice: Notice, templates: [Template], message: Message) -> Bool {
   templates.any(each => matching.leaves_in_doubt(each, message, notice))
 }
 
@@ -106,7 +112,9 @@ spec fn are_all_readings(readings: [Reading], templates: [Template], message: Me
 // Some way takes no value from a year. If all of those stop early, the message can't be the start
 // of a notice that lacks any of its values.
 spec fn is_sure(notice: Notice, templates: [Template], message: Message) -> Bool {
-  if any template in templates { matching.gets_to_end(template, message) } { return true }
+  if any template in templates { matching.can_spare_years_to_end(template, message) } {
+    return true
+  }
 
   (any template in templates { matching.can_spare_years(template, message) })
     and every template in templates { not matching.can_go_on_otherwise(template, message, notice) }

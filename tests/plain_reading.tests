@@ -337,7 +337,7 @@ fn Way.could_finish_sum(self, atom: Atom, message: [Char]) -> Bool {
 }
 
 // Whether the atom would give a new value, and the partner may have written more of it.
-fn Way.is_in_doubt(self, atom: Atom, message: [Char]) -> Bool {
+fn Way.may_give_short_value(self, atom: Atom, message: [Char]) -> Bool {
   match atom {
     :amount => @amounts.is_empty() and @could_finish_sum(atom, message)
     :fee => @fees.is_empty() and @could_finish_sum(atom, message)
@@ -351,7 +351,7 @@ fn Way.is_in_doubt(self, atom: Atom, message: [Char]) -> Bool {
 
 // After a mark, a value that's in doubt isn't read. Before one, it needs a whole message.
 fn Way.follow_with_care(self, atom: Atom, message: [Char], names: [Text]) -> List<Way> {
-  if not @is_in_doubt(atom, message) { return @follow(atom, message, names) }
+  if not @may_give_short_value(atom, message) { return @follow(atom, message, names) }
   if @is_past_mark { return [] }
   Way { ..self, may_stop: false }.follow(atom, message, names)
 }

@@ -58,7 +58,7 @@ proof fn like_way_goes_on(template: Template, message: Message, like: Cursor, to
   next = Cursor {
     ..to,
     is_past_mark: false,
-    must_be_whole: like.must_be_whole or is_in_doubt(step, message, like),
+    must_be_whole: like.must_be_whole or may_give_short_value(step, message, like),
     date_start: if step is :blank(:detail(:date)) { like.token } else { like.date_start },
     takes_year: like.takes_year or is_from_year(step, message, like, to),
   }
