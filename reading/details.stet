@@ -1,9 +1,8 @@
 // Recognizes the details that vary from one notice to the next but aren't returned. Since nobody
 // sees what these take, none of them may take an ordinary word.
 
-part fitting, halves
+part fitting
 
-import ./endings
 import ./people
 import ./tokens { Token }
 import ./values
@@ -13,11 +12,11 @@ pub type Message {
   pub readonly tokens: List<Token>,
   // A space shows that the last word wasn't cut short. A line break may have been added later.
   pub readonly ends_with_space: Bool,
-  names: List<Name>,
+  internal readonly names: List<Name>,
 }
 
 // The first byte lets a search of many names pass over most of them without loading their tokens.
-type Name { tokens: List<Token>, first_byte: u8? }
+internal type Name { internal readonly tokens: List<Token>, first_byte: u8? }
   claim @first_byte == first_byte_of(@tokens)
 
 fn Name.new(text: Str) -> Name {
@@ -147,15 +146,15 @@ pub fn code_at(message: [Token], start: Size) -> Code? {
 }
 
 // In a shape, d is one or two digits, y is four, M is a month's name and P is AM or PM.
-const date_shapes = texts_of("""
+internal const date_shapes = texts_of("""
   d/d/d d/d/y y/d/d d-d-d d-d-y y-d-d d.d.d d.d.y y.d.d
   Md Mdy Md,y M.d M.dy M.d,y dM dMy dM,y dM.y dM.,y d-M-d d-M-y
   """)
-const time_shapes = texts_of("d:d d:d:d dP d:dP d:d:dP")
+internal const time_shapes = texts_of("d:d d:d:d dP d:dP d:d:dP")
 
 // NN is how noon is written in the Philippines.
-const halves_of_day = texts_of("am pm nn")
-const months = texts_of("""
+internal const halves_of_day = texts_of("am pm nn")
+internal const months = texts_of("""
   january february march april may june july august september october november december
   jan feb mar apr jun jul aug sep sept oct nov dec
   enero pebrero marso abril mayo hunyo hulyo agosto setyembre oktubre nobyembre disyembre
@@ -188,11 +187,11 @@ fn lengths_with_shape(rest: [Token], shapes: [Text]) -> List<Size> {
   lengths
 }
 
-fn starts_shape(start: Str, shapes: [Text]) -> Bool {
+internal fn starts_shape(start: Str, shapes: [Text]) -> Bool {
   shapes.any(known => known.starts_with(start))
 }
 
-fn shape_of(token: Token) -> Text? {
+internal fn shape_of(token: Token) -> Text? {
   claim if result is some(shape) { outline(token) == shape.bytes } else { outline(token) is none }
 
   match token.kind {

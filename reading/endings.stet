@@ -1,42 +1,37 @@
-// Recognizes a message that may have been cut off partway through a word or a value. Each function
-// takes the position of the token that would start it.
+// Recognizes the endings that decide how a cut-off notice is read. Each function takes the position
+// of the token that would start the word or the value.
+// - A `stops_in_` function lets a notice be read, though it stops there after the mark. On another
+//   way, the same ending may leave that reading in doubt.
+// - A `may_be_short_` function keeps a value from being given, since there may have been more of
+//   it.
+//
+// Each is proved to do just what stopping.stet defines. halves.stet has the endings that can only
+// leave a notice in doubt.
 
 part stopping
 
-import unicode
 import ./details { Message }
 import ./notice { Pesos }
 import ./tokens { Token }
 import ./values { Reference, is_start_of }
 
-pub fn may_be_in_wording(message: Message, at: Size, key: Str) -> Bool {
+// ---- Where a notice may stop ----
+
+pub fn stops_in_wording(message: Message, at: Size, key: Str) -> Bool {
   claim result == is_part_of_wording(message, at, key)
 
   last_word(message, at) is some(word) and is_start_of(word, key)
 }
 
-// The same, but an accent may also have been parted from its letter, which leaves "Pen" of "Peña".
-pub fn may_be_in_spelling(message: Message, at: Size, key: Str) -> Bool {
-  if at >= message.tokens.size or message.tokens[at].key.size > key.size { return false }
-  last_word(message, at) is some(word) and is_start_of(unicode.nfd(word), unicode.nfd(key))
-}
-
-pub fn may_be_in_code(message: Message, at: Size, size: Size) -> Bool {
-  if not is_in_last_run(message, at) or values.is_inside_word(message.tokens, at) { return false }
-
-  text = joined(message.tokens[at..])
-  text.size < size and is_letters_and_digits(text)
-}
-
 // Any shorter start of a number is itself a whole one.
-pub fn may_be_in_number(message: Message, at: Size) -> Bool {
+pub fn stops_in_number(message: Message, at: Size) -> Bool {
   claim result == is_part_of_number(message, at)
 
   at + 2 == message.tokens.size and last_word(message, at) is not none
 }
 
 // If the message has already given the sum, this has to be the start of that one.
-pub fn may_be_in_sum(message: Message, at: Size, known: Pesos? = none) -> Bool {
+pub fn stops_in_sum(message: Message, at: Size, known: Pesos?) -> Bool {
   claim result == is_part_of_any_sum(message, at, known)
 
   number = last_word(message, at) else return false
@@ -45,7 +40,28 @@ pub fn may_be_in_sum(message: Message, at: Size, known: Pesos? = none) -> Bool {
   if known is some(sum) { values.starts_sum(number, sum) } else { values.starts_longer_sum(number) }
 }
 
-pub fn may_be_in_reference(message: Message, at: Size) -> Bool {
+// These two are for a reference that the message has already given.
+pub fn stops_in_same_reference(message: Message, at: Size, known: Str) -> Bool {
+  claim result == is_part_of_reference(message, at, known)
+
+  is_in_last_run(message, at) and starts_reference(message.tokens, at, known)
+}
+
+pub fn stops_in_same_groups(message: Message, at: Size, sizes: [Size], known: Str) -> Bool {
+  claim result == is_part_of_groups(message, at, sizes, known)
+
+  fits_groups(message, at, sizes) and starts_reference(message.tokens, at, known)
+}
+
+// ---- Values that may have been cut short ----
+
+pub fn may_be_short_sum(message: Message, at: Size) -> Bool {
+  claim result == is_part_of_any_sum(message, at, none)
+
+  stops_in_sum(message, at, none)
+}
+
+pub fn may_be_short_reference(message: Message, at: Size) -> Bool {
   claim result == is_part_of_any_reference(message, at)
 
   if at >= message.tokens.size { return false }
@@ -59,34 +75,10 @@ pub fn may_be_in_reference(message: Message, at: Size) -> Bool {
   after.is_empty() or (after.size == 1 and after[0].text == "-")
 }
 
-// These two are for a reference that the message has already given.
-pub fn may_be_in_same_reference(message: Message, at: Size, known: Str) -> Bool {
-  claim result == is_part_of_reference(message, at, known)
-
-  is_in_last_run(message, at) and starts_reference(message.tokens, at, known)
-}
-
-pub fn may_be_in_same_groups(message: Message, at: Size, sizes: [Size], known: Str) -> Bool {
-  claim result == is_part_of_groups(message, at, sizes, known)
-
-  fits_groups(message, at, sizes) and starts_reference(message.tokens, at, known)
-}
-
-// These two are for a reference that it hasn't given, of which it needn't have a digit yet.
-pub fn may_start_reference(message: Message, at: Size) -> Bool {
-  is_in_last_run(message, at)
-    and values.can_start_reference(message.tokens, at)
-    and "{joined(message.tokens[at..])}0".split('-').all(part => is_letters_and_digits(part))
-}
-
-pub fn may_start_groups(message: Message, at: Size, sizes: [Size]) -> Bool {
-  fits_groups(message, at, sizes)
-    and values.can_start_reference(message.tokens, at)
-    and not values.fills_groups(joined(message.tokens[at..]), sizes)
-}
+// ---- What's left of the message ----
 
 // Whether what's left of the message is some or all of the groups.
-fn fits_groups(message: Message, at: Size, sizes: [Size]) -> Bool {
+internal fn fits_groups(message: Message, at: Size, sizes: [Size]) -> Bool {
   if at >= message.tokens.size or message.tokens.size - at > sizes.size { return false }
 
   rest = message.tokens[at..]
@@ -106,7 +98,7 @@ fn starts_reference(message: [Token], at: Size, known: Str) -> Bool {
   values.can_start_reference(message, at) and is_start_of(joined(message[at..]), known)
 }
 
-fn joined(run: [Token]) -> Text {
+internal fn joined(run: [Token]) -> Text {
   claim result == values.written(run)
 
   var text = ""
@@ -115,12 +107,8 @@ fn joined(run: [Token]) -> Text {
   text
 }
 
-fn is_letters_and_digits(text: Str) -> Bool {
-  not text.is_empty() and text.bytes.all(byte => byte.is_letter() or byte.is_digit())
-}
-
 // Whether no space comes anywhere after the token.
-fn is_in_last_run(message: Message, at: Size) -> Bool {
+internal fn is_in_last_run(message: Message, at: Size) -> Bool {
   at < message.tokens.size
     and not message.ends_with_space
     and not message.tokens[at + 1..].any(token => token.is_spaced)
@@ -128,7 +116,7 @@ fn is_in_last_run(message: Message, at: Size) -> Bool {
 
 // Returns the key of what's left of the message, if that could be the start of a single token. A
 // number that's cut off just after its point or a comma is split in two.
-pub fn last_word(message: Message, at: Size) -> Text? {
+internal fn last_word(message: Message, at: Size) -> Text? {
   claim (result is not none) == is_unfinished_token(message, at)
   claim if result is some(word) { word == last_keys(message, at) }
 

@@ -4,6 +4,7 @@ part sequels, meaning, proofs/marks
 
 import ./details { Message }
 import ./endings
+import ./halves
 import ./notice { Notice, Pesos, Status }
 import ./template { Blank, Step, Template, can_reach_without, is_reference, is_status }
 import ./values
@@ -150,14 +151,14 @@ fn is_cut_off(step: Step, message: Message, cursor: Cursor) -> Bool {
 fn is_partway(step: Step, message: Message, cursor: Cursor) -> Bool {
   (known, at) = (cursor.facts, cursor.token)
   match step {
-    :wording(key) => endings.may_be_in_wording(message, at, key)
+    :wording(key) => endings.stops_in_wording(message, at, key)
     :blank(:reference) =>
-      known.reference is some(same) and endings.may_be_in_same_reference(message, at, same)
+      known.reference is some(same) and endings.stops_in_same_reference(message, at, same)
     :blank(:grouped(sizes)) =>
-      known.reference is some(same) and endings.may_be_in_same_groups(message, at, sizes, same)
-    :blank(:amount) => endings.may_be_in_sum(message, at, known.amount)
-    :blank(:fee) => endings.may_be_in_sum(message, at, known.fee)
-    :blank(:detail(:number)) => endings.may_be_in_number(message, at)
+      known.reference is some(same) and endings.stops_in_same_groups(message, at, sizes, same)
+    :blank(:amount) => endings.stops_in_sum(message, at, known.amount)
+    :blank(:fee) => endings.stops_in_sum(message, at, known.fee)
+    :blank(:detail(:number)) => endings.stops_in_number(message, at)
     else => false
   }
 }
@@ -168,9 +169,10 @@ fn is_choice(step: Step) -> Bool { step is :branch(targets) and targets.size > 1
 fn may_be_cut_short(blank: Blank, message: Message, cursor: Cursor) -> Bool {
   (known, at) = (cursor.facts, cursor.token)
   match blank {
-    :reference | :grouped(_) => known.reference is none and endings.may_be_in_reference(message, at)
-    :amount => known.amount is none and endings.may_be_in_sum(message, at)
-    :fee => known.fee is none and endings.may_be_in_sum(message, at)
+    :reference | :grouped(_) =>
+      known.reference is none and endings.may_be_short_reference(message, at)
+    :amount => known.amount is none and endings.may_be_short_sum(message, at)
+    :fee => known.fee is none and endings.may_be_short_sum(message, at)
     :detail(_) => false
   }
 }

@@ -6,13 +6,11 @@
 part naming, proofs/forms
 
 import unicode
-import ./details { Message }
-import ./endings
 import ./tokens { Token }
 import ./values
 
 // A way to have followed part of a name, up to the message's token `end`.
-data Way {
+internal data Way {
   end: Size,
   // Whether any word so far was whole or masked.
   is_spelled: Bool = false,
@@ -104,7 +102,13 @@ fn spelled_ends(ways: [Way]) -> List<Size> {
 }
 
 // Follows the name's tokens from `first` up to `last`.
-fn follow(message: [Token], from: Way, name: [Token], first: Size, last: Size) -> List<Way> {
+internal fn follow(
+  message: [Token],
+  from: Way,
+  name: [Token],
+  first: Size,
+  last: Size,
+) -> List<Way> {
   proved require first <= last <= name.size
   claim every to: Way {
     result.has(to) == leads_to(message, from, to, name, first, last)
@@ -126,7 +130,7 @@ fn follow(message: [Token], from: Way, name: [Token], first: Size, last: Size) -
 }
 
 // Ways that meet are kept once. Otherwise each word of one letter could double the work.
-fn follow_token(message: [Token], ways: [Way], name: [Token], at: Size) -> List<Way> {
+internal fn follow_token(message: [Token], ways: [Way], name: [Token], at: Size) -> List<Way> {
   proved require at < name.size
   claim every to: Way {
     result.has(to) == any from in ways { is_step(message, from, to, name, at) }
@@ -198,7 +202,7 @@ fn mask_ends(message: [Token], start: Size, name: [Token], at: Size) -> List<Siz
   ends
 }
 
-fn masks(shown: [Char], word: [Char]) -> Bool {
+internal fn masks(shown: [Char], word: [Char]) -> Bool {
   claim result == is_mask_of(shown, word)
 
   if shown.size != word.size { return false }
@@ -209,12 +213,12 @@ fn masks(shown: [Char], word: [Char]) -> Bool {
   true
 }
 
-fn continues_mask(message: [Token], at: Size) -> Bool {
+internal fn continues_mask(message: [Token], at: Size) -> Bool {
   if at == 0 or at >= message.size or message[at].is_spaced { return false }
   message[at].key == "*" or (message[at].kind == :word and message[at - 1].key == "*")
 }
 
-fn is_letters_alone(name: [Token], at: Size) -> Bool {
+internal fn is_letters_alone(name: [Token], at: Size) -> Bool {
   proved require at < name.size
   claim result == is_word_by_itself(name, at)
 
@@ -223,7 +227,7 @@ fn is_letters_alone(name: [Token], at: Size) -> Bool {
     and (at + 1 == name.size or name[at + 1].is_spaced)
 }
 
-fn start_alike(a: Token, b: Token) -> Bool { first_letter(a.key) == first_letter(b.key) }
+internal fn start_alike(a: Token, b: Token) -> Bool { first_letter(a.key) == first_letter(b.key) }
 
 fn first_letter(key: Str) -> Char? {
   claim result == plain_chars(key).first()
@@ -235,7 +239,7 @@ fn first_letter(key: Str) -> Char? {
 fn are_alike(a: Token, b: Token) -> Bool { a.key.replace("ñ", "n") == b.key.replace("ñ", "n") }
 
 // An accent that has no single character with its letter still isn't a letter of its own.
-fn letters_of(token: Token) -> List<Char> {
+internal fn letters_of(token: Token) -> List<Char> {
   claim result == letters(token)
 
   token.key.char_list().map(without_tilde).filter(is_not_accent)
@@ -245,68 +249,4 @@ fn is_not_accent(char: Char) -> Bool { unicode.category(char) is not :nonspacing
 
 fn without_tilde(letter: Char) -> Char {
   if letter == 'ñ' { 'n' } else { letter }
-}
-
-// ---- A name that may have been cut off ----
-
-// Whether what's left of the message, from the token `start` on, could go on to be this name.
-pub fn may_stop_in(message: Message, start: Size, name: [Token]) -> Bool {
-  if may_stop_within(message, start, name, 0, name.size) { return true }
-
-  for cut in 1..name.size {
-    if not name[cut].is_spaced { continue }
-    if may_stop_within(message, start, name, cut, name.size) { return true }
-
-    for way in follow(message.tokens, Way { end: start }, name, cut, name.size) {
-      if way.end >= message.tokens.size { return true }
-      if message.tokens[way.end].key != "," { continue }
-      if may_stop_within(message, way.end + 1, name, 0, cut) { return true }
-    }
-  }
-
-  false
-}
-
-// Whether it stops before or inside one of the name's tokens from `first` up to `last`.
-fn may_stop_within(message: Message, start: Size, name: [Token], first: Size, last: Size) -> Bool {
-  proved require first <= last <= name.size
-
-  var ways: List<Way> = [Way { end: start }]
-  for at in first..last {
-    if ways.any(way => may_stop_at(message, way.end, name, at)) { return true }
-
-    ways = follow_token(message.tokens, ways, name, at)
-    if ways.is_empty() { break }
-  }
-
-  false
-}
-
-fn may_stop_at(message: Message, start: Size, name: [Token], at: Size) -> Bool {
-  proved require at < name.size
-
-  first = message.tokens.get(start) else return true
-  if message.ends_with_space or not start_alike(first, name[at]) { return false }
-
-  // A huge word isn't spelled out again for each name. Only "ñ" for "n" makes a start any longer.
-  if first.key.size > 2 * name[at].key.size { return false }
-
-  is_half_word = endings.last_word(message, start) is some(word)
-    and values.is_start_of(plain_spelling(word), plain_spelling(name[at].key))
-  is_half_word or (is_letters_alone(name, at) and is_half_mask(message.tokens, start, name[at]))
-}
-
-// A cut may part an accent from its letter.
-fn plain_spelling(key: Str) -> Text { unicode.nfd(key.replace("ñ", "n")) }
-
-fn is_half_mask(message: [Token], start: Size, own: Token) -> Bool {
-  word = letters_of(own)
-  var shown = List<Char>()
-  for at in start..message.size {
-    if at > start and not continues_mask(message, at) { return false }
-    shown.append(letters_of(message[at]))
-    if shown.size >= word.size { return false }
-  }
-
-  masks(shown, word.first_items(shown.size))
 }

@@ -70,12 +70,11 @@ fn sequel_at(template: Template, message: Message, cursor: Cursor) -> Sequel? {
 fn runs_out(step: Step, message: Message, cursor: Cursor) -> Bool {
   at = cursor.token
   at == message.tokens.size or is_partway(step, message, cursor) or match step {
-    :wording(key) => endings.may_be_in_spelling(message, at, key)
-    :blank(:detail(detail)) => message.may_stop_in(detail, at)
-    :blank(:reference) =>
-      cursor.facts.reference is none and endings.may_start_reference(message, at)
+    :wording(key) => halves.is_half_wording(message, at, key)
+    :blank(:detail(detail)) => halves.is_half_detail(message, at, detail)
+    :blank(:reference) => cursor.facts.reference is none and halves.is_half_reference(message, at)
     :blank(:grouped(sizes)) =>
-      cursor.facts.reference is none and endings.may_start_groups(message, at, sizes)
+      cursor.facts.reference is none and halves.is_half_groups(message, at, sizes)
     else => false
   }
 }
