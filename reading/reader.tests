@@ -1,19 +1,7 @@
-import ./notice { Pesos }
+import ../tests/helpers { example, notices, outcome, paid, reads }
 
 const pickup = `Ref {reference}: PHP {amount} was (claimed {status=paid}|declined {status=failed}).`
   + ` [Fee: PHP {fee}.|No fee{fee=0}.] [Salamat po!]`
-
-fn outcome(templates: [Text], message: Str, names: [Text] = []) -> Outcome {
-  Reader.new(templates).read(message, names)
-}
-
-fn notices(templates: [Text], message: Str) -> List<Notice> {
-  match outcome(templates, message) {
-    :matched(reading) => [reading.notice]
-    :ambiguous(readings) => readings.map(reading => reading.notice)
-    :unmatched(_) => []
-  }
-}
 
 test "a message gives its status, reference, amount and fee" {
   message = "REF Ab-12 : php1,500.50 was CLAIMED.\nFee: PHP 15. Salamat po!"
@@ -114,14 +102,10 @@ test "a missing fee and a fee of zero make a message ambiguous" {
   expect notices([`{status=paid} {reference} [{fee=0}]`], "A1").size == 2
 }
 
-fn paid(reference: Str, amount: Pesos? = none) -> List<Notice> {
-  [Notice { status: :paid, reference, amount }]
-}
-
 test "a grouped reference takes just its groups, and gives their digits" {
   template = `{status=paid} Ref {reference:4 3 6} [.] PHP {amount}`
   right = each("Ref 0012 345 678901.", "Ref0012 345 678901", "Ref 0012\n345 \u{a0}678901")
-  expect notices([template], "{right} PHP 500") == paid("0012345678901", 500)
+  expect notices([template], "{right} PHP 500") == [paid("0012345678901", 500)]
 
   wrong = each("0012 345 67890", "0012345678901", "0012 345 678901 22", "0012 3.5 678901")
   expect notices([template], "Ref {wrong}. PHP 500") == []
@@ -129,13 +113,13 @@ test "a grouped reference takes just its groups, and gives their digits" {
 
 test "a reference's last group can't run on" {
   template = `{status=paid} Ref {reference:4 3} [-VOID|A|.50]`
-  expect notices([template], each("Ref 5012 345", "Ref 5012 345 A")) == paid("5012345")
+  expect notices([template], each("Ref 5012 345", "Ref 5012 345 A")) == [paid("5012345")]
   expect notices([template], "Ref 5012 345" + each("-VOID", "A", ".50")) == []
 }
 
 test "a grouped reference has to agree with any other mention" {
   template = `{status=paid} Ref {reference:4 3}. Quote {reference}.`
-  expect notices([template], "Ref 5012 345. Quote 5012345.") == paid("5012345")
+  expect notices([template], "Ref 5012 345. Quote 5012345.") == [paid("5012345")]
   expect notices([template], "Ref 5012 345. Quote 5012346.") == []
 }
 
@@ -146,14 +130,10 @@ test "a group that could be an amount is ambiguous" {
   ]
 
   expect outcome(templates, "Ref 5012 345") is :ambiguous(_)
-  expect notices(templates, "Ref 5012 345") == paid("5012345") + paid("5012", 345)
+  expect notices(templates, "Ref 5012 345") == [paid("5012345"), paid("5012", 345)]
 }
 
 const recipients: List<Text> = ["Juan Dela Cruz", "Maria Santos Reyes", "Jose Peña"]
-
-fn reads_as(template: Text, message: Str, names: [Text], expected: [Notice]) -> Bool {
-  outcome([template], message, names) is :matched(reading) and [reading.notice] == expected
-}
 
 test "a person blank takes a passed name as partners write it, and a name blank doesn't" {
   written = each(
@@ -168,11 +148,9 @@ test "a person blank takes a passed name as partners write it, and a name blank 
   )
 
   message = "Ref A1: {written} claimed."
-  expect reads_as(
+  expect reads(
     `{status=paid} Ref {reference}: {person} claimed.`,
-    message,
-    recipients,
-    paid("A1"),
+    example(message, paid("A1"), recipients),
   )
 
   as_passed = outcome([`{status=paid} Ref {reference}: {name} claimed.`], message, recipients)
@@ -201,30 +179,32 @@ test "a person blank takes nothing else" {
 
 test "a masked name that fits several people isn't ambiguous" {
   template = `{status=paid} Sent to {person}. Ref {reference}`
-  expect reads_as(template, "Sent to JU** D. Ref A1", ["Juan Dela Cruz", "Jude Diaz"], paid("A1"))
+  names: List<Text> = ["Juan Dela Cruz", "Jude Diaz"]
+  expect reads(template, example("Sent to JU** D. Ref A1", paid("A1"), names))
 }
 
 test "a peso sign that touches its sum isn't an initial" {
   template = `{status=paid} Ref {reference} {person} {amount}`
-  expect reads_as(template, "Ref A1 JOSE P 500", recipients, paid("A1", 500))
+  expect reads(template, example("Ref A1 JOSE P 500", paid("A1", 500), recipients))
   expect outcome([template], "Ref A1 JOSE P500", recipients) is :unmatched(_)
 }
 
 test "a date takes no number with decimals" {
   template = `{status=paid} Ref {reference} on {date}`
   expect notices([template], "Ref A1 on " + each("25.00. 01", "01.09. 2027", "2782. 0.00")) == []
-  expect notices([template], "Ref A1 on " + each("01.09.2027", "01. 09. 2027")) == paid("A1")
+  expect notices([template], "Ref A1 on " + each("01.09.2027", "01. 09. 2027")) == [paid("A1")]
 }
 
 test "a year isn't read as a sum" {
   template = `{status=paid} {reference}, PAID, {date}, {amount}`
   expect outcome([template], "A3, PAID, Jan 4, 2027") is :unmatched(_)
-  expect notices([template], "A3, PAID, Jan 4, 2000") == paid("A3", 2000)
-  expect notices([template], "A3, PAID, Jan 4, " + each("2,027", "2027, 2027")) == paid("A3", 2027)
+  expect notices([template], "A3, PAID, Jan 4, 2000") == [paid("A3", 2000)]
+  expect notices([template], "A3, PAID, Jan 4, " + each("2,027", "2027, 2027"))
+    == [paid("A3", 2027)]
 }
 
 test "a year isn't read as a whole reference" {
   template = `{status=paid} PAID {date}, {reference}`
   expect outcome([template], "PAID Jan 4, 2027") is :unmatched(_)
-  expect notices([template], "PAID Jan 4, 2027-A1") == paid("2027-A1")
+  expect notices([template], "PAID Jan 4, 2027-A1") == [paid("2027-A1")]
 }

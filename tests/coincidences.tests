@@ -5,7 +5,8 @@ import ../learning/proposal { Example }
 import ../reading/notice { Notice, Pesos }
 import ../reading/tokens
 import ../reading/values
-import ./partner { Layout, Sums, expect_no_misreading }
+import ./helpers { expect_no_misreading }
+import ./partner { Layout, Sums }
 
 type Layouts = List<Layout> where 1 <= it.size <= 3
 

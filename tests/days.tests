@@ -3,8 +3,8 @@
 import sim { one_of }
 import ../learning/proposal { Example }
 import ../reading/notice { Notice, Pesos }
-import ../reading/reader { Reader }
-import ./partner { Ending, expect_no_misreading }
+import ./helpers { expect_no_misreading, reads }
+import ./partner { Ending }
 
 // A # is the sum, a % is the day and a & is the month.
 table Form         | pattern: Str {
@@ -104,8 +104,6 @@ test "a like example whose numbers all differ is followed, in any order" (layout
       examples.insert(Sim.below(examples.size + 1), layout.filled(draw_values()))
     }
 
-    notice = layout.filled(later)
-    expect Reader.new([proposal.propose(examples)]).read(notice.message, []) is :matched(reading)
-      and reading.notice == notice.labels
+    expect reads(proposal.propose(examples), layout.filled(later))
   }
 }

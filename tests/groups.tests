@@ -2,29 +2,16 @@
 
 import sim { one_of }
 import ../learning/proposal { Example, propose }
-import ../reading/notice { Notice, Pesos }
-import ../reading/reader { Reader }
-
-fn paid(message: Str, reference: Str, amount: Pesos? = none, fee: Pesos? = none) -> Example {
-  Example { message, labels: Notice { status: :paid, reference, amount, fee } }
-}
-
-fn reads(source: Text, later: Example) -> Bool {
-  Reader.new([source]).read(later.message, []) is :matched(reading)
-    and reading.notice == later.labels
-}
-
-fn is_unmatched(source: Text, message: Str) -> Bool {
-  Reader.new([source]).read(message, []) is :unmatched(_)
-}
+import ../reading/notice { Pesos }
+import ./helpers { example, in_either_order, is_unmatched, paid, reads }
 
 test "a proposal accepts each grouping that it was shown, and no other" {
-  grouped = paid("Ref 123 456 paid PHP 500.", "123456", 500)
-  whole = paid("Ref PH-77 paid PHP 600.", "PH-77", 600)
-  source = propose(if each(true, false) { [grouped, whole] } else { [whole, grouped] })
+  grouped = example("Ref 123 456 paid PHP 500.", paid("123456", 500))
+  whole = example("Ref PH-77 paid PHP 600.", paid("PH-77", 600))
+  source = propose(in_either_order(grouped, whole))
   expect source == `{status=paid} Ref ({reference:3 3}|{reference}) paid PHP {amount}.`
-  expect reads(source, paid("Ref 987 654 paid PHP 700.", "987654", 700))
-  expect reads(source, paid("Ref PH-78 paid PHP 700.", "PH-78", 700))
+  expect reads(source, example("Ref 987 654 paid PHP 700.", paid("987654", 700)))
+  expect reads(source, example("Ref PH-78 paid PHP 700.", paid("PH-78", 700)))
   expect is_unmatched(source, "Ref 9876 54 paid PHP 700.")
   expect is_unmatched(propose([grouped]), "Ref 987654 paid PHP 700.")
 }
@@ -42,12 +29,12 @@ test "no group is taken for a sum, a date, a time or a code" {
     ("May 1 23, May 12 3. P15", "123", `May {reference:1 2}, May {reference:2 1}. P{fee}`),
   )
 
-  expect propose([paid(message, reference, fee: 15)]) == `{status=paid} ` + expected
+  expect propose([example(message, paid(reference, fee: 15))]) == `{status=paid} ` + expected
 }
 
 test "a sum that's only among the groups isn't found" {
-  expect propose([paid("Ref 5012 500", "5012500", 500)]) fails :label_not_found(0, :amount)
-  expect propose([paid("Ref 5012 0 is free", "50120", fee: 0)])
+  expect propose([example("Ref 5012 500", paid("5012500", 500))]) fails :label_not_found(0, :amount)
+  expect propose([example("Ref 5012 0 is free", paid("50120", fee: 0))])
     == `{status=paid}{fee=0} Ref {reference:4 1} is free`
 }
 
@@ -61,37 +48,40 @@ test "a label has to give just the digits of whole groups" {
     ("Ref PH 345", "PH345"),
   )
 
-  expect propose([paid(message, reference)]) fails :label_not_found(0, :reference)
+  expect propose([example(message, paid(reference))]) fails :label_not_found(0, :reference)
 }
 
 test "numbers that spell a reference that's also written whole stay what they are" {
-  expect propose([paid("Ref 1520 paid Jan 15 20 pesos", "1520", 20)])
+  expect propose([example("Ref 1520 paid Jan 15 20 pesos", paid("1520", 20))])
     == `{status=paid} Ref {reference} paid {date} {amount} pesos`
 }
 
 test "an amount may equal the joined groups" {
-  expect propose([paid("Ref 15 00 paid PHP 1500", "1500", 1500)])
+  expect propose([example("Ref 15 00 paid PHP 1500", paid("1500", 1500))])
     == `{status=paid} Ref {reference:2 2} paid PHP {amount}`
 }
 
 test "runs of groups that overlap don't show which is the reference" {
-  expect propose([paid("Sent 500 500 500", "500500", 500)]) fails :unclear(0)
+  expect propose([example("Sent 500 500 500", paid("500500", 500))]) fails :unclear(0)
 }
 
 test "an example that's grouped otherwise still tells the amount from the fee" {
   expect propose([
-    paid("Ref 123 456 fee 50 sent 50", "123456", 50, 50),
-    paid("Ref 654321 fee 5 sent 70", "654321", 70, 5),
+    example("Ref 123 456 fee 50 sent 50", paid("123456", 50, 50)),
+    example("Ref 654321 fee 5 sent 70", paid("654321", 70, 5)),
   ]) == `{status=paid} Ref ({reference:3 3}|{reference}) fee {fee} sent {amount}`
 }
 
 test "a date may take a first group for its year if an ungrouped reference may follow it" {
-  grouped = paid("Paid Jan 9 2027 100 000", "2027100000")
+  grouped = example("Paid Jan 9 2027 100 000", paid("2027100000"))
   expect is_unmatched(propose([grouped]), "Paid Jan 9 2027 100000")
 
-  whole = paid("Paid Jan 9 654321", "654321")
-  expect reads(propose([grouped, whole]), paid("Paid Jan 9 2027 100000", "100000"))
-  expect propose([whole, paid("Paid Jan 9 2027 100000", "2027100000")]) fails :contradiction(0, 1)
+  whole = example("Paid Jan 9 654321", paid("654321"))
+  expect reads(propose([grouped, whole]), example("Paid Jan 9 2027 100000", paid("100000")))
+  expect propose([
+    whole,
+    example("Paid Jan 9 2027 100000", paid("2027100000")),
+  ]) fails :contradiction(0, 1)
 }
 
 // ---- Generated examples, whose groups often look like a sum, a day or a year ----
@@ -126,7 +116,7 @@ fn Sample.example(self) -> Example {
     .replace("a", "{amount}")
     .replace("d", "{Sim.below(10)}")
   message = @wording.pattern.replace("@", written).replace("$", "{amount}")
-  paid(message, written.replace(" ", ""), Pesos.units(100 * amount))
+  example(message, paid(written.replace(" ", ""), Pesos.units(100 * amount)))
 }
 
 test "later notices are read rightly in the groupings that were shown, and only in those" (

@@ -4,8 +4,7 @@
 import sim { one_of }
 import ../learning/proposal { Example }
 import ../reading/notice { Notice, Pesos }
-import ../reading/reader { Reader }
-import ./partner { expect_no_misreading }
+import ./helpers { expect_no_misreading, reads, shuffled }
 
 // In the lines, # is the fee, $ is the fee with its decimals and % is some other number.
 fn filled(lines: Str, fee: Pesos, other: Int) -> Example {
@@ -20,17 +19,6 @@ fn filled(lines: Str, fee: Pesos, other: Int) -> Example {
   }
 }
 
-fn shuffled<T: Owned + Copy>(items: [T]) -> List<T> {
-  var order = List<T>()
-  for item in items { order.insert(Sim.below(order.size + 1), item) }
-  order
-}
-
-fn expect_true_reading(source: Text, later: Example) {
-  expect Reader.new([source]).read(later.message, []) is :matched(reading)
-    and reading.notice == later.labels
-}
-
 test "a fee with decimals is read, whatever numbers stand around it" (_seed: u8) {
   neighbors: List<Text> = ["01/%/2027", "% Jan 2027", "3:% PM", "01.%.2027", "27%", "%"]
   (neighbor, mark) = (one_of(neighbors), one_of<Text>([".", ".", ",", ""]))
@@ -40,7 +28,7 @@ test "a fee with decimals is read, whatever numbers stand around it" (_seed: u8)
   source =
     proposal.propose(shuffled([filled(lines, one_of(fees), 10), filled(lines, one_of(fees), 24)]))
 
-  expect_true_reading(source, filled(lines, 25, 31))
+  expect reads(source, filled(lines, 25, 31))
 }
 
 test "a fee with its currency is never lost in a date or a time" (_seed: u8) {
@@ -58,7 +46,7 @@ test "a fee with its currency is never lost in a date or a time" (_seed: u8) {
   equal = filled(lines, fee, fee.units / 100)
   later = filled(lines, fee + 10, 9)
   expect_no_misreading(proposal.propose([equal]), later)
-  expect_true_reading(proposal.propose(shuffled([equal, filled(lines, fee + 5, 7)])), later)
+  expect reads(proposal.propose(shuffled([equal, filled(lines, fee + 5, 7)])), later)
 }
 
 test "a fee is read from where like examples all have it, whatever touches it" (_seed: u8) {
@@ -79,7 +67,7 @@ test "a fee is read from where like examples all have it, whatever touches it" (
 
   examples = List.filled_by(drawn.size, at => filled(lines, drawn[at], others[at]))
   source = proposal.propose(shuffled(examples))
-  expect_true_reading(source, filled(lines, 25, 25))
+  expect reads(source, filled(lines, 25, 25))
   for fee in drawn + [25] {
     for other in others + [9] { expect_no_misreading(source, filled(lines, fee, other)) }
   }

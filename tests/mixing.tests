@@ -1,7 +1,8 @@
 // Tries proposals on notices that put the examples' lines together in new ways.
 
 import ../learning/proposal { Example }
-import ./partner { Layout, Sums, expect_no_misreading }
+import ./helpers { expect_no_misreading }
+import ./partner { Layout, Sums }
 
 // If lines run together, a clause can depend on the one before it, as README.md warns.
 type Punctuated = Layout where it.ending != :nothing

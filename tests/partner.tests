@@ -2,7 +2,6 @@
 
 import ../learning/proposal { Example }
 import ../reading/notice { Notice, Pesos }
-import ../reading/reader { Reader }
 
 type Role = amount | fee | other
 
@@ -79,11 +78,4 @@ pub fn Layout.without_false_dates(self) -> Layout {
   }
 
   self
-}
-
-// A notice that's unmatched or ambiguous goes to a person, so only a wrong reading does harm.
-pub fn expect_no_misreading(source: Text, later: Example) {
-  if Reader.new([source]).read(later.message, later.names) is :matched(reading) {
-    expect reading.notice == later.labels
-  }
 }

@@ -2,35 +2,17 @@
 
 import sim { one_of }
 import ../learning/proposal { Example, propose }
-import ../reading/notice { Notice, Pesos }
-import ../reading/reader { Reader }
+import ../reading/notice { Pesos }
+import ./helpers { example, in_either_order, is_unmatched, paid, reads }
 
 const recipients: List<Text> = ["Juan Dela Cruz", "Maria Santos Reyes", "Jose Peña"]
 
-fn paid(
-  message: Str,
-  reference: Str,
-  amount: Pesos? = none,
-  names: [Text] = recipients,
-) -> Example {
-  Example { message, names, labels: Notice { status: :paid, reference, amount } }
-}
-
-fn reads(source: Text, later: Example) -> Bool {
-  Reader.new([source]).read(later.message, later.names) is :matched(reading)
-    and reading.notice == later.labels
-}
-
-fn is_unmatched(source: Text, message: Str) -> Bool {
-  Reader.new([source]).read(message, recipients) is :unmatched(_)
-}
-
 test "one e-wallet notice is enough for a proposal" {
   source = propose([
-    paid(
+    example(
       "Sent PHP 500.00 to JU** D. on Jan 9, 2027. Ref. No. 5012 500 678901.",
-      "5012500678901",
-      500,
+      paid("5012500678901", 500),
+      recipients,
     ),
   ])
 
@@ -38,21 +20,21 @@ test "one e-wallet notice is enough for a proposal" {
     == `{status=paid} Sent PHP {amount} to {person} on {date}. Ref. No. {reference:4 3 6}.`
 
   later = "Sent PHP 1,250.50 to JO** P. on Jan 12, 2027. Ref. No. 7001 002 000345."
-  expect reads(source, paid(later, "7001002000345", 1250.50))
+  expect reads(source, example(later, paid("7001002000345", 1250.50), recipients))
 }
 
 test "a place has a person blank only if some example needs one there" {
   (written, blank) = each(("DELA CRUZ, JUAN", `{person}`), ("JUAN DELA CRUZ", `{name}`))
-  first = paid("Ref B1: Jose Peña claimed PHP 500.", "B1", 500)
-  second = paid("Ref B2: {written} claimed PHP 600.", "B2", 600)
-  expect propose(if each(true, false) { [first, second] } else { [second, first] })
+  first = example("Ref B1: Jose Peña claimed PHP 500.", paid("B1", 500), recipients)
+  second = example("Ref B2: {written} claimed PHP 600.", paid("B2", 600), recipients)
+  expect propose(in_either_order(first, second))
     == `{status=paid} Ref {reference}: ` + blank + ` claimed PHP {amount}.`
 }
 
 test "each place is decided by itself" {
   expect propose([
-    paid("B1 from Jose Peña to JU** D. today", "B1"),
-    paid("B2 from Juan Dela Cruz to Jose Peña today", "B2"),
+    example("B1 from Jose Peña to JU** D. today", paid("B1"), recipients),
+    example("B2 from Juan Dela Cruz to Jose Peña today", paid("B2"), recipients),
   ]) == `{status=paid} {reference} from {name} to {person} today`
 }
 
@@ -60,37 +42,41 @@ test "the marks inside a person don't end a clause" {
   (first, second) =
     each(("JU** D.", "JO** P."), ("DELA CRUZ, JUAN", "PEÑA, JOSE"), ("J. PENA", "J. PENA"))
   source = propose([
-    paid("Ref D1: we released to {first} in cash.", "D1"),
-    paid("Ref D2: we waited for {second} and paid in cash.", "D2"),
+    example("Ref D1: we released to {first} in cash.", paid("D1"), recipients),
+    example("Ref D2: we waited for {second} and paid in cash.", paid("D2"), recipients),
   ])
 
-  expect reads(source, paid("Ref D3: we released to REYES, M. S. in cash.", "D3"))
-  expect is_unmatched(source, "Ref D3: we waited for {first} in cash.")
+  expect reads(
+    source,
+    example("Ref D3: we released to REYES, M. S. in cash.", paid("D3"), recipients),
+  )
+  expect is_unmatched(source, "Ref D3: we waited for {first} in cash.", recipients)
 }
 
 test "a last initial's period is its own, until an example shows one after a whole word" {
-  masked = paid("Sent to JU** D. Ref A1", "A1")
+  masked = example("Sent to JU** D. Ref A1", paid("A1"), recipients)
   expect propose([masked]) == `{status=paid} Sent to {person} Ref {reference}`
-  expect propose([masked, paid("Sent to Jose Peña. Ref A2", "A2")])
+  expect propose([masked, example("Sent to Jose Peña. Ref A2", paid("A2"), recipients)])
     == `{status=paid} Sent to {person}[.] Ref {reference}`
 }
 
 test "a name that's written as passed isn't spoiled by a form that overlaps it" {
-  expect propose([paid("A1 at Santa Cruz, Ana Cruz paid", "A1", names: ["Ana Cruz"])])
+  expect propose([example("A1 at Santa Cruz, Ana Cruz paid", paid("A1"), ["Ana Cruz"])])
     == `{status=paid} {reference} at Santa Cruz, {name} paid`
-  expect propose([paid("A1 at Branch B. Thanks", "A1", names: ["Branch B"])])
+  expect propose([example("A1 at Branch B. Thanks", paid("A1"), ["Branch B"])])
     == `{status=paid} {reference} at {name}. Thanks`
 }
 
 test "the longest form wins over a shorter name inside it" {
   written = each("JUAN D.", "DELA CRUZ, JUAN")
-  expect propose([paid("A1 to {written} today", "A1", names: ["Juan", "Juan Dela Cruz"])])
+  expect propose([example("A1 to {written} today", paid("A1"), ["Juan", "Juan Dela Cruz"])])
     == `{status=paid} {reference} to {person} today`
 }
 
 test "a person takes no part of a sum or a reference" {
-  expect propose([paid("A1 JOSE P500", "A1", 500)]) == `{status=paid} {reference} JOSE P{amount}`
-  expect propose([paid("JOSE P-77. Quote P-77", "P-77")])
+  expect propose([example("A1 JOSE P500", paid("A1", 500), recipients)])
+    == `{status=paid} {reference} JOSE P{amount}`
+  expect propose([example("JOSE P-77. Quote P-77", paid("P-77"), recipients)])
     == `{status=paid} JOSE {reference}. Quote {reference}`
 }
 
@@ -120,7 +106,7 @@ fn Wording.example(self, written: Str) -> Example {
   amount = 1 + Sim.below(999)
   groups = "{Sim.below(10_000).zero_pad(4)} {amount.zero_pad(3)} {Sim.below(100).zero_pad(6)}"
   message = @pattern.replace("$", "{amount}").replace("@", written).replace("#", groups)
-  paid(message, groups.replace(" ", ""), Pesos.units(100 * amount))
+  example(message, paid(groups.replace(" ", ""), Pesos.units(100 * amount)), recipients)
 }
 
 test "three examples are enough to read every later form, and no other word" (wording: Wording) {
@@ -130,12 +116,12 @@ test "three examples are enough to read every later form, and no other word" (wo
   for written in forms {
     later = wording.example(written)
     if are_as_passed and not recipients.has(written) {
-      expect is_unmatched(source, later.message)
+      expect is_unmatched(source, later.message, recipients)
     } else {
       expect reads(source, later)
     }
 
     wrong = one_of<Text>(["{written} not", "not {written}", "LU* S."])
-    expect is_unmatched(source, wording.example(wrong).message)
+    expect is_unmatched(source, wording.example(wrong).message, recipients)
   }
 }

@@ -6,6 +6,7 @@ import ../reading/notice { Notice, Pesos, Status }
 import ../reading/reader { Reader }
 import ../reading/template { Template }
 import ../reading/tokens
+import ./helpers { paid, reads }
 
 // ---- Notices from an imagined partner, with true labels ----
 
@@ -142,10 +143,7 @@ type Jumbles = List<Jumbled> where it.size <= 4
 test "any examples are refused or read back, and no status borrows a word" (jumbles: Jumbles) {
   examples = jumbles.map(example_of)
   source = proposal.propose(examples) catch _ { return }
-  for example in examples {
-    expect Reader.new([source]).read(example.message, example.names) is :matched(reading)
-      and reading.notice == example.labels
-  }
+  for example in examples { expect reads(source, example) }
 
   for _ in 0..10 {
     (status, wording) = wander(source)
@@ -157,8 +155,6 @@ test "any examples are refused or read back, and no status borrows a word" (jumb
 }
 
 test "any text around a reference is learned" (before: Text, after: Text) {
-  labels = Notice { status: :paid, reference: "ZQ7" }
-  message = "{before} ZQ7 {after}"
-  source = proposal.propose([Example { message, labels }])
-  expect Reader.new([source]).read(message, []) is :matched(reading) and reading.notice == labels
+  only = Example { message: "{before} ZQ7 {after}", labels: paid("ZQ7") }
+  expect reads(proposal.propose([only]), only)
 }

@@ -1,9 +1,10 @@
 // Reads notices in which a value comes just after a date, where its year could also stand.
 
 import sim { one_of }
-import ../learning/proposal { Example, propose }
+import ../learning/proposal { propose }
 import ../reading/notice { Notice, Pesos }
-import ../reading/reader { Outcome, Reader }
+import ../reading/reader { Outcome }
+import ./helpers { example, outcome, paid, reads }
 
 type Value = reference | amount | fee
 
@@ -29,7 +30,7 @@ fn Layout.message(self, numbers: Str) -> Text { "A1 paid on {@date}{@gap}{number
 fn Layout.read(self, numbers: Str) -> Outcome {
   opening = if @value == :reference { "A1" } else { `{reference}` }
   template = "\{status=paid} {opening} paid on \{date}{@gap}\{{@value}}{@ending}"
-  Reader.new([template]).read(@message(numbers), [])
+  outcome([template], @message(numbers))
 }
 
 fn Layout.labels(self, number: Int) -> Notice {
@@ -57,27 +58,20 @@ test "a value is read if it can't be the year" (_seed: u8) {
 test "an example is refused just if its value could be the year" (_seed: u8) {
   layout = draw_layout()
   (year, other) = (draw_year(), one_of([2019, 2100]))
-  expect propose([
-    Example { message: layout.message("{year}"), labels: layout.labels(year) },
-  ]) fails :looks_like_year(0)
-  expect propose([
-    Example { message: layout.message("{other}"), labels: layout.labels(other) },
-  ]) succeeds
+  expect propose([example(layout.message("{year}"), layout.labels(year))]) fails :looks_like_year(0)
+  expect propose([example(layout.message("{other}"), layout.labels(other))]) succeeds
 }
 
 test "a value that equals the year is read if it's elsewhere, or if another way spares the year" {
-  labels = Notice { status: :paid, reference: "A1", amount: 2027 }
-  message = "A1 paid PHP 2027 on Jan 4, 2027"
-  source = propose([Example { message, labels }])
+  equal = example("A1 paid PHP 2027 on Jan 4, 2027", paid("A1", 2027))
+  source = propose([equal])
   expect source == `{status=paid} {reference} paid PHP {amount} on {date}`
-  expect Reader.new([source + `[, {amount}]`]).read(message, []) is :matched(reading)
-    and reading.notice == labels
+  expect reads(source + `[, {amount}]`, equal)
 }
 
 test "a sum that could be the year is read only if the date has its year, or the sum its decimals" {
-  reader = Reader.new([`{status=paid} {reference}, PAID, {date}, {amount}`])
-  expect reader.read("A3, PAID, " + each("01/04/2027, 2050", "Jan 4, 2050.00"), [])
-      is :matched(reading)
-    and reading.notice == Notice { status: :paid, reference: "A3", amount: 2050 }
-  expect reader.read("A3, PAID, Jan 4, 2050", []) == :unmatched("")
+  template = `{status=paid} {reference}, PAID, {date}, {amount}`
+  ending = each("01/04/2027, 2050", "Jan 4, 2050.00")
+  expect reads(template, example("A3, PAID, {ending}", paid("A3", 2050)))
+  expect outcome([template], "A3, PAID, Jan 4, 2050") == :unmatched("")
 }
