@@ -1,32 +1,25 @@
-import ../reading/notice { Pesos, Status }
-import ../reading/reader { Outcome }
-
-// The reference is whichever of the message's words is like "R1".
-fn example(message: Str, status: Status, amount: Pesos? = none, fee: Pesos? = none) -> Example {
-  reference = message.words().first_where(word => word.size == 2 and word[0] == 'R') else "R0"
-  Example { message, labels: Notice { status, reference, amount, fee } }
-}
-
-fn read(source: Text, message: Str) -> Outcome { Reader.new([source]).read(message, []) }
+import ../tests/helpers { example, in_either_order, is_unmatched, outcome, paid, reads, says }
 
 test "alike examples become one sentence, which reads new messages" {
   source = propose([
-    example("Ref R1 PHP 1,500.00 was claimed on Jan 9. Fee: PHP 15.", :paid, 1500, 15),
-    example("Ref R2 PHP 800 was picked up on 01/10/2027.", :paid, 800),
+    example("Ref R1 PHP 1,500.00 was claimed on Jan 9. Fee: PHP 15.", paid("R1", 1500, 15)),
+    example("Ref R2 PHP 800 was picked up on 01/10/2027.", paid("R2", 800)),
   ])
 
   expect source
     == `{status=paid} Ref {reference} PHP {amount} was (claimed|picked up) on {date}. [Fee: PHP {fee}.]`
-  expect read(source, "Ref X9 PHP 20 was picked up on Feb 1. Fee: PHP 2.") is :matched(reading)
-    and reading.notice == Notice { status: :paid, reference: "X9", amount: 20, fee: 2 }
-  expect read(source, "Ref X9 PHP 20 was not picked up on Feb 1.") == :unmatched("not")
+  expect reads(
+    source,
+    example("Ref X9 PHP 20 was picked up on Feb 1. Fee: PHP 2.", paid("X9", 20, 2)),
+  )
+  expect outcome([source], "Ref X9 PHP 20 was not picked up on Feb 1.") == :unmatched("not")
 }
 
 test "each status keeps its own wording" {
   source = propose([
-    example("Ang R1 ay nakuha na. Salamat!", :paid),
-    example("Ang R2 ay hindi nakuha. Salamat!", :failed),
-    example("Ang R3 ay nakuha nang walang bayad. Salamat!", :paid, fee: 0),
+    example("Ang R1 ay nakuha na. Salamat!", paid("R1")),
+    example("Ang R2 ay hindi nakuha. Salamat!", says(:failed, "R2")),
+    example("Ang R3 ay nakuha nang walang bayad. Salamat!", paid("R3", fee: 0)),
   ])
 
   expect source.lines() == [
@@ -37,84 +30,95 @@ test "each status keeps its own wording" {
     `). Salamat!`,
   ]
 
-  expect read(source, "Ang R4 ay hindi nakuha na. Salamat!") is :unmatched(_)
+  expect is_unmatched(source, "Ang R4 ay hindi nakuha na. Salamat!")
 }
 
 test "names become blanks" {
-  named = Example { ..example("R1 paid to Ana Cruz [VIP]", :paid), names: ["Ana Cruz"] }
+  named = example("R1 paid to Ana Cruz [VIP]", paid("R1"), ["Ana Cruz"])
   expect propose([named]) == `{status=paid} {reference} paid to {name} \[VIP\]`
 }
 
 test "a number that tells the statuses apart doesn't become a blank" {
   source = propose([
-    example("R1 result 00", :paid),
-    example("R2 result 01", :paid),
-    example("R3 result 51", :failed),
+    example("R1 result 00", paid("R1")),
+    example("R2 result 01", paid("R2")),
+    example("R3 result 51", says(:failed, "R3")),
   ])
 
-  expect read(source, "R4 result 52") == :unmatched("52")
+  expect outcome([source], "R4 result 52") == :unmatched("52")
 }
-
-fn coded(reference: Str, code: Str, amount: Pesos) -> Example {
-  message = "Ref {reference}: {code}, PHP {amount.text().without_trailing_zeros()}."
-  Example { message, labels: Notice { status: :paid, reference, amount } }
-}
-
-const paid_b3 = Notice { status: :paid, reference: "B3", amount: 700 }
 
 test "letters that every code has before its digits stay as wording" {
-  source = propose([coded("B1", "PAID01", 500), coded("B2", "PAID02", 600)])
-  expect read(source, "Ref B3: PAID03, PHP 700.") is :matched(reading) and reading.notice == paid_b3
-  expect read(source, "Ref B3: VOID01, PHP 700.") == :unmatched("VOID")
+  source = propose([
+    example("Ref B1: PAID01, PHP 500.", paid("B1", 500)),
+    example("Ref B2: PAID02, PHP 600.", paid("B2", 600)),
+  ])
+  expect reads(source, example("Ref B3: PAID03, PHP 700.", paid("B3", 700)))
+  expect outcome([source], "Ref B3: VOID01, PHP 700.") == :unmatched("VOID")
 }
 
 test "letters that every code has after its digits stay as wording, whatever their case" {
-  source = propose([coded("B1", "01OK", 500), coded("B2", "02ok", 600)])
-  expect read(source, "Ref B3: 03OK, PHP 700.") is :matched(reading) and reading.notice == paid_b3
-  expect read(source, "Ref B3: 03NG, PHP 700.") == :unmatched("NG")
+  source = propose([
+    example("Ref B1: 01OK, PHP 500.", paid("B1", 500)),
+    example("Ref B2: 02ok, PHP 600.", paid("B2", 600)),
+  ])
+  expect reads(source, example("Ref B3: 03OK, PHP 700.", paid("B3", 700)))
+  expect outcome([source], "Ref B3: 03NG, PHP 700.") == :unmatched("NG")
 }
 
 test "other codes become blanks whole" {
-  source = propose([coded("B1", "7F3A9B", 500), coded("B2", "K2M8Q1", 600)])
+  source = propose([
+    example("Ref B1: 7F3A9B, PHP 500.", paid("B1", 500)),
+    example("Ref B2: K2M8Q1, PHP 600.", paid("B2", 600)),
+  ])
   expect source == `{status=paid} Ref {reference}: {code:6}, PHP {amount}.`
-  expect read(source, "Ref B3: Z9Y8X7, PHP 700.") is :matched(reading) and reading.notice == paid_b3
+  expect reads(source, example("Ref B3: Z9Y8X7, PHP 700.", paid("B3", 700)))
 }
 
 test "a code's letters stay even if another code of its size stands beside it" {
-  source = propose(in_either_order(coded("B1", "7F3A9B PAID01", 500), coded("B2", "PAID02", 600)))
-  expect read(source, "Ref B3: PAID03, PHP 700.") is :matched(reading) and reading.notice == paid_b3
-  expect read(source, "Ref B3: VOID01, PHP 700.") == :unmatched("VOID")
+  source = propose(
+    in_either_order(
+      example("Ref B1: 7F3A9B PAID01, PHP 500.", paid("B1", 500)),
+      example("Ref B2: PAID02, PHP 600.", paid("B2", 600)),
+    )
+  )
+  expect reads(source, example("Ref B3: PAID03, PHP 700.", paid("B3", 700)))
+  expect outcome([source], "Ref B3: VOID01, PHP 700.") == :unmatched("VOID")
 }
 
 test "codes with different letters still need the reviewer's eye, as README.md warns" {
-  expect propose([coded("B1", "PAID01", 500), coded("B2", "SENT02", 600)])
-    == `{status=paid} Ref {reference}: {code:6}, PHP {amount}.`
-  expect propose([coded("B1", "Code 00", 500), coded("B2", "Code 01", 600)])
-    == `{status=paid} Ref {reference}: Code {number}, PHP {amount}.`
+  expect propose([
+    example("Ref B1: PAID01, PHP 500.", paid("B1", 500)),
+    example("Ref B2: SENT02, PHP 600.", paid("B2", 600)),
+  ]) == `{status=paid} Ref {reference}: {code:6}, PHP {amount}.`
+  expect propose([
+    example("Ref B1: Code 00, PHP 500.", paid("B1", 500)),
+    example("Ref B2: Code 01, PHP 600.", paid("B2", 600)),
+  ]) == `{status=paid} Ref {reference}: Code {number}, PHP {amount}.`
 }
 
 test "a code's digits stay too if a blank would take another status's" {
   source = propose([
-    example("R1 result OK01", :paid),
-    example("R2 result OK02", :paid),
-    example("R3 result OK100", :failed),
+    example("R1 result OK01", paid("R1")),
+    example("R2 result OK02", paid("R2")),
+    example("R3 result OK100", says(:failed, "R3")),
   ])
 
-  expect read(source, "R4 result OK03") == :unmatched("03")
+  expect outcome([source], "R4 result OK03") == :unmatched("03")
 }
 
 test "an amount that equals the fee needs an example in which they differ" {
-  equal = example("R1 fee 50 sent 50", :paid, 50, 50)
+  equal = example("R1 fee 50 sent 50", paid("R1", 50, 50))
   expect propose([equal]) fails :unclear(0)
   expect propose([equal, equal]) fails :unclear(0)
-  expect propose([equal, example("R2 fee 5 sent 70", :paid, 70, 5)])
+  expect propose([equal, example("R2 fee 5 sent 70", paid("R2", 70, 5))])
     == `{status=paid} {reference} fee {fee} sent {amount}`
 }
 
 test "the example that tells the amount from the fee may come later, and repeat its amount" {
   source = propose([
-    example("R1 sent 50 fee 50. You get 50.", :paid, 50, 50),
-    example("R2 sent 70 fee 5. You get 70.", :paid, 70, 5),
+    example("R1 sent 50 fee 50. You get 50.", paid("R1", 50, 50)),
+    example("R2 sent 70 fee 5. You get 70.", paid("R2", 70, 5)),
   ])
 
   expect source == `{status=paid} {reference} sent {amount} fee {fee}. You get {amount}.`
@@ -122,19 +126,21 @@ test "the example that tells the amount from the fee may come later, and repeat 
 
 test "the example that tells the amount from the fee may be in a sentence with unlike ones" {
   source = propose([
-    example("R1 was paid out in full. Amt. P900,", :paid, 900),
-    example("R2 was paid out in full. Chg. PHP 30 Amount: PHP 900", :paid, 900, 30),
-    example("R3 was paid out in full. Chg. PHP 50 Amount: PHP 50", :paid, 50, 50),
+    example("R1 was paid out in full. Amt. P900,", paid("R1", 900)),
+    example("R2 was paid out in full. Chg. PHP 30 Amount: PHP 900", paid("R2", 900, 30)),
+    example("R3 was paid out in full. Chg. PHP 50 Amount: PHP 50", paid("R3", 50, 50)),
   ])
 
-  expect read(source, "R4 was paid out in full. Chg. PHP 5 Amount: PHP 70") is :matched(reading)
-    and reading.notice == Notice { status: :paid, reference: "R4", amount: 70, fee: 5 }
+  expect reads(
+    source,
+    example("R4 was paid out in full. Chg. PHP 5 Amount: PHP 70", paid("R4", 70, 5)),
+  )
 }
 
 test "an example still tells the amount from the fee if its clause is worded differently" {
   source = propose([
-    example("R1 fee 50 sent 50 today", :paid, 50, 50),
-    example("R2 with fee 5 sent 70", :paid, 70, 5),
+    example("R1 fee 50 sent 50 today", paid("R1", 50, 50)),
+    example("R2 with fee 5 sent 70", paid("R2", 70, 5)),
   ])
 
   expect source
@@ -142,10 +148,10 @@ test "an example still tells the amount from the fee if its clause is worded dif
 }
 
 test "an example that's worded otherwise doesn't tell the amount from the fee" {
-  equal = example("R1 paid. Fee PHP 50. Sent PHP 50.", :paid, 50, 50)
+  equal = example("R1 paid. Fee PHP 50. Sent PHP 50.", paid("R1", 50, 50))
   other = each(
-    example("R2 paid. Amount PHP 70.", :paid, 70),
-    example("R2 paid. Amount PHP 70. Charge PHP 5.", :paid, 70, 5),
+    example("R2 paid. Amount PHP 70.", paid("R2", 70)),
+    example("R2 paid. Amount PHP 70. Charge PHP 5.", paid("R2", 70, 5)),
   )
 
   expect propose([equal, other]) fails :unclear(0)
@@ -153,26 +159,26 @@ test "an example that's worded otherwise doesn't tell the amount from the fee" {
 
 test "an example that's worded otherwise doesn't show that a number isn't the amount" {
   source = propose([
-    example("R1 was paid. Balance PHP 500. Sent PHP 500.", :paid, 500),
-    example("R2 was paid. Amount PHP 70. Left PHP 3.", :paid, 70),
+    example("R1 was paid. Balance PHP 500. Sent PHP 500.", paid("R1", 500)),
+    example("R2 was paid. Amount PHP 70. Left PHP 3.", paid("R2", 70)),
   ])
 
-  expect read(source, "R3 was paid. Balance PHP 900. Sent PHP 500.") == :unmatched("500")
+  expect outcome([source], "R3 was paid. Balance PHP 900. Sent PHP 500.") == :unmatched("500")
 }
 
 test "numbers after different abbreviations aren't worded alike" {
   source = propose([
-    example("R1 was paid out in full. Amt. P50 Amt. P50 Charge of PHP 0", :paid, 50, 0),
-    example("R2 was paid out in full. Chg. PHP 0 Amt. P50 Till 0", :paid, 50, 0),
+    example("R1 was paid out in full. Amt. P50 Amt. P50 Charge of PHP 0", paid("R1", 50, 0)),
+    example("R2 was paid out in full. Chg. PHP 0 Amt. P50 Till 0", paid("R2", 50, 0)),
   ])
 
-  expect read(source, "R3 was paid out in full. Chg. PHP 0 Amt. P50 Till 7") == :unmatched("7")
+  expect outcome([source], "R3 was paid out in full. Chg. PHP 0 Amt. P50 Till 7") == :unmatched("7")
 }
 
 test "one clause that's worded alike is enough to tell the amount from the fee" {
   source = propose([
-    example("R1 was claimed for PHP 50. Fee: PHP 50.", :paid, 50, 50),
-    example("R2 was picked up for PHP 70. Fee: PHP 5.", :paid, 70, 5),
+    example("R1 was claimed for PHP 50. Fee: PHP 50.", paid("R1", 50, 50)),
+    example("R2 was picked up for PHP 70. Fee: PHP 5.", paid("R2", 70, 5)),
   ])
 
   expect source
@@ -180,18 +186,18 @@ test "one clause that's worded alike is enough to tell the amount from the fee" 
 }
 
 test "an amount and a fee of zero have to be told apart too" {
-  zeros = example("R1 sent 0 fee 0", :failed, 0, 0)
+  zeros = example("R1 sent 0 fee 0", says(:failed, "R1", 0, 0))
   expect propose([zeros]) fails :unclear(0)
-  expect propose([zeros, example("R2 sent 0 fee 5", :failed, 0, 5)])
+  expect propose([zeros, example("R2 sent 0 fee 5", says(:failed, "R2", 0, 5))])
     == `{status=failed} {reference} sent {amount} fee {fee}`
-  expect propose([example("R1 sent 0 for free", :failed, 0, 0)])
+  expect propose([example("R1 sent 0 for free", says(:failed, "R1", 0, 0))])
     == `{status=failed}{fee=0} {reference} sent {amount} for free`
 }
 
 test "a mark that's given as a name doesn't end a clause" {
   source = propose([
-    Example { ..example("R1 and so we paid , in cash", :paid), names: [","] },
-    Example { ..example("R2 and so we held , then paid", :paid), names: [","] },
+    example("R1 and so we paid , in cash", paid("R1"), [","]),
+    example("R2 and so we held , then paid", paid("R2"), [","]),
   ])
 
   expect source == `{status=paid} {reference} and so we (paid {name} in cash|held {name} then paid)`
@@ -199,73 +205,69 @@ test "a mark that's given as a name doesn't end a clause" {
 
 test "a zero isn't the fee if another example shows that it's something else" {
   source = propose([
-    example("R1 paid free of charge. 0 items pending.", :paid, fee: 0),
-    example("R2 paid free of charge. 3 items pending.", :paid, fee: 0),
+    example("R1 paid free of charge. 0 items pending.", paid("R1", fee: 0)),
+    example("R2 paid free of charge. 3 items pending.", paid("R2", fee: 0)),
   ])
 
   expect source == `{status=paid}{fee=0} {reference} paid free of charge. {number} items pending.`
 }
 
 test "a sum is found even if each mention of it could be part of a date or a code" {
-  source = propose([example("R1 May 15 na bayad noong Jan 15", :paid, fee: 15)])
+  source = propose([example("R1 May 15 na bayad noong Jan 15", paid("R1", fee: 15))])
   expect source == `{status=paid} {reference} May {fee} na bayad noong Jan {fee}`
-  expect read(source, "R2 May 20 na bayad noong Jan 15") == :unmatched("15")
-  expect propose([example("R1 May 15 pesos na bayad noong Jan 15", :paid, fee: 15)])
+  expect outcome([source], "R2 May 20 na bayad noong Jan 15") == :unmatched("15")
+  expect propose([example("R1 May 15 pesos na bayad noong Jan 15", paid("R1", fee: 15))])
     == `{status=paid} {reference} May {fee} pesos na bayad noong {date}`
 
-  expect propose([example("May5 R1 5Ana", :paid, 5)])
+  expect propose([example("May5 R1 5Ana", paid("R1", 5))])
     == `{status=paid} May{amount} {reference} {amount}Ana`
 }
 
 test "a fee of zero isn't taken for part of a date" {
-  source = propose([example("R1 nakuha na. May 0 pesos na bayad.", :paid, fee: 0)])
+  source = propose([example("R1 nakuha na. May 0 pesos na bayad.", paid("R1", fee: 0))])
   expect source == `{status=paid} {reference} nakuha na. May {fee} pesos na bayad.`
-  expect propose([example("R1 Fee: 0 Jan 9", :paid, fee: 0)])
+  expect propose([example("R1 Fee: 0 Jan 9", paid("R1", fee: 0))])
     == `{status=paid} {reference} Fee: {fee} {date}`
 }
 
 test "a sum with its currency isn't taken for part of a date, even if its number comes again" {
-  expect propose([example("R1 May 15 pesos na bayad. Branch 15.", :paid, fee: 15)])
+  expect propose([example("R1 May 15 pesos na bayad. Branch 15.", paid("R1", fee: 15))])
     == `{status=paid} {reference} May {fee} pesos na bayad. Branch {fee}.`
-  expect propose([example("R1 Fee PHP 15 Jan 15 2027", :paid, fee: 15)])
+  expect propose([example("R1 Fee PHP 15 Jan 15 2027", paid("R1", fee: 15))])
     == `{status=paid} {reference} Fee PHP {fee} {date}`
 }
 
 test "a month between two numbers that equal a sum doesn't show which is the day" {
-  expect propose([example("Ref R1 paid. Fee: 15 Jan 15 2027", :paid, fee: 15)]) fails :unclear(0)
-  expect propose([example("Ref R1 paid. Sent: 15 Jan 15 2027", :paid, 15)]) fails :unclear(0)
+  expect propose([example("Ref R1 paid. Fee: 15 Jan 15 2027", paid("R1", fee: 15))]) fails :unclear(
+    0
+  )
+  expect propose([example("Ref R1 paid. Sent: 15 Jan 15 2027", paid("R1", 15))]) fails :unclear(0)
   expect propose([
-    example("Ref R1 paid. Bayad 10 Enero 10", :paid, fee: 10),
-    example("Ref R2 paid. Bayad 20 Enero 20", :paid, fee: 20),
+    example("Ref R1 paid. Bayad 10 Enero 10", paid("R1", fee: 10)),
+    example("Ref R2 paid. Bayad 20 Enero 20", paid("R2", fee: 20)),
   ]) fails :unclear(0)
-}
-
-fn in_either_order(a: Example, b: Example) -> List<Example> {
-  if each(true, false) { [a, b] } else { [b, a] }
 }
 
 test "a like example shows that the fee comes before the date" {
   source = propose(
     in_either_order(
-      example("Ref R1 paid. Fee: 15 Jan 15 2027", :paid, fee: 15),
-      example("Ref R2 paid. Fee: 20 Jan 16 2027", :paid, fee: 20),
+      example("Ref R1 paid. Fee: 15 Jan 15 2027", paid("R1", fee: 15)),
+      example("Ref R2 paid. Fee: 20 Jan 16 2027", paid("R2", fee: 20)),
     )
   )
 
-  expect read(source, "Ref R3 paid. Fee: 25 Jan 17 2027") is :matched(reading)
-    and reading.notice == Notice { status: :paid, reference: "R3", fee: 25 }
+  expect reads(source, example("Ref R3 paid. Fee: 25 Jan 17 2027", paid("R3", fee: 25)))
 }
 
 test "a like example shows that the fee comes after the date" {
   source = propose(
     in_either_order(
-      example("Ref R1 paid 15 Jan 15 fee.", :paid, fee: 15),
-      example("Ref R2 paid 16 Jan 20 fee.", :paid, fee: 20),
+      example("Ref R1 paid 15 Jan 15 fee.", paid("R1", fee: 15)),
+      example("Ref R2 paid 16 Jan 20 fee.", paid("R2", fee: 20)),
     )
   )
 
-  expect read(source, "Ref R3 paid 17 Jan 25 fee.") is :matched(reading)
-    and reading.notice == Notice { status: :paid, reference: "R3", fee: 25 }
+  expect reads(source, example("Ref R3 paid 17 Jan 25 fee.", paid("R3", fee: 25)))
 }
 
 test "a fee may equal the day if it stands elsewhere or has its currency" {
@@ -274,8 +276,7 @@ test "a fee may equal the day if it stands elsewhere or has its currency" {
     ("Ref R1 paid. Fee PHP 15 Jan 15 2027", "Ref R2 paid. Fee PHP 25 Jan 17 2027"),
   )
 
-  expect read(propose([example(first, :paid, fee: 15)]), later) is :matched(reading)
-    and reading.notice == Notice { status: :paid, reference: "R2", fee: 25 }
+  expect reads(propose([example(first, paid("R1", fee: 15))]), example(later, paid("R2", fee: 25)))
 }
 
 test "the day is in doubt however the month is written, and whatever else has its number" {
@@ -289,7 +290,7 @@ test "the day is in doubt however the month is written, and whatever else has it
     "Paid 3 Jan 15 May 15 na bayad",
   )
 
-  expect propose([example("R1 paid. {ending}", :paid, fee: 15)]) fails :unclear(0)
+  expect propose([example("R1 paid. {ending}", paid("R1", fee: 15))]) fails :unclear(0)
 }
 
 test "the day isn't in doubt if just one of the numbers could be it" {
@@ -304,13 +305,15 @@ test "the day isn't in doubt if just one of the numbers could be it" {
     ("Till A15 Jan 15. Fee: 15", `Till A15 {date}. Fee: {fee}`),
   )
 
-  expect propose([example("R1 paid. {ending}", :paid, fee: 15)])
+  expect propose([example("R1 paid. {ending}", paid("R1", fee: 15))])
     == `{status=paid} {reference} paid. ` + expected
 }
 
 test "the day is in doubt between the amount and the fee only if both come again" {
-  expect propose([example("R1 fee 15 Jan 20. Sent 20 Feb 15.", :paid, 20, 15)]) fails :unclear(0)
-  expect propose([example("R1 fee 15 Jan 20. Sent 20.", :paid, 20, 15)])
+  expect propose([example("R1 fee 15 Jan 20. Sent 20 Feb 15.", paid("R1", 20, 15))]) fails :unclear(
+    0
+  )
+  expect propose([example("R1 fee 15 Jan 20. Sent 20.", paid("R1", 20, 15))])
     == `{status=paid} {reference} fee {fee} {date}. Sent {amount}.`
 }
 
@@ -325,123 +328,117 @@ test "a like example may write its date or its currency in another way" {
 
   source = propose(
     in_either_order(
-      example("R1 was paid. {equal}", :paid, fee: 15),
-      example("R2 was paid. {clear}", :paid, fee: 20),
+      example("R1 was paid. {equal}", paid("R1", fee: 15)),
+      example("R2 was paid. {clear}", paid("R2", fee: 20)),
     )
   )
 
   later = equal.replace("15 Jan 15 2027", "25 Jan 17 2027").replace("15 Jan 15", "17 Jan 25")
-  expect read(source, "R3 was paid. {later}") is :matched(reading) and reading.notice.fee == 25
+  expect reads(source, example("R3 was paid. {later}", paid("R3", fee: 25)))
 }
 
 test "a like example may show that neither number is the day, or that neither is a sum" {
   expect propose(
     in_either_order(
-      example("R1 sent 15 May 15 na bayad", :paid, 15, 15),
-      example("R2 sent 500 May 20 na bayad", :paid, 500, 20),
+      example("R1 sent 15 May 15 na bayad", paid("R1", 15, 15)),
+      example("R2 sent 500 May 20 na bayad", paid("R2", 500, 20)),
     )
   ) == `{status=paid} {reference} sent {amount} May {fee} na bayad`
 
   expect propose(
     in_either_order(
-      example("R1 paid 15 Jan 15. Fee: 15", :paid, fee: 15),
-      example("R2 paid 16 Jan 27. Fee: 20", :paid, fee: 20),
+      example("R1 paid 15 Jan 15. Fee: 15", paid("R1", fee: 15)),
+      example("R2 paid 16 Jan 27. Fee: 20", paid("R2", fee: 20)),
     )
   ) == `{status=paid} {reference} paid {date} {number}. Fee: {fee}`
 }
 
 test "an example that isn't alike doesn't show which is the day" {
   other = each(
-    example("R2 was paid out. Fee: 20", :paid, fee: 20),
-    example("R2 was paid out. On 16 Jan 20 fee", :paid, fee: 20),
-    example("R2 was paid out. Fee: 20 Jan 16", :paid, 20),
-    example("R2 was turned down. Fee: 20 Jan 16", :failed, fee: 20),
-    example("Nakuha na ang R2 kanina. Fee: 20 Jan 16", :paid, fee: 20),
+    example("R2 was paid out. Fee: 20", paid("R2", fee: 20)),
+    example("R2 was paid out. On 16 Jan 20 fee", paid("R2", fee: 20)),
+    example("R2 was paid out. Fee: 20 Jan 16", paid("R2", 20)),
+    example("R2 was turned down. Fee: 20 Jan 16", says(:failed, "R2", fee: 20)),
+    example("Nakuha na ang R2 kanina. Fee: 20 Jan 16", paid("R2", fee: 20)),
   )
 
   expect propose([
-    example("R1 was paid out. Fee: 15 Jan 15", :paid, fee: 15),
+    example("R1 was paid out. Fee: 15 Jan 15", paid("R1", fee: 15)),
     other,
   ]) fails :unclear(0)
 }
 
 test "like examples that disagree don't show which is the day" {
   expect propose([
-    example("R1 was paid. Fee: 15 Jan 15. Till 15", :paid, fee: 15),
-    example("R2 was sent. Fee: 20 Jan 16. Till 3", :paid, fee: 20),
-    example("R3 was given. Fee: 16 Jan 20. Till 3", :paid, fee: 20),
+    example("R1 was paid. Fee: 15 Jan 15. Till 15", paid("R1", fee: 15)),
+    example("R2 was sent. Fee: 20 Jan 16. Till 3", paid("R2", fee: 20)),
+    example("R3 was given. Fee: 16 Jan 20. Till 3", paid("R3", fee: 20)),
   ]) fails :unclear(0)
 }
 
 test "an example whose day may only happen to equal the amount doesn't show that it's no day" {
   expect propose([
-    example("R1 paid. Sent 15 Jan 20. Fee 15 Jan 15.", :paid, 15, 15),
-    example("R2 paid. Sent PHP 16. Fee 20 Jan 16.", :paid, 16, 20),
+    example("R1 paid. Sent 15 Jan 20. Fee 15 Jan 15.", paid("R1", 15, 15)),
+    example("R2 paid. Sent PHP 16. Fee 20 Jan 16.", paid("R2", 16, 20)),
   ]) fails :unclear(0)
 }
 
 test "a reference is found even if a date could take its start" {
-  labels = Notice { status: :paid, reference: "2027-00123" }
-  expect propose([Example { message: "Paid Jan 9, 2027-00123", labels }])
+  expect propose([example("Paid Jan 9, 2027-00123", paid("2027-00123"))])
     == `{status=paid} Paid {date}, {reference}`
 
-  short = Notice { status: :pending, reference: "12" }
-  expect propose([Example { message: "Ref 12 may be claimed", labels: short }])
+  expect propose([example("Ref 12 may be claimed", says(:pending, "12"))])
     == `{status=pending} Ref {reference} may be claimed`
 }
 
-fn numbered(message: Str, reference: Str, amount: Pesos) -> Example {
-  Example { message, labels: Notice { status: :paid, reference, amount } }
-}
-
 test "an amount that equals the reference needs an example in which they differ" {
-  equal = numbered("Ref 1500: PHP 1500", "1500", 1500)
+  equal = example("Ref 1500: PHP 1500", paid("1500", 1500))
   source = `{status=paid} Ref {reference}: PHP {amount}`
   expect propose([equal]) fails :unclear(0)
-  expect propose([equal, numbered("Ref 1501: PHP 700", "1501", 700)]) == source
-  expect propose([numbered("Ref 1500: PHP 1,500", "1500", 1500)]) == source
-  expect propose([numbered("Ref -12 May 12", "12", 12)])
+  expect propose([equal, example("Ref 1501: PHP 700", paid("1501", 700))]) == source
+  expect propose([example("Ref 1500: PHP 1,500", paid("1500", 1500))]) == source
+  expect propose([example("Ref -12 May 12", paid("12", 12))])
     == `{status=paid} Ref -{reference} May {amount}`
 }
 
 test "a month between two numbers that equal the reference doesn't show which is the day" {
-  equal = numbered("Ref 15 Jan 15 2027: PHP 500", "15", 500)
+  equal = example("Ref 15 Jan 15 2027: PHP 500", paid("15", 500))
   expect propose([equal]) fails :unclear(0)
-  expect propose([equal, numbered("Ref 12 Jan 16 2027: PHP 600", "12", 600)])
+  expect propose([equal, example("Ref 12 Jan 16 2027: PHP 600", paid("12", 600))])
     == `{status=paid} Ref {reference} {date}: PHP {amount}`
 }
 
 test "a fee isn't parted from the abbreviation that introduces it" {
   source = propose([
-    example("R1 paid PHP 500. Chg. PHP 10.", :paid, 500, 10),
-    example("R2 paid PHP 600. Bal. P900.", :paid, 600),
+    example("R1 paid PHP 500. Chg. PHP 10.", paid("R1", 500, 10)),
+    example("R2 paid PHP 600. Bal. P900.", paid("R2", 600)),
   ])
 
-  expect read(source, "R3 paid PHP 700. Bal. PHP 900.") is :unmatched(_)
+  expect is_unmatched(source, "R3 paid PHP 700. Bal. PHP 900.")
 }
 
 test "labels that contradict each other are refused" {
-  paid = example("R1 done 5", :paid, 5)
-  expect propose([paid, example("R2 done 6", :failed, 6)]) fails :contradiction(0, 1)
-  expect propose([paid, example("R2 done 6", :paid)]) fails :contradiction(0, 1)
+  done = example("R1 done 5", paid("R1", 5))
+  expect propose([done, example("R2 done 6", says(:failed, "R2", 6))]) fails :contradiction(0, 1)
+  expect propose([done, example("R2 done 6", paid("R2"))]) fails :contradiction(0, 1)
 }
 
 expect propose([]) fails :no_examples
 
-expect propose([example(each("", "paid R01", "paid r0"), :paid)]) fails :label_not_found(
+expect propose([example(each("", "paid R01", "paid r0"), paid("R0"))]) fails :label_not_found(
   0,
   :reference,
 )
 
-expect propose([example("R1 paid 5.01", :paid, each(5, 0, -5.01))]) fails :label_not_found(
+expect propose([example("R1 paid 5.01", paid("R1", each(5, 0, -5.01)))]) fails :label_not_found(
   0,
   :amount,
 )
 
-expect propose([example("R1 paid 5", :paid, 5, 1)]) fails :label_not_found(0, :fee)
+expect propose([example("R1 paid 5", paid("R1", 5, 1))]) fails :label_not_found(0, :fee)
 
 test "the last check refuses a template that's wrong, ambiguous or invalid" {
-  examples = [example("R1 5", :paid, 5)]
+  examples = [example("R1 5", paid("R1", 5))]
   expect extracts_labels(`{status=paid} {reference} {amount}`, examples)
 
   ending = each(`{fee}`, `{number}`, `({amount}|{fee})`, `{amount} po`, `[`)
@@ -450,64 +447,57 @@ test "the last check refuses a template that's wrong, ambiguous or invalid" {
 
 // ---- Sums that look like something else ----
 
-// The reference is the message's second word.
-fn paid_example(message: Str, amount: Pesos, fee: Pesos? = none) -> Example {
-  reference = message.words().list()[1].trim_suffix(":")
-  Example { message, labels: Notice { status: :paid, reference, amount, fee } }
-}
-
-fn is_read(source: Text, later: Example) -> Bool {
-  read(source, later.message) is :matched(reading) and reading.notice == later.labels
-}
-
 test "a fee with decimals isn't taken for the start of the date after it" {
   source = propose(
     in_either_order(
-      paid_example("Ref A1: PHP 500 claimed. Fee: 0.00. 01/09/2027", 500, 0),
-      paid_example("Ref A2: PHP 600 claimed. Fee: 0.00. 01/12/2027", 600, 0),
+      example("Ref A1: PHP 500 claimed. Fee: 0.00. 01/09/2027", paid("A1", 500, 0)),
+      example("Ref A2: PHP 600 claimed. Fee: 0.00. 01/12/2027", paid("A2", 600, 0)),
     )
   )
 
-  expect is_read(source, paid_example("Ref A3: PHP 700 claimed. Fee: 25.00. 01/31/2027", 700, 25))
+  expect reads(
+    source,
+    example("Ref A3: PHP 700 claimed. Fee: 25.00. 01/31/2027", paid("A3", 700, 25)),
+  )
 }
 
 test "a sum with PHP after it isn't taken for part of a date" {
-  first = paid_example("Ref A1: PHP 500 nakuha na. May 15 PHP na bayad. Till 15.", 500, 15)
-  second = paid_example("Ref A2: PHP 600 nakuha na. May 20 PHP na bayad. Till 7.", 600, 20)
-  later = paid_example("Ref A3: PHP 700 nakuha na. May 25 PHP na bayad. Till 9.", 700, 25)
-  expect read(propose([first]), later.message) == :unmatched("9")
-  expect is_read(propose(in_either_order(first, second)), later)
+  first = example("Ref A1: PHP 500 nakuha na. May 15 PHP na bayad. Till 15.", paid("A1", 500, 15))
+  second = example("Ref A2: PHP 600 nakuha na. May 20 PHP na bayad. Till 7.", paid("A2", 600, 20))
+  later = example("Ref A3: PHP 700 nakuha na. May 25 PHP na bayad. Till 9.", paid("A3", 700, 25))
+  expect outcome([propose([first])], later.message) == :unmatched("9")
+  expect reads(propose(in_either_order(first, second)), later)
 }
 
 test "PHP belongs to the number that follows it" {
   php = each("PHP ", "PHP", "PHP: ")
-  source = propose([paid_example("Ref A1: claimed Jan 15 {php}500. Fee PHP 15.", 500, 15)])
-  expect is_read(source, paid_example("Ref A3: claimed Feb 20 {php}700. Fee PHP 25.", 700, 25))
+  source = propose([example("Ref A1: claimed Jan 15 {php}500. Fee PHP 15.", paid("A1", 500, 15))])
+  expect reads(source, example("Ref A3: claimed Feb 20 {php}700. Fee PHP 25.", paid("A3", 700, 25)))
 }
 
 test "like examples show where a sum is, even if letters touch it" {
   source = propose(
     in_either_order(
-      paid_example("Ref A1 paid. Amt500. Total 500.", 500),
-      paid_example("Ref A4 paid. Amt800. Total 815.", 800),
+      example("Ref A1 paid. Amt500. Total 500.", paid("A1", 500)),
+      example("Ref A4 paid. Amt800. Total 815.", paid("A4", 800)),
     )
   )
 
-  expect is_read(source, paid_example("Ref A3 paid. Amt500. Total 525.", 500))
-  expect is_read(source, paid_example("Ref A3 paid. Amt700. Total 725.", 700))
+  expect reads(source, example("Ref A3 paid. Amt500. Total 525.", paid("A3", 500)))
+  expect reads(source, example("Ref A3 paid. Amt700. Total 725.", paid("A3", 700)))
 }
 
 test "a code that only happens to have the sum stays a code" {
-  equal = paid_example("Ref A1 paid PHP 500. Branch MNL500.", 500)
-  other = paid_example("Ref A4 paid PHP 800. Branch MNL120.", 800)
+  equal = example("Ref A1 paid PHP 500. Branch MNL500.", paid("A1", 500))
+  other = example("Ref A4 paid PHP 800. Branch MNL120.", paid("A4", 800))
   examples = in_either_order(equal, other)
-    + each<List<Example>>([], [paid_example("Ref A5 paid PHP 600. Branch MNL600.", 600)])
-  expect is_read(propose(examples), paid_example("Ref A3 paid PHP 700. Branch MNL333.", 700))
+    + each<List<Example>>([], [example("Ref A5 paid PHP 600. Branch MNL600.", paid("A5", 600))])
+  expect reads(propose(examples), example("Ref A3 paid PHP 700. Branch MNL333.", paid("A3", 700)))
 }
 
 // README.md gives this limit.
 test "examples with one sum can't tell it from a code" {
-  only = paid_example("Ref A1 paid. Amt500. Total 500.", 500)
+  only = example("Ref A1 paid. Amt500. Total 500.", paid("A1", 500))
   expect propose(each<List<Example>>([only], [only, only]))
     == `{status=paid} Ref {reference} paid. Amt500. Total {amount}.`
 }
@@ -517,47 +507,51 @@ test "a day stays in its date, even if it equals the fee in every example" {
   (first, second, later) =
     (date.replace("#", "15"), date.replace("#", "20"), date.replace("#", "17"))
   source = propose([
-    paid_example("Ref A1 paid PHP 500 on {first}. Fee: 15.", 500, 15),
-    paid_example("Ref A2 paid PHP 600 on {second}. Fee: 20.", 600, 20),
+    example("Ref A1 paid PHP 500 on {first}. Fee: 15.", paid("A1", 500, 15)),
+    example("Ref A2 paid PHP 600 on {second}. Fee: 20.", paid("A2", 600, 20)),
   ])
 
-  expect is_read(source, paid_example("Ref A3 paid PHP 700 on {later}. Fee: 25.", 700, 25))
+  expect reads(source, example("Ref A3 paid PHP 700 on {later}. Fee: 25.", paid("A3", 700, 25)))
 }
 
 test "a zero isn't the fee if another example has some other number in its clause" {
-  waived = paid_example("Ref A1: PHP 500 paid. Fee: waived. Balance: PHP 0.", 500, 0)
-  charged = paid_example("Ref A2: PHP 600 paid. Fee: PHP 15. Balance: PHP 900.", 600, 15)
+  waived = example("Ref A1: PHP 500 paid. Fee: waived. Balance: PHP 0.", paid("A1", 500, 0))
+  charged = example("Ref A2: PHP 600 paid. Fee: PHP 15. Balance: PHP 900.", paid("A2", 600, 15))
   source = propose(in_either_order(waived, charged))
-  expect read(source, "Ref A3: PHP 700 paid. Fee: waived. Balance: PHP 850.") == :unmatched("850")
-  expect is_read(source, paid_example("Ref A3: PHP 700 paid. Fee: waived. Balance: PHP 0.", 700, 0))
+  expect outcome([source], "Ref A3: PHP 700 paid. Fee: waived. Balance: PHP 850.")
+    == :unmatched("850")
+  expect reads(
+    source,
+    example("Ref A3: PHP 700 paid. Fee: waived. Balance: PHP 0.", paid("A3", 700, 0)),
+  )
 }
 
 // README.md warns reviewers of this.
 test "without such an example, a zero is still taken for the fee" {
-  waived = paid_example("Ref A1: PHP 500 paid. Fee: waived. Balance: PHP 0.", 500, 0)
+  waived = example("Ref A1: PHP 500 paid. Fee: waived. Balance: PHP 0.", paid("A1", 500, 0))
   others = each<List<Example>>(
     [],
-    [example("R2 failed. Balance: PHP 900.", :failed)],
-    [example("R2 nakuha na. Natira: PHP 900.", :paid)],
+    [example("R2 failed. Balance: PHP 900.", says(:failed, "R2"))],
+    [example("R2 nakuha na. Natira: PHP 900.", paid("R2"))],
   )
 
-  later = paid_example("Ref A3: PHP 700 paid. Fee: waived. Balance: PHP 850.", 700, 850)
-  expect is_read(propose([waived] + others), later)
+  later = example("Ref A3: PHP 700 paid. Fee: waived. Balance: PHP 850.", paid("A3", 700, 850))
+  expect reads(propose([waived] + others), later)
 }
 
 test "a zero stays the fee beside a balance that only ends like it" {
   source = propose([
-    paid_example("Ref A1: PHP 500 paid. Chg. PHP 0 only. Bal. PHP 900 only.", 500, 0),
-    paid_example("Ref A2: PHP 600 paid. Chg. PHP 0 only. Bal. PHP 300 only.", 600, 0),
+    example("Ref A1: PHP 500 paid. Chg. PHP 0 only. Bal. PHP 900 only.", paid("A1", 500, 0)),
+    example("Ref A2: PHP 600 paid. Chg. PHP 0 only. Bal. PHP 300 only.", paid("A2", 600, 0)),
   ])
 
-  later = paid_example("Ref A3: PHP 700 paid. Chg. PHP 25 only. Bal. PHP 850 only.", 700, 25)
-  expect is_read(source, later)
+  later = example("Ref A3: PHP 700 paid. Chg. PHP 25 only. Bal. PHP 850 only.", paid("A3", 700, 25))
+  expect reads(source, later)
 }
 
 test "a like example shows that a sum that letters touch isn't the year that it equals" {
-  equal = paid_example("Ref A1 paid on Jan 15, 2027. Amt2027.", 2027)
-  other = paid_example("Ref A2 paid on Jan 12, 2027. Amt600.", 600)
+  equal = example("Ref A1 paid on Jan 15, 2027. Amt2027.", paid("A1", 2027))
+  other = example("Ref A2 paid on Jan 12, 2027. Amt600.", paid("A2", 600))
   expect propose([equal]) fails :looks_like_year(0)
   expect propose(in_either_order(equal, other))
     == `{status=paid} Ref {reference} paid on {date}. Amt{amount}.`
@@ -565,54 +559,56 @@ test "a like example shows that a sum that letters touch isn't the year that it 
 
 test "a balance with decimals isn't taken for the start of the date after it" {
   source = propose([
-    paid_example("Ref A1: PHP 500 claimed. Bal PHP 1500.00. 01/09/2027", 500),
-    paid_example("Ref A2: PHP 600 claimed. Bal PHP 2100.00. 01/10/2027", 600),
+    example("Ref A1: PHP 500 claimed. Bal PHP 1500.00. 01/09/2027", paid("A1", 500)),
+    example("Ref A2: PHP 600 claimed. Bal PHP 2100.00. 01/10/2027", paid("A2", 600)),
   ])
 
   expect source == `{status=paid} Ref {reference}: PHP {amount} claimed. Bal PHP {number}. {date}`
-  expect is_read(source, paid_example("Ref A3: PHP 700 claimed. Bal PHP 900.00. 01/11/2027", 700))
+  expect reads(
+    source,
+    example("Ref A3: PHP 700 claimed. Bal PHP 900.00. 01/11/2027", paid("A3", 700)),
+  )
 }
 
 test "a day after just May is taken for the fee, if it equals the fee in every example" {
   source = propose([
-    paid_example("Ref A1 paid PHP 500 on May 15. Fee: 15.", 500, 15),
-    paid_example("Ref A2 paid PHP 600 on May 20. Fee: 20.", 600, 20),
+    example("Ref A1 paid PHP 500 on May 15. Fee: 15.", paid("A1", 500, 15)),
+    example("Ref A2 paid PHP 600 on May 20. Fee: 20.", paid("A2", 600, 20)),
   ])
 
   expect source == `{status=paid} Ref {reference} paid PHP {amount} on May {fee}. Fee: {fee}.`
-  expect read(source, "Ref A3 paid PHP 700 on May 2. Fee: 25.") == :unmatched("25")
+  expect outcome([source], "Ref A3 paid PHP 700 on May 2. Fee: 25.") == :unmatched("25")
 }
 
 // README.md gives this limit.
 test "a line break doesn't end a clause, so it doesn't show that a balance isn't the fee" {
   source = propose([
-    paid_example("Ref A1 paid PHP 500\nFee: waived\nBalance: PHP 0", 500, 0),
-    paid_example("Ref A2 paid PHP 600\nFee: PHP 20\nBalance: PHP 900", 600, 20),
+    example("Ref A1 paid PHP 500\nFee: waived\nBalance: PHP 0", paid("A1", 500, 0)),
+    example("Ref A2 paid PHP 600\nFee: PHP 20\nBalance: PHP 900", paid("A2", 600, 20)),
   ])
 
   expect source
     == `{status=paid} Ref {reference} paid PHP {amount} Fee:`
       + ` (waived Balance: PHP {fee}|PHP {fee} Balance: PHP 900)`
 
-  later = paid_example("Ref A3 paid PHP 700\nFee: waived\nBalance: PHP 850", 700, 850)
-  expect is_read(source, later)
+  later = example("Ref A3 paid PHP 700\nFee: waived\nBalance: PHP 850", paid("A3", 700, 850))
+  expect reads(source, later)
 }
 
 test "a zero isn't the fee if a blank there would misread an example with another status" {
   source = propose(
-    in_either_order(example("R1 result 0", :paid, fee: 0), example("R2 result 51", :failed))
+    in_either_order(
+      example("R1 result 0", paid("R1", fee: 0)),
+      example("R2 result 51", says(:failed, "R2")),
+    )
   )
-  expect read(source, "R3 result 0") is :matched(reading)
-    and reading.notice == Notice { status: :paid, reference: "R3", fee: 0 }
-  expect read(source, "R3 result 7") == :unmatched("7")
+  expect reads(source, example("R3 result 0", paid("R3", fee: 0)))
+  expect outcome([source], "R3 result 7") == :unmatched("7")
 }
 
 test "a zero isn't the fee if a blank there would misread an example whose clause isn't alike" {
-  numeric = Example {
-    message: "Ref 1520 paid at till 0",
-    labels: Notice { status: :paid, reference: "1520", fee: 0 },
-  }
+  numeric = example("Ref 1520 paid at till 0", paid("1520", fee: 0))
 
-  expect propose(in_either_order(numeric, example("Ref R2 paid at till 7", :paid, fee: 0)))
+  expect propose(in_either_order(numeric, example("Ref R2 paid at till 7", paid("R2", fee: 0))))
     == `{status=paid}{fee=0} Ref {reference} paid at till {number}`
 }
