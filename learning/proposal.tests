@@ -48,161 +48,6 @@ test "a number that tells the statuses apart doesn't become a blank" {
   expect outcome([source], "R4 result 52") == :unmatched("52")
 }
 
-test "letters that every code has before its digits stay as wording" {
-  source = propose([
-    example("Ref B1: PAID01, PHP 500.", paid("B1", 500)),
-    example("Ref B2: PAID02, PHP 600.", paid("B2", 600)),
-  ])
-  expect reads(source, example("Ref B3: PAID03, PHP 700.", paid("B3", 700)))
-  expect outcome([source], "Ref B3: VOID01, PHP 700.") == :unmatched("VOID")
-}
-
-test "letters that every code has after its digits stay as wording, whatever their case" {
-  source = propose([
-    example("Ref B1: 01OK, PHP 500.", paid("B1", 500)),
-    example("Ref B2: 02ok, PHP 600.", paid("B2", 600)),
-  ])
-  expect reads(source, example("Ref B3: 03OK, PHP 700.", paid("B3", 700)))
-  expect outcome([source], "Ref B3: 03NG, PHP 700.") == :unmatched("NG")
-}
-
-test "other codes become blanks whole" {
-  source = propose([
-    example("Ref B1: 7F3A9B, PHP 500.", paid("B1", 500)),
-    example("Ref B2: K2M8Q1, PHP 600.", paid("B2", 600)),
-  ])
-  expect source == `{status=paid} Ref {reference}: {code:6}, PHP {amount}.`
-  expect reads(source, example("Ref B3: Z9Y8X7, PHP 700.", paid("B3", 700)))
-}
-
-test "a code's letters stay even if another code of its size stands beside it" {
-  source = propose(
-    in_either_order(
-      example("Ref B1: 7F3A9B PAID01, PHP 500.", paid("B1", 500)),
-      example("Ref B2: PAID02, PHP 600.", paid("B2", 600)),
-    )
-  )
-  expect reads(source, example("Ref B3: PAID03, PHP 700.", paid("B3", 700)))
-  expect outcome([source], "Ref B3: VOID01, PHP 700.") == :unmatched("VOID")
-}
-
-test "codes with different letters still need the reviewer's eye, as README.md warns" {
-  expect propose([
-    example("Ref B1: PAID01, PHP 500.", paid("B1", 500)),
-    example("Ref B2: SENT02, PHP 600.", paid("B2", 600)),
-  ]) == `{status=paid} Ref {reference}: {code:6}, PHP {amount}.`
-  expect propose([
-    example("Ref B1: Code 00, PHP 500.", paid("B1", 500)),
-    example("Ref B2: Code 01, PHP 600.", paid("B2", 600)),
-  ]) == `{status=paid} Ref {reference}: Code {number}, PHP {amount}.`
-}
-
-test "a code's digits stay too if a blank would take another status's" {
-  source = propose([
-    example("R1 result OK01", paid("R1")),
-    example("R2 result OK02", paid("R2")),
-    example("R3 result OK100", says(:failed, "R3")),
-  ])
-
-  expect outcome([source], "R4 result OK03") == :unmatched("03")
-}
-
-test "an amount that equals the fee needs an example in which they differ" {
-  equal = example("R1 fee 50 sent 50", paid("R1", 50, 50))
-  expect propose([equal]) fails :unclear(0)
-  expect propose([equal, equal]) fails :unclear(0)
-  expect propose([equal, example("R2 fee 5 sent 70", paid("R2", 70, 5))])
-    == `{status=paid} {reference} fee {fee} sent {amount}`
-}
-
-test "the example that tells the amount from the fee may come later, and repeat its amount" {
-  source = propose([
-    example("R1 sent 50 fee 50. You get 50.", paid("R1", 50, 50)),
-    example("R2 sent 70 fee 5. You get 70.", paid("R2", 70, 5)),
-  ])
-
-  expect source == `{status=paid} {reference} sent {amount} fee {fee}. You get {amount}.`
-}
-
-test "the example that tells the amount from the fee may be in a sentence with unlike ones" {
-  source = propose([
-    example("R1 was paid out in full. Amt. P900,", paid("R1", 900)),
-    example("R2 was paid out in full. Chg. PHP 30 Amount: PHP 900", paid("R2", 900, 30)),
-    example("R3 was paid out in full. Chg. PHP 50 Amount: PHP 50", paid("R3", 50, 50)),
-  ])
-
-  expect reads(
-    source,
-    example("R4 was paid out in full. Chg. PHP 5 Amount: PHP 70", paid("R4", 70, 5)),
-  )
-}
-
-test "an example still tells the amount from the fee if its clause is worded differently" {
-  source = propose([
-    example("R1 fee 50 sent 50 today", paid("R1", 50, 50)),
-    example("R2 with fee 5 sent 70", paid("R2", 70, 5)),
-  ])
-
-  expect source
-    == `{status=paid} {reference} (with fee {fee} sent {amount}|fee {fee} sent {amount} today)`
-}
-
-test "an example that's worded otherwise doesn't tell the amount from the fee" {
-  equal = example("R1 paid. Fee PHP 50. Sent PHP 50.", paid("R1", 50, 50))
-  other = each(
-    example("R2 paid. Amount PHP 70.", paid("R2", 70)),
-    example("R2 paid. Amount PHP 70. Charge PHP 5.", paid("R2", 70, 5)),
-  )
-
-  expect propose([equal, other]) fails :unclear(0)
-}
-
-test "an example that's worded otherwise doesn't show that a number isn't the amount" {
-  source = propose([
-    example("R1 was paid. Balance PHP 500. Sent PHP 500.", paid("R1", 500)),
-    example("R2 was paid. Amount PHP 70. Left PHP 3.", paid("R2", 70)),
-  ])
-
-  expect outcome([source], "R3 was paid. Balance PHP 900. Sent PHP 500.") == :unmatched("500")
-}
-
-test "numbers after different abbreviations aren't worded alike" {
-  source = propose([
-    example("R1 was paid out in full. Amt. P50 Amt. P50 Charge of PHP 0", paid("R1", 50, 0)),
-    example("R2 was paid out in full. Chg. PHP 0 Amt. P50 Till 0", paid("R2", 50, 0)),
-  ])
-
-  expect outcome([source], "R3 was paid out in full. Chg. PHP 0 Amt. P50 Till 7") == :unmatched("7")
-}
-
-test "one clause that's worded alike is enough to tell the amount from the fee" {
-  source = propose([
-    example("R1 was claimed for PHP 50. Fee: PHP 50.", paid("R1", 50, 50)),
-    example("R2 was picked up for PHP 70. Fee: PHP 5.", paid("R2", 70, 5)),
-  ])
-
-  expect source
-    == `{status=paid} {reference} was (picked up|claimed) for PHP {amount}. Fee: PHP {fee}.`
-}
-
-test "an amount and a fee of zero have to be told apart too" {
-  zeros = example("R1 sent 0 fee 0", says(:failed, "R1", 0, 0))
-  expect propose([zeros]) fails :unclear(0)
-  expect propose([zeros, example("R2 sent 0 fee 5", says(:failed, "R2", 0, 5))])
-    == `{status=failed} {reference} sent {amount} fee {fee}`
-  expect propose([example("R1 sent 0 for free", says(:failed, "R1", 0, 0))])
-    == `{status=failed}{fee=0} {reference} sent {amount} for free`
-}
-
-test "a mark that's given as a name doesn't end a clause" {
-  source = propose([
-    example("R1 and so we paid , in cash", paid("R1"), [","]),
-    example("R2 and so we held , then paid", paid("R2"), [","]),
-  ])
-
-  expect source == `{status=paid} {reference} and so we (paid {name} in cash|held {name} then paid)`
-}
-
 test "a zero isn't the fee if another example shows that it's something else" {
   source = propose([
     example("R1 paid free of charge. 0 items pending.", paid("R1", fee: 0)),
@@ -391,30 +236,11 @@ test "a reference is found even if a date could take its start" {
     == `{status=pending} Ref {reference} may be claimed`
 }
 
-test "an amount that equals the reference needs an example in which they differ" {
-  equal = example("Ref 1500: PHP 1500", paid("1500", 1500))
-  source = `{status=paid} Ref {reference}: PHP {amount}`
-  expect propose([equal]) fails :unclear(0)
-  expect propose([equal, example("Ref 1501: PHP 700", paid("1501", 700))]) == source
-  expect propose([example("Ref 1500: PHP 1,500", paid("1500", 1500))]) == source
-  expect propose([example("Ref -12 May 12", paid("12", 12))])
-    == `{status=paid} Ref -{reference} May {amount}`
-}
-
 test "a month between two numbers that equal the reference doesn't show which is the day" {
   equal = example("Ref 15 Jan 15 2027: PHP 500", paid("15", 500))
   expect propose([equal]) fails :unclear(0)
   expect propose([equal, example("Ref 12 Jan 16 2027: PHP 600", paid("12", 600))])
     == `{status=paid} Ref {reference} {date}: PHP {amount}`
-}
-
-test "a fee isn't parted from the abbreviation that introduces it" {
-  source = propose([
-    example("R1 paid PHP 500. Chg. PHP 10.", paid("R1", 500, 10)),
-    example("R2 paid PHP 600. Bal. P900.", paid("R2", 600)),
-  ])
-
-  expect is_unmatched(source, "R3 paid PHP 700. Bal. PHP 900.")
 }
 
 test "labels that contradict each other are refused" {

@@ -118,3 +118,21 @@ test "a clause can be parted from one that it depends on, as README.md warns" {
     == `{status=paid} Ref {reference}: we (held|paid) PHP {amount}. [It has now been released.]`
   expect reads(source, example("Ref G3: we held PHP 700.", paid("G3", 700), people))
 }
+
+test "a mark that's given as a name doesn't end a clause" {
+  source = propose([
+    example("R1 and so we paid , in cash", paid("R1"), [","]),
+    example("R2 and so we held , then paid", paid("R2"), [","]),
+  ])
+
+  expect source == `{status=paid} {reference} and so we (paid {name} in cash|held {name} then paid)`
+}
+
+test "a fee isn't parted from the abbreviation that introduces it" {
+  source = propose([
+    example("R1 paid PHP 500. Chg. PHP 10.", paid("R1", 500, 10)),
+    example("R2 paid PHP 600. Bal. P900.", paid("R2", 600)),
+  ])
+
+  expect is_unmatched(source, "R3 paid PHP 700. Bal. PHP 900.")
+}

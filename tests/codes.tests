@@ -1,9 +1,71 @@
-// Draws examples with codes of one size, and checks which later codes their proposal takes.
+// Checks which of an example's codes become blanks, and which later codes their proposal takes.
 
 import sim { one_of }
-import ../learning/proposal { Example }
+import ../learning/proposal { Example, propose }
 import ../reading/notice { Notice }
 import ../reading/reader { Reader }
+import ./helpers { example, in_either_order, outcome, paid, reads, says }
+
+test "letters that every code has before its digits stay as wording" {
+  source = propose([
+    example("Ref B1: PAID01, PHP 500.", paid("B1", 500)),
+    example("Ref B2: PAID02, PHP 600.", paid("B2", 600)),
+  ])
+  expect reads(source, example("Ref B3: PAID03, PHP 700.", paid("B3", 700)))
+  expect outcome([source], "Ref B3: VOID01, PHP 700.") == :unmatched("VOID")
+}
+
+test "letters that every code has after its digits stay as wording, whatever their case" {
+  source = propose([
+    example("Ref B1: 01OK, PHP 500.", paid("B1", 500)),
+    example("Ref B2: 02ok, PHP 600.", paid("B2", 600)),
+  ])
+  expect reads(source, example("Ref B3: 03OK, PHP 700.", paid("B3", 700)))
+  expect outcome([source], "Ref B3: 03NG, PHP 700.") == :unmatched("NG")
+}
+
+test "other codes become blanks whole" {
+  source = propose([
+    example("Ref B1: 7F3A9B, PHP 500.", paid("B1", 500)),
+    example("Ref B2: K2M8Q1, PHP 600.", paid("B2", 600)),
+  ])
+  expect source == `{status=paid} Ref {reference}: {code:6}, PHP {amount}.`
+  expect reads(source, example("Ref B3: Z9Y8X7, PHP 700.", paid("B3", 700)))
+}
+
+test "a code's letters stay even if another code of its size stands beside it" {
+  source = propose(
+    in_either_order(
+      example("Ref B1: 7F3A9B PAID01, PHP 500.", paid("B1", 500)),
+      example("Ref B2: PAID02, PHP 600.", paid("B2", 600)),
+    )
+  )
+  expect reads(source, example("Ref B3: PAID03, PHP 700.", paid("B3", 700)))
+  expect outcome([source], "Ref B3: VOID01, PHP 700.") == :unmatched("VOID")
+}
+
+test "codes with different letters still need the reviewer's eye, as README.md warns" {
+  expect propose([
+    example("Ref B1: PAID01, PHP 500.", paid("B1", 500)),
+    example("Ref B2: SENT02, PHP 600.", paid("B2", 600)),
+  ]) == `{status=paid} Ref {reference}: {code:6}, PHP {amount}.`
+  expect propose([
+    example("Ref B1: Code 00, PHP 500.", paid("B1", 500)),
+    example("Ref B2: Code 01, PHP 600.", paid("B2", 600)),
+  ]) == `{status=paid} Ref {reference}: Code {number}, PHP {amount}.`
+}
+
+test "a code's digits stay too if a blank would take another status's" {
+  source = propose([
+    example("R1 result OK01", paid("R1")),
+    example("R2 result OK02", paid("R2")),
+    example("R3 result OK100", says(:failed, "R3")),
+  ])
+
+  expect outcome([source], "R4 result OK03") == :unmatched("03")
+}
+
+// ---- Generated examples, with codes of one size ----
 
 // A # is a digit. Each code has five characters.
 table Shape    | pattern: Str | is_word_and_digits: Bool {
@@ -49,7 +111,7 @@ test "other letters are taken only if the examples' codes don't all have the sam
     Example { message: samples[at].message(shapes[at], at + 1), labels }
   })
 
-  reader = Reader.new([proposal.propose(examples)])
+  reader = Reader.new([propose(examples)])
   are_alike = shapes.all(shape => shape == usual)
   for later in Shape.all {
     is_taken = not are_alike or later == usual or not (usual.is_word_and_digits or usual == :digits)

@@ -1,12 +1,111 @@
 // Tries proposals on truly labeled examples whose numbers happen to be equal.
 
 import sim { one_of }
-import ../learning/proposal { Example }
+import ../learning/proposal { Example, propose }
 import ../reading/notice { Notice, Pesos }
 import ../reading/tokens
 import ../reading/values
-import ./helpers { expect_no_misreading }
+import ./helpers { example, expect_no_misreading, outcome, paid, reads, says }
 import ./partner { Layout, Sums }
+
+test "an amount that equals the fee needs an example in which they differ" {
+  equal = example("R1 fee 50 sent 50", paid("R1", 50, 50))
+  expect propose([equal]) fails :unclear(0)
+  expect propose([equal, equal]) fails :unclear(0)
+  expect propose([equal, example("R2 fee 5 sent 70", paid("R2", 70, 5))])
+    == `{status=paid} {reference} fee {fee} sent {amount}`
+}
+
+test "the example that tells the amount from the fee may come later, and repeat its amount" {
+  source = propose([
+    example("R1 sent 50 fee 50. You get 50.", paid("R1", 50, 50)),
+    example("R2 sent 70 fee 5. You get 70.", paid("R2", 70, 5)),
+  ])
+
+  expect source == `{status=paid} {reference} sent {amount} fee {fee}. You get {amount}.`
+}
+
+test "the example that tells the amount from the fee may be in a sentence with unlike ones" {
+  source = propose([
+    example("R1 was paid out in full. Amt. P900,", paid("R1", 900)),
+    example("R2 was paid out in full. Chg. PHP 30 Amount: PHP 900", paid("R2", 900, 30)),
+    example("R3 was paid out in full. Chg. PHP 50 Amount: PHP 50", paid("R3", 50, 50)),
+  ])
+
+  expect reads(
+    source,
+    example("R4 was paid out in full. Chg. PHP 5 Amount: PHP 70", paid("R4", 70, 5)),
+  )
+}
+
+test "an example still tells the amount from the fee if its clause is worded differently" {
+  source = propose([
+    example("R1 fee 50 sent 50 today", paid("R1", 50, 50)),
+    example("R2 with fee 5 sent 70", paid("R2", 70, 5)),
+  ])
+
+  expect source
+    == `{status=paid} {reference} (with fee {fee} sent {amount}|fee {fee} sent {amount} today)`
+}
+
+test "an example that's worded otherwise doesn't tell the amount from the fee" {
+  equal = example("R1 paid. Fee PHP 50. Sent PHP 50.", paid("R1", 50, 50))
+  other = each(
+    example("R2 paid. Amount PHP 70.", paid("R2", 70)),
+    example("R2 paid. Amount PHP 70. Charge PHP 5.", paid("R2", 70, 5)),
+  )
+
+  expect propose([equal, other]) fails :unclear(0)
+}
+
+test "an example that's worded otherwise doesn't show that a number isn't the amount" {
+  source = propose([
+    example("R1 was paid. Balance PHP 500. Sent PHP 500.", paid("R1", 500)),
+    example("R2 was paid. Amount PHP 70. Left PHP 3.", paid("R2", 70)),
+  ])
+
+  expect outcome([source], "R3 was paid. Balance PHP 900. Sent PHP 500.") == :unmatched("500")
+}
+
+test "numbers after different abbreviations aren't worded alike" {
+  source = propose([
+    example("R1 was paid out in full. Amt. P50 Amt. P50 Charge of PHP 0", paid("R1", 50, 0)),
+    example("R2 was paid out in full. Chg. PHP 0 Amt. P50 Till 0", paid("R2", 50, 0)),
+  ])
+
+  expect outcome([source], "R3 was paid out in full. Chg. PHP 0 Amt. P50 Till 7") == :unmatched("7")
+}
+
+test "one clause that's worded alike is enough to tell the amount from the fee" {
+  source = propose([
+    example("R1 was claimed for PHP 50. Fee: PHP 50.", paid("R1", 50, 50)),
+    example("R2 was picked up for PHP 70. Fee: PHP 5.", paid("R2", 70, 5)),
+  ])
+
+  expect source
+    == `{status=paid} {reference} was (picked up|claimed) for PHP {amount}. Fee: PHP {fee}.`
+}
+
+test "an amount and a fee of zero have to be told apart too" {
+  zeros = example("R1 sent 0 fee 0", says(:failed, "R1", 0, 0))
+  expect propose([zeros]) fails :unclear(0)
+  expect propose([zeros, example("R2 sent 0 fee 5", says(:failed, "R2", 0, 5))])
+    == `{status=failed} {reference} sent {amount} fee {fee}`
+  expect propose([example("R1 sent 0 for free", says(:failed, "R1", 0, 0))])
+    == `{status=failed}{fee=0} {reference} sent {amount} for free`
+}
+
+test "an amount that equals the reference needs an example in which they differ" {
+  equal = example("Ref 1500: PHP 1500", paid("1500", 1500))
+  source = `{status=paid} Ref {reference}: PHP {amount}`
+  expect propose([equal]) fails :unclear(0)
+  expect propose([equal, example("Ref 1501: PHP 700", paid("1501", 700))]) == source
+  expect propose([example("Ref 1500: PHP 1,500", paid("1500", 1500))]) == source
+  expect propose([example("Ref -12 May 12", paid("12", 12))])
+    == `{status=paid} Ref -{reference} May {amount}`
+}
+
+// ---- Generated examples, from an imagined partner ----
 
 type Layouts = List<Layout> where 1 <= it.size <= 3
 
@@ -20,7 +119,7 @@ test "a later notice that's worded like an example never has its sums mixed up" 
   for _ in 0..10 {
     sums = layouts.map(_ => draw_sums())
     examples = List.filled_by(layouts.size, at => layouts[at].filled(sums[at]))
-    source = proposal.propose(examples) catch _ { continue }
+    source = propose(examples) catch _ { continue }
 
     // Any of the sums may stay as it was, since a template may have kept it as wording.
     for at, layout in layouts {
@@ -46,7 +145,7 @@ test "equal sums are accepted, in any order, beside a like example whose sums di
       }
     }
 
-    expect proposal.propose(examples) succeeds
+    expect propose(examples) succeeds
   }
 }
 
@@ -78,7 +177,7 @@ test "an example is never said to lack a value that it has" (_seed: u8) {
     })
 
     labels = Notice { status: :paid, reference: reference.text, amount: sums[0], fee: sums[1] }
-    _ = proposal.propose([Example { message, names: ["Ana", "Ana 5"], labels }]) catch refusal {
+    _ = propose([Example { message, names: ["Ana", "Ana 5"], labels }]) catch refusal {
       has_year = labels.reference == "2027" or labels.amount == 2027 or labels.fee == 2027
       expect refusal == :unclear(0)
         or (refusal == :looks_like_year(0) and has_year and message.contains("May"))
