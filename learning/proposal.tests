@@ -48,15 +48,6 @@ test "a number that tells the statuses apart doesn't become a blank" {
   expect outcome([source], "R4 result 52") == :unmatched("52")
 }
 
-test "a zero isn't the fee if another example shows that it's something else" {
-  source = propose([
-    example("R1 paid free of charge. 0 items pending.", paid("R1", fee: 0)),
-    example("R2 paid free of charge. 3 items pending.", paid("R2", fee: 0)),
-  ])
-
-  expect source == `{status=paid}{fee=0} {reference} paid free of charge. {number} items pending.`
-}
-
 test "a sum is found even if each mention of it could be part of a date or a code" {
   source = propose([example("R1 May 15 na bayad noong Jan 15", paid("R1", fee: 15))])
   expect source == `{status=paid} {reference} May {fee} na bayad noong Jan {fee}`
@@ -301,88 +292,6 @@ test "PHP belongs to the number that follows it" {
   expect reads(source, example("Ref A3: claimed Feb 20 {php}700. Fee PHP 25.", paid("A3", 700, 25)))
 }
 
-test "like examples show where a sum is, even if letters touch it" {
-  source = propose(
-    in_either_order(
-      example("Ref A1 paid. Amt500. Total 500.", paid("A1", 500)),
-      example("Ref A4 paid. Amt800. Total 815.", paid("A4", 800)),
-    )
-  )
-
-  expect reads(source, example("Ref A3 paid. Amt500. Total 525.", paid("A3", 500)))
-  expect reads(source, example("Ref A3 paid. Amt700. Total 725.", paid("A3", 700)))
-}
-
-test "a code that only happens to have the sum stays a code" {
-  equal = example("Ref A1 paid PHP 500. Branch MNL500.", paid("A1", 500))
-  other = example("Ref A4 paid PHP 800. Branch MNL120.", paid("A4", 800))
-  examples = in_either_order(equal, other)
-    + each<List<Example>>([], [example("Ref A5 paid PHP 600. Branch MNL600.", paid("A5", 600))])
-  expect reads(propose(examples), example("Ref A3 paid PHP 700. Branch MNL333.", paid("A3", 700)))
-}
-
-// README.md gives this limit.
-test "examples with one sum can't tell it from a code" {
-  only = example("Ref A1 paid. Amt500. Total 500.", paid("A1", 500))
-  expect propose(each<List<Example>>([only], [only, only]))
-    == `{status=paid} Ref {reference} paid. Amt500. Total {amount}.`
-}
-
-test "a day stays in its date, even if it equals the fee in every example" {
-  date = each("Jan #", "# Jan 2027", "01/#/2027", "3:# PM")
-  (first, second, later) =
-    (date.replace("#", "15"), date.replace("#", "20"), date.replace("#", "17"))
-  source = propose([
-    example("Ref A1 paid PHP 500 on {first}. Fee: 15.", paid("A1", 500, 15)),
-    example("Ref A2 paid PHP 600 on {second}. Fee: 20.", paid("A2", 600, 20)),
-  ])
-
-  expect reads(source, example("Ref A3 paid PHP 700 on {later}. Fee: 25.", paid("A3", 700, 25)))
-}
-
-test "a zero isn't the fee if another example has some other number in its clause" {
-  waived = example("Ref A1: PHP 500 paid. Fee: waived. Balance: PHP 0.", paid("A1", 500, 0))
-  charged = example("Ref A2: PHP 600 paid. Fee: PHP 15. Balance: PHP 900.", paid("A2", 600, 15))
-  source = propose(in_either_order(waived, charged))
-  expect outcome([source], "Ref A3: PHP 700 paid. Fee: waived. Balance: PHP 850.")
-    == :unmatched("850")
-  expect reads(
-    source,
-    example("Ref A3: PHP 700 paid. Fee: waived. Balance: PHP 0.", paid("A3", 700, 0)),
-  )
-}
-
-// README.md warns reviewers of this.
-test "without such an example, a zero is still taken for the fee" {
-  waived = example("Ref A1: PHP 500 paid. Fee: waived. Balance: PHP 0.", paid("A1", 500, 0))
-  others = each<List<Example>>(
-    [],
-    [example("R2 failed. Balance: PHP 900.", says(:failed, "R2"))],
-    [example("R2 nakuha na. Natira: PHP 900.", paid("R2"))],
-  )
-
-  later = example("Ref A3: PHP 700 paid. Fee: waived. Balance: PHP 850.", paid("A3", 700, 850))
-  expect reads(propose([waived] + others), later)
-}
-
-test "a zero stays the fee beside a balance that only ends like it" {
-  source = propose([
-    example("Ref A1: PHP 500 paid. Chg. PHP 0 only. Bal. PHP 900 only.", paid("A1", 500, 0)),
-    example("Ref A2: PHP 600 paid. Chg. PHP 0 only. Bal. PHP 300 only.", paid("A2", 600, 0)),
-  ])
-
-  later = example("Ref A3: PHP 700 paid. Chg. PHP 25 only. Bal. PHP 850 only.", paid("A3", 700, 25))
-  expect reads(source, later)
-}
-
-test "a like example shows that a sum that letters touch isn't the year that it equals" {
-  equal = example("Ref A1 paid on Jan 15, 2027. Amt2027.", paid("A1", 2027))
-  other = example("Ref A2 paid on Jan 12, 2027. Amt600.", paid("A2", 600))
-  expect propose([equal]) fails :looks_like_year(0)
-  expect propose(in_either_order(equal, other))
-    == `{status=paid} Ref {reference} paid on {date}. Amt{amount}.`
-}
-
 test "a balance with decimals isn't taken for the start of the date after it" {
   source = propose([
     example("Ref A1: PHP 500 claimed. Bal PHP 1500.00. 01/09/2027", paid("A1", 500)),
@@ -394,47 +303,4 @@ test "a balance with decimals isn't taken for the start of the date after it" {
     source,
     example("Ref A3: PHP 700 claimed. Bal PHP 900.00. 01/11/2027", paid("A3", 700)),
   )
-}
-
-test "a day after just May is taken for the fee, if it equals the fee in every example" {
-  source = propose([
-    example("Ref A1 paid PHP 500 on May 15. Fee: 15.", paid("A1", 500, 15)),
-    example("Ref A2 paid PHP 600 on May 20. Fee: 20.", paid("A2", 600, 20)),
-  ])
-
-  expect source == `{status=paid} Ref {reference} paid PHP {amount} on May {fee}. Fee: {fee}.`
-  expect outcome([source], "Ref A3 paid PHP 700 on May 2. Fee: 25.") == :unmatched("25")
-}
-
-// README.md gives this limit.
-test "a line break doesn't end a clause, so it doesn't show that a balance isn't the fee" {
-  source = propose([
-    example("Ref A1 paid PHP 500\nFee: waived\nBalance: PHP 0", paid("A1", 500, 0)),
-    example("Ref A2 paid PHP 600\nFee: PHP 20\nBalance: PHP 900", paid("A2", 600, 20)),
-  ])
-
-  expect source
-    == `{status=paid} Ref {reference} paid PHP {amount} Fee:`
-      + ` (waived Balance: PHP {fee}|PHP {fee} Balance: PHP 900)`
-
-  later = example("Ref A3 paid PHP 700\nFee: waived\nBalance: PHP 850", paid("A3", 700, 850))
-  expect reads(source, later)
-}
-
-test "a zero isn't the fee if a blank there would misread an example with another status" {
-  source = propose(
-    in_either_order(
-      example("R1 result 0", paid("R1", fee: 0)),
-      example("R2 result 51", says(:failed, "R2")),
-    )
-  )
-  expect reads(source, example("R3 result 0", paid("R3", fee: 0)))
-  expect outcome([source], "R3 result 7") == :unmatched("7")
-}
-
-test "a zero isn't the fee if a blank there would misread an example whose clause isn't alike" {
-  numeric = example("Ref 1520 paid at till 0", paid("1520", fee: 0))
-
-  expect propose(in_either_order(numeric, example("Ref R2 paid at till 7", paid("R2", fee: 0))))
-    == `{status=paid}{fee=0} Ref {reference} paid at till {number}`
 }

@@ -79,3 +79,17 @@ pub fn Layout.without_false_dates(self) -> Layout {
 
   self
 }
+
+// Returns a notice that ends with these lines, and its true labels. In them, # is the fee, $ is the
+// fee with its decimals and % is some other number.
+pub fn with_lines(lines: Str, fee: Pesos, other: Int) -> Example {
+  ending = lines
+    .replace("#", fee.text().without_trailing_zeros())
+    .replace("$", fee.text())
+    .replace("%", "{other}")
+
+  Example {
+    message: "Ref A1: PHP 700 paid. {ending}",
+    labels: Notice { status: :paid, reference: "A1", amount: 700, fee },
+  }
+}
