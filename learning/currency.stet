@@ -10,8 +10,7 @@ pub fn is_word(key: Text) -> Bool { words.has(key) }
 
 pub type Currency =
   | own
-  // It may be this number's or the next one's, as it may after the second 15 of "15 Jan 15 Php.
-  // 500".
+  // It may be this number's or the next one's, as in "15 Php. 500".
   | unclear
   | absent
 
@@ -26,11 +25,8 @@ pub fn of_number(all: [Token], at: Size) -> Currency {
   // "PHP" belongs to the number before it, unless another follows, as in "Jan 15 PHP 500".
   match all[at + 2..] {
     [number, ..] if number.kind == :number => :absent
-    [mark, number, ..] if mark.kind == :symbol and number.kind == :number => if mark.key == ":" {
-      :absent
-    } else {
-      :unclear
-    }
+    [mark, number, ..] if mark.key == ":" and number.kind == :number => :absent
+    [mark, number, ..] if mark.kind == :symbol and number.kind == :number => :unclear
     else => :own
   }
 }

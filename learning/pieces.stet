@@ -32,7 +32,12 @@ pub data Piece {
 // this order, since a fee of zero needn't be written.
 pub const labeled_blanks: List<Blank> = [:reference, :amount, :fee]
 
-pub fn is_labeled(blank: Blank) -> Bool { labeled_blanks.has(blank) }
+// Aligning asks this in its inner loop, where a search of that list is too slow.
+pub fn is_labeled(blank: Blank) -> Bool {
+  claim result == labeled_blanks.has(blank)
+
+  blank is :reference | :amount | :fee
+}
 
 // Returns the blank that a template should have here, or none if it should have the piece's text.
 // A number or a code stays as it is until examples show that it varies, as it may be a status code.

@@ -48,9 +48,9 @@ fn candidates_in(example: Prepared) -> Candidates {
   candidates
 }
 
-// Returns the pieces to look in. If details hid every mention of a sum, as in "Jan 4, 2027.
-// Amt2027", the example's own cut has broken them all open. With the year as a sum it would be
-// refused, so they're put together again, and the others are asked which is meant.
+// Returns the pieces to look in, which are usually the example's own. But if details hid every
+// mention of a sum, as in "Jan 4, 2027. Amt2027", its cut has broken them all open. With the year
+// as a sum it would be refused, so they're made whole again, and the others show which is meant.
 fn with_details_whole(example: Prepared) -> Phrase {
   if not cutting.takes_year(example.message, example.pieces) { return example.pieces }
   cutting.cut(example.message, Notice { ..example.labels, amount: none, fee: none })

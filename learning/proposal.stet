@@ -32,8 +32,7 @@ export fn propose(examples: [Example]) -> Text fails Refusal {
 
   if examples.is_empty() { fail Refusal.no_examples }
 
-  var all = prepare_all(examples)
-  source = write(find_sentences(edit all))
+  source = write(find_sentences(prepare_all(examples)))
   if not extracts_labels(source, examples) { panic("each sentence was tried on every example") }
   source
 }

@@ -17,7 +17,7 @@ data Sentence {
   alignment: Alignment,
 }
 
-pub fn find_sentences(edit all: List<Prepared>) -> List<WrittenSentence> {
+pub fn find_sentences(take all: List<Prepared>) -> List<WrittenSentence> {
   // An example in which a number could be several things needs a clearer one to lead the way.
   order = List.filled_by(all.size, index => Size(index)).sorted_by(index => all[index].doubt())
   var sentences = List<Sentence>()

@@ -1,11 +1,10 @@
 // Decides whether a zero is the fee of an example that's labeled free. Such a fee may be put in
 // words, so the only zero needn't be it, as in "Fee: waived. Balance: PHP 0."
 //
-// `settle` does that before there are any sentences, and catches the zeros that would misread a
-// later notice. But it can only ask examples with the same status and a clause that's worded alike.
-// A blank for the zero may also misread some other example, as `result {fee}` from a paid "result
-// 0" would a failed "result 51". That only shows once a sentence is tried, and `rule_out_all` is
-// for then.
+// `settle` does that before there are any sentences, so it can only ask examples that have the same
+// status and a clause that's worded alike. But a blank for the zero may misread any other example,
+// as `result {fee}` would take a failed "result 51" for paid. That only shows once a sentence has
+// been tried, so an example that's refused then gets a second try, from `rule_out_all`.
 
 import ../reading/notice { Notice }
 import ./clauses { Clause, clauses_of, short_clauses_of }
