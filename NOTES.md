@@ -73,7 +73,7 @@ These are the ones that neither SPEC.md nor README.md gives.
 ### Which number is which in an example
 - A number that equals the labeled amount or fee is taken to be that value, unless another example shows that it isn't. That example has to share its sentence, and word the number's clause alike.
 - If an example's amount equals its fee, even at zero, or either is written just like its reference, it's refused unless another example tells them apart in that way. If both are labeled zero and it has just one zero, that's the amount.
-- A zero is never part of a date. A labeled sum that has its currency, as in "May 15 pesos", is never part of a date or a time. One with no currency may be taken for a day if its number comes again, so "Fee: 15 Jan 9. Till 15" alone gives `Fee: {date} 9. Till {fee}`.
+- A zero is never part of a date. A labeled sum that has its currency, as in "May 15 pesos", is never part of a date or a time. One with no currency may be taken for a day only if its number comes again.
 - "PHP" after a sum is its currency, unless a number follows that "PHP", directly or after a colon. If another mark stands between them, as in "15 Jan 15 Php. 500", that still doesn't show which number is the day.
 - An example is refused as unclear if a month stands between two numbers that each equal a labeled sum or the reference, and either could be its day. A number can't be the day if it has its currency, is zero, is part of a time or a code, or is its value's only mention. Like examples settle it, in whatever order they're given, if they word that clause alike and agree with each other. A sum that merely equals a date's number elsewhere is no reason to refuse.
 - A number inside a code or a date is taken for a labeled sum if a like example has a different sum of its own in the same place, and no like example has some other number there, after the same word. Two numbers are in the same place if they line up, and have the same word before them or just after them.

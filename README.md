@@ -1,17 +1,23 @@
 # Payout confirmation texts
 
-A library for a Go service that reads payout partners' free-text notices, in English or Filipino. It matches a whole message against templates, and returns its status, reference, amount and fee. From a few labeled examples, it proposes a new template for a person to review. It stores nothing.
+A remittance company's payout partners confirm each transfer in a short message, in English or Filipino, and their wording keeps changing. This library lets a Go service read those messages, which we call notices. It has two jobs:
+- It **reads** a notice by matching all of it against the partner's templates, and returns its status, reference, amount and fee. It never ignores a word, and it never chooses between two meanings.
+- It **proposes** a new template from a few notices whose values you know. A person then [goes through the proposal](#before-you-approve-a-proposal) and approves it.
 
-## Build it and run the demo
+The library stores nothing. Your service keeps the transfers, the notices and the approved templates.
+
+## Build it and run it
+
+You need Stet, Go 1.24 and a C compiler. Run these commands from the top of this project:
 
     stet release payout_texts.stet --lib c -o hosts/go/lib
     cd hosts/go
     go run ./demo
     go test ./...
 
-You need Go 1.24 and a C compiler. [The demo](hosts/go/demo/main.go) is a small service that follows a partner through a change of wording, and then an e-wallet that masks its names. To use the library from your own module:
+[The demo](hosts/go/demo/main.go) is a small service that follows a partner through a change of wording, and then an e-wallet that masks its names.
 
-    go mod edit -require payouttexts@v0.0.0 -replace payouttexts=PATH/hosts/go
+To call the library yourself, save the program below as main.go in a new folder. It proposes a template from two examples, and then reads two new notices with it.
 
 ```go
 package main
@@ -50,11 +56,17 @@ func main() {
 }
 ```
 
+Run it from that folder, with this project's path in place of PATH. It prints the three lines that its comments show.
+
+    go mod init example
+    go mod edit -require payouttexts@v0.0.0 -replace payouttexts=PATH/hosts/go
+    go run .
+
 `Read` gives a reading only if the message has exactly one. Otherwise it returns an `*UnmatchedError`, or an `*AmbiguousError` that lists the readings. Keep a `Reader` for each partner, which goroutines may share, and check each reading against your own transfer, as the demo does.
 
 ## Templates
 
-Wording is matched without regard to case, or to the spaces around numbers and punctuation. Punctuation has to match. Every way through a template has to give a status and a reference.
+A template is a notice's wording, with blanks for the parts that vary. Wording is matched without regard to case, or to the spaces around numbers and punctuation. Punctuation has to match. A *way* through a template is one set of choices among its phrases, and every way has to give a status and a reference.
 
 | Write | It matches |
 |-|-|
@@ -75,9 +87,15 @@ Wording is matched without regard to case, or to the spaces around numbers and p
 
 The last six aren't returned. To match one of ``{ } [ ] ( ) | \`` itself, put a backslash before it.
 
+### Years
+
 "Jan 4" is a date, and so is "Jan 4, 2027". So a notice is unmatched if its one reading would take the amount, the fee or the whole reference from four bare digits, 2020 to 2099, that the `{date}` before them could take as its year. **That also refuses a true sum there:** with `{date}, {amount}`, "Jan 4, 2050" is unmatched, and such an example is refused. "Jan 4, 2,050", "Jan 4, 2050.00" and "Jan 4, 2027, 2050" are read.
 
+### References in groups
+
 A grouped reference has two or more sizes, each at least 1, with single spaces between them. It counts as the template's reference, keeps its leading zeros, and has to agree with any other mention. Label an example with the joined digits. A proposal accepts each grouping that it was shown, as in `({reference:3 3}|{reference})`.
+
+### Names
 
 `{person}` takes a passed name with any mix of these changes. A name's words are what its spaces part, and only those made of letters alone are masked or cut.
 - "n" stands for "ñ", or the reverse.
@@ -89,26 +107,6 @@ A grouped reference has two or more sizes, each at least 1, with single spaces b
 Pass a middle initial without its period, as in "Maria S Reyes". That fits both `MARIA S. REYES` and `MARIA S REYES`.
 
 **A masked name may fit several people.** `JU** D.` fits both Juan Dela Cruz and Jude Diaz. That doesn't make a message ambiguous, and it doesn't prove who was paid. Find the transfer by its reference, and read the message again with just that transfer's recipient, as the demo does.
-
-A proposal has `{person}` only in a place where an example needs one of those changes. It takes the period after a last initial for part of the name, so also give an example whose name ends in a whole word, if the partner writes those.
-
-When you review a proposal, look hardest at each `{number}` and `{code:N}`, in case it's really a status code, and at any `{amount}` or `{fee}` that appears twice, in case the examples only happened to agree. Check too that no `{date}` stands where a sum should. Examples whose numbers all differ avoid both. If a partner writes references in groups, beware of a plain `{reference}` just after a `{date}`, which can take a first group of four digits for its year.
-
-**Look hard at the `{fee}` of an example whose fee is zero,** since any zero in it may be taken for that fee. "Fee: waived. Balance: PHP 0." alone gives `Balance: PHP {fee}`, which reads a later balance as the fee. To prevent that, add an example with the same status that words that clause alike and has some other number there, such as "Fee: PHP 15. Balance: PHP 900."
-
-Codes that vary keep their letters if they all have the same ones, on the same side of their digits. So "PAID01" with "PAID02" gives `PAID{number}`, which doesn't take "VOID01". Examples can't show what a code means, though. "PAID01" with "SENT02" gives `{code:6}`, and "Code 00" with "Code 01" gives `Code {number}`, so those still need the reviewer's eye.
-
-One example can't tell a sum that letters touch, such as "Amt500", from a code such as "MNL500". So "Amt500. Total 500." alone gives `Amt500. Total {amount}`, which reads a later total as the amount. Add a like example with another sum, such as "Amt800. Total 815.", and the proposal has `Amt{amount}`.
-
-An example such as "Fee: 15 Jan 15 2027", with a fee of 15, doesn't show which number is the day. It's refused as unclear, unless you also give one that's worded alike with other values, such as "Fee: 20 Jan 16 2027".
-
-Look too at choices in different clauses. A proposal words each clause, apart from its blanks, as one example with that status did. But it may choose separate clauses separately, and examples can't show whether that's safe. The paid examples "Ref G1: we held PHP 500. It has now been released." and "Ref G2: we paid PHP 600." give:
-
-    {status=paid} Ref {reference}: we (held|paid) PHP {amount}. [It has now been released.]
-
-That also takes "Ref G3: we held PHP 700." as paid. Where one clause depends on another, rewrite them as a single choice before you approve the template.
-
-A clause ends at a period, comma, semicolon, exclamation mark or question mark, but not at one inside a number, or inside what `{date}`, `{name}` or `{person}` takes. An abbreviation's period, as in "Ref.", ends a clause too, so "Chg. PHP 10 only" may be parted from its "Chg."
 
 ### Notices that are cut off
 
@@ -126,11 +124,70 @@ A notice that stops early is read only if every notice that it could be the star
 
 A value that may have been cut short isn't given:
 - After the mark, "Fee: PHP 1" and "Fee: PHP 15." are read with no fee, since the partner may have written 15 or 15.50. "Fee: PHP 15.00" and "Fee: PHP 15. Th" give it. So if a template ends with a sum after the mark, even a whole notice needs both decimals to give that sum.
-- Before the mark, a notice that may stop inside a sum or its reference is unmatched, as "Paid A1" is for `Paid {reference} {cut} Thanks`. The exception is one that follows the template to its end, which is read as it would be without the mark. So if all that follows the mark is optional, a cut just before it can go unnoticed.
+- Before the mark, a notice that may stop inside a sum or its reference is unmatched, as "Paid A1" is for `Paid {reference} {cut} Thanks`. The exception is one that follows the template to its end, which is read as it would be without the mark.
+
+## Before you approve a proposal
+
+A proposal always reads its own examples rightly, but examples can't show everything about later notices. Go through these steps in order. If one tells you to add an example, propose again and start over. Examples whose numbers all differ avoid most of these problems.
+
+1. **If the examples were refused as unclear, add one.** "Fee: 15 Jan 15 2027", with a fee of 15, doesn't show which number is the day. Give another example that's worded alike with other values, such as "Fee: 20 Jan 16 2027".
+
+2. **Check that `{amount}` and `{fee}` stand where the sums do.**
+   - If either appears twice, the examples may only have happened to agree. Examples with fees of 15 on "May 15" and 20 on "May 20" give `May {fee}`, which leaves most later notices unmatched.
+   - A `{date}` may have taken a sum that has no currency. "Fee: 15 Jan 9. Till 15" alone gives `Fee: {date} 9. Till {fee}`, which reads a later till number as the fee.
+   - One example can't tell a sum that letters touch, such as "Amt500", from a code such as "MNL500". So "Amt500. Total 500." alone gives `Amt500. Total {amount}`, which reads a later total as the amount. Add a like example with another sum, such as "Amt800. Total 815.", and the proposal has `Amt{amount}`.
+
+3. **If an example's fee is zero, look hard at `{fee}` and `{fee=0}`.**
+   - Any zero in that example may be taken for the fee. "Fee: waived. Balance: PHP 0." alone gives `Balance: PHP {fee}`, which reads a later balance as the fee. Add an example with the same status that words that clause alike and has some other number there, such as "Fee: PHP 15. Balance: PHP 900." Then check the new proposal, since [that can fail](#limits) for lines with no punctuation.
+   - Every way that has `{fee=0}` should say that the transfer was free. If one example has "No fee." and another has "Libre!", both may become optional, and then a notice with neither gets a fee of zero.
+   - A sentence with `{fee=0}` takes any numbers in its `{number}` blanks. Free examples like "Fee PHP 15. Less promo PHP 15." give one that reads "Fee PHP 25. Less promo PHP 5." as free.
+
+4. **Check that no `{number}` or `{code:N}` is really a status code.** Codes that vary keep their letters if they all have the same ones, on the same side of their digits. So "PAID01" with "PAID02" gives `PAID{number}`, which doesn't take "VOID01". But "PAID01" with "SENT02" gives `{code:6}`, "TXN01OK" with "TXN02OK" gives `{code:7}`, and "Code 00" with "Code 01" gives `Code {number}`. Each of those would also take a code that means failure.
+
+5. **If the partner writes references in groups, beware of a plain `{reference}` just after a `{date}`.** The date can take a first group of four digits for its year, so `{date} {reference}` reads "Jan 9 5012 346" as the reference 346.
+
+6. **Check that each name has become a blank.** [Two kinds of name](#limits) can be left as wording. A proposal has `{person}` only in a place where an example's name isn't written as it was passed. It takes the period after a last initial for part of the name, so also give an example whose name ends in a whole word, if the partner writes those.
+
+7. **Read the choices in different clauses together.** A proposal words each clause, apart from its blanks, as one example with that status did. But it may choose separate clauses separately, and examples can't show whether that's safe. The paid examples "Ref G1: we held PHP 500. It has now been released." and "Ref G2: we paid PHP 600." give this:
+
+       {status=paid} Ref {reference}: we (held|paid) PHP {amount}. [It has now been released.]
+
+   That also takes "Ref G3: we held PHP 700." as paid. Where one clause depends on another, rewrite them as a single choice.
+
+   A clause ends at a period, comma, semicolon, exclamation mark or question mark, but not at one inside a number, or inside what `{date}`, `{name}` or `{person}` takes. An abbreviation's period ends a clause too. So "Chg. PHP 15 only." with "Bal. PHP 900 left." gives a proposal that reads "Bal. PHP 700 only." as a fee of 700.
+
+8. **If the partner's notices may be cut off, add [`{cut}`](#notices-that-are-cut-off) by hand.** Put it after the words that show the status. A proposal has its `{fee=0}` at the start, so move that after the words that say so. Otherwise a notice that stops at the "Fee:" of "Fee: waived." is read as free, unless another template leaves it in doubt.
+
+## Limits
+
+Each step above is there for a limit of proposing. These are the other limits that we know of, and the proofs below don't rule them out.
+
+**Proposing**
+- A line break doesn't end a clause, so the advice about a zero fee can fail for lines with no punctuation. With ⏎ for a line break, "Fee: waived⏎Balance: PHP 0" and "Fee: PHP 20⏎Balance: PHP 900" give `Fee: (waived Balance: PHP {fee}|PHP {fee} Balance: PHP 900)`. That takes a later balance for the fee.
+- A name such as May or April is taken for a month if it follows a number that could be a day. "Branch 12⏎May Reyes" gives `Branch {date} Reyes`, which leaves other people's notices unmatched. Adding another example doesn't mend it.
+- Two relatives who are written surname first are left partly as wording. In "CRUZ, ANA⏎CRUZ, BEN", the words "ANA⏎CRUZ" are taken for one name, so notices with other names are unmatched. An example with two different surnames gives `{person} {person}`.
+
+**Reading**
+- A notice that's refused because a value could be its [year](#years) gets the error "the message ends before any template does", and its `StoppedAt` is empty.
+- Checking the recipient by reading a notice again fails if the notice also names a branch, as with `paid to {person} at {name}`. Pass the branches along with the recipient.
+
+**Reading with `{cut}`**
+- A whole notice can be unmatched because of the mark. With `PAID {reference} {cut} {amount}`, "PAID 12345 1500" is unmatched at "1500", which could be another group of the reference. "PAID 12345 1500.00" is read, and "PAID A12345 1500" is read with no amount.
+- A whole notice can lose its last sum, and nothing tells you that it did. With `{cut} Fee: PHP {fee}.`, "Fee: PHP 15." is read with no fee. If the `Reader` also has that template without the mark, the notice is ambiguous.
+- A cut can go unnoticed if all that follows the mark is optional. With `PHP {amount} {cut} [Thanks]`, "PHP 50" gives 50, though it may be left of 500.
+- A name that's cut off can pass for someone else's initial. With `paid to {person} {cut} Thanks`, a notice for Ana Castro that's cut to "paid to Ana C" is read if you passed Ana Cruz.
+
+### Time and memory
+
+With 20 templates, reading a message takes about 10 µs, plus 4 ms for every 10,000 names. With 10,000 names, each template that gets as far as a `{person}` adds about 1 ms, or about 10 ms if nearly all of the names fit the mask. So 20 such templates take about 25 ms, or 200 ms in that case. Templates without it pay nothing for it. A notice that stops early takes two or three times as long, since the templates are searched again for what it could be the start of.
+
+Proposing is meant for a few examples: 300 that all differ take 1.5 s, and 1,000 take 45 s. Its time can grow with the square of an example's size, too: one with a 40 KB reference takes 3 s. So limit the examples that you accept. Give each example only its own names, too. With 10,000 names on each, 100 examples with a masked name take about 10 s, and 300 run out of memory.
+
+Nothing limits a call's time. A call may use 1 GiB, unless you change `MaxCallMemory`.
 
 ## What's proved, and what isn't
 
-A *way* through a template is one set of choices among its phrases. [REVIEWS.md](REVIEWS.md) lists three open bugs, which these proofs don't rule out.
+What's proved holds for every input, and what's tested has only been tried on some. To check both, run `stet prove --thorough` and then `stet test --thorough --scripts`.
 
 **Proved of reading,** for calls that return:
 - Splitting a message drops only whitespace, and never cuts a word or a number in two ([spelling.stet](reading/spelling.stet)).
@@ -157,19 +214,15 @@ A *way* through a template is one set of choices among its phrases. [REVIEWS.md]
 **Checked on every call:** a proposal is returned only after it has been parsed again, and has read every example as exactly its labels, without ambiguity. It's proved that this check can't be skipped.
 
 **Only tested:**
-- Which words and symbols count as the same when they aren't ASCII, such as "Ñ" and "ñ". The proofs also take the lists of months and of date and time shapes as given.
-- That a true notice gives only the partner's values wherever it's cut off, so long as a template has its wording and what's left isn't a whole notice too.
-- That no proposal has `{cut}`.
-- That every valid template is accepted, and which error an invalid one gets.
-- Cutting examples into wording and blanks, and that a proposal's text is just its finished sentences. So the clause rule is tested on the finished template too, with several statuses and with or without spaces.
-- That sound examples get a proposal, and that it reads later messages rightly. That includes telling which number is the amount and which the fee, or which is the day of the month, when an example has equal ones. It also includes finding a sum that looks like part of a code or a date, and telling whether a zero is the fee. The check on every call can't see a mistake there, since either choice reads that example rightly.
-- Finding an example's groups and people, which groupings a proposal accepts, and its choice between `{name}` and `{person}`.
-- That a proposal keeps the letters that its examples' codes share. The proof about clauses counts a code that varies as a blank.
-- That calls end. Nothing limits a call's time.
-- The Go package, including that bad input or a lack of memory ends only that call. A call may use 1 GiB, unless you change `MaxCallMemory`.
+- Words and symbols that aren't ASCII count as the same when they should, as "Ñ" and "ñ" do. The proofs also take the lists of months and of date and time shapes as given.
+- A true notice gives only the partner's values wherever it's cut off, so long as a template has its wording and what's left isn't a whole notice too.
+- No proposal has `{cut}`.
+- Every valid template is accepted, and an invalid one gets the right error.
+- Examples are rightly cut into wording and blanks, and a proposal's text is just its finished sentences. So the clause rule is tested on the finished template too, with several statuses and with or without spaces.
+- Sound examples get a proposal, and it reads later messages rightly. That includes telling which number is the amount and which the fee, or which is the day of the month, when an example has equal ones. It also includes finding a sum that looks like part of a code or a date, and telling whether a zero is the fee. The check on every call can't see a mistake there, since either choice reads that example rightly.
+- A proposal finds its examples' groups and people, accepts just their groupings, and chooses rightly between `{name}` and `{person}`.
+- A proposal keeps the letters that its examples' codes share. The proof about clauses counts a code that varies as a blank.
+- Calls come to an end.
+- The Go package passes values to and from the library unchanged, and bad input or a lack of memory ends only that call.
 
 Reading is also compared with two slow models. One works on characters, and is tried on names in all their forms, grouped references, dates, times, codes, punctuation, text without spaces and notices that are cut off at each character.
-
-With 20 templates, reading a message takes about 10 µs, plus 4 ms for every 10,000 names. With 10,000 names, each template that gets as far as a `{person}` adds about 1 ms, or about 10 ms if nearly all of the names fit the mask. So 20 such templates take about 25 ms, or 200 ms in that case. Templates without it pay nothing for it. A notice that stops early takes two or three times as long, since the templates are searched again for what it could be the start of.
-
-Proposing is meant for a few examples: 300 that all differ take 1.5 s, and 1,000 take 45 s. Its time can grow with the square of an example's size, too: one with a 40 KB reference takes 3 s. So limit the examples that you accept.

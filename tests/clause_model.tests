@@ -39,7 +39,7 @@ fn Word.written(self, digit: Int) -> Text { @pattern.replace("#", "{digit}") }
 fn Word.is_symbol(self) -> Bool { @ends_clause or self is :colon | :bracket }
 
 // Whether a word is still itself if it follows the text with no space. "5,7" is one number, "held5"
-// is a code, and NOTES.md says that " .50" is no sum.
+// is a code, and README.md says that " .50" is no sum.
 fn can_touch(text: Str, last: Word, word: Word) -> Bool {
   is_sum = word is :amount | :fee
   if last is :period | :comma and word.pattern[0].is_digit() {
