@@ -23,16 +23,14 @@ pub fn find_sentences(take all: List<Prepared>) -> List<WrittenSentence> {
   var sentences = List<Sentence>()
   prove order.all_distinct(index => index)
   for done, index in order {
+    // An example is only cut again while it's in no sentence, so each stays true to its members.
     invariant every sentence in sentences { is_made_from(sentence, all) }
     invariant every later in done..order.size { not has_member(sentences, order[later]) }
 
-    spec before = all
     place(edit sentences, all, index) catch refusal {
       if not zeros.rule_out_all(edit all[index]) { fail refusal }
 
-      prove every sentence in sentences { is_made_from(sentence, all) } by {
-        prove pieces_at(all, sentence.members) == pieces_at(before, sentence.members)
-      }
+      prove every sentence in sentences { is_made_from(sentence, all) }
 
       place(edit sentences, all, index)
     }
